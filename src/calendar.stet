@@ -1,0 +1,110 @@
+// Which days the court is closed, and why.
+import time
+
+// Days since 1970-01-01, for the years 0 to 9999. It's 32 bits wide to suit a vector's lanes.
+pub type Day = i32 where min_day <= it <= max_day
+pub const min_day = -719_528
+pub const max_day = 2_932_896
+
+pub fn day_of(date: time.Date) -> Day { i32(date.day_number()) }
+pub fn date_of(day: Day) -> time.Date { time.Date.from_day_number(day) }
+
+pub table Weekday | title: Str {
+  monday          | "Monday"
+  tuesday         | "Tuesday"
+  wednesday       | "Wednesday"
+  thursday        | "Thursday"
+  friday          | "Friday"
+  saturday        | "Saturday"
+  sunday          | "Sunday"
+}
+
+// Day 0 was a Thursday.
+pub fn weekday_of(day: Day) -> Weekday { Weekday.all[(Int(day) + 3).floor_mod(7)] }
+
+// A run of days, with both of its ends.
+pub data Span { first: Day, last: Day } where first <= last
+
+pub fn Span.has(self, day: i32) -> Bool { @first <= day <= @last }
+
+// A holiday or a closure.
+pub data Closing { name: Text, days: Span }
+
+// What the clerks supply. Nothing is known about a day outside `known`.
+pub data Schedule {
+  known: Span,
+  weekend: List<Weekday>,
+  holidays: List<Closing>,
+  closures: List<Closing>,
+}
+
+// Returns the name of what closes the court on this day, or none if it's open.
+pub fn Schedule.why_closed(self, day: Day) -> Str? {
+  if @closures.first_where(each => each.days.has(day)) is some(closure) { return closure.name }
+  if @holidays.first_where(each => each.days.has(day)) is some(holiday) { return holiday.name }
+  if @weekend.has(weekday_of(day)) { "weekend" } else { none }
+}
+
+// A set of the reasons for which a day can be closed.
+pub data Kinds { weekends: Bool = false, holidays: Bool = false, closures: Bool = false }
+
+pub const all_kinds = Kinds { weekends: true, holidays: true, closures: true }
+const kind_sets = 8
+
+fn Kinds.overlaps(self, other: Kinds) -> Bool {
+  (@weekends & other.weekends) | (@holidays & other.holidays) | (@closures & other.closures)
+}
+
+fn Kinds.slot(self) -> Int { Int(@weekends) + 2 * Int(@holidays) + 4 * Int(@closures) }
+
+fn kinds_in_slot(slot: Int) -> Kinds {
+  Kinds { weekends: slot % 2 == 1, holidays: slot / 2 % 2 == 1, closures: slot / 4 == 1 }
+}
+
+// A schedule, with its closed days listed for each set of kinds that a rule could skip.
+pub type Calendar { pub readonly schedule: Schedule, days_by_slot: List<List<Day>> }
+
+pub fn Calendar.new(take schedule: Schedule) -> Calendar {
+  marks = mark_days(schedule)
+  var days_by_slot = List<List<Day>>()
+  for slot in 0..kind_sets {
+    days_by_slot.push(days_marked(schedule.known.first, marks, kinds_in_slot(slot)))
+  }
+
+  Calendar { schedule, days_by_slot }
+}
+
+// Returns the days that are closed for any of these reasons, in rising order.
+pub fn Calendar.closed_days(self, kinds: Kinds) -> [Day] { @days_by_slot[kinds.slot()] }
+
+// Returns the reasons for which each known day is closed.
+fn mark_days(schedule: Schedule) -> List<Kinds> {
+  is_holiday = covered_days(schedule.known, schedule.holidays)
+  is_closure = covered_days(schedule.known, schedule.closures)
+  List.filled_by(is_holiday.size, at => Kinds {
+    weekends: schedule.weekend.has(weekday_of(i32(schedule.known.first + at))),
+    holidays: is_holiday[at],
+    closures: is_closure[at],
+  })
+}
+
+// Returns whether each known day is in any of the closings.
+fn covered_days(known: Span, closings: [Closing]) -> List<Bool> {
+  var is_covered = List.filled(known.last - known.first + 1, false)
+  for closing in closings {
+    first: Int = max(closing.days.first, known.first) - known.first
+    last: Int = min(closing.days.last, known.last) - known.first
+    for at in first..last + 1 { is_covered[at] = true }
+  }
+
+  is_covered
+}
+
+fn days_marked(first: Day, marks: [Kinds], kinds: Kinds) -> List<Day> {
+  var days = List<Day>()
+  for at, mark in marks {
+    if mark.overlaps(kinds) { days.push(i32(first + at)) }
+  }
+
+  days
+}

@@ -1,0 +1,19 @@
+// Values that several modules' tests share.
+import time
+import ./calendar { Closing, Day, Schedule, Span, day_of }
+
+pub fn day(text: Str) -> Day {
+  day_of(time.Date.parse(text) else panic("that isn't a date"))
+}
+
+pub fn january(number: Int) -> Day { day("2027-01-{number.zero_pad(2)}") }
+
+// A storm shuts the court from Tuesday 12 to Wednesday 13 January 2027. Monday 18 is a holiday.
+pub fn stormy_january() -> Schedule {
+  Schedule {
+    known: Span { first: january(1), last: january(31) },
+    weekend: [:saturday, :sunday],
+    holidays: [Closing { name: "King Day", days: Span { first: january(18), last: january(18) } }],
+    closures: [Closing { name: "Storm", days: Span { first: january(12), last: january(13) } }],
+  }
+}
