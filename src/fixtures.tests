@@ -1,6 +1,7 @@
 // Values that several modules' tests share.
 import time
 import ./calendar { Closing, Day, Schedule, Span, day_of }
+import ./court { Court, read_closures, read_holidays, read_rules }
 
 pub fn day(text: Str) -> Day {
   day_of(time.Date.parse(text) else panic("that isn't a date"))
@@ -16,4 +17,14 @@ pub fn stormy_january() -> Schedule {
     holidays: [Closing { name: "King Day", days: Span { first: january(18), last: january(18) } }],
     closures: [Closing { name: "Storm", days: Span { first: january(12), last: january(13) } }],
   }
+}
+
+pub const rules_json: Str = embed "../example/rules.json"
+pub const holidays_csv: Str = embed "../example/holidays.csv"
+pub const closures_csv: Str = embed "../example/closures.csv"
+
+// The court in example/, which has the same storm.
+pub fn harbor_court() -> Court {
+  rulebook = read_rules(rules_json)
+  Court(rulebook, read_holidays(holidays_csv), read_closures(closures_csv, rulebook))
 }

@@ -1,0 +1,55 @@
+// What the readers of the clerks' files have in common.
+import csv
+import unicode
+
+// Names are printed in notices, where a line break or a page break could pass for the court's own.
+pub type Name = Text where is_name(it), "can't be blank or have control characters"
+
+pub fn is_name(text: Str) -> Bool {
+  not unicode.trim(text).is_empty() and not text.chars.any(char => char.is_unsafe_to_print())
+}
+
+// All that's wrong with one file, so that it can be mended in one go.
+pub data Mistakes { messages: List<Text> = [] }
+
+pub fn Mistakes.add(edit self, line: Int, message: Str) { @messages.push("line {line}: {message}") }
+
+pub fn Mistakes.fail_if_any(take self) {
+  if not @messages.is_empty() { fail self }
+}
+
+// Why one row is refused.
+pub data BadRow { message: Text }
+
+// Passes each row of a CSV file to `handle`, with its line number. It carries on past a bad row,
+// and then fails with all of them.
+pub fn each_row<T: csv.Csv + Owned>(text: Str, handle: fn(take T, Size) fails BadRow) {
+  var mistakes = Mistakes {}
+  read_rows<T>(text, edit mistakes, handle) catch e { mistakes.add(e.line, "{e.kind.message()}") }
+  mistakes.fail_if_any()
+}
+
+fn read_rows<T: csv.Csv + Owned>(
+  text: Str,
+  edit mistakes: Mistakes,
+  handle: fn(take T, Size) fails BadRow,
+) {
+  var reader = csv.named_reader(text, ',')
+  reader.rename_columns(name => name.trim().lower_ascii())
+  missing = csv.column_names<T>().filter(name => not reader.names.has(name))
+  if not missing.is_empty() {
+    return mistakes.add(1, "the header lacks {missing.join(", ")}")
+  }
+
+  while reader.next() {
+    // Spreadsheets often end with rows of empty cells.
+    if reader.row.all(cell => cell.is_blank()) { continue }
+    row = reader.decode<T>(csv.RecordOptions { trim_cells: true }) catch e {
+      hint = if e.hint.is_empty() { "" } else { " ({e.hint})" }
+      mistakes.add(e.line, "{e.column} {e.message}{hint}")
+      continue
+    }
+
+    handle(row, reader.line) catch e { mistakes.add(reader.line, e.message) }
+  }
+}
