@@ -28,3 +28,8 @@ pub fn harbor_court() -> Court {
   rulebook = read_rules(rules_json)
   Court(rulebook, read_holidays(holidays_csv), read_closures(closures_csv, rulebook))
 }
+
+// Returns a cases.csv that has these rows.
+pub fn cases_with(rows: [Str]) -> Text {
+  "case,filing,rule,start,period,delivery,fixed,answers\n{rows.join("\n")}"
+}
