@@ -21,6 +21,26 @@ pub data Count { method: Size, start: Day, period: Period }
 // Where a count stood after each stage. These days may be outside the calendar.
 pub data Trace { period_end: i32, rolled: i32, delivery_end: i32, due: i32 }
 
+pub type Stage = period | first_roll | delivery | last_roll
+
+pub fn Trace.before(self, stage: Stage, start: Day) -> i32 {
+  match stage {
+    :period => start
+    :first_roll => @period_end
+    :delivery => @rolled
+    :last_roll => @delivery_end
+  }
+}
+
+pub fn Trace.after(self, stage: Stage) -> i32 {
+  match stage {
+    :period => @period_end
+    :first_roll => @rolled
+    :delivery => @delivery_end
+    :last_roll => @due
+  }
+}
+
 // A day outside the calendar is counted as open, which may be wrong. So only trust a trace that
 // stays within it.
 pub fn Trace.is_within(self, known: Span) -> Bool {

@@ -2,6 +2,8 @@
 import time
 import ./calendar { Closing, Day, Schedule, Span, day_of }
 import ./court { Court, read_closures, read_holidays, read_rules }
+import ./docket { read_docket }
+import ./revision { Revision, revise }
 
 pub fn day(text: Str) -> Day {
   day_of(time.Date.parse(text) else panic("that isn't a date"))
@@ -32,4 +34,9 @@ pub fn harbor_court() -> Court {
 // Returns a cases.csv that has these rows.
 pub fn cases_with(rows: [Str]) -> Text {
   "case,filing,rule,start,period,delivery,fixed,answers\n{rows.join("\n")}"
+}
+
+pub fn revision_of(rows: [Str]) -> Revision {
+  court = harbor_court()
+  revise(court, read_docket(cases_with(rows), court.rulebook))
 }

@@ -1,0 +1,91 @@
+// Works out every deadline twice, without the new closures and with them, and says what moved it.
+import ./calendar { Span }
+import ./counting { Count, Stage, Trace, trace_all }
+import ./court { Court }
+import ./docket { Case, Deadline, Docket }
+import ./input { Mistakes }
+
+pub data Recount { count: Count, was: Trace, now: Trace }
+
+// `recounts` is in the order of the docket's counts.
+pub data Revision { cases: List<Case>, recounts: List<Recount> }
+
+// Fails if any count reaches days for which the holidays aren't known.
+pub fn revise(court: Court, take docket: Docket) -> Revision {
+  was = trace_all(court.was, court.rulebook.methods, docket.counts)
+  now = trace_all(court.now, court.rulebook.methods, docket.counts)
+  recounts = List.filled_by(docket.counts.size, at => Recount {
+    count: docket.counts[at],
+    was: was[at],
+    now: now[at],
+  })
+
+  known = court.rulebook.known
+  if not recounts.all(recount => recount.is_within(known)) {
+    fail counts_off_calendar(court, docket.cases, recounts)
+  }
+
+  Revision { cases: docket.cases, recounts }
+}
+
+fn Recount.is_within(self, known: Span) -> Bool { @was.is_within(known) and @now.is_within(known) }
+
+fn counts_off_calendar(court: Court, cases: [Case], recounts: [Recount]) -> Mistakes {
+  var mistakes = Mistakes {}
+  message = "the count runs off {court.rulebook.calendar_text()}"
+  for case in cases {
+    for deadline in case.deadlines {
+      count = deadline.basis.count() else continue
+      if not recounts[count].is_within(court.rulebook.known) {
+        mistakes.add(deadline.line, message)
+      }
+    }
+  }
+
+  mistakes
+}
+
+// A deadline's date before the new closures, and its date now.
+pub data Dates { was: i32, now: i32 }
+
+pub fn dates_of(deadline: Deadline, recounts: [Recount]) -> Dates {
+  // A judge's date is never moved.
+  claim if deadline.basis is :fixed(day, _) { result.was == day and result.now == day }
+  claim if deadline.basis is :counted(count) {
+    result.was == recounts[count].was.due and result.now == recounts[count].now.due
+  }
+
+  match deadline.basis {
+    :counted(count) => Dates { was: recounts[count].was.due, now: recounts[count].now.due }
+    :fixed(day, _) => Dates { was: day, now: day }
+  }
+}
+
+// A deadline that has a new date. `at` is its position in its case.
+pub data Change { at: Size, recount: Recount }
+
+pub fn changes_in(deadlines: [Deadline], recounts: [Recount]) -> List<Change> {
+  var changes = List<Change>()
+  for at, deadline in deadlines {
+    :counted(count) = deadline.basis else continue
+    recount = recounts[count]
+    if recount.was.due != recount.now.due { changes.push(Change { at, recount }) }
+  }
+
+  changes
+}
+
+// Returns the stage that moved a date: the last one that the two counts began on the same day. They
+// may have parted before that too, but then a roll brought them together again.
+pub fn Recount.cause(self) -> Stage {
+  claim @was.before(result, @count.start) == @now.before(result, @count.start)
+  claim if @was.due != @now.due {
+    every stage: Stage {
+      if Int(stage) >= Int(result) { @was.after(stage) != @now.after(stage) }
+    }
+  }
+
+  if @was.delivery_end == @now.delivery_end { return :last_roll }
+  if @was.rolled == @now.rolled { return :delivery }
+  if @was.period_end == @now.period_end { :first_roll } else { :period }
+}

@@ -1,0 +1,48 @@
+import ./fixtures { january, revision_of }
+
+test "only calculated dates that moved are changes" {
+  Revision { cases, recounts } = revision_of([
+    "A,Unmoved,after-service,2027-01-04,21,hand,,",
+    "A,Moved,after-service,2027-01-05,7,hand,,",
+    "A,Fixed,after-service,2027-01-05,7,hand,2027-01-12,",
+  ])
+
+  deadlines = cases[0].deadlines
+  expect changes_in(deadlines, recounts).map(change => change.at) == [1]
+  expect dates_of(deadlines[1], recounts) == Dates { was: january(12), now: january(14) }
+  expect dates_of(deadlines[2], recounts) == Dates { was: january(12), now: january(12) }
+}
+
+test "an earlier closure is in both dates" {
+  recount = revision_of(["A,Answer,after-service,2026-12-23,7,hand,,"]).recounts[0]
+  expect recount.was == recount.now and recount.now.due == january(1) - 1
+}
+
+fn cause_of(count: Str) -> Stage {
+  recount = revision_of(["A,Brief,{count},,"]).recounts[0]
+  expect recount.was.due != recount.now.due
+  recount.cause()
+}
+
+test "each stage can be the cause" {
+  expect cause_of("before-hearing,2027-01-20,5,hand") == :period
+  expect cause_of("after-service,2027-01-05,7,mail") == :first_roll
+  expect cause_of("before-hearing,2027-01-15,1,email") == :delivery
+  expect cause_of("before-hearing,2027-01-13,0,hand") == :last_roll
+}
+
+test "a stage whose effect was undone isn't the cause" {
+  was = Trace { period_end: 2, rolled: 4, delivery_end: 7, due: 7 }
+  now = Trace { ..was, period_end: 3, due: 8 }
+  expect Recount { count: Count { method: 0, start: 0, period: 2 }, was, now }.cause() == :last_roll
+}
+
+test "a count that leaves the calendar is refused, at either end" {
+  rows = [
+    "A,Last day,after-service,2027-06-29,1,hand,,",
+    "A,Too late,after-service,2027-06-29,1,mail,,",
+    "A,Too early,before-hearing,2026-11-02,1,hand,,",
+  ]
+  message = "the count runs off the calendar in rules.json (2026-11-01 to 2027-06-30)"
+  expect revision_of(rows) fails Mistakes { messages: ["line 3: {message}", "line 4: {message}"] }
+}
