@@ -24,6 +24,7 @@ pub fn stormy_january() -> Schedule {
 pub const rules_json: Str = embed "../example/rules.json"
 pub const holidays_csv: Str = embed "../example/holidays.csv"
 pub const closures_csv: Str = embed "../example/closures.csv"
+pub const cases_csv: Str = embed "../example/cases.csv"
 
 // The court in example/, which has the same storm.
 pub fn harbor_court() -> Court {
