@@ -3,19 +3,25 @@ import cli
 import file_trees
 import io
 import system
+import time { Date }
+import ./calendar { day_of }
 import ./court { Court, read_closures, read_holidays, read_rules }
-import ./docket { Case, read_docket }
+import ./docket { read_docket }
+import ./findings { Finding, findings_of }
 import ./input { Mistakes }
-import ./revision { Revision, changes_in, revise }
+import ./revision { Recount, Revision, revise }
 import ./sheets
 
 // Recalculates every open filing deadline after a courthouse closes.
 data Options {
   folder: cli.File,  // has rules.json, holidays.csv, closures.csv and cases.csv
+  today: Date,       // the day on which the results go out
   out: cli.File,     // a new folder for the results
 }
 
-Options is cli.Cli { folder as "FOLDER", out as "-o --out FOLDER" }
+Options is cli.Cli {
+  folder as "FOLDER", today as "--today DATE", out as "-o --out FOLDER"
+}
 
 type Failure = mistakes(file: Text, Mistakes) | read_failed(Text) | write_failed(Text)
 
@@ -38,31 +44,34 @@ fn add_file(
   edit tree: file_trees.TreeWriter,
   name: Str,
   header: Str,
-  cases: [Case],
-  render: pure fn([Case]) -> Text,
+  findings: [Finding],
+  render: pure fn([Finding]) -> Text,
 ) {
   tree.add_file(name, add => {
     add(header)
-    for piece in cases.chunks(cases_per_piece) { add(render(piece)) }
+    for piece in findings.chunks(cases_per_piece) { add(render(piece)) }
   })
 }
 
 // The folder appears whole or not at all, and never replaces anything.
-fn save_results(out: Path, court: Court, revision: Revision) {
-  Revision { cases, recounts } = revision
+fn save_results(out: Path, court: Court, findings: [Finding], recounts: [Recount]) {
   options = system.TreeOptions { max_total_bytes: Size.largest(), mode: 0o666 }
   file_trees.save_tree_with(out, options, (edit tree) => {
-    add_file(edit tree, "changes.csv", sheets.changes_header, cases, piece => {
-      sheets.change_rows(court, piece, recounts)
+    add_file(edit tree, "changes.csv", sheets.changes_header, findings, piece => {
+      sheets.change_rows(court, piece)
+    })
+
+    add_file(edit tree, "conflicts.csv", sheets.conflicts_header, findings, piece => {
+      sheets.conflict_rows(court, piece, recounts)
     })
   })
 }
 
-fn summary(revision: Revision) -> Text {
-  Revision { cases, recounts } = revision
-  deadlines = cases.sum(case => case.deadlines.size)
-  changes = cases.sum(case => changes_in(case.deadlines, recounts).size)
-  "{deadlines.with_noun("deadline", "deadlines")} checked, {changes.with_commas()} changed"
+fn summary(revision: Revision, findings: [Finding]) -> Text {
+  deadlines = revision.cases.sum(case => case.deadlines.size).with_noun("deadline", "deadlines")
+  changes = findings.sum(finding => finding.changes.size).with_commas()
+  conflicts = findings.sum(finding => finding.conflicts.size).with_noun("conflict", "conflicts")
+  "{deadlines} checked, {changes} changed, {conflicts}"
 }
 
 fn run(options: Options) {
@@ -70,8 +79,12 @@ fn run(options: Options) {
   court = read_court(folder)
   revision =
     read_file(folder, "cases.csv", text => revise(court, read_docket(text, court.rulebook)))
-  save_results(options.out.path(), court, revision) catch e { fail Failure.write_failed("{e}") }
-  Console.print(summary(revision))
+  findings = findings_of(court, revision, day_of(options.today))
+  save_results(options.out.path(), court, findings, revision.recounts) catch e {
+    fail Failure.write_failed("{e}")
+  }
+
+  Console.print(summary(revision, findings))
 }
 
 fn main() -> u8 {

@@ -5,7 +5,7 @@ import server/scenarios {
 }
 import ./fixtures { cases_csv, cases_with, closures_csv, holidays_csv, rules_json }
 
-const command = "court --out results"
+const command = "court --today 2027-01-14 --out results"
 
 fn with_example(scene: fn()) {
   files = [
@@ -28,7 +28,8 @@ fn result_rows(name: Str) -> List<Text> {
 
 test "the example's changed dates" with scenarios {
   with_example(() => {
-    expect run_command(command) == CommandResult { stdout: "10 deadlines checked, 5 changed\n" }
+    expect run_command(command)
+      == CommandResult { stdout: "10 deadlines checked, 5 changed, 6 conflicts\n" }
     expect result_rows("changes.csv") == [
       "case,filing,line,old_date,new_date,moved_by",
       "CV-101,Answer,2,2027-01-12,2027-01-14,Rule 6(c)",
@@ -36,6 +37,21 @@ test "the example's changed dates" with scenarios {
       "CV-104,Opposition,5,2027-01-15,2027-01-19,Rule 6(c)",
       "CV-106,Witness list,9,2027-01-12,2027-01-08,Rule 7(a)",
       "CV-107,Brief,10,2027-01-15,2027-01-19,Rule 6(c)",
+    ]
+  })
+}
+
+test "the example's conflicts" with scenarios {
+  with_example(() => {
+    expect run_command(command).exit_code == 0
+    expect result_rows("conflicts.csv") == [
+      "case,filing,line,date,conflict",
+      "CV-104,Reply,6,2027-01-15,reply before filing",
+      "CV-105,Expert report,8,2027-01-13,fixed on closed day",
+      "CV-105,Expert report,8,2027-01-13,fixed against count",
+      "CV-106,Witness list,9,2027-01-08,moved into past",
+      "CV-107,Reply brief,11,2027-01-15,reply before filing",
+      "CV-107,Brief,10,2027-01-19,crosses fixed date",
     ]
   })
 }

@@ -1,8 +1,10 @@
-// Explains a count in sentences that a party could check against a calendar.
+// Explains counts and conflicts in sentences that a party could check against a calendar.
 import ./calendar { Kinds, date_of }
+import ./conflicts { Conflict }
 import ./counting { Method, Stage }
 import ./court { Court }
-import ./revision { Recount }
+import ./docket { Deadline }
+import ./revision { Recount, dates_of }
 
 // Returns the citation of the rule that moved a date.
 pub fn moved_by(court: Court, recount: Recount) -> Str {
@@ -80,4 +82,39 @@ fn new_closures_met(court: Court, one: i32, other: i32) -> Text {
   }
 
   names.join(", ")
+}
+
+pub fn describe_conflict(
+  court: Court,
+  deadlines: [Deadline],
+  recounts: [Recount],
+  conflict: Conflict,
+) -> Text {
+  name = deadlines[conflict.at].filing
+  dates = dates_of(deadlines[conflict.at], recounts)
+  (was, now) = (date_of(dates.was), date_of(dates.now))
+  match conflict.kind {
+    :reply_before_filing(at) => {
+      filing = dates_of(deadlines[at], recounts)
+      history = if dates.was < filing.was { " It came first before the closure too." } else { "" }
+      "{name} is due on {now}, before the filing that it answers: "
+        + "{deadlines[at].filing}, due on {date_of(filing.now)}.{history}"
+    }
+    :crosses_fixed_date(at) => {
+      fixed = date_of(dates_of(deadlines[at], recounts).now)
+      side = if now < fixed { "before" } else if now == fixed { "on" } else { "after" }
+      "{name} moved from {was} to {now}, so it is now {side} the date that a judge fixed for "
+        + "{deadlines[at].filing}, {fixed}."
+    }
+    :fixed_on_closed_day => {
+      reason = court.now.schedule.why_closed(dates.now) else panic("the day was found closed")
+      "A judge fixed {name} for {now}, when the court is closed ({reason})."
+    }
+    :fixed_against_count(count) => {
+      recount = recounts[count]
+      "A judge fixed {name} for {now}. Without that order, {moved_by(court, recount)} would move "
+        + "it from {date_of(recount.was.due)} to {date_of(recount.now.due)}."
+    }
+    :moved_into_past => "{name} moved from {was} to {now}, which has already passed."
+  }
 }

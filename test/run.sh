@@ -20,13 +20,13 @@ expect_text() {
 
 example=$(dirname "$0")/../example
 
-expect_exit 0 "$PROGRAM" "$example" --out results
+expect_exit 0 "$PROGRAM" "$example" --today 2027-01-14 --out results
 expect_text results/changes.csv 'CV-101,Answer,2,2027-01-12,2027-01-14,Rule 6(c)'
 
-expect_exit 3 "$PROGRAM" "$example" --out results
+expect_exit 3 "$PROGRAM" "$example" --today 2027-01-14 --out results
 expect_text err 'exists'
 
-expect_exit 2 "$PROGRAM" missing --out other
+expect_exit 2 "$PROGRAM" missing --today 2027-01-14 --out other
 expect_text err 'no such file or folder'
 
 expect_exit 0 "$PROGRAM" --help
