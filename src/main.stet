@@ -4,11 +4,12 @@ import file_trees
 import io
 import system
 import time { Date }
-import ./calendar { day_of }
+import ./calendar { Day, day_of }
 import ./court { Court, read_closures, read_holidays, read_rules }
 import ./docket { read_docket }
 import ./findings { Finding, findings_of }
 import ./input { Mistakes }
+import ./notices { notices }
 import ./revision { Recount, Revision, revise }
 import ./sheets
 
@@ -54,7 +55,7 @@ fn add_file(
 }
 
 // The folder appears whole or not at all, and never replaces anything.
-fn save_results(out: Path, court: Court, findings: [Finding], recounts: [Recount]) {
+fn save_results(out: Path, court: Court, today: Day, findings: [Finding], recounts: [Recount]) {
   options = system.TreeOptions { max_total_bytes: Size.largest(), mode: 0o666 }
   file_trees.save_tree_with(out, options, (edit tree) => {
     add_file(edit tree, "changes.csv", sheets.changes_header, findings, piece => {
@@ -64,6 +65,14 @@ fn save_results(out: Path, court: Court, findings: [Finding], recounts: [Recount
     add_file(edit tree, "conflicts.csv", sheets.conflicts_header, findings, piece => {
       sheets.conflict_rows(court, piece, recounts)
     })
+
+    add_file(
+      edit tree,
+      "notices.txt",
+      "",
+      findings,
+      piece => notices(court, today, piece, recounts),
+    )
   })
 }
 
@@ -79,8 +88,9 @@ fn run(options: Options) {
   court = read_court(folder)
   revision =
     read_file(folder, "cases.csv", text => revise(court, read_docket(text, court.rulebook)))
-  findings = findings_of(court, revision, day_of(options.today))
-  save_results(options.out.path(), court, findings, revision.recounts) catch e {
+  today = day_of(options.today)
+  findings = findings_of(court, revision, today)
+  save_results(options.out.path(), court, today, findings, revision.recounts) catch e {
     fail Failure.write_failed("{e}")
   }
 

@@ -22,6 +22,8 @@ example=$(dirname "$0")/../example
 
 expect_exit 0 "$PROGRAM" "$example" --today 2027-01-14 --out results
 expect_text results/changes.csv 'CV-101,Answer,2,2027-01-12,2027-01-14,Rule 6(c)'
+expect_text results/conflicts.csv 'CV-104,Reply,6,2027-01-15,reply before filing'
+expect_text results/notices.txt 'Witness list is now due on 2027-01-08.'
 
 expect_exit 3 "$PROGRAM" "$example" --today 2027-01-14 --out results
 expect_text err 'exists'

@@ -1,0 +1,45 @@
+import ./findings { findings_of }
+import ./fixtures { harbor_court, january, revision_of }
+
+fn notices_for(rows: [Str]) -> Text {
+  (court, revision) = (harbor_court(), revision_of(rows))
+  notices(court, january(14), findings_of(court, revision, january(14)), revision.recounts)
+}
+
+test "a notice has the case's changes and its conflicts" {
+  rows = ["CV-1,Brief,after-service,2027-01-05,7,hand,,", "CV-1,Reply,,,,,2027-01-13,Brief"]
+  expect notices_for(rows) == """
+    Harbor County Superior Court
+    NOTICE OF CHANGED DEADLINES
+
+    Date: 2027-01-14
+    To all parties in case CV-1
+
+    Courthouse closed from 2027-01-12 through 2027-01-13: Winter storm.
+
+    Brief is now due on 2027-01-14. Rule 6(c) moved it from 2027-01-12.
+      Rule 6(a): 7 days after 2027-01-05 is 2027-01-12.
+      Rule 6(c): the court is closed on 2027-01-12 (Winter storm), so that rolls forward to 2027-01-14.
+
+    The following may need an order of the court. No date fixed by a judge has been moved.
+      Reply is due on 2027-01-13, before the filing that it answers: Brief, due on 2027-01-14.
+      Brief moved from 2027-01-12 to 2027-01-14, so it is now after the date that a judge fixed for Reply, 2027-01-13.
+      A judge fixed Reply for 2027-01-13, when the court is closed (Winter storm).
+
+    Clerk of the Court
+    {page_break}
+    """
+}
+
+test "a conflict alone gets a notice" {
+  text = notices_for(["CV-1,Brief,after-service,2026-12-29,14,mail,2027-01-15,"])
+  expect text.contains("NOTICE OF A SCHEDULING CONFLICT") and not text.contains("is now due")
+  expect text.contains("Without that order, Rule 6(c) would move it from 2027-01-15 to 2027-01-19.")
+}
+
+test "a conflict that the closure didn't cause says so" {
+  expect notices_for(["CV-1,Reply,,,,,2027-01-20,Brief", "CV-1,Brief,,,,,2027-01-21,"])
+    .contains("It came first before the closure too.")
+}
+
+expect notices_for(["CV-1,Answer,after-service,2027-01-04,21,hand,,"]) == ""
