@@ -27,9 +27,9 @@ pub const closures_csv: Str = embed "../example/closures.csv"
 pub const cases_csv: Str = embed "../example/cases.csv"
 
 // The court in example/, which has the same storm.
-pub fn harbor_court() -> Court {
+pub fn harbor_court(closures: Str = closures_csv) -> Court {
   rulebook = read_rules(rules_json)
-  Court(rulebook, read_holidays(holidays_csv), read_closures(closures_csv, rulebook))
+  Court(rulebook, read_holidays(holidays_csv), read_closures(closures, rulebook))
 }
 
 // Returns a cases.csv that has these rows.

@@ -40,9 +40,12 @@ pub fn add_explanation(edit out: Text, court: Court, recount: Recount, separator
       :first_roll | :last_roll => add_roll(edit out, court, method, from, to)
     }
 
-    if stage is :period | :delivery and stage == recount.cause() {
+    // A roll that wasn't needed before has already named the closure.
+    is_roll = stage is :first_roll | :last_roll
+    if stage == recount.cause() and not (is_roll and was.after(stage) == from) {
+      first = if to > from { from + 1 } else { from - 1 }
       out.add(" (it was {date_of(was.after(stage))} before the closure: ")
-      out.add("{new_closures_met(court, from + method.rule.direction.step, to)})")
+      out.add("{new_closures_met(court, first, to)})")
     }
 
     out.add(".")

@@ -1,9 +1,12 @@
-import ./fixtures { harbor_court, revision_of }
+import ./docket { read_docket }
+import ./fixtures { cases_with, closures_csv, harbor_court }
+import ./revision { revise }
 
 // Returns the rule that moved the date, and then the sentences.
-fn explained(count: Str) -> List<Text> {
-  court = harbor_court()
-  recount = revision_of(["A,Brief,{count},,"]).recounts[0]
+fn explained(count: Str, closures: Str = closures_csv) -> List<Text> {
+  court = harbor_court(closures)
+  recount =
+    revise(court, read_docket(cases_with(["A,Brief,{count},,"]), court.rulebook)).recounts[0]
   var text = "{moved_by(court, recount)}\n"
   add_explanation(edit text, court, recount, "\n")
   text.lines().map(line => "{line}")
@@ -34,4 +37,11 @@ test "so do days for delivery" {
     "Rule 7(e): for delivery by email, 2 days before 2027-01-14, counting only open days,"
       + " is 2027-01-08 (it was 2027-01-12 before the closure: Winter storm).",
   ]
+}
+
+test "a roll from a weekend into a closure names both" {
+  closures = "first,last,name,status\n2027-01-11,2027-01-11,Flood,new"
+  expect explained("after-service,2027-01-02,7,hand", closures).last()
+    == "Rule 6(c): the court is closed on 2027-01-09 (weekend), so that rolls forward to 2027-01-12"
+      + " (it was 2027-01-11 before the closure: Flood)."
 }
