@@ -40,6 +40,8 @@ pub data Schedule {
 
 // Returns the name of what closes the court on this day, or none if it's open.
 pub fn Schedule.why_closed(self, day: Day) -> Str? {
+  claim (result is not none) == is_closed(self, all_kinds, day)
+
   if @closures.first_where(each => each.days.has(day)) is some(closure) { return closure.name }
   if @holidays.first_where(each => each.days.has(day)) is some(holiday) { return holiday.name }
   if @weekend.has(weekday_of(day)) { "weekend" } else { none }
@@ -61,24 +63,79 @@ fn kinds_in_slot(slot: Int) -> Kinds {
   Kinds { weekends: slot % 2 == 1, holidays: slot / 2 % 2 == 1, closures: slot / 4 == 1 }
 }
 
+pub spec fn is_rising(days: [Day]) -> Bool {
+  every j in 0..days.size {
+    every i in 0..j { days[i] < days[j] }
+  }
+}
+
+pub spec fn is_listed(days: [Day], day: Int) -> Bool {
+  any each in days { each == day }
+}
+
+spec fn is_covered(closings: [Closing], day: Int) -> Bool {
+  any closing in closings { closing.days.first <= day <= closing.days.last }
+}
+
+// Whether the clerks' lists close a day for any of these reasons.
+pub spec fn is_closed(schedule: Schedule, kinds: Kinds, day: Int) -> Bool {
+  (kinds.weekends and schedule.weekend.has(Weekday.all[(day + 3).floor_mod(7)]))
+    or (kinds.holidays and is_covered(schedule.holidays, day))
+    or (kinds.closures and is_covered(schedule.closures, day))
+}
+
+pub spec fn are_closed_days(schedule: Schedule, kinds: Kinds, days: [Day]) -> Bool {
+  is_rising(days) and every day: Int {
+    is_listed(days, day)
+      == (schedule.known.first <= day <= schedule.known.last and is_closed(schedule, kinds, day))
+  }
+}
+
 // A schedule, with its closed days listed for each set of kinds that a rule could skip.
 pub type Calendar { pub readonly schedule: Schedule, days_by_slot: List<List<Day>> }
+  claim @days_by_slot.size == kind_sets
+  claim every slot in 0..kind_sets {
+    are_closed_days(@schedule, kinds_in_slot(slot), @days_by_slot[slot])
+  }
 
 pub fn Calendar.new(take schedule: Schedule) -> Calendar {
+  claim identical(result.schedule, old schedule)
+
   marks = mark_days(schedule)
   var days_by_slot = List<List<Day>>()
   for slot in 0..kind_sets {
-    days_by_slot.push(days_marked(schedule.known.first, marks, kinds_in_slot(slot)))
+    invariant days_by_slot.size == slot
+    invariant every done in 0..slot {
+      are_closed_days(schedule, kinds_in_slot(done), days_by_slot[done])
+    }
+
+    days_by_slot.push(days_marked(schedule, marks, kinds_in_slot(slot)))
   }
 
   Calendar { schedule, days_by_slot }
 }
 
 // Returns the days that are closed for any of these reasons, in rising order.
-pub fn Calendar.closed_days(self, kinds: Kinds) -> [Day] { @days_by_slot[kinds.slot()] }
+pub fn Calendar.closed_days(self, kinds: Kinds) -> [Day] {
+  claim are_closed_days(@schedule, kinds, result)
+
+  prove kinds_in_slot(kinds.slot()) == kinds
+  @days_by_slot[kinds.slot()]
+}
+
+spec fn are_marks_of(schedule: Schedule, marks: [Kinds]) -> Bool {
+  first = schedule.known.first
+  marks.size == schedule.known.last - first + 1 and every at, mark in marks {
+    mark.weekends == is_closed(schedule, Kinds { weekends: true }, first + at)
+      and mark.holidays == is_covered(schedule.holidays, first + at)
+      and mark.closures == is_covered(schedule.closures, first + at)
+  }
+}
 
 // Returns the reasons for which each known day is closed.
 fn mark_days(schedule: Schedule) -> List<Kinds> {
+  claim are_marks_of(schedule, result)
+
   is_holiday = covered_days(schedule.known, schedule.holidays)
   is_closure = covered_days(schedule.known, schedule.closures)
   List.filled_by(is_holiday.size, at => Kinds {
@@ -90,19 +147,36 @@ fn mark_days(schedule: Schedule) -> List<Kinds> {
 
 // Returns whether each known day is in any of the closings.
 fn covered_days(known: Span, closings: [Closing]) -> List<Bool> {
-  var is_covered = List.filled(known.last - known.first + 1, false)
-  for closing in closings {
+  claim result.size == known.last - known.first + 1
+  claim every at in 0..result.size { result[at] == is_covered(closings, known.first + at) }
+
+  var covered = List.filled(known.last - known.first + 1, false)
+  for index, closing in closings {
+    invariant every at in 0..covered.size {
+      covered[at] == is_covered(closings[..index], known.first + at)
+    }
+
     first: Int = max(closing.days.first, known.first) - known.first
     last: Int = min(closing.days.last, known.last) - known.first
-    for at in first..last + 1 { is_covered[at] = true }
+    if first <= last { covered[first..last + 1].fill(true) }
   }
 
-  is_covered
+  covered
 }
 
-fn days_marked(first: Day, marks: [Kinds], kinds: Kinds) -> List<Day> {
+fn days_marked(schedule: Schedule, marks: [Kinds], kinds: Kinds) -> List<Day> {
+  proved require are_marks_of(schedule, marks)
+  claim are_closed_days(schedule, kinds, result)
+
+  first = schedule.known.first
   var days = List<Day>()
   for at, mark in marks {
+    invariant is_rising(days) and every day in days { day < first + at }
+    invariant every day: Int {
+      is_listed(days, day) == (first <= day < first + at and is_closed(schedule, kinds, day))
+    }
+
+    prove mark.overlaps(kinds) == is_closed(schedule, kinds, first + at)
     if mark.overlaps(kinds) { days.push(i32(first + at)) }
   }
 

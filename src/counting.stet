@@ -1,6 +1,8 @@
 // Applies counting rules: a period, a roll past closed days, days for delivery, and another roll.
 import ./calendar { Calendar, Day, Kinds, Span, all_kinds }
-import ./sweep { Direction, Period, Row, count_days, lanes, roll_days }
+import ./sweep {
+  Direction, Period, Row, count_days, counted_singly, lanes, roll_days, rolled_singly,
+}
 
 // How a period is counted from its starting day, which is itself never counted.
 pub data Rule { citation: Text, direction: Direction, skips: Kinds, roll: Roll }
@@ -47,23 +49,116 @@ pub fn Trace.is_within(self, known: Span) -> Bool {
   known.has(@period_end) and known.has(@rolled) and known.has(@delivery_end) and known.has(@due)
 }
 
+// Each stage of the trace is where someone would get to by counting one day at a time.
+pub spec fn is_counted_singly(
+  calendar: Calendar,
+  method: Method,
+  count: Count,
+  found: Trace,
+) -> Bool {
+  (rule, delivery) = (method.rule, method.delivery)
+  closed = calendar.closed_days(all_kinds)
+  period_end =
+    counted_singly(calendar.closed_days(rule.skips), rule.direction, count.start, count.period)
+  rolled = if rule.roll.before_delivery {
+    rolled_singly(closed, rule.roll.direction, period_end)
+  } else {
+    period_end
+  }
+
+  delivery_end =
+    counted_singly(calendar.closed_days(delivery.skips), rule.direction, rolled, delivery.days)
+  found.period_end == period_end
+    and found.rolled == rolled
+    and found.delivery_end == delivery_end
+    and found.due == rolled_singly(closed, rule.roll.direction, delivery_end)
+}
+
 // Returns the trace of each count, in the same order.
 pub fn trace_all(calendar: Calendar, methods: [Method], counts: [Count]) -> List<Trace> {
-  // The lanes of a row have to skip the same days, so they all use one method.
-  var positions_by_method = List.filled(methods.size, List<Size>())
-  for at, count in counts { positions_by_method[count.method].push(at) }
+  claim result.size == counts.size
+  claim every at, count in counts {
+    count.method < methods.size
+      and is_counted_singly(calendar, methods[count.method], count, result[at])
+  }
 
+  // The lanes of a row have to skip the same days, so they all use one method.
+  groups = positions_by_method(methods.size, counts)
   var traces = List.filled(counts.size, Trace { period_end: 0, rolled: 0, delivery_end: 0, due: 0 })
   for index, method in methods {
-    for positions in positions_by_method[index].chunks(lanes) {
-      trace_row(calendar, method, counts, positions, edit traces)
+    invariant every at, count in counts {
+      if count.method < index {
+        is_counted_singly(calendar, methods[count.method], count, traces[at])
+      }
     }
+
+    trace_group(calendar, method, counts, groups[index], edit traces)
   }
 
   traces
 }
 
-// Fills in `traces` at up to a row of positions.
+fn positions_by_method(methods: Size, counts: [Count]) -> List<List<Size>> {
+  claim result.size == methods and every count in counts { count.method < methods }
+  claim every method, group in result {
+    every at: Size {
+      group.has(at) == (at < counts.size and counts[at].method == method)
+    }
+  }
+
+  var groups = List.filled(methods, List<Size>())
+  for next, count in counts {
+    invariant every at in 0..next { counts[at].method < methods }
+    invariant every method, group in groups {
+      every at: Size { group.has(at) == (at < next and counts[at].method == method) }
+    }
+
+    groups[count.method].push(next)
+  }
+
+  groups
+}
+
+// `traces` is right at these positions, and is the same as `before` at the others.
+spec fn is_filled_in(
+  calendar: Calendar,
+  method: Method,
+  counts: [Count],
+  positions: [Size],
+  before: [Trace],
+  traces: [Trace],
+) -> Bool {
+  before.size == counts.size and traces.size == counts.size and every at, count in counts {
+    if positions.has(at) {
+      is_counted_singly(calendar, method, count, traces[at])
+    } else {
+      traces[at] == before[at]
+    }
+  }
+}
+
+fn trace_group(
+  calendar: Calendar,
+  method: Method,
+  counts: [Count],
+  positions: [Size],
+  edit traces: [Trace],
+) {
+  require traces.size == counts.size
+  claim is_filled_in(calendar, method, counts, positions, old traces, traces)
+
+  var done: Size = 0
+  while done < positions.size {
+    invariant done <= positions.size
+    invariant is_filled_in(calendar, method, counts, positions[..done], old traces, traces)
+
+    end = min(done + lanes, positions.size)
+    trace_row(calendar, method, counts, positions[done..end], edit traces)
+    prove positions[..end] == positions[..done] + positions[done..end]
+    done = end
+  }
+}
+
 fn trace_row(
   calendar: Calendar,
   method: Method,
@@ -71,11 +166,17 @@ fn trace_row(
   positions: [Size],
   edit traces: [Trace],
 ) {
-  require 0 < positions.size <= lanes
+  require 0 < positions.size <= lanes, traces.size == counts.size
+  claim is_filled_in(calendar, method, counts, positions, old traces, traces)
 
   // Spare lanes repeat the last count, so that they don't widen the range of days to visit.
   var starts: Row = [0; lanes], periods: Row = [0; lanes]
   for k in 0..lanes {
+    invariant every lane in 0..k {
+      at = positions[min(lane, positions.size - 1)]
+      at < counts.size and starts[lane] == counts[at].start and periods[lane] == counts[at].period
+    }
+
     count = counts[positions[min(k, positions.size - 1)]]
     starts[k] = count.start
     periods[k] = count.period
@@ -96,11 +197,15 @@ fn trace_row(
   due = roll_days(closed, rule.roll.direction, delivery_ends)
 
   for k, at in positions {
+    invariant is_filled_in(calendar, method, counts, positions[..k], old traces, traces)
+
     traces[at] = Trace {
       period_end: period_ends[k],
       rolled: rolled[k],
       delivery_end: delivery_ends[k],
       due: due[k],
     }
+
+    prove is_counted_singly(calendar, method, counts[at], traces[at])
   }
 }
