@@ -1,6 +1,6 @@
 // Works out every deadline twice, without the new closures and with them, and says what moved it.
-import ./calendar { Span }
-import ./counting { Count, Stage, Trace, trace_all }
+import ./calendar { Span, all_kinds, is_closed }
+import ./counting { Count, Stage, Trace, is_counted_singly, trace_all }
 import ./court { Court }
 import ./docket { Case, Deadline, Docket }
 import ./input { Mistakes }
@@ -12,6 +12,27 @@ pub data Revision { cases: List<Case>, recounts: List<Recount> }
 
 // Fails if any count reaches days for which the holidays aren't known.
 pub fn revise(court: Court, take docket: Docket) -> Revision {
+  claim if succeeds {
+    result.cases == old docket.cases and result.recounts.size == old docket.counts.size
+  }
+
+  claim if succeeds {
+    every at, recount in result.recounts {
+      method = court.rulebook.methods[recount.count.method]
+      recount.count == (old docket.counts)[at]
+        and is_counted_singly(court.was, method, recount.count, recount.was)
+        and is_counted_singly(court.now, method, recount.count, recount.now)
+    }
+  }
+
+  // Whatever the rules say, nobody is sent to file on a day when the court is, or may be, closed.
+  claim if succeeds {
+    schedule = court.now.schedule
+    every recount in result.recounts {
+      schedule.known.has(recount.now.due) and not is_closed(schedule, all_kinds, recount.now.due)
+    }
+  }
+
   was = trace_all(court.was, court.rulebook.methods, docket.counts)
   now = trace_all(court.now, court.rulebook.methods, docket.counts)
   recounts = List.filled_by(docket.counts.size, at => Recount {
@@ -20,15 +41,16 @@ pub fn revise(court: Court, take docket: Docket) -> Revision {
     now: now[at],
   })
 
-  known = court.rulebook.known
-  if not recounts.all(recount => recount.is_within(known)) {
+  if not recounts.all(recount => recount.is_on_calendar(court)) {
     fail counts_off_calendar(court, docket.cases, recounts)
   }
 
   Revision { cases: docket.cases, recounts }
 }
 
-fn Recount.is_within(self, known: Span) -> Bool { @was.is_within(known) and @now.is_within(known) }
+fn Recount.is_on_calendar(self, court: Court) -> Bool {
+  @was.is_within(court.was.schedule.known) and @now.is_within(court.now.schedule.known)
+}
 
 fn counts_off_calendar(court: Court, cases: [Case], recounts: [Recount]) -> Mistakes {
   var mistakes = Mistakes {}
@@ -36,9 +58,7 @@ fn counts_off_calendar(court: Court, cases: [Case], recounts: [Recount]) -> Mist
   for case in cases {
     for deadline in case.deadlines {
       count = deadline.basis.count() else continue
-      if not recounts[count].is_within(court.rulebook.known) {
-        mistakes.add(deadline.line, message)
-      }
+      if not recounts[count].is_on_calendar(court) { mistakes.add(deadline.line, message) }
     }
   }
 
@@ -65,6 +85,22 @@ pub fn dates_of(deadline: Deadline, recounts: [Recount]) -> Dates {
 pub data Change { at: Size, recount: Recount }
 
 pub fn changes_in(deadlines: [Deadline], recounts: [Recount]) -> List<Change> {
+  // Every date that moved is listed, with its own old and new dates, and a judge's date never is.
+  claim every at, deadline in deadlines {
+    dates = dates_of(deadline, recounts)
+    if dates.was != dates.now {
+      any change in result { change.at == at }
+    }
+  }
+
+  claim every change in result {
+    change.at < deadlines.size
+      and deadlines[change.at].basis is :counted(count)
+      and count < recounts.size
+      and change.recount == recounts[count]
+      and change.recount.was.due != change.recount.now.due
+  }
+
   var changes = List<Change>()
   for at, deadline in deadlines {
     :counted(count) = deadline.basis else continue
