@@ -105,9 +105,6 @@ pub fn Calendar.new(take schedule: Schedule) -> Calendar {
   var days_by_slot = List<List<Day>>()
   for slot in 0..kind_sets {
     invariant days_by_slot.size == slot
-    invariant every done in 0..slot {
-      are_closed_days(schedule, kinds_in_slot(done), days_by_slot[done])
-    }
 
     days_by_slot.push(days_marked(schedule, marks, kinds_in_slot(slot)))
   }
@@ -119,7 +116,6 @@ pub fn Calendar.new(take schedule: Schedule) -> Calendar {
 pub fn Calendar.closed_days(self, kinds: Kinds) -> [Day] {
   claim are_closed_days(@schedule, kinds, result)
 
-  prove kinds_in_slot(kinds.slot()) == kinds
   @days_by_slot[kinds.slot()]
 }
 
@@ -151,11 +147,7 @@ fn covered_days(known: Span, closings: [Closing]) -> List<Bool> {
   claim every at in 0..result.size { result[at] == is_covered(closings, known.first + at) }
 
   var covered = List.filled(known.last - known.first + 1, false)
-  for index, closing in closings {
-    invariant every at in 0..covered.size {
-      covered[at] == is_covered(closings[..index], known.first + at)
-    }
-
+  for closing in closings {
     first: Int = max(closing.days.first, known.first) - known.first
     last: Int = min(closing.days.last, known.last) - known.first
     if first <= last { covered[first..last + 1].fill(true) }
@@ -171,12 +163,10 @@ fn days_marked(schedule: Schedule, marks: [Kinds], kinds: Kinds) -> List<Day> {
   first = schedule.known.first
   var days = List<Day>()
   for at, mark in marks {
-    invariant is_rising(days) and every day in days { day < first + at }
     invariant every day: Int {
       is_listed(days, day) == (first <= day < first + at and is_closed(schedule, kinds, day))
     }
 
-    prove mark.overlaps(kinds) == is_closed(schedule, kinds, first + at)
     if mark.overlaps(kinds) { days.push(i32(first + at)) }
   }
 

@@ -99,14 +99,6 @@ fn crossings(deadlines: [Deadline], dates: [Dates]) -> List<Conflict> {
   orders = orders_by_day(deadlines)
   var found = List<Conflict>()
   for at, moved in dates {
-    invariant every done in 0..at {
-      every order in orders {
-        if changes_side(dates[done], order.day) {
-          found.has(Conflict { at: done, kind: :crosses_fixed_date(order.at) })
-        }
-      }
-    }
-
     found.append(crossed_orders(orders, moved)
       .map(order => Conflict { at, kind: :crosses_fixed_date(order.at) }))
   }

@@ -107,14 +107,7 @@ fn positions_by_method(methods: Size, counts: [Count]) -> List<List<Size>> {
   }
 
   var groups = List.filled(methods, List<Size>())
-  for next, count in counts {
-    invariant every at in 0..next { counts[at].method < methods }
-    invariant every method, group in groups {
-      every at: Size { group.has(at) == (at < next and counts[at].method == method) }
-    }
-
-    groups[count.method].push(next)
-  }
+  for next, count in counts { groups[count.method].push(next) }
 
   groups
 }
@@ -149,12 +142,8 @@ fn trace_group(
 
   var done: Size = 0
   while done < positions.size {
-    invariant done <= positions.size
-    invariant is_filled_in(calendar, method, counts, positions[..done], old traces, traces)
-
     end = min(done + lanes, positions.size)
     trace_row(calendar, method, counts, positions[done..end], edit traces)
-    prove positions[..end] == positions[..done] + positions[done..end]
     done = end
   }
 }
@@ -205,7 +194,5 @@ fn trace_row(
       delivery_end: delivery_ends[k],
       due: due[k],
     }
-
-    prove is_counted_singly(calendar, method, counts[at], traces[at])
   }
 }

@@ -99,6 +99,8 @@ simd fn count_forward(skipped: [Day], starts: Row, periods: Row) -> Row {
     invariant every i in 0..skipped.size { (i < at) == (skipped[i] <= visited) }
     invariant nearest <= visited <= max_start and furthest <= 3 * max_start + visited
     invariant every k in 0..lanes { ends[k] <= furthest }
+
+    // Each end already allows for the days that have been visited.
     invariant every k in 0..lanes {
       is_on_track(skipped, :forward, starts[k], periods[k], visited, ends[k])
     }
@@ -135,6 +137,8 @@ simd fn count_backward(skipped: [Day], starts: Row, periods: Row) -> Row {
     invariant every i in 0..skipped.size { (i < at) == (skipped[i] < visited) }
     invariant -max_start <= visited <= nearest and furthest >= visited - 3 * max_start
     invariant every k in 0..lanes { ends[k] >= furthest }
+
+    // Each end already allows for the days that have been visited.
     invariant every k in 0..lanes {
       is_on_track(skipped, :backward, starts[k], periods[k], visited, ends[k])
     }
