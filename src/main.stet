@@ -91,7 +91,7 @@ fn run(options: Options) {
   today = day_of(options.today)
   findings = findings_of(court, revision, today)
   save_results(options.out.path(), court, today, findings, revision.recounts) catch e {
-    fail Failure.write_failed("{e}")
+    fail Failure.write_failed("can't create the folder {options.out.path()}: {e}")
   }
 
   Console.print(summary(revision, findings))
@@ -106,8 +106,7 @@ fn main() -> u8 {
         io.report(1, "deadlines: nothing was written")
       }
       :read_failed(message) => io.report(2, "deadlines: {system.unquoted_line(message)}")
-      :write_failed(message) =>
-        io.report(3, "deadlines: can't save the results: {system.unquoted_line(message)}")
+      :write_failed(message) => io.report(3, "deadlines: {system.unquoted_line(message)}")
     }
   }
 

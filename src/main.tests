@@ -83,7 +83,9 @@ test "a missing file is named" with scenarios {
 
 test "the results never replace a folder" with scenarios {
   with_example(() => {
-    expect run_command(command.replace("results", "court")).exit_code == 3
+    stderr = "deadlines: can't create the folder court: it already exists\n"
+    expect run_command(command.replace("results", "court"))
+      == CommandResult { exit_code: 3, stderr }
     expect scenarios.read_file("court/cases.csv") == cases_csv
   })
 }
