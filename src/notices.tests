@@ -1,5 +1,5 @@
 import ./findings { findings_of }
-import ./fixtures { harbor_court, january, revision_of }
+import ./fixtures { cases_csv, harbor_court, january, revision_of }
 
 fn notices_for(rows: [Str]) -> Text {
   (court, revision) = (harbor_court(), revision_of(rows))
@@ -39,7 +39,14 @@ test "a conflict alone gets a notice" {
 
 test "a conflict that the closure didn't cause says so" {
   expect notices_for(["CV-1,Reply,,,,,2027-01-20,Brief", "CV-1,Brief,,,,,2027-01-21,"])
-    .contains("It came first before the closure too.")
+    .contains("That was also so before the closure.")
 }
 
 expect notices_for(["CV-1,Answer,after-service,2027-01-04,21,hand,,"]) == ""
+
+test "a damaged docket gets notices or a reason, and never a panic" (position: u16, typo: u8) {
+  typos = "0123456789-,\"\n x"
+  var rows = copy cases_csv.lines()[1..].join("\n").bytes
+  rows[Int(position) % rows.size] = typos[Int(typo) % typos.size]
+  _ = notices_for([rows.utf8_lossy()]) catch e { expect not e.messages.is_empty() }
+}

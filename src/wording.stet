@@ -99,7 +99,7 @@ pub fn describe_conflict(
   match conflict.kind {
     :reply_before_filing(at) => {
       filing = dates_of(deadlines[at], recounts)
-      history = if dates.was < filing.was { " It came first before the closure too." } else { "" }
+      history = if dates.was < filing.was { " That was also so before the closure." } else { "" }
       "{name} is due on {now}, before the filing that it answers: "
         + "{deadlines[at].filing}, due on {date_of(filing.now)}.{history}"
     }
