@@ -13,3 +13,18 @@
 5. A reply that falls due before the filing it answers is always reported.
 6. Every date that changed is listed and gets a notice, which names the rule that moved it.
 7. I never get a partial set of results, and nothing of mine is overwritten.
+
+## Other rules
+- An old date is calculated from the calendar without the new closures. It isn't read from the docket.
+- A starting day never moves, even if it's closed or is the date of another deadline that moved.
+- A period of 0 days ends on its starting day, and then rolls like any other.
+- A rule that skips only closures skips every day of one, including its weekends.
+- The rule that moved a date is that of the stage at which the old and new counts part for good.
+- A reply that's due on the same day as its filing isn't a conflict.
+- An early reply or a judge's date on a closed day is reported even if the new closures didn't cause it, and its case gets a notice.
+- One bad row stops the whole run. All of a file's bad rows are listed, as far as any broken CSV. Bad `answers` are listed once the rows are right, and then counts that leave the calendar.
+- A starting day, a judge's date and a new closure's first day have to be within the calendar. Other holidays and closure days outside it are ignored.
+- Names are compared exactly, after spaces around them are dropped, and can't have control characters. Filings of one case may share a name, unless a reply answers that name.
+- Every column has to be in the header, in any order or case. Other columns and empty rows are ignored.
+- Cases are reported in the order in which they first appear. `line` is the deadline's line in cases.csv.
+- The two sheets are for spreadsheets, so a `'` is put before a cell that would run as a formula, or a case number that would be changed into a number or a date.
