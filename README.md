@@ -64,7 +64,7 @@ Proved, for every input that the program accepts:
 - A judge's date is never moved or listed as a change. Every date that moved is among its case's changes.
 - Every conflict of the first four kinds is among its case's conflicts.
 
-Only tested: reading the files, accepting good input and refusing bad, the calendar's weekdays, "moved into past", that no false conflict is reported, and gathering, wording and saving the results. Simulated crashes and disk failures test that the folder appears whole or not at all. test/large.py checks the built program's dates and conflicts for 500,000 deadlines against its own day-by-day count. Indexes and sums that aren't proved safe are checked at run time.
+Only tested: reading the files, accepting good input and refusing bad, the calendar's weekdays, which closures go into the old and new calendars, "moved into past", that no false conflict is reported, and gathering, wording and saving the results. Simulated crashes and disk failures test that the folder appears whole or not at all. test/large.py checks the built program's dates and conflicts for 500,000 deadlines against its own day-by-day count. Indexes and sums that aren't proved safe are checked at run time.
 
 ## Speed
 
