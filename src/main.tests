@@ -3,7 +3,9 @@ import csv
 import server/scenarios {
   CommandResult, check_all_or_nothing, check_concurrent, run_command, write_file,
 }
-import ./fixtures { cases_csv, cases_with, closures_csv, holidays_csv, rules_json }
+import ./fixtures { cases_csv, cases_with, closures_csv, holidays_csv, january, rules_json }
+import ./plain
+import ./samples { any_closures, any_docket, any_rules, damaged }
 
 const command = "court --today 2027-01-14 --out results"
 
@@ -96,4 +98,38 @@ test "whatever fails, the results are whole or missing" with scenarios {
 
 test "two runs at once don't mix their results" with scenarios {
   with_example(() => check_concurrent(command, command, busy: ["busy"]))
+}
+
+fn expect_plain_results(rules: Str, closures: Str, cases: Str) {
+  rulebook = read_rules(rules)
+  court = Court(rulebook, read_holidays(holidays_csv), read_closures(closures, rulebook))
+  with_example(() => {
+    write_file("court/rules.json", rules)
+    write_file("court/closures.csv", closures)
+    write_file("court/cases.csv", cases)
+    outcome = run_command(command)
+    expected = plain.results(court, january(14), cases) catch e {
+      expect outcome.exit_code == 1 and scenarios.read_file("results/notices.txt") is none
+      expect outcome.stderr.lines().size == e.messages.size + 1
+      return
+    }
+
+    expect outcome == CommandResult { stdout: expected.summary }
+    expect result_file("changes.csv") == expected.changes
+    expect result_file("conflicts.csv") == expected.conflicts
+    expect result_file("notices.txt") == expected.notices
+  })
+}
+
+test "the example gives the plain version's results" with scenarios {
+  expect_plain_results(rules_json, closures_csv, cases_csv)
+}
+
+test "so does any docket" (cases: u8, is_damaged: Bool) with scenarios {
+  docket = any_docket(cases % 8)
+  expect_plain_results(
+    any_rules(),
+    any_closures(),
+    if is_damaged { damaged(docket) } else { docket },
+  )
 }

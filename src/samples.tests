@@ -1,0 +1,146 @@
+// Makes up a court's files, with the odd names and layouts that real ones seldom have.
+import sim
+import ./calendar { date_of }
+import ./fixtures { closures_csv, january, rules_json }
+
+// These need quotes, a mark or care with their length, in the docket or in the results.
+const odd_names: List<Text> = [
+  "27-0012",
+  "007",
+  "ID",
+  "true",
+  "=A1",
+  "-5",
+  "(a)",
+  "a, b",
+  "a,-b",
+  "a - b",
+  "a;b",
+  "a@b",
+  "5\" pipe",
+  "§ 12",
+  "Réponse",
+  "答弁書",
+  "＝a",
+  "exactly 16 bytes",
+  "just over 16 byte",
+  "just over 16 bytf",
+  "long ".repeat(60) + "name",
+]
+
+fn any_name(plain: Str) -> Text {
+  if Sim.below(6) == 0 { sim.one_of(odd_names) } else { plain }
+}
+
+fn quoted(cell: Str) -> Text { "\"{cell.replace("\"", "\"\"")}\"" }
+
+fn as_cell(text: Str) -> Text {
+  if text.has(',') or text.has('"') { quoted(text) } else { text }
+}
+
+pub fn any_rules() -> Text {
+  var rules: Text = rules_json
+  for citation in ["Rule 6(a)", "Rule 6(c)", "Rule 7(a)", "Rule 7(e)"] {
+    rules = rules.replace(citation, any_name(citation).replace("\"", `\"`))
+  }
+
+  rules
+}
+
+pub fn any_closures() -> Text {
+  var closures: Text = closures_csv
+  for _ in 0..Sim.below(3) {
+    first = january(4) + i32(Sim.below(20))
+    last = first + i32(Sim.below(4))
+    closures.add("{date_of(first)},{date_of(last)},{as_cell(any_name("Flood"))},new\n")
+  }
+
+  closures
+}
+
+fn any_date() -> Text { "{date_of(january(1) + i32(Sim.below(30)))}" }
+
+// Returns rule, start, period and delivery.
+fn any_count() -> List<Text> {
+  (rule, delivery) = sim.one_of([
+    ("after-service", "hand"),
+    ("after-service", "mail"),
+    ("before-hearing", "hand"),
+    ("before-hearing", "mail"),
+    ("before-hearing", "email"),
+  ])
+  [rule, any_date(), "{Sim.below(20)}", delivery]
+}
+
+fn any_case(number: Str) -> List<List<Text>> {
+  var filings = List<Text>(), rows = List<List<Text>>()
+  for at in 0..sim.one_of([1, 2, 3, 5, 8, 40]) {
+    filing = any_name("Filing {at}")
+    if filings.has(filing) { continue }
+    answers: Text = if not filings.is_empty() and Sim.below(3) == 0 {
+      sim.one_of(filings)
+    } else {
+      ""
+    }
+
+    fixed: Text = if Sim.below(4) == 0 { any_date() } else { "" }
+    count = if fixed != "" and Sim.below(2) == 0 { List<Text>.filled(4, "") } else { any_count() }
+    var row: List<Text> = [number, filing]
+    row.extend(count)
+    row.extend([fixed, answers, "a note"])
+    rows.push(row)
+    filings.push(filing)
+  }
+
+  rows
+}
+
+fn shuffle<T: Any>(edit items: [T]) {
+  for at in 1..items.size { items.swap(at, Sim.below(at + 1)) }
+}
+
+// Returns a cases.csv that has no mistakes.
+pub fn any_docket(cases: Int) -> Text {
+  var rows = List<List<Text>>()
+  for number in Set.of(List.filled_by(cases, at => any_name("CV-{at}"))) {
+    rows.append(any_case(number))
+  }
+
+  shuffle(edit rows)
+  rows.insert(
+    0,
+    "case,Filing,rule,start,period,delivery,fixed,answers,note".split(',').map(x => "{x}"),
+  )
+
+  var columns = List.filled_by(8 + Sim.below(2), at => at)
+  if Sim.below(2) == 0 { shuffle(edit columns) }
+  (ending, is_untidy) = (sim.one_of(["\n", "\r\n"]), Sim.below(3) == 0)
+  lines = rows.map(row => {
+    cells = columns.map(at => match if is_untidy { Sim.below(60) } else { 59 } {
+      0..=9 => quoted(row[at])
+      10 => as_cell(" {row[at]}")
+      11 => as_cell("{row[at]}\t")
+      12 if at == 8 => quoted("two\nlines")
+      else => as_cell(row[at])
+    })
+
+    gap = if is_untidy and Sim.below(20) == 0 { ending } else { "" }
+    "{gap}{cells.join(",")}"
+  })
+
+  "{sim.one_of(["", "\u{feff}"])}{lines.join(ending)}{sim.one_of(["", ending])}"
+}
+
+// Overwrites or inserts a few characters.
+pub fn damaged(text: Str) -> Text {
+  var chars = text.char_list()
+  for _ in 0..1 + Sim.below(3) {
+    (at, typo) = (
+      Sim.below(chars.size),
+      sim.one_of("0123456789-,,\"\"\r\n\t x.é\u{0}\u{7f}\u{202e}".char_list()),
+    )
+    if Sim.below(2) == 0 { chars[at] = typo } else { chars.insert(at, typo) }
+  }
+
+  chars.map(char => "{char}").join("")
+}
