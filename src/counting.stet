@@ -25,6 +25,14 @@ pub data Trace { period_end: i32, rolled: i32, delivery_end: i32, due: i32 }
 
 pub type Stage = period | first_roll | delivery | last_roll
 
+pub fn Method.citation(self, stage: Stage) -> Str {
+  match stage {
+    :period => @rule.citation
+    :first_roll | :last_roll => @rule.roll.citation
+    :delivery => @delivery.citation
+  }
+}
+
 pub fn Trace.before(self, stage: Stage, start: Day) -> i32 {
   match stage {
     :period => start

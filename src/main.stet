@@ -4,14 +4,15 @@ import file_trees
 import io
 import system
 import time { Date }
-import ./calendar { Day, day_of }
+import ./calendar { day_of }
 import ./court { Court, read_closures, read_holidays, read_rules }
 import ./docket { read_docket }
 import ./findings { Finding, findings_of }
 import ./input { Mistakes }
-import ./notices { notices }
-import ./revision { Recount, Revision, revise }
+import ./notices { add_notices }
+import ./revision { Revision, revise }
 import ./sheets
+import ./wording { Wording }
 
 // Recalculates every open filing deadline after a courthouse closes.
 data Options {
@@ -46,33 +47,34 @@ fn add_file(
   name: Str,
   header: Str,
   findings: [Finding],
-  render: pure fn([Finding]) -> Text,
+  render: pure fn(edit List<u8>, [Finding]),
 ) {
   tree.add_file(name, add => {
     add(header)
-    for piece in findings.chunks(cases_per_piece) { add(render(piece)) }
+    var bytes = List<u8>()
+    for piece in findings.chunks(cases_per_piece) {
+      bytes.clear()
+      render(edit bytes, piece)
+      add(bytes)
+    }
   })
 }
 
 // The folder appears whole or not at all, and never replaces anything.
-fn save_results(out: Path, court: Court, today: Day, findings: [Finding], recounts: [Recount]) {
+fn save_results(out: Path, wording: Wording, findings: [Finding]) {
   options = system.TreeOptions { max_total_bytes: Size.largest(), mode: 0o666 }
   file_trees.save_tree_with(out, options, (edit tree) => {
-    add_file(edit tree, "changes.csv", sheets.changes_header, findings, piece => {
-      sheets.change_rows(court, piece)
+    add_file(edit tree, "changes.csv", sheets.changes_header, findings, (edit bytes, piece) => {
+      sheets.add_change_rows(edit bytes, wording, piece)
     })
 
-    add_file(edit tree, "conflicts.csv", sheets.conflicts_header, findings, piece => {
-      sheets.conflict_rows(court, piece, recounts)
+    add_file(edit tree, "conflicts.csv", sheets.conflicts_header, findings, (edit bytes, piece) => {
+      sheets.add_conflict_rows(edit bytes, wording, piece)
     })
 
-    add_file(
-      edit tree,
-      "notices.txt",
-      "",
-      findings,
-      piece => notices(court, today, piece, recounts),
-    )
+    add_file(edit tree, "notices.txt", "", findings, (edit bytes, piece) => {
+      add_notices(edit bytes, wording, piece)
+    })
   })
 }
 
@@ -90,7 +92,7 @@ fn run(options: Options) {
     read_file(folder, "cases.csv", text => revise(court, read_docket(text, court.rulebook)))
   today = day_of(options.today)
   findings = findings_of(court, revision, today)
-  save_results(options.out.path(), court, today, findings, revision.recounts) catch e {
+  save_results(options.out.path(), Wording(court, today), findings) catch e {
     fail Failure.write_failed("can't create the folder {options.out.path()}: {e}")
   }
 

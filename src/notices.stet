@@ -1,25 +1,38 @@
 // The notices that go to the parties, one for each case.
-import ./calendar { Day, date_of }
+import ./calendar { date_of }
 import ./court { Court }
-import ./findings { Finding }
-import ./revision { Recount }
-import ./wording
+import ./findings { Finding, ListedChange, moved_by }
+import ./wording { Wording }
 
 const page_break = "\u{c}"
+const ending = "\nClerk of the Court\n{page_break}"
 
-pub fn notices(court: Court, today: Day, findings: [Finding], recounts: [Recount]) -> Text {
-  closures = closure_lines(court)
-  var out = ""
+const before_conflicts =
+  "\nThe following may need an order of the court. No date fixed by a judge has been moved.\n"
+
+pub fn add_notices(edit out: List<u8>, wording: Wording, findings: [Finding]) {
+  with_changes = opening(wording, "CHANGED DEADLINES")
+  without_changes = opening(wording, "A SCHEDULING CONFLICT")
+  closures = "\n{closure_lines(wording.court)}"
   for finding in findings {
-    subject = if finding.changes.is_empty() { "A SCHEDULING CONFLICT" } else { "CHANGED DEADLINES" }
-    out.add("{court.rulebook.court_name}\nNOTICE OF {subject}\n\n")
-    out.add("Date: {date_of(today)}\nTo all parties in case {finding.case.number}\n{closures}")
-    add_changes(edit out, court, finding)
-    add_conflicts(edit out, court, finding, recounts)
-    out.add("\nClerk of the Court\n{page_break}")
-  }
+    out.extend(if finding.changes.is_empty() { without_changes } else { with_changes })
+    out.extend(finding.number)
+    out.extend(closures)
+    for change in finding.changes { add_change(edit out, wording, change) }
+    if not finding.conflicts.is_empty() { out.extend(before_conflicts) }
+    for conflict in finding.conflicts {
+      out.extend("  ")
+      wording.add_conflict(edit out, conflict)
+      out.push('\n')
+    }
 
-  out
+    out.extend(ending)
+  }
+}
+
+fn opening(wording: Wording, subject: Str) -> Text {
+  "{wording.court.rulebook.court_name}\nNOTICE OF {subject}\n\n"
+    + "Date: {date_of(wording.today)}\nTo all parties in case "
 }
 
 fn closure_lines(court: Court) -> Text {
@@ -33,24 +46,17 @@ fn closure_lines(court: Court) -> Text {
   lines
 }
 
-fn add_changes(edit out: Text, court: Court, finding: Finding) {
-  for change in finding.changes {
-    recount = change.recount
-    out.add(
-      "\n{finding.case.deadlines[change.at].filing} is now due on {date_of(recount.now.due)}. "
-    )
-    out.add("{wording.moved_by(court, recount)} moved it from {date_of(recount.was.due)}.\n  ")
-    wording.add_explanation(edit out, court, recount, "\n  ")
-    out.add("\n")
-  }
-}
-
-fn add_conflicts(edit out: Text, court: Court, finding: Finding, recounts: [Recount]) {
-  if finding.conflicts.is_empty() { return }
-  out.add(
-    "\nThe following may need an order of the court. No date fixed by a judge has been moved.\n"
-  )
-  for conflict in finding.conflicts {
-    out.add("  {wording.describe_conflict(court, finding.case.deadlines, recounts, conflict)}\n")
-  }
+fn add_change(edit out: List<u8>, wording: Wording, change: ListedChange) {
+  recount = change.recount
+  out.push('\n')
+  out.extend(change.filing)
+  out.extend(" is now due on ")
+  wording.add_date(edit out, recount.now.due)
+  out.extend(". ")
+  out.extend(moved_by(wording.court, recount))
+  out.extend(" moved it from ")
+  wording.add_date(edit out, recount.was.due)
+  out.extend(".\n  ")
+  wording.add_explanation(edit out, recount, "\n  ")
+  out.push('\n')
 }

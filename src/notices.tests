@@ -3,7 +3,9 @@ import ./fixtures { cases_csv, harbor_court, january, revision_of }
 
 fn notices_for(rows: [Str]) -> Text {
   (court, revision) = (harbor_court(), revision_of(rows))
-  notices(court, january(14), findings_of(court, revision, january(14)), revision.recounts)
+  var out = List<u8>()
+  add_notices(edit out, Wording(court, january(14)), findings_of(court, revision, january(14)))
+  out.utf8_lossy()
 }
 
 test "a notice has the case's changes and its conflicts" {

@@ -1,61 +1,80 @@
 // Explains counts and conflicts in sentences that a party could check against a calendar.
-import ./calendar { Kinds, date_of }
-import ./conflicts { Conflict }
-import ./counting { Method, Stage }
+import hint
+import ./calendar { Closing, Day, Kinds, Schedule, date_of }
+import ./counting { Method }
 import ./court { Court }
-import ./docket { Deadline }
-import ./revision { Recount, dates_of }
+import ./findings { ListedConflict }
+import ./revision { Recount }
 
-// Returns the citation of the rule that moved a date.
-pub fn moved_by(court: Court, recount: Recount) -> Str {
-  citation(court.rulebook.methods[recount.count.method], recount.cause())
+// The parts of a method's sentences that are the same for every count.
+data Phrases {
+  period: Text,  // as in "Rule 6(a): "
+  side: Text,    // " after "
+  period_is: Text,
+  roll: Text,
+  rolls_to: Text,
+  delivery: Text,
+  delivery_is: Text,
 }
 
-fn citation(method: Method, stage: Stage) -> Str {
-  match stage {
-    :period => method.rule.citation
-    :first_roll | :last_roll => method.rule.roll.citation
-    :delivery => method.delivery.citation
+data DayWords { date: [u8; 10], why_closed: Text? }
+
+// The results repeat a few phrases and dates millions of times, so those are spelled out in
+// advance.
+pub type Wording {
+  pub readonly court: read Court,
+  pub readonly today: Day,
+  phrases: List<Phrases>,
+  first_day: Int,
+  days: List<DayWords>,
+}
+
+// A calendar can span thousands of years, so days that are further away are spelled out as needed.
+const days_around_today = 4096
+
+pub fn Wording.new(court: Court, today: Day) -> Wording {
+  known = court.rulebook.known
+  first_day = max(Int(known.first), today - days_around_today)
+  last_day = min(Int(known.last), today + days_around_today)
+  schedule = court.now.schedule
+  near = Schedule {
+    known,
+    weekend: schedule.weekend,
+    holidays: schedule.holidays.filter(each => meets(each, first_day, last_day)),
+    closures: schedule.closures.filter(each => meets(each, first_day, last_day)),
+  }
+
+  days = List.filled_by(max(last_day - first_day + 1, 0), at => {
+    day = i32(first_day + at)
+    var date = [u8(0); 10]
+    date.copy_from("{date_of(day)}")
+    DayWords { date, why_closed: near.why_closed(day) }
+  })
+
+  Wording { court, today, phrases: court.rulebook.methods.map(phrases_of), first_day, days }
+}
+
+fn meets(closing: Closing, first: Int, last: Int) -> Bool {
+  closing.days.first <= last and first <= closing.days.last
+}
+
+fn phrases_of(method: Method) -> Phrases {
+  Method { rule, delivery_name, delivery } = method
+  side = if rule.direction is :forward { " after " } else { " before " }
+  days = Int(delivery.days).with_noun("day", "days")
+  Phrases {
+    period: "{rule.citation}: ",
+    side,
+    period_is: is_after(rule.skips),
+    roll: "{rule.roll.citation}: the court is closed on ",
+    rolls_to: "), so that rolls {rule.roll.direction.name} to ",
+    delivery: "{delivery.citation}: for delivery by {delivery_name}, {days}{side}",
+    delivery_is: is_after(delivery.skips),
   }
 }
 
-// Adds a sentence for each stage of a changed date's new count, leaving out those that did nothing.
-pub fn add_explanation(edit out: Text, court: Court, recount: Recount, separator: Str) {
-  Recount { count, was, now } = recount
-  method = court.rulebook.methods[count.method]
-  for stage in Stage.all {
-    (from, to) = (now.before(stage, count.start), now.after(stage))
-    if stage is not :period {
-      if from == to { continue }
-      out.add(separator)
-    }
-
-    out.add("{citation(method, stage)}: ")
-    match stage {
-      :period => add_count(edit out, method, count.period, method.rule.skips, from, to)
-      :delivery => {
-        out.add("for delivery by {method.delivery_name}, ")
-        add_count(edit out, method, method.delivery.days, method.delivery.skips, from, to)
-      }
-      :first_roll | :last_roll => add_roll(edit out, court, method, from, to)
-    }
-
-    // A roll that wasn't needed before has already named the closure.
-    is_roll = stage is :first_roll | :last_roll
-    if stage == recount.cause() and not (is_roll and was.after(stage) == from) {
-      first = if to > from { from + 1 } else { from - 1 }
-      out.add(" (it was {date_of(was.after(stage))} before the closure: ")
-      out.add("{new_closures_met(court, first, to)})")
-    }
-
-    out.add(".")
-  }
-}
-
-fn add_count(edit out: Text, method: Method, days: Int, skips: Kinds, from: i32, to: i32) {
-  side = if method.rule.direction is :forward { "after" } else { "before" }
-  left_out = not_counting(skips.weekends, skips.holidays, skips.closures)
-  out.add("{days.with_noun("day", "days")} {side} {date_of(from)}{left_out} is {date_of(to)}")
+fn is_after(skips: Kinds) -> Text {
+  "{not_counting(skips.weekends, skips.holidays, skips.closures)} is "
 }
 
 table not_counting(weekends: Bool, holidays: Bool, closures: Bool) -> Str {
@@ -69,55 +88,180 @@ table not_counting(weekends: Bool, holidays: Bool, closures: Bool) -> Str {
   true  | true  | true  => ", counting only open days,"
 }
 
-fn add_roll(edit out: Text, court: Court, method: Method, from: i32, to: i32) {
-  reason = court.now.schedule.why_closed(from) else panic("only a closed day is rolled")
-  out.add("the court is closed on {date_of(from)} ({reason}), ")
-  out.add("so that rolls {method.rule.roll.direction.name} to {date_of(to)}")
+pub inline fn Wording.add_date(self, edit out: List<u8>, day: i32) {
+  if @days.get(day - @first_day) is some(words) {
+    out.extend(words.date)
+  } else {
+    add_far_date(edit out, day)
+  }
 }
 
-// Names the new closures that have a day from `one` to `other`, which may be in either order.
-fn new_closures_met(court: Court, one: i32, other: i32) -> Text {
-  var names = List<Str>()
-  for closure in court.new_closures {
-    if closure.days.first <= max(one, other) and min(one, other) <= closure.days.last {
-      names.push_unique(closure.name)
+fn add_far_date(edit out: List<u8>, day: i32) {
+  hint.no_inline()
+  out.extend("{date_of(day)}")
+}
+
+fn Wording.why_closed(self, day: i32) -> Str {
+  if @days.get(day - @first_day) is some(words) and words.why_closed is some(name) { return name }
+  @court.now.schedule.why_closed(day) else panic("the day was found closed")
+}
+
+// Adds a sentence for each stage of a changed date's new count, leaving out those that did nothing.
+pub inline fn Wording.add_explanation(self, edit out: List<u8>, recount: Recount, separator: Str) {
+  Recount { count, was, now } = recount
+  (phrases, cause) = (@phrases[count.method], recount.cause())
+
+  out.extend(phrases.period)
+  add_days(edit out, count.period)
+  out.extend(phrases.side)
+  @add_span(edit out, count.start, phrases.period_is, now.period_end)
+  if cause is :period {
+    @add_cause(edit out, count.start, was.period_end, now.period_end)
+  }
+
+  out.push('.')
+
+  if now.rolled != now.period_end {
+    out.extend(separator)
+    @add_roll(edit out, phrases, now.period_end, now.rolled)
+    if cause is :first_roll {
+      @add_roll_cause(edit out, now.period_end, was.rolled, now.rolled)
+    }
+
+    out.push('.')
+  }
+
+  if now.delivery_end != now.rolled {
+    out.extend(separator)
+    out.extend(phrases.delivery)
+    @add_span(edit out, now.rolled, phrases.delivery_is, now.delivery_end)
+    if cause is :delivery {
+      @add_cause(edit out, now.rolled, was.delivery_end, now.delivery_end)
+    }
+
+    out.push('.')
+  }
+
+  if now.due != now.delivery_end {
+    out.extend(separator)
+    @add_roll(edit out, phrases, now.delivery_end, now.due)
+    if cause is :last_roll {
+      @add_roll_cause(edit out, now.delivery_end, was.due, now.due)
+    }
+
+    out.push('.')
+  }
+}
+
+inline fn add_days(edit out: List<u8>, days: Int) {
+  if days == 1 { return out.extend("1 day") }
+  if days < 1000 { out.extend_number(days, 10) } else { out.extend(days.with_commas()) }
+  out.extend(" days")
+}
+
+inline fn Wording.add_span(self, edit out: List<u8>, from: i32, between: Str, to: i32) {
+  @add_date(edit out, from)
+  out.extend(between)
+  @add_date(edit out, to)
+}
+
+fn Wording.add_roll(self, edit out: List<u8>, phrases: Phrases, from: i32, to: i32) {
+  out.extend(phrases.roll)
+  @add_date(edit out, from)
+  out.extend(" (")
+  out.extend(@why_closed(from))
+  out.extend(phrases.rolls_to)
+  @add_date(edit out, to)
+}
+
+// A roll that wasn't needed before has already named the closure.
+inline fn Wording.add_roll_cause(self, edit out: List<u8>, from: i32, was: i32, now: i32) {
+  if was != from { @add_cause(edit out, from, was, now) }
+}
+
+// Names the new closures that a stage met on its way from `from` to `now`.
+fn Wording.add_cause(self, edit out: List<u8>, from: i32, was: i32, now: i32) {
+  out.extend(" (it was ")
+  @add_date(edit out, was)
+  out.extend(" before the closure: ")
+  next = if now > from { from + 1 } else { from - 1 }
+
+  // The first name is kept apart, so that the usual single closure needs no list.
+  var first: Str? = none, others = List<Str>()
+  for closure in @court.new_closures {
+    if not meets(closure, min(next, now), max(next, now)) { continue }
+    if first is none {
+      first = closure.name[..]
+      out.extend(closure.name)
+    } else if first != closure.name[..] and not others.has(closure.name) {
+      others.push(closure.name)
+      out.extend(", ")
+      out.extend(closure.name)
     }
   }
 
-  names.join(", ")
+  out.push(')')
 }
 
-pub fn describe_conflict(
-  court: Court,
-  deadlines: [Deadline],
-  recounts: [Recount],
-  conflict: Conflict,
-) -> Text {
-  name = deadlines[conflict.at].filing
-  dates = dates_of(deadlines[conflict.at], recounts)
-  (was, now) = (date_of(dates.was), date_of(dates.now))
+pub fn Wording.add_conflict(self, edit out: List<u8>, conflict: ListedConflict) {
+  ListedConflict { filing, dates, other, .. } = conflict
   match conflict.kind {
-    :reply_before_filing(at) => {
-      filing = dates_of(deadlines[at], recounts)
-      history = if dates.was < filing.was { " That was also so before the closure." } else { "" }
-      "{name} is due on {now}, before the filing that it answers: "
-        + "{deadlines[at].filing}, due on {date_of(filing.now)}.{history}"
+    :reply_before_filing => {
+      out.extend(filing)
+      out.extend(" is due on ")
+      @add_date(edit out, dates.now)
+      out.extend(", before the filing that it answers: ")
+      out.extend(conflict.other_name)
+      out.extend(", due on ")
+      @add_date(edit out, other.now)
+      if dates.was < other.was { out.extend(". That was also so before the closure") }
     }
-    :crosses_fixed_date(at) => {
-      fixed = date_of(dates_of(deadlines[at], recounts).now)
-      side = if now < fixed { "before" } else if now == fixed { "on" } else { "after" }
-      "{name} moved from {was} to {now}, so it is now {side} the date that a judge fixed for "
-        + "{deadlines[at].filing}, {fixed}."
+    :crosses_fixed_date => {
+      out.extend(filing)
+      out.extend(" moved from ")
+      @add_span(edit out, dates.was, " to ", dates.now)
+      out.extend(", so it is now ")
+      out.extend(
+        if dates.now < other.now {
+          "before"
+        } else if dates.now == other.now {
+          "on"
+        } else {
+          "after"
+        }
+      )
+      out.extend(" the date that a judge fixed for ")
+      out.extend(conflict.other_name)
+      out.extend(", ")
+      @add_date(edit out, other.now)
     }
     :fixed_on_closed_day => {
-      reason = court.now.schedule.why_closed(dates.now) else panic("the day was found closed")
-      "A judge fixed {name} for {now}, when the court is closed ({reason})."
+      @add_order(edit out, filing, dates.now)
+      out.extend(", when the court is closed (")
+      out.extend(@why_closed(dates.now))
+      out.push(')')
     }
-    :fixed_against_count(count) => {
-      recount = recounts[count]
-      "A judge fixed {name} for {now}. Without that order, {moved_by(court, recount)} would move "
-        + "it from {date_of(recount.was.due)} to {date_of(recount.now.due)}."
+    :fixed_against_count => {
+      @add_order(edit out, filing, dates.now)
+      out.extend(". Without that order, ")
+      out.extend(conflict.other_name)
+      out.extend(" would move it from ")
+      @add_span(edit out, other.was, " to ", other.now)
     }
-    :moved_into_past => "{name} moved from {was} to {now}, which has already passed."
+    :moved_into_past => {
+      out.extend(filing)
+      out.extend(" moved from ")
+      @add_span(edit out, dates.was, " to ", dates.now)
+      out.extend(", which has already passed")
+    }
   }
+
+  out.push('.')
+}
+
+inline fn Wording.add_order(self, edit out: List<u8>, filing: [u8], day: i32) {
+  out.extend("A judge fixed ")
+  out.extend(filing)
+  out.extend(" for ")
+  @add_date(edit out, day)
 }

@@ -1,15 +1,16 @@
 import ./docket { read_docket }
-import ./fixtures { cases_with, closures_csv, harbor_court }
+import ./findings { moved_by }
+import ./fixtures { cases_with, closures_csv, harbor_court, january }
 import ./revision { revise }
 
 // Returns the rule that moved the date, and then the sentences.
-fn explained(count: Str, closures: Str = closures_csv) -> List<Text> {
+fn explained(count: Str, closures: Str = closures_csv, today: Day = january(14)) -> List<Text> {
   court = harbor_court(closures)
   recount =
     revise(court, read_docket(cases_with(["A,Brief,{count},,"]), court.rulebook)).recounts[0]
-  var text = "{moved_by(court, recount)}\n"
-  add_explanation(edit text, court, recount, "\n")
-  text.lines().map(line => "{line}")
+  var out = concat([moved_by(court, recount), "\n"])
+  Wording(court, today).add_explanation(edit out, recount, "\n")
+  out.utf8_lossy().lines().map(line => "{line}")
 }
 
 test "a roll past the storm pushes the days for mail into a long weekend" {
@@ -44,4 +45,17 @@ test "a roll from a weekend into a closure names both" {
   expect explained("after-service,2027-01-02,7,hand", closures).last()
     == "Rule 6(c): the court is closed on 2027-01-09 (weekend), so that rolls forward to 2027-01-12"
       + " (it was 2027-01-11 before the closure: Flood)."
+}
+
+test "days that are far from today are worded in the same way" {
+  count = "after-service,2026-12-22,21,mail"
+  today = each(0, january(15) + days_around_today, january(15) - days_around_today)
+  expect explained(count, today: today) == explained(count)
+}
+
+test "a long period has commas" {
+  days = each(0, 1, 2, 999, 1000, 1_234_567)
+  var out = List<u8>()
+  add_days(edit out, days)
+  expect out.utf8_lossy() == days.with_noun("day", "days")
 }

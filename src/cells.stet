@@ -1,0 +1,114 @@
+// Writes the cells of a sheet exactly as csv.Writer.for_people would, but in place. It only knows
+// what to do with ordinary text, and asks the library about anything that might be a formula.
+import csv
+import hint
+import masks
+
+// A row that's being written. After a cell that a spreadsheet could misread, all are quoted.
+pub type Row { quotes_all: Bool }
+
+const block = 32
+
+// A spreadsheet would turn a case number such as 27-0012 into a date, unless it's marked.
+fn new_writer() -> csv.Writer { csv.Writer.for_people(',', [:words]) }
+
+// The first cells of some rows. They're prepared together, since only the library knows which of
+// them look like numbers.
+pub type FirstCells { text: Text, starts: List<Size> }
+
+pub fn FirstCells.new(names: [[u8]]) -> FirstCells {
+  var writer = new_writer(), starts = List<Size>.filled(names.size + 1, 0)
+  for at, name in names {
+    writer.write_cell(name.utf8() else panic("a name is text"))
+    writer.write_cell("0")
+    writer.end_row()
+    starts[at + 1] = writer.pending_bytes()
+  }
+
+  FirstCells { text: writer.take_text(), starts }
+}
+
+// Adds one of the cells, to begin a row.
+pub inline fn FirstCells.begin_row(self, edit out: List<u8>, at: Size) -> Row {
+  (cell, row) = without_probe(@text.bytes[@starts[at]..@starts[at + 1] - 2])
+  out.extend(cell)
+  row
+}
+
+// The library is given a 0 after each cell, to see whether it has begun to quote everything.
+fn without_probe(line: [u8]) -> ([u8], Row) {
+  quotes_all = line[line.size - 1] == '"'
+  (line[..line.size - if quotes_all { 4 } else { 2 }], Row { quotes_all })
+}
+
+// Adds a cell that begins with a letter or digit, and has no comma or sign in it.
+pub inline fn Row.add_safe(self, edit out: List<u8>, write: fn(edit List<u8>)) {
+  out.push(',')
+  if @quotes_all { out.push('"') }
+  write(edit out)
+  if @quotes_all { out.push('"') }
+}
+
+// Adds a cell that isn't empty, and has no control characters.
+pub inline fn Row.add(edit self, edit out: List<u8>, write: fn(edit List<u8>)) {
+  out.push(',')
+  start = out.size
+  write(edit out)
+  @finish_cell(edit out, start)
+}
+
+simd fn Row.finish_cell(edit self, edit out: List<u8>, start: Size) {
+  require 0 < start < out.size
+
+  end = out.size
+  out.extend([u8('x'); block])
+  var commas: u32 = 0, doubts: u32 = 0
+  for at in start..end by block {
+    bytes = out[at - 1..at + block]
+    commas |= masks.bitmask_x32(k => bytes[k + 1] == ',')
+    doubts |= masks.bitmask_x32(k => is_doubtful(bytes[k], bytes[k + 1]))
+  }
+
+  // A file that begins with ID is taken for another format.
+  has_odd_start = not is_alphanumeric(out[start]) or out[start..start + 2] == "ID".bytes
+  if doubts != 0 or has_odd_start or out[end - 1] == ' ' {
+    out.truncate(end)
+    @ask_library(edit out, start)
+  } else if commas != 0 or @quotes_all {
+    out.copy_items(start, start + 1, end - start)
+    out[start] = '"'
+    out[end + 1] = '"'
+    out.truncate(end + 2)
+  } else {
+    out.truncate(end)
+  }
+}
+
+inline fn is_alphanumeric(byte: u8) -> Bool { (byte -% '0' < 10) | ((byte | 0x20) -% 'a' < 26) }
+
+// Beyond the Latin letters there are more signs, such as a full-width =. 0xa0 may be a no-break
+// space.
+inline fn is_doubtful(before: u8, byte: u8) -> Bool {
+  (byte == '"')
+    | (byte == ';')
+    | (byte == '=')
+    | (byte == '@')
+    | (byte == '+')
+    | (byte > 0xc5)
+    | (byte == 0xa0)
+    | ((byte == '-') & (not is_alphanumeric(before)))
+}
+
+fn Row.ask_library(edit self, edit out: List<u8>, start: Size) {
+  hint.no_inline()
+  var writer = new_writer()
+  (lead, lead_size) = if @quotes_all { ("(", 4) } else { ("x", 2) }
+  writer.write_cell(lead)
+  writer.write_cell(out[start..].utf8() else panic("a cell is text"))
+  writer.write_cell("0")
+  line = writer.take_text()
+  (cell, row) = without_probe(line.bytes[lead_size..line.size - 2])
+  out.truncate(start)
+  out.extend(cell)
+  self = row
+}
