@@ -1,6 +1,6 @@
 // Finds what recounting can't settle, and a clerk or a judge has to look at.
+import ./batch { Deadline }
 import ./calendar { Day, Schedule, all_kinds, is_closed }
-import ./docket { Deadline }
 import ./revision { Dates, Recount, dates_of }
 
 // `at` and the positions in a Kind are among one case's deadlines.

@@ -1,103 +1,114 @@
-// Reads the open deadlines, and groups them by case.
-import csv
-import time { Date }
-import ./calendar { Day }
-import ./counting { Count }
+// The open deadlines. They stay in the order of their rows, and each case's are chained together.
 import ./court { Rulebook }
-import ./input { BadRow, Mistakes, Name, each_row }
-import ./sweep { Period }
+import ./input { each_row }
+import ./names { Id, Key, Names, first_id }
+import ./packed { Packed, pack }
+import ./rows { CaseRow, Chunk, ChunkBuilder, Row, Rows }
 
-// Where a deadline's date comes from. `count` is a position in the docket's counts. A judge's date
-// may have one too, which says what the date would be without the order.
-pub type Basis = counted(count: Size) | fixed(day: Day, count: Size?)
+// How much is worked on at a time. Only the tests change these.
+pub data Portions { chunk_rows: Size = 4096, batch_cases: Size = 512 }
+  where 0 < chunk_rows <= max_chunk_rows, batch_cases > 0
 
-pub fn Basis.count(self) -> Size? {
-  match self {
-    :counted(count) => count
-    :fixed(_, count) => count
-  }
+const max_chunk_rows = 1 << 14
+
+// A row's place is its chunk's number times `max_chunk_rows`, plus its position there.
+pub type Place = Size
+
+// `earlier` has the place of the row before each in its case. A case's first row has its own.
+data LinkedChunk { rows: Rows, earlier: Packed<1>, filings: List<Id> }
+
+// The number of each of the `cases` is the place of its last row. They're dealt with in batches,
+// and `batch_starts` has the first case of each.
+pub type Docket {
+  pub readonly cases: Names,
+  pub readonly filings: Names,
+  pub readonly size: Size = 0,
+  batch_starts: List<Id> = [],
+  chunks: List<LinkedChunk> = [],
 }
 
-// `answers` is a position among the same case's deadlines.
-pub data Deadline { line: Size, filing: Text, basis: Basis, answers: Size? = none }
-pub data Case { number: Text, deadlines: List<Deadline> }
-
-// The counts are kept apart from their cases, since they're all worked out together.
-pub data Docket { cases: List<Case> = [], counts: List<Count> = [] }
-
-data CaseRow {
-  case: Name,
-  filing: Name,
-  rule: Text?,
-  start: Date?,
-  period: Period?,
-  delivery: Text?,
-  fixed: Date?,
-  answers: Text?,
-}
-
-CaseRow is csv.Csv
-
-// A reply may be listed before its filing, so it's linked once every row has been read.
-data Reply { case: Size, at: Size, answers: Text }
-
-pub fn read_docket(text: Str, rulebook: Rulebook) -> Docket {
-  var docket = Docket {}, case_positions = Map<Text, Size>(), replies = List<Reply>()
+pub fn read_docket(text: Str, rulebook: Rulebook, portions: Portions = Portions {}) -> Docket {
+  var docket = Docket { cases: Names(), filings: Names() }, builder = ChunkBuilder(rulebook)
   each_row<CaseRow>(text, (take row, line) => {
-    basis = read_basis(row, rulebook, edit docket.counts)
-    case = case_positions.get_or_insert(row.case, docket.cases.size)
-    if case == docket.cases.size { docket.cases.push(Case { number: row.case, deadlines: [] }) }
-
-    edit deadlines = docket.cases[case].deadlines
-    if row.answers is some(answers) { replies.push(Reply { case, at: deadlines.size, answers }) }
-    deadlines.push(Deadline { line, filing: row.filing, basis })
+    builder.add_decoded(rulebook, row, line)
+    if builder.size() == portions.chunk_rows {
+      docket.add(replace(edit builder, ChunkBuilder(rulebook)).finish(), portions)
+    }
   })
 
-  var mistakes = Mistakes {}
-  replies.sort_by_int(reply => reply.case)
-  for group in replies.chunks_by(reply => reply.case) {
-    link_replies(edit docket.cases[group[0].case].deadlines, group, edit mistakes)
-  }
-
-  mistakes.fail_if_any()
+  docket.add(builder.finish(), portions)
+  docket.cases.seal()
+  docket.filings.seal()
   docket
 }
 
-// Adds the row's count to `counts`, if it has one.
-fn read_basis(row: CaseRow, rulebook: Rulebook, edit counts: List<Count>) -> Basis {
-  match (row.rule, row.start, row.period, row.delivery, row.fixed) {
-    (none, none, none, none, some(fixed)) => :fixed(rulebook.known_day(fixed), none)
-    (some(rule), some(start), some(period), some(delivery), _) => {
-      method = rulebook.find_method(rule, delivery)
-      count = counts.size
-      counts.push(Count { method, start: rulebook.known_day(start), period })
-      if row.fixed is some(fixed) {
-        :fixed(rulebook.known_day(fixed), count)
-      } else {
-        :counted(count)
-      }
-    }
-    else => fail BadRow {
-      message: "give all of rule, start, period and delivery, or only a fixed date",
+// How many rows ahead a case's entry is fetched. Its slot is fetched twice as far ahead.
+const lookahead = 16
+
+fn Docket.add(edit self, take chunk: Chunk, portions: Portions) {
+  require chunk.rows.size() <= max_chunk_rows
+
+  Chunk { rows, filings, case_numbers, case_keys } = take chunk
+
+  var earlier = List.filled(case_keys.size, [0]), start: Size = 0
+  for at, case in case_keys {
+    if case_keys.get(at + 2 * lookahead) is some(later) { @cases.prefetch_slot(later.hash) }
+    if case_keys.get(at + lookahead) is some(later) { @cases.prefetch_entry(later.hash) }
+
+    place = @chunks.size * max_chunk_rows + at
+    key = Key.within(case_numbers, start, case.end)
+    start = case.end
+    if @cases.find(key) is some(id) {
+      earlier[at] = [@cases.number(id)]
+      @cases.set_number(id, place)
+    } else {
+      if @cases.size % portions.batch_cases == 0 { @batch_starts.push(@cases.end()) }
+      earlier[at] = [place]
+      id = @cases.add(key)
+      @cases.set_number(id, place)
     }
   }
+
+  var ids = List<Id>(), id = first_id
+  while id < filings.end() {
+    ids.push(@filings.find_or_add(Key(filings.name(id))))
+    id = filings.after(id)
+  }
+
+  @size += rows.size()
+  @chunks.push(LinkedChunk { rows, earlier: pack(earlier), filings: ids })
 }
 
-fn link_replies(edit deadlines: [Deadline], replies: [Reply], edit mistakes: Mistakes) {
-  // A name that several filings share has no position.
-  var positions = Map<Text, Size?>()
-  for at, deadline in deadlines {
-    positions[deadline.filing] = if positions.has(deadline.filing) { none } else { at }
+pub fn Docket.batch_count(self) -> Size { @batch_starts.size }
+
+// Returns a batch's cases, in the order in which they first appear.
+pub fn Docket.cases_in(self, batch: Size) -> List<Id> {
+  end = @batch_starts.get(batch + 1) else @cases.end()
+  var ids = List<Id>(), id = @batch_starts[batch]
+  while id < end {
+    ids.push(id)
+    id = @cases.after(id)
   }
 
-  for reply in replies {
-    edit deadline = deadlines[reply.at]
-    match positions.get(reply.answers) {
-      none => mistakes.add(deadline.line, "this case has no filing \"{reply.answers}\"")
-      some(none) => mistakes.add(deadline.line, "this case has several filings \"{reply.answers}\"")
-      some(some(at)) if at == reply.at =>
-        mistakes.add(deadline.line, "a filing can't answer itself")
-      some(some(at)) => deadline.answers = at
-    }
-  }
+  ids
+}
+
+pub inline fn Docket.last_row(self, case: Id) -> Place { @cases.number(case) }
+
+// Returns the place of the row before this one in its case, or the same place if there's none.
+pub inline fn Docket.row_before(self, place: Place) -> Place {
+  @chunks[place / max_chunk_rows].earlier.row(place % max_chunk_rows)[0]
+}
+
+// The row's `filing` and `answers` are ids in `filings`. It answers nothing if that's `first_id`.
+pub inline fn Docket.row(self, place: Place) -> Row {
+  chunk = @chunks[place / max_chunk_rows]
+  row = chunk.rows.get(place % max_chunk_rows)
+  Row { ..row, filing: chunk.filings[row.filing], answers: chunk.filings[row.answers] }
+}
+
+pub inline fn Docket.prefetch(self, place: Place) {
+  chunk = @chunks[place / max_chunk_rows]
+  chunk.earlier.prefetch(place % max_chunk_rows)
+  chunk.rows.prefetch(place % max_chunk_rows)
 }

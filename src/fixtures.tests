@@ -1,9 +1,10 @@
 // Values that several modules' tests share.
 import time
+import ./batch { Deadline, gather }
 import ./calendar { Closing, Day, Schedule, Span, day_of }
 import ./court { Court, read_closures, read_holidays, read_rules }
-import ./docket { read_docket }
-import ./revision { Revision, revise }
+import ./docket { Docket, read_docket }
+import ./revision { Recount, revise }
 
 pub fn day(text: Str) -> Day {
   day_of(time.Date.parse(text) else panic("that isn't a date"))
@@ -37,7 +38,11 @@ pub fn cases_with(rows: [Str]) -> Text {
   "case,filing,rule,start,period,delivery,fixed,answers\n{rows.join("\n")}"
 }
 
-pub fn revision_of(rows: [Str]) -> Revision {
-  court = harbor_court()
-  revise(court, read_docket(cases_with(rows), court.rulebook))
+pub fn docket_of(rows: [Str]) -> Docket { read_docket(cases_with(rows), read_rules(rules_json)) }
+
+pub data Revision { deadlines: List<Deadline>, recounts: List<Recount> }
+
+pub fn revision_of(rows: [Str], court: Court = harbor_court()) -> Revision {
+  batch = gather(docket_of(rows), 0)
+  Revision { deadlines: batch.deadlines, recounts: revise(court, batch) }
 }

@@ -2,15 +2,15 @@
 import cli
 import file_trees
 import io
+import parallel
 import system
 import time { Date }
 import ./calendar { day_of }
 import ./court { Court, read_closures, read_holidays, read_rules }
-import ./docket { read_docket }
-import ./findings { Finding, findings_of }
+import ./docket { Docket, read_docket }
+import ./findings { Findings, findings_of, mistakes_in }
 import ./input { Mistakes }
 import ./notices { add_notices }
-import ./revision { Revision, revise }
 import ./sheets
 import ./wording { Wording }
 
@@ -39,20 +39,18 @@ fn read_court(folder: Path) -> Court {
   Court(rulebook, holidays, closures)
 }
 
-const cases_per_piece = 256
-
 // Adds a file a piece at a time, since the results can be many times larger than the docket.
 fn add_file(
   edit tree: file_trees.TreeWriter,
   name: Str,
   header: Str,
-  findings: [Finding],
-  render: pure fn(edit List<u8>, [Finding]),
+  findings: [Findings],
+  render: pure fn(edit List<u8>, Findings),
 ) {
   tree.add_file(name, add => {
     add(header)
     var bytes = List<u8>()
-    for piece in findings.chunks(cases_per_piece) {
+    for piece in findings {
       bytes.clear()
       render(edit bytes, piece)
       add(bytes)
@@ -61,15 +59,15 @@ fn add_file(
 }
 
 // The folder appears whole or not at all, and never replaces anything.
-fn save_results(out: Path, wording: Wording, findings: [Finding]) {
+fn save_results(out: Path, wording: Wording, findings: [Findings]) {
   options = system.TreeOptions { max_total_bytes: Size.largest(), mode: 0o666 }
   file_trees.save_tree_with(out, options, (edit tree) => {
     add_file(edit tree, "changes.csv", sheets.changes_header, findings, (edit bytes, piece) => {
-      sheets.add_change_rows(edit bytes, wording, piece)
+      sheets.add_change_rows(edit bytes, wording, piece.changes)
     })
 
     add_file(edit tree, "conflicts.csv", sheets.conflicts_header, findings, (edit bytes, piece) => {
-      sheets.add_conflict_rows(edit bytes, wording, piece)
+      sheets.add_conflict_rows(edit bytes, wording, piece.conflicts)
     })
 
     add_file(edit tree, "notices.txt", "", findings, (edit bytes, piece) => {
@@ -78,8 +76,8 @@ fn save_results(out: Path, wording: Wording, findings: [Finding]) {
   })
 }
 
-fn summary(revision: Revision, findings: [Finding]) -> Text {
-  deadlines = revision.cases.sum(case => case.deadlines.size).with_noun("deadline", "deadlines")
+fn summary(docket: Docket, findings: [Findings]) -> Text {
+  deadlines = docket.size.with_noun("deadline", "deadlines")
   changes = findings.sum(finding => finding.changes.size).with_commas()
   conflicts = findings.sum(finding => finding.conflicts.size).with_noun("conflict", "conflicts")
   "{deadlines} checked, {changes} changed, {conflicts}"
@@ -88,15 +86,20 @@ fn summary(revision: Revision, findings: [Finding]) -> Text {
 fn run(options: Options) {
   folder = options.folder.path()
   court = read_court(folder)
-  revision =
-    read_file(folder, "cases.csv", text => revise(court, read_docket(text, court.rulebook)))
+  docket = read_file(folder, "cases.csv", text => read_docket(text, court.rulebook))
   today = day_of(options.today)
-  findings = findings_of(court, revision, today)
-  save_results(options.out.path(), Wording(court, today), findings) catch e {
+  findings = parallel.filled_by(
+    docket.batch_count(),
+    batch => findings_of(court, docket, batch, today),
+  ) catch _ {
+    fail Failure.mistakes("cases.csv", mistakes_in(court, docket))
+  }
+
+  save_results(options.out.path(), Wording(court, docket, today), findings) catch e {
     fail Failure.write_failed("can't create the folder {options.out.path()}: {e}")
   }
 
-  Console.print(summary(revision, findings))
+  Console.print(summary(docket, findings))
 }
 
 fn main() -> u8 {

@@ -8,7 +8,7 @@ const id_bits = 48
 const id_mask: u64 = (1 << id_bits) - 1
 
 // A name that's ready to be looked up. Most fit in two words, and are compared without a loop.
-pub type Key { bytes: [u8], low: u64, high: u64, pub readonly hash: u64 }
+pub type Key { pub readonly bytes: [u8], low: u64, high: u64, pub readonly hash: u64 }
 
 const short_size = 16
 const low_masks: [u64; short_size + 1] = word_masks(0)
@@ -65,7 +65,7 @@ inline fn mixed(low: u64, high: u64) -> u64 {
 // A slot is 0, or has an id below the top bits of its name's hash. At most half of them are used.
 pub type Names { pub readonly size: Size, entries: List<u8>, slots: List<u64> }
 
-const first_id = 8
+pub const first_id: Id = 8
 const long_size = 255
 const number_bits = 56
 const number_mask: u64 = (1 << number_bits) - 1

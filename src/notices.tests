@@ -1,10 +1,14 @@
 import ./findings { findings_of }
-import ./fixtures { cases_csv, harbor_court, january, revision_of }
+import ./fixtures { cases_csv, docket_of, harbor_court, january }
 
 fn notices_for(rows: [Str]) -> Text {
-  (court, revision) = (harbor_court(), revision_of(rows))
+  (court, docket) = (harbor_court(), docket_of(rows))
   var out = List<u8>()
-  add_notices(edit out, Wording(court, january(14)), findings_of(court, revision, january(14)))
+  add_notices(
+    edit out,
+    Wording(court, docket, january(14)),
+    findings_of(court, docket, 0, january(14)),
+  )
   out.utf8_lossy()
 }
 

@@ -1,25 +1,20 @@
 // Works out every deadline twice, without the new closures and with them, and says what moved it.
+import ./batch { Batch, Deadline }
 import ./calendar { Span, all_kinds, is_closed }
 import ./counting { Count, Stage, Trace, is_counted_singly, trace_all }
 import ./court { Court }
-import ./docket { Case, Deadline, Docket }
 import ./input { Mistakes }
 
 pub data Recount { count: Count, was: Trace, now: Trace }
 
-// `recounts` is in the order of the docket's counts.
-pub data Revision { cases: List<Case>, recounts: List<Recount> }
-
-// Fails if any count reaches days for which the holidays aren't known.
-pub fn revise(court: Court, take docket: Docket) -> Revision {
+// Returns a recount for each of the batch's counts. Fails if any reaches days for which the
+// holidays aren't known.
+pub fn revise(court: Court, batch: Batch) -> List<Recount> {
+  claim if succeeds { result.size == batch.counts.size }
   claim if succeeds {
-    result.cases == old docket.cases and result.recounts.size == old docket.counts.size
-  }
-
-  claim if succeeds {
-    every at, recount in result.recounts {
+    every at, recount in result {
       method = court.rulebook.methods[recount.count.method]
-      recount.count == (old docket.counts)[at]
+      recount.count == batch.counts[at]
         and is_counted_singly(court.was, method, recount.count, recount.was)
         and is_counted_singly(court.now, method, recount.count, recount.now)
     }
@@ -28,38 +23,36 @@ pub fn revise(court: Court, take docket: Docket) -> Revision {
   // Whatever the rules say, nobody is sent to file on a day when the court is, or may be, closed.
   claim if succeeds {
     schedule = court.now.schedule
-    every recount in result.recounts {
+    every recount in result {
       schedule.known.has(recount.now.due) and not is_closed(schedule, all_kinds, recount.now.due)
     }
   }
 
-  was = trace_all(court.was, court.rulebook.methods, docket.counts)
-  now = trace_all(court.now, court.rulebook.methods, docket.counts)
-  recounts = List.filled_by(docket.counts.size, at => Recount {
-    count: docket.counts[at],
+  was = trace_all(court.was, court.rulebook.methods, batch.counts)
+  now = trace_all(court.now, court.rulebook.methods, batch.counts)
+  recounts = List.filled_by(batch.counts.size, at => Recount {
+    count: batch.counts[at],
     was: was[at],
     now: now[at],
   })
 
   if not recounts.all(recount => recount.is_on_calendar(court)) {
-    fail counts_off_calendar(court, docket.cases, recounts)
+    fail counts_off_calendar(court, batch.deadlines, recounts)
   }
 
-  Revision { cases: docket.cases, recounts }
+  recounts
 }
 
 fn Recount.is_on_calendar(self, court: Court) -> Bool {
   @was.is_within(court.was.schedule.known) and @now.is_within(court.now.schedule.known)
 }
 
-fn counts_off_calendar(court: Court, cases: [Case], recounts: [Recount]) -> Mistakes {
+fn counts_off_calendar(court: Court, deadlines: [Deadline], recounts: [Recount]) -> Mistakes {
   var mistakes = Mistakes {}
   message = "the count runs off {court.rulebook.calendar_text()}"
-  for case in cases {
-    for deadline in case.deadlines {
-      count = deadline.basis.count() else continue
-      if not recounts[count].is_on_calendar(court) { mistakes.add(deadline.line, message) }
-    }
+  for deadline in deadlines {
+    count = deadline.basis.count() else continue
+    if not recounts[count].is_on_calendar(court) { mistakes.add(deadline.line, message) }
   }
 
   mistakes

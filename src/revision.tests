@@ -1,13 +1,12 @@
-import ./fixtures { january, revision_of }
+import ./fixtures { Revision, january, revision_of }
 
 test "only calculated dates that moved are changes" {
-  Revision { cases, recounts } = revision_of([
+  Revision { deadlines, recounts } = revision_of([
     "A,Unmoved,after-service,2027-01-04,21,hand,,",
     "A,Moved,after-service,2027-01-05,7,hand,,",
     "A,Fixed,after-service,2027-01-05,7,hand,2027-01-12,",
   ])
 
-  deadlines = cases[0].deadlines
   expect changes_in(deadlines, recounts).map(change => change.at) == [1]
   expect dates_of(deadlines[1], recounts) == Dates { was: january(12), now: january(14) }
   expect dates_of(deadlines[2], recounts) == Dates { was: january(12), now: january(12) }

@@ -3,6 +3,7 @@ import hint
 import ./calendar { Closing, Day, Kinds, Schedule, date_of }
 import ./counting { Method }
 import ./court { Court }
+import ./docket { Docket }
 import ./findings { ListedConflict }
 import ./revision { Recount }
 
@@ -23,6 +24,7 @@ data DayWords { date: [u8; 10], why_closed: Text? }
 // advance.
 pub type Wording {
   pub readonly court: read Court,
+  pub readonly docket: read Docket,
   pub readonly today: Day,
   phrases: List<Phrases>,
   first_day: Int,
@@ -32,7 +34,7 @@ pub type Wording {
 // A calendar can span thousands of years, so days that are further away are spelled out as needed.
 const days_around_today = 4096
 
-pub fn Wording.new(court: Court, today: Day) -> Wording {
+pub fn Wording.new(court: Court, docket: Docket, today: Day) -> Wording {
   known = court.rulebook.known
   first_day = max(Int(known.first), today - days_around_today)
   last_day = min(Int(known.last), today + days_around_today)
@@ -51,7 +53,7 @@ pub fn Wording.new(court: Court, today: Day) -> Wording {
     DayWords { date, why_closed: near.why_closed(day) }
   })
 
-  Wording { court, today, phrases: court.rulebook.methods.map(phrases_of), first_day, days }
+  Wording { court, docket, today, phrases: court.rulebook.methods.map(phrases_of), first_day, days }
 }
 
 fn meets(closing: Closing, first: Int, last: Int) -> Bool {
@@ -104,6 +106,11 @@ fn add_far_date(edit out: List<u8>, day: i32) {
 fn Wording.why_closed(self, day: i32) -> Str {
   if @days.get(day - @first_day) is some(words) and words.why_closed is some(name) { return name }
   @court.now.schedule.why_closed(day) else panic("the day was found closed")
+}
+
+// Returns the citation of the rule that moved a date.
+pub inline fn Wording.moved_by(self, recount: Recount) -> Str {
+  @court.rulebook.methods[recount.count.method].citation(recount.cause())
 }
 
 // Adds a sentence for each stage of a changed date's new count, leaving out those that did nothing.
@@ -204,14 +211,15 @@ fn Wording.add_cause(self, edit out: List<u8>, from: i32, was: i32, now: i32) {
 }
 
 pub fn Wording.add_conflict(self, edit out: List<u8>, conflict: ListedConflict) {
-  ListedConflict { filing, dates, other, .. } = conflict
+  ListedConflict { dates, other, .. } = conflict
+  filing = @docket.filings.name(conflict.filing)
   match conflict.kind {
     :reply_before_filing => {
       out.extend(filing)
       out.extend(" is due on ")
       @add_date(edit out, dates.now)
       out.extend(", before the filing that it answers: ")
-      out.extend(conflict.other_name)
+      out.extend(@docket.filings.name(conflict.other_filing))
       out.extend(", due on ")
       @add_date(edit out, other.now)
       if dates.was < other.was { out.extend(". That was also so before the closure") }
@@ -231,7 +239,7 @@ pub fn Wording.add_conflict(self, edit out: List<u8>, conflict: ListedConflict) 
         }
       )
       out.extend(" the date that a judge fixed for ")
-      out.extend(conflict.other_name)
+      out.extend(@docket.filings.name(conflict.other_filing))
       out.extend(", ")
       @add_date(edit out, other.now)
     }
@@ -244,7 +252,7 @@ pub fn Wording.add_conflict(self, edit out: List<u8>, conflict: ListedConflict) 
     :fixed_against_count => {
       @add_order(edit out, filing, dates.now)
       out.extend(". Without that order, ")
-      out.extend(conflict.other_name)
+      out.extend(@court.rulebook.methods[conflict.method].citation(conflict.cause))
       out.extend(" would move it from ")
       @add_span(edit out, other.was, " to ", other.now)
     }

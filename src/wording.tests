@@ -1,15 +1,13 @@
-import ./docket { read_docket }
-import ./findings { moved_by }
-import ./fixtures { cases_with, closures_csv, harbor_court, january }
-import ./revision { revise }
+import ./fixtures { closures_csv, docket_of, harbor_court, january, revision_of }
 
 // Returns the rule that moved the date, and then the sentences.
 fn explained(count: Str, closures: Str = closures_csv, today: Day = january(14)) -> List<Text> {
   court = harbor_court(closures)
-  recount =
-    revise(court, read_docket(cases_with(["A,Brief,{count},,"]), court.rulebook)).recounts[0]
-  var out = concat([moved_by(court, recount), "\n"])
-  Wording(court, today).add_explanation(edit out, recount, "\n")
+  recount = revision_of(["A,Brief,{count},,"], court).recounts[0]
+  docket = docket_of([])
+  wording = Wording(court, docket, today)
+  var out = concat([wording.moved_by(recount), "\n"])
+  wording.add_explanation(edit out, recount, "\n")
   out.utf8_lossy().lines().map(line => "{line}")
 }
 
