@@ -1,15 +1,19 @@
 // The open deadlines. They stay in the order of their rows, and each case's are chained together.
+import cores
 import ./court { Rulebook }
-import ./input { each_row }
+import ./cutting { Cutter, header_of, read_from }
+import ./input { Mistakes }
 import ./names { Id, Key, Names, first_id }
 import ./packed { Packed, pack }
-import ./rows { CaseRow, Chunk, ChunkBuilder, Row, Rows }
+import ./rows { Chunk, NotUtf8, Row, Rows, decode_chunk }
 
 // How much is worked on at a time. Only the tests change these.
-pub data Portions { chunk_rows: Size = 4096, batch_cases: Size = 512 }
-  where 0 < chunk_rows <= max_chunk_rows, batch_cases > 0
+pub data Portions { chunk_bytes: Size = max_chunk_bytes, batch_cases: Size = 512 }
+  where 0 < chunk_bytes <= max_chunk_bytes, batch_cases > 0
 
-const max_chunk_rows = 1 << 14
+// A row has more than 8 bytes.
+const max_chunk_rows = 1 << 15
+const max_chunk_bytes = 8 * max_chunk_rows
 
 // A row's place is its chunk's number times `max_chunk_rows`, plus its position there.
 pub type Place = Size
@@ -27,19 +31,60 @@ pub type Docket {
   chunks: List<LinkedChunk> = [],
 }
 
-pub fn read_docket(text: Str, rulebook: Rulebook, portions: Portions = Portions {}) -> Docket {
-  var docket = Docket { cases: Names(), filings: Names() }, builder = ChunkBuilder(rulebook)
-  each_row<CaseRow>(text, (take row, line) => {
-    builder.add_decoded(rulebook, row, line)
-    if builder.size() == portions.chunk_rows {
-      docket.add(replace(edit builder, ChunkBuilder(rulebook)).finish(), portions)
-    }
-  })
+// A docket that's being read, or the reasons to refuse it.
+pub type Draft { docket: Docket, mistakes: Mistakes = Mistakes {}, is_broken: Bool = false }
 
-  docket.add(builder.finish(), portions)
-  docket.cases.seal()
-  docket.filings.seal()
-  docket
+// A guess that saves growing the table of cases, for a docket of a few rows to a case.
+const usual_case_bytes = 256
+
+// Reads a file of `size` bytes, by a function like `cutting.read_from`. Each core reads a chunk of
+// its own, and they take turns to add them to the docket.
+pub fn draft_docket<E: Copy>(
+  rulebook: Rulebook,
+  size: Size,
+  portions: Portions,
+  read: concurrent fn(Size, edit [u8]) -> Size fails E,
+) -> Draft {
+  header = header_of(read)
+  (draft, _) = cores.fold_stream(
+    Cutter { at: header.size, piece_bytes: portions.chunk_bytes },
+    (edit cutter) => cutter.next(read),
+    :in_order,
+    Draft { docket: Docket { cases: Names(size / usual_case_bytes), filings: Names() } },
+    piece => decode_chunk(rulebook, header, piece),
+    (edit sum, take chunk) => sum.add(chunk, portions),
+  )
+
+  draft
+}
+
+fn Draft.add(edit self, take chunk: Chunk, portions: Portions) {
+  if @is_broken { return }
+  @is_broken = chunk.is_broken
+  @mistakes.messages.append(chunk.mistakes.messages.take())
+  @docket.add(chunk, portions)
+}
+
+pub fn Draft.finish(take self) -> Docket {
+  Draft { docket, mistakes, .. } = take self
+  mistakes.fail_if_any()
+  var finished = docket
+  finished.cases.seal()
+  finished.filings.seal()
+  finished
+}
+
+pub fn read_docket(text: Str, rulebook: Rulebook, portions: Portions = Portions {}) -> Docket {
+  draft = draft_docket(
+    rulebook,
+    text.size,
+    portions,
+    (at, edit buffer) => read_from(text, at, edit buffer),
+  ) catch NotUtf8(_) {
+    panic("a Str is UTF-8")
+  }
+
+  draft.finish()
 }
 
 // How many rows ahead a case's entry is fetched. Its slot is fetched twice as far ahead.
@@ -48,7 +93,7 @@ const lookahead = 16
 fn Docket.add(edit self, take chunk: Chunk, portions: Portions) {
   require chunk.rows.size() <= max_chunk_rows
 
-  Chunk { rows, filings, case_numbers, case_keys } = take chunk
+  Chunk { rows, filings, case_numbers, case_keys, .. } = take chunk
 
   var earlier = List.filled(case_keys.size, [0]), start: Size = 0
   for at, case in case_keys {

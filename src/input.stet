@@ -25,31 +25,48 @@ pub data BadRow { message: Text }
 // and then fails with all of them.
 pub fn each_row<T: csv.Csv + Owned>(text: Str, handle: fn(take T, Size) fails BadRow) {
   var mistakes = Mistakes {}
-  read_rows<T>(text, edit mistakes, handle) catch e { mistakes.add(e.line, "{e.kind.message()}") }
+  _ = read_rows<T>(text, 0, edit mistakes, handle)
   mistakes.fail_if_any()
 }
 
-fn read_rows<T: csv.Csv + Owned>(
+// The same for a header and a piece of its file, which comes after `lines_before` other lines.
+// Returns false if it had to stop, so that the rest of the file can't be read either.
+pub fn read_rows<T: csv.Csv + Owned>(
   text: Str,
+  lines_before: Size,
   edit mistakes: Mistakes,
   handle: fn(take T, Size) fails BadRow,
-) {
-  var reader = csv.named_reader(text, ',')
-  reader.rename_columns(name => name.trim().lower_ascii())
-  missing = csv.column_names<T>().filter(name => not reader.names.has(name))
-  if not missing.is_empty() {
-    return mistakes.add(1, "the header lacks {missing.join(", ")}")
-  }
-
-  while reader.next() {
-    // Spreadsheets often end with rows of empty cells.
-    if reader.row.all(cell => cell.is_blank()) { continue }
-    row = reader.decode<T>(csv.RecordOptions { trim_cells: true }) catch e {
-      hint = if e.hint.is_empty() { "" } else { " ({e.hint})" }
-      mistakes.add(e.line, "{e.column} {e.message}{hint}")
-      continue
+) -> Bool {
+  {
+    var reader = reader_of(text)
+    missing = csv.column_names<T>().filter(name => not reader.names.has(name))
+    if not missing.is_empty() {
+      mistakes.add(1, "the header lacks {missing.join(", ")}")
+      return false
     }
 
-    handle(row, reader.line) catch e { mistakes.add(reader.line, e.message) }
+    while reader.next() {
+      // Spreadsheets often end with rows of empty cells.
+      if reader.row.all(cell => cell.is_blank()) { continue }
+      row = reader.decode<T>(csv.RecordOptions { trim_cells: true }) catch e {
+        hint = if e.hint.is_empty() { "" } else { " ({e.hint})" }
+        mistakes.add(lines_before + e.line, "{e.column} {e.message}{hint}")
+        continue
+      }
+
+      line = lines_before + reader.line
+      handle(row, line) catch e { mistakes.add(line, e.message) }
+    }
+  } catch broken {
+    mistakes.add(lines_before + broken.line, "{broken.kind.message()}")
+    return false
   }
+
+  true
+}
+
+pub fn reader_of(text: Str) -> csv.Reader {
+  var reader = csv.named_reader(text, ',')
+  reader.rename_columns(name => name.trim().lower_ascii())
+  reader
 }

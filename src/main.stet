@@ -6,8 +6,8 @@ import parallel
 import system
 import time { Date }
 import ./calendar { day_of }
-import ./court { Court, read_closures, read_holidays, read_rules }
-import ./docket { Docket, read_docket }
+import ./court { Court, Rulebook, read_closures, read_holidays, read_rules }
+import ./docket { Docket, Draft, Portions, draft_docket, read_docket }
 import ./findings { Findings, findings_of, mistakes_in }
 import ./input { Mistakes }
 import ./notices { add_notices }
@@ -37,6 +37,26 @@ fn read_court(folder: Path) -> Court {
   holidays = read_file(folder, "holidays.csv", read_holidays)
   closures = read_file(folder, "closures.csv", text => read_closures(text, rulebook))
   Court(rulebook, holidays, closures)
+}
+
+// A pipe, or a file that changes or fails as it's read, is read whole. That also words the failure.
+fn read_cases(folder: Path, rulebook: Rulebook) -> Docket {
+  streamed = stream_cases("{folder}/cases.csv", rulebook) catch _ { none }
+  draft = streamed else return read_file(folder, "cases.csv", text => read_docket(text, rulebook))
+  draft.finish() catch mistakes { fail Failure.mistakes("cases.csv", mistakes) }
+}
+
+fn stream_cases(path: Path, rulebook: Rulebook) -> Draft? {
+  if io.stat(path)?.kind != :file { return none }
+  file = io.open(path)
+  file.fail_if_changed(() => {
+    draft_docket(
+      rulebook,
+      file.size(),
+      Portions {},
+      (at, edit buffer) => file.read_at(at, edit buffer),
+    )
+  })
 }
 
 // Adds a file a piece at a time, since the results can be many times larger than the docket.
@@ -86,7 +106,7 @@ fn summary(docket: Docket, findings: [Findings]) -> Text {
 fn run(options: Options) {
   folder = options.folder.path()
   court = read_court(folder)
-  docket = read_file(folder, "cases.csv", text => read_docket(text, court.rulebook))
+  docket = read_cases(folder, court.rulebook)
   today = day_of(options.today)
   findings = parallel.filled_by(
     docket.batch_count(),

@@ -75,6 +75,26 @@ test "a mistake in the input writes nothing" with scenarios {
   })
 }
 
+test "a bad reply is reported before a count that leaves the calendar" with scenarios {
+  with_example(() => {
+    var rows: List<Text> = ["A,Brief,after-service,2027-06-29,9,hand,,"]
+    for case in 0..Portions {}.batch_cases { rows.push("{case},Hearing,,,,,2027-01-20,") }
+    rows.push("B,Reply,,,,,2027-01-20,Brief")
+    write_file("court/cases.csv", cases_with([rows.join("\n")]))
+    stderr = "cases.csv: line {rows.size + 1}: this case has no filing \"Brief\"\n"
+      + "deadlines: nothing was written\n"
+    expect run_command(command) == CommandResult { exit_code: 1, stderr }
+  })
+}
+
+test "a docket that isn't UTF-8 can't be read, whatever else is wrong with it" with scenarios {
+  with_example(() => {
+    write_file("court/cases.csv", concat([each(cases_csv, "a\"b\n", ""), [u8(0xe9)]]))
+    outcome = run_command(command)
+    expect outcome.exit_code == 2 and outcome.stderr.contains("UTF-8")
+  })
+}
+
 test "a missing file is named" with scenarios {
   with_example(() => {
     stderr = "deadlines: \"nowhere/rules.json\": no such file or folder\n"

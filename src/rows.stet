@@ -4,12 +4,13 @@ import time { Date }
 import ./calendar { Day }
 import ./counting { Count }
 import ./court { Rulebook }
-import ./input { BadRow, Name }
+import ./cutting { Piece }
+import ./input { BadRow, Mistakes, Name, read_rows }
 import ./names { Key, Names }
 import ./packed { Packed, pack }
 import ./sweep { Period }
 
-pub data CaseRow {
+data CaseRow {
   case: Name,
   filing: Name,
   rule: Text?,
@@ -54,7 +55,27 @@ pub inline fn Rows.prefetch(self, at: Size) { @table.prefetch(at) }
 pub data CaseKey { end: Size, hash: u64 }
 
 // A chunk, with the names that have yet to be matched with those of the other chunks.
-pub data Chunk { rows: Rows, filings: Names, case_numbers: List<u8>, case_keys: List<CaseKey> }
+pub data Chunk {
+  rows: Rows,
+  filings: Names,
+  case_numbers: List<u8>,
+  case_keys: List<CaseKey>,
+  mistakes: Mistakes = Mistakes {},
+  is_broken: Bool = false,
+}
+
+pub data NotUtf8 {}
+
+// Reads any piece, by way of the CSV library.
+pub fn decode_chunk(rulebook: Rulebook, header: [u8], piece: Piece) -> Chunk {
+  text = concat([header, piece.text]).into_text() else fail NotUtf8 {}
+  var builder = ChunkBuilder(rulebook), mistakes = Mistakes {}
+  is_whole = read_rows<CaseRow>(text, piece.lines_before, edit mistakes, (take row, line) => {
+    builder.add_decoded(rulebook, row, line)
+  })
+
+  Chunk { ..builder.finish(), mistakes, is_broken: not is_whole }
+}
 
 pub type ChunkBuilder {
   day_zero: Int,
@@ -69,8 +90,6 @@ pub fn ChunkBuilder.new(rulebook: Rulebook) -> ChunkBuilder {
   _ = filings.add(Key(""))
   ChunkBuilder { day_zero: rulebook.known.first - 1, filings }
 }
-
-pub fn ChunkBuilder.size(self) -> Size { @rows.size }
 
 pub inline fn ChunkBuilder.filing_position(edit self, name: Key) -> Size {
   if @filings.find(name) is some(id) { return @filings.number(id) }
@@ -92,7 +111,7 @@ pub inline fn ChunkBuilder.add(edit self, case: Key, row: Row) {
   @case_keys.push(CaseKey { end: @case_numbers.size, hash: case.hash })
 }
 
-pub fn ChunkBuilder.add_decoded(edit self, rulebook: Rulebook, row: CaseRow, line: Size) {
+fn ChunkBuilder.add_decoded(edit self, rulebook: Rulebook, row: CaseRow, line: Size) {
   count: Count? = match (row.rule, row.start, row.period, row.delivery, row.fixed) {
     (none, none, none, none, some(_)) => none
     (some(rule), some(start), some(period), some(delivery), _) => {

@@ -1,0 +1,52 @@
+import sim
+import ./docket { Portions, read_docket }
+import ./fixtures { harbor_court, january }
+import ./notices { add_notices }
+import ./plain
+import ./samples { any_closures, any_docket, damaged }
+import ./sheets
+import ./wording { Wording }
+
+// Returns the three files, one after another.
+fn files_for(court: Court, text: Str, portions: Portions) -> List<Text> {
+  docket = read_docket(text, court.rulebook, portions)
+  wording = Wording(court, docket, january(14))
+  var changes = copy sheets.changes_header.bytes, conflicts = copy sheets.conflicts_header.bytes
+  var notices = List<u8>()
+  for batch in 0..docket.batch_count() {
+    findings = findings_of(court, docket, batch, january(14)) catch _ {
+      fail mistakes_in(court, docket)
+    }
+
+    sheets.add_change_rows(edit changes, wording, findings.changes)
+    sheets.add_conflict_rows(edit conflicts, wording, findings.conflicts)
+    add_notices(edit notices, wording, findings)
+  }
+
+  [changes.utf8_lossy(), conflicts.utf8_lossy(), notices.utf8_lossy()]
+}
+
+fn expect_plain_results(court: Court, text: Str) {
+  portions = Portions {
+    chunk_bytes: sim.one_of([7, 100, 300, 9000]),
+    batch_cases: sim.one_of([1, 2, 50]),
+  }
+
+  trace(text)
+  expected = plain.results(court, january(14), text) catch e {
+    expect files_for(court, text, portions) fails Mistakes { messages: e.messages }
+    return
+  }
+
+  expect files_for(court, text, portions)
+    == [expected.changes, expected.conflicts, expected.notices]
+}
+
+test "chunks and batches of any size give the plain version's results" (cases: u8) {
+  expect_plain_results(harbor_court(any_closures()), any_docket(cases % 8))
+}
+
+test "and its mistakes" (cases: u8) {
+  (court, text) = (harbor_court(), any_docket(cases % 3))
+  for _ in 0..4 { expect_plain_results(court, damaged(text)) }
+}
