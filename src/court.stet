@@ -44,7 +44,7 @@ pub type Rulebook {
   pub readonly methods: List<Method>,
   weekend: List<Weekday>,
   // Positions in `methods`, by the rule's name and then by the delivery method's.
-  positions: Map<Text, Map<Text, Size>>,
+  pub readonly positions: Map<Text, Map<Text, Size>>,
 }
 
 pub fn read_rules(text: Str) -> Rulebook {

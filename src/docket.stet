@@ -3,9 +3,10 @@ import cores
 import ./court { Rulebook }
 import ./cutting { Cutter, header_of, read_from }
 import ./input { Mistakes }
-import ./names { Id, Key, Names, first_id }
+import ./names { Id, Key, Names }
 import ./packed { Packed, pack }
 import ./rows { Chunk, NotUtf8, Row, Rows, decode_chunk }
+import ./scanning { scanner_for }
 
 // How much is worked on at a time. Only the tests change these.
 pub data Portions { chunk_bytes: Size = max_chunk_bytes, batch_cases: Size = 512 }
@@ -46,12 +47,16 @@ pub fn draft_docket<E: Copy>(
   read: concurrent fn(Size, edit [u8]) -> Size fails E,
 ) -> Draft {
   header = header_of(read)
+  scanner = scanner_for(rulebook, header)
   (draft, _) = cores.fold_stream(
     Cutter { at: header.size, piece_bytes: portions.chunk_bytes },
     (edit cutter) => cutter.next(read),
     :in_order,
     Draft { docket: Docket { cases: Names(size / usual_case_bytes), filings: Names() } },
-    piece => decode_chunk(rulebook, header, piece),
+    piece => {
+      if scanner is some(quick) and take quick.scan(piece) is some(chunk) { return chunk }
+      decode_chunk(rulebook, header, piece)
+    },
     (edit sum, take chunk) => sum.add(chunk, portions),
   )
 
@@ -109,17 +114,11 @@ fn Docket.add(edit self, take chunk: Chunk, portions: Portions) {
     } else {
       if @cases.size % portions.batch_cases == 0 { @batch_starts.push(@cases.end()) }
       earlier[at] = [place]
-      id = @cases.add(key)
-      @cases.set_number(id, place)
+      _ = @cases.add(key, place)
     }
   }
 
-  var ids = List<Id>(), id = first_id
-  while id < filings.end() {
-    ids.push(@filings.find_or_add(Key(filings.name(id))))
-    id = filings.after(id)
-  }
-
+  ids = filings.ids().map(id => @filings.find_or_add(Key(filings.name(id))))
   @size += rows.size()
   @chunks.push(LinkedChunk { rows, earlier: pack(earlier), filings: ids })
 }
@@ -128,14 +127,7 @@ pub fn Docket.batch_count(self) -> Size { @batch_starts.size }
 
 // Returns a batch's cases, in the order in which they first appear.
 pub fn Docket.cases_in(self, batch: Size) -> List<Id> {
-  end = @batch_starts.get(batch + 1) else @cases.end()
-  var ids = List<Id>(), id = @batch_starts[batch]
-  while id < end {
-    ids.push(id)
-    id = @cases.after(id)
-  }
-
-  ids
+  @cases.ids(@batch_starts[batch], @batch_starts.get(batch + 1))
 }
 
 pub inline fn Docket.last_row(self, case: Id) -> Place { @cases.number(case) }

@@ -99,6 +99,17 @@ pub inline fn Names.after(self, id: Id) -> Id {
   id + size + if size < long_size { 8 } else { 16 }
 }
 
+// Lists the ids from `first` up to `end`, or to the last.
+pub fn Names.ids(self, first: Id = first_id, end: Id? = none) -> List<Id> {
+  var ids = List<Id>(), id = first
+  while id < (end else @end()) {
+    ids.push(id)
+    id = @after(id)
+  }
+
+  ids
+}
+
 // The id that the next name will get.
 pub inline fn Names.end(self) -> Id { @entries.size - padding.size }
 
@@ -124,8 +135,8 @@ inline fn Names.is_named(self, id: Id, key: Key) -> Bool {
     & ((entry.load_le64(16) & high_masks[size]) == key.high)
 }
 
-// Adds a name that isn't there yet, with the number 0.
-pub fn Names.add(edit self, key: Key) -> Id {
+// Adds a name that isn't there yet.
+pub fn Names.add(edit self, key: Key, number: Size = 0) -> Id {
   if 2 * @size >= @slots.size { @grow() }
   (id, size) = (@end(), key.bytes.size)
   @entries.truncate(id)
@@ -133,6 +144,7 @@ pub fn Names.add(edit self, key: Key) -> Id {
   if size >= long_size { @entries.put_le64(u64(size)) }
   @entries.extend(key.bytes)
   @entries.extend(padding)
+  @set_number(id, number)
   @size += 1
   @place(id, key.hash)
   id

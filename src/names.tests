@@ -29,6 +29,7 @@ test "agrees with a Map" (count: u8) {
     next = names.after(id)
   }
 
+  expect names.ids() == ids.values()
   expect next == names.end() and names.size == ids.size
 }
 

@@ -1,7 +1,7 @@
 // Reads rows of cases.csv into numbers. Nothing here depends on the other rows.
 import csv
 import time { Date }
-import ./calendar { Day }
+import ./calendar { Day, Span }
 import ./counting { Count }
 import ./court { Rulebook }
 import ./cutting { Piece }
@@ -69,7 +69,7 @@ pub data NotUtf8 {}
 // Reads any piece, by way of the CSV library.
 pub fn decode_chunk(rulebook: Rulebook, header: [u8], piece: Piece) -> Chunk {
   text = concat([header, piece.text]).into_text() else fail NotUtf8 {}
-  var builder = ChunkBuilder(rulebook), mistakes = Mistakes {}
+  var builder = ChunkBuilder(rulebook.known, 0), mistakes = Mistakes {}
   is_whole = read_rows<CaseRow>(text, piece.lines_before, edit mistakes, (take row, line) => {
     builder.add_decoded(rulebook, row, line)
   })
@@ -85,17 +85,16 @@ pub type ChunkBuilder {
   case_keys: List<CaseKey> = [],
 }
 
-pub fn ChunkBuilder.new(rulebook: Rulebook) -> ChunkBuilder {
-  var filings = Names()
-  _ = filings.add(Key(""))
-  ChunkBuilder { day_zero: rulebook.known.first - 1, filings }
+pub fn ChunkBuilder.new(known: Span, expected_rows: Size) -> ChunkBuilder {
+  var builder = ChunkBuilder { day_zero: known.first - 1, filings: Names() }
+  _ = builder.filings.add(Key(""))
+  builder.rows.reserve(expected_rows)
+  builder.case_keys.reserve(expected_rows)
+  builder
 }
 
 pub inline fn ChunkBuilder.filing_position(edit self, name: Key) -> Size {
-  if @filings.find(name) is some(id) { return @filings.number(id) }
-  id = @filings.add(name)
-  @filings.set_number(id, @filings.size - 1)
-  @filings.size - 1
+  @filings.number(@filings.find(name) else @filings.add(name, @filings.size))
 }
 
 pub inline fn ChunkBuilder.add(edit self, case: Key, row: Row) {

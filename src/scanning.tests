@@ -1,0 +1,78 @@
+import ./court { read_rules }
+import ./fixtures { rules_json }
+import ./rows { decode_chunk }
+
+const header = "case,filing,rule,start,period,delivery,fixed,answers\n"
+
+fn piece_of(text: Str) -> Piece {
+  Piece { text: copy text.bytes, lines_before: 7, line_breaks: text.count("\n") }
+}
+
+// Returns whether the rows were scanned. If they were, they have to be as the library reads them.
+fn is_scanned(rows: Str, rules: Str = rules_json) -> Bool {
+  rulebook = read_rules(rules)
+  scanner = scanner_for(rulebook, header) else panic("the header is right")
+  chunk = scanner.scan(piece_of(rows)) else return false
+  expect chunk == decode_chunk(rulebook, header, piece_of(rows))
+  true
+}
+
+test "the usual ways to write rows are scanned" {
+  row = each(
+    "A,Brief,after-service,2027-01-05,14,hand,,",
+    "A,Reply,,,,,2027-01-15,Brief",
+    "2:26-cv-01234-ABC,Réponse,before-hearing,2026-11-01,0,email,2027-06-30,",
+    `"É 1","Brief, amended","after-service","2027-01-05","0012","mail","",""`,
+    "A,Brief,after-service,2027-01-05,3652424,hand,,",
+  )
+  ending = each("\n", "\r\n")
+  expect is_scanned("{row}{ending}{row}{each("", ending)}")
+}
+
+test "any other cell is left to the library" {
+  (good, bad) = each(
+    ("A,", ","),
+    ("A,", " A,"),
+    ("A,", "A\t,"),
+    ("A,", "\u{a0},"),
+    ("Brief", ""),
+    ("Brief", "Brief "),
+    ("Brief", "Bri\u{7f}ef"),
+    ("after-service", ""),
+    ("hand", "email"),
+    ("14", ""),
+    ("14", "1:"),
+    ("14", "-1"),
+    ("14", "3652425"),
+    ("2027-01-05", "2027-01-0/"),
+    ("2027-01-05", "2027/01/05"),
+    ("2027-01-20", "2027-07-01"),
+    ("Motion", " Motion"),
+  )
+  expect not is_scanned(
+    "A,Brief,after-service,2027-01-05,14,hand,2027-01-20,Motion".replace(good, bad)
+  )
+}
+
+test "a rule whose name has spaces around it matches no cell" {
+  expect not is_scanned("A,B, x,2027-01-05,14,hand,,", rules_json.replace("after-service", " x"))
+}
+
+test "dates are read as the library reads them" {
+  rulebook = read_rules(rules_json.replace("2027-06-30", "2028-03-15"))
+  scanner = scanner_for(rulebook, header) else panic("the header is right")
+  for year in 2025..2030 {
+    for month in 0..14 {
+      for day in 0..33 {
+        text = "{year}-{month.zero_pad(2)}-{day.zero_pad(2)}"
+        expected: Day? = if Date.parse(text) is some(date) and rulebook.known.has(day_of(date)) {
+          day_of(date)
+        } else {
+          none
+        }
+
+        expect scanner.day_in(text) == expected
+      }
+    }
+  }
+}
