@@ -3,11 +3,12 @@ import parallel
 import ./batch { Deadline, gather }
 import ./calendar { Day }
 import ./conflicts { Conflict, conflicts_in }
-import ./counting { Stage }
+import ./counting { Count, Stage, Trace }
 import ./court { Court }
 import ./docket { Docket }
 import ./input { Mistakes }
 import ./names { Id }
+import ./packed { Packed, pack }
 import ./revision { Dates, Recount, changes_in, dates_of, revise }
 
 pub data ListedChange { case: Id, filing: Id, line: Size, recount: Recount }
@@ -36,6 +37,103 @@ pub data ListedConflict {
 
 // Both lists are in the order of their cases' ids.
 pub data Findings { changes: List<ListedChange> = [], conflicts: List<ListedConflict> = [] }
+
+// The findings wait like this for their turn in the later files. A day is stored as its distance
+// from a nearby one, which takes fewer bits.
+pub type PackedFindings { change_table: Packed<14>, conflict_table: Packed<11> }
+
+pub fn Findings.packed(self) -> PackedFindings {
+  PackedFindings {
+    change_table: pack(@changes.map(change_to_row)),
+    conflict_table: pack(@conflicts.map(conflict_to_row)),
+  }
+}
+
+pub fn PackedFindings.change_count(self) -> Size { @change_table.size }
+pub fn PackedFindings.conflict_count(self) -> Size { @conflict_table.size }
+
+pub fn PackedFindings.changes(self) -> List<ListedChange> {
+  List.filled_by(@change_table.size, at => change_from_row(@change_table.row(at)))
+}
+
+pub fn PackedFindings.conflicts(self) -> List<ListedConflict> {
+  List.filled_by(@conflict_table.size, at => conflict_from_row(@conflict_table.row(at)))
+}
+
+inline fn change_to_row(change: ListedChange) -> [Int; 14] {
+  Recount { count, was, now } = change.recount
+  [
+    change.case,
+    change.filing,
+    change.line,
+    count.method,
+    count.start,
+    count.period,
+    now.due,
+    now.due - now.delivery_end,
+    now.due - now.rolled,
+    now.due - now.period_end,
+    now.due - was.due,
+    now.due - was.delivery_end,
+    now.due - was.rolled,
+    now.due - was.period_end,
+  ]
+}
+
+inline fn change_from_row(row: [Int; 14]) -> ListedChange {
+  [case, filing, line, method, start, period, due, ..] = row
+  count = Count { method, start: i32(start), period: i32(period) }
+  now = trace_before(due, 0, row[7], row[8], row[9])
+  was = trace_before(due, row[10], row[11], row[12], row[13])
+  ListedChange { case, filing, line, recount: Recount { count, was, now } }
+}
+
+inline fn trace_before(
+  day: Int,
+  due: Int,
+  delivery_end: Int,
+  rolled: Int,
+  period_end: Int,
+) -> Trace {
+  Trace {
+    period_end: i32(day - period_end),
+    rolled: i32(day - rolled),
+    delivery_end: i32(day - delivery_end),
+    due: i32(day - due),
+  }
+}
+
+inline fn conflict_to_row(conflict: ListedConflict) -> [Int; 11] {
+  ListedConflict { kind, case, filing, line, dates, other, other_filing, method, cause } = conflict
+  [
+    Int(kind),
+    case,
+    filing,
+    line,
+    other_filing,
+    method,
+    Int(cause),
+    dates.now,
+    dates.now - dates.was,
+    dates.now - other.now,
+    other.now - other.was,
+  ]
+}
+
+inline fn conflict_from_row(row: [Int; 11]) -> ListedConflict {
+  [kind, case, filing, line, other_filing, method, cause, now, moved, lead, other_moved] = row
+  ListedConflict {
+    kind: ConflictKind.all[kind],
+    case,
+    filing,
+    line,
+    dates: Dates { was: i32(now - moved), now: i32(now) },
+    other: Dates { was: i32(now - lead - other_moved), now: i32(now - lead) },
+    other_filing,
+    method,
+    cause: Stage.all[cause],
+  }
+}
 
 // Fails if the batch has a mistake. `mistakes_in` lists the ones to report.
 pub fn findings_of(court: Court, docket: Docket, batch_number: Size, today: Day) -> Findings {

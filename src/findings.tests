@@ -7,7 +7,7 @@ import ./samples { any_closures, any_docket, damaged }
 import ./sheets
 import ./wording { Wording }
 
-// Returns the three files, one after another.
+// Returns changes.csv, conflicts.csv and notices.txt.
 fn files_for(court: Court, text: Str, portions: Portions) -> List<Text> {
   docket = read_docket(text, court.rulebook, portions)
   wording = Wording(court, docket, january(14))
@@ -18,6 +18,8 @@ fn files_for(court: Court, text: Str, portions: Portions) -> List<Text> {
       fail mistakes_in(court, docket)
     }
 
+    packed = findings.packed()
+    expect packed.changes() == findings.changes and packed.conflicts() == findings.conflicts
     sheets.add_change_rows(edit changes, wording, findings.changes)
     sheets.add_conflict_rows(edit conflicts, wording, findings.conflicts)
     add_notices(edit notices, wording, findings)

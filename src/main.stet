@@ -1,17 +1,16 @@
-// The command itself. It's the only module that touches files.
+// The command itself. It reads the files, and src/results.stet writes them.
 import cli
-import file_trees
+import error
 import io
-import parallel
 import system
 import time { Date }
+import ./belt { Totals }
 import ./calendar { day_of }
 import ./court { Court, Rulebook, read_closures, read_holidays, read_rules }
 import ./docket { Docket, Draft, Portions, draft_docket, read_docket }
-import ./findings { Findings, findings_of, mistakes_in }
+import ./findings { mistakes_in }
 import ./input { Mistakes }
-import ./notices { add_notices }
-import ./sheets
+import ./results { save_results }
 import ./wording { Wording }
 
 // Recalculates every open filing deadline after a courthouse closes.
@@ -59,67 +58,29 @@ fn stream_cases(path: Path, rulebook: Rulebook) -> Draft? {
   })
 }
 
-// Adds a file a piece at a time, since the results can be many times larger than the docket.
-fn add_file(
-  edit tree: file_trees.TreeWriter,
-  name: Str,
-  header: Str,
-  findings: [Findings],
-  render: pure fn(edit List<u8>, Findings),
-) {
-  tree.add_file(name, add => {
-    add(header)
-    var bytes = List<u8>()
-    for piece in findings {
-      bytes.clear()
-      render(edit bytes, piece)
-      add(bytes)
-    }
-  })
-}
-
-// The folder appears whole or not at all, and never replaces anything.
-fn save_results(out: Path, wording: Wording, findings: [Findings]) {
-  options = system.TreeOptions { max_total_bytes: Size.largest(), mode: 0o666 }
-  file_trees.save_tree_with(out, options, (edit tree) => {
-    add_file(edit tree, "changes.csv", sheets.changes_header, findings, (edit bytes, piece) => {
-      sheets.add_change_rows(edit bytes, wording, piece.changes)
-    })
-
-    add_file(edit tree, "conflicts.csv", sheets.conflicts_header, findings, (edit bytes, piece) => {
-      sheets.add_conflict_rows(edit bytes, wording, piece.conflicts)
-    })
-
-    add_file(edit tree, "notices.txt", "", findings, (edit bytes, piece) => {
-      add_notices(edit bytes, wording, piece)
-    })
-  })
-}
-
-fn summary(docket: Docket, findings: [Findings]) -> Text {
+fn summary(docket: Docket, totals: Totals) -> Text {
   deadlines = docket.size.with_noun("deadline", "deadlines")
-  changes = findings.sum(finding => finding.changes.size).with_commas()
-  conflicts = findings.sum(finding => finding.conflicts.size).with_noun("conflict", "conflicts")
-  "{deadlines} checked, {changes} changed, {conflicts}"
+  conflicts = totals.conflicts.with_noun("conflict", "conflicts")
+  "{deadlines} checked, {totals.changes.with_commas()} changed, {conflicts}"
 }
 
 fn run(options: Options) {
-  folder = options.folder.path()
+  (folder, out) = (options.folder.path(), options.out.path())
   court = read_court(folder)
   docket = read_cases(folder, court.rulebook)
-  today = day_of(options.today)
-  findings = parallel.filled_by(
-    docket.batch_count(),
-    batch => findings_of(court, docket, batch, today),
-  ) catch _ {
-    fail Failure.mistakes("cases.csv", mistakes_in(court, docket))
+  totals = save_results(out, Wording(court, docket, day_of(options.today))) catch e {
+    // Replies and counts are checked as the results are written, but a mistake comes first.
+    mistakes = mistakes_in(court, docket)
+    if not mistakes.messages.is_empty() { fail Failure.mistakes("cases.csv", mistakes) }
+    reason: Text = match e {
+      error.Error(cause) => "{cause}"
+      results.Abandoned(_) => "it was interrupted"
+    }
+
+    fail Failure.write_failed("can't create the folder {out}: {reason}")
   }
 
-  save_results(options.out.path(), Wording(court, docket, today), findings) catch e {
-    fail Failure.write_failed("can't create the folder {options.out.path()}: {e}")
-  }
-
-  Console.print(summary(docket, findings))
+  Console.print(summary(docket, totals))
 }
 
 fn main() -> u8 {
