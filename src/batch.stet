@@ -1,9 +1,10 @@
 // Gathers the deadlines of a few hundred cases, and links replies to their filings.
 import ./calendar { Day }
 import ./counting { Count }
-import ./docket { Docket, Place }
+import ./docket { Docket }
 import ./input { Mistakes }
 import ./names { Id, first_id }
+import ./rows { Place, Row }
 
 // Where a deadline's date comes from. `count` is a position in the batch's counts. A judge's date
 // may have one too, which says what the date would be without the order.
@@ -30,14 +31,19 @@ data Reply { case: Size, at: Size, answers: Id }
 
 // Fails if a reply doesn't answer exactly one other filing.
 pub fn gather(docket: Docket, batch: Size) -> Batch {
-  (cases, links) = places_by_case(docket, docket.cases_in(batch))
+  numbers = docket.cases_in(batch)
+  (rows, owners) = rows_of(docket, numbers)
+  (cases, order) = by_case(numbers, owners)
   var deadlines = List<Deadline>(), counts = List<Count>(), replies = List<Reply>()
-  deadlines.reserve(links.size)
-  counts.reserve(links.size)
-  for at, link in links {
-    row = docket.row(link.place)
-    count: Size? = if row.count is not none { counts.size } else { none }
-    if row.count is some(given) { counts.push(given) }
+  deadlines.reserve(rows.size)
+  counts.reserve(rows.size)
+  for at, position in order {
+    row = rows[position]
+    count: Size? = if row.start is none { none } else { counts.size }
+    if row.start is some(start) {
+      counts.push(Count { method: row.method, start, period: row.period })
+    }
+
     basis: Basis = if row.fixed is some(day) {
       :fixed(day, count)
     } else {
@@ -46,7 +52,7 @@ pub fn gather(docket: Docket, batch: Size) -> Batch {
 
     deadlines.push(Deadline { line: row.line, filing: row.filing, basis })
     if row.answers != first_id {
-      replies.push(Reply { case: link.case, at, answers: row.answers })
+      replies.push(Reply { case: owners[position], at, answers: row.answers })
     }
   }
 
@@ -54,28 +60,37 @@ pub fn gather(docket: Docket, batch: Size) -> Batch {
   Batch { cases, deadlines, counts }
 }
 
-// `case` is a position in the batch.
-data Link { case: Size, place: Place }
+// Memory is fetched for this many rows at a time. A prefetch that misses the TLB holds up its core,
+// and those waits only overlap in a loop that does nothing else.
+const burst = 64
 
-// Returns the cases, and their rows in order. The rows are scattered in memory, so it takes a step
-// along each chain in turn, which gives the next row of each time to arrive.
-fn places_by_case(docket: Docket, numbers: [Id]) -> (List<Case>, List<Link>) {
-  var queue =
-    List.filled_by(numbers.size, case => Link { case, place: docket.last_row(numbers[case]) })
-  for link in queue { docket.prefetch(link.place) }
-
-  var cases = numbers.map(number => Case { number, start: 0, end: 0 })
-  var done: Size = 0, end = queue.size
-  while done < end {
-    if end == queue.size { queue.grow_by(end, Link { case: 0, place: 0 }) }
-    Link { case, place } = queue[done]
-    before = docket.row_before(place)
-    docket.prefetch(before)
-    queue[end] = Link { case, place: before }
-    end += Int(before != place)
-    cases[case].end += 1
-    done += 1
+// Returns the cases' rows, with the position of each one's case. The rows are scattered in memory,
+// so it steps back along all of the chains in turn, which lets it wait for many rows at once.
+fn rows_of(docket: Docket, numbers: [Id]) -> (List<Row>, List<Size>) {
+  var places: List<Place> = numbers.map(number => docket.last_row(number))
+  var owners: List<Size> = List.filled_by(numbers.size, case => case)
+  var rows = List<Row>(), end = numbers.size
+  while rows.size < end {
+    (first, stop) = (rows.size, min(rows.size + burst, end))
+    places.grow_to(end + burst, 0)
+    owners.grow_to(end + burst, 0)
+    for place in places[first..stop] { docket.prefetch(place) }
+    for at in first..stop {
+      before = docket.row_before(places[at])
+      rows.push(docket.row(places[at]))
+      (places[end], owners[end]) = (before, owners[at])
+      end += Int(before != places[at])
+    }
   }
+
+  owners.truncate(end)
+  (rows, owners)
+}
+
+// Returns the cases, and the positions of their rows in order of case and then of line.
+fn by_case(numbers: [Id], owners: [Size]) -> (List<Case>, List<Size>) {
+  var cases = numbers.map(number => Case { number, start: 0, end: 0 })
+  for owner in owners { cases[owner].end += 1 }
 
   var start: Size = 0
   for edit case in cases {
@@ -84,13 +99,13 @@ fn places_by_case(docket: Docket, numbers: [Id]) -> (List<Case>, List<Link>) {
     start += size
   }
 
-  var links = List.filled(end, Link { case: 0, place: 0 })
-  for link in reverse queue[..end] {
-    links[cases[link.case].end] = link
-    cases[link.case].end += 1
+  var order = List<Size>.filled(owners.size, 0)
+  for position, owner in reverse owners {
+    order[cases[owner].end] = position
+    cases[owner].end += 1
   }
 
-  (cases, links)
+  (cases, order)
 }
 
 // A consolidated case can have too many deadlines to search for each reply.

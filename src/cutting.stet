@@ -2,7 +2,7 @@
 // if an even number of quotes come before it. That's only wrong after CSV that's broken anyway.
 
 // `text` has `line_breaks` LFs, and comes after `lines_before` lines of other pieces.
-pub data Piece { text: List<u8>, lines_before: Size, line_breaks: Size }
+pub data Piece { number: Size, text: List<u8>, lines_before: Size, line_breaks: Size }
 
 const byte_order_mark = "\u{feff}"
 
@@ -41,7 +41,13 @@ fn read_more<E>(
   added
 }
 
-pub data Cutter { at: Size, piece_bytes: Size, lines: Size = 0, has_ended: Bool = false }
+pub data Cutter {
+  at: Size,
+  piece_bytes: Size,
+  pieces: Size = 0,
+  lines: Size = 0,
+  has_ended: Bool = false,
+}
 
 // Returns at least one piece, which may be empty. Apart from its first row, a piece has at most
 // `piece_bytes`.
@@ -62,10 +68,11 @@ pub fn Cutter.next<E>(edit self, read: fn(Size, edit [u8]) -> Size fails E) -> P
     }
   }
 
-  lines_before = @lines
+  (number, lines_before) = (@pieces, @lines)
+  @pieces += 1
   @at += text.size
   @lines += line_breaks
-  Piece { text, lines_before, line_breaks }
+  Piece { number, text, lines_before, line_breaks }
 }
 
 const lanes = 64

@@ -4,8 +4,7 @@ import ./court { Rulebook }
 import ./cutting { Cutter, header_of, read_from }
 import ./input { Mistakes }
 import ./names { Id, Key, Names }
-import ./packed { Packed, pack }
-import ./rows { Chunk, NotUtf8, Row, Rows, decode_chunk }
+import ./rows { Chunk, NotUtf8, Place, Row, Rows, decode_chunk, max_chunk_rows }
 import ./scanning { scanner_for }
 
 // How much is worked on at a time. Only the tests change these.
@@ -13,14 +12,10 @@ pub data Portions { chunk_bytes: Size = max_chunk_bytes, batch_cases: Size = 512
   where 0 < chunk_bytes <= max_chunk_bytes, batch_cases > 0
 
 // A row has more than 8 bytes.
-const max_chunk_rows = 1 << 15
 const max_chunk_bytes = 8 * max_chunk_rows
 
-// A row's place is its chunk's number times `max_chunk_rows`, plus its position there.
-pub type Place = Size
-
-// `earlier` has the place of the row before each in its case. A case's first row has its own.
-data LinkedChunk { rows: Rows, earlier: Packed<1>, filings: List<Id> }
+// Each row is linked to the one before it in its case.
+data LinkedChunk { rows: Rows, filings: List<Id> }
 
 // The number of each of the `cases` is the place of its last row. They're dealt with in batches,
 // and `batch_starts` has the first case of each.
@@ -98,29 +93,29 @@ const lookahead = 16
 fn Docket.add(edit self, take chunk: Chunk, portions: Portions) {
   require chunk.rows.size() <= max_chunk_rows
 
-  Chunk { rows, filings, case_numbers, case_keys, .. } = take chunk
+  Chunk { rows: unlinked, filings, case_numbers, case_keys, .. } = take chunk
 
-  var earlier = List.filled(case_keys.size, [0]), start: Size = 0
+  var rows = unlinked, start: Size = 0
   for at, case in case_keys {
     if case_keys.get(at + 2 * lookahead) is some(later) { @cases.prefetch_slot(later.hash) }
     if case_keys.get(at + lookahead) is some(later) { @cases.prefetch_entry(later.hash) }
+    rows.prefetch(at + 4 * lookahead)
 
     place = @chunks.size * max_chunk_rows + at
     key = Key.within(case_numbers, start, case.end)
     start = case.end
     if @cases.find(key) is some(id) {
-      earlier[at] = [@cases.number(id)]
+      rows.set_link(at, @cases.number(id))
       @cases.set_number(id, place)
     } else {
       if @cases.size % portions.batch_cases == 0 { @batch_starts.push(@cases.end()) }
-      earlier[at] = [place]
       _ = @cases.add(key, place)
     }
   }
 
   ids = filings.ids().map(id => @filings.find_or_add(Key(filings.name(id))))
   @size += rows.size()
-  @chunks.push(LinkedChunk { rows, earlier: pack(earlier), filings: ids })
+  @chunks.push(LinkedChunk { rows, filings: ids })
 }
 
 pub fn Docket.batch_count(self) -> Size { @batch_starts.size }
@@ -134,7 +129,7 @@ pub inline fn Docket.last_row(self, case: Id) -> Place { @cases.number(case) }
 
 // Returns the place of the row before this one in its case, or the same place if there's none.
 pub inline fn Docket.row_before(self, place: Place) -> Place {
-  @chunks[place / max_chunk_rows].earlier.row(place % max_chunk_rows)[0]
+  @chunks[place / max_chunk_rows].rows.link(place % max_chunk_rows)
 }
 
 // The row's `filing` and `answers` are ids in `filings`. It answers nothing if that's `first_id`.
@@ -145,7 +140,5 @@ pub inline fn Docket.row(self, place: Place) -> Row {
 }
 
 pub inline fn Docket.prefetch(self, place: Place) {
-  chunk = @chunks[place / max_chunk_rows]
-  chunk.earlier.prefetch(place % max_chunk_rows)
-  chunk.rows.prefetch(place % max_chunk_rows)
+  @chunks[place / max_chunk_rows].rows.prefetch(place % max_chunk_rows)
 }

@@ -76,7 +76,9 @@ const padding = [u8(0); short_size]
 // It grows past `expected` names if it has to.
 pub fn Names.new(expected: Size = 0) -> Names {
   slots = List.filled(1 << u64(max(2 * expected, 256) - 1).bit_width(), u64(0))
-  Names { size: 0, entries: List.filled(first_id + padding.size, u8(0)), slots }
+  var entries = List.filled(first_id + padding.size, u8(0))
+  entries.reserve(32 * expected)
+  Names { size: 0, entries, slots }
 }
 
 pub inline fn Names.name(self, id: Id) -> [u8] {

@@ -1,4 +1,4 @@
-// A table of numbers that can't be changed, in which each column takes only the bits that it needs.
+// A table of numbers in which each column takes only the bits that it needs.
 
 // A column holds each number's distance from `least`, at `shift` in the word at the byte `offset`.
 data Column { least: Int = 0, mask: u64 = 0, offset: u16 = 0, shift: Shift = 0 }
@@ -11,9 +11,13 @@ pub type Packed<n> {
   bytes: List<u8>,
 }
 
-// Distances are taken modulo 2^64, so a column can hold any Ints.
-pub fn pack<n>(rows: [[Int; n]]) -> Packed<n> {
-  (least, greatest) = ranges(rows)
+// Distances are taken modulo 2^64, so a column can hold any Ints. It also has room for its numbers
+// in the `spare` rows, which aren't kept.
+pub fn pack<n>(rows: [[Int; n]], spare: [[Int; n]] = []) -> Packed<n> {
+  var least = rows.first() else [0; n]
+  var greatest = copy least
+  widen(edit least, edit greatest, rows)
+  widen(edit least, edit greatest, spare)
   var columns = [Column {}; n], offset = 0, used = 0
   for k in 0..n {
     width = (u64.wrap(greatest[k]) -% u64.wrap(least[k])).bit_width()
@@ -38,30 +42,44 @@ pub fn pack<n>(rows: [[Int; n]]) -> Packed<n> {
   Packed { size: rows.size, row_bytes, columns, bytes }
 }
 
-simd fn ranges<n>(rows: [[Int; n]]) -> ([Int; n], [Int; n]) {
-  first = rows.first() else return ([0; n], [0; n])
-  var least = first, greatest = first
+simd fn widen<n>(edit least: [Int; n], edit greatest: [Int; n], rows: [[Int; n]]) {
+  var low = copy least, high = copy greatest
   for row in rows {
     for k in 0..n {
-      least[k] = min(least[k], row[k])
-      greatest[k] = max(greatest[k], row[k])
+      low[k] = min(low[k], row[k])
+      high[k] = max(high[k], row[k])
     }
   }
 
-  (least, greatest)
+  (least, greatest) = (low, high)
+}
+
+pub inline fn Packed.get(self, at: Size, k: Size) -> Int {
+  require at < @size
+
+  column = @columns[k]
+  word = @bytes.load_le64(at * @row_bytes + column.offset)
+  Int.wrap(((word >> column.shift) & column.mask) +% u64.wrap(column.least))
+}
+
+pub inline fn Packed.set(edit self, at: Size, k: Size, number: Int) {
+  require at < @size
+
+  Column { least, mask, offset, shift } = @columns[k]
+  distance = u64.wrap(number) -% u64.wrap(least)
+  if distance > mask { panic("the column has no room for this number") }
+  start = at * @row_bytes + offset
+  @bytes.store_le64(start, (@bytes.load_le64(start) & ~(mask <<% shift)) | (distance <<% shift))
 }
 
 pub inline fn Packed.row(self, at: Size) -> [Int; n] {
-  require at < @size
-
   var row = [0; n]
-  for k in 0..n {
-    column = @columns[k]
-    word = @bytes.load_le64(at * @row_bytes + column.offset)
-    row[k] = Int.wrap(((word >> column.shift) & column.mask) +% u64.wrap(column.least))
-  }
-
+  for k in 0..n { row[k] = @get(at, k) }
   row
 }
 
-pub inline fn Packed.prefetch(self, at: Size) { @bytes.prefetch(at * @row_bytes) }
+// The last word may reach into the next cache line.
+pub inline fn Packed.prefetch(self, at: Size) {
+  @bytes.prefetch(at * @row_bytes)
+  @bytes.prefetch(at * @row_bytes + @columns[n - 1].offset + 7)
+}

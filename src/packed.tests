@@ -20,6 +20,15 @@ test "so do columns of any width, wherever they fall in a word" (count: u8) {
   expect List.filled_by(packed.size, at => packed.row(at)) == rows
 }
 
+test "a number can be set to any that there's room for" (rows: List<[Int; 3]>, number: Int) {
+  if rows.is_empty() { return }
+  var packed = pack(rows, spare: [[number; 3]]), expected = copy rows
+  (at, k) = (Sim.below(rows.size), Sim.below(3))
+  packed.set(at, k, number)
+  expected[at][k] = number
+  expect List.filled_by(packed.size, each => packed.row(each)) == expected
+}
+
 test "a row takes only the bytes that its columns need" {
   expect pack([[1000, 7, -3], [1063, 7, 0]]).row_bytes == 1
   expect pack([[5, 5]]).row_bytes == 0

@@ -2,7 +2,6 @@
 // gives up on any other chunk, and leaves that to `rows.decode_chunk`, which also words mistakes.
 import time { Date }
 import ./calendar { Day, Span, date_of, day_of }
-import ./counting { Count }
 import ./court { Rulebook }
 import ./cutting { Piece }
 import ./input { is_name, reader_of }
@@ -85,7 +84,7 @@ pub fn Scanner.scan(self, piece: Piece) -> Chunk? {
   cells = try cells_of(piece.text, piece.line_breaks, @layout.columns)
   if not cells.is_printable and piece.text.utf8() is none { return none }
 
-  var builder = ChunkBuilder(@known, cells.rows)
+  var builder = ChunkBuilder(@known, piece)
   first_line = @header_lines + piece.lines_before + 1
   for at in 0..cells.rows {
     first = at * @layout.columns
@@ -101,13 +100,15 @@ pub fn Scanner.scan(self, piece: Piece) -> Chunk? {
 
     fixed_cell = bytes_in(cells, first + @layout.fixed)
     fixed: Day? = if fixed_cell.is_empty() { none } else { try @day_in(fixed_cell) }
-    count: Count? = if fixed is not none and @lacks_count(cells, first) {
-      none
-    } else {
-      try @count_in(cells, first)
+    var row = Row { line: first_line + at, filing, answers, fixed }
+    if fixed is none or not @lacks_count(cells, first) {
+      methods = @deliveries[@rules.number(try @rules.find(key_in(cells, first + @layout.rule)))]
+      row.method = methods.number(try methods.find(key_in(cells, first + @layout.delivery)))
+      row.start = try @day_in(bytes_in(cells, first + @layout.start))
+      row.period = try period_in(cells, first + @layout.period)
     }
 
-    builder.add(case, Row { line: first_line + at, filing, answers, count, fixed })
+    builder.add(case, row)
   }
 
   // Each name of a filing is checked once. The first is the empty one.
@@ -134,15 +135,6 @@ inline fn Scanner.lacks_count(self, cells: Cells, first: Size) -> Bool {
     and bytes_in(cells, first + @layout.start).is_empty()
     and bytes_in(cells, first + @layout.period).is_empty()
     and bytes_in(cells, first + @layout.delivery).is_empty()
-}
-
-inline fn Scanner.count_in(self, cells: Cells, first: Size) -> Count? {
-  methods = @deliveries[@rules.number(try @rules.find(key_in(cells, first + @layout.rule)))]
-  Count {
-    method: methods.number(try methods.find(key_in(cells, first + @layout.delivery))),
-    start: try @day_in(bytes_in(cells, first + @layout.start)),
-    period: try period_in(cells, first + @layout.period),
-  }
 }
 
 const zeros: u64 = 0x3030_3030_3030_3030

@@ -5,7 +5,7 @@ import ./rows { decode_chunk }
 const header = "case,filing,rule,start,period,delivery,fixed,answers\n"
 
 fn piece_of(text: Str) -> Piece {
-  Piece { text: copy text.bytes, lines_before: 7, line_breaks: text.count("\n") }
+  Piece { number: 3, text: copy text.bytes, lines_before: 7, line_breaks: text.count("\n") }
 }
 
 // Returns whether the rows were scanned. If they were, they have to be as the library reads them.
