@@ -17,14 +17,15 @@ pub fn Basis.count(self) -> Size? {
   }
 }
 
-// `answers` is a position among the same case's deadlines.
-pub data Deadline { line: Size, filing: Id, basis: Basis, answers: Size? = none }
+// `answers` is a position among the batch's deadlines.
+pub data Deadline { case: Id, line: Size, filing: Id, basis: Basis, answers: Size? = none }
 
-// Its deadlines are those from `start` up to `end` in its batch.
-pub data Case { number: Id, start: Size, end: Size }
+// A case's deadlines are those from `start` up to `end` in its batch.
+data Case { start: Size, end: Size }
 
-// The counts are kept apart from their cases, since they're all worked out together.
-pub data Batch { cases: List<Case>, deadlines: List<Deadline>, counts: List<Count> }
+// The deadlines are in order of case, and then of line. The counts are kept apart from them, since
+// they're all worked out together.
+pub data Batch { deadlines: List<Deadline>, counts: List<Count> }
 
 // A reply may be listed before its filing, so it's linked once every row has been read.
 data Reply { case: Size, at: Size, answers: Id }
@@ -33,31 +34,29 @@ data Reply { case: Size, at: Size, answers: Id }
 pub fn gather(docket: Docket, batch: Size) -> Batch {
   numbers = docket.cases_in(batch)
   (rows, owners) = rows_of(docket, numbers)
-  (cases, order) = by_case(numbers, owners)
+  (cases, order) = by_case(numbers.size, owners)
   var deadlines = List<Deadline>(), counts = List<Count>(), replies = List<Reply>()
   deadlines.reserve(rows.size)
   counts.reserve(rows.size)
   for at, position in order {
     row = rows[position]
-    count: Size? = if row.start is none { none } else { counts.size }
+    (case, count) = (numbers[owners[position]], counts.size)
+    deadlines.push(Deadline { case, line: row.line, filing: row.filing, basis: :counted(count) })
+    if row.fixed is some(day) {
+      deadlines[at].basis = :fixed(day, if row.start is none { none } else { count })
+    }
+
     if row.start is some(start) {
       counts.push(Count { method: row.method, start, period: row.period })
     }
 
-    basis: Basis = if row.fixed is some(day) {
-      :fixed(day, count)
-    } else {
-      :counted(count else panic("a row has a count or a judge's date"))
-    }
-
-    deadlines.push(Deadline { line: row.line, filing: row.filing, basis })
     if row.answers != first_id {
       replies.push(Reply { case: owners[position], at, answers: row.answers })
     }
   }
 
   link_replies(docket, cases, replies, edit deadlines)
-  Batch { cases, deadlines, counts }
+  Batch { deadlines, counts }
 }
 
 // Memory is fetched for this many rows at a time. A prefetch that misses the TLB holds up its core,
@@ -88,8 +87,8 @@ fn rows_of(docket: Docket, numbers: [Id]) -> (List<Row>, List<Size>) {
 }
 
 // Returns the cases, and the positions of their rows in order of case and then of line.
-fn by_case(numbers: [Id], owners: [Size]) -> (List<Case>, List<Size>) {
-  var cases = numbers.map(number => Case { number, start: 0, end: 0 })
+fn by_case(count: Size, owners: [Size]) -> (List<Case>, List<Size>) {
+  var cases = List.filled(count, Case { start: 0, end: 0 })
   for owner in owners { cases[owner].end += 1 }
 
   var start: Size = 0
@@ -117,7 +116,7 @@ data Namesakes { count: Size = 0, last: Size = 0 }
 fn link_replies(docket: Docket, cases: [Case], replies: [Reply], edit deadlines: [Deadline]) {
   var mistakes = Mistakes {}, index = Map<Id, Namesakes>(), indexed: Size? = none
   for reply in replies {
-    Case { start, end, .. } = cases[reply.case]
+    Case { start, end } = cases[reply.case]
     found = if end - start <= most_to_search {
       search(deadlines[start..end], reply.answers)
     } else {
@@ -130,7 +129,7 @@ fn link_replies(docket: Docket, cases: [Case], replies: [Reply], edit deadlines:
 
     edit deadline = deadlines[reply.at]
     if found.count == 1 and start + found.last != reply.at {
-      deadline.answers = found.last
+      deadline.answers = start + found.last
     } else {
       mistakes.add(deadline.line, refusal(found.count, docket.filings.name(reply.answers)))
     }

@@ -7,20 +7,20 @@ test "rows are grouped by case, in any order" {
     "A,Brief,after-service,2027-01-05,14,hand,,",
   ])
 
-  Batch { cases, deadlines, counts } = gather(docket, 0)
+  Batch { deadlines, counts } = gather(docket, 0)
   expect counts == [
     Count { method: 0, start: january(5), period: 14 },
     Count { method: 1, start: january(4), period: 7 },
   ]
-  expect cases.map(case => docket.cases.name(case.number).utf8_lossy()) == ["A", "B"]
-  expect cases.map(case => (case.start, case.end)) == [(0, 2), (2, 3)]
+  (a, b) = (deadlines[0].case, deadlines[2].case)
+  expect docket.cases.name(a) == "A".bytes and docket.cases.name(b) == "B".bytes
 
   (reply, brief) = (deadlines[0].filing, deadlines[1].filing)
   expect docket.filings.name(reply) == "Reply".bytes and docket.filings.name(brief) == "Brief".bytes
   expect deadlines == [
-    Deadline { line: 2, filing: reply, basis: :fixed(january(15), none), answers: 1 },
-    Deadline { line: 4, filing: brief, basis: :counted(0) },
-    Deadline { line: 3, filing: brief, basis: :fixed(january(20), 1) },
+    Deadline { case: a, line: 2, filing: reply, basis: :fixed(january(15), none), answers: 1 },
+    Deadline { case: a, line: 4, filing: brief, basis: :counted(0) },
+    Deadline { case: b, line: 3, filing: brief, basis: :fixed(january(20), 1) },
   ]
 }
 

@@ -92,7 +92,12 @@ pub spec fn are_closed_days(schedule: Schedule, kinds: Kinds, days: [Day]) -> Bo
 }
 
 // A schedule, with its closed days listed for each set of kinds that a rule could skip.
-pub type Calendar { pub readonly schedule: Schedule, days_by_slot: List<List<Day>> }
+pub type Calendar {
+  pub readonly schedule: Schedule,
+  marks: List<Kinds>,
+  days_by_slot: List<List<Day>>,
+}
+  claim are_marks_of(@schedule, @marks)
   claim @days_by_slot.size == kind_sets
   claim every slot in 0..kind_sets {
     are_closed_days(@schedule, kinds_in_slot(slot), @days_by_slot[slot])
@@ -109,7 +114,7 @@ pub fn Calendar.new(take schedule: Schedule) -> Calendar {
     days_by_slot.push(days_marked(schedule, marks, kinds_in_slot(slot)))
   }
 
-  Calendar { schedule, days_by_slot }
+  Calendar { schedule, marks, days_by_slot }
 }
 
 // Returns the days that are closed for any of these reasons, in rising order.
@@ -117,6 +122,13 @@ pub fn Calendar.closed_days(self, kinds: Kinds) -> [Day] {
   claim are_closed_days(@schedule, kinds, result)
 
   @days_by_slot[kinds.slot()]
+}
+
+pub inline fn Calendar.is_closed_on(self, day: Day) -> Bool {
+  claim result == is_closed(@schedule, all_kinds, day)
+
+  mark = @marks.get(day - @schedule.known.first) else return @schedule.why_closed(day) is not none
+  mark.overlaps(all_kinds)
 }
 
 spec fn are_marks_of(schedule: Schedule, marks: [Kinds]) -> Bool {

@@ -1,9 +1,11 @@
 // Finds what recounting can't settle, and a clerk or a judge has to look at.
 import ./batch { Deadline }
-import ./calendar { Day, Schedule, all_kinds, is_closed }
+import ./calendar { Calendar, Day, all_kinds, is_closed }
+import ./names { Id }
+import ./positions { positions_of }
 import ./revision { Dates, Recount, dates_of }
 
-// `at` and the positions in a Kind are among one case's deadlines.
+// `at` and the positions in a Kind are among a batch's deadlines.
 pub data Conflict { at: Size, kind: Kind }
 
 pub type Kind =
@@ -21,10 +23,11 @@ spec fn moved_elsewhere(recount: Recount, day: Int) -> Bool {
   recount.now.due != recount.was.due and recount.now.due != day
 }
 
+// Returns them in order of case, and then of kind.
 pub fn conflicts_in(
   deadlines: [Deadline],
   recounts: [Recount],
-  schedule: Schedule,
+  calendar: Calendar,
   today: Day,
 ) -> List<Conflict> {
   // A reply that's due before its filing is reported.
@@ -35,10 +38,12 @@ pub fn conflicts_in(
     }
   }
 
-  // So is any deadline that's no longer on the same side of a judge's date.
+  // So is any deadline that's no longer on the same side of a judge's date in its case.
   claim every at, deadline in deadlines {
     every fixed, order in deadlines {
-      if order.basis is :fixed(day, _) and changes_side(dates_of(deadline, recounts), day) {
+      if order.case == deadline.case
+          and order.basis is :fixed(day, _)
+          and changes_side(dates_of(deadline, recounts), day) {
         result.has(Conflict { at, kind: :crosses_fixed_date(fixed) })
       }
     }
@@ -46,7 +51,7 @@ pub fn conflicts_in(
 
   // So is a judge's date that's on a closed day, or whose own count has moved to another day.
   claim every at, order in deadlines {
-    if order.basis is :fixed(day, _) and is_closed(schedule, all_kinds, day) {
+    if order.basis is :fixed(day, _) and is_closed(calendar.schedule, all_kinds, day) {
       result.has(Conflict { at, kind: :fixed_on_closed_day })
     }
   }
@@ -58,11 +63,15 @@ pub fn conflicts_in(
   }
 
   dates = deadlines.map(deadline => dates_of(deadline, recounts))
-  early_replies(deadlines, dates)
-    + crossings(deadlines, dates)
-    + fixed_on_closed_days(deadlines, schedule)
-    + fixed_against_counts(deadlines, recounts)
-    + moves_into_past(dates, today)
+  moved = positions_of(dates.map(each => each.was != each.now))
+  orders = orders_in(deadlines)
+  var found = early_replies(deadlines, dates)
+    + crossings(deadlines, dates, moved, orders)
+    + fixed_on_closed_days(orders, calendar)
+    + fixed_against_counts(orders, recounts)
+    + moves_into_past(dates, moved, today)
+  found.sort_by_int(conflict => deadlines[conflict.at].case)
+  found
 }
 
 fn early_replies(deadlines: [Deadline], dates: [Dates]) -> List<Conflict> {
@@ -76,8 +85,8 @@ fn early_replies(deadlines: [Deadline], dates: [Dates]) -> List<Conflict> {
   }
 
   var found = List<Conflict>()
-  for at, deadline in deadlines {
-    if deadline.answers is some(filing) and dates[at].now < dates[filing].now {
+  for at in positions_of(deadlines.map(deadline => deadline.answers is not none)) {
+    if deadlines[at].answers is some(filing) and dates[at].now < dates[filing].now {
       found.push(Conflict { at, kind: :reply_before_filing(filing) })
     }
   }
@@ -85,73 +94,95 @@ fn early_replies(deadlines: [Deadline], dates: [Dates]) -> List<Conflict> {
   found
 }
 
+// A judge's date.
+data Order { at: Size, case: Id, day: Day, count: Size? }
+
+fn orders_in(deadlines: [Deadline]) -> List<Order> {
+  claim every at, deadline in deadlines {
+    if deadline.basis is :fixed(day, count) {
+      result.has(Order { at, case: deadline.case, day, count })
+    }
+  }
+
+  var orders = List<Order>()
+  for at in positions_of(deadlines.map(deadline => deadline.basis is :fixed(_, _))) {
+    Deadline { case, basis, .. } = deadlines[at]
+    if basis is :fixed(day, count) { orders.push(Order { at, case, day, count }) }
+  }
+
+  orders
+}
+
 // Finds each deadline that moved onto, off or across a judge's date. Those are sorted first, since
 // a consolidated case can have too many deadlines to compare in pairs.
-fn crossings(deadlines: [Deadline], dates: [Dates]) -> List<Conflict> {
-  claim every at, moved in dates {
-    every fixed, order in deadlines {
-      if order.basis is :fixed(day, _) and changes_side(moved, day) {
-        result.has(Conflict { at, kind: :crosses_fixed_date(fixed) })
+fn crossings(
+  deadlines: [Deadline],
+  dates: [Dates],
+  moved: [Size],
+  orders: [Order],
+) -> List<Conflict> {
+  claim every at in moved {
+    every order in orders {
+      if order.case == deadlines[at].case and changes_side(dates[at], order.day) {
+        result.has(Conflict { at, kind: :crosses_fixed_date(order.at) })
       }
     }
   }
 
-  orders = orders_by_day(deadlines)
+  sorted = sorted_orders(orders)
   var found = List<Conflict>()
-  for at, moved in dates {
-    found.append(crossed_orders(orders, moved)
-      .map(order => Conflict { at, kind: :crosses_fixed_date(order.at) }))
+  for at in moved {
+    for order in crossed_orders(sorted, deadlines[at].case, dates[at]) {
+      found.push(Conflict { at, kind: :crosses_fixed_date(order.at) })
+    }
   }
 
   found
 }
 
-data Order { at: Size, day: Day }
+// Whether an order sorts before this day of this case.
+inline fn Order.is_before(self, case: Id, day: Int) -> Bool {
+  (@case < case) | ((@case == case) & (@day < day))
+}
 
-spec fn are_by_day(orders: [Order]) -> Bool {
+spec fn are_sorted(orders: [Order]) -> Bool {
   every j in 0..orders.size {
-    every i in 0..j { orders[i].day <= orders[j].day }
+    every i in 0..j { not orders[j].is_before(orders[i].case, orders[i].day) }
   }
 }
 
-fn orders_by_day(deadlines: [Deadline]) -> List<Order> {
-  claim are_by_day(result)
-  claim every at, deadline in deadlines {
-    if deadline.basis is :fixed(day, _) { result.has(Order { at, day }) }
-  }
+fn sorted_orders(orders: [Order]) -> List<Order> {
+  claim are_sorted(result) and every order in orders { result.has(order) }
 
-  var orders = List<Order>()
-  for at, deadline in deadlines {
-    if deadline.basis is :fixed(day, _) { orders.push(Order { at, day }) }
-  }
-
-  orders.sort_by(order => order.day)
-  orders
+  orders.sorted_by(order => (order.case, order.day))
 }
 
-fn crossed_orders(orders: [Order], moved: Dates) -> [Order] {
-  proved require are_by_day(orders)
+inline fn crossed_orders(orders: [Order], case: Id, moved: Dates) -> [Order] {
+  proved require are_sorted(orders)
   claim every order in orders {
-    if changes_side(moved, order.day) { result.has(order) }
+    if order.case == case and changes_side(moved, order.day) { result.has(order) }
   }
 
-  if moved.was == moved.now { return [] }
-  first = orders.partition_point(order => order.day < min(moved.was, moved.now))
-  end = orders.partition_point(order => order.day <= max(moved.was, moved.now))
+  first = orders.partition_point(order => order.is_before(case, min(moved.was, moved.now)))
+  var end = first
+  while end < orders.size and orders[end].is_before(case, Int(max(moved.was, moved.now)) + 1) {
+    end += 1
+  }
+
   orders[first..end]
 }
 
-fn fixed_on_closed_days(deadlines: [Deadline], schedule: Schedule) -> List<Conflict> {
-  claim every at, order in deadlines {
-    if order.basis is :fixed(day, _) and is_closed(schedule, all_kinds, day) {
-      result.has(Conflict { at, kind: :fixed_on_closed_day })
+fn fixed_on_closed_days(orders: [Order], calendar: Calendar) -> List<Conflict> {
+  claim every order in orders {
+    if is_closed(calendar.schedule, all_kinds, order.day) {
+      result.has(Conflict { at: order.at, kind: :fixed_on_closed_day })
     }
   }
 
   var found = List<Conflict>()
-  for at, deadline in deadlines {
-    if deadline.basis is :fixed(day, _) and schedule.why_closed(day) is not none {
-      found.push(Conflict { at, kind: :fixed_on_closed_day })
+  for order in orders {
+    if calendar.is_closed_on(order.day) {
+      found.push(Conflict { at: order.at, kind: :fixed_on_closed_day })
     }
   }
 
@@ -159,33 +190,31 @@ fn fixed_on_closed_days(deadlines: [Deadline], schedule: Schedule) -> List<Confl
 }
 
 // Finds each judge's date that the closure would have moved elsewhere, if it had been calculated.
-fn fixed_against_counts(deadlines: [Deadline], recounts: [Recount]) -> List<Conflict> {
-  claim every at, order in deadlines {
-    if order.basis is :fixed(day, some(count)) {
+fn fixed_against_counts(orders: [Order], recounts: [Recount]) -> List<Conflict> {
+  claim every order in orders {
+    if order.count is some(count) {
       count < recounts.size
-        and (not moved_elsewhere(recounts[count], day)
-          or result.has(Conflict { at, kind: :fixed_against_count(count) }))
+        and (not moved_elsewhere(recounts[count], order.day)
+          or result.has(Conflict { at: order.at, kind: :fixed_against_count(count) }))
     }
   }
 
   var found = List<Conflict>()
-  for at, deadline in deadlines {
-    :fixed(day, some(count)) = deadline.basis else continue
+  for order in orders {
+    count = order.count else continue
     Recount { was, now, .. } = recounts[count]
-    if now.due != was.due and now.due != day {
-      found.push(Conflict { at, kind: :fixed_against_count(count) })
+    if now.due != was.due and now.due != order.day {
+      found.push(Conflict { at: order.at, kind: :fixed_against_count(count) })
     }
   }
 
   found
 }
 
-fn moves_into_past(dates: [Dates], today: Day) -> List<Conflict> {
+fn moves_into_past(dates: [Dates], moved: [Size], today: Day) -> List<Conflict> {
   var found = List<Conflict>()
-  for at, moved in dates {
-    if moved.now != moved.was and moved.now < today {
-      found.push(Conflict { at, kind: :moved_into_past })
-    }
+  for at in moved {
+    if dates[at].now < today { found.push(Conflict { at, kind: :moved_into_past }) }
   }
 
   found

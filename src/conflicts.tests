@@ -2,7 +2,7 @@ import ./fixtures { harbor_court, january, revision_of }
 
 fn conflicts_of(rows: [Str], today: Int = 1) -> List<Conflict> {
   revision = revision_of(rows)
-  conflicts_in(revision.deadlines, revision.recounts, harbor_court().now.schedule, january(today))
+  conflicts_in(revision.deadlines, revision.recounts, harbor_court().now, january(today))
 }
 
 const brief = "A,Brief,after-service,2026-12-29,14,mail,,"  // It moves from 15 to 19 January.
@@ -25,6 +25,12 @@ test "a move onto, off or across a judge's date is reported, in either direction
   expected: List<(Size, Size)> = [(0, 4), (0, 3), (1, 8), (1, 7), (1, 6)]
   expect conflicts_of([brief, witnesses, orders.join("\n")])
     == expected.map(((at, fixed)) => Conflict { at, kind: :crosses_fixed_date(fixed) })
+}
+
+test "another case's dates are no conflict, and each case's conflicts are together" {
+  expect conflicts_of([brief, "B,Hearing,,,,,2027-01-15,"]).is_empty()
+  expect conflicts_of([witnesses, "B,Hearing,,,,,2027-01-12,"], today: 8)
+    == [Conflict { at: 0, kind: :moved_into_past }, Conflict { at: 1, kind: :fixed_on_closed_day }]
 }
 
 test "a judge's date on any kind of closed day is reported" {

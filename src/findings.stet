@@ -36,7 +36,7 @@ pub data ListedConflict {
 }
 
 // Both lists are in the order of their cases' ids.
-pub data Findings { changes: List<ListedChange> = [], conflicts: List<ListedConflict> = [] }
+pub data Findings { changes: List<ListedChange>, conflicts: List<ListedConflict> }
 
 // The findings wait like this for their turn in the later files. A day is stored as its distance
 // from a nearby one, which takes fewer bits.
@@ -139,34 +139,18 @@ inline fn conflict_from_row(row: [Int; 11]) -> ListedConflict {
 pub fn findings_of(court: Court, docket: Docket, batch_number: Size, today: Day) -> Findings {
   batch = gather(docket, batch_number)
   recounts = revise(court, batch)
-  var findings = Findings {}
-  for case in batch.cases {
-    deadlines = batch.deadlines[case.start..case.end]
-    for change in changes_in(deadlines, recounts) {
-      Deadline { filing, line, .. } = deadlines[change.at]
-      findings.changes.push(ListedChange {
-        case: case.number,
-        filing,
-        line,
-        recount: change.recount,
-      })
-    }
+  deadlines = batch.deadlines
+  changes = changes_in(deadlines, recounts).map(change => {
+    Deadline { case, filing, line, .. } = deadlines[change.at]
+    ListedChange { case, filing, line, recount: change.recount }
+  })
 
-    for conflict in conflicts_in(deadlines, recounts, court.now.schedule, today) {
-      findings.conflicts.push(listed(case.number, deadlines, recounts, conflict))
-    }
-  }
-
-  findings
+  conflicts = conflicts_in(deadlines, recounts, court.now, today)
+  Findings { changes, conflicts: conflicts.map(conflict => listed(deadlines, recounts, conflict)) }
 }
 
-fn listed(
-  case: Id,
-  deadlines: [Deadline],
-  recounts: [Recount],
-  conflict: Conflict,
-) -> ListedConflict {
-  Deadline { filing, line, .. } = deadlines[conflict.at]
+fn listed(deadlines: [Deadline], recounts: [Recount], conflict: Conflict) -> ListedConflict {
+  Deadline { case, filing, line, .. } = deadlines[conflict.at]
   dates = dates_of(deadlines[conflict.at], recounts)
   var found = ListedConflict {
     kind: :moved_into_past,

@@ -4,6 +4,7 @@ import ./calendar { Span, all_kinds, is_closed }
 import ./counting { Count, Stage, Trace, is_counted_singly, trace_all }
 import ./court { Court }
 import ./input { Mistakes }
+import ./positions { positions_of }
 
 pub data Recount { count: Count, was: Trace, now: Trace }
 
@@ -74,7 +75,7 @@ pub fn dates_of(deadline: Deadline, recounts: [Recount]) -> Dates {
   }
 }
 
-// A deadline that has a new date. `at` is its position in its case.
+// A deadline that has a new date. `at` is its position in its batch.
 pub data Change { at: Size, recount: Recount }
 
 pub fn changes_in(deadlines: [Deadline], recounts: [Recount]) -> List<Change> {
@@ -94,11 +95,16 @@ pub fn changes_in(deadlines: [Deadline], recounts: [Recount]) -> List<Change> {
       and change.recount.was.due != change.recount.now.due
   }
 
+  has_moved = deadlines.map(deadline => {
+    dates = dates_of(deadline, recounts)
+    dates.was != dates.now
+  })
+
   var changes = List<Change>()
-  for at, deadline in deadlines {
-    :counted(count) = deadline.basis else continue
-    recount = recounts[count]
-    if recount.was.due != recount.now.due { changes.push(Change { at, recount }) }
+  for at in positions_of(has_moved) {
+    if deadlines[at].basis is :counted(count) {
+      changes.push(Change { at, recount: recounts[count] })
+    }
   }
 
   changes

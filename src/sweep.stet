@@ -16,8 +16,8 @@ pub table Direction | step: i32 {
 pub type Period = i32 where 0 <= it <= max_day - min_day
 
 // Each step waits for the one before it, so a row has to span several vectors to keep a core busy.
-// 128 lanes ran two to four times as fast as 32, and 256 were slower again.
-pub const lanes = 128
+// But a batch has only a few dozen counts for each method, and spare lanes cost as much as any.
+pub const lanes = 64
 pub type Row = [i32; lanes]
 
 // The day that's reached by counting one day at a time. The start isn't counted, and nor are the
