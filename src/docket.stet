@@ -8,7 +8,7 @@ import ./rows { Chunk, NotUtf8, Place, Row, Rows, decode_chunk, max_chunk_rows }
 import ./scanning { scanner_for }
 
 // How much is worked on at a time. Only the tests change these.
-pub data Portions { chunk_bytes: Size = max_chunk_bytes, batch_cases: Size = 512 }
+pub data Portions { chunk_bytes: Size = max_chunk_bytes, batch_cases: Size = 1024 }
   where 0 < chunk_bytes <= max_chunk_bytes, batch_cases > 0
 
 // A row has more than 8 bytes.

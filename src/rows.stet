@@ -34,7 +34,7 @@ pub data Row {
   period: Period = 0,
 }
 
-pub const max_chunk_rows = 1 << 15
+pub const max_chunk_rows = 1 << 16
 
 // A row's place is its chunk's number times `max_chunk_rows`, plus its position there.
 pub type Place = Size
