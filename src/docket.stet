@@ -1,11 +1,11 @@
 // The open deadlines. They stay in the order of their rows, and each case's are chained together.
 import cores
 import ./court { Rulebook }
-import ./cutting { Cutter, header_of, read_from }
+import ./cutting { Cutter, Piece, header_of, read_from }
 import ./input { Mistakes }
 import ./names { Id, Key, Names }
 import ./rows { Chunk, NotUtf8, Place, Row, Rows, decode_chunk, max_chunk_rows }
-import ./scanning { scanner_for }
+import ./scanning { Scanner, scanner_for }
 
 // How much is worked on at a time. Only the tests change these.
 pub data Portions { chunk_bytes: Size = max_chunk_bytes, batch_cases: Size = 1024 }
@@ -43,19 +43,33 @@ pub fn draft_docket<E: Copy>(
 ) -> Draft {
   header = header_of(read)
   scanner = scanner_for(rulebook, header)
-  (draft, _) = cores.fold_stream(
-    Cutter { at: header.size, piece_bytes: portions.chunk_bytes },
-    (edit cutter) => cutter.next(read),
+  var cutter = Cutter { at: header.size, piece_bytes: min(portions.chunk_bytes, size + 1) }
+  var draft = Draft { docket: Docket { cases: Names(size / usual_case_bytes), filings: Names() } }
+
+  // A small docket takes less time than starting the cores.
+  if size < portions.chunk_bytes {
+    while cutter.next(read) is some(piece) {
+      draft.add(read_chunk(rulebook, header, scanner, piece), portions)
+    }
+
+    return draft
+  }
+
+  (filled, _) = cores.fold_stream(
+    cutter,
+    (edit source) => source.next(read),
     :in_order,
-    Draft { docket: Docket { cases: Names(size / usual_case_bytes), filings: Names() } },
-    piece => {
-      if scanner is some(quick) and take quick.scan(piece) is some(chunk) { return chunk }
-      decode_chunk(rulebook, header, piece)
-    },
+    draft,
+    piece => read_chunk(rulebook, header, scanner, piece),
     (edit sum, take chunk) => sum.add(chunk, portions),
   )
 
-  draft
+  filled
+}
+
+fn read_chunk(rulebook: Rulebook, header: [u8], scanner: Scanner?, piece: Piece) -> Chunk {
+  if scanner is some(quick) and take quick.scan(piece) is some(chunk) { return chunk }
+  decode_chunk(rulebook, header, piece)
 }
 
 fn Draft.add(edit self, take chunk: Chunk, portions: Portions) {

@@ -31,13 +31,15 @@ pub type Wording {
   days: List<DayWords>,
 }
 
-// A calendar can span thousands of years, so days that are further away are spelled out as needed.
-const days_around_today = 4096
+// Days that are further from today are spelled out as they're needed, since a calendar can span
+// thousands of years. A small docket doesn't need even these.
+const most_days_around_today = 4096
 
 pub fn Wording.new(court: Court, docket: Docket, today: Day) -> Wording {
   known = court.rulebook.known
-  first_day = max(Int(known.first), today - days_around_today)
-  last_day = min(Int(known.last), today + days_around_today)
+  reach = min(docket.size, most_days_around_today)
+  first_day = max(Int(known.first), today - reach)
+  last_day = min(Int(known.last), today + reach)
   schedule = court.now.schedule
   near = Schedule {
     known,

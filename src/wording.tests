@@ -1,10 +1,13 @@
 import ./fixtures { closures_csv, docket_of, harbor_court, january, revision_of }
 
+// Dates are spelled out in advance for this many days around today.
+const docket_size = 30
+
 // Returns the rule that moved the date, and then the sentences.
 fn explained(count: Str, closures: Str = closures_csv, today: Day = january(14)) -> List<Text> {
   court = harbor_court(closures)
   recount = revision_of(["A,Brief,{count},,"], court).recounts[0]
-  docket = docket_of([])
+  docket = docket_of(["A,Hearing,,,,,2027-01-20,\n".repeat(docket_size)])
   wording = Wording(court, docket, today)
   var out = concat([wording.moved_by(recount), "\n"])
   wording.add_explanation(edit out, recount, "\n")
@@ -47,7 +50,7 @@ test "a roll from a weekend into a closure names both" {
 
 test "days that are far from today are worded in the same way" {
   count = "after-service,2026-12-22,21,mail"
-  today = each(0, january(15) + days_around_today, january(15) - days_around_today)
+  today = each(0, january(15) + docket_size, january(15) - docket_size)
   expect explained(count, today: today) == explained(count)
 }
 
