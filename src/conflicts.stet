@@ -65,11 +65,39 @@ pub fn conflicts_in(
   dates = deadlines.map(deadline => dates_of(deadline, recounts))
   moved = positions_of(dates.map(each => each.was != each.now))
   orders = orders_in(deadlines)
-  var found = early_replies(deadlines, dates)
-    + crossings(deadlines, dates, moved, orders)
-    + fixed_on_closed_days(orders, calendar)
-    + fixed_against_counts(orders, recounts)
-    + moves_into_past(dates, moved, today)
+  crossed = crossings(deadlines, dates, moved, orders)
+  prove every at, deadline in deadlines {
+    every fixed, order in deadlines {
+      if order.case == deadline.case
+          and order.basis is :fixed(day, count)
+          and changes_side(dates[at], day) {
+        moved.has(at)
+          and orders.has(Order { at: fixed, case: order.case, day, count })
+          and crossed.has(Conflict { at, kind: :crosses_fixed_date(fixed) })
+      }
+    }
+  }
+
+  closed = fixed_on_closed_days(orders, calendar)
+  against = fixed_against_counts(orders, recounts)
+  past = moves_into_past(dates, moved, today)
+  by_case(early_replies(deadlines, dates), crossed, closed, against, past, deadlines)
+}
+
+fn by_case(
+  early: [Conflict],
+  crossed: [Conflict],
+  closed: [Conflict],
+  against: [Conflict],
+  past: [Conflict],
+  deadlines: [Deadline],
+) -> List<Conflict> {
+  claim every conflict in early { result.has(conflict) }
+  claim every conflict in crossed { result.has(conflict) }
+  claim every conflict in closed { result.has(conflict) }
+  claim every conflict in against { result.has(conflict) }
+
+  var found = early + crossed + closed + against + past
   found.sort_by_int(conflict => deadlines[conflict.at].case)
   found
 }
