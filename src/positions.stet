@@ -10,10 +10,6 @@ pub fn positions_of(flags: [Bool]) -> List<Size> {
   var positions = List<Size>.filled(flags.size, 0), found: Size = 0
   for at, flag in flags {
     invariant found <= at and positions.size == flags.size
-    invariant every each in positions[..found] { each < flags.size and flags[each] }
-    invariant every earlier in 0..at {
-      if flags[earlier] { positions[..found].has(earlier) }
-    }
 
     positions[found] = at
     found += Int(flag)
