@@ -1,4 +1,4 @@
-// Gathers the deadlines of a few hundred cases, and links replies to their filings.
+// Gathers the deadlines of a batch of cases, and links replies to their filings.
 import ./calendar { Day }
 import ./counting { Count }
 import ./docket { Docket }
@@ -44,6 +44,8 @@ pub fn gather(docket: Docket, batch: Size) -> Batch {
     deadlines.push(Deadline { case, line: row.line, filing: row.filing, basis: :counted(count) })
     if row.fixed is some(day) {
       deadlines[at].basis = :fixed(day, if row.start is none { none } else { count })
+    } else if row.start is none {
+      panic("a row has a count or a judge's date")
     }
 
     if row.start is some(start) {

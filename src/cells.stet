@@ -1,7 +1,6 @@
 // Writes the cells of a sheet exactly as csv.Writer.for_people would, but in place. It only knows
 // what to do with ordinary text, and asks the library about anything that might be a formula.
 import csv
-import hint
 import masks
 
 // A row that's being written. After a cell that a spreadsheet could misread, all are quoted.
@@ -100,7 +99,6 @@ inline fn is_doubtful(before: u8, byte: u8) -> Bool {
 }
 
 fn Row.ask_library(edit self, edit out: List<u8>, start: Size) {
-  hint.no_inline()
   var writer = new_writer()
   (lead, lead_size) = if @quotes_all { ("(", 4) } else { ("x", 2) }
   writer.write_cell(lead)

@@ -87,6 +87,14 @@ test "a bad reply is reported before a count that leaves the calendar" with scen
   })
 }
 
+test "a mistake is reported even if the folder couldn't be created" with scenarios {
+  with_example(() => {
+    write_file("court/cases.csv", cases_with(["A,Reply,,,,,2027-01-20,Brief"]))
+    outcome = run_command(command.replace("results", "court"))
+    expect outcome.exit_code == 1 and outcome.stderr.contains("has no filing")
+  })
+}
+
 test "a docket that isn't UTF-8 can't be read, whatever else is wrong with it" with scenarios {
   with_example(() => {
     write_file("court/cases.csv", concat([each(cases_csv, "a\"b\n", ""), [u8(0xe9)]]))

@@ -1,5 +1,4 @@
 // A set of names that's kept in one run of bytes, with a number for each.
-import hint
 
 // Where a name's entry begins. Later names have larger ids, and none has 0. No machine can address
 // more bytes than this.
@@ -43,7 +42,6 @@ pub inline fn Key.within(text: [u8], from: Size, to: Size) -> Key {
 
 // Returns the two words of a short name, or two that depend on all of a longer one.
 fn folded(name: [u8]) -> (u64, u64) {
-  hint.no_inline()
   var low = name.first_items(8).load_le64_padded(), at: Size = min(8, name.size)
   while at + 8 < name.size {
     low = mixed(low, name.load_le64(at))

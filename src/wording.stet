@@ -1,5 +1,4 @@
 // Explains counts and conflicts in sentences that a party could check against a calendar.
-import hint
 import ./calendar { Closing, Day, Kinds, Schedule, date_of }
 import ./counting { Method }
 import ./court { Court }
@@ -100,10 +99,7 @@ pub inline fn Wording.add_date(self, edit out: List<u8>, day: i32) {
   }
 }
 
-fn add_far_date(edit out: List<u8>, day: i32) {
-  hint.no_inline()
-  out.extend("{date_of(day)}")
-}
+fn add_far_date(edit out: List<u8>, day: i32) { out.extend("{date_of(day)}") }
 
 fn Wording.why_closed(self, day: i32) -> Str {
   if @days.get(day - @first_day) is some(words) and words.why_closed is some(name) { return name }
