@@ -138,7 +138,9 @@ fn expect_plain_results(rules: Str, closures: Str, cases: Str) {
     outcome = run_command(command)
     expected = plain.results(court, january(14), cases) catch e {
       expect outcome.exit_code == 1 and scenarios.read_file("results/notices.txt") is none
-      expect outcome.stderr.lines().size == e.messages.size + 1
+
+      // A message may quote a cell that has a line break.
+      expect outcome.stderr.lines().size == e.messages.join("\n").lines().size + 1
       return
     }
 
