@@ -64,8 +64,21 @@ Proved, for every input that the program accepts:
 - A judge's date is never moved or listed as a change. Every date that moved is among its case's changes.
 - Every conflict of the first four kinds is among its case's conflicts.
 
-Only tested: reading the files, accepting good input and refusing bad, the calendar's weekdays, which closures go into the old and new calendars, "moved into past", that no false conflict is reported, and gathering, wording and saving the results. Simulated crashes and disk failures test that the folder appears whole or not at all. test/large.py checks the built program's dates and conflicts for 500,000 deadlines against its own day-by-day count. Indexes and sums that aren't proved safe are checked at run time.
+Those proofs start from the deadlines as they were read, and end with the lists of changes and conflicts. Only tested: reading the files, grouping their rows by case, accepting good input and refusing bad, the calendar's weekdays, which closures go into the old and new calendars, "moved into past", that no false conflict is reported, and packing, wording and saving the results. src/plain.tests is a plain version of the whole command, and the tests compare the two, byte for byte, on generated dockets. Simulated crashes and disk failures test that the folder appears whole or not at all. test/large.py checks the built program's dates and conflicts for 500,000 deadlines against its own day-by-day count. Indexes and sums that aren't proved safe are checked at run time.
 
 ## Speed
 
-The 500,000 deadlines in test/large.py take about 1.5 seconds and 150 MB, nearly all of it for reading and writing text. src/sweep.stet counts 128 deadlines at once by comparing them with each closed day. That's about 4 times as fast as counting singly with AVX2, and 7 times with AVX-512. Its time grows with the span of the docket's dates: 500,000 deadlines with periods of up to a million days, spread over 9,000 years, take two minutes.
+On four cores, 2,000,000 shuffled deadlines (107 MB) take about half a second and 68 MB, and give 540 MB of results. On one core they take 1.2 seconds and 51 MB. To time that docket:
+
+    python3 slow/storm_docket.py tmp/storm
+    tmp/deadlines tmp/storm --today 2027-01-18 --out tmp/storm-results
+
+| Share of the time | What happens | Where, in src/ |
+|-|-|-|
+| A fifth | Each core reads chunks of cases.csv, and packs a row into about 9 bytes | cutting, splitting, scanning, rows, docket |
+| Two fifths | One core writes, while the others count and word batches of cases | batch, findings, wording, results |
+| Two fifths | The disk syncs the results | |
+
+A chunk with anything unusual in it, such as spaces around cells or a line break in one, is read by the CSV library, which takes about half as long again overall.
+
+src/sweep.stet counts 64 deadlines at once by comparing them with each closed day. Its time grows with the span of the docket's dates: 450,000 deadlines with periods of up to a million days, spread over thousands of years, take 15 seconds.
