@@ -38,7 +38,7 @@ fn read_court(folder: Path) -> Court {
   Court(rulebook, holidays, closures)
 }
 
-// A pipe, or a file that changes or fails as it's read, is read whole. That also words the failure.
+// A file that changes or fails as it's streamed is read whole, which also words any failure.
 fn read_cases(folder: Path, rulebook: Rulebook) -> Docket {
   streamed = stream_cases("{folder}/cases.csv", rulebook) catch _ { none }
   draft = streamed else return read_file(folder, "cases.csv", text => read_docket(text, rulebook))

@@ -25,14 +25,12 @@ expect_text results/changes.csv 'CV-101,Answer,2,2027-01-12,2027-01-14,Rule 6(c)
 expect_text results/conflicts.csv 'CV-104,Reply,6,2027-01-15,reply before filing'
 expect_text results/notices.txt 'Witness list is now due on 2027-01-08.'
 
-# A docket may come through a pipe.
+# A pipe in place of the docket is refused, and isn't waited for.
 cp -r "$example" piped
 rm piped/cases.csv
 mkfifo piped/cases.csv
-cat "$example/cases.csv" > piped/cases.csv &
-expect_exit 0 "$PROGRAM" piped --today 2027-01-14 --out piped-results
-wait
-diff -r results piped-results
+expect_exit 2 "$PROGRAM" piped --today 2027-01-14 --out other
+expect_text err "it's a pipe"
 
 expect_exit 3 "$PROGRAM" "$example" --today 2027-01-14 --out results
 expect_text err 'exists'
