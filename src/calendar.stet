@@ -6,7 +6,13 @@ pub type Day = i32 where min_day <= it <= max_day
 pub const min_day = -719_528
 pub const max_day = 2_932_896
 
-pub fn day_of(date: time.Date) -> Day { i32(date.day_number()) }
+pub fn day_of(date: time.Date) -> Day {
+  // A date is printed as it was read.
+  claim date_of(result) == date
+
+  i32(date.day_number())
+}
+
 pub fn date_of(day: Day) -> time.Date { time.Date.from_day_number(day) }
 
 pub table Weekday | title: Str {
@@ -19,8 +25,25 @@ pub table Weekday | title: Str {
   sunday          | "Sunday"
 }
 
+// Whether a date is on this day of the week, by the standard library's calendar.
+pub spec fn falls_on(date: time.Date, weekday: Weekday) -> Bool {
+  date.weekday() == match weekday {
+    :monday => 1
+    :tuesday => 2
+    :wednesday => 3
+    :thursday => 4
+    :friday => 5
+    :saturday => 6
+    :sunday => 7
+  }
+}
+
 // Day 0 was a Thursday.
-pub fn weekday_of(day: Day) -> Weekday { Weekday.all[(Int(day) + 3).floor_mod(7)] }
+pub fn weekday_of(day: Day) -> Weekday {
+  claim falls_on(date_of(day), result)
+
+  Weekday.all[(Int(day) + 3).floor_mod(7)]
+}
 
 // A run of days, with both of its ends.
 pub data Span { first: Day, last: Day } where first <= last
@@ -73,7 +96,7 @@ pub spec fn is_listed(days: [Day], day: Int) -> Bool {
   any each in days { each == day }
 }
 
-spec fn is_covered(closings: [Closing], day: Int) -> Bool {
+pub spec fn is_covered(closings: [Closing], day: Int) -> Bool {
   any closing in closings { closing.days.first <= day <= closing.days.last }
 }
 
@@ -82,6 +105,12 @@ pub spec fn is_closed(schedule: Schedule, kinds: Kinds, day: Int) -> Bool {
   (kinds.weekends and schedule.weekend.has(Weekday.all[(day + 3).floor_mod(7)]))
     or (kinds.holidays and is_covered(schedule.holidays, day))
     or (kinds.closures and is_covered(schedule.closures, day))
+}
+
+// The claims' weekends are the dates that really fall on those days of the week.
+pub proof fn weekends_are_true(schedule: Schedule, date: time.Date) {
+  claim is_closed(schedule, Kinds { weekends: true }, day_of(date))
+    == any weekday in schedule.weekend { falls_on(date, weekday) }
 }
 
 pub spec fn are_closed_days(schedule: Schedule, kinds: Kinds, days: [Day]) -> Bool {

@@ -2,7 +2,10 @@
 import csv
 import json { Json }
 import time { Date }
-import ./calendar { Calendar, Closing, Day, Kinds, Schedule, Span, Weekday, date_of, day_of }
+import ./calendar {
+  Calendar, Closing, Day, Kinds, Schedule, Span, Weekday, all_kinds, date_of, day_of, is_closed,
+  is_covered,
+}
 import ./counting { Delivery, Method, Roll, Rule }
 import ./input { BadRow, Mistakes, Name, each_row }
 import ./sweep { Direction, Period }
@@ -138,13 +141,40 @@ pub fn read_closures(text: Str, rulebook: Rulebook) -> Closures {
 }
 
 // A court, with its calendar as it was before the new closures and as it is now.
-pub data Court { rulebook: Rulebook, new_closures: List<Closing>, was: Calendar, now: Calendar }
+pub type Court {
+  pub readonly rulebook: Rulebook,
+  pub readonly new_closures: List<Closing>,
+  pub readonly was: Calendar,
+  pub readonly now: Calendar,
+}
+  claim @was.schedule.known == @rulebook.known and @now.schedule.known == @rulebook.known
+
+  // The two calendars differ by the closures that the notices name, and by nothing else.
+  claim every day: Int {
+    is_closed(@now.schedule, all_kinds, day)
+      == (is_closed(@was.schedule, all_kinds, day) or is_covered(@new_closures, day))
+  }
 
 pub fn Court.new(
   take rulebook: Rulebook,
   take holidays: List<Closing>,
   closures: Closures,
 ) -> Court {
+  claim identical(result.rulebook, old rulebook) and result.new_closures == closures.new
+
+  // Both calendars have the court's weekend and every holiday.
+  claim result.was.schedule.weekend == (old rulebook).weekend
+  claim result.now.schedule.weekend == (old rulebook).weekend
+  claim result.was.schedule.holidays == old holidays
+  claim result.now.schedule.holidays == old holidays
+
+  // The old one has just the earlier closures, and the new one has them all.
+  claim result.was.schedule.closures == closures.earlier
+  claim every day: Int {
+    is_covered(result.now.schedule.closures, day)
+      == (is_covered(closures.earlier, day) or is_covered(closures.new, day))
+  }
+
   was = Schedule {
     known: rulebook.known,
     weekend: rulebook.weekend,
