@@ -1,9 +1,10 @@
 import sim
 import ./docket { Portions, read_docket }
-import ./fixtures { harbor_court, january }
+import ./fixtures { court_in, harbor_files, january }
 import ./notices { add_notices }
 import ./plain
-import ./samples { any_closures, any_docket, damaged }
+import ./plain_court { CourtFiles }
+import ./samples { any_court, any_docket, damaged }
 import ./sheets
 import ./wording { Wording }
 
@@ -28,14 +29,15 @@ fn files_for(court: Court, text: Str, portions: Portions) -> List<Text> {
   [changes.utf8_lossy(), conflicts.utf8_lossy(), notices.utf8_lossy()]
 }
 
-fn expect_plain_results(court: Court, text: Str) {
+fn expect_plain_results(files: CourtFiles, text: Str) {
+  court = court_in(files)
   portions = Portions {
     chunk_bytes: sim.one_of([7, 100, 300, 9000]),
     batch_cases: sim.one_of([1, 2, 50]),
   }
 
   trace(text)
-  expected = plain.results(court, january(14), text) catch e {
+  expected = plain.results(files, text) catch e {
     expect files_for(court, text, portions) fails Mistakes { messages: e.messages }
     return
   }
@@ -45,10 +47,10 @@ fn expect_plain_results(court: Court, text: Str) {
 }
 
 test "chunks and batches of any size give the plain version's results" (cases: u8) {
-  expect_plain_results(harbor_court(any_closures()), any_docket(cases % 8))
+  expect_plain_results(any_court(), any_docket(cases % 8))
 }
 
 test "and its mistakes" (cases: u8) {
-  (court, text) = (harbor_court(), any_docket(cases % 3))
-  for _ in 0..4 { expect_plain_results(court, damaged(text)) }
+  (files, text) = (harbor_files(), any_docket(cases % 3))
+  for _ in 0..4 { expect_plain_results(files, damaged(text)) }
 }

@@ -4,6 +4,7 @@ import ./batch { Deadline, gather }
 import ./calendar { Closing, Day, Schedule, Span, day_of }
 import ./court { Court, read_closures, read_holidays, read_rules }
 import ./docket { Docket, read_docket }
+import ./plain_court { CourtFiles }
 import ./revision { Recount, revise }
 
 pub fn day(text: Str) -> Day {
@@ -28,10 +29,16 @@ pub const closures_csv: Str = embed "../example/closures.csv"
 pub const cases_csv: Str = embed "../example/cases.csv"
 
 // The court in example/, which has the same storm.
-pub fn harbor_court(closures: Str = closures_csv) -> Court {
-  rulebook = read_rules(rules_json)
-  Court(rulebook, read_holidays(holidays_csv), read_closures(closures, rulebook))
+pub fn harbor_files(closures: Str = closures_csv) -> CourtFiles {
+  CourtFiles { rules: rules_json, holidays: holidays_csv, closures }
 }
+
+pub fn court_in(files: CourtFiles) -> Court {
+  rulebook = read_rules(files.rules)
+  Court(rulebook, read_holidays(files.holidays), read_closures(files.closures, rulebook))
+}
+
+pub fn harbor_court(closures: Str = closures_csv) -> Court { court_in(harbor_files(closures)) }
 
 // Returns a cases.csv that has these rows.
 pub fn cases_with(rows: [Str]) -> Text {

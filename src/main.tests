@@ -3,9 +3,10 @@ import csv
 import server/scenarios {
   CommandResult, check_all_or_nothing, check_concurrent, run_command, write_file,
 }
-import ./fixtures { cases_csv, cases_with, closures_csv, holidays_csv, january, rules_json }
+import ./fixtures { cases_csv, cases_with, closures_csv, harbor_files, holidays_csv, rules_json }
 import ./plain
-import ./samples { any_closures, any_docket, any_rules, damaged }
+import ./plain_court { CourtFiles }
+import ./samples { any_court, any_docket, damaged }
 
 const command = "court --today 2027-01-14 --out results"
 
@@ -128,15 +129,14 @@ test "two runs at once don't mix their results" with scenarios {
   with_example(() => check_concurrent(command, command, busy: ["busy"]))
 }
 
-fn expect_plain_results(rules: Str, closures: Str, cases: Str) {
-  rulebook = read_rules(rules)
-  court = Court(rulebook, read_holidays(holidays_csv), read_closures(closures, rulebook))
+fn expect_plain_results(files: CourtFiles, cases: Str) {
   with_example(() => {
-    write_file("court/rules.json", rules)
-    write_file("court/closures.csv", closures)
+    write_file("court/rules.json", files.rules)
+    write_file("court/holidays.csv", files.holidays)
+    write_file("court/closures.csv", files.closures)
     write_file("court/cases.csv", cases)
     outcome = run_command(command)
-    expected = plain.results(court, january(14), cases) catch e {
+    expected = plain.results(files, cases) catch e {
       expect outcome.exit_code == 1 and scenarios.read_file("results/notices.txt") is none
 
       // A message may quote a cell that has a line break.
@@ -152,14 +152,10 @@ fn expect_plain_results(rules: Str, closures: Str, cases: Str) {
 }
 
 test "the example gives the plain version's results" with scenarios {
-  expect_plain_results(rules_json, closures_csv, cases_csv)
+  expect_plain_results(harbor_files(), cases_csv)
 }
 
 test "so does any docket" (cases: u8, is_damaged: Bool) with scenarios {
   docket = any_docket(cases % 8)
-  expect_plain_results(
-    any_rules(),
-    any_closures(),
-    if is_damaged { damaged(docket) } else { docket },
-  )
+  expect_plain_results(any_court(), if is_damaged { damaged(docket) } else { docket })
 }

@@ -19,6 +19,15 @@ pub fn is_closed(schedule: Schedule, date: Date) -> Bool {
   is_skipped(schedule, Kinds { weekends: true, holidays: true, closures: true }, date)
 }
 
+// A closure is named before a holiday, and a holiday before a weekend.
+pub fn why_closed(schedule: Schedule, date: Date) -> Text? {
+  for closing in schedule.closures + schedule.holidays {
+    if is_listed([closing], date) { return closing.name }
+  }
+
+  if is_closed(schedule, date) { "weekend" } else { none }
+}
+
 // Returns none past either end of the calendar.
 fn next_date(schedule: Schedule, direction: Direction, date: Date) -> Date? {
   next = try date.plus_days(if direction is :forward { 1 } else { -1 })
@@ -41,11 +50,19 @@ fn roll(schedule: Schedule, direction: Direction, from: Date) -> Date? {
   date
 }
 
-// Returns none if the count runs off the calendar.
-pub fn due_date(schedule: Schedule, method: Method, start: Date, period: Int) -> Date? {
+// Returns the starting day, and then the day after each of the four stages. Returns none if the
+// count runs off the calendar.
+pub fn stops(schedule: Schedule, method: Method, start: Date, period: Int) -> List<Date>? {
   Method { rule, delivery, .. } = method
-  var date = try count(schedule, rule.skips, rule.direction, start, period)
-  if rule.roll.before_delivery { date = try roll(schedule, rule.roll.direction, date) }
-  date = try count(schedule, delivery.skips, rule.direction, date, delivery.days)
-  roll(schedule, rule.roll.direction, date)
+  counted = try count(schedule, rule.skips, rule.direction, start, period)
+  var rolled = counted
+  if rule.roll.before_delivery { rolled = try roll(schedule, rule.roll.direction, counted) }
+  delivered = try count(schedule, delivery.skips, rule.direction, rolled, delivery.days)
+  due = try roll(schedule, rule.roll.direction, delivered)
+  found: List<Date> = [start, counted, rolled, delivered, due]
+  found
+}
+
+pub fn due_date(schedule: Schedule, method: Method, start: Date, period: Int) -> Date? {
+  (try stops(schedule, method, start, period))[4]
 }

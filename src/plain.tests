@@ -1,13 +1,18 @@
 // The whole command, written plainly: one row, one case and one sentence at a time, with the CSV
 // library doing all of the reading and quoting. The program has to give exactly these results.
+//
+// It counts by src/model.tests. Of the program's functions it uses only `each_row`, which feeds it
+// the CSV library's rows and collects the mistakes.
 import csv
 import time { Date }
-import ./calendar { Day, Kinds, date_of }
-import ./counting { Count, Method, Stage, trace_all }
-import ./court { Court }
+import ./calendar { Kinds }
+import ./counting { Method }
 import ./input { BadRow, Mistakes, Name, each_row }
-import ./revision { Recount }
+import ./model
+import ./plain_court { CourtFiles, PlainCourt }
 import ./sweep { Period }
+
+const today = Date { year: 2027, month: 1, day: 14 }
 
 pub data Results { summary: Text, changes: Text, conflicts: Text, notices: Text }
 
@@ -24,38 +29,57 @@ data Row {
 
 Row is csv.Csv
 
+// `was` and `now` have the starting day, and then the day after each stage.
+data Count { method: Method, period: Int, was: List<Date>, now: List<Date> }
+
+const period_stage = 1
+const delivery_stage = 3
+const last_stage = 4
+
 data Deadline {
   line: Size,
   filing: Text,
   answers: Text?,
-  fixed: Day?,
+  fixed: Date?,
   count: Count?,
-  recount: Recount? = none,
-  was: i32 = 0,
-  now: i32 = 0,
+  was: Date,
+  now: Date,
 }
 
-fn read_cases(court: Court, text: Str) -> Map<Text, List<Deadline>> {
-  rulebook = court.rulebook
-  var cases = Map<Text, List<Deadline>>()
-  each_row<Row>(text, (take row, line) => {
-    count: Count? = match (row.rule, row.start, row.period, row.delivery, row.fixed) {
-      (none, none, none, none, some(_)) => none
-      (some(rule), some(start), some(period), some(delivery), _) => {
-        method = rulebook.find_method(rule, delivery)
-        Count { method, start: rulebook.known_day(start), period }
-      }
-      else => fail BadRow {
-        message: "give all of rule, start, period and delivery, or only a fixed date",
-      }
+// Returns a row's deadline, and whether its count stays on the calendar.
+fn deadline_in(court: PlainCourt, row: Row, line: Size) -> (Deadline, Bool) {
+  Row { filing, answers, fixed, .. } = row
+  match (row.rule, row.start, row.period, row.delivery, fixed) {
+    (none, none, none, none, some(date)) => {
+      court.check_known(date)
+      (Deadline { line, filing, answers, fixed, count: none, was: date, now: date }, true)
     }
+    (some(rule), some(start), some(period), some(delivery), _) => {
+      method = court.method(rule, delivery)
+      court.check_known(start)
+      if fixed is some(date) { court.check_known(date) }
+      var deadline = Deadline { line, filing, answers, fixed, count: none, was: start, now: start }
+      was = model.stops(court.was, method, start, period) else return (deadline, false)
+      now = model.stops(court.now, method, start, period) else return (deadline, false)
+      (deadline.was, deadline.now) = (fixed else was[last_stage], fixed else now[last_stage])
+      deadline.count = Count { method, period, was, now }
+      (deadline, true)
+    }
+    else => fail BadRow {
+      message: "give all of rule, start, period and delivery, or only a fixed date",
+    }
+  }
+}
 
-    fixed: Day? = if row.fixed is some(date) { rulebook.known_day(date) } else { none }
-    deadline = Deadline { line, filing: row.filing, answers: row.answers, fixed, count }
+fn read_cases(court: PlainCourt, text: Str) -> Map<Text, List<Deadline>> {
+  var cases = Map<Text, List<Deadline>>(), lines_off_calendar = Set<Size>()
+  each_row<Row>(text, (take row, line) => {
+    (deadline, is_on_calendar) = deadline_in(court, row, line)
+    if not is_on_calendar { lines_off_calendar.add(line) }
     cases.get_or_insert(row.case, []).push(deadline)
   })
 
-  var mistakes = Mistakes {}
+  var mistakes = Mistakes {}, off_calendar = Mistakes {}
   for _, deadlines in cases {
     for deadline in deadlines {
       answers = deadline.answers else continue
@@ -71,47 +95,31 @@ fn read_cases(court: Court, text: Str) -> Map<Text, List<Deadline>> {
   }
 
   mistakes.fail_if_any()
-  cases
-}
-
-fn fill_in_dates(court: Court, edit cases: Map<Text, List<Deadline>>) {
-  counts = cases.values().flatten().filter_map(deadline => deadline.count)
-  was = trace_all(court.was, court.rulebook.methods, counts)
-  now = trace_all(court.now, court.rulebook.methods, counts)
-  var mistakes = Mistakes {}, at = 0
-  for _, edit deadlines in cases {
-    for edit deadline in deadlines {
-      if deadline.count is some(count) {
-        deadline.recount = Recount { count, was: was[at], now: now[at] }
-        (deadline.was, deadline.now) = (was[at].due, now[at].due)
-        known = court.rulebook.known
-        if not was[at].is_within(known) or not now[at].is_within(known) {
-          mistakes.add(deadline.line, "the count runs off {court.rulebook.calendar_text()}")
-        }
-
-        at += 1
-      }
-
-      if deadline.fixed is some(day) { (deadline.was, deadline.now) = (day, day) }
+  for deadline in cases.values().flatten() {
+    if lines_off_calendar.has(deadline.line) {
+      off_calendar.add(deadline.line, "the count runs off {court.calendar_text()}")
     }
   }
 
-  mistakes.fail_if_any()
+  off_calendar.fail_if_any()
+  cases
 }
 
-fn citation(method: Method, stage: Stage) -> Str {
-  match stage {
-    :period => method.rule.citation
-    :first_roll | :last_roll => method.rule.roll.citation
-    :delivery => method.delivery.citation
-  }
+fn Count.citation(self, stage: Int) -> Str {
+  if stage == period_stage { return @method.rule.citation }
+  if stage == delivery_stage { @method.delivery.citation } else { @method.rule.roll.citation }
 }
 
-fn moved_by(court: Court, recount: Recount) -> Str {
-  citation(court.rulebook.methods[recount.count.method], recount.cause())
+// Returns the stage at which the two counts part for good.
+fn Count.cause(self) -> Int {
+  var stage = last_stage
+  while @was[stage - 1] != @now[stage - 1] { stage -= 1 }
+  stage
 }
 
-fn counted(method: Method, days: Int, skips: Kinds, from: i32, to: i32) -> Text {
+fn Count.moved_by(self) -> Str { @citation(@cause()) }
+
+fn counted(method: Method, days: Int, skips: Kinds, from: Date, to: Date) -> Text {
   var names = List<Str>()
   if skips.weekends { names.push("weekends") }
   if skips.holidays { names.push("holidays") }
@@ -123,41 +131,41 @@ fn counted(method: Method, days: Int, skips: Kinds, from: i32, to: i32) -> Text 
   }
 
   side = if method.rule.direction is :forward { "after" } else { "before" }
-  "{days.with_noun("day", "days")} {side} {date_of(from)}{left_out} is {date_of(to)}"
+  "{days.with_noun("day", "days")} {side} {from}{left_out} is {to}"
 }
 
-fn sentences(court: Court, recount: Recount) -> List<Text> {
-  Recount { count, was, now } = recount
-  method = court.rulebook.methods[count.method]
+fn sentences(court: PlainCourt, count: Count) -> List<Text> {
+  Count { method, period, was, now } = count
   var found = List<Text>()
-  for stage in Stage.all {
-    (from, to) = (now.before(stage, count.start), now.after(stage))
-    if stage is not :period and from == to { continue }
-    var sentence = match stage {
-      :period => counted(method, count.period, method.rule.skips, from, to)
-      :delivery => "for delivery by {method.delivery_name}, "
+  for stage in period_stage..=last_stage {
+    (from, to) = (now[stage - 1], now[stage])
+    if stage != period_stage and from == to { continue }
+    is_roll = stage != period_stage and stage != delivery_stage
+    var sentence: Text = if is_roll {
+      reason = model.why_closed(court.now, from) else panic("only a closed day is rolled")
+      "the court is closed on {from} ({reason}), "
+        + "so that rolls {method.rule.roll.direction.name} to {to}"
+    } else if stage == period_stage {
+      counted(method, period, method.rule.skips, from, to)
+    } else {
+      "for delivery by {method.delivery_name}, "
         + counted(method, method.delivery.days, method.delivery.skips, from, to)
-      :first_roll | :last_roll => {
-        reason = court.now.schedule.why_closed(from) else panic("only a closed day is rolled")
-        "the court is closed on {date_of(from)} ({reason}), "
-          + "so that rolls {method.rule.roll.direction.name} to {date_of(to)}"
-      }
     }
 
-    is_roll = stage is :first_roll | :last_roll
-    if stage == recount.cause() and not (is_roll and was.after(stage) == from) {
-      first = if to > from { from + 1 } else { from - 1 }
+    if stage == count.cause() and not (is_roll and was[stage] == from) {
+      first = from.day_number() + if to > from { 1 } else { -1 }
+      (low, high) = (min(first, to.day_number()), max(first, to.day_number()))
       var names = List<Str>()
       for closure in court.new_closures {
-        if closure.days.first <= max(first, to) and min(first, to) <= closure.days.last {
+        if closure.days.first <= high and low <= closure.days.last {
           names.push_unique(closure.name)
         }
       }
 
-      sentence.add(" (it was {date_of(was.after(stage))} before the closure: {names.join(", ")})")
+      sentence.add(" (it was {was[stage]} before the closure: {names.join(", ")})")
     }
 
-    found.push("{citation(method, stage)}: {sentence}.")
+    found.push("{count.citation(stage)}: {sentence}.")
   }
 
   found
@@ -165,22 +173,22 @@ fn sentences(court: Court, recount: Recount) -> List<Text> {
 
 data Conflict { deadline: Deadline, label: Text, explanation: Text }
 
-fn conflicts_in(court: Court, today: Day, deadlines: [Deadline]) -> List<Conflict> {
+fn conflicts_in(court: PlainCourt, deadlines: [Deadline]) -> List<Conflict> {
   var early = List<Conflict>(), crossing = List<Conflict>(), closed = List<Conflict>()
   var against = List<Conflict>(), past = List<Conflict>()
   orders = deadlines.filter(other => other.fixed is not none).sorted_by(order => order.now)
   for deadline in deadlines {
-    (name, was, now) = (deadline.filing, date_of(deadline.was), date_of(deadline.now))
+    (name, was, now) = (deadline.filing, deadline.was, deadline.now)
     for filing in deadlines {
       if deadline.answers != filing.filing or deadline.now >= filing.now { continue }
       history = if deadline.was < filing.was { " That was also so before the closure." } else { "" }
       explanation = "{name} is due on {now}, before the filing that it answers: "
-        + "{filing.filing}, due on {date_of(filing.now)}.{history}"
+        + "{filing.filing}, due on {filing.now}.{history}"
       early.push(Conflict { deadline, label: "reply before filing", explanation })
     }
 
     for order in orders {
-      fixed = date_of(order.now)
+      fixed = order.now
       if (was < fixed, was > fixed) == (now < fixed, now > fixed) { continue }
       side = if now < fixed { "before" } else if now == fixed { "on" } else { "after" }
       explanation = "{name} moved from {was} to {now}, so it is now {side} the date that a judge "
@@ -188,17 +196,17 @@ fn conflicts_in(court: Court, today: Day, deadlines: [Deadline]) -> List<Conflic
       crossing.push(Conflict { deadline, label: "crosses fixed date", explanation })
     }
 
-    if deadline.fixed is some(day) and court.now.schedule.why_closed(day) is some(reason) {
+    if deadline.fixed is some(day) and model.why_closed(court.now, day) is some(reason) {
       explanation = "A judge fixed {name} for {now}, when the court is closed ({reason})."
       closed.push(Conflict { deadline, label: "fixed on closed day", explanation })
     }
 
     if deadline.fixed is some(day)
-        and deadline.recount is some(recount)
-        and recount.now.due != recount.was.due
-        and recount.now.due != day {
-      explanation = "A judge fixed {name} for {now}. Without that order, {moved_by(court, recount)}"
-        + " would move it from {date_of(recount.was.due)} to {date_of(recount.now.due)}."
+        and deadline.count is some(count)
+        and count.now[last_stage] != count.was[last_stage]
+        and count.now[last_stage] != day {
+      explanation = "A judge fixed {name} for {now}. Without that order, {count.moved_by()}"
+        + " would move it from {count.was[last_stage]} to {count.now[last_stage]}."
       against.push(Conflict { deadline, label: "fixed against count", explanation })
     }
 
@@ -218,34 +226,35 @@ fn sheet_row(cells: [Text]) -> Text {
 }
 
 // `text` is the whole of cases.csv.
-pub fn results(court: Court, today: Day, text: Str) -> Results {
-  var cases = read_cases(court, text)
-  fill_in_dates(court, edit cases)
+pub fn results(files: CourtFiles, text: Str) -> Results {
+  court = PlainCourt(files)
+  cases = read_cases(court, text)
 
   var changes = "\u{feff}case,filing,line,old_date,new_date,moved_by,explanation\r\n"
   var conflicts = "\u{feff}case,filing,line,date,conflict,explanation\r\n"
   var notices = "", deadline_count = 0, change_count = 0, conflict_count = 0
   for number, deadlines in cases {
     moved = deadlines.filter(deadline => deadline.was != deadline.now)
-    found = conflicts_in(court, today, deadlines)
+    found = conflicts_in(court, deadlines)
     deadline_count += deadlines.size
     change_count += moved.size
     conflict_count += found.size
     if moved.size + found.size == 0 { continue }
 
     subject = if moved.is_empty() { "A SCHEDULING CONFLICT" } else { "CHANGED DEADLINES" }
-    notices.add("{court.rulebook.court_name}\nNOTICE OF {subject}\n\n")
-    notices.add("Date: {date_of(today)}\nTo all parties in case {number}\n")
+    notices.add("{court.name}\nNOTICE OF {subject}\n\n")
+    notices.add("Date: {today}\nTo all parties in case {number}\n")
     for closure in court.new_closures {
-      (first, last) = (date_of(closure.days.first), date_of(closure.days.last))
+      (first, last) =
+        (Date.from_day_number(closure.days.first), Date.from_day_number(closure.days.last))
       days = if first == last { "on {first}" } else { "from {first} through {last}" }
       notices.add("\nCourthouse closed {days}: {closure.name}.\n")
     }
 
     for deadline in moved {
-      recount = deadline.recount else panic("a judge's date moved")
-      (was, now) = ("{date_of(deadline.was)}", "{date_of(deadline.now)}")
-      (rule, steps) = (moved_by(court, recount), sentences(court, recount))
+      count = deadline.count else panic("only a count can move")
+      (was, now) = ("{deadline.was}", "{deadline.now}")
+      (rule, steps) = (count.moved_by(), sentences(court, count))
       notices.add("\n{deadline.filing} is now due on {now}. {rule} moved it from {was}.\n")
       notices.add("  {steps.join("\n  ")}\n")
       changes.add(sheet_row([
@@ -266,7 +275,7 @@ pub fn results(court: Court, today: Day, text: Str) -> Results {
 
     for conflict in found {
       Conflict { deadline, label, explanation } = conflict
-      (line, date) = ("{deadline.line}", "{date_of(deadline.now)}")
+      (line, date) = ("{deadline.line}", "{deadline.now}")
       notices.add("  {explanation}\n")
       conflicts.add(sheet_row([number, deadline.filing, line, date, label, explanation]))
     }

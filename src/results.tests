@@ -1,6 +1,6 @@
 import server/scenarios { check_all_or_nothing, run_command }
 import ./docket { Portions, read_docket }
-import ./fixtures { cases_csv, harbor_court, january }
+import ./fixtures { cases_csv, harbor_court, harbor_files, january }
 import ./plain
 
 // Each case is a batch, so that the example keeps several cores busy.
@@ -23,7 +23,7 @@ fn save_bad_example() -> u8 {
 }
 
 test "pieces are written in order, whichever core fills them" with scenarios {
-  expected = plain.results(harbor_court(), january(14), cases_csv)
+  expected = plain.results(harbor_files(), cases_csv)
   scenarios.run(save_example, autostart: false, () => {
     outcome = simulate(() => run_command(""))
     if outcome.exit_code == 0 { expect outcome.stdout == "5 6\n" }

@@ -1,7 +1,9 @@
 // Makes up a court's files, with the odd names and layouts that real ones seldom have.
+import json
 import sim
 import ./calendar { date_of }
-import ./fixtures { closures_csv, january, rules_json }
+import ./fixtures { closures_csv, holidays_csv, january }
+import ./plain_court { CourtFiles }
 
 // These need quotes, a mark or care with their length, in the docket or in the results.
 const odd_names: List<Text> = [
@@ -38,24 +40,59 @@ fn as_cell(text: Str) -> Text {
   if text.has(',') or text.has('"') { quoted(text) } else { text }
 }
 
-pub fn any_rules() -> Text {
-  var rules: Text = rules_json
-  for citation in ["Rule 6(a)", "Rule 6(c)", "Rule 7(a)", "Rule 7(e)"] {
-    rules = rules.replace(citation, any_name(citation).replace("\"", `\"`))
-  }
+fn any_citation(plain: Str) -> Text { json.encode(any_name(plain)) }
+fn any_direction() -> Text { json.encode(sim.one_of(["forward", "backward"])) }
 
-  rules
+fn any_skips() -> Text {
+  json.encode(["weekends", "holidays", "closures"].filter(_ => Sim.below(2) == 0))
 }
 
-pub fn any_closures() -> Text {
+// Each part has a citation of its own, so that a notice can't name the wrong one unnoticed.
+fn any_rule(number: Int, deliveries: [Str]) -> Text {
+  roll = "\"citation\": {any_citation("Rule {number}(b)")}, \"direction\": {any_direction()}, "
+    + "\"before_delivery\": {Sim.below(2) == 0}"
+  entries = deliveries.map(name => {
+    "\"{name}\": \{\"citation\": {any_citation("Rule {number}({name})")}, "
+      + "\"days\": {Sim.below(6)}, \"skips\": {any_skips()}}"
+  })
+
+  "\{\"citation\": {any_citation("Rule {number}(a)")}, \"direction\": {any_direction()}, "
+    + "\"skips\": {any_skips()}, \"roll\": \{{roll}}, \"delivery\": \{{entries.join(", ")}}}"
+}
+
+// The rules have the example's names, but may count in any way.
+fn any_rules() -> Text {
+  weekend = sim.one_of([`"saturday", "sunday"`, `"saturday", "friday"`, `"monday"`, ""])
+  """
+    \{
+      "court": "Harbor County Superior Court",
+      "calendar_from": "2026-11-01",
+      "calendar_through": "2027-06-30",
+      "weekend": [{weekend}],
+      "rules": \{
+        "after-service": {any_rule(6, ["hand", "mail"])},
+        "before-hearing": {any_rule(7, ["hand", "mail", "email"])}
+      }
+    }
+    """
+}
+
+fn any_closures() -> Text {
   var closures: Text = closures_csv
-  for _ in 0..Sim.below(3) {
+  for _ in 0..Sim.below(4) {
     first = january(4) + i32(Sim.below(20))
     last = first + i32(Sim.below(4))
-    closures.add("{date_of(first)},{date_of(last)},{as_cell(any_name("Flood"))},new\n")
+    status = sim.one_of(["new", "new", "earlier"])
+    closures.add("{date_of(first)},{date_of(last)},{as_cell(any_name("Flood"))},{status}\n")
   }
 
   closures
+}
+
+pub fn any_court() -> CourtFiles {
+  var holidays: Text = holidays_csv
+  for _ in 0..Sim.below(3) { holidays.add("{any_date()},{as_cell(any_name("Feast"))}\n") }
+  CourtFiles { rules: any_rules(), holidays, closures: any_closures() }
 }
 
 fn any_date() -> Text { "{date_of(january(1) + i32(Sim.below(30)))}" }
