@@ -1,10 +1,11 @@
 #!/usr/bin/env python3
-"""Runs the built program on 500,000 deadlines, and checks every row by counting days singly."""
+"""Runs the built program on 500,000 deadlines, and checks every row and notice by counting days singly."""
 import csv
 import itertools
 import json
 import os
 import random
+import re
 import subprocess
 import time
 from datetime import date, timedelta
@@ -35,7 +36,7 @@ RULES = {
         "skips": any_skips(),
         "roll": {"citation": f"Rule {number}(b)", "direction": roll, "before_delivery": rolls_first},
         "delivery": {
-            name: {"citation": f"Rule {number}(c)", "days": days, "skips": any_skips()}
+            name: {"citation": f"Rule {number}({name})", "days": days, "skips": any_skips()}
             for name, days in [("hand", 0), ("email", 2), ("mail", 5)]
         },
     }
@@ -52,19 +53,26 @@ def is_skipped(day, skips, closures):
 
 
 @cache
-def due_date(rule_name, day, period, delivery_name, closures):
+def stages(rule_name, day, period, delivery_name, closures):
+    """Returns the citation of each stage of a count, and the day on which that stage ends."""
     rule = RULES[rule_name]
     delivery = rule["delivery"][delivery_name]
-    for left, skips, rolls in [
-        (period, rule["skips"], rule["roll"]["before_delivery"]),
-        (delivery["days"], delivery["skips"], True),
-    ]:
+    found = []
+    for part, left, rolls in [(rule, period, rule["roll"]["before_delivery"]), (delivery, delivery["days"], True)]:
         while left:
             day += STEP[rule["direction"]]
-            left -= not is_skipped(day, skips, closures)
+            left -= not is_skipped(day, part["skips"], closures)
+        found.append((part["citation"], day))
         while rolls and is_skipped(day, KINDS, closures):
             day += STEP[rule["roll"]["direction"]]
-    return day
+        found.append((rule["roll"]["citation"], day))
+    return found
+
+
+def moved_by(count):
+    """Returns the citation of the stage at which the old and new counts part for good."""
+    was, now = stages(*count, EARLIER), stages(*count, EARLIER | NEW)
+    return next(now[at][0] for at in range(4) if all(old != new for old, new in zip(was[at:], now[at:])))
 
 
 def write_sheet(name, header, rows):
@@ -72,9 +80,13 @@ def write_sheet(name, header, rows):
         csv.writer(file).writerows([header.split(","), *rows])
 
 
-def read_sheet(name, *columns):
+def read_sheet(name):
     with open(f"results/{name}", newline="", encoding="utf-8-sig") as file:
-        return sorted(tuple(row[column] for column in columns) for row in csv.DictReader(file))
+        return list(csv.DictReader(file))
+
+
+def columns(sheet, names):
+    return sorted(tuple(row[name] for name in names.split(",")) for row in sheet)
 
 
 def add_case(case, rows, changes, conflicts):
@@ -84,7 +96,7 @@ def add_case(case, rows, changes, conflicts):
         filing = f"Filing {at}"
         period = rng.choice([0, 1, 5, 7, 14, 21, 30, 60])
         count = (rng.choice(list(RULES)), day_near_today(90), period, rng.choice(["hand", "email", "mail"]))
-        was, now = due_date(*count, EARLIER), due_date(*count, EARLIER | NEW)
+        was, now = stages(*count, EARLIER)[-1][1], stages(*count, EARLIER | NEW)[-1][1]
         fixed = day_near_today(30) if rng.random() < 0.1 else None
         if fixed:
             if now not in (was, fixed):
@@ -96,16 +108,39 @@ def add_case(case, rows, changes, conflicts):
         if at == 1 and now < dates[0][2]:
             conflicts.append((case, filing, str(now), "reply before filing"))
         rows.append((case, filing, *count, fixed, "Filing 0" if at == 1 else None))
-        dates.append((filing, was, now))
+        dates.append((filing, was, now, count))
 
-    for filing, was, now in dates:
+    for filing, was, now, count in dates:
         if was != now:
-            changes.append((case, filing, str(was), str(now)))
+            changes.append((case, filing, str(was), str(now), moved_by(count)))
             if now < TODAY:
                 conflicts.append((case, filing, str(now), "moved into past"))
             for fixed in orders:
                 if (was < fixed, was > fixed) != (now < fixed, now > fixed):
                     conflicts.append((case, filing, str(now), "crosses fixed date"))
+
+
+def check_notices(rows, change_sheet, conflict_sheet):
+    """Each affected case has one notice, in the docket's order, that says just what its rows of the sheets do."""
+    expected = {row[0]: ([], []) for row in rows}
+    for row in change_sheet:
+        expected[row["case"]][0].append(
+            (row["filing"], row["new_date"], row["moved_by"], row["old_date"], row["explanation"])
+        )
+    for row in conflict_sheet:
+        expected[row["case"]][1].append(row["explanation"])
+    affected = [(case, changes, conflicts) for case, (changes, conflicts) in expected.items() if changes or conflicts]
+
+    with open("results/notices.txt") as file:
+        *notices, rest = file.read().split("\nClerk of the Court\n\f")
+    assert rest == "" and len(notices) == len(affected)
+    for notice, (case, changes, conflicts) in zip(notices, affected):
+        assert re.findall(r"To all parties in case (.*)", notice) == [case], notice
+        assert ("NOTICE OF CHANGED DEADLINES" in notice) == bool(changes), notice
+        top, _, bottom = notice.partition("No date fixed by a judge has been moved.\n")
+        found = re.findall(r"^(.*) is now due on (.*)\. (.*) moved it from (.*)\.\n((?:  .*\n)+)", top, re.MULTILINE)
+        assert [(*facts, " ".join(steps.split())) for *facts, steps in found] == changes, notice
+        assert [line.strip() for line in bottom.splitlines()] == conflicts, notice
 
 
 def main():
@@ -127,12 +162,12 @@ def main():
     subprocess.run([os.environ["PROGRAM"], "court", "--today", str(TODAY), "--out", "results"], check=True)
     print(f"in {time.monotonic() - start:.2f} s")
 
-    assert read_sheet("changes.csv", "case", "filing", "old_date", "new_date") == sorted(changes)
-    assert read_sheet("conflicts.csv", "case", "filing", "date", "conflict") == sorted(conflicts)
-    with open("results/notices.txt") as file:
-        notices = file.read()
-    assert notices.count(" is now due on ") == len(changes)
-    assert notices.count("\f") == len({row[0] for row in changes + conflicts})
+    change_sheet, conflict_sheet = read_sheet("changes.csv"), read_sheet("conflicts.csv")
+    assert columns(change_sheet, "case,filing,old_date,new_date,moved_by") == sorted(changes)
+    assert columns(conflict_sheet, "case,filing,date,conflict") == sorted(conflicts)
+    for row in change_sheet + conflict_sheet:
+        assert rows[int(row["line"]) - 2][:2] == (row["case"], row["filing"]), row
+    check_notices(rows, change_sheet, conflict_sheet)
 
 
 main()
