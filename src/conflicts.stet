@@ -3,7 +3,7 @@ import ./batch { Deadline }
 import ./calendar { Calendar, Day, all_kinds, is_closed }
 import ./names { Id }
 import ./positions { positions_of }
-import ./revision { Dates, Recount, dates_of }
+import ./revision { Dates, Recount, dates_in, dates_of }
 
 // `at` and the positions in a Kind are among a batch's deadlines.
 pub data Conflict { at: Size, kind: Kind }
@@ -15,12 +15,41 @@ pub type Kind =
   | fixed_against_count(count: Size)
   | moved_into_past
 
-spec fn changes_side(dates: Dates, day: Int) -> Bool {
+pub spec fn changes_side(dates: Dates, day: Int) -> Bool {
   (dates.was < day) != (dates.now < day) or (dates.was > day) != (dates.now > day)
 }
 
 spec fn moved_elsewhere(recount: Recount, day: Int) -> Bool {
   recount.now.due != recount.was.due and recount.now.due != day
+}
+
+// Whether there really is such a conflict.
+pub spec fn is_real(
+  conflict: Conflict,
+  deadlines: [Deadline],
+  recounts: [Recount],
+  calendar: Calendar,
+  today: Day,
+) -> Bool {
+  deadline = deadlines.get(conflict.at) else return false
+  dates = dates_in(deadline, recounts) else return false
+  match conflict.kind {
+    :reply_before_filing(at) => deadline.answers == at
+      and deadlines.get(at) is some(filing)
+      and dates_in(filing, recounts) is some(other)
+      and dates.now < other.now
+    :crosses_fixed_date(at) => deadlines.get(at) is some(order)
+      and order.case == deadline.case
+      and order.basis is :fixed(day, _)
+      and changes_side(dates, day)
+    :fixed_on_closed_day =>
+      deadline.basis is :fixed(day, _) and is_closed(calendar.schedule, all_kinds, day)
+    :fixed_against_count(at) => deadline.basis is :fixed(day, some(count))
+      and count == at
+      and recounts.get(count) is some(recount)
+      and moved_elsewhere(recount, day)
+    :moved_into_past => dates.was != dates.now and dates.now < today
+  }
 }
 
 // Returns them in order of case, and then of kind.
@@ -62,6 +91,18 @@ pub fn conflicts_in(
     }
   }
 
+  // So is a date that moved to before today.
+  claim every at, deadline in deadlines {
+    dates = dates_of(deadline, recounts)
+    if dates.was != dates.now and dates.now < today {
+      result.has(Conflict { at, kind: :moved_into_past })
+    }
+  }
+
+  // Nothing else is.
+  claim every conflict in result { is_real(conflict, deadlines, recounts, calendar, today) }
+  claim are_by_case(result, deadlines)
+
   dates = deadlines.map(deadline => dates_of(deadline, recounts))
   moved = positions_of(dates.map(each => each.was != each.now))
   orders = orders_in(deadlines)
@@ -84,6 +125,14 @@ pub fn conflicts_in(
   by_case(early_replies(deadlines, dates), crossed, closed, against, past, deadlines)
 }
 
+pub spec fn are_by_case(conflicts: [Conflict], deadlines: [Deadline]) -> Bool {
+  (every conflict in conflicts { conflict.at < deadlines.size }) and every j in 0..conflicts.size {
+    every i in 0..j {
+      deadlines[conflicts[i].at].case <= deadlines[conflicts[j].at].case
+    }
+  }
+}
+
 fn by_case(
   early: [Conflict],
   crossed: [Conflict],
@@ -92,10 +141,24 @@ fn by_case(
   past: [Conflict],
   deadlines: [Deadline],
 ) -> List<Conflict> {
+  proved require every conflict in early + crossed + closed + against + past {
+    conflict.at < deadlines.size
+  }
+
   claim every conflict in early { result.has(conflict) }
   claim every conflict in crossed { result.has(conflict) }
   claim every conflict in closed { result.has(conflict) }
   claim every conflict in against { result.has(conflict) }
+  claim every conflict in past { result.has(conflict) }
+  claim every conflict in result {
+    early.has(conflict)
+      or crossed.has(conflict)
+      or closed.has(conflict)
+      or against.has(conflict)
+      or past.has(conflict)
+  }
+
+  claim are_by_case(result, deadlines)
 
   var found = early + crossed + closed + against + past
   found.sort_by_int(conflict => deadlines[conflict.at].case)
@@ -112,6 +175,14 @@ fn early_replies(deadlines: [Deadline], dates: [Dates]) -> List<Conflict> {
     }
   }
 
+  claim every conflict in result {
+    conflict.at < deadlines.size
+      and conflict.kind is :reply_before_filing(filing)
+      and deadlines[conflict.at].answers == filing
+      and filing < dates.size
+      and dates[conflict.at].now < dates[filing].now
+  }
+
   var found = List<Conflict>()
   for at in positions_of(deadlines.map(deadline => deadline.answers is not none)) {
     if deadlines[at].answers is some(filing) and dates[at].now < dates[filing].now {
@@ -125,7 +196,14 @@ fn early_replies(deadlines: [Deadline], dates: [Dates]) -> List<Conflict> {
 // A judge's date.
 data Order { at: Size, case: Id, day: Day, count: Size? }
 
+spec fn is_order(order: Order, deadlines: [Deadline]) -> Bool {
+  deadlines.get(order.at) is some(deadline)
+    and deadline.case == order.case
+    and deadline.basis == :fixed(order.day, order.count)
+}
+
 fn orders_in(deadlines: [Deadline]) -> List<Order> {
+  claim every order in result { is_order(order, deadlines) }
   claim every at, deadline in deadlines {
     if deadline.basis is :fixed(day, count) {
       result.has(Order { at, case: deadline.case, day, count })
@@ -133,12 +211,47 @@ fn orders_in(deadlines: [Deadline]) -> List<Order> {
   }
 
   var orders = List<Order>()
-  for at in positions_of(deadlines.map(deadline => deadline.basis is :fixed(_, _))) {
+  fixed = positions_of(deadlines.map(deadline => deadline.basis is :fixed(_, _)))
+  prove every at, deadline in deadlines {
+    if deadline.basis is :fixed(_, _) { fixed.has(at) }
+  }
+
+  for done, at in fixed {
+    invariant every i in 0..done {
+      if deadlines[fixed[i]].basis is :fixed(day, count) {
+        orders.has(Order { at: fixed[i], case: deadlines[fixed[i]].case, day, count })
+      }
+    }
+
     Deadline { case, basis, .. } = deadlines[at]
     if basis is :fixed(day, count) { orders.push(Order { at, case, day, count }) }
   }
 
   orders
+}
+
+spec fn is_crossing(conflict: Conflict, deadlines: [Deadline], dates: [Dates]) -> Bool {
+  conflict.kind is :crosses_fixed_date(fixed)
+    and deadlines.get(conflict.at) is some(deadline)
+    and dates.get(conflict.at) is some(moved)
+    and deadlines.get(fixed) is some(order)
+    and order.case == deadline.case
+    and order.basis is :fixed(day, _)
+    and changes_side(moved, day)
+}
+
+spec fn has_crossings(
+  found: [Conflict],
+  at: Size,
+  deadlines: [Deadline],
+  dates: [Dates],
+  orders: [Order],
+) -> Bool {
+  at < deadlines.size and at < dates.size and every order in orders {
+    if order.case == deadlines[at].case and changes_side(dates[at], order.day) {
+      found.has(Conflict { at, kind: :crosses_fixed_date(order.at) })
+    }
+  }
 }
 
 // Finds each deadline that moved onto, off or across a judge's date. Those are sorted first, since
@@ -149,20 +262,30 @@ fn crossings(
   moved: [Size],
   orders: [Order],
 ) -> List<Conflict> {
-  claim every at in moved {
-    every order in orders {
-      if order.case == deadlines[at].case and changes_side(dates[at], order.day) {
-        result.has(Conflict { at, kind: :crosses_fixed_date(order.at) })
-      }
-    }
-  }
+  proved require every order in orders { is_order(order, deadlines) }
+  proved require every at in moved { at < dates.size and dates[at].was != dates[at].now }
+  claim every conflict in result { is_crossing(conflict, deadlines, dates) }
+  claim every at in moved { has_crossings(result, at, deadlines, dates, orders) }
 
   sorted = sorted_orders(orders)
   var found = List<Conflict>()
-  for at in moved {
-    for order in crossed_orders(sorted, deadlines[at].case, dates[at]) {
+  for done, at in moved {
+    invariant every conflict in found { is_crossing(conflict, deadlines, dates) }
+    invariant every i in 0..done { has_crossings(found, moved[i], deadlines, dates, orders) }
+
+    spec before = found
+    crossed = crossed_orders(sorted, deadlines[at].case, dates[at])
+    for next, order in crossed {
+      invariant every conflict in found { is_crossing(conflict, deadlines, dates) }
+      invariant every conflict in before { found.has(conflict) }
+      invariant every i in 0..next {
+        found.has(Conflict { at, kind: :crosses_fixed_date(crossed[i].at) })
+      }
+
       found.push(Conflict { at, kind: :crosses_fixed_date(order.at) })
     }
+
+    prove has_crossings(found, at, deadlines, dates, orders)
   }
 
   found
@@ -181,12 +304,17 @@ spec fn are_sorted(orders: [Order]) -> Bool {
 
 fn sorted_orders(orders: [Order]) -> List<Order> {
   claim are_sorted(result) and every order in orders { result.has(order) }
+  claim every order in result { orders.has(order) }
 
   orders.sorted_by(order => (order.case, order.day))
 }
 
 inline fn crossed_orders(orders: [Order], case: Id, moved: Dates) -> [Order] {
-  proved require are_sorted(orders)
+  proved require are_sorted(orders) and moved.was != moved.now
+  claim every order in result {
+    orders.has(order) and order.case == case and changes_side(moved, order.day)
+  }
+
   claim every order in orders {
     if order.case == case and changes_side(moved, order.day) { result.has(order) }
   }
@@ -201,6 +329,12 @@ inline fn crossed_orders(orders: [Order], case: Id, moved: Dates) -> [Order] {
 }
 
 fn fixed_on_closed_days(orders: [Order], calendar: Calendar) -> List<Conflict> {
+  claim every conflict in result {
+    conflict.kind is :fixed_on_closed_day and any order in orders {
+      order.at == conflict.at and is_closed(calendar.schedule, all_kinds, order.day)
+    }
+  }
+
   claim every order in orders {
     if is_closed(calendar.schedule, all_kinds, order.day) {
       result.has(Conflict { at: order.at, kind: :fixed_on_closed_day })
@@ -219,6 +353,14 @@ fn fixed_on_closed_days(orders: [Order], calendar: Calendar) -> List<Conflict> {
 
 // Finds each judge's date that the closure would have moved elsewhere, if it had been calculated.
 fn fixed_against_counts(orders: [Order], recounts: [Recount]) -> List<Conflict> {
+  claim every conflict in result {
+    conflict.kind is :fixed_against_count(count) and count < recounts.size and any order in orders {
+      order.at == conflict.at
+        and order.count == count
+        and moved_elsewhere(recounts[count], order.day)
+    }
+  }
+
   claim every order in orders {
     if order.count is some(count) {
       count < recounts.size
@@ -240,6 +382,18 @@ fn fixed_against_counts(orders: [Order], recounts: [Recount]) -> List<Conflict> 
 }
 
 fn moves_into_past(dates: [Dates], moved: [Size], today: Day) -> List<Conflict> {
+  claim every at in moved {
+    at < dates.size
+      and (dates[at].now >= today or result.has(Conflict { at, kind: :moved_into_past }))
+  }
+
+  claim every conflict in result {
+    conflict.kind is :moved_into_past
+      and moved.has(conflict.at)
+      and conflict.at < dates.size
+      and dates[conflict.at].now < today
+  }
+
   var found = List<Conflict>()
   for at in moved {
     if dates[at].now < today { found.push(Conflict { at, kind: :moved_into_past }) }

@@ -7,6 +7,10 @@ pub fn positions_of(flags: [Bool]) -> List<Size> {
     if flag { result.has(at) }
   }
 
+  claim every j in 0..result.size {
+    every i in 0..j { result[i] < result[j] }
+  }
+
   var positions = List<Size>.filled(flags.size, 0), found: Size = 0
   for at, flag in flags {
     invariant found <= at and positions.size == flags.size

@@ -62,7 +62,18 @@ fn counts_off_calendar(court: Court, deadlines: [Deadline], recounts: [Recount])
 // A deadline's date before the new closures, and its date now.
 pub data Dates { was: i32, now: i32 }
 
+// None if the deadline's count isn't among these.
+pub spec fn dates_in(deadline: Deadline, recounts: [Recount]) -> Dates? {
+  match deadline.basis {
+    :counted(count) =>
+      recounts.get(count).map(each => Dates { was: each.was.due, now: each.now.due })
+    :fixed(day, _) => Dates { was: day, now: day }
+  }
+}
+
 pub fn dates_of(deadline: Deadline, recounts: [Recount]) -> Dates {
+  claim dates_in(deadline, recounts) == result
+
   // A judge's date is never moved.
   claim if deadline.basis is :fixed(day, _) { result.was == day and result.now == day }
   claim if deadline.basis is :counted(count) {
@@ -93,6 +104,11 @@ pub fn changes_in(deadlines: [Deadline], recounts: [Recount]) -> List<Change> {
       and count < recounts.size
       and change.recount == recounts[count]
       and change.recount.was.due != change.recount.now.due
+  }
+
+  // None is listed twice, and they stay in order.
+  claim every j in 0..result.size {
+    every i in 0..j { result[i].at < result[j].at }
   }
 
   has_moved = deadlines.map(deadline => {
