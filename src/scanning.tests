@@ -1,6 +1,6 @@
 import ./court { read_rules }
 import ./fixtures { rules_json }
-import ./rows { decode_chunk }
+import ./rows { CaseKey, Place, decode_chunk }
 
 const header = "case,filing,rule,start,period,delivery,fixed,answers\n"
 
@@ -8,12 +8,34 @@ fn piece_of(text: Str) -> Piece {
   Piece { number: 3, text: copy text.bytes, lines_before: 7, line_breaks: text.count("\n") }
 }
 
+// All that can be read from a chunk. It has fields for proofs, so it has no `==` itself.
+data Contents {
+  rows: List<(Row, Place)>,
+  filings: List<(List<u8>, Size)>,
+  case_numbers: List<u8>,
+  case_keys: List<CaseKey>,
+  mistakes: List<Text>,
+  is_broken: Bool,
+}
+
+fn contents_of(chunk: Chunk) -> Contents {
+  Chunk { rows, filings, case_numbers, case_keys, mistakes, is_broken } = chunk
+  Contents {
+    rows: List.filled_by(rows.size(), at => (rows.get(at), rows.link(at))),
+    filings: filings.ids().map(id => (copy filings.name(id), filings.number(id))),
+    case_numbers,
+    case_keys,
+    mistakes: mistakes.messages,
+    is_broken,
+  }
+}
+
 // Returns whether the rows were scanned. If they were, they have to be as the library reads them.
 fn is_scanned(rows: Str, rules: Str = rules_json) -> Bool {
   rulebook = read_rules(rules)
   scanner = scanner_for(rulebook, header) else panic("the header is right")
   chunk = scanner.scan(piece_of(rows)) else return false
-  expect chunk == decode_chunk(rulebook, header, piece_of(rows))
+  expect contents_of(chunk) == contents_of(decode_chunk(rulebook, header, piece_of(rows)))
   true
 }
 
