@@ -40,23 +40,50 @@ pub data Findings { changes: List<ListedChange>, conflicts: List<ListedConflict>
 
 // The findings wait like this for their turn in the later files. A day is stored as its distance
 // from a nearby one, which takes fewer bits.
-pub type PackedFindings { change_table: Packed<14>, conflict_table: Packed<11> }
+pub type PackedFindings {
+  pub readonly source: ProofOnly<Findings>,
+  change_table: Packed<14>,
+  conflict_table: Packed<11>,
+}
+  claim @change_table.size == @source.changes.size
+  claim @conflict_table.size == @source.conflicts.size
+  claim every at, change in @source.changes { @change_table.rows[at] == change_to_row(change) }
+  claim every at, conflict in @source.conflicts {
+    @conflict_table.rows[at] == conflict_to_row(conflict)
+  }
 
+// The two sheets and the summary get the same changes and conflicts as the notices.
 pub fn Findings.packed(self) -> PackedFindings {
+  claim identical(result.source, self)
+
   PackedFindings {
+    source: proof_only(self),
     change_table: pack(@changes.map(change_to_row)),
     conflict_table: pack(@conflicts.map(conflict_to_row)),
   }
 }
 
-pub fn PackedFindings.change_count(self) -> Size { @change_table.size }
-pub fn PackedFindings.conflict_count(self) -> Size { @conflict_table.size }
+pub fn PackedFindings.change_count(self) -> Size {
+  claim result == @source.changes.size
+
+  @change_table.size
+}
+
+pub fn PackedFindings.conflict_count(self) -> Size {
+  claim result == @source.conflicts.size
+
+  @conflict_table.size
+}
 
 pub fn PackedFindings.changes(self) -> List<ListedChange> {
+  claim result == @source.changes
+
   List.filled_by(@change_table.size, at => change_from_row(@change_table.row(at)))
 }
 
 pub fn PackedFindings.conflicts(self) -> List<ListedConflict> {
+  claim result == @source.conflicts
+
   List.filled_by(@conflict_table.size, at => conflict_from_row(@conflict_table.row(at)))
 }
 
