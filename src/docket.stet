@@ -107,7 +107,7 @@ const lookahead = 16
 fn Docket.add(edit self, take chunk: Chunk, portions: Portions) {
   require chunk.rows.size() <= max_chunk_rows
 
-  Chunk { rows: unlinked, filings, case_numbers, case_keys, .. } = take chunk
+  (unlinked, filings, case_numbers, case_keys) = chunk.into_parts()
 
   var rows = unlinked, start: Size = 0
   for at, case in case_keys {

@@ -42,13 +42,41 @@ pub type Place = Size
 // The rows of a chunk of the file. Days are stored from `day_zero`, which is just before the
 // calendar and stands for none. Lines are stored less their row's position, so that they're all
 // the same unless a line is skipped. The last column is a link to a place, at first the row's own.
-pub type Rows { day_zero: Int, table: Packed<8> }
+// `listed` has the rows that were put in.
+pub type Rows { pub readonly listed: ProofOnly<List<Row>>, day_zero: Int, table: Packed<8> }
+  claim are_stored(@listed, @day_zero, @table.rows)
 
 const link_column = 7
 
-pub inline fn Rows.size(self) -> Size { @table.size }
+spec fn is_stored_day(day: Day?, day_zero: Int, stored: Int) -> Bool {
+  if day is some(given) { stored == given - day_zero and stored != 0 } else { stored == 0 }
+}
+
+spec fn are_stored(rows: [Row], day_zero: Int, stored: [[Int; 8]]) -> Bool {
+  stored.size == rows.size and every at, row in rows {
+    stored[at][0] == row.line - at
+      and stored[at][1] == row.filing
+      and stored[at][2] == row.answers
+      and stored[at][3] == row.method
+      and is_stored_day(row.start, day_zero, stored[at][4])
+      and stored[at][5] == row.period
+      and is_stored_day(row.fixed, day_zero, stored[at][6])
+  }
+}
+
+pub spec fn Rows.link_of(self, at: Int) -> Int {
+  if @table.rows.get(at) is some(stored) { stored[link_column] } else { 0 }
+}
+
+pub inline fn Rows.size(self) -> Size {
+  claim result == @listed.size
+
+  @table.size
+}
 
 pub inline fn Rows.get(self, at: Size) -> Row {
+  claim at < @listed.size and result == @listed[at]
+
   [line, filing, answers, method, start, period, fixed, _] = @table.row(at)
   Row {
     line: line + at,
@@ -61,9 +89,18 @@ pub inline fn Rows.get(self, at: Size) -> Row {
   }
 }
 
-pub inline fn Rows.link(self, at: Size) -> Place { @table.get(at, link_column) }
+pub inline fn Rows.link(self, at: Size) -> Place {
+  claim result == @link_of(at)
+
+  @table.get(at, link_column)
+}
 
 pub inline fn Rows.set_link(edit self, at: Size, earlier: Place) {
+  claim @listed == old @listed
+  claim every each in 0..@listed.size {
+    @link_of(each) == if each == at { earlier } else { (old self).link_of(each) }
+  }
+
   @table.set(at, link_column, earlier)
 }
 
@@ -72,14 +109,45 @@ pub inline fn Rows.prefetch(self, at: Size) { @table.prefetch(at) }
 // A row's case number ends at `end` in the chunk's `case_numbers`.
 pub data CaseKey { end: Size, hash: u64 }
 
-// A chunk, with the names that have yet to be matched with those of the other chunks.
-pub data Chunk {
-  rows: Rows,
-  filings: Names,
-  case_numbers: List<u8>,
-  case_keys: List<CaseKey>,
-  mistakes: Mistakes = Mistakes {},
-  is_broken: Bool = false,
+// A chunk, with the names that have yet to be matched with those of the other chunks. `cases` has
+// each row's case number.
+pub type Chunk {
+  pub readonly rows: Rows,
+  pub readonly cases: ProofOnly<List<List<u8>>>,
+  pub readonly filings: Names,
+  pub readonly case_numbers: List<u8>,
+  pub readonly case_keys: List<CaseKey>,
+  pub mistakes: Mistakes = Mistakes {},
+  pub readonly is_broken: Bool = false,
+}
+  claim @cases.size == @rows.listed.size and are_keys_of(@cases, @case_numbers, @case_keys)
+  claim are_filings_of(@rows.listed, @filings)
+
+pub inline fn Chunk.into_parts(take self) -> (Rows, Names, List<u8>, List<CaseKey>) {
+  Chunk { rows, filings, case_numbers, case_keys, .. } = take self
+  (rows, filings, case_numbers, case_keys)
+}
+
+pub spec fn key_start(keys: [CaseKey], at: Int) -> Int {
+  if keys.get(at - 1) is some(before) { before.end } else { 0 }
+}
+
+pub spec fn are_keys_of(cases: [List<u8>], numbers: [u8], keys: [CaseKey]) -> Bool {
+  keys.size == cases.size and every at, key in keys {
+    key_start(keys, at) <= key.end <= numbers.size
+      and numbers[key_start(keys, at)..key.end] == cases[at]
+  }
+}
+
+// Returns the name at a position among a chunk's filings.
+pub spec fn filing_at(filings: Names, position: Int) -> [u8] {
+  filings.name_of(filings.listed.get(position) else 0)
+}
+
+pub spec fn are_filings_of(rows: [Row], filings: Names) -> Bool {
+  filings.size > 0
+    and filing_at(filings, 0).is_empty()
+    and every row in rows { row.filing < filings.size and row.answers < filings.size }
 }
 
 pub data NotUtf8 {}
@@ -96,18 +164,27 @@ pub fn decode_chunk(rulebook: Rulebook, header: [u8], piece: Piece) -> Chunk {
 }
 
 pub type ChunkBuilder {
-  day_zero: Int,
+  pub readonly listed: ProofOnly<List<Row>> = proof_only([]),
+  pub readonly cases: ProofOnly<List<List<u8>>> = proof_only([]),
+  pub readonly day_zero: Int,
+  pub readonly filings: Names,
   first_place: Place,
   rows: List<[Int; 8]> = [],
-  filings: Names,
   case_numbers: List<u8> = [],
   case_keys: List<CaseKey> = [],
 }
+  claim are_stored(@listed, @day_zero, @rows) and are_filings_of(@listed, @filings)
+  claim @cases.size == @listed.size and are_keys_of(@cases, @case_numbers, @case_keys)
+  claim @case_numbers.size == key_start(@case_keys, @case_keys.size)
+  claim every position, id in @filings.listed { @filings.number_of(id) == position }
 
 pub fn ChunkBuilder.new(known: Span, piece: Piece) -> ChunkBuilder {
+  claim result.listed.is_empty() and result.day_zero < known.first
+
   first_place = piece.number * max_chunk_rows
-  var builder = ChunkBuilder { day_zero: known.first - 1, first_place, filings: Names() }
-  _ = builder.filings.add(Key(""))
+  var filings = Names()
+  _ = filings.add(Key(""))
+  var builder = ChunkBuilder { day_zero: known.first - 1, first_place, filings }
   expected_rows = min(piece.line_breaks + 1, max_chunk_rows)
   builder.rows.reserve(expected_rows)
   builder.case_keys.reserve(expected_rows)
@@ -115,10 +192,24 @@ pub fn ChunkBuilder.new(known: Span, piece: Piece) -> ChunkBuilder {
 }
 
 pub inline fn ChunkBuilder.filing_position(edit self, name: Key) -> Size {
+  claim result < @filings.size and filing_at(@filings, result) == name.bytes
+  claim @listed == old @listed and @cases == old @cases and @day_zero == old @day_zero
+  claim @filings.size >= old @filings.size and every position in 0..old @filings.size {
+    filing_at(@filings, position) == filing_at(old @filings, position)
+  }
+
   @filings.number(@filings.find(name) else @filings.add(name, @filings.size))
 }
 
 pub inline fn ChunkBuilder.add(edit self, case: Key, row: Row) {
+  proved require row.filing < @filings.size and row.answers < @filings.size
+
+  // A day that was stored as 0 would be lost.
+  proved require if row.start is some(day) { day > @day_zero }
+  proved require if row.fixed is some(day) { day > @day_zero }
+  claim @listed == old @listed + [row] and @cases == old @cases + [case.bytes]
+  claim identical(@filings, old @filings) and @day_zero == old @day_zero
+
   Row { line, filing, answers, method, period, .. } = row
   start = if row.start is some(day) { day - @day_zero } else { 0 }
   fixed = if row.fixed is some(day) { day - @day_zero } else { 0 }
@@ -126,9 +217,13 @@ pub inline fn ChunkBuilder.add(edit self, case: Key, row: Row) {
   @rows.push([line - at, filing, answers, method, start, period, fixed, @first_place + at])
   @case_numbers.extend(case.bytes)
   @case_keys.push(CaseKey { end: @case_numbers.size, hash: case.hash })
+  (@listed, @cases) = (proof_only(@listed + [row]), proof_only(@cases + [case.bytes]))
 }
 
 fn ChunkBuilder.add_decoded(edit self, rulebook: Rulebook, cells: CaseRow, line: Size) {
+  proved require @day_zero < rulebook.known.first
+  claim @day_zero == old @day_zero
+
   var row = Row { line, filing: @filing_position(Key(cells.filing)), answers: 0 }
   match (cells.rule, cells.start, cells.period, cells.delivery, cells.fixed) {
     (none, none, none, none, some(_)) => {}
@@ -147,13 +242,17 @@ fn ChunkBuilder.add_decoded(edit self, rulebook: Rulebook, cells: CaseRow, line:
 }
 
 pub fn ChunkBuilder.finish(take self) -> Chunk {
-  ChunkBuilder { day_zero, rows, filings, case_numbers, case_keys, .. } = take self
+  claim result.rows.listed == old @listed and result.cases == old @cases
+  claim identical(result.filings, old @filings)
+
+  ChunkBuilder { listed, cases, day_zero, rows, filings, case_numbers, case_keys, .. } = take self
 
   // A link may lead as far back as the first place.
   var spare = rows.first() else [0; 8]
   spare[link_column] = 0
   Chunk {
-    rows: Rows { day_zero, table: pack(rows, spare: [spare]) },
+    rows: Rows { listed, day_zero, table: pack(rows, spare: [spare]) },
+    cases,
     filings,
     case_numbers,
     case_keys,
