@@ -3,9 +3,14 @@ import cores
 import ./court { Rulebook }
 import ./cutting { Cutter, Piece, header_of, read_from }
 import ./input { Mistakes }
-import ./names { Id, Key, Names }
-import ./rows { Chunk, NotUtf8, Place, Row, Rows, decode_chunk, max_chunk_rows }
+import ./names { Id, Key, Names, are_rising, first_id }
+import ./rows {
+  CaseKey, Chunk, NotUtf8, Place, Row, Rows, are_keys_of, decode_chunk, filing_at, key_start,
+  max_chunk_rows,
+}
 import ./scanning { Scanner, scanner_for }
+
+part proofs/docket
 
 // How much is worked on at a time. Only the tests change these.
 pub data Portions { chunk_bytes: Size = max_chunk_bytes, batch_cases: Size = 1024 }
@@ -25,6 +30,44 @@ pub type Docket {
   pub readonly size: Size = 0,
   batch_starts: List<Id> = [],
   chunks: List<LinkedChunk> = [],
+  links: ProofOnly<SpecMap<Place, Link>> = proof_only(SpecMap<Place, Link>()),
+}
+  // Two rows have the same id for a case or a filing exactly when they have the same name for it.
+  claim @cases.has_no_repeats() and @filings.has_no_repeats()
+  claim @chunks.is_empty() == @filings.listed.is_empty()
+  claim @chunks.is_empty() or @filings.name_of(first_id).is_empty()
+  claim are_chains(@links, @cases) and are_batch_starts(@batch_starts, @cases)
+  claim are_linked(@chunks, @links) and every chunk in @chunks { has_filings(chunk, @filings) }
+
+// A row's case, and the place of the row before it there.
+data Link { case: Id, before: Place }
+
+pub spec fn Docket.has_row(self, place: Place) -> Bool { @links.has(place) }
+pub spec fn Docket.case_at(self, place: Place) -> Id { case_in(@links, place) }
+
+// The row's `filing` and `answers` are ids in `filings`. It answers nothing if that's `first_id`.
+pub spec fn Docket.row_at(self, place: Place) -> Row { row_in(@chunks, place) }
+
+pub spec fn Docket.is_in_batch(self, case: Id, batch: Int) -> Bool {
+  @cases.has(case)
+    and 0 <= batch < @batch_starts.size
+    and @batch_starts[batch] <= case
+    and (batch + 1 == @batch_starts.size or case < @batch_starts[batch + 1])
+}
+
+// Each row is in exactly one batch. That depends only on its case, so a case is never split.
+pub proof fn each_row_has_one_batch(docket: Docket, place: Place) {
+  require docket.has_row(place)
+  claim any batch in 0..docket.batch_count() { docket.is_in_batch(docket.case_at(place), batch) }
+  claim every a in 0..docket.batch_count() {
+    every b in 0..a {
+      not (docket.is_in_batch(docket.case_at(place), a)
+        and docket.is_in_batch(docket.case_at(place), b))
+    }
+  }
+
+  last = last_start(docket.batch_starts, docket.case_at(place))
+  prove docket.is_in_batch(docket.case_at(place), last)
 }
 
 // A docket that's being read, or the reasons to refuse it.
@@ -80,6 +123,11 @@ fn Draft.add(edit self, take chunk: Chunk, portions: Portions) {
 }
 
 pub fn Draft.finish(take self) -> Docket {
+  claim if succeeds { result.keeps_rows(old @docket) }
+  claim if succeeds {
+    every place: Place { result.has_row(place) == (old @docket).has_row(place) }
+  }
+
   Draft { docket, mistakes, .. } = take self
   mistakes.fail_if_any()
   var finished = docket
@@ -104,13 +152,58 @@ pub fn read_docket(text: Str, rulebook: Rulebook, portions: Portions = Portions 
 // How many rows ahead a case's entry is fetched. Its slot is fetched twice as far ahead.
 const lookahead = 16
 
+// It has all of the earlier docket's rows, in the same places and with the same names.
+spec fn Docket.keeps_rows(self, earlier: Docket) -> Bool {
+  @cases.keeps(earlier.cases) and @filings.keeps(earlier.filings) and every place: Place {
+    if earlier.has_row(place) {
+      @has_row(place)
+        and @case_at(place) == earlier.case_at(place)
+        and @row_at(place) == earlier.row_at(place)
+    }
+  }
+}
+
+// The docket has this row of the chunk at this place.
+spec fn Docket.has_copy(self, place: Place, chunk: Chunk, at: Int) -> Bool {
+  row = chunk.rows.listed.get(at) else return false
+  kept = @row_at(place)
+  @has_row(place)
+    and @cases.name_of(@case_at(place)) == chunk.cases[at]
+    and @filings.name_of(kept.filing) == filing_at(chunk.filings, row.filing)
+    and @filings.name_of(kept.answers) == filing_at(chunk.filings, row.answers)
+    and kept == Row { ..row, filing: kept.filing, answers: kept.answers }
+}
+
 fn Docket.add(edit self, take chunk: Chunk, portions: Portions) {
   require chunk.rows.size() <= max_chunk_rows
 
+  // The docket keeps its rows, and gains just the chunk's, each once and in their order.
+  spec first = old @chunks.size * max_chunk_rows
+  claim @keeps_rows(old self) and @size == old @size + old chunk.cases.size
+  claim every place: Place {
+    if first <= place < first + old chunk.cases.size {
+      not (old self).has_row(place) and @has_copy(place, old chunk, place - first)
+    } else {
+      @has_row(place) == (old self).has_row(place) and (place < first or not @has_row(place))
+    }
+  }
+
+  spec numbers = chunk.cases
   (unlinked, filings, case_numbers, case_keys) = chunk.into_parts()
 
   var rows = unlinked, start: Size = 0
   for at, case in case_keys {
+    invariant start == key_start(case_keys, at) and rows.listed == old chunk.rows.listed
+    invariant @cases.has_no_repeats() and @cases.keeps(old @cases)
+    invariant are_chains(@links, @cases) and are_batch_starts(@batch_starts, @cases)
+    invariant are_added(old @links, @links, first, at)
+    invariant every place: Place {
+      if first <= place < first + at {
+        rows.link_of(place - first) == before_in(@links, place)
+          and @cases.name_of(case_in(@links, place)) == numbers[place - first]
+      }
+    }
+
     if case_keys.get(at + 2 * lookahead) is some(later) { @cases.prefetch_slot(later.hash) }
     if case_keys.get(at + lookahead) is some(later) { @cases.prefetch_entry(later.hash) }
     rows.prefetch(at + 4 * lookahead)
@@ -118,39 +211,114 @@ fn Docket.add(edit self, take chunk: Chunk, portions: Portions) {
     place = @chunks.size * max_chunk_rows + at
     key = Key.within(case_numbers, start, case.end)
     start = case.end
-    if @cases.find(key) is some(id) {
-      rows.set_link(at, @cases.number(id))
-      @cases.set_number(id, place)
-    } else {
-      if @cases.size % portions.batch_cases == 0 { @batch_starts.push(@cases.end()) }
-      _ = @cases.add(key, place)
-    }
+    link = chain_row(edit @cases, edit @batch_starts, @links, key, place, portions)
+    rows.set_link(at, link.before)
+    @links = proof_only(@links.with_entry(place, link))
   }
 
-  ids = filings.ids().map(id => @filings.find_or_add(Key(filings.name(id))))
+  ids = add_filings(edit @filings, filings)
   @size += rows.size()
   @chunks.push(LinkedChunk { rows, filings: ids })
+}
+
+// Makes this row the last of its case. The first row of a case is linked to itself.
+inline fn chain_row(
+  edit cases: Names,
+  edit batch_starts: List<Id>,
+  links: ProofOnly<SpecMap<Place, Link>>,
+  key: Key,
+  place: Place,
+  portions: Portions,
+) -> Link {
+  proved require are_chains(links, cases) and are_batch_starts(batch_starts, cases)
+  proved require cases.has_no_repeats()
+    and every other: Place { other < place or not links.has(other) }
+  claim are_chains(links.with_entry(place, result), cases) and are_batch_starts(batch_starts, cases)
+  claim cases.has_no_repeats() and cases.keeps(old cases)
+  claim cases.has(result.case) and cases.name_of(result.case) == key.bytes
+
+  if cases.find(key) is some(case) {
+    before = cases.number(case)
+    cases.set_number(case, place)
+    return Link { case, before }
+  }
+
+  if cases.size % portions.batch_cases == 0 { batch_starts.push(cases.end()) }
+  Link { case: cases.add(key, place), before: place }
+}
+
+// Returns the id that each of a chunk's filings has among all of them.
+fn add_filings(edit all: Names, filings: Names) -> List<Id> {
+  proved require all.has_no_repeats()
+  claim all.has_no_repeats() and all.keeps(old all) and result.size == filings.size
+  claim every at, id in result { all.has(id) and all.name_of(id) == filing_at(filings, at) }
+  claim if old all.size == 0 and filings.size > 0 { result[0] == first_id }
+
+  var ids = List<Id>()
+  for done, id in filings.ids() {
+    invariant all.has_no_repeats() and all.keeps(old all) and ids.size == done
+    invariant every at, each in ids {
+      all.has(each) and all.name_of(each) == filing_at(filings, at)
+    }
+
+    invariant if old all.size == 0 {
+      if done == 0 { all.size == 0 } else { ids[0] == first_id }
+    }
+
+    ids.push(all.find_or_add(Key(filings.name(id))))
+  }
+
+  ids
 }
 
 pub fn Docket.batch_count(self) -> Size { @batch_starts.size }
 
 // Returns a batch's cases, in the order in which they first appear.
 pub fn Docket.cases_in(self, batch: Size) -> List<Id> {
+  claim are_rising(result) and every case: Id { result.has(case) == @is_in_batch(case, batch) }
+
   @cases.ids(@batch_starts[batch], @batch_starts.get(batch + 1))
 }
 
-pub inline fn Docket.last_row(self, case: Id) -> Place { @cases.number(case) }
+pub inline fn Docket.last_row(self, case: Id) -> Place {
+  claim if @cases.has(case) { @has_row(result) and @case_at(result) == case }
+  claim every place: Place {
+    if @has_row(place) and @case_at(place) == case { place <= result }
+  }
+
+  @cases.number(case)
+}
 
 // Returns the place of the row before this one in its case, or the same place if there's none.
 pub inline fn Docket.row_before(self, place: Place) -> Place {
+  claim @has_row(place)
+  claim result <= place and @has_row(result) and @case_at(result) == @case_at(place)
+  claim every other: Place {
+    if @has_row(other) and @case_at(other) == @case_at(place) and other < place {
+      other <= result < place
+    }
+  }
+
   @chunks[place / max_chunk_rows].rows.link(place % max_chunk_rows)
 }
 
-// The row's `filing` and `answers` are ids in `filings`. It answers nothing if that's `first_id`.
 pub inline fn Docket.row(self, place: Place) -> Row {
+  claim result == @row_at(place)
+
   chunk = @chunks[place / max_chunk_rows]
   row = chunk.rows.get(place % max_chunk_rows)
   Row { ..row, filing: chunk.filings[row.filing], answers: chunk.filings[row.answers] }
+}
+
+// A row's names are among the docket's, and it answers nothing exactly when that cell was empty.
+pub proof fn rows_have_names(docket: Docket, place: Place) {
+  spec row = docket.row_at(place)
+
+  require docket.has_row(place)
+
+  claim docket.cases.has(docket.case_at(place))
+  claim docket.filings.has(row.filing) and docket.filings.has(row.answers)
+  claim (row.answers == first_id) == docket.filings.name_of(row.answers).is_empty()
 }
 
 pub inline fn Docket.prefetch(self, place: Place) {
