@@ -3,8 +3,10 @@ import ./calendar { Day }
 import ./counting { Count }
 import ./docket { Docket }
 import ./input { Mistakes }
-import ./names { Id, first_id }
+import ./names { Id, are_rising, first_id }
 import ./rows { Place, Row }
+
+part proofs/batch
 
 // Where a deadline's date comes from. `count` is a position in the batch's counts. A judge's date
 // may have one too, which says what the date would be without the order.
@@ -33,7 +35,7 @@ data Reply { case: Size, at: Size, answers: Id }
 // Fails if a reply doesn't answer exactly one other filing.
 pub fn gather(docket: Docket, batch: Size) -> Batch {
   numbers = docket.cases_in(batch)
-  (rows, owners) = rows_of(docket, numbers)
+  (rows, owners, _) = rows_of(docket, numbers)
   (cases, order) = by_case(numbers.size, owners)
   var deadlines = List<Deadline>(), counts = List<Count>(), replies = List<Reply>()
   deadlines.reserve(rows.size)
@@ -67,34 +69,70 @@ const burst = 64
 
 // Returns the cases' rows, with the position of each one's case. The rows are scattered in memory,
 // so it steps back along all of the chains in turn, which lets it wait for many rows at once.
-fn rows_of(docket: Docket, numbers: [Id]) -> (List<Row>, List<Size>) {
+fn rows_of(docket: Docket, numbers: [Id]) -> (List<Row>, List<Size>, ProofOnly<List<Place>>) {
+  proved require are_rising(numbers) and every number in numbers { docket.cases.has(number) }
+  claim are_rows_of(docket, numbers, result.0, result.1, result.2)
+
   var places: List<Place> = numbers.map(number => docket.last_row(number))
   var owners: List<Size> = List.filled_by(numbers.size, case => case)
   var rows = List<Row>(), end = numbers.size
+  prove is_walk(docket, numbers, owners, places, 0, end) by {
+    prove every place: Place { is_ahead(docket, numbers, owners, places, 0, end, place) }
+  }
+
   while rows.size < end {
+    invariant is_walk(docket, numbers, owners, places, rows.size, end)
+    invariant every at, row in rows { row == docket.row_at(places[at]) }
+
     (first, stop) = (rows.size, min(rows.size + burst, end))
+    spec (short_owners, short_places) = (owners, places)
     places.grow_to(end + burst, 0)
     owners.grow_to(end + burst, 0)
+    proof walk_is_kept(docket, numbers, short_owners, short_places, owners, places, first, end)
     for place in places[first..stop] { docket.prefetch(place) }
     for at in first..stop {
+      invariant rows.size == at and stop <= end
+      invariant is_walk(docket, numbers, owners, places, at, end)
+      invariant every done, row in rows { row == docket.row_at(places[done]) }
+
+      spec (last_owners, last_places) = (owners, places)
       before = docket.row_before(places[at])
       rows.push(docket.row(places[at]))
       (places[end], owners[end]) = (before, owners[at])
+      proof walk_is_kept(docket, numbers, last_owners, last_places, owners, places, at, end)
+      proof walk_goes_on(docket, numbers, owners, places, at, end)
       end += Int(before != places[at])
     }
   }
 
+  proof walk_ends(docket, numbers, rows, owners, places, end)
   owners.truncate(end)
-  (rows, owners)
+  (rows, owners, proof_only(places[..end]))
 }
 
 // Returns the cases, and the positions of their rows in order of case and then of line.
 fn by_case(count: Size, owners: [Size]) -> (List<Case>, List<Size>) {
+  proved require every owner in owners { owner < count }
+  claim result.0.size == count and are_grouped(owners, result.0, result.1)
+
   var cases = List.filled(count, Case { start: 0, end: 0 })
-  for owner in owners { cases[owner].end += 1 }
+  for done, owner in owners {
+    invariant cases.size == count
+    invariant every number, case in cases { case.end == rows_in(owners[..done], number) }
+
+    cases[owner].end += 1
+  }
 
   var start: Size = 0
-  for edit case in cases {
+  for number, edit case in cases {
+    invariant cases.size == count and start == rows_before(owners, number)
+    invariant every at in 0..number {
+      cases[at].start == rows_before(owners, at) and cases[at].end == cases[at].start
+    }
+
+    invariant every at in number..count { cases[at].end == rows_in(owners, at) }
+
+    proof rows_add_up(owners, number)
     size = case.end
     (case.start, case.end) = (start, start)
     start += size
@@ -102,10 +140,15 @@ fn by_case(count: Size, owners: [Size]) -> (List<Case>, List<Size>) {
 
   var order = List<Size>.filled(owners.size, 0)
   for position, owner in reverse owners {
+    invariant cases.size == count and is_filled_from(owners, cases, order, position)
+
+    spec (last_cases, last_order) = (cases, order)
     order[cases[owner].end] = position
     cases[owner].end += 1
+    proof row_is_filled_in(owners, last_cases, last_order, cases, order, position)
   }
 
+  proof filling_groups(owners, cases, order)
   (cases, order)
 }
 

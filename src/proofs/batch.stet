@@ -1,0 +1,272 @@
+// Why walking back along the chains, and then sorting by case, finds each row of a batch once.
+part of batch
+
+// These are all of the cases' rows, and each case's go from its last to its first.
+spec fn are_rows_of(
+  docket: Docket,
+  numbers: [Id],
+  rows: [Row],
+  owners: [Size],
+  places: [Place],
+) -> Bool {
+  rows.size == places.size
+    and owners.size == places.size
+    and (every at, place in places {
+      is_owned(docket, numbers, owners[at], place) and rows[at] == docket.row_at(place)
+    })
+    and (every j in 0..places.size {
+      every i in 0..j { owners[i] != owners[j] or places[j] < places[i] }
+    })
+    and every place: Place {
+      if docket.has_row(place) and numbers.has(docket.case_at(place)) { places.has(place) }
+    }
+}
+
+spec fn is_owned(docket: Docket, numbers: [Id], owner: Size, place: Place) -> Bool {
+  docket.has_row(place) and owner < numbers.size and docket.case_at(place) == numbers[owner]
+}
+
+// If it's a row of these cases, it has been found, or it's further along a chain that's waiting.
+spec fn is_ahead(
+  docket: Docket,
+  numbers: [Id],
+  owners: [Size],
+  places: [Place],
+  done: Int,
+  end: Int,
+  place: Place,
+) -> Bool {
+  if 0 <= end <= min(owners.size, places.size)
+      and docket.has_row(place)
+      and numbers.has(docket.case_at(place)) {
+    any at in 0..end {
+      places[at] == place
+        or (at >= done
+          and place < places[at]
+          and docket.case_at(places[at]) == docket.case_at(place))
+    }
+  }
+}
+
+// The rows before `done` have been read, and those from there to `end` are waiting, one to a case.
+spec fn is_walk(
+  docket: Docket,
+  numbers: [Id],
+  owners: [Size],
+  places: [Place],
+  done: Int,
+  end: Int,
+) -> Bool {
+  0 <= done <= end <= min(owners.size, places.size)
+    and (every at in 0..end { is_owned(docket, numbers, owners[at], places[at]) })
+    and (every j in 0..end {
+      every i in 0..j {
+        owners[i] != owners[j] or (i < done and places[j] < places[i])
+      }
+    })
+    and every place: Place { is_ahead(docket, numbers, owners, places, done, end, place) }
+}
+
+proof fn walk_is_kept(
+  docket: Docket,
+  numbers: [Id],
+  owners: [Size],
+  places: [Place],
+  new_owners: [Size],
+  new_places: [Place],
+  done: Int,
+  end: Int,
+) {
+  require is_walk(docket, numbers, owners, places, done, end)
+  require end <= min(new_owners.size, new_places.size)
+  require every at in 0..end {
+    new_owners[at] == owners[at] and new_places[at] == places[at]
+  }
+
+  claim is_walk(docket, numbers, new_owners, new_places, done, end)
+
+  prove every place: Place {
+    is_ahead(docket, numbers, new_owners, new_places, done, end, place)
+  } by {
+    prove is_ahead(docket, numbers, owners, places, done, end, place)
+  }
+}
+
+proof fn walk_goes_on(
+  docket: Docket,
+  numbers: [Id],
+  owners: [Size],
+  places: [Place],
+  at: Int,
+  end: Int,
+) {
+  require is_walk(docket, numbers, owners, places, at, end),
+    at < end < min(owners.size, places.size)
+  require owners[end] == owners[at], places[end] <= places[at]
+  require is_owned(docket, numbers, owners[end], places[end])
+  require every other: Place {
+    if docket.has_row(other)
+        and docket.case_at(other) == docket.case_at(places[at])
+        and other < places[at] {
+      other <= places[end] < places[at]
+    }
+  }
+
+  spec next_end = if places[end] != places[at] { end + 1 } else { end }
+  claim is_walk(docket, numbers, owners, places, at + 1, next_end)
+
+  prove every place: Place {
+    is_ahead(docket, numbers, owners, places, at + 1, next_end, place)
+  } by {
+    prove is_ahead(docket, numbers, owners, places, at, end, place)
+  }
+}
+
+proof fn walk_ends(
+  docket: Docket,
+  numbers: [Id],
+  rows: [Row],
+  owners: [Size],
+  places: [Place],
+  end: Int,
+) {
+  require is_walk(docket, numbers, owners, places, end, end), rows.size == end
+  require every at, row in rows { row == docket.row_at(places[at]) }
+  claim are_rows_of(docket, numbers, rows, owners[..end], places[..end])
+
+  prove every place: Place {
+    if docket.has_row(place) and numbers.has(docket.case_at(place)) { places[..end].has(place) }
+  } by {
+    prove is_ahead(docket, numbers, owners, places, end, end, place)
+  }
+}
+
+spec fn rows_in(owners: [Size], case: Int) -> Int { owners.count(owner => owner == case) }
+spec fn rows_before(owners: [Size], case: Int) -> Int { owners.count(owner => owner < case) }
+
+proof fn rows_add_up(owners: [Size], case: Int) {
+  claim rows_before(owners, case + 1) == rows_before(owners, case) + rows_in(owners, case)
+}
+
+proof fn cases_are_apart(owners: [Size], a: Int, b: Int) {
+  require a < b
+  claim rows_before(owners, a) + rows_in(owners, a) <= rows_before(owners, b)
+}
+
+// `order` has each row once, by case and then backward, and each of the `cases` has just its own.
+spec fn are_grouped(owners: [Size], cases: [Case], order: [Size]) -> Bool {
+  order.size == owners.size
+    and (every position in order { position < owners.size })
+    and (every position in 0..owners.size { order.has(position) })
+    and (every number, case in cases {
+      case.start <= case.end <= order.size and every at, position in order {
+        (case.start <= at < case.end) == (owners[position] == number)
+      }
+    })
+    and every j in 0..order.size {
+      every i in 0..j {
+        owners[order[i]] < owners[order[j]]
+          or (owners[order[i]] == owners[order[j]] and order[i] > order[j])
+      }
+    }
+}
+
+// The rows from `first` on have been put in order.
+spec fn is_filled_from(owners: [Size], cases: [Case], order: [Size], first: Int) -> Bool {
+  0 <= first <= owners.size
+    and order.size == owners.size
+    and (every number, case in cases {
+      case.start == rows_before(owners, number)
+        and case.end == case.start + rows_in(owners[first..], number)
+        and is_run(owners, order, case, number, first)
+    })
+    and every position in first..owners.size {
+      cases.get(owners[position]) is some(case)
+        and any at in case.start..case.end { order.get(at) == position }
+    }
+}
+
+spec fn is_run(owners: [Size], order: [Size], case: Case, number: Int, first: Int) -> Bool {
+  case.end <= order.size
+    and (every at in case.start..case.end {
+      first <= order[at] < owners.size and owners[order[at]] == number
+    })
+    and every j in case.start..case.end {
+      every i in case.start..j { order[i] > order[j] }
+    }
+}
+
+proof fn row_is_filled_in(
+  owners: [Size],
+  cases: [Case],
+  order: [Size],
+  new_cases: [Case],
+  new_order: [Size],
+  position: Size,
+) {
+  require position < owners.size, is_filled_from(owners, cases, order, position + 1)
+
+  spec owner = owners[position]
+
+  require owner < cases.size, new_cases.size == cases.size, cases[owner].end < order.size
+  require new_order == order.with_item_at(cases[owner].end, position)
+  require every number, case in cases {
+    new_cases[number].start == case.start
+      and new_cases[number].end == case.end + Int(number == owner)
+  }
+
+  claim is_filled_from(owners, new_cases, new_order, position)
+
+  prove every number in 0..cases.size {
+    rows_in(owners[position..], number)
+        == rows_in(owners[position + 1..], number) + Int(number == owner)
+      and rows_in(owners[position..], number) <= rows_in(owners, number)
+  }
+
+  prove every number, case in cases {
+    number == owner or not case.start <= cases[owner].end < case.end
+  } by {
+    if number < owner { cases_are_apart(owners, number, owner) }
+    if owner < number { cases_are_apart(owners, owner, number) }
+  }
+
+  prove every number, case in new_cases { is_run(owners, new_order, case, number, position) } by {
+    prove is_run(owners, order, cases[number], number, position + 1)
+  }
+
+  prove new_order.get(cases[owner].end) == position
+}
+
+// Returns the case, among the first `count`, whose rows take up this part of the order.
+spec fn case_over(owners: [Size], count: Int, at: Int) -> Int {
+  claim if 0 <= at < rows_before(owners, count) and count > 0 {
+    0 <= result < count and rows_before(owners, result) <= at < rows_before(owners, result + 1)
+  }
+
+  if count <= 1 { return 0 }
+  if rows_before(owners, count - 1) <= at { count - 1 } else { case_over(owners, count - 1, at) }
+}
+
+proof fn filling_groups(owners: [Size], cases: [Case], order: [Size]) {
+  require is_filled_from(owners, cases, order, 0), every owner in owners { owner < cases.size }
+  claim are_grouped(owners, cases, order)
+
+  prove rows_before(owners, cases.size) == owners.size
+  prove every number, case in cases { case.end == rows_before(owners, number + 1) } by {
+    rows_add_up(owners, number)
+  }
+
+  prove every at, position in order {
+    position < owners.size and cases[owners[position]].start <= at < cases[owners[position]].end
+  } by {
+    number = case_over(owners, cases.size, at)
+    prove cases[number].start <= at < cases[number].end
+    prove is_run(owners, order, cases[number], number, 0)
+  }
+
+  prove every b in 0..cases.size {
+    every a in 0..b { cases[a].end <= cases[b].start }
+  } by {
+    cases_are_apart(owners, a, b)
+  }
+}
