@@ -6,7 +6,7 @@ import ./input { Mistakes }
 import ./names { Id, are_rising, first_id }
 import ./rows { Place, Row }
 
-part proofs/batch
+part proofs/batch, proofs/replies
 
 // Where a deadline's date comes from. `count` is a position in the batch's counts. A judge's date
 // may have one too, which says what the date would be without the order.
@@ -27,20 +27,114 @@ data Case { start: Size, end: Size }
 
 // The deadlines are in order of case, and then of line. The counts are kept apart from them, since
 // they're all worked out together.
-pub data Batch { deadlines: List<Deadline>, counts: List<Count> }
+//
+// `places` says which of the docket's rows each deadline is.
+pub data Batch { deadlines: List<Deadline>, counts: List<Count>, places: ProofOnly<List<Place>> }
+
+// Whether a row is one of those that this batch is to deal with.
+pub spec fn is_row_of(docket: Docket, batch: Int, place: Place) -> Bool {
+  docket.has_row(place) and docket.is_in_batch(docket.case_at(place), batch)
+}
+
+// The places are those of the batch's rows, each once, in order of case and then of the file.
+pub spec fn are_places_of(docket: Docket, batch: Int, places: [Place]) -> Bool {
+  (every place: Place { places.has(place) == is_row_of(docket, batch, place) })
+    and every j in 0..places.size {
+      every i in 0..j { is_earlier(docket, places[i], places[j]) }
+    }
+}
+
+pub spec fn is_earlier(docket: Docket, a: Place, b: Place) -> Bool {
+  docket.case_at(a) < docket.case_at(b) or (docket.case_at(a) == docket.case_at(b) and a < b)
+}
+
+// The row's own rule, start and period, if it has them.
+pub spec fn count_in(row: Row) -> Count? {
+  row.start.map(start => Count { method: row.method, start, period: row.period })
+}
+
+// A row with a fixed date is a judge's date on that day, and any other is counted.
+pub spec fn is_deadline_of(
+  docket: Docket,
+  place: Place,
+  deadline: Deadline,
+  counts: [Count],
+) -> Bool {
+  row = docket.row_at(place)
+  deadline.case == docket.case_at(place)
+    and deadline.line == row.line
+    and deadline.filing == row.filing
+    and match deadline.basis {
+      :counted(at) => row.fixed is none and at < counts.size and count_in(row) == counts[at]
+      :fixed(day, some(at)) => row.fixed == day and at < counts.size and count_in(row) == counts[at]
+      :fixed(day, none) => row.fixed == day and count_in(row) is none
+    }
+}
+
+// Whether one row names another, of its own case, as the filing that it answers.
+pub spec fn is_reply_to(docket: Docket, reply: Place, filing: Place) -> Bool {
+  docket.row_at(reply).answers != first_id
+    and docket.has_row(filing)
+    and docket.case_at(filing) == docket.case_at(reply)
+    and docket.row_at(filing).filing == docket.row_at(reply).answers
+}
+
+spec fn answers_only(docket: Docket, reply: Place, filing: Place) -> Bool {
+  filing != reply
+    and is_reply_to(docket, reply, filing)
+    and every other: Place { other == filing or not is_reply_to(docket, reply, other) }
+}
+
+// Whether a row answers no filing, or exactly one other.
+pub spec fn has_clear_answer(docket: Docket, reply: Place) -> Bool {
+  docket.row_at(reply).answers == first_id
+    or any filing: Place { answers_only(docket, reply, filing) }
+}
+
+pub spec fn Batch.has_deadlines_of(self, docket: Docket) -> Bool {
+  @deadlines.size == @places.size
+    and every at, deadline in @deadlines { is_deadline_of(docket, @places[at], deadline, @counts) }
+}
+
+// Each reply is linked to the filing that it names, and nothing else is linked.
+pub spec fn Batch.has_replies_of(self, docket: Docket) -> Bool {
+  @deadlines.size == @places.size and every at, reply in @deadlines {
+    (reply.answers is none) == (docket.row_at(@places[at]).answers == first_id)
+      and (reply.answers else 0) < @places.size
+      and every filing, place in @places {
+        (reply.answers == filing) == is_reply_to(docket, @places[at], place)
+      }
+  }
+}
 
 // A reply may be listed before its filing, so it's linked once every row has been read.
 data Reply { case: Size, at: Size, answers: Id }
 
-// Fails if a reply doesn't answer exactly one other filing.
 pub fn gather(docket: Docket, batch: Size) -> Batch {
+  claim if succeeds { are_places_of(docket, batch, result.places) }
+  claim if succeeds {
+    result.has_deadlines_of(docket) and result.has_replies_of(docket)
+  }
+
+  claim fails == any place: Place {
+    is_row_of(docket, batch, place) and not has_clear_answer(docket, place)
+  }
+
   numbers = docket.cases_in(batch)
-  (rows, owners, _) = rows_of(docket, numbers)
+  (rows, owners, found) = rows_of(docket, numbers)
   (cases, order) = by_case(numbers.size, owners)
+  spec places = order.map(position => found[position])
+  proof sorted_places(docket, batch, numbers, rows, owners, found, cases, order, places)
+
   var deadlines = List<Deadline>(), counts = List<Count>(), replies = List<Reply>()
   deadlines.reserve(rows.size)
   counts.reserve(rows.size)
   for at, position in order {
+    invariant deadlines.size == at and are_replies_of(docket, places, cases, at, replies)
+    invariant every done, deadline in deadlines {
+      is_deadline_of(docket, places[done], deadline, counts) and deadline.answers is none
+    }
+
     row = rows[position]
     (case, count) = (numbers[owners[position]], counts.size)
     deadlines.push(Deadline { case, line: row.line, filing: row.filing, basis: :counted(count) })
@@ -59,8 +153,9 @@ pub fn gather(docket: Docket, batch: Size) -> Batch {
     }
   }
 
+  proof replies_are_rows(docket, batch, places, cases, replies, deadlines, counts)
   link_replies(docket, cases, replies, edit deadlines)
-  Batch { deadlines, counts }
+  Batch { deadlines, counts, places: proof_only(places) }
 }
 
 // Memory is fetched for this many rows at a time. A prefetch that misses the TLB holds up its core,
@@ -159,8 +254,29 @@ const most_to_search = 32
 data Namesakes { count: Size = 0, last: Size = 0 }
 
 fn link_replies(docket: Docket, cases: [Case], replies: [Reply], edit deadlines: [Deadline]) {
+  proved require are_in_cases(replies, cases, deadlines)
+  claim are_relinked(old deadlines, deadlines, replies)
+  claim if succeeds {
+    every reply in replies { is_linked(reply, old deadlines, deadlines[reply.at].answers) }
+  }
+
+  claim fails == any reply in replies { not can_be_linked(reply, old deadlines) }
+
   var mistakes = Mistakes {}, index = Map<Id, Namesakes>(), indexed: Size? = none
-  for reply in replies {
+  for done, reply in replies {
+    invariant are_relinked(old deadlines, deadlines, replies)
+    invariant if indexed is some(number) {
+      cases.get(number) is some(case) and is_index(index, old deadlines, case)
+    }
+
+    invariant mistakes.messages.is_empty()
+      == every at in 0..done { can_be_linked(replies[at], old deadlines) }
+    invariant if mistakes.messages.is_empty() {
+      every at in 0..done {
+        is_linked(replies[at], old deadlines, deadlines[replies[at].at].answers)
+      }
+    }
+
     Case { start, end } = cases[reply.case]
     found = if end - start <= most_to_search {
       search(deadlines[start..end], reply.answers)
@@ -172,6 +288,8 @@ fn link_replies(docket: Docket, cases: [Case], replies: [Reply], edit deadlines:
       index.get(reply.answers) else Namesakes {}
     }
 
+    prove are_namesakes(found, (old deadlines)[start..end], reply.answers)
+    proof namesakes_decide(reply, cases[reply.case], old deadlines, found)
     edit deadline = deadlines[reply.at]
     if found.count == 1 and start + found.last != reply.at {
       deadline.answers = start + found.last
@@ -184,8 +302,12 @@ fn link_replies(docket: Docket, cases: [Case], replies: [Reply], edit deadlines:
 }
 
 fn search(deadlines: [Deadline], filing: Id) -> Namesakes {
+  claim are_namesakes(result, deadlines, filing)
+
   var count: Size = 0, last: Size = 0
   for at, deadline in deadlines {
+    invariant are_namesakes(Namesakes { count, last }, deadlines[..at], filing)
+
     count += Int(deadline.filing == filing)
     last = max(last, at * Int(deadline.filing == filing))
   }
@@ -194,8 +316,16 @@ fn search(deadlines: [Deadline], filing: Id) -> Namesakes {
 }
 
 fn index_of(deadlines: [Deadline]) -> Map<Id, Namesakes> {
+  claim every filing: Id {
+    are_namesakes(result.get(filing) else Namesakes {}, deadlines, filing)
+  }
+
   var index = Map<Id, Namesakes>()
   for at, deadline in deadlines {
+    invariant every filing: Id {
+      are_namesakes(index.get(filing) else Namesakes {}, deadlines[..at], filing)
+    }
+
     edit found = index.get_or_insert(deadline.filing, Namesakes {})
     found = Namesakes { count: found.count + 1, last: at }
   }

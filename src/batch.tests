@@ -7,7 +7,7 @@ test "rows are grouped by case, in any order" {
     "A,Brief,after-service,2027-01-05,14,hand,,",
   ])
 
-  Batch { deadlines, counts } = gather(docket, 0)
+  Batch { deadlines, counts, .. } = gather(docket, 0)
   expect counts == [
     Count { method: 0, start: january(5), period: 14 },
     Count { method: 1, start: january(4), period: 7 },

@@ -270,3 +270,33 @@ proof fn filling_groups(owners: [Size], cases: [Case], order: [Size]) {
     cases_are_apart(owners, a, b)
   }
 }
+
+// The case has the rows that share this one's case, and no others.
+spec fn is_case_of(docket: Docket, places: [Place], case: Case, at: Int) -> Bool {
+  0 <= at < places.size and case.start <= case.end <= places.size and every other, place in places {
+    (case.start <= other < case.end) == (docket.case_at(place) == docket.case_at(places[at]))
+  }
+}
+
+proof fn sorted_places(
+  docket: Docket,
+  batch: Size,
+  numbers: [Id],
+  rows: [Row],
+  owners: [Size],
+  found: [Place],
+  cases: [Case],
+  order: [Size],
+  places: [Place],
+) {
+  require are_rising(numbers),
+    every case: Id { numbers.has(case) == docket.is_in_batch(case, batch) }
+  require are_rows_of(docket, numbers, rows, owners, found), are_grouped(owners, cases, order)
+  require cases.size == numbers.size, places.size == order.size
+  require every at, position in order { places[at] == found[position] }
+  claim are_places_of(docket, batch, places)
+  claim every at, position in order { is_case_of(docket, places, cases[owners[position]], at) }
+
+  prove every position, place in found { places.has(place) } by { prove order.has(position) }
+  prove every place in places { is_row_of(docket, batch, place) }
+}
