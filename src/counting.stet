@@ -57,13 +57,10 @@ pub fn Trace.is_within(self, known: Span) -> Bool {
   known.has(@period_end) and known.has(@rolled) and known.has(@delivery_end) and known.has(@due)
 }
 
-// Each stage of the trace is where someone would get to by counting one day at a time.
-pub spec fn is_counted_singly(
-  calendar: Calendar,
-  method: Method,
-  count: Count,
-  found: Trace,
-) -> Bool {
+pub spec data Stops { period_end: Int, rolled: Int, delivery_end: Int, due: Int }
+
+// Where someone would get to in each stage by counting one day at a time.
+pub spec fn stops_singly(calendar: Calendar, method: Method, count: Count) -> Stops {
   (rule, delivery) = (method.rule, method.delivery)
   closed = calendar.closed_days(all_kinds)
   period_end =
@@ -76,10 +73,21 @@ pub spec fn is_counted_singly(
 
   delivery_end =
     counted_singly(calendar.closed_days(delivery.skips), rule.direction, rolled, delivery.days)
-  found.period_end == period_end
-    and found.rolled == rolled
-    and found.delivery_end == delivery_end
-    and found.due == rolled_singly(closed, rule.roll.direction, delivery_end)
+  due = rolled_singly(closed, rule.roll.direction, delivery_end)
+  Stops { period_end, rolled, delivery_end, due }
+}
+
+pub spec fn is_counted_singly(
+  calendar: Calendar,
+  method: Method,
+  count: Count,
+  found: Trace,
+) -> Bool {
+  stops = stops_singly(calendar, method, count)
+  found.period_end == stops.period_end
+    and found.rolled == stops.rolled
+    and found.delivery_end == stops.delivery_end
+    and found.due == stops.due
 }
 
 // Returns the trace of each count, in the same order.

@@ -1,16 +1,35 @@
 // Works out every deadline twice, without the new closures and with them, and says what moved it.
 import ./batch { Batch, Deadline }
 import ./calendar { Span, all_kinds, is_closed }
-import ./counting { Count, Stage, Trace, is_counted_singly, trace_all }
+import ./counting { Count, Stage, Stops, Trace, is_counted_singly, stops_singly, trace_all }
 import ./court { Court }
 import ./input { Mistakes }
 import ./positions { positions_of }
 
 pub data Recount { count: Count, was: Trace, now: Trace }
 
+pub spec fn Recount.is_right(self, court: Court) -> Bool {
+  court.rulebook.methods.get(@count.method) is some(method)
+    and is_counted_singly(court.was, method, @count, @was)
+    and is_counted_singly(court.now, method, @count, @now)
+}
+
+spec fn are_known(known: Span, stops: Stops) -> Bool {
+  every day in [stops.period_end, stops.rolled, stops.delivery_end, stops.due] {
+    known.first <= day <= known.last
+  }
+}
+
+pub spec fn stays_on_calendar(court: Court, count: Count) -> Bool {
+  court.rulebook.methods.get(count.method) is some(method)
+    and are_known(court.rulebook.known, stops_singly(court.was, method, count))
+    and are_known(court.rulebook.known, stops_singly(court.now, method, count))
+}
+
 // Returns a recount for each of the batch's counts. Fails if any reaches days for which the
 // holidays aren't known.
 pub fn revise(court: Court, batch: Batch) -> List<Recount> {
+  claim fails == any count in batch.counts { not stays_on_calendar(court, count) }
   claim if succeeds { result.size == batch.counts.size }
   claim if succeeds {
     every at, recount in result {
@@ -36,6 +55,10 @@ pub fn revise(court: Court, batch: Batch) -> List<Recount> {
     was: was[at],
     now: now[at],
   })
+
+  prove every at, recount in recounts {
+    recount.is_on_calendar(court) == stays_on_calendar(court, batch.counts[at])
+  }
 
   if not recounts.all(recount => recount.is_on_calendar(court)) {
     fail counts_off_calendar(court, batch.deadlines, recounts)
