@@ -93,7 +93,12 @@ pub spec fn has_clear_answer(docket: Docket, reply: Place) -> Bool {
 
 pub spec fn Batch.has_deadlines_of(self, docket: Docket) -> Bool {
   @deadlines.size == @places.size
-    and every at, deadline in @deadlines { is_deadline_of(docket, @places[at], deadline, @counts) }
+    and (every at, deadline in @deadlines {
+      is_deadline_of(docket, @places[at], deadline, @counts)
+    })
+    and every count in @counts {
+      any place in @places { count_in(docket.row_at(place)) == count }
+    }
 }
 
 // Each reply is linked to the filing that it names, and nothing else is linked.
@@ -133,6 +138,10 @@ pub fn gather(docket: Docket, batch: Size) -> Batch {
     invariant deadlines.size == at and are_replies_of(docket, places, cases, at, replies)
     invariant every done, deadline in deadlines {
       is_deadline_of(docket, places[done], deadline, counts) and deadline.answers is none
+    }
+
+    invariant every count in counts {
+      any place in places { count_in(docket.row_at(place)) == count }
     }
 
     row = rows[position]

@@ -15,7 +15,7 @@ pub type Kind =
   | fixed_against_count(count: Size)
   | moved_into_past
 
-pub spec fn changes_side(dates: Dates, day: Int) -> Bool {
+spec fn changes_side(dates: Dates, day: Int) -> Bool {
   (dates.was < day) != (dates.now < day) or (dates.was > day) != (dates.now > day)
 }
 
@@ -99,7 +99,11 @@ pub fn conflicts_in(
     }
   }
 
-  // Nothing else is.
+  // In other words, every real conflict is reported. Nothing else is.
+  claim every conflict: Conflict {
+    if is_real(conflict, deadlines, recounts, calendar, today) { result.has(conflict) }
+  }
+
   claim every conflict in result { is_real(conflict, deadlines, recounts, calendar, today) }
   claim are_by_case(result, deadlines)
 

@@ -1,15 +1,26 @@
 // What a closure means for a batch of cases. Every file of results is written from this.
 import parallel
-import ./batch { Deadline, gather }
+import ./batch {
+  Basis, Batch, Deadline, are_places_of, count_in, gather, has_clear_answer, is_deadline_of,
+  is_reply_to, is_row_of,
+}
 import ./calendar { Day }
-import ./conflicts { Conflict, conflicts_in }
+import ./conflicts { Conflict, conflicts_in, is_real }
 import ./counting { Count, Stage, Trace }
 import ./court { Court }
 import ./docket { Docket }
 import ./input { Mistakes }
 import ./names { Id }
 import ./packed { Packed, pack }
-import ./revision { Dates, Recount, changes_in, dates_of, revise }
+import ./promises {
+  Clash, counted_due, due_of, is_change_of, is_conflict, is_mistaken, is_open, reports,
+}
+import ./revision {
+  Change, Dates, Recount, changes_in, dates_in, dates_of, revise, stays_on_calendar,
+}
+import ./rows { Place }
+
+part proofs/findings
 
 pub data ListedChange { case: Id, filing: Id, line: Size, recount: Recount }
 
@@ -164,19 +175,81 @@ inline fn conflict_from_row(row: [Int; 11]) -> ListedConflict {
 
 // Fails if the batch has a mistake. `mistakes_in` lists the ones to report.
 pub fn findings_of(court: Court, docket: Docket, batch_number: Size, today: Day) -> Findings {
+  claim fails == any place: Place {
+    is_row_of(docket, batch_number, place) and is_mistaken(court, docket, place)
+  }
+
+  // Every date that moved is listed, and nothing else is.
+  claim if succeeds {
+    every place: Place {
+      if is_row_of(docket, batch_number, place)
+          and due_of(court, docket.row_at(place)).has_moved() {
+        any change in result.changes { is_change_of(court, docket, place, change) }
+      }
+    }
+  }
+
+  claim if succeeds {
+    every change in result.changes {
+      any place: Place {
+        is_row_of(docket, batch_number, place) and is_change_of(court, docket, place, change)
+      }
+    }
+  }
+
+  // The same goes for conflicts.
+  claim if succeeds {
+    every clash: Clash {
+      if is_conflict(court, docket, batch_number, today, clash) {
+        any conflict in result.conflicts { reports(court, docket, conflict, clash) }
+      }
+    }
+  }
+
+  claim if succeeds {
+    every conflict in result.conflicts {
+      any clash: Clash {
+        is_conflict(court, docket, batch_number, today, clash)
+          and reports(court, docket, conflict, clash)
+      }
+    }
+  }
+
+  // Nobody is told to file on a closed day, or left with a calculated date that's now closed.
+  claim if succeeds {
+    every change in result.changes { is_open(court.now, change.recount.now.due) }
+  }
+
+  claim if succeeds {
+    every place: Place {
+      row = docket.row_at(place)
+      if is_row_of(docket, batch_number, place) and row.fixed is none {
+        is_open(court.now, due_of(court, row).now)
+      }
+    }
+  }
+
   batch = gather(docket, batch_number)
+  proof counts_are_rows(court, docket, batch_number, batch)
   recounts = revise(court, batch)
+  proof dates_are_due(court, docket, batch_number, batch, recounts)
   deadlines = batch.deadlines
-  changes = changes_in(deadlines, recounts).map(change => {
+  moved = changes_in(deadlines, recounts)
+  changes = moved.map(change => {
     Deadline { case, filing, line, .. } = deadlines[change.at]
     ListedChange { case, filing, line, recount: change.recount }
   })
 
-  conflicts = conflicts_in(deadlines, recounts, court.now, today)
-  Findings { changes, conflicts: conflicts.map(conflict => listed(deadlines, recounts, conflict)) }
+  proof changes_are_rows(court, docket, batch_number, batch, recounts, moved, changes)
+  found = conflicts_in(deadlines, recounts, court.now, today)
+  conflicts = found.map(conflict => listed(deadlines, recounts, conflict))
+  proof conflicts_are_rows(court, docket, batch_number, today, batch, recounts, found, conflicts)
+  Findings { changes, conflicts }
 }
 
 fn listed(deadlines: [Deadline], recounts: [Recount], conflict: Conflict) -> ListedConflict {
+  claim is_listing(result, conflict, deadlines, recounts)
+
   Deadline { case, filing, line, .. } = deadlines[conflict.at]
   dates = dates_of(deadlines[conflict.at], recounts)
   var found = ListedConflict {
