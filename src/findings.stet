@@ -46,8 +46,17 @@ pub data ListedConflict {
   cause: Stage = :period,
 }
 
-// Both lists are in the order of their cases' ids.
-pub data Findings { changes: List<ListedChange>, conflicts: List<ListedConflict> }
+pub type Findings {
+  pub readonly changes: List<ListedChange>,
+  pub readonly conflicts: List<ListedConflict>,
+}
+  // Both lists are in the order of their cases' ids.
+  claim every j in 0..@changes.size {
+    every i in 0..j { @changes[i].case <= @changes[j].case }
+  }
+  claim every j in 0..@conflicts.size {
+    every i in 0..j { @conflicts[i].case <= @conflicts[j].case }
+  }
 
 // The findings wait like this for their turn in the later files. A day is stored as its distance
 // from a nearby one, which takes fewer bits.
