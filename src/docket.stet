@@ -72,6 +72,7 @@ pub proof fn each_row_has_one_batch(docket: Docket, place: Place) {
 
 // A docket that's being read, or the reasons to refuse it.
 pub type Draft { docket: Docket, mistakes: Mistakes = Mistakes {}, is_broken: Bool = false }
+  claim not (@is_broken and @mistakes.messages.is_empty())
 
 // A guess that saves growing the table of cases, for a docket of a few rows to a case.
 const usual_case_bytes = 256
@@ -116,13 +117,19 @@ fn read_chunk(rulebook: Rulebook, header: [u8], scanner: Scanner?, piece: Piece)
 }
 
 fn Draft.add(edit self, take chunk: Chunk, portions: Portions) {
+  // A chunk is only left out of a docket that's going to be refused.
+  claim @mistakes.messages.is_empty()
+    == (old @mistakes.messages.is_empty() and old chunk.mistakes.messages.is_empty())
+  claim if @mistakes.messages.is_empty() { @docket.is_joined(old @docket, old chunk) }
+
   if @is_broken { return }
   @is_broken = chunk.is_broken
-  @mistakes.messages.append(chunk.mistakes.messages.take())
+  @mistakes.messages.extend(chunk.mistakes.messages)
   @docket.add(chunk, portions)
 }
 
 pub fn Draft.finish(take self) -> Docket {
+  claim succeeds == old @mistakes.messages.is_empty()
   claim if succeeds { result.keeps_rows(old @docket) }
   claim if succeeds {
     every place: Place { result.has_row(place) == (old @docket).has_row(place) }
@@ -174,20 +181,25 @@ spec fn Docket.has_copy(self, place: Place, chunk: Chunk, at: Int) -> Bool {
     and kept == Row { ..row, filing: kept.filing, answers: kept.answers }
 }
 
-fn Docket.add(edit self, take chunk: Chunk, portions: Portions) {
-  require chunk.rows.size() <= max_chunk_rows
-
-  // The docket keeps its rows, and gains just the chunk's, each once and in their order.
-  spec first = old @chunks.size * max_chunk_rows
-  claim @keeps_rows(old self) and @size == old @size + old chunk.cases.size
-  claim every place: Place {
-    if first <= place < first + old chunk.cases.size {
-      not (old self).has_row(place) and @has_copy(place, old chunk, place - first)
+// The docket has the earlier one's rows, and then just the chunk's, each once and in their order.
+spec fn Docket.is_joined(self, earlier: Docket, chunk: Chunk) -> Bool {
+  first = earlier.chunks.size * max_chunk_rows
+  @keeps_rows(earlier) and @size == earlier.size + chunk.cases.size and every place: Place {
+    if place < first {
+      @has_row(place) == earlier.has_row(place)
+    } else if place < first + chunk.cases.size {
+      not earlier.has_row(place) and @has_copy(place, chunk, place - first)
     } else {
-      @has_row(place) == (old self).has_row(place) and (place < first or not @has_row(place))
+      not @has_row(place)
     }
   }
+}
 
+fn Docket.add(edit self, take chunk: Chunk, portions: Portions) {
+  require chunk.rows.size() <= max_chunk_rows
+  claim @is_joined(old self, old chunk)
+
+  spec first = @chunks.size * max_chunk_rows
   spec numbers = chunk.cases
   (unlinked, filings, case_numbers, case_keys) = chunk.into_parts()
 

@@ -12,7 +12,11 @@ pub fn is_name(text: Str) -> Bool {
 // All that's wrong with one file, so that it can be mended in one go.
 pub data Mistakes { messages: List<Text> = [] }
 
-pub fn Mistakes.add(edit self, line: Int, message: Str) { @messages.push("line {line}: {message}") }
+pub fn Mistakes.add(edit self, line: Int, message: Str) {
+  claim not @messages.is_empty()
+
+  @messages.push("line {line}: {message}")
+}
 
 pub fn Mistakes.fail_if_any(take self) {
   if not @messages.is_empty() { fail self }
@@ -37,13 +41,24 @@ pub fn read_rows<T: csv.Csv + Owned>(
   edit mistakes: Mistakes,
   handle: fn(take T, Size) fails BadRow,
 ) -> Bool {
+  claim result or not mistakes.messages.is_empty()
+
+  (line, reason) = read_until_broken<T>(text, lines_before, edit mistakes, handle) else return true
+  mistakes.add(line, reason)
+  false
+}
+
+// Returns the line at which it had to stop, and why.
+fn read_until_broken<T: csv.Csv + Owned>(
+  text: Str,
+  lines_before: Size,
+  edit mistakes: Mistakes,
+  handle: fn(take T, Size) fails BadRow,
+) -> (Int, Text)? {
   {
     var reader = reader_of(text)
     missing = csv.column_names<T>().filter(name => not reader.names.has(name))
-    if not missing.is_empty() {
-      mistakes.add(1, "the header lacks {missing.join(", ")}")
-      return false
-    }
+    if not missing.is_empty() { return (1, "the header lacks {missing.join(", ")}") }
 
     while reader.next() {
       // Spreadsheets often end with rows of empty cells.
@@ -58,11 +73,10 @@ pub fn read_rows<T: csv.Csv + Owned>(
       handle(row, line) catch e { mistakes.add(line, e.message) }
     }
   } catch broken {
-    mistakes.add(lines_before + broken.line, "{broken.kind.message()}")
-    return false
+    return (lines_before + broken.line, "{broken.kind.message()}")
   }
 
-  true
+  none
 }
 
 pub fn reader_of(text: Str) -> csv.Reader {

@@ -117,11 +117,12 @@ pub type Chunk {
   pub readonly filings: Names,
   pub readonly case_numbers: List<u8>,
   pub readonly case_keys: List<CaseKey>,
-  pub mistakes: Mistakes = Mistakes {},
+  pub readonly mistakes: Mistakes = Mistakes {},
   pub readonly is_broken: Bool = false,
 }
   claim @cases.size == @rows.listed.size and are_keys_of(@cases, @case_numbers, @case_keys)
   claim are_filings_of(@rows.listed, @filings)
+  claim not (@is_broken and @mistakes.messages.is_empty())
 
 pub inline fn Chunk.into_parts(take self) -> (Rows, Names, List<u8>, List<CaseKey>) {
   Chunk { rows, filings, case_numbers, case_keys, .. } = take self
@@ -221,7 +222,7 @@ pub inline fn ChunkBuilder.add(edit self, case: Key, row: Row) {
 }
 
 fn ChunkBuilder.add_decoded(edit self, rulebook: Rulebook, cells: CaseRow, line: Size) {
-  proved require @day_zero < rulebook.known.first
+  require @day_zero < rulebook.known.first
   claim @day_zero == old @day_zero
 
   var row = Row { line, filing: @filing_position(Key(cells.filing)), answers: 0 }
