@@ -1,6 +1,7 @@
 // The command itself. It reads the files, and src/results.stet writes them.
 import cli
 import error
+import file_trees
 import io
 import system
 import time { Date }
@@ -12,6 +13,18 @@ import ./findings { mistakes_in }
 import ./input { Mistakes }
 import ./results { save_results }
 import ./wording { Wording }
+
+// It only writes by a library call that makes a whole folder or none, and that is never allowed to
+// replace one.
+claim never uses files except [
+  files.read,
+  file_trees.save_tree_with,
+  file_trees.TreeWriter.add_file,
+]
+
+claim before file_trees.save_tree_with(_, options, _) {
+  options.durable and not options.replace_target and not options.allow_empty_target
+}
 
 // Recalculates every open filing deadline after a courthouse closes.
 data Options {
