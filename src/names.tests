@@ -41,10 +41,24 @@ test "names are still found after it has grown" {
   }
 }
 
+// A name that begins with the first of these, or has the second as its last word, hashes to 0.
+const zero_start = u64(0x9e37_79b9_7f4a_fc15).le_bytes()
+const zero_end = u64(0xd6e8_feb8_6659_fd93).le_bytes()
+
 test "names with the same hash are told apart" {
+  texts = [
+    concat([zero_start, "a"]),
+    concat([zero_start, "a\u{0}"]),
+    concat([zero_start, "b"]),
+    concat(["1234567a", zero_end]),
+    concat(["1234567b", zero_end]),
+    concat(["a long name, one", zero_end]),
+    concat(["a long name, two", zero_end]),
+  ]
+  expect texts.all(text => Key(text).hash == 0)
+
   var names = Names()
-  texts = ["a", "a\u{0}", "b", "12345678a", "12345678b", "a longer name, one", "a longer name, two"]
-  ids = texts.map(text => names.find_or_add(Key { ..Key(text), hash: 255 }))
+  ids = texts.map(text => names.find_or_add(Key(text)))
   expect names.size == texts.size
-  expect texts.map(text => names.find_or_add(Key { ..Key(text), hash: 255 })) == ids
+  expect texts.map(text => names.find_or_add(Key(text))) == ids
 }
