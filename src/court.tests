@@ -37,6 +37,9 @@ test "a mistake in the rules is refused" {
     == "rules.after-service.citation: can't be blank or have control characters"
 }
 
+// A calendar may have a single day.
+expect refusal("2026-11-01", "2027-06-30") == "accepted"
+
 test "every bad closure is listed" {
   rows = [
     "first,last,name,status",

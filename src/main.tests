@@ -76,6 +76,35 @@ test "a mistake in the input writes nothing" with scenarios {
   })
 }
 
+test "so does a mistake in any of the court's files, which is named" with scenarios {
+  (file, text, message) = each(
+    (
+      "rules.json",
+      rules_json.replace("2026-11-01", "2028-11-01"),
+      "calendar_from is after calendar_through",
+    ),
+    ("holidays.csv", "name\nNew Year", "line 1: the header lacks date"),
+    (
+      "closures.csv",
+      "first,last,name,status\n2027-01-13,2027-01-12,Storm,new",
+      "line 2: the closure ends before it begins",
+    ),
+  )
+  with_example(() => {
+    write_file("court/{file}", text)
+    stderr = "{file}: {message}\ndeadlines: nothing was written\n"
+    expect run_command(command) == CommandResult { exit_code: 1, stderr }
+    expect scenarios.read_file("results/changes.csv") is none
+  })
+}
+
+test "so does a wrong option" with scenarios {
+  with_example(() => {
+    expect run_command(command.replace("01-14", "02-30")).exit_code == 2
+    expect scenarios.read_file("results/changes.csv") is none
+  })
+}
+
 test "a bad reply is reported before a count that leaves the calendar" with scenarios {
   with_example(() => {
     var rows: List<Text> = ["A,Brief,after-service,2027-06-29,9,hand,,"]
@@ -104,6 +133,15 @@ test "a docket that isn't UTF-8 can't be read, whatever else is wrong with it" w
   })
 }
 
+test "even if the bad byte is in a column that's ignored" with scenarios {
+  with_example(() => {
+    rows = cases_with(["A,Hearing,,,,,2027-01-20,,caf"]).replace("answers", "answers,note")
+    write_file("court/cases.csv", concat([rows, [u8(0xe9)]]))
+    outcome = run_command(command)
+    expect outcome.exit_code == 2 and outcome.stderr.contains("UTF-8")
+  })
+}
+
 test "a missing file is named" with scenarios {
   with_example(() => {
     stderr = "deadlines: \"nowhere/rules.json\": no such file or folder\n"
@@ -118,6 +156,13 @@ test "the results never replace a folder" with scenarios {
     expect run_command(command.replace("results", "court"))
       == CommandResult { exit_code: 3, stderr }
     expect scenarios.read_file("court/cases.csv") == cases_csv
+  })
+}
+
+test "or a file" with scenarios {
+  with_example(() => {
+    write_file("results", "mine")
+    expect run_command(command).exit_code == 3 and scenarios.read_file("results") == "mine"
   })
 }
 

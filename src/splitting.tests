@@ -16,6 +16,7 @@ test "regular rows are split, wherever they fall in a block" {
 }
 
 expect split(",".repeat(199), 200) == [List<Text>.filled(200, "")]
+expect split(",".repeat(199), 2) is none
 expect split("", 2) == []
 
 test "others aren't" {
