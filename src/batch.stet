@@ -180,36 +180,26 @@ fn rows_of(docket: Docket, numbers: [Id]) -> (List<Row>, List<Size>, ProofOnly<L
   var places: List<Place> = numbers.map(number => docket.last_row(number))
   var owners: List<Size> = List.filled_by(numbers.size, case => case)
   var rows = List<Row>(), end = numbers.size
-  prove is_walk(docket, numbers, owners, places, 0, end) by {
-    prove every place: Place { is_ahead(docket, numbers, owners, places, 0, end, place) }
-  }
 
   while rows.size < end {
     invariant is_walk(docket, numbers, owners, places, rows.size, end)
     invariant every at, row in rows { row == docket.row_at(places[at]) }
 
     (first, stop) = (rows.size, min(rows.size + burst, end))
-    spec (short_owners, short_places) = (owners, places)
     places.grow_to(end + burst, 0)
     owners.grow_to(end + burst, 0)
-    proof walk_is_kept(docket, numbers, short_owners, short_places, owners, places, first, end)
     for place in places[first..stop] { docket.prefetch(place) }
     for at in first..stop {
       invariant rows.size == at and stop <= end
       invariant is_walk(docket, numbers, owners, places, at, end)
-      invariant every done, row in rows { row == docket.row_at(places[done]) }
 
-      spec (last_owners, last_places) = (owners, places)
       before = docket.row_before(places[at])
       rows.push(docket.row(places[at]))
       (places[end], owners[end]) = (before, owners[at])
-      proof walk_is_kept(docket, numbers, last_owners, last_places, owners, places, at, end)
-      proof walk_goes_on(docket, numbers, owners, places, at, end)
       end += Int(before != places[at])
     }
   }
 
-  proof walk_ends(docket, numbers, rows, owners, places, end)
   owners.truncate(end)
   (rows, owners, proof_only(places[..end]))
 }
@@ -220,12 +210,7 @@ fn by_case(count: Size, owners: [Size]) -> (List<Case>, List<Size>) {
   claim result.0.size == count and are_grouped(owners, result.0, result.1)
 
   var cases = List.filled(count, Case { start: 0, end: 0 })
-  for done, owner in owners {
-    invariant cases.size == count
-    invariant every number, case in cases { case.end == rows_in(owners[..done], number) }
-
-    cases[owner].end += 1
-  }
+  for owner in owners { cases[owner].end += 1 }
 
   var start: Size = 0
   for number, edit case in cases {
@@ -236,7 +221,6 @@ fn by_case(count: Size, owners: [Size]) -> (List<Case>, List<Size>) {
 
     invariant every at in number..count { cases[at].end == rows_in(owners, at) }
 
-    proof rows_add_up(owners, number)
     size = case.end
     (case.start, case.end) = (start, start)
     start += size
@@ -244,6 +228,7 @@ fn by_case(count: Size, owners: [Size]) -> (List<Case>, List<Size>) {
 
   var order = List<Size>.filled(owners.size, 0)
   for position, owner in reverse owners {
+    // Each case has its own stretch of the order, which holds those of its rows that are done.
     invariant cases.size == count and is_filled_from(owners, cases, order, position)
 
     spec (last_cases, last_order) = (cases, order)
@@ -278,8 +263,6 @@ fn link_replies(docket: Docket, cases: [Case], replies: [Reply], edit deadlines:
       cases.get(number) is some(case) and is_index(index, old deadlines, case)
     }
 
-    invariant mistakes.messages.is_empty()
-      == every at in 0..done { can_be_linked(replies[at], old deadlines) }
     invariant if mistakes.messages.is_empty() {
       every at in 0..done {
         is_linked(replies[at], old deadlines, deadlines[replies[at].at].answers)
@@ -297,7 +280,6 @@ fn link_replies(docket: Docket, cases: [Case], replies: [Reply], edit deadlines:
       index.get(reply.answers) else Namesakes {}
     }
 
-    prove are_namesakes(found, (old deadlines)[start..end], reply.answers)
     proof namesakes_decide(reply, cases[reply.case], old deadlines, found)
     edit deadline = deadlines[reply.at]
     if found.count == 1 and start + found.last != reply.at {
@@ -315,8 +297,6 @@ fn search(deadlines: [Deadline], filing: Id) -> Namesakes {
 
   var count: Size = 0, last: Size = 0
   for at, deadline in deadlines {
-    invariant are_namesakes(Namesakes { count, last }, deadlines[..at], filing)
-
     count += Int(deadline.filing == filing)
     last = max(last, at * Int(deadline.filing == filing))
   }

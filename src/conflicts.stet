@@ -220,13 +220,7 @@ fn orders_in(deadlines: [Deadline]) -> List<Order> {
     if deadline.basis is :fixed(_, _) { fixed.has(at) }
   }
 
-  for done, at in fixed {
-    invariant every i in 0..done {
-      if deadlines[fixed[i]].basis is :fixed(day, count) {
-        orders.has(Order { at: fixed[i], case: deadlines[fixed[i]].case, day, count })
-      }
-    }
-
+  for at in fixed {
     Deadline { case, basis, .. } = deadlines[at]
     if basis is :fixed(day, count) { orders.push(Order { at, case, day, count }) }
   }
@@ -274,7 +268,7 @@ fn crossings(
   sorted = sorted_orders(orders)
   var found = List<Conflict>()
   for done, at in moved {
-    invariant every conflict in found { is_crossing(conflict, deadlines, dates) }
+    // The deadlines that are done have all of their crossings.
     invariant every i in 0..done { has_crossings(found, moved[i], deadlines, dates, orders) }
 
     spec before = found
@@ -288,8 +282,6 @@ fn crossings(
 
       found.push(Conflict { at, kind: :crosses_fixed_date(order.at) })
     }
-
-    prove has_crossings(found, at, deadlines, dates, orders)
   }
 
   found

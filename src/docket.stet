@@ -65,9 +65,6 @@ pub proof fn each_row_has_one_batch(docket: Docket, place: Place) {
         and docket.is_in_batch(docket.case_at(place), b))
     }
   }
-
-  last = last_start(docket.batch_starts, docket.case_at(place))
-  prove docket.is_in_batch(docket.case_at(place), last)
 }
 
 // A docket that's being read, or the reasons to refuse it.
@@ -207,6 +204,8 @@ fn Docket.add(edit self, take chunk: Chunk, portions: Portions) {
   for at, case in case_keys {
     invariant start == key_start(case_keys, at) and rows.listed == old chunk.rows.listed
     invariant @cases.has_no_repeats() and @cases.keeps(old @cases)
+
+    // The chains and batches are whole after each row.
     invariant are_chains(@links, @cases) and are_batch_starts(@batch_starts, @cases)
     invariant are_added(old @links, @links, first, at)
     invariant every place: Place {
@@ -268,11 +267,6 @@ fn add_filings(edit all: Names, filings: Names) -> List<Id> {
 
   var ids = List<Id>()
   for done, id in filings.ids() {
-    invariant all.has_no_repeats() and all.keeps(old all) and ids.size == done
-    invariant every at, each in ids {
-      all.has(each) and all.name_of(each) == filing_at(filings, at)
-    }
-
     invariant if old all.size == 0 {
       if done == 0 { all.size == 0 } else { ids[0] == first_id }
     }

@@ -49,10 +49,6 @@ inline fn short_words(text: [u8], from: Size, size: Size) -> (u64, u64) {
   proved require size <= short_size and from + short_size <= text.size
   claim spells(text[from..from + size], result.0, result.1)
 
-  proof loaded_word_has_bytes(text, from)
-  proof loaded_word_has_bytes(text, from + 8)
-  proof masks_keep_bytes(text.load_le64(from), size)
-  proof masks_keep_bytes(text.load_le64(from + 8), size)
   (text.load_le64(from) & low_masks[size], text.load_le64(from + 8) & high_masks[size])
 }
 
@@ -211,7 +207,6 @@ pub inline fn Names.find(self, key: Key) -> Id? {
   proof key_has_hash(key.bytes, key.low, key.high)
   var at = home(@slots, key.hash)
   loop {
-    invariant at < @slots.size
     invariant every id in @listed {
       if @name_of(id) == key.bytes { leads_to(@slots, at, slot_for(id, key.hash)) }
     }

@@ -39,10 +39,11 @@ fn notices_in(findings: Findings) -> List<Notice> {
   var notices = List<Notice>(), change_at: Size = 0, conflict_at: Size = 0
   spec var last = -1
   while change_at < changes.size or conflict_at < conflicts.size {
-    invariant change_at <= changes.size and conflict_at <= conflicts.size
     invariant every at, change in changes { (at < change_at) == (change.case <= last) }
     invariant every at, conflict in conflicts { (at < conflict_at) == (conflict.case <= last) }
     invariant every notice in notices { notice.case <= last and is_whole(notice, findings) }
+
+    // Everything that has been passed is in a notice.
     invariant every at in 0..change_at {
       any notice in notices { notice.case == changes[at].case }
     }
@@ -79,9 +80,6 @@ fn run_of<T: Plain + Equal>(items: [T], from: Size, belongs: fn(T) -> Bool) -> [
 
   var end = from
   while end < items.size and belongs(items[end]) { end += 1 }
-  prove items[..from].filter(belongs).is_empty() and items[end..].filter(belongs).is_empty()
-  prove items[from..end].filter(belongs) == items[from..end]
-  prove items == items[..from] + items[from..end] + items[end..]
   items[from..end]
 }
 

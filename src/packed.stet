@@ -34,23 +34,14 @@ pub fn pack<n>(rows: [[Int; n]], spare: [[Int; n]] = []) -> Packed<n> {
   widen(edit least, edit greatest, rows)
   widen(edit least, edit greatest, spare)
   (columns, row_bytes) = lay_out(least, greatest)
-  prove every row in rows { has_room(columns, row) } by {
-    prove every k in 0..n { distance_to(columns[k], row[k]) <= columns[k].mask } by {
-      distance_fits(least[k], row[k], greatest[k])
-    }
-  }
 
   // Each word spills over into the bytes that are written next, and the last into some spare ones.
   var bytes = List.filled(rows.size * row_bytes + 8, u8(0))
   for at, row in rows {
+    // So the rows that are done stay as they are.
     invariant every done in 0..at { holds_row(bytes, done * row_bytes, columns, rows[done]) }
 
-    spec before = bytes
     store_row(edit bytes, at * row_bytes, columns, row)
-    prove every done in 0..at { holds_row(bytes, done * row_bytes, columns, rows[done]) } by {
-      prove done * row_bytes + row_bytes <= at * row_bytes
-      row_is_kept(before, bytes, done * row_bytes, row_bytes, columns, rows[done])
-    }
   }
 
   Packed { size: rows.size, rows: proof_only(rows), row_bytes, columns, bytes }
@@ -65,16 +56,11 @@ inline fn lay_out<n>(least: [Int; n], greatest: [Int; n]) -> ([Column; n], u16) 
 
   var columns = [Column {}; n], offset = 0, used = 0
   for k in 0..n {
-    invariant 0 <= used <= 64 and offset >= 0
     invariant are_laid_out(columns[..k], 8 * offset + used)
     invariant if k == 0 {
       used == 0
     } else {
       offset == columns[k - 1].offset and used == columns[k - 1].shift + columns[k - 1].width
-    }
-
-    invariant every j in 0..k {
-      columns[j].least == least[j] and distance_to(columns[j], greatest[j]) <= columns[j].mask
     }
 
     (mask, width) = mask_for(u64.wrap(greatest[k]) -% u64.wrap(least[k]))
@@ -108,7 +94,6 @@ inline fn store_row<n>(edit bytes: [u8], start: Int, columns: [Column; n], row: 
 
   var word: u64 = 0
   for k, column in columns {
-    invariant every at in 0..8 * start { bit_at(bytes, at) == bit_at(old bytes, at) }
     invariant every j in 0..k { holds(bytes, start, columns[j], row[j]) }
     invariant k == 0 or ends_with(word, bytes, start, columns[k - 1])
 

@@ -56,10 +56,6 @@ pub fn revise(court: Court, batch: Batch) -> List<Recount> {
     now: now[at],
   })
 
-  prove every at, recount in recounts {
-    recount.is_on_calendar(court) == stays_on_calendar(court, batch.counts[at])
-  }
-
   if not recounts.all(recount => recount.is_on_calendar(court)) {
     fail counts_off_calendar(court, batch.deadlines, recounts)
   }

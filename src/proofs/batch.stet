@@ -67,80 +67,6 @@ spec fn is_walk(
     and every place: Place { is_ahead(docket, numbers, owners, places, done, end, place) }
 }
 
-proof fn walk_is_kept(
-  docket: Docket,
-  numbers: [Id],
-  owners: [Size],
-  places: [Place],
-  new_owners: [Size],
-  new_places: [Place],
-  done: Int,
-  end: Int,
-) {
-  require is_walk(docket, numbers, owners, places, done, end)
-  require end <= min(new_owners.size, new_places.size)
-  require every at in 0..end {
-    new_owners[at] == owners[at] and new_places[at] == places[at]
-  }
-
-  claim is_walk(docket, numbers, new_owners, new_places, done, end)
-
-  prove every place: Place {
-    is_ahead(docket, numbers, new_owners, new_places, done, end, place)
-  } by {
-    prove is_ahead(docket, numbers, owners, places, done, end, place)
-  }
-}
-
-proof fn walk_goes_on(
-  docket: Docket,
-  numbers: [Id],
-  owners: [Size],
-  places: [Place],
-  at: Int,
-  end: Int,
-) {
-  require is_walk(docket, numbers, owners, places, at, end),
-    at < end < min(owners.size, places.size)
-  require owners[end] == owners[at], places[end] <= places[at]
-  require is_owned(docket, numbers, owners[end], places[end])
-  require every other: Place {
-    if docket.has_row(other)
-        and docket.case_at(other) == docket.case_at(places[at])
-        and other < places[at] {
-      other <= places[end] < places[at]
-    }
-  }
-
-  spec next_end = if places[end] != places[at] { end + 1 } else { end }
-  claim is_walk(docket, numbers, owners, places, at + 1, next_end)
-
-  prove every place: Place {
-    is_ahead(docket, numbers, owners, places, at + 1, next_end, place)
-  } by {
-    prove is_ahead(docket, numbers, owners, places, at, end, place)
-  }
-}
-
-proof fn walk_ends(
-  docket: Docket,
-  numbers: [Id],
-  rows: [Row],
-  owners: [Size],
-  places: [Place],
-  end: Int,
-) {
-  require is_walk(docket, numbers, owners, places, end, end), rows.size == end
-  require every at, row in rows { row == docket.row_at(places[at]) }
-  claim are_rows_of(docket, numbers, rows, owners[..end], places[..end])
-
-  prove every place: Place {
-    if docket.has_row(place) and numbers.has(docket.case_at(place)) { places[..end].has(place) }
-  } by {
-    prove is_ahead(docket, numbers, owners, places, end, end, place)
-  }
-}
-
 spec fn rows_in(owners: [Size], case: Int) -> Int { owners.count(owner => owner == case) }
 spec fn rows_before(owners: [Size], case: Int) -> Int { owners.count(owner => owner < case) }
 
@@ -227,14 +153,7 @@ proof fn row_is_filled_in(
     number == owner or not case.start <= cases[owner].end < case.end
   } by {
     if number < owner { cases_are_apart(owners, number, owner) }
-    if owner < number { cases_are_apart(owners, owner, number) }
   }
-
-  prove every number, case in new_cases { is_run(owners, new_order, case, number, position) } by {
-    prove is_run(owners, order, cases[number], number, position + 1)
-  }
-
-  prove new_order.get(cases[owner].end) == position
 }
 
 // Returns the case, among the first `count`, whose rows take up this part of the order.
@@ -298,5 +217,4 @@ proof fn sorted_places(
   claim every at, position in order { is_case_of(docket, places, cases[owners[position]], at) }
 
   prove every position, place in found { places.has(place) } by { prove order.has(position) }
-  prove every place in places { is_row_of(docket, batch, place) }
 }

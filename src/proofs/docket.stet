@@ -40,23 +40,6 @@ spec fn are_batch_starts(starts: [Id], cases: Names) -> Bool {
     and (cases.size == 0 or starts.first() == first_id)
 }
 
-// Returns the position of the last start that isn't after this case.
-spec fn last_start(starts: [Id], case: Id) -> Int {
-  claim if starts.size > 0 and starts[0] <= case {
-    0 <= result < starts.size and starts[result] <= case
-  }
-
-  claim every at in result + 1..starts.size { case < starts[at] }
-  claim result >= 0
-
-  if starts.size <= 1 { return 0 }
-  if starts[starts.size - 1] <= case {
-    starts.size - 1
-  } else {
-    last_start(starts[..starts.size - 1], case)
-  }
-}
-
 // There's a link for each row of the chunks, and the row stores it.
 spec fn are_linked(chunks: [LinkedChunk], links: SpecMap<Place, Link>) -> Bool {
   every place: Place {

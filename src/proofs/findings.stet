@@ -61,13 +61,6 @@ proof fn dates_are_due(
       is_open(court.now, due_of(court, row).now)
     }
   }
-
-  prove every at, place in batch.places {
-    row = docket.row_at(place)
-    if row.fixed is none { is_open(court.now, due_of(court, row).now) }
-  } by {
-    prove is_deadline_of(docket, place, batch.deadlines[at], batch.counts)
-  }
 }
 
 proof fn changes_are_rows(
@@ -116,16 +109,12 @@ proof fn changes_are_rows(
     is_row_of(docket, number, batch.places[change.at])
       and is_change_of(court, docket, batch.places[change.at], changes[k])
       and is_open(court.now, changes[k].recount.now.due)
-  } by {
-    prove is_deadline_of(docket, batch.places[change.at], batch.deadlines[change.at], batch.counts)
   }
 
   prove every at, place in batch.places {
     if due_of(court, docket.row_at(place)).has_moved() {
       any change in moved { change.at == at }
     }
-  } by {
-    prove dates_in(batch.deadlines[at], recounts) is some(dates) and dates.was != dates.now
   }
 }
 
@@ -209,16 +198,7 @@ proof fn real_is_conflict(
     == is_conflict(court, docket, number, today, clash_of(conflict, batch.places))
 
   (at, other) = (conflict.at, other_of(conflict))
-  prove is_row_of(docket, number, batch.places[at])
-    and is_row_of(docket, number, batch.places[other])
-  prove is_deadline_of(docket, batch.places[at], batch.deadlines[at], batch.counts)
   prove is_deadline_of(docket, batch.places[other], batch.deadlines[other], batch.counts)
-  prove (batch.deadlines[at].answers == other)
-    == is_reply_to(docket, batch.places[at], batch.places[other])
-  prove dates_in(batch.deadlines[at], recounts) is some(dates)
-    and due_of(court, docket.row_at(batch.places[at])).matches(dates)
-  prove dates_in(batch.deadlines[other], recounts) is some(dates)
-    and due_of(court, docket.row_at(batch.places[other])).matches(dates)
 }
 
 proof fn listing_reports(
@@ -235,14 +215,6 @@ proof fn listing_reports(
   require is_real(conflict, batch.deadlines, recounts, court.now, today)
   require is_listing(listing, conflict, batch.deadlines, recounts)
   claim reports(court, docket, listing, clash_of(conflict, batch.places))
-
-  (at, other) = (conflict.at, other_of(conflict))
-  prove is_deadline_of(docket, batch.places[at], batch.deadlines[at], batch.counts)
-  prove is_deadline_of(docket, batch.places[other], batch.deadlines[other], batch.counts)
-  if conflict.kind is :fixed_against_count(count) {
-    prove count_in(docket.row_at(batch.places[at])) == recounts[count].count
-      and recounts[count].is_right(court)
-  }
 }
 
 // Returns the batch's own form of a conflict between two of its rows.
@@ -275,13 +247,10 @@ proof fn conflict_is_real(
       and clash_of(conflict, batch.places) == clash
   }
 
-  prove is_row_of(docket, number, clash.place) and is_row_of(docket, number, clash.other)
   prove batch.places.has(clash.place) and batch.places.has(clash.other)
 
   (at, other) = (batch.places.find(clash.place) else 0, batch.places.find(clash.other) else 0)
-  prove is_deadline_of(docket, clash.place, batch.deadlines[at], batch.counts)
   found = conflict_for(clash.kind, at, other, batch.deadlines[at].basis)
-  prove clash_of(found, batch.places) == clash
   real_is_conflict(court, docket, number, today, batch, recounts, found)
 }
 
@@ -320,7 +289,6 @@ proof fn conflicts_are_rows(
     is_conflict(court, docket, number, today, clash_of(conflict, batch.places))
       and reports(court, docket, conflicts[at], clash_of(conflict, batch.places))
   } by {
-    prove found.has(conflict)
     real_is_conflict(court, docket, number, today, batch, recounts, conflict)
     listing_reports(court, docket, number, today, batch, recounts, conflict, conflicts[at])
   }

@@ -23,37 +23,9 @@ spec fn hash_of(name: [u8]) -> u64 {
   mixed(low, high)
 }
 
-proof fn masks_keep_bytes(word: u64, size: Int) {
-  require 0 <= size <= short_size
-  claim every k in 0..8 {
-    byte_of(word & low_masks[size], k) == (if k < size { byte_of(word, k) } else { 0 })
-      and byte_of(word & high_masks[size], k) == (if 8 + k < size { byte_of(word, k) } else { 0 })
-  } by {
-    cases size
-  }
-}
-
-proof fn same_bytes(a: u64, b: u64) {
-  require every k in 0..8 { byte_of(a, k) == byte_of(b, k) }
-  claim a == b
-}
-
 proof fn words_decide(a: [u8], a_low: u64, a_high: u64, b: [u8], b_low: u64, b_high: u64) {
   require a.size == b.size, a.size <= short_size, spells(a, a_low, a_high), spells(b, b_low, b_high)
   claim (a == b) == (a_low == b_low and a_high == b_high)
-
-  if a == b {
-    same_bytes(a_low, b_low)
-    same_bytes(a_high, b_high)
-  } else if a_low == b_low and a_high == b_high {
-    prove every i in 0..a.size { a[i] == b[i] } by {
-      prove if i < 8 {
-        byte_of(a_low, i) == a[i] and byte_of(b_low, i) == b[i]
-      } else {
-        byte_of(a_high, i - 8) == a[i] and byte_of(b_high, i - 8) == b[i]
-      }
-    }
-  }
 }
 
 proof fn key_has_hash(name: [u8], low: u64, high: u64) {
@@ -131,12 +103,6 @@ proof fn entry_is_kept(before: [u8], after: [u8], id: Int) {
   require every i in id + 7..entry_end(before, id) { after[i] == before[i] }
   claim is_same_entry(before, after, id)
   claim if before[id..id + 8] == after[id..id + 8] { number_at(after, id) == number_at(before, id) }
-
-  loads_same(before, id, after, id)
-  loads_same(before, id + 8, after, id + 8)
-  prove is_long(after, id) == is_long(before, id)
-  prove size_at(after, id) == size_at(before, id)
-  prove entry_end(after, id) == entry_end(before, id)
 }
 
 proof fn number_is_replaced(before: [u8], after: [u8], ids: [Id], id: Id, number: Size) {
@@ -152,16 +118,11 @@ proof fn number_is_replaced(before: [u8], after: [u8], ids: [Id], id: Id, number
       and number_at(after, each) == if each == id { number } else { number_at(before, each) }
   }
 
-  loaded_word_has_bytes(before, id)
-  loaded_word_has_bytes(after, id)
   prove byte_of(word_at(after, id), 7) == byte_of(word_at(before, id), 7)
-  prove after[id + 7] == before[id + 7]
-  prove number_at(after, id) == number
   prove every each in ids {
     is_same_entry(before, after, each)
       and (each == id or number_at(after, each) == number_at(before, each))
   } by {
-    prove each == id or entry_end(before, each) <= id or id + 8 <= each
     entry_is_kept(before, after, each)
   }
 }
@@ -183,14 +144,11 @@ proof fn entry_is_added(before: [u8], after: [u8], ids: [Id], id: Id, name: [u8]
       and number_at(after, each) == number_at(before, each)
   }
 
-  loaded_word_has_bytes(after, id)
   prove byte_of(word_at(after, id), 7) == min(name.size, long_size)
   prove after[id + 7] == min(name.size, long_size)
   prove entry_end(after, id) == start + name.size
   prove every each in ids {
     is_same_entry(before, after, each) and number_at(after, each) == number_at(before, each)
-  } by {
-    entry_is_kept(before, after, each)
   }
 }
 

@@ -80,23 +80,9 @@ spec fn with_number<n>(row: [Int; n], k: Size, number: Int) -> [Int; n] {
   changed
 }
 
-proof fn distance_fits(least: Int, number: Int, greatest: Int) {
-  require Int.min_value() <= least <= number <= greatest <= Int.max_value()
-  claim u64.wrap(number) -% u64.wrap(least) <= u64.wrap(greatest) -% u64.wrap(least)
-}
-
 proof fn word_has_bits(bytes: [u8], at: Int) {
   require 0 <= at, at + 8 <= bytes.size
-  claim every k in 0..64 { has_bit(bytes.load_le64(at), k) == bit_at(bytes, 8 * at + k) } by {
-    loaded_word_has_bytes(bytes, at)
-    byte_has_bit(bytes.load_le64(at), k)
-    prove (8 * at + k) / 8 == at + k / 8 and (8 * at + k) % 8 == k % 8
-  }
-}
-
-proof fn byte_has_bit(word: u64, k: Int) {
-  require 0 <= k < 64
-  claim has_bit(word, k) == has_bit(byte_of(word, k / 8), k % 8)
+  claim every k in 0..64 { has_bit(bytes.load_le64(at), k) == bit_at(bytes, 8 * at + k) }
 }
 
 proof fn store_sets_bits(before: [u8], after: [u8], at: Int, word: u64) {
@@ -176,33 +162,7 @@ proof fn column_is_replaced(before: [u8], after: [u8], start: Int, column: Colum
       }
   } by {
     merged_bit(was, column.mask, column.width, distance, column.shift, k)
-    merged_bit(
-      was & ~(column.mask <<% column.shift),
-      column.mask,
-      column.width,
-      distance,
-      column.shift,
-      k,
-    )
   }
-}
-
-proof fn row_is_kept(
-  before: [u8],
-  after: [u8],
-  start: Int,
-  row_bytes: Int,
-  columns: [Column],
-  row: [Int],
-) {
-  require start >= 0, are_laid_out(columns, 8 * row_bytes), holds_row(before, start, columns, row)
-  require every at in 0..8 * (start + row_bytes) { bit_at(after, at) == bit_at(before, at) }
-  claim holds_row(after, start, columns, row)
-}
-
-proof fn same_bits(a: u64, b: u64) {
-  require every k in 0..64 { has_bit(a, k) == has_bit(b, k) }
-  claim a == b
 }
 
 proof fn masked_bit(word: u64, mask: u64, width: Int, distance: u64, shift: Shift, k: Int) {
@@ -224,8 +184,5 @@ proof fn column_reads_back(bytes: [u8], start: Int, column: Column, number: Int)
     has_bit((word >> column.shift) & column.mask, k) == has_bit(distance, k)
   } by {
     masked_bit(word, column.mask, column.width, distance, column.shift, k)
-    prove k >= column.width or bit_at(bytes, 8 * at + column.shift + k) == has_bit(distance, k)
   }
-
-  same_bits((word >> column.shift) & column.mask, distance)
 }

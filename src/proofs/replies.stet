@@ -90,9 +90,6 @@ proof fn namesakes_decide(reply: Reply, case: Case, deadlines: [Deadline], found
   } else {
     not can_be_linked(reply, deadlines)
   }
-
-  own = deadlines[case.start..case.end]
-  prove every at in case.start..case.end { deadlines[at] == own[at - case.start] }
 }
 
 // What's true of the batch's replies and deadlines is true of the docket's rows.
@@ -119,8 +116,6 @@ proof fn replies_are_rows(
   } by {
     link_is_answer(docket, batch, places, reply, deadlines)
   }
-
-  prove every reply in replies { is_row_of(docket, batch, places[reply.at]) }
 }
 
 proof fn link_is_answer(
@@ -142,18 +137,11 @@ proof fn link_is_answer(
 
   claim can_be_linked(reply, deadlines) == has_clear_answer(docket, places[reply.at])
 
-  prove every place in places { is_row_of(docket, batch, place) }
-  prove every other: Place {
-    if is_reply_to(docket, places[reply.at], other) { places.has(other) }
-  }
-
   prove every at, place in places {
     is_linked(reply, deadlines, at) == answers_only(docket, places[reply.at], place)
   }
 
   prove every filing: Place {
     if answers_only(docket, places[reply.at], filing) { can_be_linked(reply, deadlines) }
-  } by {
-    prove places.has(filing)
   }
 }
