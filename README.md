@@ -57,14 +57,31 @@ Copy [example/](example), whose court and rules are made up, and edit its four f
 
 ## What's proved, and what's tested
 
-Proved, for every input that the program accepts:
+The proofs start once the rows of the four files have been parsed. They end with the lists of changes and conflicts that the three files are worded from. [src/promises.stet](src/promises.stet) says what each row has to come to.
 
+**Proved,** for every run that doesn't stop on one of the checks below:
+
+- Both calendars have the court's weekend, on its true days of the week, and every holiday. The old one has just the earlier closures, and the new one has them all.
+- The docket keeps each parsed row that it's given, with its names. Each row is in exactly one batch, together with all the other rows that have its case number.
+- A row with a `fixed` date is a judge's date on that day, and is never moved or listed as a change. Any other row is counted from its own rule, start and period. A reply is linked to the filing that it names.
 - Each calculated date, old and new, equals the one found by counting days one at a time. That covers the SIMD loops, and the lists of closed days that they use.
 - No new calculated date is on a closed day, or outside the calendar.
-- A judge's date is never moved or listed as a change. Every date that moved is among its case's changes.
-- Every conflict of the first four kinds is among its case's conflicts.
+- Every date that moved is listed with its own case, filing, line and dates, and nothing else is. The stage that's found to have moved it is the one at which the old and new counts part for good.
+- Every conflict of all five kinds is listed with the right filings and dates, and each one that's listed is real.
+- A batch is refused exactly when a reply doesn't answer one other filing of its case, or a count leaves the calendar.
+- The lists come back the same from being packed for the two sheets. For the notices, they're split into one part for each affected case, with all of its changes and conflicts.
+- Files are only written by one library call, which makes a new folder and is never allowed to replace one.
 
-Those proofs start from the deadlines as they were read, and end with the lists of changes and conflicts. Only tested: reading the files, grouping their rows by case, accepting good input and refusing bad, the calendar's weekdays, which closures go into the old and new calendars, "moved into past", that no false conflict is reported, and packing, wording and saving the results. src/plain.tests is a plain version of the whole command, and the tests compare the two, byte for byte, on generated dockets. Simulated crashes and disk failures test that the folder appears whole or not at all. test/large.py checks the built program's dates and conflicts for 500,000 deadlines against its own day-by-day count. Indexes and sums that aren't proved safe are checked at run time.
+**Only tested:**
+
+- Reading: cutting cases.csv into chunks and handing each to the docket, parsing the four files, finding a row's rule by its name, and accepting good rows and refusing bad ones.
+- Writing: going through every batch, handing its lists between the cores, wording them, including the citation in `moved_by`, and quoting the sheets' cells.
+- That no change or conflict is listed twice, and that cases come in the docket's order.
+- That the folder appears whole or not at all, by simulated crashes and disk failures.
+
+src/plain.tests is a plain version of the whole command, with its own reading of the court's files and its own day-by-day count. It shares only record types and src/input.stet, which takes rows from the CSV library and checks names. The tests compare the two, byte for byte, on generated courts and dockets. test/large.py checks the built program's dates, `moved_by`, lines and conflicts for 500,000 deadlines against another such count, and each notice against the sheets.
+
+**Checked at run time:** indexes and sums that aren't proved safe, that each row has a count or a judge's date, and that a chunk and its links fit the space that's set aside for them. If one fails, the program stops and saves nothing. It isn't proved that none can.
 
 ## Speed
 

@@ -23,7 +23,7 @@ const max_chunk_bytes = 8 * max_chunk_rows
 data LinkedChunk { rows: Rows, filings: List<Id> }
 
 // The number of each of the `cases` is the place of its last row. They're dealt with in batches,
-// and `batch_starts` has the first case of each.
+// and `batch_starts` has the first case of each. `links` tells the proofs each row's case.
 pub type Docket {
   pub readonly cases: Names,
   pub readonly filings: Names,
