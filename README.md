@@ -81,7 +81,7 @@ The proofs start once the rows of the four files have been parsed. They end with
 
 src/plain.tests is a plain version of the whole command, with its own reading of the court's files and its own day-by-day count. It shares only record types and src/input.stet, which takes rows from the CSV library and checks names. The tests compare the two, byte for byte, on generated courts and dockets. test/large.py checks the built program's dates, `moved_by`, lines and conflicts for 500,000 deadlines against another such count, and each notice against the sheets.
 
-**Checked at run time:** indexes and sums that aren't proved safe, that each row has a count or a judge's date, and that a chunk and its links fit the space that's set aside for them. If one fails, the program stops and saves nothing. It isn't proved that none can.
+**Checked at run time:** indexes and sums that aren't proved safe, that each row has a count or a judge's date, and that a chunk and its links fit the space that's set aside for them. It isn't proved that none can fail. If one does, the program exits with 101 and there are no results, though a hidden unfinished folder may stay until the next run.
 
 ## Speed
 
