@@ -59,6 +59,15 @@ test "the example's conflicts" with scenarios {
   })
 }
 
+test "a no-break space after a case number can't hide a judge's date" with scenarios {
+  with_example(() => {
+    rows = ["CV-1,Brief,after-service,2027-01-05,7,hand,,", "CV-1\u{a0},Hearing,,,,,2027-01-14,"]
+    write_file("court/cases.csv", cases_with(rows))
+    expect run_command(command).exit_code == 0
+    expect result_rows("conflicts.csv")[1..] == ["CV-1,Brief,2,2027-01-14,crosses fixed date"]
+  })
+}
+
 test "a name can't run as a formula" with scenarios {
   with_example(() => {
     write_file("court/cases.csv", cases_with(["007,=A1,after-service,2027-01-05,7,hand,,"]))
