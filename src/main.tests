@@ -6,7 +6,7 @@ import server/scenarios {
 import ./fixtures { cases_csv, cases_with, closures_csv, harbor_files, holidays_csv, rules_json }
 import ./plain
 import ./plain_court { CourtFiles }
-import ./samples { any_court, any_docket, damaged }
+import ./samples { any_court, any_docket, damaged, with_spaces }
 
 const command = "court --today 2027-01-14 --out results"
 
@@ -183,6 +183,13 @@ test "two runs at once don't mix their results" with scenarios {
   with_example(() => check_concurrent(command, command, busy: ["busy"]))
 }
 
+fn expect_results(outcome: CommandResult, expected: plain.Results) {
+  expect outcome == CommandResult { stdout: expected.summary }
+  expect result_file("changes.csv") == expected.changes
+  expect result_file("conflicts.csv") == expected.conflicts
+  expect result_file("notices.txt") == expected.notices
+}
+
 fn expect_plain_results(files: CourtFiles, cases: Str) {
   with_example(() => {
     write_file("court/rules.json", files.rules)
@@ -198,10 +205,7 @@ fn expect_plain_results(files: CourtFiles, cases: Str) {
       return
     }
 
-    expect outcome == CommandResult { stdout: expected.summary }
-    expect result_file("changes.csv") == expected.changes
-    expect result_file("conflicts.csv") == expected.conflicts
-    expect result_file("notices.txt") == expected.notices
+    expect_results(outcome, expected)
   })
 }
 
@@ -212,4 +216,15 @@ test "the example gives the plain version's results" with scenarios {
 test "so does any docket" (cases: u8, is_damaged: Bool) with scenarios {
   docket = any_docket(cases % 8)
   expect_plain_results(any_court(), if is_damaged { damaged(docket) } else { docket })
+}
+
+// The plain version shares the program's reader, so here it's given the sheets as they were.
+test "spaces around cells change nothing" (_run: u8) with scenarios {
+  expected = plain.results(harbor_files(), cases_csv)
+  with_example(() => {
+    write_file("court/holidays.csv", with_spaces(holidays_csv))
+    write_file("court/closures.csv", with_spaces(closures_csv))
+    write_file("court/cases.csv", with_spaces(cases_csv))
+    expect_results(run_command(command), expected)
+  })
 }

@@ -1,4 +1,5 @@
 // Makes up a court's files, with the odd names and layouts that real ones seldom have.
+import csv
 import json
 import sim
 import ./calendar { date_of }
@@ -166,6 +167,27 @@ pub fn any_docket(cases: Int) -> Text {
   })
 
   "{sim.one_of(["", "\u{feff}"])}{lines.join(ending)}{sim.one_of(["", ending])}"
+}
+
+// Unicode's spaces, with those that have no width.
+const spaces = " \t\u{a0}\u{1680}\u{2002}\u{2007}\u{2009}\u{202f}\u{205f}\u{3000}"
+  + "\u{200b}\u{200c}\u{200d}\u{2060}\u{feff}"
+
+fn any_spaces() -> Text {
+  List.filled_by(Sim.below(3), _ => "{sim.one_of(spaces.char_list())}").join("")
+}
+
+// Puts spaces around some of a sheet's cells. It's often just one, since any untidy cell sends its
+// whole chunk to the CSV library.
+pub fn with_spaces(sheet: Str) -> Text {
+  var rows = csv.rows(sheet, ',') catch e { panic("{e}") }
+  for _ in 0..sim.one_of([1, 1, 1, 30]) {
+    edit row = rows[Sim.below(rows.size)]
+    edit cell = row[Sim.below(row.size)]
+    cell = "{any_spaces()}{cell}{any_spaces()}"
+  }
+
+  rows.map(row => row.map(cell => as_cell(cell)).join(",")).join("\n")
 }
 
 // Overwrites or inserts a few characters.
