@@ -6,7 +6,15 @@ import unicode
 pub type Name = Text where is_name(it), "can't be blank or have control characters"
 
 pub fn is_name(text: Str) -> Bool {
-  not unicode.trim(text).is_empty() and not text.chars.any(char => char.is_unsafe_to_print())
+  not trimmed(text).is_empty() and not text.chars.any(char => char.is_unsafe_to_print())
+}
+
+// Text that was pasted may have a no-break or zero-width space around it. Nobody can see that, so
+// it mustn't make one case number into two.
+pub fn trimmed(cell: Str) -> Str {
+  unicode.trim_where(cell, char => {
+    char.is_space() or char is '\u{200b}'..='\u{200d}' | '\u{2060}' | '\u{feff}'
+  })
 }
 
 // All that's wrong with one file, so that it can be mended in one go.
@@ -43,44 +51,70 @@ pub fn read_rows<T: csv.Csv + Owned>(
 ) -> Bool {
   claim result or not mistakes.messages.is_empty()
 
-  (line, reason) = read_until_broken<T>(text, lines_before, edit mistakes, handle) else return true
-  mistakes.add(line, reason)
+  sheet = tidied(text, csv.column_names<T>())
+  {
+    var reader = csv.named_reader(sheet.text, ',')
+    for own_line in sheet.lines {
+      _ = reader.next()
+      line = lines_before + own_line
+      handle(decoded<T>(reader), line) catch e { mistakes.add(line, e.message) }
+    }
+  } catch _ {
+    panic("the library reads what it wrote")
+  }
+
+  broken = sheet.broken else return true
+  mistakes.add(lines_before + broken.line, broken.reason)
   false
 }
 
-// Returns the line at which it had to stop, and why.
-fn read_until_broken<T: csv.Csv + Owned>(
-  text: Str,
-  lines_before: Size,
-  edit mistakes: Mistakes,
-  handle: fn(take T, Size) fails BadRow,
-) -> (Int, Text)? {
-  {
-    var reader = reader_of(text)
-    missing = csv.column_names<T>().filter(name => not reader.names.has(name))
-    if not missing.is_empty() { return (1, "the header lacks {missing.join(", ")}") }
+fn decoded<T: csv.Csv + Owned>(reader: csv.Reader) -> T {
+  reader.decode<T>() catch e {
+    hint = if e.hint.is_empty() { "" } else { " ({e.hint})" }
+    fail BadRow { message: "{e.column} {e.message}{hint}" }
+  }
+}
 
+// Where a file stops being readable, and why.
+data Broken { line: Size, reason: Text }
+
+// `lines` says where each row of `text` was in the clerks' file.
+data TidySheet { text: Text, lines: List<Size>, broken: Broken? }
+
+// Writes a sheet out again with just these columns, trimmed cells and no empty rows. The library
+// only decodes rows that it has read itself, and its own trimming only knows ASCII.
+fn tidied(text: Str, columns: [Text]) -> TidySheet {
+  var writer = csv.Writer.for_programs(','), lines = List<Size>()
+  writer.write_row(columns)
+  broken: Broken? = {
+    var reader = reader_of(text)
+    missing = columns.filter(name => not reader.names.has(name))
+    if not missing.is_empty() {
+      fail Broken { line: 1, reason: "the header lacks {missing.join(", ")}" }
+    }
+
+    positions = columns.filter_map(name => reader.names.find(name))
     while reader.next() {
       // Spreadsheets often end with rows of empty cells.
       if reader.row.all(cell => cell.is_blank()) { continue }
-      row = reader.decode<T>(csv.RecordOptions { trim_cells: true }) catch e {
-        hint = if e.hint.is_empty() { "" } else { " ({e.hint})" }
-        mistakes.add(lines_before + e.line, "{e.column} {e.message}{hint}")
-        continue
-      }
-
-      line = lines_before + reader.line
-      handle(row, line) catch e { mistakes.add(line, e.message) }
+      for at in positions { writer.write_cell(trimmed(reader.row[at])) }
+      writer.end_row()
+      lines.push(reader.line)
     }
-  } catch broken {
-    return (lines_before + broken.line, "{broken.kind.message()}")
+
+    none
+  } catch e {
+    match e {
+      Broken(header) => header
+      csv.ParseError(row) => Broken { line: row.line, reason: "{row.kind.message()}" }
+    }
   }
 
-  none
+  TidySheet { text: writer.take_text(), lines, broken }
 }
 
 pub fn reader_of(text: Str) -> csv.Reader {
   var reader = csv.named_reader(text, ',')
-  reader.rename_columns(name => name.trim().lower_ascii())
+  reader.rename_columns(name => trimmed(name).lower_ascii())
   reader
 }

@@ -4,7 +4,7 @@ import time { Date }
 import ./calendar { Day, Span, date_of, day_of }
 import ./court { Rulebook }
 import ./cutting { Piece }
-import ./input { is_name, reader_of }
+import ./input { is_name, reader_of, trimmed }
 import ./names { Key, Names, first_id }
 import ./rows { Chunk, ChunkBuilder, Row }
 import ./splitting { Cells, cells_of }
@@ -77,7 +77,7 @@ pub fn scanner_for(rulebook: Rulebook, header: [u8]) -> Scanner? {
 
 // Whether a cell is a name, and has no spaces around it to drop.
 fn is_tidy_name(cell: [u8]) -> Bool {
-  cell.utf8() is some(text) and is_name(text) and text.trim() == text
+  cell.utf8() is some(text) and is_name(text) and trimmed(text) == text
 }
 
 pub fn Scanner.scan(self, piece: Piece) -> Chunk? {
