@@ -76,6 +76,14 @@ test "a name can't run as a formula" with scenarios {
   })
 }
 
+test "a case number isn't left for a spreadsheet to turn into a date" with scenarios {
+  with_example(() => {
+    write_file("court/cases.csv", cases_with(["DEC-2026,Brief,after-service,2027-01-05,7,hand,,"]))
+    expect run_command(command).exit_code == 0
+    expect result_rows("changes.csv")[1].starts_with("'DEC-2026,Brief,")
+  })
+}
+
 test "a mistake in the input writes nothing" with scenarios {
   with_example(() => {
     write_file("court/cases.csv", cases_with(["A,Brief,soon,2027-01-05,7,hand,,"]))
