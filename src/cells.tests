@@ -51,3 +51,35 @@ test "so is any row" (cells: u8) {
     }))
   }
 }
+
+// Returns the cells as a spreadsheet gets them.
+fn first_cells(numbers: [Text]) -> List<Text> {
+  cells = FirstCells(numbers.map(number => number.bytes))
+  List.filled_by(numbers.size, at => {
+    var out = List<u8>()
+    _ = cells.begin_row(edit out, at)
+    rows = csv.rows(out.utf8_lossy(), ',') catch e { panic("{e}") }
+    rows[0][0]
+  })
+}
+
+test "a case number that reads as a date is marked, and its neighbors aren't" {
+  months = "January February March April May June July August September Sept October November"
+    + " December"
+  for name in months.words() {
+    for month in [name, name.first_bytes(3)] {
+      for word in ["{month}", month.upper_ascii(), month.lower_ascii()] {
+        for gap in ["", "-", "/", " ", ". ", ", "] {
+          for date in ["{word}{gap}2026", "5{gap}{word}", "5{gap}{word}{gap}26"] {
+            expect first_cells(["CV-1", date, "CV-2"]) == ["CV-1", "'{date}", "CV-2"]
+          }
+        }
+      }
+    }
+  }
+}
+
+test "any other case number is left as it is" {
+  number: Text = each("2026-P-0001", "1:26-cv-1", "MA-12", "MARK-12", "CV-MAR-12", "MARÉ-1", "May")
+  expect first_cells([number]) == [number]
+}
