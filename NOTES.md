@@ -27,4 +27,4 @@
 - Spaces of any kind around a cell are dropped, even no-break and zero-width ones. Names are then compared exactly, and can't have control characters. Filings of one case may share a name, unless a reply answers that name.
 - Every column has to be in the header, in any order or case. Other columns and empty rows are ignored.
 - Cases are reported in the order in which they first appear. `line` is the deadline's line in cases.csv.
-- The two sheets are for spreadsheets, so a `'` is put before a cell that would run as a formula, or a case number that would be changed into a number or a date.
+- The two sheets are for spreadsheets, so a `'` is put before a cell that would run as a formula, or a case number that would be changed into a number or a date, such as 007 or DEC-2026. Only English months are known.

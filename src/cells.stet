@@ -8,23 +8,45 @@ pub type Row { quotes_all: Bool }
 
 const block = 32
 
-// A spreadsheet would turn a case number such as 27-0012 into a date, unless it's marked.
-fn new_writer() -> csv.Writer { csv.Writer.for_people(',', [:words]) }
+fn new_writer(first: csv.ColumnFormat = :words) -> csv.Writer {
+  csv.Writer.for_people(',', [first])
+}
+
+const months: List<Text> = [
+  "january", "february", "march", "april", "may", "june",
+  "july", "august", "september", "october", "november", "december",
+]
+
+const digits_and_separators = ascii_set("0123456789-/., ")
+
+// A spreadsheet would turn a case number such as 27-0012 or DEC-2026 into a date, unless it's
+// marked. :words misses the second kind, and :codes would mark CV-101 as well.
+fn format_of(number: [u8]) -> csv.ColumnFormat {
+  word = number.trim_chars(digits_and_separators)
+  is_month = word.size >= 3
+    and months.any(month => month.bytes.first_items(word.size).equals_no_case_ascii(word))
+  if is_month { :codes } else { :words }
+}
 
 // The first cells of some rows. They're prepared together, since only the library knows which of
 // them look like numbers.
 pub type FirstCells { text: Text, starts: List<Size> }
 
 pub fn FirstCells.new(names: [[u8]]) -> FirstCells {
-  var writer = new_writer(), starts = List<Size>.filled(names.size + 1, 0)
-  for at, name in names {
-    writer.write_cell(name.utf8() else panic("a name is text"))
-    writer.write_cell("0")
-    writer.end_row()
-    starts[at + 1] = writer.pending_bytes()
+  var text = "", starts: List<Size> = [0]
+  for alike in names.chunks_by(name => format_of(name)) {
+    var writer = new_writer(format_of(alike[0]))
+    for name in alike {
+      writer.write_cell(name.utf8() else panic("a name is text"))
+      writer.write_cell("0")
+      writer.end_row()
+      starts.push(text.size + writer.pending_bytes())
+    }
+
+    text.add(writer.take_text())
   }
 
-  FirstCells { text: writer.take_text(), starts }
+  FirstCells { text, starts }
 }
 
 // Adds one of the cells, to begin a row.
