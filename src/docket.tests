@@ -34,3 +34,21 @@ test "a misspelled column can't hide the judges' dates" {
     read_rules(rules_json),
   ) fails Mistakes { messages: ["line 1: the header lacks fixed"] }
 }
+
+test "empty rows and other columns are ignored, wherever they are" {
+  (header, row) = (cases_with([]), "A,Hearing,,,,,2027-01-20,")
+  text: Text = each(
+    ",,,,,,,\n{header}{row}\n",
+    "{header}{row}\n \n",
+    "{header},,\n{row}\n",
+    "note,Note,{header}a,b,{row}\n",
+  )
+  expect read_docket(text, read_rules(rules_json)).size == 1
+}
+
+test "a mistake in the header has the header's own line" {
+  expect read_docket(
+    "\n\n{cases_with([]).replace("fixed", "fxed")}",
+    read_rules(rules_json),
+  ) fails Mistakes { messages: ["line 3: the header lacks fixed"] }
+}
