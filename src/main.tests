@@ -6,7 +6,7 @@ import server/scenarios {
 import ./fixtures { cases_csv, cases_with, closures_csv, harbor_files, holidays_csv, rules_json }
 import ./plain
 import ./plain_court { CourtFiles }
-import ./samples { any_court, any_docket, damaged, with_spaces }
+import ./samples { any_court, any_docket, damaged, with_clutter, with_spaces }
 
 const command = "court --today 2027-01-14 --out results"
 
@@ -234,5 +234,21 @@ test "spaces around cells change nothing" (_run: u8) with scenarios {
     write_file("court/closures.csv", with_spaces(closures_csv))
     write_file("court/cases.csv", with_spaces(cases_csv))
     expect_results(run_command(command), expected)
+  })
+}
+
+test "empty rows and other columns change only the lines" (_run: u8) with scenarios {
+  expected = plain.results(harbor_files(), cases_csv)
+  cases = with_clutter(cases_csv)
+  with_example(() => {
+    write_file("court/holidays.csv", with_clutter(holidays_csv))
+    write_file("court/closures.csv", with_clutter(closures_csv))
+    write_file("court/cases.csv", cases)
+    expect run_command(command) == CommandResult { stdout: expected.summary }
+    expect result_file("notices.txt") == expected.notices
+    for row in csv.rows(result_file("changes.csv"), ',')[1..] {
+      line = cases.lines()[(row[2].to_int() else panic("a line is a number")) - 1]
+      expect line.contains(row[0]) and line.contains(row[1])
+    }
   })
 }

@@ -190,6 +190,26 @@ pub fn with_spaces(sheet: Str) -> Text {
   rows.map(row => row.map(cell => as_cell(cell)).join(",")).join("\n")
 }
 
+// Adds other columns to a sheet, whose names may repeat, and empty rows of any length.
+pub fn with_clutter(sheet: Str) -> Text {
+  var rows = csv.rows(sheet, ',') catch e { panic("{e}") }
+  for _ in 0..Sim.below(4) {
+    at = Sim.below(rows[0].size + 1)
+    for edit row in rows { row.insert(at, sim.one_of(["", "note", "Note"])) }
+  }
+
+  var lines = rows.map(row => row.map(cell => as_cell(cell)).join(","))
+  for _ in 0..Sim.below(4) {
+    cells = List<Text>.filled_by(sim.one_of([1, 2, rows[0].size, 20]), _ => {
+      if Sim.below(4) == 0 { quoted(any_spaces()) } else { any_spaces() }
+    })
+
+    lines.insert(Sim.below(lines.size + 1), cells.join(","))
+  }
+
+  lines.join(sim.one_of(["\n", "\r\n"]))
+}
+
 // Overwrites or inserts a few characters.
 pub fn damaged(text: Str) -> Text {
   var chars = text.char_list()
