@@ -25,6 +25,6 @@
 - One bad row stops the whole run. All of a file's bad rows are listed, as far as any broken CSV. Bad `answers` are listed once the rows are right, and then counts that leave the calendar.
 - A starting day, a judge's date and a new closure's first day have to be within the calendar. Other holidays and closure days outside it are ignored.
 - Spaces of any kind around a cell are dropped, even no-break and zero-width ones. Names are then compared exactly, and can't have control characters. Filings of one case may share a name, unless a reply answers that name.
-- Every column has to be in the header, in any order or case. Other columns and empty rows are ignored.
+- Every column has to be in the header just once, in any order or case. Other columns and empty rows are ignored.
 - Cases are reported in the order in which they first appear. `line` is the deadline's line in cases.csv.
 - The two sheets are for spreadsheets, so a `'` is put before a cell that would run as a formula, or a case number that would be changed into a number or a date, such as 007 or DEC-2026. Only English months are known.

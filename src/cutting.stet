@@ -1,26 +1,22 @@
 // Cuts a CSV file into pieces of whole rows, without reading their cells. A line break ends a row
 // if an even number of quotes come before it. That's only wrong after CSV that's broken anyway.
+import ./input { is_empty_row }
 
 // `text` has `line_breaks` LFs, and comes after `lines_before` lines of other pieces.
 pub data Piece { number: Size, text: List<u8>, lines_before: Size, line_breaks: Size }
 
-const byte_order_mark = "\u{feff}"
-
-// Returns everything up to the end of the first row that isn't blank. `read` fills a buffer from an
+// Returns everything up to the end of the first row that isn't empty. `read` fills a buffer from an
 // offset, and returns less than its size only at the end of the file.
 pub fn header_of<E>(read: fn(Size, edit [u8]) -> Size fails E) -> List<u8> {
-  var text = List<u8>(), at: Size = 0, is_blank = true, is_quoted = false
+  var text = List<u8>(), at: Size = 0, row_start: Size = 0, is_quoted = false
   while at < text.size or read_more(read, 0, 4096, edit text) > 0 {
-    if at == 0 and text.starts_with(byte_order_mark) {
-      at = byte_order_mark.size
-      continue
-    }
-
     byte = text[at]
     at += 1
-    if byte == '\n' and not is_blank and not is_quoted { break }
     if byte == '"' { is_quoted = not is_quoted }
-    if byte != '\n' and byte != '\r' { is_blank = false }
+    if byte == '\n' and not is_quoted {
+      if not is_empty_row(text[row_start..at]) { break }
+      row_start = at
+    }
   }
 
   text.truncate(at)

@@ -52,3 +52,11 @@ test "a mistake in the header has the header's own line" {
     read_rules(rules_json),
   ) fails Mistakes { messages: ["line 3: the header lacks fixed"] }
 }
+
+test "a repeated column can't hide the judges' dates" {
+  text = cases_with(["A,Brief,after-service,2027-01-05,14,hand,,,2027-01-20"])
+  expect read_docket(
+    text.replace("answers", "answers,Fixed"),
+    read_rules(rules_json),
+  ) fails Mistakes { messages: ["line 1: the header repeats fixed"] }
+}

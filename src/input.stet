@@ -87,16 +87,14 @@ fn tidied(text: Str, columns: [Text]) -> TidySheet {
   var writer = csv.Writer.for_programs(','), lines = List<Size>()
   writer.write_row(columns)
   broken: Broken? = {
-    var reader = reader_of(text)
-    missing = columns.filter(name => not reader.names.has(name))
-    if not missing.is_empty() {
-      fail Broken { line: 1, reason: "the header lacks {missing.join(", ")}" }
-    }
+    var reader = csv.reader(text, ',')
+    names = read_header(edit reader, columns)
+    positions = columns.filter_map(name => names.find(name))
+    while next_row(edit reader) {
+      if reader.row.size != names.size {
+        fail csv.ParseError { line: reader.line, kind: :wrong_cell_count }
+      }
 
-    positions = columns.filter_map(name => reader.names.find(name))
-    while reader.next() {
-      // Spreadsheets often end with rows of empty cells.
-      if reader.row.all(cell => cell.is_blank()) { continue }
       for at in positions { writer.write_cell(trimmed(reader.row[at])) }
       writer.end_row()
       lines.push(reader.line)
@@ -113,8 +111,37 @@ fn tidied(text: Str, columns: [Text]) -> TidySheet {
   TidySheet { text: writer.take_text(), lines, broken }
 }
 
-pub fn reader_of(text: Str) -> csv.Reader {
-  var reader = csv.named_reader(text, ',')
-  reader.rename_columns(name => trimmed(name).lower_ascii())
-  reader
+// Returns the names of all of a sheet's columns. Each of the `wanted` has to be there just once.
+pub fn read_header(edit reader: csv.Reader, wanted: [Text]) -> List<Text> {
+  var names = List<Text>(), line: Size = 1
+  if next_row(edit reader) {
+    (names, line) = (reader.row.map(name => trimmed(name).lower_ascii()), reader.line)
+  }
+
+  missing = wanted.filter(name => not names.has(name))
+  if not missing.is_empty() {
+    fail Broken { line, reason: "the header lacks {missing.join(", ")}" }
+  }
+
+  repeated = wanted.filter(name => names.count(other => other == name) > 1)
+  if not repeated.is_empty() {
+    fail Broken { line, reason: "the header repeats {repeated.join(", ")}" }
+  }
+
+  names
+}
+
+// Moves to the next row that isn't empty, if there's one. A spreadsheet saves an empty row as a
+// row of empty cells.
+fn next_row(edit reader: csv.Reader) -> Bool {
+  while reader.next() {
+    if not reader.row.all(cell => cell.is_blank()) { return true }
+  }
+
+  false
+}
+
+pub fn is_empty_row(row: [u8]) -> Bool {
+  var reader = csv.reader(row.utf8() else return false, ',')
+  not (next_row(edit reader) catch _ { return false })
 }

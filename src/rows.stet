@@ -9,7 +9,7 @@ import ./names { Key, Names }
 import ./packed { Packed, pack }
 import ./sweep { Period }
 
-data CaseRow {
+pub data CaseRow {
   case: Name,
   filing: Name,
   rule: Text?,
@@ -20,7 +20,7 @@ data CaseRow {
   answers: Text?,
 }
 
-CaseRow is csv.Csv
+pub CaseRow is csv.Csv
 
 // `filing` and `answers` are positions among the chunk's names of filings, the first of which is
 // empty. A row has a judge's date, a count from `start`, or both.

@@ -1,12 +1,13 @@
 // The quick way to read a chunk, for rows that are right and are written in the usual way. It
 // gives up on any other chunk, and leaves that to `rows.decode_chunk`, which also words mistakes.
+import csv
 import time { Date }
 import ./calendar { Day, Span, date_of, day_of }
 import ./court { Rulebook }
 import ./cutting { Piece }
-import ./input { is_name, reader_of, trimmed }
+import ./input { is_name, read_header, trimmed }
 import ./names { Key, Names, first_id }
-import ./rows { Chunk, ChunkBuilder, Row }
+import ./rows { CaseRow, Chunk, ChunkBuilder, Row }
 import ./splitting { Cells, cells_of }
 import ./sweep { Period }
 
@@ -38,8 +39,8 @@ pub type Scanner {
 
 // Returns none if there's something wrong with the header.
 pub fn scanner_for(rulebook: Rulebook, header: [u8]) -> Scanner? {
-  reader = reader_of(try header.utf8()) catch _ { return none }
-  names = reader.names
+  var reader = csv.reader(try header.utf8(), ',')
+  names = read_header(edit reader, csv.column_names<CaseRow>()) catch _ { return none }
   layout = Layout {
     columns: names.size,
     case: try names.find("case"),
