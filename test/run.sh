@@ -25,6 +25,13 @@ expect_text results/changes.csv 'CV-101,Answer,2,2027-01-12,2027-01-14,Rule 6(c)
 expect_text results/conflicts.csv 'CV-104,Reply,6,2027-01-15,reply before filing'
 expect_text results/notices.txt 'Witness list is now due on 2027-01-08.'
 
+# The results were saved, even if the summary can't be printed.
+if [ -c /dev/full ]; then
+  expect_exit 0 sh -c '"$@" > /dev/full' sh "$PROGRAM" "$example" --today 2027-01-14 --out unseen
+  expect_text err 'the results were saved'
+  cmp results/notices.txt unseen/notices.txt
+fi
+
 # A pipe in place of the docket is refused, and isn't waited for.
 cp -r "$example" piped
 rm piped/cases.csv
