@@ -93,7 +93,10 @@ fn run(options: Options) {
     fail Failure.write_failed("can't create the folder {out}: {reason}")
   }
 
-  Console.print(summary(docket, totals))
+  // The exit code says whether there are results, so a lost summary mustn't change it.
+  io.write_stdout("{summary(docket, totals)}\n") catch e {
+    io.print_error("deadlines: the results were saved, but the summary was lost: {e}")
+  }
 }
 
 fn main() -> u8 {
