@@ -19,7 +19,7 @@ Answer is now due on 2027-01-19. Rule 6(c) moved it from 2027-01-15.
   Rule 6(c): the court is closed on 2027-01-17 (weekend), so that rolls forward to 2027-01-19.
 ```
 
-It exits with 0 if it saved the results, even with conflicts. Otherwise it saves nothing, and exits with 1 for mistakes in the input, 2 for a wrong option or a file that it can't read, and 3 if it can't create the folder.
+It exits with 0 if it saved the results, even with conflicts. Otherwise it saves nothing, and exits with 1 for mistakes in the input, 2 for a wrong option or a file that it can't read, and 3 if it can't create the folder. The exception is a disk that fails at the very last step: then it exits with 3, and the folder may be there, whole.
 
 ## What you supply
 
@@ -57,7 +57,7 @@ Copy [example/](example), whose court and rules are made up, and edit its four f
 
 ## What's proved, and what's tested
 
-The proofs start once the rows of the four files have been parsed. They end with the lists of changes and conflicts that the three files are worded from. [src/promises.stet](src/promises.stet) says what each row has to come to.
+The proofs start once the rows of the four files have been parsed. They end with the lists of changes and conflicts that the three files are worded from. [src/promises.stet](src/promises.stet) says what each row has to come to. Two rows count as one case only if their case numbers match exactly, so nothing is proved about `CV-1` against `cv-1`.
 
 **Proved,** for every run that doesn't stop on one of the checks below:
 
@@ -75,11 +75,11 @@ The proofs start once the rows of the four files have been parsed. They end with
 **Only tested:**
 
 - Reading: cutting cases.csv into chunks and handing each to the docket, parsing the four files, finding a row's rule by its name, and accepting good rows and refusing bad ones.
-- Writing: going through every batch, handing its lists between the cores, wording them, including the citation in `moved_by`, and quoting the sheets' cells.
+- Writing: going through every batch, stopping the run if one is refused, handing its lists between the cores, wording them, including the citation in `moved_by`, and quoting the sheets' cells.
 - That no change or conflict is listed twice, and that cases come in the docket's order.
 - That the folder appears whole or not at all, by simulated crashes and disk failures.
 
-src/plain.tests is a plain version of the whole command, with its own reading of the court's files and its own day-by-day count. It shares only record types and src/input.stet, which takes rows from the CSV library and checks names. The tests compare the two, byte for byte, on generated courts and dockets. test/large.py checks the built program's dates, `moved_by`, lines and conflicts for 500,000 deadlines against another such count, and each notice against the sheets.
+src/plain.tests is a plain version of the whole command, with its own reading of the court's files and its own day-by-day count. It shares only record types and src/input.stet, which takes rows from the CSV library and checks names. The tests compare the two, byte for byte, on generated courts and dockets. Other tests add spaces, empty rows and columns to the program's sheets alone, and expect the same notices. test/large.py checks the built program's dates, `moved_by`, lines and conflicts for 500,000 deadlines against another such count, and each notice against the sheets.
 
 **Checked at run time:** indexes and sums that aren't proved safe, that each row has a count or a judge's date, and that a chunk and its links fit the space that's set aside for them. It isn't proved that none can fail. If one does, the program exits with 101 and there are no results, though a hidden unfinished folder may stay until the next run.
 
