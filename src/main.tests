@@ -68,6 +68,46 @@ test "a no-break space after a case number can't hide a judge's date" with scena
   })
 }
 
+// The run exits with 1, lists just these mistakes in cases.csv, and writes nothing.
+fn expect_refused(cases: Str, messages: [Text]) {
+  with_example(() => {
+    write_file("court/cases.csv", cases)
+    listed = messages.map(message => "cases.csv: {message}\n").join("")
+    expect run_command(command)
+      == CommandResult { exit_code: 1, stderr: "{listed}deadlines: nothing was written\n" }
+    expect scenarios.read_file("results/changes.csv") is none
+  })
+}
+
+test "a case number that's written two ways can't hide a judge's date" with scenarios {
+  other = each("cv-1", "CV\u{2013}1", "CV - 1")
+  rows = "CV-1,Answer,after-service,2026-12-22,21,hand,,\n{other},Hearing,,,,,2027-01-14,"
+  expect_refused(cases_with([rows]), ["line 3: case \"{other}\" looks like \"CV-1\" on line 2"])
+}
+
+test "a look-alike is reported before the bad reply that it causes" with scenarios {
+  rows = [
+    "CV-7,Answer,after-service,2026-12-22,21,hand,,",
+    "CV-8,Answer,after-service,2026-12-22,21,hand,,",
+    "CV – 7,Reply,after-service,2027-01-12,7,hand,,Answer",
+  ]
+  expect_refused(cases_with(rows), [`line 4: case "CV – 7" looks like "CV-7" on line 2`])
+}
+
+test "case numbers whose parts differ are separate cases" with scenarios {
+  with_example(() => {
+    rows = [
+      "CV-1,Answer,after-service,2026-12-22,21,hand,,",
+      "CV1,Hearing,,,,,2027-01-14,",
+      "1-23,Answer,after-service,2026-12-22,21,hand,,",
+      "12-3,Hearing,,,,,2027-01-14,",
+    ]
+    write_file("court/cases.csv", cases_with(rows))
+    expect run_command(command)
+      == CommandResult { stdout: "4 deadlines checked, 2 changed, 0 conflicts\n" }
+  })
+}
+
 test "a name can't run as a formula" with scenarios {
   with_example(() => {
     write_file("court/cases.csv", cases_with(["007,=A1,after-service,2027-01-05,7,hand,,"]))
