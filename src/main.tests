@@ -1,12 +1,15 @@
 // These tests run the real main on a simulated machine.
 import csv
+import sim
 import server/scenarios {
   CommandResult, check_all_or_nothing, check_concurrent, run_command, write_file,
 }
 import ./fixtures { cases_csv, cases_with, closures_csv, harbor_files, holidays_csv, rules_json }
 import ./plain
 import ./plain_court { CourtFiles }
-import ./samples { any_court, any_docket, damaged, with_clutter, with_spaces }
+import ./samples {
+  any_court, any_docket, any_spelling, case_parts, damaged, with_clutter, with_spaces,
+}
 
 const command = "court --today 2027-01-14 --out results"
 
@@ -105,6 +108,29 @@ test "case numbers whose parts differ are separate cases" with scenarios {
     write_file("court/cases.csv", cases_with(rows))
     expect run_command(command)
       == CommandResult { stdout: "4 deadlines checked, 2 changed, 0 conflicts\n" }
+  })
+}
+
+// It knows each row's case from how the row was made, and never asks what looks alike.
+test "each row that spells its case in a later way is listed, and no other" (rows: u8)
+    with scenarios {
+  spellings =
+    case_parts.map(parts => [any_spelling(parts), any_spelling(parts), any_spelling(parts)])
+  var cases = cases_with([]), firsts = Map<Size, (Text, Int)>(), messages = List<Text>()
+  for line in 2..Int(rows % 24) + 2 {
+    case = Sim.below(spellings.size)
+    spelling = sim.one_of(spellings[case])
+    cases.add("{spelling},Hearing,,,,,2027-01-20,\n")
+    (first, first_line) = firsts.get_or_insert(case, (spelling, line))
+    if spelling != first {
+      messages.push("line {line}: case \"{spelling}\" looks like \"{first}\" on line {first_line}")
+    }
+  }
+
+  if not messages.is_empty() { return expect_refused(cases, messages) }
+  with_example(() => {
+    write_file("court/cases.csv", cases)
+    expect run_command(command).exit_code == 0
   })
 }
 

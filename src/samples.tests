@@ -190,6 +190,41 @@ pub fn with_spaces(sheet: Str) -> Text {
   rows.map(row => row.map(cell => as_cell(cell)).join(",")).join("\n")
 }
 
+// The parts of some case numbers. No two are the same case, though many are close.
+pub const case_parts: List<List<Text>> = [
+  ["cv", "1"],
+  ["cv1"],
+  ["c", "v1"],
+  ["cv.1"],
+  ["cv\u{2016}1"],
+  ["1", "23"],
+  ["12", "3"],
+  ["é", "az"],
+  ["É", "az"],
+  ["2:26", "cv", "01234", "abc", "def"],
+  ["2:26", "cv", "01234", "abc", "deg"],
+]
+
+const dashes = "-\u{2010}\u{2011}\u{2012}\u{2013}\u{2014}\u{2015}\u{2212}"
+
+// Writes a case number in any capitals, with any spaces and dashes between its parts. A tab is left
+// out, since a name that has one is refused already.
+pub fn any_spelling(parts: [Text]) -> Text {
+  gaps = "{spaces.replace("\t", "")}{dashes}".char_list()
+  var spelling = ""
+  for at, part in parts {
+    if at > 0 {
+      for _ in 0..1 + Sim.below(3) { spelling.push_char(sim.one_of(gaps)) }
+    }
+
+    for char in part.chars {
+      spelling.add(if Sim.below(2) == 0 { "{char}" } else { "{char}".upper_ascii() })
+    }
+  }
+
+  spelling
+}
+
 // Adds other columns to a sheet, whose names may repeat, and empty rows of any length.
 pub fn with_clutter(sheet: Str) -> Text {
   var rows = csv.rows(sheet, ',') catch e { panic("{e}") }
