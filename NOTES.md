@@ -4,7 +4,6 @@
 - **What is a conflict with a judge's date?** SPEC.md doesn't say, so the program errs toward reporting. It reports a fixed date that is on a closed day, any deadline of the same case that moves onto, off or across it, and a fixed date whose own count has moved to some other day.
 - **Should a closure make a deadline earlier?** A count that runs backward can move to a day that has already gone by. The program follows the clerks' rule, and reports that as a conflict.
 - **Should a reply move with the filing that it answers?** Its starting day stays as it's written. If a brief moves from the 12th to the 14th, a reply that's due 7 days after the 12th loses two days, and nothing is reported. It could be recounted, or listed as a conflict.
-- **Are `CV-1` and `cv-1` one case?** They're taken to be two, as are numbers that differ by a space or a kind of dash inside them. A deadline under one that moves across a judge's date under the other isn't reported. Such look-alikes could be joined or refused.
 - **Should a mistyped year be refused in `--today` or a holiday?** Neither has to be within the calendar. With last year in `--today`, the notices are misdated and no move into the past is reported. With last year on a holiday, a deadline can land on the real one. Refusing them would also refuse a list of holidays that goes beyond the calendar.
 - **Is it a conflict if a count rolls back as far as its own starting day?** A rule that counts backward and rolls forward can put a paper that's due 2 days before a hearing on the hearing's day. That's only reported if the hearing has a row of its own.
 - **Should filings and citations be marked for spreadsheets too?** Only case numbers are, so a spreadsheet may show a bare citation such as 3.1300 in `moved_by` as 3.13. The explanation and the notice have it right.
@@ -19,6 +18,7 @@
 5. A reply that falls due before the filing it answers is always reported.
 6. Every date that changed is listed and gets a notice, which names the rule that moved it.
 7. I never get a partial set of results, and nothing of mine is overwritten.
+8. No conflict is missed because a case number was written in other capitals, or with other spaces or dashes between its parts.
 
 ## Other rules
 - An old date is calculated from the calendar without the new closures. It isn't read from the docket.
@@ -28,9 +28,9 @@
 - The rule that moved a date is that of the stage at which the old and new counts part for good.
 - A reply that's due on the same day as its filing isn't a conflict.
 - An early reply or a judge's date on a closed day is reported even if the new closures didn't cause it, and its case gets a notice.
-- One bad row stops the whole run. All of a file's bad rows are listed, as far as any broken CSV. Bad `answers` are listed once the rows are right, and then counts that leave the calendar.
+- One bad row stops the whole run. All of a file's bad rows are listed, as far as any broken CSV. Once the rows are right, look-alike case numbers are listed, then bad `answers`, and then counts that leave the calendar.
 - A starting day, a judge's date and a new closure's first day have to be within the calendar. Other holidays and closure days outside it are ignored.
-- Spaces of any kind around a cell are dropped, even no-break and zero-width ones. Names are then compared exactly, and can't have control characters. Filings of one case may share a name, unless a reply answers that name.
+- Spaces of any kind around a cell are dropped, even no-break and zero-width ones. Apart from the search for look-alike case numbers, names are then compared exactly. They can't have control characters. Filings of one case may share a name, unless a reply answers that name.
 - Every column has to be in the header just once, in any order or case. Other columns and empty rows are ignored.
 - Cases are reported in the order in which they first appear. `line` is the deadline's line in cases.csv.
 - The two sheets are for spreadsheets, so a `'` is put before a cell that would run as a formula, or a case number that would be changed into a number or a date, such as 007 or DEC-2026. Only English months are known.

@@ -45,6 +45,12 @@ Copy [example/](example), whose court and rules are made up, and edit its four f
 | `fixed` | A date that a judge fixed, if any. List hearings this way too, so that they're checked |
 | `answers` | For a reply, the filing of the same case that it answers, if that's still open |
 
+Write a case's number the same way on all of its rows. Two different numbers look alike if they're equal once A to Z are made lower case, and each run of spaces and dashes is made one hyphen. Spaces include no-break and zero-width ones, and dashes are the hyphen, U+2010 to U+2015 and U+2212. The docket is then refused, and each row that doesn't have the file's first spelling is listed, in line order:
+
+    cases.csv: line 3: case "cv-1" looks like "CV-1" on line 2
+
+**Other mistyped numbers are separate cases,** so a conflict between them isn't found. `CV - 1` looks like `CV-1`, but `CV1` and `CV-01` don't.
+
 ## Conflicts
 
 | Conflict | What it means |
@@ -57,12 +63,13 @@ Copy [example/](example), whose court and rules are made up, and edit its four f
 
 ## What's proved, and what's tested
 
-The proofs start once the rows of the four files have been parsed. They end with the lists of changes and conflicts that the three files are worded from. [src/promises.stet](src/promises.stet) says what each row has to come to. Two rows count as one case only if their case numbers match exactly, so nothing is proved about `CV-1` against `cv-1`.
+The proofs start once the rows of the four files have been parsed. They end with the lists of changes and conflicts that the three files are worded from. [src/promises.stet](src/promises.stet) says what each row has to come to. Two rows count as one case only if their case numbers match exactly.
 
 **Proved,** for every run that doesn't stop on one of the checks below:
 
 - Both calendars have the court's weekend, on its true days of the week, and every holiday. The old one has just the earlier closures, and the new one has them all.
 - The docket keeps each parsed row that it's given, with its names. Each row is in exactly one batch, together with all the other rows that have its case number.
+- A docket of good rows is refused as it's read exactly when two of its case numbers have the same plain spelling, so no case is split between two of those. Making that spelling, in lower case and with hyphens, is only tested.
 - A row with a `fixed` date is a judge's date on that day, and is never moved or listed as a change. Any other row is counted from its own rule, start and period. A reply is linked to the filing that it names.
 - Each calculated date, old and new, equals the one found by counting days one at a time. That covers the SIMD loops, and the lists of closed days that they use.
 - No new calculated date is on a closed day, or outside the calendar.
@@ -74,7 +81,7 @@ The proofs start once the rows of the four files have been parsed. They end with
 
 **Only tested:**
 
-- Reading: cutting cases.csv into chunks and handing each to the docket, parsing the four files, finding a row's rule by its name, and accepting good rows and refusing bad ones.
+- Reading: cutting cases.csv into chunks and handing each to the docket, parsing the four files, finding a row's rule by its name, accepting good rows and refusing bad ones, and which rows are listed for look-alikes.
 - Writing: going through every batch, stopping the run if one is refused, handing its lists between the cores, wording them, including the citation in `moved_by`, and quoting the sheets' cells.
 - That no change or conflict is listed twice, and that cases come in the docket's order.
 - That the folder appears whole or not at all, by simulated crashes and disk failures.
@@ -92,7 +99,7 @@ On four cores, 2,000,000 shuffled deadlines (107 MB) take about half a second an
 
 | Share of the time | What happens | Where, in src/ |
 |-|-|-|
-| A fifth | Each core reads chunks of cases.csv, and packs a row into about 9 bytes | cutting, splitting, scanning, rows, docket |
+| A fifth | Each core reads chunks of cases.csv, and packs a row into about 9 bytes | cutting, splitting, scanning, rows, docket, spellings |
 | Two fifths | One core writes, while the others count and word batches of cases | batch, findings, wording, results |
 | Two fifths | The disk syncs the results | |
 

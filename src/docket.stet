@@ -9,6 +9,7 @@ import ./rows {
   max_chunk_rows,
 }
 import ./scanning { Scanner, scanner_for }
+import ./spellings { LookAlike, has_look_alikes, look_alikes_in, plain_spelling }
 
 part proofs/docket
 
@@ -125,11 +126,28 @@ fn Draft.add(edit self, take chunk: Chunk, portions: Portions) {
   @docket.add(chunk, portions)
 }
 
+spec fn Docket.spelling_at(self, place: Place) -> Text {
+  plain_spelling(@cases.name_of(@case_at(place)))
+}
+
 pub fn Draft.finish(take self) -> Docket {
-  claim succeeds == old @mistakes.messages.is_empty()
+  claim succeeds == (old @mistakes.messages.is_empty() and not has_look_alikes(old @docket.cases))
   claim if succeeds { result.keeps_rows(old @docket) }
   claim if succeeds {
     every place: Place { result.has_row(place) == (old @docket).has_row(place) }
+  }
+
+  // No case is split in two by the way that its number was written.
+  claim if succeeds {
+    every a: Place {
+      every b: Place {
+        if result.has_row(a)
+            and result.has_row(b)
+            and result.spelling_at(a) == result.spelling_at(b) {
+          result.case_at(a) == result.case_at(b)
+        }
+      }
+    }
   }
 
   Draft { docket, mistakes, .. } = take self
@@ -137,7 +155,37 @@ pub fn Draft.finish(take self) -> Docket {
   var finished = docket
   finished.cases.seal()
   finished.filings.seal()
+  look_alikes = look_alikes_in(finished.cases)
+  if not look_alikes.is_empty() { fail finished.misspelled_rows(look_alikes) }
   finished
+}
+
+// Lists every row of these cases, in line order.
+fn Docket.misspelled_rows(self, look_alikes: [LookAlike]) -> Mistakes {
+  var rows = List<(Size, Text)>(), first_lines = Map<Id, Size>()
+  for each in look_alikes {
+    (number, first) = (@cases.name(each.case).utf8_lossy(), @cases.name(each.first).utf8_lossy())
+    first_line = first_lines.get_or_insert_by(each.first, () => @lines_of(each.first)[0])
+    message = "case \"{number}\" looks like \"{first}\" on line {first_line}"
+    for line in @lines_of(each.case) { rows.push((line, message)) }
+  }
+
+  rows.sort_by_int(row => row.0)
+  var mistakes = Mistakes {}
+  for (line, message) in rows { mistakes.add(line, message) }
+  mistakes
+}
+
+// Returns the lines of a case's rows, in rising order.
+fn Docket.lines_of(self, case: Id) -> List<Size> {
+  var place = @last_row(case), lines: List<Size> = [@row(place).line]
+  while @row_before(place) != place {
+    place = @row_before(place)
+    lines.push(@row(place).line)
+  }
+
+  lines.reverse()
+  lines
 }
 
 pub fn read_docket(text: Str, rulebook: Rulebook, portions: Portions = Portions {}) -> Docket {

@@ -1,10 +1,10 @@
 import sim
 import ./docket { Portions, read_docket }
-import ./fixtures { court_in, harbor_files, january }
+import ./fixtures { cases_with, court_in, harbor_files, january }
 import ./notices { add_notices }
 import ./plain
 import ./plain_court { CourtFiles }
-import ./samples { any_court, any_docket, damaged }
+import ./samples { any_court, any_docket, any_spelling, case_parts, damaged }
 import ./sheets
 import ./wording { Wording }
 
@@ -53,4 +53,12 @@ test "chunks and batches of any size give the plain version's results" (cases: u
 test "and its mistakes" (cases: u8) {
   (files, text) = (harbor_files(), any_docket(cases % 3))
   for _ in 0..4 { expect_plain_results(files, damaged(text)) }
+}
+
+test "and its look-alikes, once the rows are right" (size: u8) {
+  numbers = List.filled_by(8, _ => any_spelling(sim.one_of(case_parts)))
+  rows = List.filled_by(1 + size % 32, _ => "{sim.one_of(numbers)},Hearing,,,,,2027-01-20,")
+  text = cases_with([rows.join("\n")])
+  expect_plain_results(harbor_files(), text)
+  expect_plain_results(harbor_files(), damaged(text))
 }

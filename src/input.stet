@@ -11,10 +11,10 @@ pub fn is_name(text: Str) -> Bool {
 
 // Text that was pasted may have a no-break or zero-width space around it. Nobody can see that, so
 // it mustn't make one case number into two.
-pub fn trimmed(cell: Str) -> Str {
-  unicode.trim_where(cell, char => {
-    char.is_space() or char is '\u{200b}'..='\u{200d}' | '\u{2060}' | '\u{feff}'
-  })
+pub fn trimmed(cell: Str) -> Str { unicode.trim_where(cell, is_any_space) }
+
+pub fn is_any_space(char: Char) -> Bool {
+  char.is_space() or char is '\u{200b}'..='\u{200d}' | '\u{2060}' | '\u{feff}'
 }
 
 // All that's wrong with one file, so that it can be mended in one go.

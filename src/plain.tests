@@ -2,12 +2,12 @@
 // library doing all of the reading and quoting. The program has to give exactly these results.
 //
 // It counts by src/model.tests. Of the program's functions it uses only `each_row`, which feeds it
-// the CSV library's rows and collects the mistakes.
+// the CSV library's rows and collects the mistakes, and `trimmed`.
 import csv
 import time { Date }
 import ./calendar { Kinds }
 import ./counting { Method }
-import ./input { BadRow, Mistakes, Name, each_row }
+import ./input { BadRow, Mistakes, Name, each_row, trimmed }
 import ./model
 import ./plain_court { CourtFiles, PlainCourt }
 import ./sweep { Period }
@@ -71,14 +71,35 @@ fn deadline_in(court: PlainCourt, row: Row, line: Size) -> (Deadline, Bool) {
   }
 }
 
+// A space is whatever is dropped around a cell.
+fn parts_of(number: Str) -> List<Text> {
+  var parts: List<Text> = [""]
+  for char in number.lower_ascii().chars {
+    if not trimmed("{char}").is_empty() and not "-‐‑‒–—―−".contains("{char}") {
+      parts[parts.size - 1].push_char(char)
+    } else if parts.size == 1 or parts.last() != "" {
+      parts.push("")
+    }
+  }
+
+  parts
+}
+
 fn read_cases(court: PlainCourt, text: Str) -> Map<Text, List<Deadline>> {
   var cases = Map<Text, List<Deadline>>(), lines_off_calendar = Set<Size>()
+  var firsts = Map<List<Text>, (Text, Size)>(), look_alikes = Mistakes {}
   each_row<Row>(text, (take row, line) => {
+    (first, first_line) = firsts.get_or_insert(parts_of(row.case), (row.case, line))
+    if row.case != first {
+      look_alikes.add(line, "case \"{row.case}\" looks like \"{first}\" on line {first_line}")
+    }
+
     (deadline, is_on_calendar) = deadline_in(court, row, line)
     if not is_on_calendar { lines_off_calendar.add(line) }
     cases.get_or_insert(row.case, []).push(deadline)
   })
 
+  look_alikes.fail_if_any()
   var mistakes = Mistakes {}, off_calendar = Mistakes {}
   for _, deadlines in cases {
     for deadline in deadlines {

@@ -137,7 +137,7 @@ fn shuffle<T: Any>(edit items: [T]) {
   for at in 1..items.size { items.swap(at, Sim.below(at + 1)) }
 }
 
-// Returns a cases.csv that has no mistakes.
+// Returns a cases.csv that has no mistakes, unless two of the odd names look alike.
 pub fn any_docket(cases: Int) -> Text {
   var rows = List<List<Text>>()
   for number in Set.of(List.filled_by(cases, at => any_name("CV-{at}"))) {
