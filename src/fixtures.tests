@@ -28,6 +28,32 @@ pub const holidays_csv: Str = embed "../example/holidays.csv"
 pub const closures_csv: Str = embed "../example/closures.csv"
 pub const cases_csv: Str = embed "../example/cases.csv"
 
+// The example's court, with rules that roll against the way that they count.
+pub const contrary_rules_json = """
+  \{
+    "court": "Harbor County Superior Court",
+    "calendar_from": "2026-11-01",
+    "calendar_through": "2027-06-30",
+    "weekend": ["saturday", "sunday"],
+    "rules": \{
+      "back-then-on": \{
+        "citation": "Rule 8(a)",
+        "direction": "backward",
+        "skips": [],
+        "roll": \{ "citation": "3.1300", "direction": "forward", "before_delivery": false },
+        "delivery": \{ "hand": \{ "citation": "Rule 8(d)", "days": 0, "skips": [] } }
+      },
+      "on-then-back": \{
+        "citation": "Rule 9(a)",
+        "direction": "forward",
+        "skips": [],
+        "roll": \{ "citation": "Rule 9(c)", "direction": "backward", "before_delivery": true },
+        "delivery": \{ "hand": \{ "citation": "Rule 9(d)", "days": 0, "skips": [] } }
+      }
+    }
+  }
+  """
+
 // The court in example/, which has the same storm.
 pub fn harbor_files(closures: Str = closures_csv) -> CourtFiles {
   CourtFiles { rules: rules_json, holidays: holidays_csv, closures }

@@ -4,7 +4,9 @@ import sim
 import server/scenarios {
   CommandResult, check_all_or_nothing, check_concurrent, run_command, write_file,
 }
-import ./fixtures { cases_csv, cases_with, closures_csv, harbor_files, holidays_csv, rules_json }
+import ./fixtures {
+  cases_csv, cases_with, closures_csv, contrary_rules_json, harbor_files, holidays_csv, rules_json,
+}
 import ./plain
 import ./plain_court { CourtFiles }
 import ./samples {
@@ -131,6 +133,63 @@ test "each row that spells its case in a later way is listed, and no other" (row
   with_example(() => {
     write_file("court/cases.csv", cases)
     expect run_command(command).exit_code == 0
+  })
+}
+
+fn with_contrary_rules(rows: [Str], scene: fn()) {
+  with_example(() => {
+    write_file("court/rules.json", contrary_rules_json)
+    write_file("court/cases.csv", cases_with(rows))
+    scene()
+  })
+}
+
+test "a paper that lands on its own hearing day keeps that date, and is reported" with scenarios {
+  with_contrary_rules(["CV-1,Exhibits,back-then-on,2027-01-14,2,hand,,"], () => {
+    expect run_command(command)
+      == CommandResult { stdout: "1 deadline checked, 1 changed, 1 conflict\n" }
+    expect result_rows("changes.csv")[1].starts_with("CV-1,Exhibits,2,2027-01-12,2027-01-14,")
+    sentence = "Exhibits moved from 2027-01-12 to 2027-01-14, "
+      + "which isn't before the day that it's counted from, 2027-01-14."
+    expect result_file("conflicts.csv").lines()[1]
+      == "CV-1,Exhibits,2,2027-01-14,reaches starting day,\"{sentence}\""
+    expect result_file("notices.txt").contains("has been moved.\n  {sentence}\n")
+  })
+}
+
+test "that holds in either direction, and comes after the case's other conflicts" with scenarios {
+  rows = [
+    "CV-1,Exhibits,back-then-on,2027-01-14,2,hand,,",
+    "CV-1,Hearing,,,,,2027-01-14,",
+    "CV-2,Objection,on-then-back,2027-01-11,2,hand,,",
+    "CV-3,Exhibits,back-then-on,2027-01-13,1,hand,,",
+  ]
+  with_contrary_rules(rows, () => {
+    expect run_command(command.replace("01-14", "01-11"))
+      == CommandResult { stdout: "4 deadlines checked, 3 changed, 4 conflicts\n" }
+    expect result_rows("conflicts.csv")[1..] == [
+      "CV-1,Exhibits,2,2027-01-14,crosses fixed date",
+      "CV-1,Exhibits,2,2027-01-14,reaches starting day",
+      "CV-2,Objection,4,2027-01-11,reaches starting day",
+      "CV-3,Exhibits,5,2027-01-14,reaches starting day",
+    ]
+    expect result_file("notices.txt").contains(
+      "Objection moved from 2027-01-13 to 2027-01-11, "
+        + "which isn't after the day that it's counted from, 2027-01-11."
+    )
+  })
+}
+
+test "but not if it stops short, has no period, didn't move or is a judge's date" with scenarios {
+  rows = [
+    "CV-1,Exhibits,back-then-on,2027-01-15,3,hand,,",
+    "CV-2,Exhibits,back-then-on,2027-01-12,0,hand,,",
+    "CV-3,Exhibits,back-then-on,2027-01-25,2,hand,,",
+    "CV-4,Exhibits,back-then-on,2027-01-14,2,hand,2027-01-14,",
+  ]
+  with_contrary_rules(rows, () => {
+    expect run_command(command)
+      == CommandResult { stdout: "4 deadlines checked, 2 changed, 0 conflicts\n" }
   })
 }
 
