@@ -13,7 +13,8 @@ import ./input { Mistakes }
 import ./names { Id }
 import ./packed { Packed, pack }
 import ./promises {
-  Clash, counted_due, due_of, is_change_of, is_conflict, is_mistaken, is_open, reports,
+  Clash, counted_due, days_of_room, due_of, is_change_of, is_conflict, is_mistaken, is_open,
+  reports,
 }
 import ./revision {
   Change, Dates, Recount, changes_in, dates_in, dates_of, revise, stays_on_calendar,
@@ -234,6 +235,17 @@ pub fn findings_of(court: Court, docket: Docket, batch_number: Size, today: Day)
       row = docket.row_at(place)
       if is_row_of(docket, batch_number, place) and row.fixed is none {
         is_open(court.now, due_of(court, row).now)
+      }
+    }
+  }
+
+  // Nobody who was given a period loses all of it without a conflict being listed for their row.
+  claim if succeeds {
+    every change in result.changes {
+      if change.recount.count.period > 0 and days_of_room(court, change.recount) <= 0 {
+        any conflict in result.conflicts {
+          conflict.case == change.case and conflict.line == change.line
+        }
       }
     }
   }

@@ -52,6 +52,12 @@ pub spec fn is_change_of(court: Court, docket: Docket, place: Place, change: Lis
     and change.recount.was.due != change.recount.now.due
 }
 
+// How far a count's new date is from its starting day, in the direction that its rule counts.
+pub spec fn days_of_room(court: Court, recount: Recount) -> Int {
+  method = court.rulebook.methods.get(recount.count.method) else return 0
+  (recount.now.due - recount.count.start) * if method.rule.direction is :forward { 1 } else { -1 }
+}
+
 // A conflict of one row with another, or with itself if its kind needs no other.
 pub data Clash { kind: ConflictKind, place: Place, other: Place }
 
