@@ -5,7 +5,6 @@
 - **Should a closure make a deadline earlier?** A count that runs backward can move to a day that has already gone by. The program follows the clerks' rule, and reports that as a conflict.
 - **Should a reply move with the filing that it answers?** Its starting day stays as it's written. If a brief moves from the 12th to the 14th, a reply that's due 7 days after the 12th loses two days, and nothing is reported. It could be recounted, or listed as a conflict.
 - **Should a mistyped year be refused in `--today` or a holiday?** Neither has to be within the calendar. With last year in `--today`, the notices are misdated and no move into the past is reported. With last year on a holiday, a deadline can land on the real one. Refusing them would also refuse a list of holidays that goes beyond the calendar.
-- **Is it a conflict if a count rolls back as far as its own starting day?** A rule that counts backward and rolls forward can put a paper that's due 2 days before a hearing on the hearing's day. That's only reported if the hearing has a row of its own.
 - **Should filings and citations be marked for spreadsheets too?** Only case numbers are, so a spreadsheet may show a bare citation such as 3.1300 in `moved_by` as 3.13. The explanation and the notice have it right.
 - **Should a consolidated case get a row for each pair that crosses?** It does, so 2,000 deadlines that move onto 2,000 hearings of one case give 4,000,000 conflicts and 1 GB of results. They could be grouped by day.
 - **Are periods ever in months or hours?** They're taken to be whole days.
@@ -19,6 +18,7 @@
 6. Every date that changed is listed and gets a notice, which names the rule that moved it.
 7. I never get a partial set of results, and nothing of mine is overwritten.
 8. No conflict is missed because a case number was written in other capitals, or with other spaces or dashes between its parts.
+9. If a closure moves a deadline that has a period above 0 onto or beyond the day that it's counted from, I'm always told.
 
 ## Other rules
 - An old date is calculated from the calendar without the new closures. It isn't read from the docket.

@@ -60,6 +60,7 @@ Write a case's number the same way on all of its rows. Two different numbers loo
 | crosses fixed date | A deadline moved onto, off or across a judge's date in its case |
 | fixed against count | The closure would have moved this date elsewhere, had a judge not fixed it |
 | moved into past | A deadline moved to a day before `--today` |
+| reaches starting day | A deadline with a period above 0 moved, and is now on or after its starting day if its rule counts backward, or on or before it if its rule counts forward. It keeps that date |
 
 ## What's proved, and what's tested
 
@@ -74,7 +75,7 @@ The proofs start once the rows of the four files have been parsed. They end with
 - Each calculated date, old and new, equals the one found by counting days one at a time. That covers the SIMD loops, and the lists of closed days that they use.
 - No new calculated date is on a closed day, or outside the calendar.
 - Every date that moved is listed with its own case, filing, line and dates, and nothing else is. The stage that's found to have moved it is the one at which the old and new counts part for good.
-- Every conflict of all five kinds is listed with the right filings and dates, and each one that's listed is real.
+- Every conflict of all six kinds is listed with the right filings and dates, and each one that's listed is real.
 - A batch is refused exactly when a reply doesn't answer one other filing of its case, or a count leaves the calendar.
 - The lists come back the same from being packed for the two sheets. For the notices, they're split into one part for each affected case, with all of its changes and conflicts.
 - Files are only written by one library call, which makes a new folder and is never allowed to replace one.

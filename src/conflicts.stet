@@ -1,6 +1,8 @@
 // Finds what recounting can't settle, and a clerk or a judge has to look at.
 import ./batch { Deadline }
 import ./calendar { Calendar, Day, all_kinds, is_closed }
+import ./counting { Method }
+import ./court { Court }
 import ./names { Id }
 import ./positions { positions_of }
 import ./revision { Dates, Recount, dates_in, dates_of }
@@ -14,6 +16,7 @@ pub type Kind =
   | fixed_on_closed_day
   | fixed_against_count(count: Size)
   | moved_into_past
+  | reaches_starting_day(count: Size)
 
 spec fn changes_side(dates: Dates, day: Int) -> Bool {
   (dates.was < day) != (dates.now < day) or (dates.was > day) != (dates.now > day)
@@ -23,12 +26,21 @@ spec fn moved_elsewhere(recount: Recount, day: Int) -> Bool {
   recount.now.due != recount.was.due and recount.now.due != day
 }
 
+spec fn reaches_start(recount: Recount, methods: [Method]) -> Bool {
+  Recount { count, was, now } = recount
+  method = methods.get(count.method) else return false
+  now.due != was.due and count.period > 0 and match method.rule.direction {
+    :forward => now.due <= count.start
+    :backward => now.due >= count.start
+  }
+}
+
 // Whether there really is such a conflict.
 pub spec fn is_real(
   conflict: Conflict,
   deadlines: [Deadline],
   recounts: [Recount],
-  calendar: Calendar,
+  court: Court,
   today: Day,
 ) -> Bool {
   deadline = deadlines.get(conflict.at) else return false
@@ -43,12 +55,15 @@ pub spec fn is_real(
       and order.basis is :fixed(day, _)
       and changes_side(dates, day)
     :fixed_on_closed_day =>
-      deadline.basis is :fixed(day, _) and is_closed(calendar.schedule, all_kinds, day)
+      deadline.basis is :fixed(day, _) and is_closed(court.now.schedule, all_kinds, day)
     :fixed_against_count(at) => deadline.basis is :fixed(day, some(count))
       and count == at
       and recounts.get(count) is some(recount)
       and moved_elsewhere(recount, day)
     :moved_into_past => dates.was != dates.now and dates.now < today
+    :reaches_starting_day(at) => deadline.basis == :counted(at)
+      and recounts.get(at) is some(recount)
+      and reaches_start(recount, court.rulebook.methods)
   }
 }
 
@@ -56,7 +71,7 @@ pub spec fn is_real(
 pub fn conflicts_in(
   deadlines: [Deadline],
   recounts: [Recount],
-  calendar: Calendar,
+  court: Court,
   today: Day,
 ) -> List<Conflict> {
   // A reply that's due before its filing is reported.
@@ -80,7 +95,7 @@ pub fn conflicts_in(
 
   // So is a judge's date that's on a closed day, or whose own count has moved to another day.
   claim every at, order in deadlines {
-    if order.basis is :fixed(day, _) and is_closed(calendar.schedule, all_kinds, day) {
+    if order.basis is :fixed(day, _) and is_closed(court.now.schedule, all_kinds, day) {
       result.has(Conflict { at, kind: :fixed_on_closed_day })
     }
   }
@@ -99,12 +114,20 @@ pub fn conflicts_in(
     }
   }
 
-  // In other words, every real conflict is reported. Nothing else is.
-  claim every conflict: Conflict {
-    if is_real(conflict, deadlines, recounts, calendar, today) { result.has(conflict) }
+  // So is one that moved onto or beyond the day that it's counted from.
+  claim every at, deadline in deadlines {
+    if deadline.basis is :counted(count)
+        and reaches_start(recounts[count], court.rulebook.methods) {
+      result.has(Conflict { at, kind: :reaches_starting_day(count) })
+    }
   }
 
-  claim every conflict in result { is_real(conflict, deadlines, recounts, calendar, today) }
+  // In other words, every real conflict is reported. Nothing else is.
+  claim every conflict: Conflict {
+    if is_real(conflict, deadlines, recounts, court, today) { result.has(conflict) }
+  }
+
+  claim every conflict in result { is_real(conflict, deadlines, recounts, court, today) }
   claim are_by_case(result, deadlines)
 
   dates = deadlines.map(deadline => dates_of(deadline, recounts))
@@ -123,10 +146,11 @@ pub fn conflicts_in(
     }
   }
 
-  closed = fixed_on_closed_days(orders, calendar)
+  closed = fixed_on_closed_days(orders, court.now)
   against = fixed_against_counts(orders, recounts)
   past = moves_into_past(dates, moved, today)
-  by_case(early_replies(deadlines, dates), crossed, closed, against, past, deadlines)
+  reached = moves_to_start(deadlines, recounts, moved, court.rulebook.methods)
+  by_case(early_replies(deadlines, dates), crossed, closed, against, past, reached, deadlines)
 }
 
 pub spec fn are_by_case(conflicts: [Conflict], deadlines: [Deadline]) -> Bool {
@@ -143,9 +167,10 @@ fn by_case(
   closed: [Conflict],
   against: [Conflict],
   past: [Conflict],
+  reached: [Conflict],
   deadlines: [Deadline],
 ) -> List<Conflict> {
-  proved require every conflict in early + crossed + closed + against + past {
+  proved require every conflict in early + crossed + closed + against + past + reached {
     conflict.at < deadlines.size
   }
 
@@ -154,17 +179,19 @@ fn by_case(
   claim every conflict in closed { result.has(conflict) }
   claim every conflict in against { result.has(conflict) }
   claim every conflict in past { result.has(conflict) }
+  claim every conflict in reached { result.has(conflict) }
   claim every conflict in result {
     early.has(conflict)
       or crossed.has(conflict)
       or closed.has(conflict)
       or against.has(conflict)
       or past.has(conflict)
+      or reached.has(conflict)
   }
 
   claim are_by_case(result, deadlines)
 
-  var found = early + crossed + closed + against + past
+  var found = early + crossed + closed + against + past + reached
   found.sort_by_int(conflict => deadlines[conflict.at].case)
   found
 }
@@ -393,6 +420,45 @@ fn moves_into_past(dates: [Dates], moved: [Size], today: Day) -> List<Conflict> 
   var found = List<Conflict>()
   for at in moved {
     if dates[at].now < today { found.push(Conflict { at, kind: :moved_into_past }) }
+  }
+
+  found
+}
+
+// Finds each deadline that moved onto or beyond the day that it's counted from.
+fn moves_to_start(
+  deadlines: [Deadline],
+  recounts: [Recount],
+  moved: [Size],
+  methods: [Method],
+) -> List<Conflict> {
+  claim every at in moved {
+    at < deadlines.size
+      and if deadlines[at].basis is :counted(count) {
+        count < recounts.size
+          and (not reaches_start(recounts[count], methods)
+            or result.has(Conflict { at, kind: :reaches_starting_day(count) }))
+      }
+  }
+
+  claim every conflict in result {
+    conflict.kind is :reaches_starting_day(count)
+      and deadlines.get(conflict.at)?.basis == :counted(count)
+      and recounts.get(count) is some(recount)
+      and reaches_start(recount, methods)
+  }
+
+  var found = List<Conflict>()
+  for at in moved {
+    :counted(position) = deadlines[at].basis else continue
+    Recount { count, was, now } = recounts[position]
+
+    // The direction is hard to predict, so it isn't branched on.
+    is_forward = methods[count.method].rule.direction is :forward
+    has_room = (now.due != count.start) & ((now.due > count.start) == is_forward)
+    if not has_room and count.period > 0 and now.due != was.due {
+      found.push(Conflict { at, kind: :reaches_starting_day(position) })
+    }
   }
 
   found

@@ -31,10 +31,11 @@ pub table ConflictKind | label: Str {
   fixed_on_closed_day  | "fixed on closed day"
   fixed_against_count  | "fixed against count"
   moved_into_past      | "moved into past"
+  reaches_starting_day | "reaches starting day"
 }
 
 // `other` has the dates that the deadline conflicts with. They're those of `other_filing`, or of
-// its own count, which `cause` of `method` moved.
+// its own count, which `cause` of `method` moved, or the day that `method` counts it from.
 pub data ListedConflict {
   kind: ConflictKind,
   case: Id,
@@ -262,7 +263,7 @@ pub fn findings_of(court: Court, docket: Docket, batch_number: Size, today: Day)
   })
 
   proof changes_are_rows(court, docket, batch_number, batch, recounts, moved, changes)
-  found = conflicts_in(deadlines, recounts, court.now, today)
+  found = conflicts_in(deadlines, recounts, court, today)
   conflicts = found.map(conflict => listed(deadlines, recounts, conflict))
   proof conflicts_are_rows(court, docket, batch_number, today, batch, recounts, found, conflicts)
   Findings { changes, conflicts }
@@ -301,6 +302,11 @@ fn listed(deadlines: [Deadline], recounts: [Recount], conflict: Conflict) -> Lis
     }
     :fixed_on_closed_day => found.kind = :fixed_on_closed_day
     :moved_into_past => {}
+    :reaches_starting_day(count) => {
+      Count { method, start, .. } = recounts[count].count
+      found.kind = :reaches_starting_day
+      (found.other, found.method) = (Dates { was: start, now: start }, method)
+    }
   }
 
   found

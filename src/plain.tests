@@ -196,7 +196,7 @@ data Conflict { deadline: Deadline, label: Text, explanation: Text }
 
 fn conflicts_in(court: PlainCourt, deadlines: [Deadline]) -> List<Conflict> {
   var early = List<Conflict>(), crossing = List<Conflict>(), closed = List<Conflict>()
-  var against = List<Conflict>(), past = List<Conflict>()
+  var against = List<Conflict>(), past = List<Conflict>(), reaching = List<Conflict>()
   orders = deadlines.filter(other => other.fixed is not none).sorted_by(order => order.now)
   for deadline in deadlines {
     (name, was, now) = (deadline.filing, deadline.was, deadline.now)
@@ -235,9 +235,19 @@ fn conflicts_in(court: PlainCourt, deadlines: [Deadline]) -> List<Conflict> {
       explanation = "{name} moved from {was} to {now}, which has already passed."
       past.push(Conflict { deadline, label: "moved into past", explanation })
     }
+
+    if now != was and deadline.count is some(count) and count.period > 0 {
+      (start, is_backward) = (count.now[0], count.method.rule.direction is :backward)
+      if (is_backward and now >= start) or (not is_backward and now <= start) {
+        side = if is_backward { "before" } else { "after" }
+        explanation = "{name} moved from {was} to {now}, which isn't {side} the day that it's "
+          + "counted from, {start}."
+        reaching.push(Conflict { deadline, label: "reaches starting day", explanation })
+      }
+    }
   }
 
-  early + crossing + closed + against + past
+  early + crossing + closed + against + past + reaching
 }
 
 fn sheet_row(cells: [Text]) -> Text {

@@ -85,6 +85,12 @@ pub spec fn is_conflict(
     :fixed_against_count =>
       other == place and row.fixed is some(day) and counted.has_moved() and counted.now != day
     :moved_into_past => other == place and due.has_moved() and due.now < today
+    :reaches_starting_day => other == place
+      and due.has_moved()
+      and row.period > 0
+      and row.start is some(start)
+      and court.rulebook.methods.get(row.method) is some(method)
+      and if method.rule.direction is :backward { due.now >= start } else { due.now <= start }
   }
 }
 
@@ -105,6 +111,10 @@ pub spec fn reports(court: Court, docket: Docket, conflict: ListedConflict, clas
             and recount.is_right(court)
             and conflict.cause == recount.cause()
         }
+    } else if clash.kind is :reaches_starting_day {
+      row.start is some(start)
+        and Due { was: start, now: start }.matches(conflict.other)
+        and conflict.method == row.method
     } else {
       due_of(court, other_row).matches(conflict.other)
     }

@@ -260,6 +260,15 @@ pub fn Wording.add_conflict(self, edit out: List<u8>, conflict: ListedConflict) 
       @add_span(edit out, dates.was, " to ", dates.now)
       out.extend(", which has already passed")
     }
+    :reaches_starting_day => {
+      out.extend(filing)
+      out.extend(" moved from ")
+      @add_span(edit out, dates.was, " to ", dates.now)
+      out.extend(", which isn't")
+      out.extend(@phrases[conflict.method].side)
+      out.extend("the day that it's counted from, ")
+      @add_date(edit out, other.now)
+    }
   }
 
   out.push('.')

@@ -115,6 +115,9 @@ def add_case(case, rows, changes, conflicts):
             changes.append((case, filing, str(was), str(now), moved_by(count)))
             if now < TODAY:
                 conflicts.append((case, filing, str(now), "moved into past"))
+            rule, start, period, _ = count
+            if period > 0 and (now >= start if RULES[rule]["direction"] == "backward" else now <= start):
+                conflicts.append((case, filing, str(now), "reaches starting day"))
             for fixed in orders:
                 if (was < fixed, was > fixed) != (now < fixed, now > fixed):
                     conflicts.append((case, filing, str(now), "crosses fixed date"))

@@ -125,6 +125,7 @@ spec fn kind_of(conflict: Conflict) -> ConflictKind {
     :fixed_on_closed_day => :fixed_on_closed_day
     :fixed_against_count(_) => :fixed_against_count
     :moved_into_past => :moved_into_past
+    :reaches_starting_day(_) => :reaches_starting_day
   }
 }
 
@@ -154,6 +155,10 @@ spec fn is_listing(
         and listing.other == Dates { was: recount.was.due, now: recount.now.due }
         and listing.method == recount.count.method
         and listing.cause == recount.cause()
+    } else if conflict.kind is :reaches_starting_day(count) {
+      recounts.get(count) is some(recount)
+        and listing.other == Dates { was: recount.count.start, now: recount.count.start }
+        and listing.method == recount.count.method
     } else {
       dates_in(other, recounts) == listing.other
     }
@@ -194,7 +199,11 @@ proof fn real_is_conflict(
     batch.deadlines[conflict.at].basis is :fixed(_, some(own)) and own == count
   }
 
-  claim is_real(conflict, batch.deadlines, recounts, court.now, today)
+  require if conflict.kind is :reaches_starting_day(count) {
+    batch.deadlines[conflict.at].basis == :counted(count)
+  }
+
+  claim is_real(conflict, batch.deadlines, recounts, court, today)
     == is_conflict(court, docket, number, today, clash_of(conflict, batch.places))
 
   (at, other) = (conflict.at, other_of(conflict))
@@ -212,7 +221,7 @@ proof fn listing_reports(
   listing: ListedConflict,
 ) {
   require is_worked_out(court, docket, number, batch, recounts)
-  require is_real(conflict, batch.deadlines, recounts, court.now, today)
+  require is_real(conflict, batch.deadlines, recounts, court, today)
   require is_listing(listing, conflict, batch.deadlines, recounts)
   claim reports(court, docket, listing, clash_of(conflict, batch.places))
 }
@@ -227,6 +236,7 @@ spec fn conflict_for(kind: ConflictKind, at: Size, other: Size, basis: Basis) ->
       :fixed_on_closed_day => :fixed_on_closed_day
       :fixed_against_count => :fixed_against_count(basis.count() else 0)
       :moved_into_past => :moved_into_past
+      :reaches_starting_day => :reaches_starting_day(basis.count() else 0)
     },
   }
 }
@@ -243,7 +253,7 @@ proof fn conflict_is_real(
   require is_worked_out(court, docket, number, batch, recounts)
   require is_conflict(court, docket, number, today, clash)
   claim any conflict: Conflict {
-    is_real(conflict, batch.deadlines, recounts, court.now, today)
+    is_real(conflict, batch.deadlines, recounts, court, today)
       and clash_of(conflict, batch.places) == clash
   }
 
@@ -266,7 +276,7 @@ proof fn conflicts_are_rows(
 ) {
   require is_worked_out(court, docket, number, batch, recounts), conflicts.size == found.size
   require every conflict: Conflict {
-    found.has(conflict) == is_real(conflict, batch.deadlines, recounts, court.now, today)
+    found.has(conflict) == is_real(conflict, batch.deadlines, recounts, court, today)
   }
 
   require every at, conflict in found {
