@@ -247,6 +247,28 @@ test "so does a wrong option" with scenarios {
   })
 }
 
+test "a --today outside the calendar is refused, whatever follows rules.json" with scenarios {
+  today = each("2026-01-14", "2026-10-31", "2027-07-01", "0000-01-01", "9999-12-31")
+  holidays = each(holidays_csv, "broken")
+  with_example(() => {
+    write_file("court/holidays.csv", holidays)
+    stderr = "deadlines: --today {today} is outside the calendar, 2026-11-01 through 2027-06-30\n"
+    expect run_command(command.replace("2027-01-14", today))
+      == CommandResult { exit_code: 2, stderr }
+    expect scenarios.read_file("results/changes.csv") is none
+  })
+}
+
+test "the calendar's first and last days are inside it" with scenarios {
+  (today, conflicts) = each(("2026-11-01", "0 conflicts"), ("2027-06-30", "1 conflict"))
+  with_example(() => {
+    rows = ["CV-106,Witness list,before-hearing,2027-01-20,5,hand,,"]
+    write_file("court/cases.csv", cases_with(rows))
+    expect run_command(command.replace("2027-01-14", today))
+      == CommandResult { stdout: "1 deadline checked, 1 changed, {conflicts}\n" }
+  })
+}
+
 test "a bad reply is reported before a count that leaves the calendar" with scenarios {
   with_example(() => {
     var rows: List<Text> = ["A,Brief,after-service,2027-06-29,9,hand,,"]
