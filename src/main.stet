@@ -26,6 +26,11 @@ claim before file_trees.save_tree_with(_, options, _) {
   options.durable and not options.replace_target and not options.allow_empty_target
 }
 
+// No results are dated, or checked for moves into the past, by a day outside the court's calendar.
+claim before save_results(_, wording) {
+  wording.court.rulebook.known.first <= wording.today <= wording.court.rulebook.known.last
+}
+
 // Recalculates every open filing deadline after a courthouse closes.
 data Options {
   folder: cli.File,  // has rules.json, holidays.csv, closures.csv and cases.csv
