@@ -25,14 +25,14 @@ It exits with 0 if it saved the results, even with conflicts. Otherwise it saves
 
 Copy [example/](example), whose court and rules are made up, and edit its four files. They're in UTF-8, and dates are written as 2027-01-14.
 
-**rules.json** has the court's name, its weekend and its counting rules. `calendar_from` and `calendar_through` say which days your list of holidays covers, and a count that leaves them is refused. A rule is applied in this order, and each part has a `citation` for the notices:
+**rules.json** has the court's name, its weekend and its counting rules. `calendar_from` and `calendar_through` say which days your list of holidays covers, and a count that leaves them is refused. So is a `--today` outside them, as soon as this file is found good. A rule is applied in this order, and each part has a `citation` for the notices:
 
 1. Count the period `forward` or `backward`, leaving out the starting day and whatever the rule `skips`: any of `weekends`, `holidays` and `closures`.
 2. If `before_delivery` is true, `roll` from a closed day to the next open one, in the roll's own direction.
 3. Count the `delivery` method's extra days in the period's direction, with their own `skips`.
 4. Roll past closed days.
 
-**holidays.csv** has a `date` and a `name` for each holiday.
+**holidays.csv** has a `date` and a `name` for each holiday. Holidays outside the calendar are ignored, so **a holiday with a mistyped year isn't caught,** and a deadline can then land on the real one.
 
 **closures.csv** has each closure's `first` and `last` days, its `name` and its `status`. That's `new`, or `earlier` for one that the old dates already allow for.
 
@@ -78,6 +78,7 @@ The proofs start once the rows of the four files have been parsed. They end with
 - Every conflict of all six kinds is listed with the right filings and dates, and each one that's listed is real.
 - A batch is refused exactly when a reply doesn't answer one other filing of its case, or a count leaves the calendar.
 - The lists come back the same from being packed for the two sheets. For the notices, they're split into one part for each affected case, with all of its changes and conflicts.
+- Results are only saved for a `--today` within the calendar.
 - Files are only written by one library call, which makes a new folder and is never allowed to replace one.
 
 **Only tested:**

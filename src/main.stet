@@ -6,7 +6,7 @@ import io
 import system
 import time { Date }
 import ./belt { Totals }
-import ./calendar { day_of }
+import ./calendar { Day, date_of, day_of }
 import ./court { Court, Rulebook, read_closures, read_holidays, read_rules }
 import ./docket { Docket, Draft, Portions, draft_docket, read_docket }
 import ./findings { mistakes_in }
@@ -42,15 +42,25 @@ Options is cli.Cli {
   folder as "FOLDER", today as "--today DATE", out as "-o --out FOLDER"
 }
 
-type Failure = mistakes(file: Text, Mistakes) | read_failed(Text) | write_failed(Text)
+type Failure =
+  | mistakes(file: Text, Mistakes)
+  | wrong_option(Text)
+  | read_failed(Text)
+  | write_failed(Text)
 
 fn read_file<T: Owned>(folder: Path, name: Str, parse: fn(Str) -> T fails Mistakes) -> T {
   text = io.read_text("{folder}/{name}") catch e { fail Failure.read_failed("{e}") }
   parse(text) catch mistakes { fail Failure.mistakes(name, mistakes) }
 }
 
-fn read_court(folder: Path) -> Court {
+// A `today` outside the calendar most likely has a mistyped year.
+fn read_court(folder: Path, today: Day) -> Court {
   rulebook = read_file(folder, "rules.json", read_rules)
+  if not rulebook.known.has(today) {
+    calendar = "{date_of(rulebook.known.first)} through {date_of(rulebook.known.last)}"
+    fail Failure.wrong_option("--today {date_of(today)} is outside the calendar, {calendar}")
+  }
+
   holidays = read_file(folder, "holidays.csv", read_holidays)
   closures = read_file(folder, "closures.csv", text => read_closures(text, rulebook))
   Court(rulebook, holidays, closures)
@@ -83,10 +93,10 @@ fn summary(docket: Docket, totals: Totals) -> Text {
 }
 
 fn run(options: Options) {
-  (folder, out) = (options.folder.path(), options.out.path())
-  court = read_court(folder)
+  (folder, out, today) = (options.folder.path(), options.out.path(), day_of(options.today))
+  court = read_court(folder, today)
   docket = read_cases(folder, court.rulebook)
-  totals = save_results(out, Wording(court, docket, day_of(options.today))) catch e {
+  totals = save_results(out, Wording(court, docket, today)) catch e {
     // Replies and counts are checked as the results are written, but a mistake comes first.
     mistakes = mistakes_in(court, docket)
     if not mistakes.messages.is_empty() { fail Failure.mistakes("cases.csv", mistakes) }
@@ -112,7 +122,8 @@ fn main() -> u8 {
         for message in mistakes.messages { io.print_error("{file}: {message}") }
         io.report(1, "deadlines: nothing was written")
       }
-      :read_failed(message) => io.report(2, "deadlines: {system.unquoted_line(message)}")
+      :wrong_option(message) | :read_failed(message) =>
+        io.report(2, "deadlines: {system.unquoted_line(message)}")
       :write_failed(message) => io.report(3, "deadlines: {system.unquoted_line(message)}")
     }
   }
