@@ -209,6 +209,17 @@ test "a case number isn't left for a spreadsheet to turn into a date" with scena
   })
 }
 
+test "nor is a citation or a filing left for it to turn into a number" with scenarios {
+  with_contrary_rules(["CV-1,1-2,back-then-on,2027-01-14,2,hand,,"], () => {
+    expect run_command(command).exit_code == 0
+    expect result_rows("changes.csv")[1..] == ["CV-1,'1-2,2,2027-01-12,2027-01-14,'3.1300"]
+    expect result_rows("conflicts.csv")[1..] == ["CV-1,'1-2,2,2027-01-14,reaches starting day"]
+    expect result_file("changes.csv").contains(" 3.1300: the court is closed")
+    expect csv.rows(result_file("conflicts.csv"), ',')[1][5].starts_with("1-2 moved from")
+    expect result_file("notices.txt").contains("\n1-2 is now due on 2027-01-14. 3.1300 moved it")
+  })
+}
+
 test "a mistake in the input writes nothing" with scenarios {
   with_example(() => {
     write_file("court/cases.csv", cases_with(["A,Brief,soon,2027-01-05,7,hand,,"]))
