@@ -220,6 +220,26 @@ test "nor is a citation or a filing left for it to turn into a number" with scen
   })
 }
 
+test "any name gets the same cell as a case, a filing or a citation" (_run: u8) with scenarios {
+  pieces = [
+    "3", "1300", "007", ".", "-", "/", ":", "E", "%", "Dec", "MARCH", "true", "Rule 6(c)", "=",
+  ]
+  name = List<Text>.filled_by(1 + Sim.below(4), _ => sim.one_of(pieces)).join("")
+  count = "back-then-on,2027-01-14,2,hand,,"
+  with_contrary_rules(["{name},{name},{count}", "CV-1,{name},{count}"], () => {
+    write_file("court/rules.json", contrary_rules_json.replace("3.1300", name))
+    expect run_command(command).exit_code == 0
+    (changes, conflicts) =
+      (csv.rows(result_file("changes.csv"), ','), csv.rows(result_file("conflicts.csv"), ','))
+    cell = changes[1][0]
+    for at in 1..=2 {
+      expect changes[at][1] == cell and changes[at][5] == cell and conflicts[at][1] == cell
+    }
+
+    expect result_file("notices.txt").contains("\n{name} is now due on 2027-01-14. {name} moved it")
+  })
+}
+
 test "a mistake in the input writes nothing" with scenarios {
   with_example(() => {
     write_file("court/cases.csv", cases_with(["A,Brief,soon,2027-01-05,7,hand,,"]))
