@@ -4,7 +4,6 @@
 - **What is a conflict with a judge's date?** SPEC.md doesn't say, so the program errs toward reporting. It reports a fixed date that is on a closed day, any deadline of the same case that moves onto, off or across it, and a fixed date whose own count has moved to some other day.
 - **Should a closure make a deadline earlier?** A count that runs backward can move to a day that has already gone by. The program follows the clerks' rule, and reports that as a conflict.
 - **Should a reply move with the filing that it answers?** Its starting day stays as it's written. If a brief moves from the 12th to the 14th, a reply that's due 7 days after the 12th loses two days, and nothing is reported. It could be recounted, or listed as a conflict.
-- **Should filings and citations be marked for spreadsheets too?** Only case numbers are, so a spreadsheet may show a bare citation such as 3.1300 in `moved_by` as 3.13. The explanation and the notice have it right.
 - **Should a consolidated case get a row for each pair that crosses?** It does, so 2,000 deadlines that move onto 2,000 hearings of one case give 4,000,000 conflicts and 1 GB of results. They could be grouped by day.
 - **Are periods ever in months or hours?** They're taken to be whole days.
 
@@ -32,4 +31,4 @@
 - Spaces of any kind around a cell are dropped, even no-break and zero-width ones. Apart from the search for look-alike case numbers, names are then compared exactly. They can't have control characters. Filings of one case may share a name, unless a reply answers that name.
 - Every column has to be in the header just once, in any order or case. Other columns and empty rows are ignored.
 - Cases are reported in the order in which they first appear. `line` is the deadline's line in cases.csv.
-- The two sheets are for spreadsheets, so a `'` is put before a cell that would run as a formula, or a case number that would be changed into a number or a date, such as 007 or DEC-2026. Only English months are known.
+- The two sheets are for spreadsheets, so a `'` is put before a cell that would run as a formula, or a `case`, `filing` or `moved_by` that would be changed into a number or a date, such as 007, 3.1300 or DEC-2026. Only English months are known.

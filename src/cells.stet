@@ -2,6 +2,7 @@
 // what to do with ordinary text, and asks the library about anything that might be a formula.
 import csv
 import masks
+import ./names { Key, Names }
 
 // A row that's being written. After a cell that a spreadsheet could misread, all are quoted.
 pub type Row { quotes_all: Bool }
@@ -19,22 +20,31 @@ const months: List<Text> = [
 
 const digits_and_separators = ascii_set("0123456789-/., ")
 
-// A spreadsheet would turn a case number such as 27-0012 or DEC-2026 into a date, unless it's
-// marked. :words misses the second kind, and :codes would mark CV-101 as well.
-fn format_of(number: [u8]) -> csv.ColumnFormat {
-  word = number.trim_chars(digits_and_separators)
+// A spreadsheet would turn a name such as 27-0012 or DEC-2026 into a date, unless it's marked.
+// :words misses the second kind, and :codes would mark CV-101 as well.
+fn format_of(name: [u8]) -> csv.ColumnFormat {
+  word = name.trim_chars(digits_and_separators)
   is_month = word.size >= 3
     and months.any(month => month.bytes.first_items(word.size).equals_no_case_ascii(word))
   if is_month { :codes } else { :words }
 }
 
-// The first cells of some rows. They're prepared together, since only the library knows which of
-// them look like numbers.
-pub type FirstCells { text: Text, starts: List<Size> }
+// A column of case numbers, filings or citations, with a name for each row. Only the library knows
+// which of them look like numbers, so it's asked about them together, and about each just once.
+pub type NameCells { text: Text, starts: List<Size>, positions: List<Size> }
 
-pub fn FirstCells.new(names: [[u8]]) -> FirstCells {
+pub fn NameCells.new(names: [[u8]]) -> NameCells {
+  var seen = Names(names.size)
+  var distinct = List<[u8]>()
+  var positions = List<Size>.filled(names.size, 0)
+  for at, name in names {
+    key = Key(name)
+    positions[at] = seen.number(seen.find(key) else seen.add(key, distinct.size))
+    if positions[at] == distinct.size { distinct.push(name) }
+  }
+
   var text = "", starts: List<Size> = [0]
-  for alike in names.chunks_by(name => format_of(name)) {
+  for alike in distinct.chunks_by(name => format_of(name)) {
     var writer = new_writer(format_of(alike[0]))
     for name in alike {
       writer.write_cell(name.utf8() else panic("a name is text"))
@@ -46,14 +56,31 @@ pub fn FirstCells.new(names: [[u8]]) -> FirstCells {
     text.add(writer.take_text())
   }
 
-  FirstCells { text, starts }
+  NameCells { text, starts, positions }
+}
+
+// Returns a row's cell as it would be if it came first, and the row that it would begin.
+inline fn NameCells.get(self, at: Size) -> ([u8], Row) {
+  position = @positions[at]
+  without_probe(@text.bytes[@starts[position]..@starts[position + 1] - 2])
 }
 
 // Adds one of the cells, to begin a row.
-pub inline fn FirstCells.begin_row(self, edit out: List<u8>, at: Size) -> Row {
-  (cell, row) = without_probe(@text.bytes[@starts[at]..@starts[at + 1] - 2])
+pub inline fn NameCells.begin_row(self, edit out: List<u8>, at: Size) -> Row {
+  (cell, row) = @get(at)
   out.extend(cell)
   row
+}
+
+// Adds one of the cells, later in a row.
+pub inline fn Row.add_name(edit self, edit out: List<u8>, names: NameCells, at: Size) {
+  (cell, alone) = names.get(at)
+  lacks_quotes = @quotes_all and cell[0] != '"'
+  out.push(',')
+  if lacks_quotes { out.push('"') }
+  out.extend(cell)
+  if lacks_quotes { out.push('"') }
+  @quotes_all = @quotes_all or alone.quotes_all
 }
 
 // The library is given a 0 after each cell, to see whether it has begun to quote everything.

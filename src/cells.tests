@@ -2,7 +2,7 @@ import sim
 
 fn expect_library_row(cells: [Text]) {
   var out = List<u8>()
-  var row = FirstCells(["27-0012".bytes, cells[0].bytes]).begin_row(edit out, 1)
+  var row = NameCells(["27-0012".bytes, cells[0].bytes]).begin_row(edit out, 1)
   for cell in cells[1..] { row.add(edit out, (edit to) => to.extend(cell)) }
   row.add_safe(edit out, (edit to) => to.extend("2027-01-14"))
   out.extend("\r\n")
@@ -13,6 +13,19 @@ fn expect_library_row(cells: [Text]) {
   expect out.utf8_lossy() == writer.take_text()
 }
 
+// The same, for a row whose cells are all names.
+fn expect_library_names(cells: [Text]) {
+  names = NameCells(cells.map(cell => cell.bytes))
+  var out = List<u8>()
+  var row = names.begin_row(edit out, 0)
+  for at in 1..cells.size { row.add_name(edit out, names, at) }
+  out.extend("\r\n")
+
+  var writer = csv.Writer.for_people(',', List.filled(cells.size, csv.ColumnFormat.words))
+  for cell in cells { writer.write_cell(cell) }
+  expect out.utf8_lossy() == writer.take_text()
+}
+
 test "each character of one or two bytes is written as the library writes it" {
   set_time_limit(120s)
   for code in 0x20..0x800 {
@@ -20,6 +33,7 @@ test "each character of one or two bytes is written as the library writes it" {
     if char.is_unsafe_to_print() { continue }
     for cell in ["{char}a", "a{char}", "a{char}b", "a {char} b", "a,{char}b", "a{char}-1"] {
       expect_library_row(["A", cell, "z"])
+      expect_library_names(["A", cell, "z"])
     }
   }
 }
@@ -46,15 +60,18 @@ test "so is any row" (cells: u8) {
     "x".repeat(29),
   ]
   for _ in 0..20 {
-    expect_library_row(List.filled_by(1 + cells % 4, _ => {
+    row = List.filled_by(1 + cells % 4, _ => {
       List.filled_by(1 + Sim.below(6), _ => sim.one_of(pieces)).join("")
-    }))
+    })
+
+    expect_library_row(row)
+    expect_library_names(row)
   }
 }
 
 // Returns the cells as a spreadsheet gets them.
 fn first_cells(numbers: [Text]) -> List<Text> {
-  cells = FirstCells(numbers.map(number => number.bytes))
+  cells = NameCells(numbers.map(number => number.bytes))
   List.filled_by(numbers.size, at => {
     var out = List<u8>()
     _ = cells.begin_row(edit out, at)

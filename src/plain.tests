@@ -250,8 +250,20 @@ fn conflicts_in(court: PlainCourt, deadlines: [Deadline]) -> List<Conflict> {
   early + crossing + closed + against + past + reaching
 }
 
-fn sheet_row(cells: [Text]) -> Text {
-  var sheet = csv.Writer.for_people(',', [:words])
+// The columns that are marked are `case`, `filing` and `moved_by`.
+const change_formats: List<csv.ColumnFormat> = [
+  :words,
+  :words,
+  :general,
+  :general,
+  :general,
+  :words,
+]
+
+const conflict_formats: List<csv.ColumnFormat> = [:words, :words]
+
+fn sheet_row(formats: List<csv.ColumnFormat>, cells: [Text]) -> Text {
+  var sheet = csv.Writer.for_people(',', formats)
   for cell in cells { sheet.write_cell(cell) }
   sheet.take_text()
 }
@@ -288,7 +300,7 @@ pub fn results(files: CourtFiles, text: Str) -> Results {
       (rule, steps) = (count.moved_by(), sentences(court, count))
       notices.add("\n{deadline.filing} is now due on {now}. {rule} moved it from {was}.\n")
       notices.add("  {steps.join("\n  ")}\n")
-      changes.add(sheet_row([
+      changes.add(sheet_row(change_formats, [
         number,
         deadline.filing,
         "{deadline.line}",
@@ -308,7 +320,14 @@ pub fn results(files: CourtFiles, text: Str) -> Results {
       Conflict { deadline, label, explanation } = conflict
       (line, date) = ("{deadline.line}", "{deadline.now}")
       notices.add("  {explanation}\n")
-      conflicts.add(sheet_row([number, deadline.filing, line, date, label, explanation]))
+      conflicts.add(sheet_row(conflict_formats, [
+        number,
+        deadline.filing,
+        line,
+        date,
+        label,
+        explanation,
+      ]))
     }
 
     notices.add("\nClerk of the Court\n\u{c}")

@@ -1,7 +1,6 @@
 // The lists that clerks open in a spreadsheet.
-import ./cells { FirstCells }
+import ./cells { NameCells }
 import ./findings { ListedChange, ListedConflict }
-import ./names { Id }
 import ./wording { Wording }
 
 // Excel needs the byte-order mark to read UTF-8.
@@ -9,40 +8,32 @@ pub const changes_header = "\u{feff}case,filing,line,old_date,new_date,moved_by,
 pub const conflicts_header = "\u{feff}case,filing,line,date,conflict,explanation\r\n"
 
 pub fn add_change_rows(edit out: List<u8>, wording: Wording, changes: [ListedChange]) {
-  (numbers, positions) = case_cells(wording, changes.map(change => change.case))
+  numbers = NameCells(changes.map(change => wording.docket.cases.name(change.case)))
+  filings = NameCells(changes.map(change => wording.docket.filings.name(change.filing)))
+  citations = NameCells(changes.map(change => wording.moved_by(change.recount).bytes))
   for at, change in changes {
-    var row = numbers.begin_row(edit out, positions[at])
+    var row = numbers.begin_row(edit out, at)
     recount = change.recount
-    row.add(edit out, (edit cell) => cell.extend(wording.docket.filings.name(change.filing)))
+    row.add_name(edit out, filings, at)
     row.add_safe(edit out, (edit cell) => cell.extend_number(change.line, 10))
     row.add_safe(edit out, (edit cell) => wording.add_date(edit cell, recount.was.due))
     row.add_safe(edit out, (edit cell) => wording.add_date(edit cell, recount.now.due))
-    row.add(edit out, (edit cell) => cell.extend(wording.moved_by(recount)))
+    row.add_name(edit out, citations, at)
     row.add(edit out, (edit cell) => wording.add_explanation(edit cell, recount, " "))
     out.extend("\r\n")
   }
 }
 
 pub fn add_conflict_rows(edit out: List<u8>, wording: Wording, conflicts: [ListedConflict]) {
-  (numbers, positions) = case_cells(wording, conflicts.map(conflict => conflict.case))
+  numbers = NameCells(conflicts.map(conflict => wording.docket.cases.name(conflict.case)))
+  filings = NameCells(conflicts.map(conflict => wording.docket.filings.name(conflict.filing)))
   for at, conflict in conflicts {
-    var row = numbers.begin_row(edit out, positions[at])
-    row.add(edit out, (edit cell) => cell.extend(wording.docket.filings.name(conflict.filing)))
+    var row = numbers.begin_row(edit out, at)
+    row.add_name(edit out, filings, at)
     row.add_safe(edit out, (edit cell) => cell.extend_number(conflict.line, 10))
     row.add_safe(edit out, (edit cell) => wording.add_date(edit cell, conflict.dates.now))
     row.add_safe(edit out, (edit cell) => cell.extend(conflict.kind.label))
     row.add(edit out, (edit cell) => wording.add_conflict(edit cell, conflict))
     out.extend("\r\n")
   }
-}
-
-// Returns a cell for each run of rows of one case, and the position of each row's.
-fn case_cells(wording: Wording, cases: [Id]) -> (FirstCells, List<Size>) {
-  var numbers = List<[u8]>(), positions = List<Size>.filled(cases.size, 0)
-  for at, case in cases {
-    if at == 0 or case != cases[at - 1] { numbers.push(wording.docket.cases.name(case)) }
-    positions[at] = numbers.size - 1
-  }
-
-  (FirstCells(numbers), positions)
 }
