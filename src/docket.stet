@@ -126,10 +126,6 @@ fn Draft.add(edit self, take chunk: Chunk, portions: Portions) {
   @docket.add(chunk, portions)
 }
 
-spec fn Docket.spelling_at(self, place: Place) -> Text {
-  plain_spelling(@cases.name_of(@case_at(place)))
-}
-
 pub fn Draft.finish(take self) -> Docket {
   claim succeeds == (old @mistakes.messages.is_empty() and not has_look_alikes(old @docket.cases))
   claim if succeeds { result.keeps_rows(old @docket) }
@@ -143,7 +139,8 @@ pub fn Draft.finish(take self) -> Docket {
       every b: Place {
         if result.has_row(a)
             and result.has_row(b)
-            and result.spelling_at(a) == result.spelling_at(b) {
+            and plain_spelling(result.cases.name_of(result.case_at(a)))
+              == plain_spelling(result.cases.name_of(result.case_at(b))) {
           result.case_at(a) == result.case_at(b)
         }
       }

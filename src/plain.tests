@@ -75,7 +75,8 @@ fn deadline_in(court: PlainCourt, row: Row, line: Size) -> (Deadline, Bool) {
 fn parts_of(number: Str) -> List<Text> {
   var parts: List<Text> = [""]
   for char in number.lower_ascii().chars {
-    if not trimmed("{char}").is_empty() and not "-‐‑‒–—―−".contains("{char}") {
+    is_dash = char == '-' or 0x2010 <= Int(char) <= 0x2015 or Int(char) == 0x2212
+    if not is_dash and not trimmed("{char}").is_empty() {
       parts[parts.size - 1].push_char(char)
     } else if parts.size == 1 or parts.last() != "" {
       parts.push("")

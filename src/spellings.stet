@@ -10,7 +10,6 @@ pub fn plain_spelling(number: [u8]) -> Text {
   for char in (number.utf8() else panic("a name is text")).chars {
     is_gap = is_space_or_dash(char)
     if not is_gap { plain.push_char(char.lower_ascii()) } else if not is_in_gap { plain.push('-') }
-
     is_in_gap = is_gap
   }
 
@@ -33,14 +32,19 @@ pub spec fn has_look_alikes(cases: Names) -> Bool {
 // `first` is the earliest of the cases that look like `case`.
 pub data LookAlike { case: Id, first: Id }
 
+// Fewer cases take less time than starting the cores.
+const least_cases_to_hash = 1024
+
 pub fn look_alikes_in(cases: Names) -> List<LookAlike> {
   claim result.is_empty() == not has_look_alikes(cases)
 
   ids = cases.ids()
 
   // A good docket is cleared by its hashes, which takes a fraction of the time and memory.
-  hashes = parallel.map(ids, id => Int(Key(plain_spelling(cases.name(id))).hash >> 1))
-  if are_distinct(hashes) { return [] }
+  if ids.size >= least_cases_to_hash {
+    hashes = parallel.map(ids, id => Int(Key(plain_spelling(cases.name(id))).hash >> 1))
+    if are_distinct(hashes) { return [] }
+  }
 
   var firsts = Map<Text, Id>(), found = List<LookAlike>()
   for done, case in ids {

@@ -12,6 +12,7 @@ from datetime import date, timedelta
 from functools import cache
 
 CASES, FILINGS = 100_000, 5
+CASES_HEADER = "case,filing,rule,start,period,delivery,fixed,answers"
 TODAY = date(2027, 1, 14)
 KINDS = ["weekends", "holidays", "closures"]
 STEP = {"forward": timedelta(1), "backward": timedelta(-1)}
@@ -76,7 +77,7 @@ def moved_by(count):
 
 
 def write_sheet(name, header, rows):
-    with open(f"court/{name}", "w", newline="") as file:
+    with open(f"court/{name}", "w", newline="", encoding="utf-8") as file:
         csv.writer(file).writerows([header.split(","), *rows])
 
 
@@ -146,6 +147,23 @@ def check_notices(rows, change_sheet, conflict_sheet):
         assert [line.strip() for line in bottom.splitlines()] == conflicts, notice
 
 
+def check_look_alikes(rows):
+    """Adds a few rows that spell a case in another way, and expects just those to be listed."""
+    added, expected = [], []
+    for case, *_ in rng.sample(rows, 3):
+        spelling = case.lower().replace("-", " \u2013 ", 1)
+        first_line = next(line for line, row in enumerate(rows, 2) if row[0] == case)
+        line = len(rows) + len(added) + 2
+        added.append((spelling, "Hearing", None, None, None, None, TODAY, None))
+        expected.append(f'cases.csv: line {line}: case "{spelling}" looks like "{case}" on line {first_line}')
+    write_sheet("cases.csv", CASES_HEADER, rows + added)
+
+    command = [os.environ["PROGRAM"], "court", "--today", str(TODAY), "--out", "refused"]
+    outcome = subprocess.run(command, capture_output=True, encoding="utf-8")
+    assert outcome.returncode == 1 and not os.path.exists("refused")
+    assert outcome.stderr.splitlines() == [*expected, "deadlines: nothing was written"], outcome.stderr
+
+
 def main():
     rows, changes, conflicts = [], [], []
     for number in range(CASES):
@@ -159,7 +177,7 @@ def main():
     write_sheet("holidays.csv", "date,name", [(day, "Holiday") for day in sorted(HOLIDAYS)])
     closures = [(day, day, "Storm", "new" if day in NEW else "earlier") for day in sorted(EARLIER | NEW)]
     write_sheet("closures.csv", "first,last,name,status", closures)
-    write_sheet("cases.csv", "case,filing,rule,start,period,delivery,fixed,answers", rows)
+    write_sheet("cases.csv", CASES_HEADER, rows)
 
     start = time.monotonic()
     subprocess.run([os.environ["PROGRAM"], "court", "--today", str(TODAY), "--out", "results"], check=True)
@@ -171,6 +189,7 @@ def main():
     for row in change_sheet + conflict_sheet:
         assert rows[int(row["line"]) - 2][:2] == (row["case"], row["filing"]), row
     check_notices(rows, change_sheet, conflict_sheet)
+    check_look_alikes(rows)
 
 
 main()
