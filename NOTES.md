@@ -1,11 +1,7 @@
 # Notes
 
 ## Open questions
-- **What is a conflict with a judge's date?** SPEC.md doesn't say, so the program errs toward reporting. It reports a fixed date that is on a closed day, any deadline of the same case that moves onto, off or across it, and a fixed date whose own count has moved to some other day.
-- **Should a closure make a deadline earlier?** A count that runs backward can move to a day that has already gone by. The program follows the clerks' rule, and reports that as a conflict.
-- **Should a reply move with the filing that it answers?** Its starting day stays as it's written. If a brief moves from the 12th to the 14th, a reply that's due 7 days after the 12th loses two days, and nothing is reported. It could be recounted, or listed as a conflict.
-- **Should a consolidated case get a row for each pair that crosses?** It does, so 2,000 deadlines that move onto 2,000 hearings of one case give 4,000,000 conflicts and 1 GB of results. They could be grouped by day.
-- **Are periods ever in months or hours?** They're taken to be whole days.
+- **Should days for delivery count as a period in `reaches starting day`?** They don't. A paper with a period of 0 and 2 days for mail can move onto the day that it's counted from, and is listed as a change but not as that conflict.
 
 ## Rules that must always hold
 1. Every date is the one that I'd find by counting days one at a time.
@@ -25,6 +21,8 @@
 - A rule that skips only closures skips every day of one, including its weekends.
 - The rule that moved a date is that of the stage at which the old and new counts part for good.
 - A reply that's due on the same day as its filing isn't a conflict.
+- A count that runs backward keeps its new date, even if that has already passed.
+- A deadline gets a conflict for each judge's date that it crosses, however many its case has.
 - An early reply or a judge's date on a closed day is reported even if the new closures didn't cause it, and its case gets a notice.
 - One bad row stops the whole run. All of a file's bad rows are listed, as far as any broken CSV. Once the rows are right, look-alike case numbers are listed, then bad `answers`, and then counts that leave the calendar.
 - `--today`, a starting day, a judge's date and a new closure's first day have to be within the calendar. Other holidays and closure days outside it are ignored.

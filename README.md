@@ -41,7 +41,7 @@ Copy [example/](example), whose court and rules are made up, and edit its four f
 | Column | What it holds |
 |-|-|
 | `case`, `filing` | The case's number, and what's due |
-| `rule`, `start`, `period`, `delivery` | How to count it. The period is in days. All four may be empty if the date is fixed |
+| `rule`, `start`, `period`, `delivery` | How to count it. The period is in whole days. All four may be empty if the date is fixed |
 | `fixed` | A date that a judge fixed, if any. List hearings this way too, so that they're checked |
 | `answers` | For a reply, the filing of the same case that it answers, if that's still open |
 
@@ -84,13 +84,13 @@ The proofs start once the rows of the four files have been parsed. They end with
 **Only tested:**
 
 - Reading: cutting cases.csv into chunks and handing each to the docket, parsing the four files, finding a row's rule by its name, accepting good rows and refusing bad ones, and which rows are listed for look-alikes.
-- Writing: going through every batch, stopping the run if one is refused, handing its lists between the cores, wording them, including the citation in `moved_by`, and quoting the sheets' cells.
+- Writing: going through every batch, stopping the run if one is refused, handing its lists between the cores, wording them, including the citation in `moved_by`, and quoting and marking the sheets' cells.
 - That no change or conflict is listed twice, and that cases come in the docket's order.
 - That the folder appears whole or not at all, by simulated crashes and disk failures.
 
-src/plain.tests is a plain version of the whole command, with its own reading of the court's files and its own day-by-day count. It shares only record types and src/input.stet, which takes rows from the CSV library and checks names. The tests compare the two, byte for byte, on generated courts and dockets. Other tests add spaces, empty rows and columns to the program's sheets alone, and expect the same notices. test/large.py checks the built program's dates, `moved_by`, lines and conflicts for 500,000 deadlines against another such count, and each notice against the sheets.
+src/plain.tests is a plain version of the whole command, with its own reading of the court's files and its own day-by-day count. It shares only record types and src/input.stet, which takes rows from the CSV library and checks names. The tests compare the two, byte for byte, on generated courts and dockets. Other tests add spaces, empty rows and columns to the program's sheets alone, and expect the same notices. test/large.py checks the built program's dates, `moved_by`, lines and conflicts for 500,000 deadlines against another such count, and each notice against the sheets. Then it adds look-alikes, and expects them to be refused.
 
-**Checked at run time:** indexes and sums that aren't proved safe, that each row has a count or a judge's date, and that a chunk and its links fit the space that's set aside for them. It isn't proved that none can fail. If one does, the program exits with 101 and there are no results, though a hidden unfinished folder may stay until the next run.
+**Checked at run time:** indexes and sums that aren't proved safe, that each name is UTF-8, that each row has a count or a judge's date, and that a chunk and its links fit the space that's set aside for them. It isn't proved that none can fail. If one does, the program exits with 101 and there are no results, though a hidden unfinished folder may stay until the next run.
 
 ## Speed
 
