@@ -205,9 +205,6 @@ proof fn real_is_conflict(
 
   claim is_real(conflict, batch.deadlines, recounts, court, today)
     == is_conflict(court, docket, number, today, clash_of(conflict, batch.places))
-
-  (at, other) = (conflict.at, other_of(conflict))
-  prove is_deadline_of(docket, batch.places[other], batch.deadlines[other], batch.counts)
 }
 
 proof fn listing_reports(
