@@ -1,7 +1,7 @@
 # Notes
 
 ## Open questions
-- **Should days for delivery count as a period in `reaches starting day`?** They don't. A paper with a period of 0 and 2 days for mail can move onto the day that it's counted from, and is listed as a change but not as that conflict.
+- **Should a header that nearly spells `reset_from` be refused?** It isn't. The column is optional and other columns are ignored, so under `reset from` or `reset_form` the resets go unseen, with no warning.
 
 ## Rules that must always hold
 1. Every date is the one that I'd find by counting days one at a time.
@@ -9,24 +9,31 @@
 3. A date that a judge fixed is never moved.
 4. A conflict with a judge's date is always reported.
 5. A reply that falls due before the filing it answers is always reported.
-6. Every date that changed is listed and gets a notice, which names the rule that moved it.
+6. Every calculated date that changed is listed and gets a notice, which names the rule that moved it.
 7. I never get a partial set of results, and nothing of mine is overwritten.
 8. No conflict is missed because a case number was written in other capitals, or with other spaces or dashes between its parts.
 9. If a closure moves a deadline that has a period above 0 onto or beyond the day that it's counted from, I'm always told.
+10. A deadline that's counted from another has the date that I'd find by counting one day at a time along its whole chain, whatever the order of the rows.
+11. If a reset changes a deadline's place against a judge's date, I'm always told.
+12. A docket that doesn't use `counted_from` or `reset_from` gives the same results as before there were such columns.
 
 ## Other rules
-- An old date is calculated from the calendar without the new closures. It isn't read from the docket.
-- A starting day never moves, even if it's closed or is the date of another deadline that moved.
-- A period of 0 days ends on its starting day, and then rolls like any other.
+- An old date is calculated from the calendar without the new closures. It isn't read from the docket, except that a judge's date that was reset has its `reset_from`.
+- A `reset_from` may be before, on or after its `fixed`. If they're the same, the date stayed, but the notice still doesn't say that no judge's date has been moved.
+- A `start` never moves, even if it's closed or is the date of another deadline that moved. Only `counted_from` follows a filing, and `answers` doesn't.
+- A period of 0 days ends on its starting day, and then rolls like any other. Days for delivery aren't a period, so it's never listed as `reaches starting day`.
 - A rule that skips only closures skips every day of one, including its weekends.
-- The rule that moved a date is that of the stage at which the old and new counts part for good.
+- The rule that moved a date is that of the stage at which the old and new counts part for good. That's the period if they never meet.
 - A reply that's due on the same day as its filing isn't a conflict.
 - A count that runs backward keeps its new date, even if that has already passed.
-- A deadline gets a conflict for each judge's date that it crosses, however many its case has.
+- A deadline gets a conflict for each judge's date that it crosses, however many its case has, in the order of their new dates.
+- An early reply "was also so before the closure" if it was early by the two old dates, which are before any reset too.
 - An early reply or a judge's date on a closed day is reported even if the new closures didn't cause it, and its case gets a notice.
-- One bad row stops the whole run. All of a file's bad rows are listed, as far as any broken CSV. Once the rows are right, look-alike case numbers are listed, then bad `answers`, and then counts that leave the calendar.
-- `--today`, a starting day, a judge's date and a new closure's first day have to be within the calendar. Other holidays and closure days outside it are ignored.
-- Spaces of any kind around a cell are dropped, even no-break and zero-width ones. Apart from the search for look-alike case numbers, names are then compared exactly. They can't have control characters. Filings of one case may share a name, unless a reply answers that name.
-- Every column has to be in the header just once, in any order or case. Other columns and empty rows are ignored.
+- One bad row stops the whole run. All of a file's bad rows are listed, as far as any broken CSV. Once the rows are right, look-alike case numbers are listed, then bad `answers`, then bad `counted_from` in line order, and then counts that leave the calendar.
+- A bad row gets one message. A misplaced `counted_from` comes before a misplaced `reset_from`, and that before an incomplete count.
+- A row isn't listed because of a mistake in the one that it's counted from. So its own count isn't checked until that one has both of its dates, which a judge's date always has.
+- `--today`, a starting day, a judge's date, a `reset_from` and a new closure's first day have to be within the calendar. Other holidays and closure days outside it are ignored.
+- Spaces of any kind around a cell are dropped, even no-break and zero-width ones. Apart from the search for look-alike case numbers, names are then compared exactly. They can't have control characters. Filings of one case may share a name, unless an `answers` or a `counted_from` gives that name.
+- Every column has to be in the header just once, in any order or case, but `counted_from` and `reset_from` may be left out. Other columns and empty rows are ignored.
 - Cases are reported in the order in which they first appear. `line` is the deadline's line in cases.csv.
 - The two sheets are for spreadsheets, so a `'` is put before a cell that would run as a formula, or a `case`, `filing` or `moved_by` that would be changed into a number or a date, such as 007, 3.1300 or DEC-2026. Only English months are known.
