@@ -20,7 +20,14 @@ pub fn Basis.count(self) -> Size? {
 }
 
 // `answers` is a position among the batch's deadlines.
-pub data Deadline { case: Id, line: Size, filing: Id, basis: Basis, answers: Size? = none }
+pub data Deadline {
+  case: Id,
+  line: Size,
+  filing: Id,
+  basis: Basis,
+  reset_from: Day? = none,
+  answers: Size? = none,
+}
 
 // A case's deadlines are those from `start` up to `end` in its batch.
 data Case { start: Size, end: Size }
@@ -64,6 +71,7 @@ pub spec fn is_deadline_of(
   deadline.case == docket.case_at(place)
     and deadline.line == row.line
     and deadline.filing == row.filing
+    and deadline.reset_from == row.reset_from
     and match deadline.basis {
       :counted(at) => row.fixed is none and at < counts.size and count_in(row) == counts[at]
       :fixed(day, some(at)) => row.fixed == day and at < counts.size and count_in(row) == counts[at]
@@ -146,7 +154,8 @@ pub fn gather(docket: Docket, batch: Size) -> Batch {
 
     row = rows[position]
     (case, count) = (numbers[owners[position]], counts.size)
-    deadlines.push(Deadline { case, line: row.line, filing: row.filing, basis: :counted(count) })
+    Row { line, filing, reset_from, .. } = row
+    deadlines.push(Deadline { case, line, filing, basis: :counted(count), reset_from })
     if row.fixed is some(day) {
       deadlines[at].basis = :fixed(day, if row.start is none { none } else { count })
     } else if row.start is none {

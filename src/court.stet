@@ -108,7 +108,7 @@ HolidayRow is csv.Csv
 
 pub fn read_holidays(text: Str) -> List<Closing> {
   var holidays = List<Closing>()
-  each_row<HolidayRow>(text, (take row, _) => {
+  each_row<HolidayRow>(text, [], (take row, _) => {
     day = day_of(row.date)
     holidays.push(Closing { name: row.name, days: Span { first: day, last: day } })
   })
@@ -126,7 +126,7 @@ ClosureRow is csv.Csv
 
 pub fn read_closures(text: Str, rulebook: Rulebook) -> Closures {
   var closures = Closures {}
-  each_row<ClosureRow>(text, (take row, _) => {
+  each_row<ClosureRow>(text, [], (take row, _) => {
     first = if row.status is :new { rulebook.known_day(row.first) } else { day_of(row.first) }
     last = day_of(row.last)
     if last < first { fail BadRow { message: "the closure ends before it begins" } }

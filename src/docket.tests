@@ -1,5 +1,5 @@
 import ./court { read_rules }
-import ./fixtures { cases_with, docket_of, rules_json }
+import ./fixtures { cases_with, docket_of, full_cases_with, rules_json }
 import ./input { Mistakes }
 
 expect docket_of([]).size == 0 and docket_of([]).batch_count() == 0
@@ -59,4 +59,11 @@ test "a repeated column can't hide the judges' dates" {
     text.replace("answers", "answers,Fixed"),
     read_rules(rules_json),
   ) fails Mistakes { messages: ["line 1: the header repeats fixed"] }
+}
+
+test "nor can an optional column be repeated" {
+  expect read_docket(
+    full_cases_with([]).replace("answers", "answers,Reset_From"),
+    read_rules(rules_json),
+  ) fails Mistakes { messages: ["line 1: the header repeats reset_from"] }
 }

@@ -48,9 +48,11 @@ pub data ListedConflict {
   cause: Stage = :period,
 }
 
+// `reset_cases` are those that have a row with a `reset_from`.
 pub type Findings {
   pub readonly changes: List<ListedChange>,
   pub readonly conflicts: List<ListedConflict>,
+  pub readonly reset_cases: Set<Id>,
 }
   // Both lists are in the order of their cases' ids.
   claim every j in 0..@changes.size {
@@ -266,7 +268,8 @@ pub fn findings_of(court: Court, docket: Docket, batch_number: Size, today: Day)
   found = conflicts_in(deadlines, recounts, court, today)
   conflicts = found.map(conflict => listed(deadlines, recounts, conflict))
   proof conflicts_are_rows(court, docket, batch_number, today, batch, recounts, found, conflicts)
-  Findings { changes, conflicts }
+  resets = deadlines.filter(deadline => deadline.reset_from is not none)
+  Findings { changes, conflicts, reset_cases: Set.of(resets.map(deadline => deadline.case)) }
 }
 
 fn listed(deadlines: [Deadline], recounts: [Recount], conflict: Conflict) -> ListedConflict {

@@ -71,6 +71,11 @@ pub fn cases_with(rows: [Str]) -> Text {
   "case,filing,rule,start,period,delivery,fixed,answers\n{rows.join("\n")}"
 }
 
+// The same, with the two optional columns.
+pub fn full_cases_with(rows: [Str]) -> Text {
+  "case,filing,rule,start,period,delivery,fixed,answers,counted_from,reset_from\n{rows.join("\n")}"
+}
+
 pub fn docket_of(rows: [Str]) -> Docket { read_docket(cases_with(rows), read_rules(rules_json)) }
 
 pub data Revision { deadlines: List<Deadline>, recounts: List<Recount> }

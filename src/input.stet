@@ -34,10 +34,14 @@ pub fn Mistakes.fail_if_any(take self) {
 pub data BadRow { message: Text }
 
 // Passes each row of a CSV file to `handle`, with its line number. It carries on past a bad row,
-// and then fails with all of them.
-pub fn each_row<T: csv.Csv + Owned>(text: Str, handle: fn(take T, Size) fails BadRow) {
+// and then fails with all of them. The header may lack the `optional` columns.
+pub fn each_row<T: csv.Csv + Owned>(
+  text: Str,
+  optional: [Str],
+  handle: fn(take T, Size) fails BadRow,
+) {
   var mistakes = Mistakes {}
-  _ = read_rows<T>(text, 0, edit mistakes, handle)
+  _ = read_rows<T>(text, optional, 0, edit mistakes, handle)
   mistakes.fail_if_any()
 }
 
@@ -45,19 +49,20 @@ pub fn each_row<T: csv.Csv + Owned>(text: Str, handle: fn(take T, Size) fails Ba
 // Returns false if it had to stop, so that the rest of the file can't be read either.
 pub fn read_rows<T: csv.Csv + Owned>(
   text: Str,
+  optional: [Str],
   lines_before: Size,
   edit mistakes: Mistakes,
   handle: fn(take T, Size) fails BadRow,
 ) -> Bool {
   claim result or not mistakes.messages.is_empty()
 
-  sheet = tidied(text, csv.column_names<T>())
+  sheet = tidied(text, csv.column_names<T>(), optional)
   {
     var reader = csv.named_reader(sheet.text, ',')
     for own_line in sheet.lines {
       _ = reader.next()
       line = lines_before + own_line
-      handle(decoded<T>(reader), line) catch e { mistakes.add(line, e.message) }
+      handle(decoded<T>(reader, optional), line) catch e { mistakes.add(line, e.message) }
     }
   } catch _ {
     panic("the library reads what it wrote")
@@ -68,8 +73,8 @@ pub fn read_rows<T: csv.Csv + Owned>(
   false
 }
 
-fn decoded<T: csv.Csv + Owned>(reader: csv.Reader) -> T {
-  reader.decode<T>() catch e {
+fn decoded<T: csv.Csv + Owned>(reader: csv.Reader, optional: [Str]) -> T {
+  reader.decode<T>(csv.RecordOptions { allow_missing: optional }) catch e {
     hint = if e.hint.is_empty() { "" } else { " ({e.hint})" }
     fail BadRow { message: "{e.column} {e.message}{hint}" }
   }
@@ -83,13 +88,13 @@ data TidySheet { text: Text, lines: List<Size>, broken: Broken? }
 
 // Writes a sheet out again with just these columns, trimmed cells and no empty rows. The library
 // only decodes rows that it has read itself, and its own trimming only knows ASCII.
-fn tidied(text: Str, columns: [Text]) -> TidySheet {
+fn tidied(text: Str, columns: [Text], optional: [Str]) -> TidySheet {
   var writer = csv.Writer.for_programs(','), lines = List<Size>()
-  writer.write_row(columns)
   broken: Broken? = {
     var reader = csv.reader(text, ',')
-    names = read_header(edit reader, columns)
+    names = read_header(edit reader, columns, optional)
     positions = columns.filter_map(name => names.find(name))
+    writer.write_row(positions.map(at => names[at]))
     while next_row(edit reader) {
       if reader.row.size != names.size {
         fail csv.ParseError { line: reader.line, kind: :wrong_cell_count }
@@ -111,14 +116,15 @@ fn tidied(text: Str, columns: [Text]) -> TidySheet {
   TidySheet { text: writer.take_text(), lines, broken }
 }
 
-// Returns the names of all of a sheet's columns. Each of the `wanted` has to be there just once.
-pub fn read_header(edit reader: csv.Reader, wanted: [Text]) -> List<Text> {
+// Returns the names of all of a sheet's columns. Each of the `wanted` has to be there just once,
+// or may be left out if it's `optional`.
+pub fn read_header(edit reader: csv.Reader, wanted: [Text], optional: [Str]) -> List<Text> {
   var names = List<Text>(), line: Size = 1
   if next_row(edit reader) {
     (names, line) = (reader.row.map(name => trimmed(name).lower_ascii()), reader.line)
   }
 
-  missing = wanted.filter(name => not names.has(name))
+  missing = wanted.filter(name => not names.has(name) and not optional.has(name))
   if not missing.is_empty() {
     fail Broken { line, reason: "the header lacks {missing.join(", ")}" }
   }

@@ -5,7 +5,8 @@ import server/scenarios {
   CommandResult, check_all_or_nothing, check_concurrent, run_command, write_file,
 }
 import ./fixtures {
-  cases_csv, cases_with, closures_csv, contrary_rules_json, harbor_files, holidays_csv, rules_json,
+  cases_csv, cases_with, closures_csv, contrary_rules_json, full_cases_with, harbor_files,
+  holidays_csv, rules_json,
 }
 import ./plain
 import ./plain_court { CourtFiles }
@@ -190,6 +191,36 @@ test "but not if it stops short, has no period, didn't move or is a judge's date
   with_contrary_rules(rows, () => {
     expect run_command(command)
       == CommandResult { stdout: "4 deadlines checked, 2 changed, 0 conflicts\n" }
+  })
+}
+
+test "a reset needs a judge's date, and has to be from a date within the calendar" with scenarios {
+  rows = [
+    "CV-1,Brief,after-service,2026-12-30,21,hand,,,,2027-01-13",
+    "CV-1,Hearing,,,,,,,,2027-01-13",
+    "CV-1,Hearing,,,,,2027-01-27,,,2026-01-13",
+    "CV-1,Hearing,,,,,2027-01-27,,,2027-01-13",
+  ]
+  expect_refused(full_cases_with(rows), [
+    "line 2: give reset_from only with a fixed date",
+    "line 3: give reset_from only with a fixed date",
+    "line 4: 2026-01-13 is outside the calendar in rules.json (2026-11-01 to 2027-06-30)",
+  ])
+}
+
+test "only a case that has no reset is told that no judge's date has been moved" with scenarios {
+  rows = [
+    "CV-1,Hearing,,,,,2027-01-13,,,",
+    "CV-1,Trial,,,,,2027-02-03,,,{each("2027-02-01", "2027-02-03")}",
+    "CV-2,Hearing,,,,,2027-01-13,,,",
+  ]
+  with_example(() => {
+    write_file("court/cases.csv", full_cases_with([rows.join("\n")]))
+    expect run_command(command).exit_code == 0
+    expect result_file("notices.txt").lines().filter(line => line.starts_with("The following")) == [
+      "The following may need an order of the court.",
+      "The following may need an order of the court. No date fixed by a judge has been moved.",
+    ]
   })
 }
 

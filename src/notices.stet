@@ -8,8 +8,8 @@ import ./wording { Wording }
 const page_break = "\u{c}"
 const ending = "\nClerk of the Court\n{page_break}"
 
-const before_conflicts =
-  "\nThe following may need an order of the court. No date fixed by a judge has been moved.\n"
+const before_conflicts = "\nThe following may need an order of the court."
+const none_reset = " No date fixed by a judge has been moved."
 
 data Notice { case: Id, changes: [ListedChange], conflicts: [ListedConflict] }
 
@@ -93,7 +93,12 @@ pub fn add_notices(edit out: List<u8>, wording: Wording, findings: Findings) {
     out.extend(closures)
     for change in notice.changes { add_change(edit out, wording, change) }
 
-    if not notice.conflicts.is_empty() { out.extend(before_conflicts) }
+    if not notice.conflicts.is_empty() {
+      out.extend(before_conflicts)
+      if not findings.reset_cases.has(notice.case) { out.extend(none_reset) }
+      out.push('\n')
+    }
+
     for conflict in notice.conflicts {
       out.extend("  ")
       wording.add_conflict(edit out, conflict)

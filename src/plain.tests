@@ -89,7 +89,7 @@ fn parts_of(number: Str) -> List<Text> {
 fn read_cases(court: PlainCourt, text: Str) -> Map<Text, List<Deadline>> {
   var cases = Map<Text, List<Deadline>>(), lines_off_calendar = Set<Size>()
   var firsts = Map<List<Text>, (Text, Size)>(), look_alikes = Mistakes {}
-  each_row<Row>(text, (take row, line) => {
+  each_row<Row>(text, [], (take row, line) => {
     (first, first_line) = firsts.get_or_insert(parts_of(row.case), (row.case, line))
     if row.case != first {
       look_alikes.add(line, "case \"{row.case}\" looks like \"{first}\" on line {first_line}")

@@ -18,9 +18,12 @@ pub data CaseRow {
   delivery: Text?,
   fixed: Date?,
   answers: Text?,
+  reset_from: Date?,
 }
 
 pub CaseRow is csv.Csv
+
+pub const optional_columns: [Str] = ["reset_from"]
 
 // `filing` and `answers` are positions among the chunk's names of filings, the first of which is
 // empty. A row has a judge's date, a count from `start`, or both.
@@ -29,6 +32,7 @@ pub data Row {
   filing: Size,
   answers: Size,
   fixed: Day? = none,
+  reset_from: Day? = none,
   start: Day? = none,
   method: Size = 0,
   period: Period = 0,
@@ -43,16 +47,17 @@ pub type Place = Size
 // calendar and stands for none. Lines are stored less their row's position, so that they're all
 // the same unless a line is skipped. The last column is a link to a place, at first the row's own.
 // `listed` has the rows that were put in.
-pub type Rows { pub readonly listed: ProofOnly<List<Row>>, day_zero: Int, table: Packed<8> }
+pub type Rows { pub readonly listed: ProofOnly<List<Row>>, day_zero: Int, table: Packed<columns> }
   claim are_stored(@listed, @day_zero, @table.rows)
 
-const link_column = 7
+const columns = 9
+const link_column = columns - 1
 
 spec fn is_stored_day(day: Day?, day_zero: Int, stored: Int) -> Bool {
   if day is some(given) { stored == given - day_zero and stored != 0 } else { stored == 0 }
 }
 
-spec fn are_stored(rows: [Row], day_zero: Int, stored: [[Int; 8]]) -> Bool {
+spec fn are_stored(rows: [Row], day_zero: Int, stored: [[Int; columns]]) -> Bool {
   stored.size == rows.size and every at, row in rows {
     stored[at][0] == row.line - at
       and stored[at][1] == row.filing
@@ -61,6 +66,7 @@ spec fn are_stored(rows: [Row], day_zero: Int, stored: [[Int; 8]]) -> Bool {
       and is_stored_day(row.start, day_zero, stored[at][4])
       and stored[at][5] == row.period
       and is_stored_day(row.fixed, day_zero, stored[at][6])
+      and is_stored_day(row.reset_from, day_zero, stored[at][7])
   }
 }
 
@@ -77,12 +83,13 @@ pub inline fn Rows.size(self) -> Size {
 pub inline fn Rows.get(self, at: Size) -> Row {
   claim at < @listed.size and result == @listed[at]
 
-  [line, filing, answers, method, start, period, fixed, _] = @table.row(at)
+  [line, filing, answers, method, start, period, fixed, reset_from, _] = @table.row(at)
   Row {
     line: line + at,
     filing,
     answers,
     fixed: if fixed == 0 { none } else { i32(@day_zero + fixed) },
+    reset_from: if reset_from == 0 { none } else { i32(@day_zero + reset_from) },
     start: if start == 0 { none } else { i32(@day_zero + start) },
     method,
     period: i32(period),
@@ -157,9 +164,13 @@ pub data NotUtf8 {}
 pub fn decode_chunk(rulebook: Rulebook, header: [u8], piece: Piece) -> Chunk {
   text = concat([header, piece.text]).into_text() else fail NotUtf8 {}
   var builder = ChunkBuilder(rulebook.known, piece), mistakes = Mistakes {}
-  is_whole = read_rows<CaseRow>(text, piece.lines_before, edit mistakes, (take row, line) => {
-    builder.add_decoded(rulebook, row, line)
-  })
+  is_whole = read_rows<CaseRow>(
+    text,
+    optional_columns,
+    piece.lines_before,
+    edit mistakes,
+    (take row, line) => builder.add_decoded(rulebook, row, line),
+  )
 
   Chunk { ..builder.finish(), mistakes, is_broken: not is_whole }
 }
@@ -170,7 +181,7 @@ pub type ChunkBuilder {
   pub readonly day_zero: Int,
   pub readonly filings: Names,
   first_place: Place,
-  rows: List<[Int; 8]> = [],
+  rows: List<[Int; columns]> = [],
   case_numbers: List<u8> = [],
   case_keys: List<CaseKey> = [],
 }
@@ -208,14 +219,17 @@ pub inline fn ChunkBuilder.add(edit self, case: Key, row: Row) {
   // A day that was stored as 0 would be lost.
   proved require if row.start is some(day) { day > @day_zero }
   proved require if row.fixed is some(day) { day > @day_zero }
+  proved require if row.reset_from is some(day) { day > @day_zero }
   claim @listed == old @listed + [row] and @cases == old @cases + [case.bytes]
   claim identical(@filings, old @filings) and @day_zero == old @day_zero
 
   Row { line, filing, answers, method, period, .. } = row
   start = if row.start is some(day) { day - @day_zero } else { 0 }
   fixed = if row.fixed is some(day) { day - @day_zero } else { 0 }
+  reset_from = if row.reset_from is some(day) { day - @day_zero } else { 0 }
   at = @rows.size
-  @rows.push([line - at, filing, answers, method, start, period, fixed, @first_place + at])
+  link = @first_place + at
+  @rows.push([line - at, filing, answers, method, start, period, fixed, reset_from, link])
   @case_numbers.extend(case.bytes)
   @case_keys.push(CaseKey { end: @case_numbers.size, hash: case.hash })
   (@listed, @cases) = (proof_only(@listed + [row]), proof_only(@cases + [case.bytes]))
@@ -224,6 +238,10 @@ pub inline fn ChunkBuilder.add(edit self, case: Key, row: Row) {
 fn ChunkBuilder.add_decoded(edit self, rulebook: Rulebook, cells: CaseRow, line: Size) {
   require @day_zero < rulebook.known.first
   claim @day_zero == old @day_zero
+
+  if cells.reset_from is not none and cells.fixed is none {
+    fail BadRow { message: "give reset_from only with a fixed date" }
+  }
 
   var row = Row { line, filing: @filing_position(Key(cells.filing)), answers: 0 }
   match (cells.rule, cells.start, cells.period, cells.delivery, cells.fixed) {
@@ -238,6 +256,7 @@ fn ChunkBuilder.add_decoded(edit self, rulebook: Rulebook, cells: CaseRow, line:
   }
 
   if cells.fixed is some(date) { row.fixed = rulebook.known_day(date) }
+  if cells.reset_from is some(date) { row.reset_from = rulebook.known_day(date) }
   if cells.answers is some(name) { row.answers = @filing_position(Key(name)) }
   @add(Key(cells.case), row)
 }
@@ -249,7 +268,7 @@ pub fn ChunkBuilder.finish(take self) -> Chunk {
   ChunkBuilder { listed, cases, day_zero, rows, filings, case_numbers, case_keys, .. } = take self
 
   // A link may lead as far back as the first place.
-  var spare = rows.first() else [0; 8]
+  var spare = rows.first() else [0; columns]
   spare[link_column] = 0
   Chunk {
     rows: Rows { listed, day_zero, table: pack(rows, spare: [spare]) },

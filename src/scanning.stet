@@ -7,7 +7,7 @@ import ./court { Rulebook }
 import ./cutting { Piece }
 import ./input { is_name, read_header, trimmed }
 import ./names { Key, Names, first_id }
-import ./rows { CaseRow, Chunk, ChunkBuilder, Row }
+import ./rows { CaseRow, Chunk, ChunkBuilder, Row, optional_columns }
 import ./splitting { Cells, cells_of }
 import ./sweep { Period }
 
@@ -22,6 +22,7 @@ data Layout {
   delivery: Size,
   fixed: Size,
   answers: Size,
+  reset_from: Size?,
 }
 
 data Month { first: Day, days: u8 }
@@ -40,7 +41,10 @@ pub type Scanner {
 // Returns none if there's something wrong with the header.
 pub fn scanner_for(rulebook: Rulebook, header: [u8]) -> Scanner? {
   var reader = csv.reader(try header.utf8(), ',')
-  names = read_header(edit reader, csv.column_names<CaseRow>()) catch _ { return none }
+  names = read_header(edit reader, csv.column_names<CaseRow>(), optional_columns) catch _ {
+    return none
+  }
+
   layout = Layout {
     columns: names.size,
     case: try names.find("case"),
@@ -51,6 +55,7 @@ pub fn scanner_for(rulebook: Rulebook, header: [u8]) -> Scanner? {
     delivery: try names.find("delivery"),
     fixed: try names.find("fixed"),
     answers: try names.find("answers"),
+    reset_from: names.find("reset_from"),
   }
 
   var rules = Names(), deliveries = List<Names>()
@@ -102,6 +107,11 @@ pub fn Scanner.scan(self, piece: Piece) -> Chunk? {
     fixed_cell = bytes_in(cells, first + @layout.fixed)
     fixed: Day? = if fixed_cell.is_empty() { none } else { try @day_in(fixed_cell) }
     var row = Row { line: first_line + at, filing, answers, fixed }
+    if @layout.reset_from is some(column) and not bytes_in(cells, first + column).is_empty() {
+      if fixed is none { return none }
+      row.reset_from = try @day_in(bytes_in(cells, first + column))
+    }
+
     if fixed is none or not @lacks_count(cells, first) {
       methods = @deliveries[@rules.number(try @rules.find(key_in(cells, first + @layout.rule)))]
       row.method = methods.number(try methods.find(key_in(cells, first + @layout.delivery)))

@@ -1,5 +1,5 @@
 import ./court { read_rules }
-import ./fixtures { rules_json }
+import ./fixtures { full_cases_with, rules_json }
 import ./rows { CaseKey, Place, decode_chunk }
 
 const header = "case,filing,rule,start,period,delivery,fixed,answers\n"
@@ -31,11 +31,11 @@ fn contents_of(chunk: Chunk) -> Contents {
 }
 
 // Returns whether the rows were scanned. If they were, they have to be as the library reads them.
-fn is_scanned(rows: Str, rules: Str = rules_json) -> Bool {
+fn is_scanned(rows: Str, rules: Str = rules_json, columns: Str = header) -> Bool {
   rulebook = read_rules(rules)
-  scanner = scanner_for(rulebook, header) else panic("the header is right")
+  scanner = scanner_for(rulebook, columns) else panic("the header is right")
   chunk = scanner.scan(piece_of(rows)) else return false
-  expect contents_of(chunk) == contents_of(decode_chunk(rulebook, header, piece_of(rows)))
+  expect contents_of(chunk) == contents_of(decode_chunk(rulebook, columns, piece_of(rows)))
   true
 }
 
@@ -74,6 +74,16 @@ test "any other cell is left to the library" {
   expect not is_scanned(
     "A,Brief,after-service,2027-01-05,14,hand,2027-01-20,Motion".replace(good, bad)
   )
+}
+
+test "the optional columns are scanned too, if they're right" {
+  (row, is_right) = each(
+    ("A,Hearing,,,,,2027-01-27,,,", true),
+    ("A,Hearing,,,,,2027-01-27,,,2026-11-01", true),
+    ("A,Hearing,,,,,2027-01-27,,,2026-10-31", false),
+    ("A,Brief,after-service,2027-01-05,14,hand,,,,2027-01-13", false),
+  )
+  expect is_scanned(row, columns: full_cases_with([])) == is_right
 }
 
 test "a rule whose name has spaces around it matches no cell" {
