@@ -5,6 +5,7 @@ import ./counting { Method }
 import ./court { Court }
 import ./names { Id }
 import ./positions { positions_of }
+import ./resets { Crossing, changes_place, reset_crossings }
 import ./revision { Dates, Recount, dates_in, dates_of }
 
 // `at` and the positions in a Kind are among a batch's deadlines.
@@ -52,15 +53,17 @@ pub spec fn is_real(
       and dates.now < other.now
     :crosses_fixed_date(at) => deadlines.get(at) is some(order)
       and order.case == deadline.case
-      and order.basis is :fixed(day, _)
-      and changes_side(dates, day)
+      and order.basis is :fixed(_, _)
+      and dates_in(order, recounts) is some(other)
+      and changes_place(dates, other)
     :fixed_on_closed_day =>
       deadline.basis is :fixed(day, _) and is_closed(court.now.schedule, all_kinds, day)
     :fixed_against_count(at) => deadline.basis is :fixed(day, some(count))
       and count == at
       and recounts.get(count) is some(recount)
       and moved_elsewhere(recount, day)
-    :moved_into_past => dates.was != dates.now and dates.now < today
+    :moved_into_past =>
+      deadline.basis is :counted(_) and dates.was != dates.now and dates.now < today
     :reaches_starting_day(at) => deadline.basis == :counted(at)
       and recounts.get(at) is some(recount)
       and reaches_start(recount, court.rulebook.methods)
@@ -86,8 +89,8 @@ pub fn conflicts_in(
   claim every at, deadline in deadlines {
     every fixed, order in deadlines {
       if order.case == deadline.case
-          and order.basis is :fixed(day, _)
-          and changes_side(dates_of(deadline, recounts), day) {
+          and order.basis is :fixed(_, _)
+          and changes_place(dates_of(deadline, recounts), dates_of(order, recounts)) {
         result.has(Conflict { at, kind: :crosses_fixed_date(fixed) })
       }
     }
@@ -106,10 +109,10 @@ pub fn conflicts_in(
     }
   }
 
-  // So is a date that moved to before today.
+  // So is a calculated date that moved to before today.
   claim every at, deadline in deadlines {
     dates = dates_of(deadline, recounts)
-    if dates.was != dates.now and dates.now < today {
+    if deadline.basis is :counted(_) and dates.was != dates.now and dates.now < today {
       result.has(Conflict { at, kind: :moved_into_past })
     }
   }
@@ -134,21 +137,11 @@ pub fn conflicts_in(
   moved = positions_of(dates.map(each => each.was != each.now))
   orders = orders_in(deadlines)
   crossed = crossings(deadlines, dates, moved, orders)
-  prove every at, deadline in deadlines {
-    every fixed, order in deadlines {
-      if order.case == deadline.case
-          and order.basis is :fixed(day, count)
-          and changes_side(dates[at], day) {
-        moved.has(at)
-          and orders.has(Order { at: fixed, case: order.case, day, count })
-          and crossed.has(Conflict { at, kind: :crosses_fixed_date(fixed) })
-      }
-    }
-  }
+    .map(crossing => Conflict { at: crossing.at, kind: :crosses_fixed_date(crossing.fixed) })
 
   closed = fixed_on_closed_days(orders, court.now)
   against = fixed_against_counts(orders, recounts)
-  past = moves_into_past(dates, moved, today)
+  past = moves_into_past(deadlines, dates, moved, today)
   reached = moves_to_start(deadlines, recounts, moved, court.rulebook.methods)
   by_case(early_replies(deadlines, dates), crossed, closed, against, past, reached, deadlines)
 }
@@ -255,45 +248,82 @@ fn orders_in(deadlines: [Deadline]) -> List<Order> {
   orders
 }
 
-spec fn is_crossing(conflict: Conflict, deadlines: [Deadline], dates: [Dates]) -> Bool {
-  conflict.kind is :crosses_fixed_date(fixed)
-    and deadlines.get(conflict.at) is some(deadline)
-    and dates.get(conflict.at) is some(moved)
-    and deadlines.get(fixed) is some(order)
-    and order.case == deadline.case
-    and order.basis is :fixed(day, _)
-    and changes_side(moved, day)
+spec fn is_crossing(
+  crossing: Crossing,
+  deadlines: [Deadline],
+  dates: [Dates],
+  orders: [Order],
+) -> Bool {
+  deadlines.get(crossing.at) is some(deadline)
+    and dates.get(crossing.at) is some(own)
+    and dates.get(crossing.fixed) is some(other)
+    and changes_place(own, other)
+    and any order in orders { order.at == crossing.fixed and order.case == deadline.case }
 }
 
 spec fn has_crossings(
-  found: [Conflict],
+  found: [Crossing],
   at: Size,
   deadlines: [Deadline],
   dates: [Dates],
   orders: [Order],
 ) -> Bool {
   at < deadlines.size and at < dates.size and every order in orders {
-    if order.case == deadlines[at].case and changes_side(dates[at], order.day) {
-      found.has(Conflict { at, kind: :crosses_fixed_date(order.at) })
+    if order.case == deadlines[at].case
+        and dates.get(order.at) is some(other)
+        and changes_place(dates[at], other) {
+      found.has(Crossing { at, fixed: order.at })
     }
   }
 }
 
-// Finds each deadline that moved onto, off or across a judge's date. Those are sorted first, since
-// a consolidated case can have too many deadlines to compare in pairs.
+// Finds each deadline whose place against a judge's date has changed. They're in order of deadline,
+// and then of the judge's date.
 fn crossings(
   deadlines: [Deadline],
   dates: [Dates],
   moved: [Size],
   orders: [Order],
-) -> List<Conflict> {
-  proved require every order in orders { is_order(order, deadlines) }
+) -> List<Crossing> {
+  require dates.size == deadlines.size
+  proved require every order in orders {
+    is_order(order, deadlines) and dates[order.at].now == order.day
+  }
+
+  proved require every at: Size {
+    moved.has(at) == (at < dates.size and dates[at].was != dates[at].now)
+  }
+
+  claim every crossing in result { is_crossing(crossing, deadlines, dates, orders) }
+  claim every at in 0..deadlines.size { has_crossings(result, at, deadlines, dates, orders) }
+
+  steady = orders.filter(order => dates[order.at].was == order.day)
+  found = steady_crossings(deadlines, dates, moved, steady)
+  if steady.size == orders.size { return found }
+
+  resets = orders.filter(order => dates[order.at].was != order.day).map(order => order.at)
+  all = found + reset_crossings(deadlines, dates, resets)
+  all.sorted_by(crossing => (crossing.at, dates[crossing.fixed].now, crossing.fixed))
+}
+
+// Finds each deadline that moved onto, off or across a judge's date that stayed. Those are sorted
+// first, since a consolidated case can have too many deadlines to compare in pairs.
+fn steady_crossings(
+  deadlines: [Deadline],
+  dates: [Dates],
+  moved: [Size],
+  orders: [Order],
+) -> List<Crossing> {
+  proved require every order in orders {
+    dates.get(order.at) == Dates { was: order.day, now: order.day }
+  }
+
   proved require every at in moved { at < dates.size and dates[at].was != dates[at].now }
-  claim every conflict in result { is_crossing(conflict, deadlines, dates) }
+  claim every crossing in result { is_crossing(crossing, deadlines, dates, orders) }
   claim every at in moved { has_crossings(result, at, deadlines, dates, orders) }
 
   sorted = sorted_orders(orders)
-  var found = List<Conflict>()
+  var found = List<Crossing>()
   for done, at in moved {
     // The deadlines that are done have all of their crossings.
     invariant every i in 0..done { has_crossings(found, moved[i], deadlines, dates, orders) }
@@ -301,13 +331,11 @@ fn crossings(
     spec before = found
     crossed = crossed_orders(sorted, deadlines[at].case, dates[at])
     for next, order in crossed {
-      invariant every conflict in found { is_crossing(conflict, deadlines, dates) }
-      invariant every conflict in before { found.has(conflict) }
-      invariant every i in 0..next {
-        found.has(Conflict { at, kind: :crosses_fixed_date(crossed[i].at) })
-      }
+      invariant every crossing in found { is_crossing(crossing, deadlines, dates, orders) }
+      invariant every crossing in before { found.has(crossing) }
+      invariant every i in 0..next { found.has(Crossing { at, fixed: crossed[i].at }) }
 
-      found.push(Conflict { at, kind: :crosses_fixed_date(order.at) })
+      found.push(Crossing { at, fixed: order.at })
     }
   }
 
@@ -404,10 +432,21 @@ fn fixed_against_counts(orders: [Order], recounts: [Recount]) -> List<Conflict> 
   found
 }
 
-fn moves_into_past(dates: [Dates], moved: [Size], today: Day) -> List<Conflict> {
+spec fn is_calculated(deadlines: [Deadline], at: Size) -> Bool {
+  deadlines.get(at) is some(deadline) and deadline.basis is :counted(_)
+}
+
+fn moves_into_past(
+  deadlines: [Deadline],
+  dates: [Dates],
+  moved: [Size],
+  today: Day,
+) -> List<Conflict> {
   claim every at in moved {
     at < dates.size
-      and (dates[at].now >= today or result.has(Conflict { at, kind: :moved_into_past }))
+      and (dates[at].now >= today
+        or not is_calculated(deadlines, at)
+        or result.has(Conflict { at, kind: :moved_into_past }))
   }
 
   claim every conflict in result {
@@ -415,11 +454,14 @@ fn moves_into_past(dates: [Dates], moved: [Size], today: Day) -> List<Conflict> 
       and moved.has(conflict.at)
       and conflict.at < dates.size
       and dates[conflict.at].now < today
+      and is_calculated(deadlines, conflict.at)
   }
 
   var found = List<Conflict>()
   for at in moved {
-    if dates[at].now < today { found.push(Conflict { at, kind: :moved_into_past }) }
+    if dates[at].now < today and deadlines[at].basis is :counted(_) {
+      found.push(Conflict { at, kind: :moved_into_past })
+    }
   }
 
   found

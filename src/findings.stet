@@ -192,10 +192,11 @@ pub fn findings_of(court: Court, docket: Docket, batch_number: Size, today: Day)
     is_row_of(docket, batch_number, place) and is_mistaken(court, docket, place)
   }
 
-  // Every date that moved is listed, and nothing else is.
+  // Every calculated date that moved is listed, and nothing else is.
   claim if succeeds {
     every place: Place {
       if is_row_of(docket, batch_number, place)
+          and docket.row_at(place).fixed is none
           and due_of(court, docket.row_at(place)).has_moved() {
         any change in result.changes { is_change_of(court, docket, place, change) }
       }

@@ -224,6 +224,51 @@ test "only a case that has no reset is told that no judge's date has been moved"
   })
 }
 
+// Returns each conflict's explanation.
+fn conflict_sentences() -> List<Text> {
+  csv.rows(result_file("conflicts.csv"), ',')[1..].map(row => row[5])
+}
+
+fn with_rows(rows: [Str], summary: Str, scene: fn()) {
+  with_example(() => {
+    write_file("court/cases.csv", full_cases_with(rows))
+    expect run_command(command) == CommandResult { stdout: "{summary}\n" }
+    scene()
+  })
+}
+
+test "a reset isn't a change, and two judge's dates that change places get a row each"
+    with scenarios {
+  rows = [
+    "CV-1,Conference,,,,,2027-02-03,,,2027-01-12",
+    "CV-1,Trial,,,,,2027-01-25,,,",
+    "CV-2,Hearing,,,,,2027-01-11,,,2027-01-12",
+  ]
+  with_rows(rows, "3 deadlines checked, 0 changed, 2 conflicts", () => {
+    expect conflict_sentences() == [
+      "Conference moved from 2027-01-12 to 2027-02-03, "
+        + "so it is now after the date that a judge fixed for Trial, 2027-01-25.",
+      "Trial stays on 2027-01-25, "
+        + "so it is now before the date that a judge fixed for Conference, 2027-02-03.",
+    ]
+  })
+}
+
+test "a deadline's crossings are in the order of the judge's dates, reset or not" with scenarios {
+  rows = [
+    "CV-1,Brief,after-service,2026-12-29,14,mail,,,,",  // It moves from 15 to 19 January.
+    "CV-1,Trial,,,,,2027-01-20,,,2027-01-15",
+    "CV-1,Hearing,,,,,2027-01-19,,,",
+    "CV-1,Conference,,,,,2027-01-14,,,2027-01-15",
+    "CV-1,Inspection,,,,,2027-01-19,,,2027-01-15",
+  ]
+  with_rows(rows, "5 deadlines checked, 1 changed, 13 conflicts", () => {
+    briefs = conflict_sentences().filter(sentence => sentence.starts_with("Brief"))
+    expect briefs.map(sentence => "{sentence.cut_text("for ").1 else ""}")
+      == ["Conference, 2027-01-14.", "Hearing, 2027-01-19.", "Trial, 2027-01-20."]
+  })
+}
+
 test "a name can't run as a formula" with scenarios {
   with_example(() => {
     write_file("court/cases.csv", cases_with(["007,=A1,after-service,2027-01-05,7,hand,,"]))

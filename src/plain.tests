@@ -25,6 +25,7 @@ data Row {
   delivery: Text?,
   fixed: Date?,
   answers: Text?,
+  reset_from: Date?,
 }
 
 Row is csv.Csv
@@ -41,6 +42,7 @@ data Deadline {
   filing: Text,
   answers: Text?,
   fixed: Date?,
+  reset_from: Date?,
   count: Count?,
   was: Date,
   now: Date,
@@ -48,20 +50,38 @@ data Deadline {
 
 // Returns a row's deadline, and whether its count stays on the calendar.
 fn deadline_in(court: PlainCourt, row: Row, line: Size) -> (Deadline, Bool) {
-  Row { filing, answers, fixed, .. } = row
+  Row { filing, answers, fixed, reset_from, .. } = row
+  if reset_from is not none and fixed is none {
+    fail BadRow { message: "give reset_from only with a fixed date" }
+  }
+
   match (row.rule, row.start, row.period, row.delivery, fixed) {
     (none, none, none, none, some(date)) => {
       court.check_known(date)
-      (Deadline { line, filing, answers, fixed, count: none, was: date, now: date }, true)
+      was = reset_from else date
+      court.check_known(was)
+      (Deadline { line, filing, answers, fixed, reset_from, count: none, was, now: date }, true)
     }
     (some(rule), some(start), some(period), some(delivery), _) => {
       method = court.method(rule, delivery)
       court.check_known(start)
       if fixed is some(date) { court.check_known(date) }
-      var deadline = Deadline { line, filing, answers, fixed, count: none, was: start, now: start }
+      if reset_from is some(date) { court.check_known(date) }
+      var deadline = Deadline {
+        line,
+        filing,
+        answers,
+        fixed,
+        reset_from,
+        count: none,
+        was: start,
+        now: start,
+      }
+
       was = model.stops(court.was, method, start, period) else return (deadline, false)
       now = model.stops(court.now, method, start, period) else return (deadline, false)
-      (deadline.was, deadline.now) = (fixed else was[last_stage], fixed else now[last_stage])
+      deadline.was = reset_from else fixed else was[last_stage]
+      deadline.now = fixed else now[last_stage]
       deadline.count = Count { method, period, was, now }
       (deadline, true)
     }
@@ -89,7 +109,7 @@ fn parts_of(number: Str) -> List<Text> {
 fn read_cases(court: PlainCourt, text: Str) -> Map<Text, List<Deadline>> {
   var cases = Map<Text, List<Deadline>>(), lines_off_calendar = Set<Size>()
   var firsts = Map<List<Text>, (Text, Size)>(), look_alikes = Mistakes {}
-  each_row<Row>(text, [], (take row, line) => {
+  each_row<Row>(text, ["reset_from"], (take row, line) => {
     (first, first_line) = firsts.get_or_insert(parts_of(row.case), (row.case, line))
     if row.case != first {
       look_alikes.add(line, "case \"{row.case}\" looks like \"{first}\" on line {first_line}")
@@ -201,6 +221,12 @@ fn conflicts_in(court: PlainCourt, deadlines: [Deadline]) -> List<Conflict> {
   orders = deadlines.filter(other => other.fixed is not none).sorted_by(order => order.now)
   for deadline in deadlines {
     (name, was, now) = (deadline.filing, deadline.was, deadline.now)
+    move: Text = if was == now {
+      "{name} stays on {now}"
+    } else {
+      "{name} moved from {was} to {now}"
+    }
+
     for filing in deadlines {
       if deadline.answers != filing.filing or deadline.now >= filing.now { continue }
       history = if deadline.was < filing.was { " That was also so before the closure." } else { "" }
@@ -211,10 +237,10 @@ fn conflicts_in(court: PlainCourt, deadlines: [Deadline]) -> List<Conflict> {
 
     for order in orders {
       fixed = order.now
-      if (was < fixed, was > fixed) == (now < fixed, now > fixed) { continue }
+      if (was < order.was, was > order.was) == (now < fixed, now > fixed) { continue }
       side = if now < fixed { "before" } else if now == fixed { "on" } else { "after" }
-      explanation = "{name} moved from {was} to {now}, so it is now {side} the date that a judge "
-        + "fixed for {order.filing}, {fixed}."
+      explanation =
+        "{move}, so it is now {side} the date that a judge " + "fixed for {order.filing}, {fixed}."
       crossing.push(Conflict { deadline, label: "crosses fixed date", explanation })
     }
 
@@ -232,6 +258,7 @@ fn conflicts_in(court: PlainCourt, deadlines: [Deadline]) -> List<Conflict> {
       against.push(Conflict { deadline, label: "fixed against count", explanation })
     }
 
+    if deadline.fixed is not none { continue }
     if now != was and deadline.now < today {
       explanation = "{name} moved from {was} to {now}, which has already passed."
       past.push(Conflict { deadline, label: "moved into past", explanation })
@@ -278,7 +305,7 @@ pub fn results(files: CourtFiles, text: Str) -> Results {
   var conflicts = "\u{feff}case,filing,line,date,conflict,explanation\r\n"
   var notices = "", deadline_count = 0, change_count = 0, conflict_count = 0
   for number, deadlines in cases {
-    moved = deadlines.filter(deadline => deadline.was != deadline.now)
+    moved = deadlines.filter(deadline => deadline.fixed is none and deadline.was != deadline.now)
     found = conflicts_in(court, deadlines)
     deadline_count += deadlines.size
     change_count += moved.size
@@ -313,8 +340,9 @@ pub fn results(files: CourtFiles, text: Str) -> Results {
     }
 
     if not found.is_empty() {
-      notices.add("\nThe following may need an order of the court. ")
-      notices.add("No date fixed by a judge has been moved.\n")
+      notices.add("\nThe following may need an order of the court.")
+      is_reset = deadlines.any(deadline => deadline.reset_from is not none)
+      notices.add(if is_reset { "\n" } else { " No date fixed by a judge has been moved.\n" })
     }
 
     for conflict in found {

@@ -9,7 +9,7 @@ import ./findings { ConflictKind, ListedChange, ListedConflict }
 import ./revision { Dates, Recount, stays_on_calendar }
 import ./rows { Place, Row }
 
-// A date before the new closures, and now.
+// A date before the new closures and any resets, and now.
 pub spec data Due { was: Int, now: Int }
 
 // Where a row's own count ends, if it has one, when days are counted one at a time.
@@ -22,13 +22,22 @@ pub spec fn counted_due(court: Court, row: Row) -> Due {
   }
 }
 
-// A judge's date is never moved.
+// A judge's date is never moved, except by the judge.
 pub spec fn due_of(court: Court, row: Row) -> Due {
-  if row.fixed is some(day) { Due { was: day, now: day } } else { counted_due(court, row) }
+  if row.fixed is some(day) {
+    Due { was: row.reset_from else day, now: day }
+  } else {
+    counted_due(court, row)
+  }
 }
 
 pub spec fn Due.has_moved(self) -> Bool { @was != @now }
 pub spec fn Due.matches(self, dates: Dates) -> Bool { dates.was == @was and dates.now == @now }
+
+// Whether one was before, on or after the other, and no longer is.
+pub spec fn Due.crosses(self, other: Due) -> Bool {
+  (@was - other.was).sign() != (@now - other.now).sign()
+}
 
 pub spec fn is_open(calendar: Calendar, day: Int) -> Bool {
   calendar.schedule.known.first <= day <= calendar.schedule.known.last
@@ -77,15 +86,15 @@ pub spec fn is_conflict(
       is_reply_to(docket, place, other) and due.now < due_of(court, other_row).now
     :crosses_fixed_date => docket.has_row(other)
       and docket.case_at(other) == docket.case_at(place)
-      and other_row.fixed is some(day)
-      and due.has_moved()
-      and min(due.was, due.now) <= day <= max(due.was, due.now)
+      and other_row.fixed is not none
+      and due.crosses(due_of(court, other_row))
     :fixed_on_closed_day =>
       other == place and row.fixed is some(day) and is_closed(court.now.schedule, all_kinds, day)
     :fixed_against_count =>
       other == place and row.fixed is some(day) and counted.has_moved() and counted.now != day
-    :moved_into_past => other == place and due.has_moved() and due.now < today
+    :moved_into_past => other == place and row.fixed is none and due.has_moved() and due.now < today
     :reaches_starting_day => other == place
+      and row.fixed is none
       and due.has_moved()
       and row.period > 0
       and row.start is some(start)

@@ -78,7 +78,7 @@ fn counts_off_calendar(court: Court, deadlines: [Deadline], recounts: [Recount])
   mistakes
 }
 
-// A deadline's date before the new closures, and its date now.
+// A deadline's date before the new closures and any resets, and its date now.
 pub data Dates { was: i32, now: i32 }
 
 // None if the deadline's count isn't among these.
@@ -86,22 +86,25 @@ pub spec fn dates_in(deadline: Deadline, recounts: [Recount]) -> Dates? {
   match deadline.basis {
     :counted(count) =>
       recounts.get(count).map(each => Dates { was: each.was.due, now: each.now.due })
-    :fixed(day, _) => Dates { was: day, now: day }
+    :fixed(day, _) => Dates { was: deadline.reset_from else day, now: day }
   }
 }
 
 pub fn dates_of(deadline: Deadline, recounts: [Recount]) -> Dates {
   claim dates_in(deadline, recounts) == result
 
-  // A judge's date is never moved.
-  claim if deadline.basis is :fixed(day, _) { result.was == day and result.now == day }
+  // A judge's date is never moved, except by the judge.
+  claim if deadline.basis is :fixed(day, _) {
+    result.was == (deadline.reset_from else day) and result.now == day
+  }
+
   claim if deadline.basis is :counted(count) {
     result.was == recounts[count].was.due and result.now == recounts[count].now.due
   }
 
   match deadline.basis {
     :counted(count) => Dates { was: recounts[count].was.due, now: recounts[count].now.due }
-    :fixed(day, _) => Dates { was: day, now: day }
+    :fixed(day, _) => Dates { was: deadline.reset_from else day, now: day }
   }
 }
 
@@ -109,10 +112,10 @@ pub fn dates_of(deadline: Deadline, recounts: [Recount]) -> Dates {
 pub data Change { at: Size, recount: Recount }
 
 pub fn changes_in(deadlines: [Deadline], recounts: [Recount]) -> List<Change> {
-  // Every date that moved is listed, with its own old and new dates, and a judge's date never is.
+  // Every calculated date that moved is listed, with its own old and new dates. A judge's never is.
   claim every at, deadline in deadlines {
     dates = dates_of(deadline, recounts)
-    if dates.was != dates.now {
+    if deadline.basis is :counted(_) and dates.was != dates.now {
       any change in result { change.at == at }
     }
   }

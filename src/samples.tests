@@ -125,7 +125,8 @@ fn any_case(number: Str) -> List<List<Text>> {
     count = if fixed != "" and Sim.below(2) == 0 { List<Text>.filled(4, "") } else { any_count() }
     var row: List<Text> = [number, filing]
     row.extend(count)
-    row.extend([fixed, answers, "a note"])
+    reset_from: Text = if fixed != "" and Sim.below(2) == 0 { any_date() } else { "" }
+    row.extend([fixed, answers, "a note", reset_from])
     rows.push(row)
     filings.push(filing)
   }
@@ -147,10 +148,12 @@ pub fn any_docket(cases: Int) -> Text {
   shuffle(edit rows)
   rows.insert(
     0,
-    "case,Filing,rule,start,period,delivery,fixed,answers,note".split(',').map(x => "{x}"),
+    "case,Filing,rule,start,period,delivery,fixed,answers,note,reset_from".split(',')
+      .map(x => "{x}"),
   )
 
-  var columns = List.filled_by(8 + Sim.below(2), at => at)
+  // The note and what follows it are optional.
+  var columns = List.filled_by(rows[0].size, at => at).filter(at => at < 8 or Sim.below(3) > 0)
   if Sim.below(2) == 0 { shuffle(edit columns) }
   (ending, is_untidy) = (sim.one_of(["\n", "\r\n"]), Sim.below(3) == 0)
   lines = rows.map(row => {

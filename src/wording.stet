@@ -4,7 +4,7 @@ import ./counting { Method }
 import ./court { Court }
 import ./docket { Docket }
 import ./findings { ListedConflict }
-import ./revision { Recount }
+import ./revision { Dates, Recount }
 
 // The parts of a method's sentences that are the same for every count.
 data Phrases {
@@ -223,9 +223,7 @@ pub fn Wording.add_conflict(self, edit out: List<u8>, conflict: ListedConflict) 
       if dates.was < other.was { out.extend(". That was also so before the closure") }
     }
     :crosses_fixed_date => {
-      out.extend(filing)
-      out.extend(" moved from ")
-      @add_span(edit out, dates.was, " to ", dates.now)
+      @add_move(edit out, filing, dates)
       out.extend(", so it is now ")
       out.extend(
         if dates.now < other.now {
@@ -255,15 +253,11 @@ pub fn Wording.add_conflict(self, edit out: List<u8>, conflict: ListedConflict) 
       @add_span(edit out, other.was, " to ", other.now)
     }
     :moved_into_past => {
-      out.extend(filing)
-      out.extend(" moved from ")
-      @add_span(edit out, dates.was, " to ", dates.now)
+      @add_move(edit out, filing, dates)
       out.extend(", which has already passed")
     }
     :reaches_starting_day => {
-      out.extend(filing)
-      out.extend(" moved from ")
-      @add_span(edit out, dates.was, " to ", dates.now)
+      @add_move(edit out, filing, dates)
       out.extend(", which isn't")
       out.extend(@phrases[conflict.method].side)
       out.extend("the day that it's counted from, ")
@@ -272,6 +266,17 @@ pub fn Wording.add_conflict(self, edit out: List<u8>, conflict: ListedConflict) 
   }
 
   out.push('.')
+}
+
+inline fn Wording.add_move(self, edit out: List<u8>, filing: [u8], dates: Dates) {
+  out.extend(filing)
+  if dates.was == dates.now {
+    out.extend(" stays on ")
+    @add_date(edit out, dates.now)
+  } else {
+    out.extend(" moved from ")
+    @add_span(edit out, dates.was, " to ", dates.now)
+  }
 }
 
 inline fn Wording.add_order(self, edit out: List<u8>, filing: [u8], day: i32) {
