@@ -120,8 +120,9 @@ pub spec fn Batch.has_replies_of(self, docket: Docket) -> Bool {
   }
 }
 
-// A reply may be listed before its filing, so it's linked once every row has been read.
-data Reply { case: Size, at: Size, answers: Id }
+// The deadline `at` names a filing of its case. That may be listed after it, so it's looked up once
+// every row has been read.
+data Mention { case: Size, at: Size, name: Id }
 
 pub fn gather(docket: Docket, batch: Size) -> Batch {
   claim if succeeds { are_places_of(docket, batch, result.places) }
@@ -139,7 +140,7 @@ pub fn gather(docket: Docket, batch: Size) -> Batch {
   spec places = order.map(position => found[position])
   proof sorted_places(docket, batch, numbers, rows, owners, found, cases, order, places)
 
-  var deadlines = List<Deadline>(), counts = List<Count>(), replies = List<Reply>()
+  var deadlines = List<Deadline>(), counts = List<Count>(), replies = List<Mention>()
   deadlines.reserve(rows.size)
   counts.reserve(rows.size)
   for at, position in order {
@@ -167,7 +168,7 @@ pub fn gather(docket: Docket, batch: Size) -> Batch {
     }
 
     if row.answers != first_id {
-      replies.push(Reply { case: owners[position], at, answers: row.answers })
+      replies.push(Mention { case: owners[position], at, name: row.answers })
     }
   }
 
@@ -250,13 +251,7 @@ fn by_case(count: Size, owners: [Size]) -> (List<Case>, List<Size>) {
   (cases, order)
 }
 
-// A consolidated case can have too many deadlines to search for each reply.
-const most_to_search = 32
-
-// How many filings of a case have some name, and the position of the last.
-data Namesakes { count: Size = 0, last: Size = 0 }
-
-fn link_replies(docket: Docket, cases: [Case], replies: [Reply], edit deadlines: [Deadline]) {
+fn link_replies(docket: Docket, cases: [Case], replies: [Mention], edit deadlines: [Deadline]) {
   proved require are_in_cases(replies, cases, deadlines)
   claim are_relinked(old deadlines, deadlines, replies)
   claim if succeeds {
@@ -265,40 +260,70 @@ fn link_replies(docket: Docket, cases: [Case], replies: [Reply], edit deadlines:
 
   claim fails == any reply in replies { not can_be_linked(reply, old deadlines) }
 
-  var mistakes = Mistakes {}, index = Map<Id, Namesakes>(), indexed: Size? = none
+  found = look_up(cases, replies, deadlines)
+  var mistakes = Mistakes {}
   for done, reply in replies {
     invariant are_relinked(old deadlines, deadlines, replies)
-    invariant if indexed is some(number) {
-      cases.get(number) is some(case) and is_index(index, old deadlines, case)
-    }
-
     invariant if mistakes.messages.is_empty() {
       every at in 0..done {
         is_linked(replies[at], old deadlines, deadlines[replies[at].at].answers)
       }
     }
 
-    Case { start, end } = cases[reply.case]
-    found = if end - start <= most_to_search {
-      search(deadlines[start..end], reply.answers)
-    } else {
-      if indexed != reply.case {
-        (index, indexed) = (index_of(deadlines[start..end]), reply.case)
-      }
-
-      index.get(reply.answers) else Namesakes {}
-    }
-
-    proof namesakes_decide(reply, cases[reply.case], old deadlines, found)
     edit deadline = deadlines[reply.at]
-    if found.count == 1 and start + found.last != reply.at {
-      deadline.answers = start + found.last
-    } else {
-      mistakes.add(deadline.line, refusal(found.count, docket.filings.name(reply.answers)))
+    match found[done] {
+      :other(filing) => deadline.answers = filing
+      :itself => mistakes.add(deadline.line, "a filing can't answer itself")
+      :unclear(namesakes) => mistakes.add(deadline.line, refusal(docket, reply, namesakes))
     }
   }
 
   mistakes.fail_if_any()
+}
+
+// The one deadline that a name stands for, or else how many have that name.
+type Named = other(Size) | itself | unclear(namesakes: Size)
+
+// A consolidated case can have too many deadlines to search for each name.
+const most_to_search = 32
+
+// How many filings of a case have some name, and the position of the last.
+data Namesakes { count: Size = 0, last: Size = 0 }
+
+fn look_up(cases: [Case], mentions: [Mention], deadlines: [Deadline]) -> List<Named> {
+  proved require are_in_cases(mentions, cases, deadlines)
+  claim result.size == mentions.size
+  claim every at, named in result { is_named(mentions[at], deadlines, named) }
+
+  var all = List<Named>(), index = Map<Id, Namesakes>(), indexed: Size? = none
+  all.reserve(mentions.size)
+  for done, mention in mentions {
+    invariant all.size == done
+      and every at, named in all { is_named(mentions[at], deadlines, named) }
+    invariant if indexed is some(number) {
+      cases.get(number) is some(case) and is_index(index, deadlines, case)
+    }
+
+    Case { start, end } = cases[mention.case]
+    found = if end - start <= most_to_search {
+      search(deadlines[start..end], mention.name)
+    } else {
+      if indexed != mention.case {
+        (index, indexed) = (index_of(deadlines[start..end]), mention.case)
+      }
+
+      index.get(mention.name) else Namesakes {}
+    }
+
+    proof namesakes_decide(mention, cases[mention.case], deadlines, found)
+    if found.count != 1 {
+      all.push(:unclear(found.count))
+    } else {
+      all.push(if start + found.last == mention.at { :itself } else { :other(start + found.last) })
+    }
+  }
+
+  all
 }
 
 fn search(deadlines: [Deadline], filing: Id) -> Namesakes {
@@ -331,10 +356,7 @@ fn index_of(deadlines: [Deadline]) -> Map<Id, Namesakes> {
   index
 }
 
-fn refusal(namesakes: Size, name: [u8]) -> Text {
-  match namesakes {
-    0 => "this case has no filing \"{name.utf8_lossy()}\""
-    1 => "a filing can't answer itself"
-    else => "this case has several filings \"{name.utf8_lossy()}\""
-  }
+fn refusal(docket: Docket, mention: Mention, namesakes: Size) -> Text {
+  name = docket.filings.name(mention.name).utf8_lossy()
+  "this case has {if namesakes == 0 { "no filing" } else { "several filings" }} \"{name}\""
 }

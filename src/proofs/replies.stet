@@ -7,13 +7,13 @@ spec fn are_replies_of(
   places: [Place],
   cases: [Case],
   count: Int,
-  replies: [Reply],
+  replies: [Mention],
 ) -> Bool {
   0 <= count <= places.size
     and (every reply in replies {
       reply.at < count
-        and reply.answers != first_id
-        and reply.answers == docket.row_at(places[reply.at]).answers
+        and reply.name != first_id
+        and reply.name == docket.row_at(places[reply.at]).answers
         and reply.case < cases.size
         and is_case_of(docket, places, cases[reply.case], reply.at)
     })
@@ -25,7 +25,7 @@ spec fn are_replies_of(
     }
 }
 
-spec fn is_in_case(reply: Reply, case: Case, deadlines: [Deadline]) -> Bool {
+spec fn is_in_case(reply: Mention, case: Case, deadlines: [Deadline]) -> Bool {
   reply.at < deadlines.size
     and case.start <= case.end <= deadlines.size
     and every at, deadline in deadlines {
@@ -33,7 +33,7 @@ spec fn is_in_case(reply: Reply, case: Case, deadlines: [Deadline]) -> Bool {
     }
 }
 
-spec fn are_in_cases(replies: [Reply], cases: [Case], deadlines: [Deadline]) -> Bool {
+spec fn are_in_cases(replies: [Mention], cases: [Case], deadlines: [Deadline]) -> Bool {
   (every reply in replies {
     reply.case < cases.size and is_in_case(reply, cases[reply.case], deadlines)
   })
@@ -43,26 +43,34 @@ spec fn are_in_cases(replies: [Reply], cases: [Case], deadlines: [Deadline]) -> 
 }
 
 // Only the replies' links differ.
-spec fn are_relinked(before: [Deadline], after: [Deadline], replies: [Reply]) -> Bool {
+spec fn are_relinked(before: [Deadline], after: [Deadline], replies: [Mention]) -> Bool {
   after.size == before.size and every at, deadline in after {
     deadline == Deadline { ..before[at], answers: deadline.answers }
       and (deadline.answers == before[at].answers or any reply in replies { reply.at == at })
   }
 }
 
-spec fn is_linked(reply: Reply, deadlines: [Deadline], link: Size?) -> Bool {
+spec fn is_linked(reply: Mention, deadlines: [Deadline], link: Size?) -> Bool {
   link is some(filing)
     and filing < deadlines.size
     and reply.at < deadlines.size
     and filing != reply.at
     and every at, deadline in deadlines {
       (at == filing)
-        == (deadline.case == deadlines[reply.at].case and deadline.filing == reply.answers)
+        == (deadline.case == deadlines[reply.at].case and deadline.filing == reply.name)
     }
 }
 
-spec fn can_be_linked(reply: Reply, deadlines: [Deadline]) -> Bool {
+spec fn can_be_linked(reply: Mention, deadlines: [Deadline]) -> Bool {
   any filing: Size { is_linked(reply, deadlines, filing) }
+}
+
+spec fn is_named(mention: Mention, deadlines: [Deadline], named: Named) -> Bool {
+  if named is :other(filing) {
+    is_linked(mention, deadlines, filing) and can_be_linked(mention, deadlines)
+  } else {
+    not can_be_linked(mention, deadlines)
+  }
 }
 
 spec fn are_namesakes(found: Namesakes, deadlines: [Deadline], filing: Id) -> Bool {
@@ -82,9 +90,9 @@ spec fn is_index(index: Map<Id, Namesakes>, deadlines: [Deadline], case: Case) -
   }
 }
 
-proof fn namesakes_decide(reply: Reply, case: Case, deadlines: [Deadline], found: Namesakes) {
+proof fn namesakes_decide(reply: Mention, case: Case, deadlines: [Deadline], found: Namesakes) {
   require is_in_case(reply, case, deadlines)
-  require are_namesakes(found, deadlines[case.start..case.end], reply.answers)
+  require are_namesakes(found, deadlines[case.start..case.end], reply.name)
   claim if found.count == 1 and case.start + found.last != reply.at {
     is_linked(reply, deadlines, case.start + found.last) and can_be_linked(reply, deadlines)
   } else {
@@ -98,7 +106,7 @@ proof fn replies_are_rows(
   batch: Size,
   places: [Place],
   cases: [Case],
-  replies: [Reply],
+  replies: [Mention],
   deadlines: [Deadline],
   counts: [Count],
 ) {
@@ -122,14 +130,14 @@ proof fn link_is_answer(
   docket: Docket,
   batch: Size,
   places: [Place],
-  reply: Reply,
+  reply: Mention,
   deadlines: [Deadline],
 ) {
   require are_places_of(docket, batch, places),
     deadlines.size == places.size,
     reply.at < places.size
   require places.size <= 1 << 48
-  require reply.answers != first_id, reply.answers == docket.row_at(places[reply.at]).answers
+  require reply.name != first_id, reply.name == docket.row_at(places[reply.at]).answers
   require every at, deadline in deadlines {
     deadline.case == docket.case_at(places[at])
       and deadline.filing == docket.row_at(places[at]).filing
