@@ -1,0 +1,49 @@
+// Puts deadlines that are counted from others in an order in which they can be counted. `sources`
+// has the position of the one that each is counted from, if any.
+
+// `order` has each deadline that has a source. `circles` has those that lead back to themselves.
+pub data Chains { order: List<Size>, circles: List<Size> }
+
+// Each of these comes once, and after its source, unless that has no source itself.
+pub spec fn are_in_order(sources: [Size?], order: [Size]) -> Bool {
+  every j, at in order {
+    (every i in 0..j { order[i] != at })
+      and source_in(sources, at) is some(source)
+      and (source_in(sources, source) is none or any i in 0..j { order[i] == source })
+  }
+}
+
+// Each of these has its source among them.
+pub spec fn are_closed(sources: [Size?], circles: [Size]) -> Bool {
+  every at in circles {
+    source_in(sources, at) is some(source) and circles.has(source)
+  }
+}
+
+pub spec fn source_in(sources: [Size?], at: Int) -> Size? {
+  if 0 <= at < sources.size { sources[at] } else { none }
+}
+
+// A chain can be too long to follow by recursion. Each deadline is visited once.
+pub fn follow_chains(sources: [Size?]) -> Chains {
+  claim are_closed(sources, result.circles)
+  claim if result.circles.is_empty() { are_in_order(sources, result.order) }
+  claim every at, source in sources { source is none or result.order.has(at) }
+
+  var is_seen = List.filled(sources.size, false), path = List<Size>()
+  var order = List<Size>(), circles = List<Size>()
+  for first in 0..sources.size {
+    var at: Size = first
+    while not is_seen[at] and sources[at] is some(source) {
+      is_seen[at] = true
+      path.push(at)
+      at = source
+    }
+
+    // What came before it on the path only leads into the circle.
+    if path.find(at) is some(start) { circles.extend(path[start..]) }
+    while path.pop() is some(last) { order.push(last) }
+  }
+
+  Chains { order, circles }
+}
