@@ -1,15 +1,17 @@
-// Gathers the deadlines of a batch of cases, and links replies to their filings.
+// Gathers the deadlines of a batch of cases, and links them to the filings that they name.
 import ./calendar { Day }
+import ./chains { Chains, follow_chains }
 import ./counting { Count }
 import ./docket { Docket }
 import ./input { Mistakes }
 import ./names { Id, are_rising, first_id }
 import ./rows { Place, Row }
+import ./sweep { Period }
 
-part proofs/batch, proofs/replies
+part links, proofs/batch, proofs/replies
 
-// Where a deadline's date comes from. `count` is a position in the batch's counts. A judge's date
-// may have one too, which says what the date would be without the order.
+// Where a deadline's date comes from. `count` is a position in the batch's counts, followed by its
+// links. A judge's date may have one too, which says what the date would be without the order.
 pub type Basis = counted(count: Size) | fixed(day: Day, count: Size?)
 
 pub fn Basis.count(self) -> Size? {
@@ -33,10 +35,15 @@ pub data Deadline {
 data Case { start: Size, end: Size }
 
 // The deadlines are in order of case, and then of line. The counts are kept apart from them, since
-// they're all worked out together.
+// they're all worked out together. The links are worked out after them, in their order.
 //
 // `places` says which of the docket's rows each deadline is.
-pub data Batch { deadlines: List<Deadline>, counts: List<Count>, places: ProofOnly<List<Place>> }
+pub data Batch {
+  deadlines: List<Deadline>,
+  counts: List<Count>,
+  links: List<Link>,
+  places: ProofOnly<List<Place>>,
+}
 
 // Whether a row is one of those that this batch is to deal with.
 pub spec fn is_row_of(docket: Docket, batch: Int, place: Place) -> Bool {
@@ -141,6 +148,7 @@ pub fn gather(docket: Docket, batch: Size) -> Batch {
   proof sorted_places(docket, batch, numbers, rows, owners, found, cases, order, places)
 
   var deadlines = List<Deadline>(), counts = List<Count>(), replies = List<Mention>()
+  var sourced = List<Mention>()
   deadlines.reserve(rows.size)
   counts.reserve(rows.size)
   for at, position in order {
@@ -159,11 +167,13 @@ pub fn gather(docket: Docket, batch: Size) -> Batch {
     deadlines.push(Deadline { case, line, filing, basis: :counted(count), reset_from })
     if row.fixed is some(day) {
       deadlines[at].basis = :fixed(day, if row.start is none { none } else { count })
-    } else if row.start is none {
+    } else if row.start is none and row.counted_from == first_id {
       panic("a row has a count or a judge's date")
     }
 
-    if row.start is some(start) {
+    if row.counted_from != first_id {
+      sourced.push(Mention { case: owners[position], at, name: row.counted_from })
+    } else if row.start is some(start) {
       counts.push(Count { method: row.method, start, period: row.period })
     }
 
@@ -174,7 +184,13 @@ pub fn gather(docket: Docket, batch: Size) -> Batch {
 
   proof replies_are_rows(docket, batch, places, cases, replies, deadlines, counts)
   link_replies(docket, cases, replies, edit deadlines)
-  Batch { deadlines, counts, places: proof_only(places) }
+  links = order_links(docket, cases, sourced, deadlines).map(((at, source)) => {
+    Row { method, period, .. } = rows[order[at]]
+    Link { at, source, method, period }
+  })
+
+  number_links(links, counts.size, edit deadlines)
+  Batch { deadlines, counts, links, places: proof_only(places) }
 }
 
 // Memory is fetched for this many rows at a time. A prefetch that misses the TLB holds up its core,

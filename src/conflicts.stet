@@ -28,7 +28,7 @@ spec fn moved_elsewhere(recount: Recount, day: Int) -> Bool {
 }
 
 spec fn reaches_start(recount: Recount, methods: [Method]) -> Bool {
-  Recount { count, was, now } = recount
+  Recount { count, was, now, .. } = recount
   method = methods.get(count.method) else return false
   now.due != was.due and count.period > 0 and match method.rule.direction {
     :forward => now.due <= count.start
@@ -493,7 +493,7 @@ fn moves_to_start(
   var found = List<Conflict>()
   for at in moved {
     :counted(position) = deadlines[at].basis else continue
-    Recount { count, was, now } = recounts[position]
+    Recount { count, was, now, .. } = recounts[position]
 
     // The direction is hard to predict, so it isn't branched on.
     is_forward = methods[count.method].rule.direction is :forward

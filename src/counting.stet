@@ -60,11 +60,10 @@ pub fn Trace.is_within(self, known: Span) -> Bool {
 pub spec data Stops { period_end: Int, rolled: Int, delivery_end: Int, due: Int }
 
 // Where someone would get to in each stage by counting one day at a time.
-pub spec fn stops_singly(calendar: Calendar, method: Method, count: Count) -> Stops {
+pub spec fn stops_singly(calendar: Calendar, method: Method, start: Int, period: Int) -> Stops {
   (rule, delivery) = (method.rule, method.delivery)
   closed = calendar.closed_days(all_kinds)
-  period_end =
-    counted_singly(calendar.closed_days(rule.skips), rule.direction, count.start, count.period)
+  period_end = counted_singly(calendar.closed_days(rule.skips), rule.direction, start, period)
   rolled = if rule.roll.before_delivery {
     rolled_singly(closed, rule.roll.direction, period_end)
   } else {
@@ -83,7 +82,7 @@ pub spec fn is_counted_singly(
   count: Count,
   found: Trace,
 ) -> Bool {
-  stops = stops_singly(calendar, method, count)
+  stops = stops_singly(calendar, method, count.start, count.period)
   found.period_end == stops.period_end
     and found.rolled == stops.rolled
     and found.delivery_end == stops.delivery_end
@@ -112,6 +111,16 @@ pub fn trace_all(calendar: Calendar, methods: [Method], counts: [Count]) -> List
   }
 
   traces
+}
+
+// A count that has to wait for another's date gets a row to itself. A row takes as long as the
+// span of its dates, and those of two chains can drift far apart.
+pub fn trace_one(calendar: Calendar, method: Method, count: Count) -> Trace {
+  claim is_counted_singly(calendar, method, count, result)
+
+  var traces = [Trace { period_end: 0, rolled: 0, delivery_end: 0, due: 0 }]
+  trace_row(calendar, method, [count], [0], edit traces)
+  traces[0]
 }
 
 fn positions_by_method(methods: Size, counts: [Count]) -> List<List<Size>> {

@@ -46,7 +46,8 @@ data Link { case: Id, before: Place }
 pub spec fn Docket.has_row(self, place: Place) -> Bool { @links.has(place) }
 pub spec fn Docket.case_at(self, place: Place) -> Id { case_in(@links, place) }
 
-// The row's `filing` and `answers` are ids in `filings`. It answers nothing if that's `first_id`.
+// The row's `filing`, `answers` and `counted_from` are ids in `filings`. An empty one is
+// `first_id`.
 pub spec fn Docket.row_at(self, place: Place) -> Row { row_in(@chunks, place) }
 
 pub spec fn Docket.is_in_batch(self, case: Id, batch: Int) -> Bool {
@@ -167,10 +168,7 @@ fn Docket.misspelled_rows(self, look_alikes: [LookAlike]) -> Mistakes {
     for line in @lines_of(each.case) { rows.push((line, message)) }
   }
 
-  rows.sort_by_int(row => row.0)
-  var mistakes = Mistakes {}
-  for (line, message) in rows { mistakes.add(line, message) }
-  mistakes
+  Mistakes.in_line_order(rows)
 }
 
 // Returns the lines of a case's rows, in rising order.
@@ -220,7 +218,9 @@ spec fn Docket.has_copy(self, place: Place, chunk: Chunk, at: Int) -> Bool {
     and @cases.name_of(@case_at(place)) == chunk.cases[at]
     and @filings.name_of(kept.filing) == filing_at(chunk.filings, row.filing)
     and @filings.name_of(kept.answers) == filing_at(chunk.filings, row.answers)
-    and kept == Row { ..row, filing: kept.filing, answers: kept.answers }
+    and @filings.name_of(kept.counted_from) == filing_at(chunk.filings, row.counted_from)
+    and kept
+      == Row { ..row, filing: kept.filing, answers: kept.answers, counted_from: kept.counted_from }
 }
 
 // The docket has the earlier one's rows, and then just the chunk's, each once and in their order.
@@ -358,10 +358,16 @@ pub inline fn Docket.row(self, place: Place) -> Row {
 
   chunk = @chunks[place / max_chunk_rows]
   row = chunk.rows.get(place % max_chunk_rows)
-  Row { ..row, filing: chunk.filings[row.filing], answers: chunk.filings[row.answers] }
+  Row {
+    ..row,
+    filing: chunk.filings[row.filing],
+    answers: chunk.filings[row.answers],
+    counted_from: chunk.filings[row.counted_from],
+  }
 }
 
-// A row's names are among the docket's, and it answers nothing exactly when that cell was empty.
+// A row's names are among the docket's, and it names no other filing exactly when that cell was
+// empty.
 pub proof fn rows_have_names(docket: Docket, place: Place) {
   spec row = docket.row_at(place)
 
@@ -370,6 +376,8 @@ pub proof fn rows_have_names(docket: Docket, place: Place) {
   claim docket.cases.has(docket.case_at(place))
   claim docket.filings.has(row.filing) and docket.filings.has(row.answers)
   claim (row.answers == first_id) == docket.filings.name_of(row.answers).is_empty()
+  claim docket.filings.has(row.counted_from)
+  claim (row.counted_from == first_id) == docket.filings.name_of(row.counted_from).is_empty()
 }
 
 pub inline fn Docket.prefetch(self, place: Place) {

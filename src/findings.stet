@@ -1,8 +1,8 @@
 // What a closure means for a batch of cases. Every file of results is written from this.
 import parallel
 import ./batch {
-  Basis, Batch, Deadline, are_places_of, count_in, gather, has_clear_answer, is_deadline_of,
-  is_reply_to, is_row_of,
+  BadLinks, Basis, Batch, Deadline, are_places_of, count_in, gather, has_clear_answer,
+  is_deadline_of, is_reply_to, is_row_of,
 }
 import ./calendar { Day }
 import ./conflicts { Conflict, conflicts_in, is_real }
@@ -14,11 +14,9 @@ import ./names { Id }
 import ./packed { Packed, pack }
 import ./promises {
   Clash, counted_due, days_of_room, due_of, is_change_of, is_conflict, is_mistaken, is_open,
-  reports,
+  reports, stays_on_calendar,
 }
-import ./revision {
-  Change, Dates, Recount, changes_in, dates_in, dates_of, revise, stays_on_calendar,
-}
+import ./revision { Change, Dates, Recount, changes_in, check_calendar, dates_in, dates_of, revise }
 import ./rows { Place }
 
 part proofs/findings
@@ -66,7 +64,7 @@ pub type Findings {
 // from a nearby one, which takes fewer bits.
 pub type PackedFindings {
   pub readonly source: ProofOnly<Findings>,
-  change_table: Packed<14>,
+  change_table: Packed<15>,
   conflict_table: Packed<11>,
 }
   claim @change_table.size == @source.changes.size
@@ -111,8 +109,8 @@ pub fn PackedFindings.conflicts(self) -> List<ListedConflict> {
   List.filled_by(@conflict_table.size, at => conflict_from_row(@conflict_table.row(at)))
 }
 
-inline fn change_to_row(change: ListedChange) -> [Int; 14] {
-  Recount { count, was, now } = change.recount
+inline fn change_to_row(change: ListedChange) -> [Int; 15] {
+  Recount { count, old_start, was, now } = change.recount
   [
     change.case,
     change.filing,
@@ -128,15 +126,17 @@ inline fn change_to_row(change: ListedChange) -> [Int; 14] {
     now.due - was.delivery_end,
     now.due - was.rolled,
     now.due - was.period_end,
+    count.start - old_start,
   ]
 }
 
-inline fn change_from_row(row: [Int; 14]) -> ListedChange {
+inline fn change_from_row(row: [Int; 15]) -> ListedChange {
   [case, filing, line, method, start, period, due, ..] = row
   count = Count { method, start: i32(start), period: i32(period) }
   now = trace_before(due, 0, row[7], row[8], row[9])
   was = trace_before(due, row[10], row[11], row[12], row[13])
-  ListedChange { case, filing, line, recount: Recount { count, was, now } }
+  recount = Recount { count, old_start: i32(start - row[14]), was, now }
+  ListedChange { case, filing, line, recount }
 }
 
 inline fn trace_before(
@@ -257,6 +257,7 @@ pub fn findings_of(court: Court, docket: Docket, batch_number: Size, today: Day)
   batch = gather(docket, batch_number)
   proof counts_are_rows(court, docket, batch_number, batch)
   recounts = revise(court, batch)
+  check_calendar(court, batch, recounts)
   proof dates_are_due(court, docket, batch_number, batch, recounts)
   deadlines = batch.deadlines
   moved = changes_in(deadlines, recounts)
@@ -316,16 +317,30 @@ fn listed(deadlines: [Deadline], recounts: [Recount], conflict: Conflict) -> Lis
   found
 }
 
-// Returns the docket's bad replies, or if it has none, its counts that leave the calendar.
+// What a batch is refused for.
+data Refusal { replies: List<Text> = [], links: List<(Size, Text)> = [], counts: List<Text> = [] }
+
+// Returns the docket's bad replies, or else its bad links, or else its counts that leave the
+// calendar.
 pub fn mistakes_in(court: Court, docket: Docket) -> Mistakes {
   by_batch = parallel.filled_by(docket.batch_count(), number => {
-    batch = gather(docket, number) catch replies { return (replies, Mistakes {}) }
-    _ = revise(court, batch) catch counts { return (Mistakes {}, counts) }
-    (Mistakes {}, Mistakes {})
+    batch = gather(docket, number) catch e {
+      return match e {
+        Mistakes(replies) => Refusal { replies: replies.messages }
+        BadLinks(links) => Refusal { links: links.rows }
+      }
+    }
+
+    check_calendar(court, batch, revise(court, batch)) catch e {
+      return Refusal { counts: e.messages }
+    }
+
+    Refusal {}
   })
 
-  replies = by_batch.flat_map(each => each.0.messages)
-  Mistakes {
-    messages: if replies.is_empty() { by_batch.flat_map(each => each.1.messages) } else { replies },
-  }
+  replies = by_batch.flat_map(each => each.replies)
+  if not replies.is_empty() { return Mistakes { messages: replies } }
+  links = by_batch.flat_map(each => each.links)
+  if not links.is_empty() { return Mistakes.in_line_order(links) }
+  Mistakes { messages: by_batch.flat_map(each => each.counts) }
 }

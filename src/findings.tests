@@ -1,6 +1,6 @@
 import sim
 import ./docket { Portions, read_docket }
-import ./fixtures { cases_with, court_in, harbor_files, january }
+import ./fixtures { cases_with, court_in, full_cases_with, harbor_files, january }
 import ./notices { add_notices }
 import ./plain
 import ./plain_court { CourtFiles }
@@ -61,4 +61,30 @@ test "and its look-alikes, once the rows are right" (size: u8) {
   text = cases_with([rows.join("\n")])
   expect_plain_results(harbor_files(), text)
   expect_plain_results(harbor_files(), damaged(text))
+}
+
+// Names are drawn from so few that many are missing, shared or in circles, and if they're all
+// right, the periods are so long that many chains leave the calendar.
+test "and its bad links, and its chains that leave the calendar" (size: u8, is_tangled: Bool) {
+  var rows = List<Text>()
+  for at in 0..Int(size % 7) + 1 {
+    for case in ["A", "B"] {
+      filing = if is_tangled and Sim.below(8) == 0 { Sim.below(7) } else { at }
+      source: Text = if is_tangled {
+        "{Sim.below(size % 7 + 2)}"
+      } else if at > 0 {
+        "{Sim.below(at)}"
+      } else {
+        ""
+      }
+
+      start = if source == "" { "2027-01-05" } else { "" }
+      count = "{sim.one_of(["after-service", "before-hearing"])},{start},{Sim.below(70)},hand"
+      fixed = sim.one_of(["", "", "", "2027-06-01"])
+      answers = if is_tangled and Sim.below(40) == 0 { "Nothing" } else { "" }
+      rows.insert(Sim.below(rows.size + 1), "{case},{filing},{count},{fixed},{answers},{source},")
+    }
+  }
+
+  expect_plain_results(harbor_files(), full_cases_with([rows.join("\n")]))
 }

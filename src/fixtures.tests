@@ -5,7 +5,7 @@ import ./calendar { Closing, Day, Schedule, Span, day_of }
 import ./court { Court, read_closures, read_holidays, read_rules }
 import ./docket { Docket, read_docket }
 import ./plain_court { CourtFiles }
-import ./revision { Recount, revise }
+import ./revision { Recount, check_calendar, revise }
 
 pub fn day(text: Str) -> Day {
   day_of(time.Date.parse(text) else panic("that isn't a date"))
@@ -82,5 +82,7 @@ pub data Revision { deadlines: List<Deadline>, recounts: List<Recount> }
 
 pub fn revision_of(rows: [Str], court: Court = harbor_court()) -> Revision {
   batch = gather(docket_of(rows), 0)
-  Revision { deadlines: batch.deadlines, recounts: revise(court, batch) }
+  recounts = revise(court, batch)
+  check_calendar(court, batch, recounts)
+  Revision { deadlines: batch.deadlines, recounts }
 }

@@ -26,6 +26,14 @@ pub fn Mistakes.add(edit self, line: Int, message: Str) {
   @messages.push("line {line}: {message}")
 }
 
+// Each row is a line and its message.
+pub fn Mistakes.in_line_order(take rows: List<(Size, Text)>) -> Mistakes {
+  rows.sort_by_int(row => row.0)
+  var mistakes = Mistakes {}
+  for (line, message) in rows { mistakes.add(line, message) }
+  mistakes
+}
+
 pub fn Mistakes.fail_if_any(take self) {
   if not @messages.is_empty() { fail self }
 }

@@ -269,6 +269,112 @@ test "a deadline's crossings are in the order of the judge's dates, reset or not
   })
 }
 
+test "a deadline follows its source, in any order, and is listed if it moves" with scenarios {
+  rows = [
+    "CV-1,Surreply,after-service,,7,mail,,Reply,Reply,",
+    "CV-2,Reply,after-service,,7,hand,,Opposition,Opposition,",
+    "CV-1,Reply,after-service,,7,hand,,Opposition,Opposition,",
+    "CV-1,Opposition,after-service,2026-12-29,14,hand,,,,",
+    "CV-2,Opposition,after-service,2026-12-28,14,hand,,,,",
+    "CV-3,Opposition,after-service,2026-12-30,14,hand,,,,",
+    "CV-3,Reply,after-service,,3,hand,,Opposition,Opposition,",
+  ]
+  with_rows(rows, "7 deadlines checked, 4 changed, 0 conflicts", () => {
+    expect result_rows("changes.csv")[1..] == [
+      "CV-1,Surreply,2,2027-01-29,2027-02-01,Rule 6(a)",
+      "CV-1,Reply,4,2027-01-19,2027-01-21,Rule 6(a)",
+      "CV-1,Opposition,5,2027-01-12,2027-01-14,Rule 6(c)",
+      "CV-3,Opposition,7,2027-01-13,2027-01-14,Rule 6(c)",
+    ]
+  })
+}
+
+test "a brief that follows a reset hearing doesn't cross it, but one that stays may"
+    with scenarios {
+  rows = [
+    "CV-1,Hearing,,,,,2027-01-27,,,2027-01-13",
+    "CV-1,Exhibits,before-hearing,,5,hand,,,Hearing,",
+    "CV-1,Closing brief,after-service,,7,hand,,,Hearing,",
+    "CV-1,Brief,after-service,2026-12-30,21,hand,,,,",
+  ]
+  with_rows(rows, "4 deadlines checked, 2 changed, 1 conflict", () => {
+    expect result_rows("changes.csv")[1..] == [
+      "CV-1,Exhibits,3,2027-01-06,2027-01-20,Rule 7(a)",
+      "CV-1,Closing brief,4,2027-01-20,2027-02-03,Rule 6(a)",
+    ]
+    expect conflict_sentences() == [
+      "Brief stays on 2027-01-20, "
+        + "so it is now before the date that a judge fixed for Hearing, 2027-01-27.",
+    ]
+  })
+}
+
+test "a count starts on a judge's date, even if that's closed or has a count too" with scenarios {
+  rows = [
+    "CV-1,Opposition,after-service,2026-12-29,14,hand,,,,",
+    "CV-1,Reply,after-service,,7,hand,2027-01-19,Opposition,Opposition,",
+    "CV-1,Surreply,after-service,,7,hand,,Reply,Reply,",
+    "CV-2,Hearing,,,,,2027-01-13,,,",
+    "CV-2,Closing brief,after-service,,7,hand,,,Hearing,",
+  ]
+  with_rows(rows, "5 deadlines checked, 1 changed, 2 conflicts", () => {
+    expect conflict_sentences() == [
+      "A judge fixed Reply for 2027-01-19. "
+        + "Without that order, Rule 6(a) would move it from 2027-01-19 to 2027-01-21.",
+      "A judge fixed Hearing for 2027-01-13, when the court is closed (Winter storm).",
+    ]
+  })
+}
+
+test "counted_from takes the place of start, and of nothing else" with scenarios {
+  row = each(
+    "CV-1,Reply,after-service,2027-01-12,7,hand,,,Opposition,",
+    "CV-1,Reply,after-service,,,hand,,,Opposition,",
+    "CV-1,Reply,,,,,2027-01-20,,Opposition,",
+  )
+  expect_refused(full_cases_with(["CV-1,Opposition,after-service,2026-12-29,14,hand,,,,", row]), [
+    "line 3: give counted_from with rule, period and delivery, and no start",
+  ])
+}
+
+test "every row of a circle is listed, and none that only leads into it" with scenarios {
+  rows = [
+    "CV-1,Exhibits,after-service,,3,hand,,,Reply,",
+    "CV-1,Reply,after-service,,7,hand,,,Opposition,",
+    "CV-1,Opposition,after-service,,14,hand,2027-01-20,,Reply,",
+  ]
+  expect_refused(full_cases_with(rows), [
+    `line 3: "Reply" is counted from itself`,
+    `line 4: "Opposition" is counted from itself`,
+  ])
+}
+
+test "bad links are listed in line order, before counts that leave the calendar" with scenarios {
+  rows = [
+    "CV-1,Opposition,after-service,2027-06-29,14,hand,,,,",
+    "CV-2,Reply,after-service,,7,hand,,,Opposition,",
+    "CV-1,Motion,after-service,,7,hand,,,Motion,",
+    "CV-2,Brief,after-service,,7,hand,,,Reply,",
+    "CV-2,Brief,after-service,,7,hand,,,Brief,",
+  ]
+  expect_refused(full_cases_with(rows), [
+    `line 3: this case has no filing "Opposition"`,
+    `line 4: "Motion" is counted from itself`,
+    `line 6: this case has several filings "Brief"`,
+  ])
+}
+
+test "a row isn't listed just because its source's count leaves the calendar" with scenarios {
+  rows = [
+    "CV-1,Opposition,after-service,2027-06-29,14,hand,,,,",
+    "CV-1,Reply,after-service,,7,hand,,,Opposition,",
+    "CV-1,Surreply,after-service,,7,hand,2027-06-29,,Reply,",
+    "CV-1,Exhibits,after-service,,7,hand,,,Surreply,",
+  ]
+  message = "the count runs off the calendar in rules.json (2026-11-01 to 2027-06-30)"
+  expect_refused(full_cases_with(rows), ["line 2: {message}", "line 5: {message}"])
+}
+
 test "a name can't run as a formula" with scenarios {
   with_example(() => {
     write_file("court/cases.csv", cases_with(["007,=A1,after-service,2027-01-05,7,hand,,"]))

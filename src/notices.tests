@@ -1,14 +1,11 @@
-import ./findings { findings_of }
+import ./findings { findings_of, mistakes_in }
 import ./fixtures { cases_csv, docket_of, harbor_court, january }
 
 fn notices_for(rows: [Str]) -> Text {
   (court, docket) = (harbor_court(), docket_of(rows))
+  findings = findings_of(court, docket, 0, january(14)) catch _ { fail mistakes_in(court, docket) }
   var out = List<u8>()
-  add_notices(
-    edit out,
-    Wording(court, docket, january(14)),
-    findings_of(court, docket, 0, january(14)),
-  )
+  add_notices(edit out, Wording(court, docket, january(14)), findings)
   out.utf8_lossy()
 }
 

@@ -25,6 +25,7 @@ data Row {
   delivery: Text?,
   fixed: Date?,
   answers: Text?,
+  counted_from: Text?,
   reset_from: Date?,
 }
 
@@ -42,53 +43,109 @@ data Deadline {
   filing: Text,
   answers: Text?,
   fixed: Date?,
+  counted_from: Text?,
   reset_from: Date?,
   count: Count?,
   was: Date,
   now: Date,
 }
 
-// Returns a row's deadline, and whether its count stays on the calendar.
-fn deadline_in(court: PlainCourt, row: Row, line: Size) -> (Deadline, Bool) {
-  Row { filing, answers, fixed, reset_from, .. } = row
-  if reset_from is not none and fixed is none {
+data Entry { row: Row, line: Size, method: Method? }
+
+fn entry_for(court: PlainCourt, row: Row, line: Size) -> Entry {
+  is_linked = row.counted_from is not none
+  terms = [row.rule is not none, row.period is not none, row.delivery is not none]
+  if is_linked and (terms.has(false) or row.start is not none) {
+    fail BadRow { message: "give counted_from with rule, period and delivery, and no start" }
+  }
+
+  if row.reset_from is not none and row.fixed is none {
     fail BadRow { message: "give reset_from only with a fixed date" }
   }
 
-  match (row.rule, row.start, row.period, row.delivery, fixed) {
-    (none, none, none, none, some(date)) => {
-      court.check_known(date)
-      was = reset_from else date
-      court.check_known(was)
-      (Deadline { line, filing, answers, fixed, reset_from, count: none, was, now: date }, true)
-    }
-    (some(rule), some(start), some(period), some(delivery), _) => {
-      method = court.method(rule, delivery)
-      court.check_known(start)
-      if fixed is some(date) { court.check_known(date) }
-      if reset_from is some(date) { court.check_known(date) }
-      var deadline = Deadline {
-        line,
-        filing,
-        answers,
-        fixed,
-        reset_from,
-        count: none,
-        was: start,
-        now: start,
+  given = terms.count(term => term) + Int(is_linked or row.start is not none)
+  if given != 4 and (given != 0 or row.fixed is none) {
+    fail BadRow { message: "give all of rule, start, period and delivery, or only a fixed date" }
+  }
+
+  var entry = Entry { row, line, method: none }
+  if row.rule is some(rule) and row.delivery is some(delivery) {
+    entry.method = court.method(rule, delivery)
+  }
+
+  for date in [row.start, row.fixed, row.reset_from] {
+    if date is some(day) { court.check_known(day) }
+  }
+
+  entry
+}
+
+fn unclear_name(case: [Entry], name: Str) -> Text? {
+  match case.count(other => other.row.filing == name) {
+    0 => "this case has no filing \"{name}\""
+    1 => none
+    else => "this case has several filings \"{name}\""
+  }
+}
+
+fn source_of(case: [Entry], entry: Entry) -> read Entry? {
+  name = try entry.row.counted_from
+  if unclear_name(case, name) is not none { return none }
+  case.first_where(other => other.row.filing == name)
+}
+
+fn is_in_circle(case: [Entry], entry: Entry) -> Bool {
+  var next = entry
+  for _ in case {
+    next = source_of(case, next) else return false
+    if next.line == entry.line { return true }
+  }
+
+  false
+}
+
+// Each of these returns an old date and a new one, or none if a count leaves the calendar.
+fn starts_of(court: PlainCourt, case: [Entry], entry: Entry) -> (Date, Date)? {
+  if entry.row.start is some(start) { return (start, start) }
+  dates_of(court, case, try source_of(case, entry))
+}
+
+fn dates_of(court: PlainCourt, case: [Entry], entry: Entry) -> (Date, Date)? {
+  if entry.row.fixed is some(date) { return (entry.row.reset_from else date, date) }
+  count = try count_of(court, case, entry)
+  (count.was[last_stage], count.now[last_stage])
+}
+
+fn count_of(court: PlainCourt, case: [Entry], entry: Entry) -> Count? {
+  (method, period) = (try entry.method, try entry.row.period)
+  (old_start, new_start) = try starts_of(court, case, entry)
+  was = try model.stops(court.was, method, old_start, period)
+  now = try model.stops(court.now, method, new_start, period)
+  Count { method, period, was, now }
+}
+
+fn check_names(cases: Map<Text, List<Entry>>) {
+  var replies = Mistakes {}, links = List<(Size, Text)>()
+  for _, case in cases {
+    for entry in case {
+      if entry.row.answers is some(name) {
+        if unclear_name(case, name) is some(message) {
+          replies.add(entry.line, message)
+        } else if name == entry.row.filing {
+          replies.add(entry.line, "a filing can't answer itself")
+        }
       }
 
-      was = model.stops(court.was, method, start, period) else return (deadline, false)
-      now = model.stops(court.now, method, start, period) else return (deadline, false)
-      deadline.was = reset_from else fixed else was[last_stage]
-      deadline.now = fixed else now[last_stage]
-      deadline.count = Count { method, period, was, now }
-      (deadline, true)
-    }
-    else => fail BadRow {
-      message: "give all of rule, start, period and delivery, or only a fixed date",
+      if entry.row.counted_from is some(name) and unclear_name(case, name) is some(message) {
+        links.push((entry.line, message))
+      } else if is_in_circle(case, entry) {
+        links.push((entry.line, "\"{entry.row.filing}\" is counted from itself"))
+      }
     }
   }
+
+  replies.fail_if_any()
+  Mistakes { messages: links.sorted().map(link => "line {link.0}: {link.1}") }.fail_if_any()
 }
 
 // A space is whatever is dropped around a cell.
@@ -107,39 +164,43 @@ fn parts_of(number: Str) -> List<Text> {
 }
 
 fn read_cases(court: PlainCourt, text: Str) -> Map<Text, List<Deadline>> {
-  var cases = Map<Text, List<Deadline>>(), lines_off_calendar = Set<Size>()
+  var entries = Map<Text, List<Entry>>()
   var firsts = Map<List<Text>, (Text, Size)>(), look_alikes = Mistakes {}
-  each_row<Row>(text, ["reset_from"], (take row, line) => {
+  each_row<Row>(text, ["counted_from", "reset_from"], (take row, line) => {
     (first, first_line) = firsts.get_or_insert(parts_of(row.case), (row.case, line))
     if row.case != first {
       look_alikes.add(line, "case \"{row.case}\" looks like \"{first}\" on line {first_line}")
     }
 
-    (deadline, is_on_calendar) = deadline_in(court, row, line)
-    if not is_on_calendar { lines_off_calendar.add(line) }
-    cases.get_or_insert(row.case, []).push(deadline)
+    entry = entry_for(court, row, line)
+    entries.get_or_insert(row.case, []).push(entry)
   })
 
   look_alikes.fail_if_any()
-  var mistakes = Mistakes {}, off_calendar = Mistakes {}
-  for _, deadlines in cases {
-    for deadline in deadlines {
-      answers = deadline.answers else continue
-      namesakes = deadlines.count(other => other.filing == answers)
-      if namesakes == 0 {
-        mistakes.add(deadline.line, "this case has no filing \"{answers}\"")
-      } else if namesakes > 1 {
-        mistakes.add(deadline.line, "this case has several filings \"{answers}\"")
-      } else if answers == deadline.filing {
-        mistakes.add(deadline.line, "a filing can't answer itself")
+  check_names(entries)
+  var cases = Map<Text, List<Deadline>>(), off_calendar = Mistakes {}
+  for number, case in entries {
+    for entry in case {
+      (count, line) = (count_of(court, case, entry), entry.line)
+      if count is none and starts_of(court, case, entry) is not none {
+        off_calendar.add(line, "the count runs off {court.calendar_text()}")
       }
-    }
-  }
 
-  mistakes.fail_if_any()
-  for deadline in cases.values().flatten() {
-    if lines_off_calendar.has(deadline.line) {
-      off_calendar.add(deadline.line, "the count runs off {court.calendar_text()}")
+      (was, now) = dates_of(court, case, entry) else continue
+      Row { filing, answers, fixed, counted_from, reset_from, .. } = entry.row
+      deadline = Deadline {
+        line,
+        filing,
+        answers,
+        fixed,
+        counted_from,
+        reset_from,
+        count,
+        was,
+        now,
+      }
+
+      cases.get_or_insert(number, []).push(deadline)
     }
   }
 
@@ -152,10 +213,10 @@ fn Count.citation(self, stage: Int) -> Str {
   if stage == delivery_stage { @method.delivery.citation } else { @method.rule.roll.citation }
 }
 
-// Returns the stage at which the two counts part for good.
+// Returns the stage at which the two counts part for good, or the period if they never meet.
 fn Count.cause(self) -> Int {
   var stage = last_stage
-  while @was[stage - 1] != @now[stage - 1] { stage -= 1 }
+  while stage > period_stage and @was[stage - 1] != @now[stage - 1] { stage -= 1 }
   stage
 }
 

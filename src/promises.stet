@@ -1,12 +1,12 @@
 // What the results have to say about each of the docket's rows. It's all for the claims of
 // `findings_of`, and none of it runs.
 import ./batch { count_in, has_clear_answer, is_reply_to, is_row_of }
-import ./calendar { Calendar, Day, all_kinds, is_closed }
-import ./counting { stops_singly }
+import ./calendar { Calendar, Day, Span, all_kinds, is_closed }
+import ./counting { Count, Stops, stops_singly }
 import ./court { Court }
 import ./docket { Docket }
 import ./findings { ConflictKind, ListedChange, ListedConflict }
-import ./revision { Dates, Recount, stays_on_calendar }
+import ./revision { Dates, Recount }
 import ./rows { Place, Row }
 
 // A date before the new closures and any resets, and now.
@@ -17,8 +17,8 @@ pub spec fn counted_due(court: Court, row: Row) -> Due {
   count = count_in(row) else return Due { was: 0, now: 0 }
   method = court.rulebook.methods.get(count.method) else return Due { was: 0, now: 0 }
   Due {
-    was: stops_singly(court.was, method, count).due,
-    now: stops_singly(court.now, method, count).due,
+    was: stops_singly(court.was, method, count.start, count.period).due,
+    now: stops_singly(court.now, method, count.start, count.period).due,
   }
 }
 
@@ -42,6 +42,18 @@ pub spec fn Due.crosses(self, other: Due) -> Bool {
 pub spec fn is_open(calendar: Calendar, day: Int) -> Bool {
   calendar.schedule.known.first <= day <= calendar.schedule.known.last
     and not is_closed(calendar.schedule, all_kinds, day)
+}
+
+spec fn are_known(known: Span, stops: Stops) -> Bool {
+  every day in [stops.period_end, stops.rolled, stops.delivery_end, stops.due] {
+    known.first <= day <= known.last
+  }
+}
+
+pub spec fn stays_on_calendar(court: Court, count: Count) -> Bool {
+  court.rulebook.methods.get(count.method) is some(method)
+    and are_known(court.rulebook.known, stops_singly(court.was, method, count.start, count.period))
+    and are_known(court.rulebook.known, stops_singly(court.now, method, count.start, count.period))
 }
 
 pub spec fn is_mistaken(court: Court, docket: Docket, place: Place) -> Bool {

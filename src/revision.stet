@@ -1,81 +1,84 @@
 // Works out every deadline twice, without the new closures and with them, and says what moved it.
-import ./batch { Batch, Deadline }
-import ./calendar { Span, all_kinds, is_closed }
-import ./counting { Count, Stage, Stops, Trace, is_counted_singly, stops_singly, trace_all }
+import ./batch { Batch, Deadline, Link }
+import ./calendar { Day, Span, all_kinds, is_closed }
+import ./counting {
+  Count, Stage, Stops, Trace, is_counted_singly, stops_singly, trace_all, trace_one,
+}
 import ./court { Court }
 import ./input { Mistakes }
 import ./positions { positions_of }
 
-pub data Recount { count: Count, was: Trace, now: Trace }
+// `count` is the new count. The old one is the same, but starts on `old_start`.
+pub data Recount { count: Count, old_start: Day, was: Trace, now: Trace }
 
 pub spec fn Recount.is_right(self, court: Court) -> Bool {
   court.rulebook.methods.get(@count.method) is some(method)
-    and is_counted_singly(court.was, method, @count, @was)
+    and is_counted_singly(court.was, method, Count { ..@count, start: @old_start }, @was)
     and is_counted_singly(court.now, method, @count, @now)
 }
 
-spec fn are_known(known: Span, stops: Stops) -> Bool {
-  every day in [stops.period_end, stops.rolled, stops.delivery_end, stops.due] {
-    known.first <= day <= known.last
-  }
-}
-
-pub spec fn stays_on_calendar(court: Court, count: Count) -> Bool {
-  court.rulebook.methods.get(count.method) is some(method)
-    and are_known(court.rulebook.known, stops_singly(court.was, method, count))
-    and are_known(court.rulebook.known, stops_singly(court.now, method, count))
-}
-
-// Returns a recount for each of the batch's counts. Fails if any reaches days for which the
-// holidays aren't known.
+// Returns a recount for each of the batch's counts, and then for each of its links.
 pub fn revise(court: Court, batch: Batch) -> List<Recount> {
-  claim fails == any count in batch.counts { not stays_on_calendar(court, count) }
-  claim if succeeds { result.size == batch.counts.size }
-  claim if succeeds {
-    every at, recount in result {
-      method = court.rulebook.methods[recount.count.method]
-      recount.count == batch.counts[at]
-        and is_counted_singly(court.was, method, recount.count, recount.was)
-        and is_counted_singly(court.now, method, recount.count, recount.now)
-    }
-  }
-
-  // Whatever the rules say, nobody is sent to file on a day when the court is, or may be, closed.
-  claim if succeeds {
-    schedule = court.now.schedule
-    every recount in result {
-      schedule.known.has(recount.now.due) and not is_closed(schedule, all_kinds, recount.now.due)
-    }
-  }
-
   was = trace_all(court.was, court.rulebook.methods, batch.counts)
   now = trace_all(court.now, court.rulebook.methods, batch.counts)
-  recounts = List.filled_by(batch.counts.size, at => Recount {
+  var recounts = List.filled_by(batch.counts.size, at => Recount {
     count: batch.counts[at],
+    old_start: batch.counts[at].start,
     was: was[at],
     now: now[at],
   })
 
-  if not recounts.all(recount => recount.is_on_calendar(court)) {
-    fail counts_off_calendar(court, batch.deadlines, recounts)
+  for link in batch.links {
+    // A link whose source has no dates is given its source's count, so that it has none either.
+    source = batch.deadlines[link.source]
+    recount =
+      lost_count(court, source, recounts) else count_from(court, link, dates_of(source, recounts))
+    recounts.push(recount)
   }
 
   recounts
 }
 
-fn Recount.is_on_calendar(self, court: Court) -> Bool {
+// Returns a calculated deadline's count, if that leaves the calendar.
+fn lost_count(court: Court, deadline: Deadline, recounts: [Recount]) -> Recount? {
+  :counted(count) = deadline.basis else return none
+  if recounts[count].is_on_calendar(court) { none } else { recounts[count] }
+}
+
+fn count_from(court: Court, link: Link, start: Dates) -> Recount {
+  method = court.rulebook.methods[link.method]
+  count = Count { method: link.method, start: start.now, period: link.period }
+  Recount {
+    count,
+    old_start: start.was,
+    was: trace_one(court.was, method, Count { ..count, start: start.was }),
+    now: trace_one(court.now, method, count),
+  }
+}
+
+pub fn Recount.is_on_calendar(self, court: Court) -> Bool {
   @was.is_within(court.was.schedule.known) and @now.is_within(court.now.schedule.known)
 }
 
-fn counts_off_calendar(court: Court, deadlines: [Deadline], recounts: [Recount]) -> Mistakes {
+// Fails if any count reaches days for which the holidays aren't known. A deadline isn't listed just
+// because its source's count does.
+pub fn check_calendar(court: Court, batch: Batch, recounts: [Recount]) {
+  claim fails == any recount in recounts { not recount.is_on_calendar(court) }
+
+  if recounts.all(recount => recount.is_on_calendar(court)) { return }
   var mistakes = Mistakes {}
   message = "the count runs off {court.rulebook.calendar_text()}"
-  for deadline in deadlines {
+  for deadline in batch.deadlines {
     count = deadline.basis.count() else continue
+    if batch.links.get(count - batch.counts.size) is some(link)
+        and lost_count(court, batch.deadlines[link.source], recounts) is not none {
+      continue
+    }
+
     if not recounts[count].is_on_calendar(court) { mistakes.add(deadline.line, message) }
   }
 
-  mistakes
+  fail mistakes
 }
 
 // A deadline's date before the new closures and any resets, and its date now.
@@ -149,9 +152,11 @@ pub fn changes_in(deadlines: [Deadline], recounts: [Recount]) -> List<Change> {
 }
 
 // Returns the stage that moved a date: the last one that the two counts began on the same day. They
-// may have parted before that too, but then a roll brought them together again.
+// may have parted before that too, but then a roll brought them together again. If they start on
+// different days and never meet, it's the period.
 pub fn Recount.cause(self) -> Stage {
-  claim @was.before(result, @count.start) == @now.before(result, @count.start)
+  claim @was.before(result, @old_start) == @now.before(result, @count.start)
+    or (result is :period and @old_start != @count.start)
   claim if @was.due != @now.due {
     every stage: Stage {
       if Int(stage) >= Int(result) { @was.after(stage) != @now.after(stage) }

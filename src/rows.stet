@@ -18,19 +18,22 @@ pub data CaseRow {
   delivery: Text?,
   fixed: Date?,
   answers: Text?,
+  counted_from: Text?,
   reset_from: Date?,
 }
 
 pub CaseRow is csv.Csv
 
-pub const optional_columns: [Str] = ["reset_from"]
+pub const optional_columns: [Str] = ["counted_from", "reset_from"]
 
-// `filing` and `answers` are positions among the chunk's names of filings, the first of which is
-// empty. A row has a judge's date, a count from `start`, or both.
+// `filing`, `answers` and `counted_from` are positions among the chunk's names of filings, the
+// first of which is empty. A row has a judge's date, a count from `start` or `counted_from`, or
+// both.
 pub data Row {
   line: Size,
   filing: Size,
   answers: Size,
+  counted_from: Size = 0,
   fixed: Day? = none,
   reset_from: Day? = none,
   start: Day? = none,
@@ -50,7 +53,7 @@ pub type Place = Size
 pub type Rows { pub readonly listed: ProofOnly<List<Row>>, day_zero: Int, table: Packed<columns> }
   claim are_stored(@listed, @day_zero, @table.rows)
 
-const columns = 9
+const columns = 10
 const link_column = columns - 1
 
 spec fn is_stored_day(day: Day?, day_zero: Int, stored: Int) -> Bool {
@@ -67,6 +70,7 @@ spec fn are_stored(rows: [Row], day_zero: Int, stored: [[Int; columns]]) -> Bool
       and stored[at][5] == row.period
       and is_stored_day(row.fixed, day_zero, stored[at][6])
       and is_stored_day(row.reset_from, day_zero, stored[at][7])
+      and stored[at][8] == row.counted_from
   }
 }
 
@@ -83,11 +87,13 @@ pub inline fn Rows.size(self) -> Size {
 pub inline fn Rows.get(self, at: Size) -> Row {
   claim at < @listed.size and result == @listed[at]
 
-  [line, filing, answers, method, start, period, fixed, reset_from, _] = @table.row(at)
+  [line, filing, answers, method, start, period, fixed, reset_from, counted_from, _] =
+    @table.row(at)
   Row {
     line: line + at,
     filing,
     answers,
+    counted_from,
     fixed: if fixed == 0 { none } else { i32(@day_zero + fixed) },
     reset_from: if reset_from == 0 { none } else { i32(@day_zero + reset_from) },
     start: if start == 0 { none } else { i32(@day_zero + start) },
@@ -153,9 +159,9 @@ pub spec fn filing_at(filings: Names, position: Int) -> [u8] {
 }
 
 pub spec fn are_filings_of(rows: [Row], filings: Names) -> Bool {
-  filings.size > 0
-    and filing_at(filings, 0).is_empty()
-    and every row in rows { row.filing < filings.size and row.answers < filings.size }
+  filings.size > 0 and filing_at(filings, 0).is_empty() and every row in rows {
+    max(row.filing, max(row.answers, row.counted_from)) < filings.size
+  }
 }
 
 pub data NotUtf8 {}
@@ -214,7 +220,7 @@ pub inline fn ChunkBuilder.filing_position(edit self, name: Key) -> Size {
 }
 
 pub inline fn ChunkBuilder.add(edit self, case: Key, row: Row) {
-  proved require row.filing < @filings.size and row.answers < @filings.size
+  proved require max(row.filing, max(row.answers, row.counted_from)) < @filings.size
 
   // A day that was stored as 0 would be lost.
   proved require if row.start is some(day) { day > @day_zero }
@@ -223,13 +229,24 @@ pub inline fn ChunkBuilder.add(edit self, case: Key, row: Row) {
   claim @listed == old @listed + [row] and @cases == old @cases + [case.bytes]
   claim identical(@filings, old @filings) and @day_zero == old @day_zero
 
-  Row { line, filing, answers, method, period, .. } = row
+  Row { line, filing, answers, counted_from, method, period, .. } = row
   start = if row.start is some(day) { day - @day_zero } else { 0 }
   fixed = if row.fixed is some(day) { day - @day_zero } else { 0 }
   reset_from = if row.reset_from is some(day) { day - @day_zero } else { 0 }
   at = @rows.size
   link = @first_place + at
-  @rows.push([line - at, filing, answers, method, start, period, fixed, reset_from, link])
+  @rows.push([
+    line - at,
+    filing,
+    answers,
+    method,
+    start,
+    period,
+    fixed,
+    reset_from,
+    counted_from,
+    link,
+  ])
   @case_numbers.extend(case.bytes)
   @case_keys.push(CaseKey { end: @case_numbers.size, hash: case.hash })
   (@listed, @cases) = (proof_only(@listed + [row]), proof_only(@cases + [case.bytes]))
@@ -239,16 +256,27 @@ fn ChunkBuilder.add_decoded(edit self, rulebook: Rulebook, cells: CaseRow, line:
   require @day_zero < rulebook.known.first
   claim @day_zero == old @day_zero
 
+  if cells.counted_from is not none
+      and (cells.rule, cells.start, cells.period, cells.delivery)
+        is not (some(_), none, some(_), some(_)) {
+    fail BadRow { message: "give counted_from with rule, period and delivery, and no start" }
+  }
+
   if cells.reset_from is not none and cells.fixed is none {
     fail BadRow { message: "give reset_from only with a fixed date" }
   }
 
   var row = Row { line, filing: @filing_position(Key(cells.filing)), answers: 0 }
+  if cells.answers is some(name) { row.answers = @filing_position(Key(name)) }
   match (cells.rule, cells.start, cells.period, cells.delivery, cells.fixed) {
     (none, none, none, none, some(_)) => {}
     (some(rule), some(start), some(period), some(delivery), _) => {
       row.method = rulebook.find_method(rule, delivery)
       (row.start, row.period) = (rulebook.known_day(start), period)
+    }
+    (some(rule), none, some(period), some(delivery), _) if cells.counted_from is some(name) => {
+      row.method = rulebook.find_method(rule, delivery)
+      (row.counted_from, row.period) = (@filing_position(Key(name)), period)
     }
     else => fail BadRow {
       message: "give all of rule, start, period and delivery, or only a fixed date",
@@ -257,7 +285,6 @@ fn ChunkBuilder.add_decoded(edit self, rulebook: Rulebook, cells: CaseRow, line:
 
   if cells.fixed is some(date) { row.fixed = rulebook.known_day(date) }
   if cells.reset_from is some(date) { row.reset_from = rulebook.known_day(date) }
-  if cells.answers is some(name) { row.answers = @filing_position(Key(name)) }
   @add(Key(cells.case), row)
 }
 

@@ -110,7 +110,7 @@ fn any_count() -> List<Text> {
   [rule, any_date(), "{Sim.below(20)}", delivery]
 }
 
-fn any_case(number: Str) -> List<List<Text>> {
+fn any_case(number: Str, has_links: Bool) -> List<List<Text>> {
   var filings = List<Text>(), rows = List<List<Text>>()
   for at in 0..sim.one_of([1, 2, 3, 5, 8, 40]) {
     filing = any_name("Filing {at}")
@@ -123,10 +123,14 @@ fn any_case(number: Str) -> List<List<Text>> {
 
     fixed: Text = if Sim.below(4) == 0 { any_date() } else { "" }
     count = if fixed != "" and Sim.below(2) == 0 { List<Text>.filled(4, "") } else { any_count() }
-    var row: List<Text> = [number, filing]
+    var row: List<Text> = [number, filing], counted_from = ""
     row.extend(count)
+    if has_links and count[0] != "" and not filings.is_empty() and Sim.below(2) == 0 {
+      (row[3], counted_from) = ("", sim.one_of(filings))
+    }
+
     reset_from: Text = if fixed != "" and Sim.below(2) == 0 { any_date() } else { "" }
-    row.extend([fixed, answers, "a note", reset_from])
+    row.extend([fixed, answers, "a note", reset_from, counted_from])
     rows.push(row)
     filings.push(filing)
   }
@@ -138,22 +142,23 @@ fn shuffle<T: Any>(edit items: [T]) {
   for at in 1..items.size { items.swap(at, Sim.below(at + 1)) }
 }
 
-// Returns a cases.csv that has no mistakes, unless two of the odd names look alike.
+// Returns a cases.csv that has no mistakes, unless two of the odd names look alike or a chain
+// leaves the calendar.
 pub fn any_docket(cases: Int) -> Text {
+  // The note and what follows it are optional.
+  var columns = List.filled_by(11, at => at).filter(at => at < 8 or Sim.below(3) > 0)
   var rows = List<List<Text>>()
   for number in Set.of(List.filled_by(cases, at => any_name("CV-{at}"))) {
-    rows.append(any_case(number))
+    rows.append(any_case(number, has_links: columns.has(10)))
   }
 
   shuffle(edit rows)
   rows.insert(
     0,
-    "case,Filing,rule,start,period,delivery,fixed,answers,note,reset_from".split(',')
+    "case,Filing,rule,start,period,delivery,fixed,answers,note,reset_from,counted_from".split(',')
       .map(x => "{x}"),
   )
 
-  // The note and what follows it are optional.
-  var columns = List.filled_by(rows[0].size, at => at).filter(at => at < 8 or Sim.below(3) > 0)
   if Sim.below(2) == 0 { shuffle(edit columns) }
   (ending, is_untidy) = (sim.one_of(["\n", "\r\n"]), Sim.below(3) == 0)
   lines = rows.map(row => {

@@ -22,6 +22,7 @@ data Layout {
   delivery: Size,
   fixed: Size,
   answers: Size,
+  counted_from: Size?,
   reset_from: Size?,
 }
 
@@ -55,6 +56,7 @@ pub fn scanner_for(rulebook: Rulebook, header: [u8]) -> Scanner? {
     delivery: try names.find("delivery"),
     fixed: try names.find("fixed"),
     answers: try names.find("answers"),
+    counted_from: names.find("counted_from"),
     reset_from: names.find("reset_from"),
   }
 
@@ -107,16 +109,25 @@ pub fn Scanner.scan(self, piece: Piece) -> Chunk? {
     fixed_cell = bytes_in(cells, first + @layout.fixed)
     fixed: Day? = if fixed_cell.is_empty() { none } else { try @day_in(fixed_cell) }
     var row = Row { line: first_line + at, filing, answers, fixed }
+    if @layout.counted_from is some(column) {
+      row.counted_from = builder.filing_position(key_in(cells, first + column))
+    }
+
     if @layout.reset_from is some(column) and not bytes_in(cells, first + column).is_empty() {
       if fixed is none { return none }
       row.reset_from = try @day_in(bytes_in(cells, first + column))
     }
 
-    if fixed is none or not @lacks_count(cells, first) {
+    if fixed is none or row.counted_from != 0 or not @lacks_count(cells, first) {
       methods = @deliveries[@rules.number(try @rules.find(key_in(cells, first + @layout.rule)))]
       row.method = methods.number(try methods.find(key_in(cells, first + @layout.delivery)))
-      row.start = try @day_in(bytes_in(cells, first + @layout.start))
       row.period = try period_in(cells, first + @layout.period)
+      start = bytes_in(cells, first + @layout.start)
+      if row.counted_from == 0 {
+        row.start = try @day_in(start)
+      } else if not start.is_empty() {
+        return none
+      }
     }
 
     builder.add(case, row)

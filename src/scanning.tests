@@ -82,6 +82,12 @@ test "the optional columns are scanned too, if they're right" {
     ("A,Hearing,,,,,2027-01-27,,,2026-11-01", true),
     ("A,Hearing,,,,,2027-01-27,,,2026-10-31", false),
     ("A,Brief,after-service,2027-01-05,14,hand,,,,2027-01-13", false),
+    ("A,Reply,after-service,,7,hand,,,Brief,", true),
+    ("A,Reply,after-service,,7,hand,2027-01-27,Motion,Brief,2027-01-13", true),
+    ("A,Reply,after-service,,7,hand,,,,", false),
+    ("A,Reply,after-service,,7,hand,,, Brief,", false),
+    ("A,Reply,after-service,2027-01-05,7,hand,,,Brief,", false),
+    ("A,Reply,,,,,2027-01-27,,Brief,", false),
   )
   expect is_scanned(row, columns: full_cases_with([])) == is_right
 }

@@ -113,7 +113,7 @@ pub inline fn Wording.moved_by(self, recount: Recount) -> Str {
 
 // Adds a sentence for each stage of a changed date's new count, leaving out those that did nothing.
 pub inline fn Wording.add_explanation(self, edit out: List<u8>, recount: Recount, separator: Str) {
-  Recount { count, was, now } = recount
+  Recount { count, was, now, .. } = recount
   (phrases, cause) = (@phrases[count.method], recount.cause())
 
   out.extend(phrases.period)

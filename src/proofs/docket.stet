@@ -69,7 +69,7 @@ spec fn are_added(
 
 spec fn has_filings(chunk: LinkedChunk, filings: Names) -> Bool {
   (every id in chunk.filings { filings.has(id) }) and every row in chunk.rows.listed {
-    row.filing < chunk.filings.size and row.answers < chunk.filings.size
+    max(row.filing, max(row.answers, row.counted_from)) < chunk.filings.size
   }
 }
 
@@ -82,5 +82,6 @@ spec fn row_in(chunks: [LinkedChunk], place: Place) -> Row {
     ..row,
     filing: chunk.filings.get(row.filing) else 0,
     answers: chunk.filings.get(row.answers) else 0,
+    counted_from: chunk.filings.get(row.counted_from) else 0,
   }
 }
