@@ -10,7 +10,7 @@ import ./counting { Count, Stage, Trace }
 import ./court { Court }
 import ./docket { Docket }
 import ./input { Mistakes }
-import ./names { Id }
+import ./names { Id, first_id }
 import ./packed { Packed, pack }
 import ./promises {
   Clash, counted_due, days_of_room, due_of, is_change_of, is_conflict, is_mistaken, is_open,
@@ -21,7 +21,15 @@ import ./rows { Place }
 
 part proofs/findings
 
-pub data ListedChange { case: Id, filing: Id, line: Size, recount: Recount }
+// `source` is the filing that it's counted from, or `first_id` if there's none.
+pub data ListedChange {
+  case: Id,
+  filing: Id,
+  line: Size,
+  recount: Recount,
+  source: Id = first_id,
+  is_source_fixed: Bool = false,
+}
 
 pub table ConflictKind | label: Str {
   reply_before_filing  | "reply before filing"
@@ -64,7 +72,7 @@ pub type Findings {
 // from a nearby one, which takes fewer bits.
 pub type PackedFindings {
   pub readonly source: ProofOnly<Findings>,
-  change_table: Packed<15>,
+  change_table: Packed<17>,
   conflict_table: Packed<11>,
 }
   claim @change_table.size == @source.changes.size
@@ -109,7 +117,7 @@ pub fn PackedFindings.conflicts(self) -> List<ListedConflict> {
   List.filled_by(@conflict_table.size, at => conflict_from_row(@conflict_table.row(at)))
 }
 
-inline fn change_to_row(change: ListedChange) -> [Int; 15] {
+inline fn change_to_row(change: ListedChange) -> [Int; 17] {
   Recount { count, old_start, was, now } = change.recount
   [
     change.case,
@@ -127,16 +135,18 @@ inline fn change_to_row(change: ListedChange) -> [Int; 15] {
     now.due - was.rolled,
     now.due - was.period_end,
     count.start - old_start,
+    change.source,
+    Int(change.is_source_fixed),
   ]
 }
 
-inline fn change_from_row(row: [Int; 15]) -> ListedChange {
+inline fn change_from_row(row: [Int; 17]) -> ListedChange {
   [case, filing, line, method, start, period, due, ..] = row
   count = Count { method, start: i32(start), period: i32(period) }
   now = trace_before(due, 0, row[7], row[8], row[9])
   was = trace_before(due, row[10], row[11], row[12], row[13])
   recount = Recount { count, old_start: i32(start - row[14]), was, now }
-  ListedChange { case, filing, line, recount }
+  ListedChange { case, filing, line, recount, source: row[15], is_source_fixed: row[16] == 1 }
 }
 
 inline fn trace_before(
@@ -261,17 +271,25 @@ pub fn findings_of(court: Court, docket: Docket, batch_number: Size, today: Day)
   proof dates_are_due(court, docket, batch_number, batch, recounts)
   deadlines = batch.deadlines
   moved = changes_in(deadlines, recounts)
-  changes = moved.map(change => {
-    Deadline { case, filing, line, .. } = deadlines[change.at]
-    ListedChange { case, filing, line, recount: change.recount }
-  })
-
+  changes = moved.map(change => listed_change(batch, change))
   proof changes_are_rows(court, docket, batch_number, batch, recounts, moved, changes)
   found = conflicts_in(deadlines, recounts, court, today)
   conflicts = found.map(conflict => listed(deadlines, recounts, conflict))
   proof conflicts_are_rows(court, docket, batch_number, today, batch, recounts, found, conflicts)
   resets = deadlines.filter(deadline => deadline.reset_from is not none)
   Findings { changes, conflicts, reset_cases: Set.of(resets.map(deadline => deadline.case)) }
+}
+
+inline fn listed_change(batch: Batch, change: Change) -> ListedChange {
+  deadline = batch.deadlines[change.at]
+  Deadline { case, filing, line, .. } = deadline
+  var found = ListedChange { case, filing, line, recount: change.recount }
+  if batch.source_of(deadline) is some(at) {
+    found.source = batch.deadlines[at].filing
+    found.is_source_fixed = batch.deadlines[at].basis is :fixed(_, _)
+  }
+
+  found
 }
 
 fn listed(deadlines: [Deadline], recounts: [Recount], conflict: Conflict) -> ListedConflict {

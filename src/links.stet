@@ -4,6 +4,11 @@ part of batch
 // The count of the deadline `at`, which starts on the date of the deadline `source`.
 pub data Link { at: Size, source: Size, method: Size, period: Period }
 
+// Returns the position of the deadline that this one is counted from.
+pub fn Batch.source_of(self, deadline: Deadline) -> Size? {
+  @links.get((try deadline.basis.count()) - @counts.size)?.source
+}
+
 // The line and the message of each row whose `counted_from` is wrong.
 pub data BadLinks { rows: List<(Size, Text)> }
 

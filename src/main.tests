@@ -326,6 +326,50 @@ test "a count starts on a judge's date, even if that's closed or has a count too
   })
 }
 
+test "an explanation opens with the filing that it's counted from" with scenarios {
+  rows = [
+    "CV-1,Opposition,after-service,2026-12-29,14,hand,,,,",
+    "CV-1,Reply,after-service,,7,hand,,,Opposition,",
+    "CV-2,Hearing,,,,,2027-01-27,,,2027-01-13",
+    "CV-2,Exhibits,before-hearing,,5,hand,,,Hearing,",
+    "CV-3,Hearing,,,,,2027-01-20,,,",
+    "CV-3,Exhibits,before-hearing,,5,hand,,,Hearing,",
+  ]
+  explanations = [
+    [
+      "It's counted from Opposition, which moved from 2027-01-12 to 2027-01-14.",
+      "Rule 6(a): 7 days after 2027-01-14 is 2027-01-21.",
+    ],
+    [
+      "It's counted from Hearing, which a judge reset from 2027-01-13 to 2027-01-27.",
+      "Rule 7(a): 5 days before 2027-01-27, counting only open days, is 2027-01-20.",
+    ],
+    [
+      "It's counted from Hearing, on 2027-01-20.",
+      "Rule 7(a): 5 days before 2027-01-20, counting only open days, is 2027-01-08 (it was 2027-01-12 before the closure: Winter storm).",
+    ],
+  ]
+  with_rows(rows, "6 deadlines checked, 4 changed, 1 conflict", () => {
+    expect csv.rows(result_file("changes.csv"), ',')[2..].map(row => row[6])
+      == explanations.map(sentences => sentences.join(" "))
+    for [opening, period] in explanations {
+      expect result_file("notices.txt").contains(".\n  {opening}\n  {period}\n\n")
+    }
+  })
+}
+
+test "counts that start apart but meet are moved by the stage that parts them again"
+    with scenarios {
+  rows = ["CV-1,Hearing,,,,,2027-01-07,,,2027-01-06", "CV-1,Brief,after-service,,3,mail,,,Hearing,"]
+  with_example(() => {
+    // The periods end on 9 and 10 January, and both roll to 11. Mail then takes them to 14.
+    write_file("court/closures.csv", "first,last,name,status\n2027-01-14,2027-01-14,Flood,new")
+    write_file("court/cases.csv", full_cases_with(rows))
+    expect run_command(command).exit_code == 0
+    expect result_rows("changes.csv")[1..] == ["CV-1,Brief,3,2027-01-14,2027-01-15,Rule 6(c)"]
+  })
+}
+
 test "counted_from takes the place of start, and of nothing else" with scenarios {
   row = each(
     "CV-1,Reply,after-service,2027-01-12,7,hand,,,Opposition,",

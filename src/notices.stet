@@ -136,6 +136,6 @@ fn add_change(edit out: List<u8>, wording: Wording, change: ListedChange) {
   out.extend(" moved it from ")
   wording.add_date(edit out, recount.was.due)
   out.extend(".\n  ")
-  wording.add_explanation(edit out, recount, "\n  ")
+  wording.add_explanation(edit out, change, "\n  ")
   out.push('\n')
 }

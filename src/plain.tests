@@ -237,9 +237,20 @@ fn counted(method: Method, days: Int, skips: Kinds, from: Date, to: Date) -> Tex
   "{days.with_noun("day", "days")} {side} {from}{left_out} is {to}"
 }
 
-fn sentences(court: PlainCourt, count: Count) -> List<Text> {
+fn sentences(court: PlainCourt, count: Count, source: Deadline?) -> List<Text> {
   Count { method, period, was, now } = count
   var found = List<Text>()
+  if source is some(filing) {
+    how = if filing.fixed is none { "moved" } else { "a judge reset" }
+    when: Text = if filing.was == filing.now {
+      "on {filing.now}"
+    } else {
+      "which {how} from {filing.was} to {filing.now}"
+    }
+
+    found.push("It's counted from {filing.filing}, {when}.")
+  }
+
   for stage in period_stage..=last_stage {
     (from, to) = (now[stage - 1], now[stage])
     if stage != period_stage and from == to { continue }
@@ -255,7 +266,7 @@ fn sentences(court: PlainCourt, count: Count) -> List<Text> {
         + counted(method, method.delivery.days, method.delivery.skips, from, to)
     }
 
-    if stage == count.cause() and not (is_roll and was[stage] == from) {
+    if stage == count.cause() and was[stage - 1] == from and not (is_roll and was[stage] == from) {
       first = from.day_number() + if to > from { 1 } else { -1 }
       (low, high) = (min(first, to.day_number()), max(first, to.day_number()))
       var names = List<Str>()
@@ -386,7 +397,8 @@ pub fn results(files: CourtFiles, text: Str) -> Results {
     for deadline in moved {
       count = deadline.count else panic("only a count can move")
       (was, now) = ("{deadline.was}", "{deadline.now}")
-      (rule, steps) = (count.moved_by(), sentences(court, count))
+      source = deadlines.first_where(other => deadline.counted_from == other.filing)
+      (rule, steps) = (count.moved_by(), sentences(court, count, source))
       notices.add("\n{deadline.filing} is now due on {now}. {rule} moved it from {was}.\n")
       notices.add("  {steps.join("\n  ")}\n")
       changes.add(sheet_row(change_formats, [

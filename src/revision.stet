@@ -70,8 +70,8 @@ pub fn check_calendar(court: Court, batch: Batch, recounts: [Recount]) {
   message = "the count runs off {court.rulebook.calendar_text()}"
   for deadline in batch.deadlines {
     count = deadline.basis.count() else continue
-    if batch.links.get(count - batch.counts.size) is some(link)
-        and lost_count(court, batch.deadlines[link.source], recounts) is not none {
+    if batch.source_of(deadline) is some(source)
+        and lost_count(court, batch.deadlines[source], recounts) is not none {
       continue
     }
 

@@ -3,7 +3,8 @@ import ./calendar { Closing, Day, Kinds, Schedule, date_of }
 import ./counting { Method }
 import ./court { Court }
 import ./docket { Docket }
-import ./findings { ListedConflict }
+import ./findings { ListedChange, ListedConflict }
+import ./names { first_id }
 import ./revision { Dates, Recount }
 
 // The parts of a method's sentences that are the same for every count.
@@ -112,15 +113,25 @@ pub inline fn Wording.moved_by(self, recount: Recount) -> Str {
 }
 
 // Adds a sentence for each stage of a changed date's new count, leaving out those that did nothing.
-pub inline fn Wording.add_explanation(self, edit out: List<u8>, recount: Recount, separator: Str) {
-  Recount { count, was, now, .. } = recount
-  (phrases, cause) = (@phrases[count.method], recount.cause())
+pub inline fn Wording.add_explanation(
+  self,
+  edit out: List<u8>,
+  change: ListedChange,
+  separator: Str,
+) {
+  Recount { count, old_start, was, now } = change.recount
+  (phrases, cause) = (@phrases[count.method], change.recount.cause())
+
+  if change.source != first_id {
+    @add_source(edit out, change)
+    out.extend(separator)
+  }
 
   out.extend(phrases.period)
   add_days(edit out, count.period)
   out.extend(phrases.side)
   @add_span(edit out, count.start, phrases.period_is, now.period_end)
-  if cause is :period {
+  if cause is :period and old_start == count.start {
     @add_cause(edit out, count.start, was.period_end, now.period_end)
   }
 
@@ -156,6 +167,23 @@ pub inline fn Wording.add_explanation(self, edit out: List<u8>, recount: Recount
 
     out.push('.')
   }
+}
+
+fn Wording.add_source(self, edit out: List<u8>, change: ListedChange) {
+  (was, now) = (change.recount.old_start, change.recount.count.start)
+  out.extend("It's counted from ")
+  out.extend(@docket.filings.name(change.source))
+  if was == now {
+    out.extend(", on ")
+    @add_date(edit out, now)
+  } else {
+    out.extend(
+      if change.is_source_fixed { ", which a judge reset from " } else { ", which moved from " }
+    )
+    @add_span(edit out, was, " to ", now)
+  }
+
+  out.push('.')
 }
 
 inline fn add_days(edit out: List<u8>, days: Int) {

@@ -10,7 +10,11 @@ fn explained(count: Str, closures: Str = closures_csv, today: Day = january(14))
   docket = docket_of(["A,Hearing,,,,,2027-01-20,\n".repeat(docket_size)])
   wording = Wording(court, docket, today)
   var out = concat([wording.moved_by(recount), "\n"])
-  wording.add_explanation(edit out, recount, "\n")
+  wording.add_explanation(
+    edit out,
+    ListedChange { case: first_id, filing: first_id, line: 2, recount },
+    "\n",
+  )
   out.utf8_lossy().lines().map(line => "{line}")
 }
 
