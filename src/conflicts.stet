@@ -28,12 +28,14 @@ spec fn moved_elsewhere(recount: Recount, day: Int) -> Bool {
 }
 
 spec fn reaches_start(recount: Recount, methods: [Method]) -> Bool {
-  Recount { count, was, now, .. } = recount
+  Recount { count, old_start, was, now } = recount
   method = methods.get(count.method) else return false
-  now.due != was.due and count.period > 0 and match method.rule.direction {
-    :forward => now.due <= count.start
-    :backward => now.due >= count.start
-  }
+  (now.due != was.due or count.start != old_start)
+    and count.period > 0
+    and match method.rule.direction {
+      :forward => now.due <= count.start
+      :backward => now.due >= count.start
+    }
 }
 
 // Whether there really is such a conflict.
@@ -117,7 +119,7 @@ pub fn conflicts_in(
     }
   }
 
-  // So is one that moved onto or beyond the day that it's counted from.
+  // So is one that's now on or beyond the day that it's counted from, if either of them moved.
   claim every at, deadline in deadlines {
     if deadline.basis is :counted(count)
         and reaches_start(recounts[count], court.rulebook.methods) {
@@ -142,7 +144,7 @@ pub fn conflicts_in(
   closed = fixed_on_closed_days(orders, court.now)
   against = fixed_against_counts(orders, recounts)
   past = moves_into_past(deadlines, dates, moved, today)
-  reached = moves_to_start(deadlines, recounts, moved, court.rulebook.methods)
+  reached = moves_to_start(deadlines, recounts, court.rulebook.methods)
   by_case(early_replies(deadlines, dates), crossed, closed, against, past, reached, deadlines)
 }
 
@@ -467,20 +469,14 @@ fn moves_into_past(
   found
 }
 
-// Finds each deadline that moved onto or beyond the day that it's counted from.
-fn moves_to_start(
-  deadlines: [Deadline],
-  recounts: [Recount],
-  moved: [Size],
-  methods: [Method],
-) -> List<Conflict> {
-  claim every at in moved {
-    at < deadlines.size
-      and if deadlines[at].basis is :counted(count) {
-        count < recounts.size
-          and (not reaches_start(recounts[count], methods)
-            or result.has(Conflict { at, kind: :reaches_starting_day(count) }))
-      }
+// Finds each deadline that's now on or beyond the day that it's counted from, if either moved.
+fn moves_to_start(deadlines: [Deadline], recounts: [Recount], methods: [Method]) -> List<Conflict> {
+  claim every at, deadline in deadlines {
+    if deadline.basis is :counted(count) {
+      count < recounts.size
+        and (not reaches_start(recounts[count], methods)
+          or result.has(Conflict { at, kind: :reaches_starting_day(count) }))
+    }
   }
 
   claim every conflict in result {
@@ -491,14 +487,14 @@ fn moves_to_start(
   }
 
   var found = List<Conflict>()
-  for at in moved {
-    :counted(position) = deadlines[at].basis else continue
-    Recount { count, was, now, .. } = recounts[position]
+  for at, deadline in deadlines {
+    :counted(position) = deadline.basis else continue
+    Recount { count, old_start, was, now } = recounts[position]
 
     // The direction is hard to predict, so it isn't branched on.
     is_forward = methods[count.method].rule.direction is :forward
     has_room = (now.due != count.start) & ((now.due > count.start) == is_forward)
-    if not has_room and count.period > 0 and now.due != was.due {
+    if not has_room and count.period > 0 and (now.due != was.due or count.start != old_start) {
       found.push(Conflict { at, kind: :reaches_starting_day(position) })
     }
   }

@@ -326,9 +326,9 @@ fn listed(deadlines: [Deadline], recounts: [Recount], conflict: Conflict) -> Lis
     :fixed_on_closed_day => found.kind = :fixed_on_closed_day
     :moved_into_past => {}
     :reaches_starting_day(count) => {
-      Count { method, start, .. } = recounts[count].count
+      Recount { count: Count { method, start, .. }, old_start, .. } = recounts[count]
       found.kind = :reaches_starting_day
-      (found.other, found.method) = (Dates { was: start, now: start }, method)
+      (found.other, found.method) = (Dates { was: old_start, now: start }, method)
     }
   }
 

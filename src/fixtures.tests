@@ -28,7 +28,7 @@ pub const holidays_csv: Str = embed "../example/holidays.csv"
 pub const closures_csv: Str = embed "../example/closures.csv"
 pub const cases_csv: Str = embed "../example/cases.csv"
 
-// The example's court, with rules that roll against the way that they count.
+// The example's court, with rules that roll against the way that they count, and one that doesn't.
 pub const contrary_rules_json = """
   \{
     "court": "Harbor County Superior Court",
@@ -42,6 +42,13 @@ pub const contrary_rules_json = """
         "skips": [],
         "roll": \{ "citation": "3.1300", "direction": "forward", "before_delivery": false },
         "delivery": \{ "hand": \{ "citation": "Rule 8(d)", "days": 0, "skips": [] } }
+      },
+      "after-service": \{
+        "citation": "Rule 6(a)",
+        "direction": "forward",
+        "skips": [],
+        "roll": \{ "citation": "Rule 6(c)", "direction": "forward", "before_delivery": true },
+        "delivery": \{ "hand": \{ "citation": "Rule 6(d)", "days": 0, "skips": [] } }
       },
       "on-then-back": \{
         "citation": "Rule 9(a)",

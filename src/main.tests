@@ -370,6 +370,26 @@ test "counts that start apart but meet are moved by the stage that parts them ag
   })
 }
 
+test "a deadline reaches its new starting day, even if it stayed" with scenarios {
+  rows = [
+    "CV-1,Opposition,after-service,2026-12-29,14,hand,,,,",
+    "CV-1,Objection,on-then-back,,2,hand,,,Opposition,",
+    "CV-2,Hearing,,,,,2027-01-22,,,2027-01-21",
+    "CV-2,Objection,on-then-back,,1,hand,,,Hearing,",
+  ]
+  with_example(() => {
+    write_file("court/rules.json", contrary_rules_json)
+    write_file("court/cases.csv", full_cases_with(rows))
+    expect run_command(command)
+      == CommandResult { stdout: "4 deadlines checked, 2 changed, 2 conflicts\n" }
+    expect conflict_sentences() == [
+      "Objection stays on 2027-01-22, "
+        + "so it is now on the date that a judge fixed for Hearing, 2027-01-22.",
+      "Objection stays on 2027-01-22, which isn't after the day that it's counted from, 2027-01-22.",
+    ]
+  })
+}
+
 test "counted_from takes the place of start, and of nothing else" with scenarios {
   row = each(
     "CV-1,Reply,after-service,2027-01-12,7,hand,,,Opposition,",

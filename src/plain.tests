@@ -336,12 +336,13 @@ fn conflicts_in(court: PlainCourt, deadlines: [Deadline]) -> List<Conflict> {
       past.push(Conflict { deadline, label: "moved into past", explanation })
     }
 
-    if now != was and deadline.count is some(count) and count.period > 0 {
+    if deadline.count is some(count)
+        and count.period > 0
+        and (now != was or count.now[0] != count.was[0]) {
       (start, is_backward) = (count.now[0], count.method.rule.direction is :backward)
       if (is_backward and now >= start) or (not is_backward and now <= start) {
         side = if is_backward { "before" } else { "after" }
-        explanation = "{name} moved from {was} to {now}, which isn't {side} the day that it's "
-          + "counted from, {start}."
+        explanation = "{move}, which isn't {side} the day that it's " + "counted from, {start}."
         reaching.push(Conflict { deadline, label: "reaches starting day", explanation })
       }
     }
