@@ -5,9 +5,9 @@ When a courthouse closes unexpectedly, this command recalculates every open fili
     stet build -o tmp/deadlines
     tmp/deadlines example --today 2027-01-14 --out tmp/results
 
-That prints `10 deadlines checked, 5 changed, 6 conflicts`, and makes a new folder with three files:
+That prints `15 deadlines checked, 8 changed, 7 conflicts`, and makes a new folder with three files:
 
-- **changes.csv** has each changed date, with the rule that moved it.
+- **changes.csv** has each calculated date that changed, with the rule that moved it.
 - **conflicts.csv** has what a clerk or a judge has to look at.
 - **notices.txt** has a notice for each affected case, each on a new page. One says:
 
@@ -44,6 +44,24 @@ Copy [example/](example), whose court and rules are made up, and edit its four f
 | `rule`, `start`, `period`, `delivery` | How to count it. The period is in whole days. All four may be empty if the date is fixed |
 | `fixed` | A date that a judge fixed, if any. List hearings this way too, so that they're checked |
 | `answers` | For a reply, the filing of the same case that it answers, if that's still open |
+| `counted_from` | In place of `start`, the one filing of the same case whose date it's counted from |
+| `reset_from` | If a judge has reset something to its `fixed` date, the date that it had until then |
+
+The last two columns may be left out, so **a misspelled `reset_from` in the header isn't caught.** The example has both:
+
+    case,filing,rule,start,period,delivery,fixed,answers,counted_from,reset_from
+    CV-109,Hearing,,,,,2027-01-27,,,2027-01-13
+    CV-109,Exhibits,before-hearing,,5,hand,,,Hearing,
+
+With `counted_from`, the old count starts on that filing's old date, and the new count on its new one. If it has a judge's date, that's used, even if it's closed. Chains may have any length, but a row that's counted from itself, directly or not, is refused. `answers` only checks the order of two filings, so a reply often has both. The notice says:
+
+```text
+Exhibits is now due on 2027-01-20. Rule 7(a) moved it from 2027-01-06.
+  It's counted from Hearing, which a judge reset from 2027-01-13 to 2027-01-27.
+  Rule 7(a): 5 days before 2027-01-27, counting only open days, is 2027-01-20.
+```
+
+A `reset_from` is its row's old date. The judge's order announces the reset, so it isn't listed as a change, or as `moved into past`.
 
 Write a case's number the same way on all of its rows. Two different numbers look alike if they're equal once A to Z are made lower case, and each run of spaces and dashes is made one hyphen. Spaces include no-break and zero-width ones, and dashes are the hyphen, U+2010 to U+2015 and U+2212. The docket is then refused, and each row that doesn't have the file's first spelling is listed, in line order:
 
@@ -57,10 +75,10 @@ Write a case's number the same way on all of its rows. Two different numbers loo
 |-|-|
 | reply before filing | A reply is due before the filing that it answers |
 | fixed on closed day | A judge's date is on a weekend, a holiday or a closure |
-| crosses fixed date | A deadline moved onto, off or across a judge's date in its case |
-| fixed against count | The closure would have moved this date elsewhere, had a judge not fixed it |
-| moved into past | A deadline moved to a day before `--today` |
-| reaches starting day | A deadline with a period above 0 moved, and is now on or after its starting day if its rule counts backward, or on or before it if its rule counts forward. It keeps that date |
+| crosses fixed date | A row's place (before, on or after) against a judge's date in its case differs between their old dates and their new ones. Two judge's dates that change places get a row each |
+| fixed against count | The closure or a reset would have moved this date elsewhere, had a judge not fixed it |
+| moved into past | A calculated deadline moved to a day before `--today` |
+| reaches starting day | A calculated deadline with a period above 0 moved, or its starting day did, and it's now on or after its new starting day if its rule counts backward, or on or before it if its rule counts forward. It keeps that date |
 
 ## What's proved, and what's tested
 

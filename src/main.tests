@@ -38,7 +38,7 @@ fn result_rows(name: Str) -> List<Text> {
 test "the example's changed dates" with scenarios {
   with_example(() => {
     expect run_command(command)
-      == CommandResult { stdout: "10 deadlines checked, 5 changed, 6 conflicts\n" }
+      == CommandResult { stdout: "15 deadlines checked, 8 changed, 7 conflicts\n" }
     expect result_rows("changes.csv") == [
       "case,filing,line,old_date,new_date,moved_by",
       "CV-101,Answer,2,2027-01-12,2027-01-14,Rule 6(c)",
@@ -46,6 +46,9 @@ test "the example's changed dates" with scenarios {
       "CV-104,Opposition,5,2027-01-15,2027-01-19,Rule 6(c)",
       "CV-106,Witness list,9,2027-01-12,2027-01-08,Rule 7(a)",
       "CV-107,Brief,10,2027-01-15,2027-01-19,Rule 6(c)",
+      "CV-108,Opposition,12,2027-01-12,2027-01-14,Rule 6(c)",
+      "CV-108,Reply,13,2027-01-19,2027-01-21,Rule 6(a)",
+      "CV-109,Exhibits,15,2027-01-06,2027-01-20,Rule 7(a)",
     ]
   })
 }
@@ -61,6 +64,7 @@ test "the example's conflicts" with scenarios {
       "CV-106,Witness list,9,2027-01-08,moved into past",
       "CV-107,Reply brief,11,2027-01-15,reply before filing",
       "CV-107,Brief,10,2027-01-19,crosses fixed date",
+      "CV-109,Brief,16,2027-01-20,crosses fixed date",
     ]
   })
 }

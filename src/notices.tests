@@ -1,8 +1,12 @@
+import ./docket { read_docket }
 import ./findings { findings_of, mistakes_in }
-import ./fixtures { cases_csv, docket_of, harbor_court, january }
+import ./fixtures { cases_csv, cases_with, full_cases_with, harbor_court, january }
 
-fn notices_for(rows: [Str]) -> Text {
-  (court, docket) = (harbor_court(), docket_of(rows))
+fn notices_for(rows: [Str]) -> Text { notices_from(cases_with(rows)) }
+
+fn notices_from(cases: Str) -> Text {
+  court = harbor_court()
+  docket = read_docket(cases, court.rulebook)
   findings = findings_of(court, docket, 0, january(14)) catch _ { fail mistakes_in(court, docket) }
   var out = List<u8>()
   add_notices(edit out, Wording(court, docket, january(14)), findings)
@@ -51,5 +55,7 @@ test "a damaged docket gets notices or a reason, and never a panic" (position: u
   typos = "0123456789-,\"\n x"
   var rows = copy cases_csv.lines()[1..].join("\n").bytes
   rows[Int(position) % rows.size] = typos[Int(typo) % typos.size]
-  _ = notices_for([rows.utf8_lossy()]) catch e { expect not e.messages.is_empty() }
+  _ = notices_from(full_cases_with([rows.utf8_lossy()])) catch e {
+    expect not e.messages.is_empty()
+  }
 }

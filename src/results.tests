@@ -19,14 +19,14 @@ fn exit_code_of(cases: Str) -> u8 {
 fn save_example() -> u8 { exit_code_of(cases_csv) }
 
 fn save_bad_example() -> u8 {
-  exit_code_of(cases_csv.replace(",Opposition\n", ",Nothing\n"))
+  exit_code_of(cases_csv.replace(",Opposition,,\n", ",Nothing,,\n"))
 }
 
 test "pieces are written in order, whichever core fills them" with scenarios {
   expected = plain.results(harbor_files(), cases_csv)
   scenarios.run(save_example, autostart: false, () => {
     outcome = simulate(() => run_command(""))
-    if outcome.exit_code == 0 { expect outcome.stdout == "5 6\n" }
+    if outcome.exit_code == 0 { expect outcome.stdout == "8 7\n" }
     if outcome.exit_code == 0 or scenarios.read_file("results/notices.txt") is not none {
       expect scenarios.read_file("results/notices.txt") == expected.notices
       expect scenarios.read_file("results/changes.csv") == expected.changes
