@@ -12,7 +12,7 @@ from datetime import date, timedelta
 from functools import cache
 
 CASES, FILINGS = 100_000, 5
-CASES_HEADER = "case,filing,rule,start,period,delivery,fixed,answers"
+CASES_HEADER = "case,filing,rule,start,period,delivery,fixed,answers,counted_from,reset_from"
 TODAY = date(2027, 1, 14)
 KINDS = ["weekends", "holidays", "closures"]
 STEP = {"forward": timedelta(1), "backward": timedelta(-1)}
@@ -70,9 +70,8 @@ def stages(rule_name, day, period, delivery_name, closures):
     return found
 
 
-def moved_by(count):
+def moved_by(was, now):
     """Returns the citation of the stage at which the old and new counts part for good."""
-    was, now = stages(*count, EARLIER), stages(*count, EARLIER | NEW)
     return next(now[at][0] for at in range(4) if all(old != new for old, new in zip(was[at:], now[at:])))
 
 
@@ -96,32 +95,42 @@ def add_case(case, rows, changes, conflicts):
     for at in range(FILINGS):
         filing = f"Filing {at}"
         period = rng.choice([0, 1, 5, 7, 14, 21, 30, 60])
-        count = (rng.choice(list(RULES)), day_near_today(90), period, rng.choice(["hand", "email", "mail"]))
-        was, now = stages(*count, EARLIER)[-1][1], stages(*count, EARLIER | NEW)[-1][1]
+        rule, delivery = rng.choice(list(RULES)), rng.choice(["hand", "email", "mail"])
+        if dates and rng.random() < 0.25:
+            start, (source, old_start, new_start) = None, rng.choice(dates)
+        else:
+            source = None
+            start = old_start = new_start = day_near_today(90)
+        old = stages(rule, old_start, period, delivery, EARLIER)
+        new = stages(rule, new_start, period, delivery, EARLIER | NEW)
+        was, now = old[-1][1], new[-1][1]
         fixed = day_near_today(30) if rng.random() < 0.1 else None
+        reset_from = day_near_today(30) if fixed and rng.random() < 0.3 else None
         if fixed:
             if now not in (was, fixed):
                 conflicts.append((case, filing, str(fixed), "fixed against count"))
             if is_skipped(fixed, KINDS, EARLIER | NEW):
                 conflicts.append((case, filing, str(fixed), "fixed on closed day"))
-            was = now = fixed
-            orders.append(fixed)
+            was, now = reset_from or fixed, fixed
+            orders.append((was, now))
+        else:
+            if was != now:
+                changes.append((case, filing, str(was), str(now), moved_by(old, new)))
+                if now < TODAY:
+                    conflicts.append((case, filing, str(now), "moved into past"))
+            has_room = now < new_start if RULES[rule]["direction"] == "backward" else now > new_start
+            if period > 0 and not has_room and (was, old_start) != (now, new_start):
+                conflicts.append((case, filing, str(now), "reaches starting day"))
         if at == 1 and now < dates[0][2]:
             conflicts.append((case, filing, str(now), "reply before filing"))
-        rows.append((case, filing, *count, fixed, "Filing 0" if at == 1 else None))
-        dates.append((filing, was, now, count))
+        answers = "Filing 0" if at == 1 else None
+        rows.append((case, filing, rule, start, period, delivery, fixed, answers, source, reset_from))
+        dates.append((filing, was, now))
 
-    for filing, was, now, count in dates:
-        if was != now:
-            changes.append((case, filing, str(was), str(now), moved_by(count)))
-            if now < TODAY:
-                conflicts.append((case, filing, str(now), "moved into past"))
-            rule, start, period, _ = count
-            if period > 0 and (now >= start if RULES[rule]["direction"] == "backward" else now <= start):
-                conflicts.append((case, filing, str(now), "reaches starting day"))
-            for fixed in orders:
-                if (was < fixed, was > fixed) != (now < fixed, now > fixed):
-                    conflicts.append((case, filing, str(now), "crosses fixed date"))
+    for filing, was, now in dates:
+        for old, new in orders:
+            if (was < old, was > old) != (now < new, now > new):
+                conflicts.append((case, filing, str(now), "crosses fixed date"))
 
 
 def check_notices(rows, change_sheet, conflict_sheet):
@@ -134,6 +143,7 @@ def check_notices(rows, change_sheet, conflict_sheet):
     for row in conflict_sheet:
         expected[row["case"]][1].append(row["explanation"])
     affected = [(case, changes, conflicts) for case, (changes, conflicts) in expected.items() if changes or conflicts]
+    reset_cases = {row[0] for row in rows if row[-1]}
 
     with open("results/notices.txt") as file:
         *notices, rest = file.read().split("\nClerk of the Court\n\f")
@@ -141,7 +151,9 @@ def check_notices(rows, change_sheet, conflict_sheet):
     for notice, (case, changes, conflicts) in zip(notices, affected):
         assert re.findall(r"To all parties in case (.*)", notice) == [case], notice
         assert ("NOTICE OF CHANGED DEADLINES" in notice) == bool(changes), notice
-        top, _, bottom = notice.partition("No date fixed by a judge has been moved.\n")
+        top, _, bottom = notice.partition(
+            "an order of the court.\n" if case in reset_cases else "No date fixed by a judge has been moved.\n"
+        )
         found = re.findall(r"^(.*) is now due on (.*)\. (.*) moved it from (.*)\.\n((?:  .*\n)+)", top, re.MULTILINE)
         assert [(*facts, " ".join(steps.split())) for *facts, steps in found] == changes, notice
         assert [line.strip() for line in bottom.splitlines()] == conflicts, notice
@@ -154,7 +166,7 @@ def check_look_alikes(rows):
         spelling = case.lower().replace("-", " \u2013 ", 1)
         first_line = next(line for line, row in enumerate(rows, 2) if row[0] == case)
         line = len(rows) + len(added) + 2
-        added.append((spelling, "Hearing", None, None, None, None, TODAY, None))
+        added.append((spelling, "Hearing", None, None, None, None, TODAY, None, None, None))
         expected.append(f'cases.csv: line {line}: case "{spelling}" looks like "{case}" on line {first_line}')
     write_sheet("cases.csv", CASES_HEADER, rows + added)
 
@@ -171,7 +183,7 @@ def main():
     rng.shuffle(rows)
 
     os.mkdir("court")
-    calendar = {"calendar_from": "2026-01-01", "calendar_through": "2028-12-31"}
+    calendar = {"calendar_from": "2025-01-01", "calendar_through": "2028-12-31"}
     with open("court/rules.json", "w") as file:
         json.dump({"court": "Test Court", "weekend": ["saturday", "sunday"], "rules": RULES, **calendar}, file)
     write_sheet("holidays.csv", "date,name", [(day, "Holiday") for day in sorted(HOLIDAYS)])
