@@ -1,6 +1,6 @@
 // Gathers the deadlines of a batch of cases, and links them to the filings that they name.
 import ./calendar { Day }
-import ./chains { Chains, follow_chains }
+import ./chains { Chains, are_closed, are_in_order, follow_chains, source_in }
 import ./counting { Count }
 import ./docket { Docket }
 import ./input { Mistakes }
@@ -8,7 +8,7 @@ import ./names { Id, are_rising, first_id }
 import ./rows { Place, Row }
 import ./sweep { Period }
 
-part links, proofs/batch, proofs/replies
+part links, proofs/batch, proofs/links, proofs/replies
 
 // Where a deadline's date comes from. `count` is a position in the batch's counts, followed by its
 // links. A judge's date may have one too, which says what the date would be without the order.
@@ -64,10 +64,12 @@ pub spec fn is_earlier(docket: Docket, a: Place, b: Place) -> Bool {
 
 // The row's own rule, start and period, if it has them.
 pub spec fn count_in(row: Row) -> Count? {
+  if has_source(row) { return none }
   row.start.map(start => Count { method: row.method, start, period: row.period })
 }
 
-// A row with a fixed date is a judge's date on that day, and any other is counted.
+// A row with a fixed date is a judge's date on that day, and any other is counted. A link's count
+// is left to `has_links_of`.
 pub spec fn is_deadline_of(
   docket: Docket,
   place: Place,
@@ -80,30 +82,41 @@ pub spec fn is_deadline_of(
     and deadline.filing == row.filing
     and deadline.reset_from == row.reset_from
     and match deadline.basis {
-      :counted(at) => row.fixed is none and at < counts.size and count_in(row) == counts[at]
-      :fixed(day, some(at)) => row.fixed == day and at < counts.size and count_in(row) == counts[at]
+      :counted(at) => row.fixed is none and is_count_of(row, counts, at)
+      :fixed(day, some(at)) => row.fixed == day and is_count_of(row, counts, at)
       :fixed(day, none) => row.fixed == day and count_in(row) is none
     }
 }
 
-// Whether one row names another, of its own case, as the filing that it answers.
-pub spec fn is_reply_to(docket: Docket, reply: Place, filing: Place) -> Bool {
-  docket.row_at(reply).answers != first_id
+spec fn is_count_of(row: Row, counts: [Count], at: Size) -> Bool {
+  has_source(row) or (at < counts.size and count_in(row) == counts[at])
+}
+
+// The columns in which a row can name another.
+pub type Column = answers | counted_from
+
+spec fn name_in(row: Row, column: Column) -> Int {
+  if column is :answers { row.answers } else { row.counted_from }
+}
+
+// Whether one row names another of its own case.
+pub spec fn refers_to(docket: Docket, column: Column, place: Place, filing: Place) -> Bool {
+  name_in(docket.row_at(place), column) != first_id
     and docket.has_row(filing)
-    and docket.case_at(filing) == docket.case_at(reply)
-    and docket.row_at(filing).filing == docket.row_at(reply).answers
+    and docket.case_at(filing) == docket.case_at(place)
+    and docket.row_at(filing).filing == name_in(docket.row_at(place), column)
 }
 
-spec fn answers_only(docket: Docket, reply: Place, filing: Place) -> Bool {
-  filing != reply
-    and is_reply_to(docket, reply, filing)
-    and every other: Place { other == filing or not is_reply_to(docket, reply, other) }
+spec fn refers_only(docket: Docket, column: Column, place: Place, filing: Place) -> Bool {
+  filing != place and refers_to(docket, column, place, filing) and every other: Place {
+    other == filing or not refers_to(docket, column, place, other)
+  }
 }
 
-// Whether a row answers no filing, or exactly one other.
-pub spec fn has_clear_answer(docket: Docket, reply: Place) -> Bool {
-  docket.row_at(reply).answers == first_id
-    or any filing: Place { answers_only(docket, reply, filing) }
+// Whether a row names no filing there, or exactly one other.
+pub spec fn is_clear(docket: Docket, column: Column, place: Place) -> Bool {
+  name_in(docket.row_at(place), column) == first_id
+    or any filing: Place { refers_only(docket, column, place, filing) }
 }
 
 pub spec fn Batch.has_deadlines_of(self, docket: Docket) -> Bool {
@@ -122,7 +135,7 @@ pub spec fn Batch.has_replies_of(self, docket: Docket) -> Bool {
     (reply.answers is none) == (docket.row_at(@places[at]).answers == first_id)
       and (reply.answers else 0) < @places.size
       and every filing, place in @places {
-        (reply.answers == filing) == is_reply_to(docket, @places[at], place)
+        (reply.answers == filing) == refers_to(docket, :answers, @places[at], place)
       }
   }
 }
@@ -134,11 +147,14 @@ data Mention { case: Size, at: Size, name: Id }
 pub fn gather(docket: Docket, batch: Size) -> Batch {
   claim if succeeds { are_places_of(docket, batch, result.places) }
   claim if succeeds {
-    result.has_deadlines_of(docket) and result.has_replies_of(docket)
+    result.has_deadlines_of(docket)
+      and result.has_replies_of(docket)
+      and result.has_links_of(docket)
   }
 
   claim fails == any place: Place {
-    is_row_of(docket, batch, place) and not has_clear_answer(docket, place)
+    is_row_of(docket, batch, place)
+      and (not is_clear(docket, :answers, place) or has_bad_link(docket, place))
   }
 
   numbers = docket.cases_in(batch)
@@ -152,7 +168,8 @@ pub fn gather(docket: Docket, batch: Size) -> Batch {
   deadlines.reserve(rows.size)
   counts.reserve(rows.size)
   for at, position in order {
-    invariant deadlines.size == at and are_replies_of(docket, places, cases, at, replies)
+    invariant deadlines.size == at and are_mentions_of(docket, :answers, places, cases, at, replies)
+    invariant are_mentions_of(docket, :counted_from, places, cases, at, sourced)
     invariant every done, deadline in deadlines {
       is_deadline_of(docket, places[done], deadline, counts) and deadline.answers is none
     }
@@ -184,13 +201,9 @@ pub fn gather(docket: Docket, batch: Size) -> Batch {
 
   proof replies_are_rows(docket, batch, places, cases, replies, deadlines, counts)
   link_replies(docket, cases, replies, edit deadlines)
-  links = order_links(docket, cases, sourced, deadlines).map(((at, source)) => {
-    Row { method, period, .. } = rows[order[at]]
-    Link { at, source, method, period }
-  })
-
-  number_links(links, counts.size, edit deadlines)
-  Batch { deadlines, counts, links, places: proof_only(places) }
+  var gathered = Batch { deadlines, counts, links: [], places: proof_only(places) }
+  link_counts(docket, proof_only(batch), cases, sourced, rows, order, edit gathered)
+  gathered
 }
 
 // Memory is fetched for this many rows at a time. A prefetch that misses the TLB holds up its core,

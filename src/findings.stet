@@ -1,8 +1,8 @@
 // What a closure means for a batch of cases. Every file of results is written from this.
 import parallel
 import ./batch {
-  BadLinks, Basis, Batch, Deadline, are_places_of, count_in, gather, has_clear_answer,
-  is_deadline_of, is_reply_to, is_row_of,
+  BadLinks, Basis, Batch, Deadline, are_places_of, count_in, gather, has_bad_link, has_source,
+  is_clear, is_deadline_of, is_row_of, source_of,
 }
 import ./calendar { Day }
 import ./conflicts { Conflict, conflicts_in, is_real }
@@ -13,10 +13,13 @@ import ./input { Mistakes }
 import ./names { Id, first_id }
 import ./packed { Packed, pack }
 import ./promises {
-  Clash, counted_due, days_of_room, due_of, is_change_of, is_conflict, is_mistaken, is_open,
-  reports, stays_on_calendar,
+  Clash, counted_due, days_of_room, due_of, has_conflict_for, has_count, is_change_of, is_conflict,
+  is_mistaken, is_open, is_recount_of, is_upset_by, reports, start_of, stays_on_calendar,
 }
-import ./revision { Change, Dates, Recount, changes_in, check_calendar, dates_in, dates_of, revise }
+import ./revision {
+  Change, Dates, Recount, are_recounts, changes_in, check_calendar, dates_in, dates_of,
+  is_link_counted, revise,
+}
 import ./rows { Place }
 
 part proofs/findings
@@ -207,7 +210,7 @@ pub fn findings_of(court: Court, docket: Docket, batch_number: Size, today: Day)
     every place: Place {
       if is_row_of(docket, batch_number, place)
           and docket.row_at(place).fixed is none
-          and due_of(court, docket.row_at(place)).has_moved() {
+          and due_of(court, docket, place).has_moved() {
         any change in result.changes { is_change_of(court, docket, place, change) }
       }
     }
@@ -248,7 +251,7 @@ pub fn findings_of(court: Court, docket: Docket, batch_number: Size, today: Day)
     every place: Place {
       row = docket.row_at(place)
       if is_row_of(docket, batch_number, place) and row.fixed is none {
-        is_open(court.now, due_of(court, row).now)
+        is_open(court.now, due_of(court, docket, place).now)
       }
     }
   }
@@ -264,9 +267,31 @@ pub fn findings_of(court: Court, docket: Docket, batch_number: Size, today: Day)
     }
   }
 
+  // A reset never takes a hearing onto, off or past a deadline without a conflict for its row.
+  claim if succeeds {
+    every place: Place {
+      every hearing: Place {
+        if is_row_of(docket, batch_number, place) and is_upset_by(court, docket, place, hearing) {
+          has_conflict_for(docket, place, result.conflicts)
+        }
+      }
+    }
+  }
+
+  // No case that has a reset is taken for one whose judge's dates all stayed.
+  claim if succeeds {
+    every case: Id {
+      result.reset_cases.has(case) == any place: Place {
+        is_row_of(docket, batch_number, place)
+          and docket.case_at(place) == case
+          and docket.row_at(place).reset_from is not none
+      }
+    }
+  }
+
   batch = gather(docket, batch_number)
-  proof counts_are_rows(court, docket, batch_number, batch)
   recounts = revise(court, batch)
+  proof counts_are_rows(court, docket, batch_number, batch, recounts)
   check_calendar(court, batch, recounts)
   proof dates_are_due(court, docket, batch_number, batch, recounts)
   deadlines = batch.deadlines
@@ -276,15 +301,33 @@ pub fn findings_of(court: Court, docket: Docket, batch_number: Size, today: Day)
   found = conflicts_in(deadlines, recounts, court, today)
   conflicts = found.map(conflict => listed(deadlines, recounts, conflict))
   proof conflicts_are_rows(court, docket, batch_number, today, batch, recounts, found, conflicts)
-  resets = deadlines.filter(deadline => deadline.reset_from is not none)
-  Findings { changes, conflicts, reset_cases: Set.of(resets.map(deadline => deadline.case)) }
+  proof lost_periods_are_told(court, docket, batch_number, today, changes, conflicts)
+  proof resets_are_told(court, docket, batch_number, today, conflicts)
+  proof resets_are_rows(docket, batch_number, batch)
+  Findings { changes, conflicts, reset_cases: cases_with_resets(deadlines) }
+}
+
+fn cases_with_resets(deadlines: [Deadline]) -> Set<Id> {
+  claim every case: Id {
+    result.has(case)
+      == any deadline in deadlines { deadline.case == case and deadline.reset_from is not none }
+  }
+
+  var cases = Set<Id>()
+  for deadline in deadlines {
+    if deadline.reset_from is not none { cases.add(deadline.case) }
+  }
+
+  cases
 }
 
 inline fn listed_change(batch: Batch, change: Change) -> ListedChange {
+  claim is_change_listing(result, change, batch)
+
   deadline = batch.deadlines[change.at]
   Deadline { case, filing, line, .. } = deadline
   var found = ListedChange { case, filing, line, recount: change.recount }
-  if batch.source_of(deadline) is some(at) {
+  if batch.source_for(deadline) is some(at) {
     found.source = batch.deadlines[at].filing
     found.is_source_fixed = batch.deadlines[at].basis is :fixed(_, _)
   }

@@ -1,8 +1,10 @@
 // What the results have to say about each of the docket's rows. It's all for the claims of
 // `findings_of`, and none of it runs.
-import ./batch { count_in, has_clear_answer, is_reply_to, is_row_of }
+import ./batch {
+  depth_of, has_bad_link, has_source, is_clear, is_endless, is_row_of, refers_to, source_of,
+}
 import ./calendar { Calendar, Day, Span, all_kinds, is_closed }
-import ./counting { Count, Stops, stops_singly }
+import ./counting { Stops, stops_singly }
 import ./court { Court }
 import ./docket { Docket }
 import ./findings { ConflictKind, ListedChange, ListedConflict }
@@ -12,23 +14,42 @@ import ./rows { Place, Row }
 // A date before the new closures and any resets, and now.
 pub spec data Due { was: Int, now: Int }
 
-// Where a row's own count ends, if it has one, when days are counted one at a time.
-pub spec fn counted_due(court: Court, row: Row) -> Due {
-  count = count_in(row) else return Due { was: 0, now: 0 }
-  method = court.rulebook.methods.get(count.method) else return Due { was: 0, now: 0 }
+pub spec fn has_count(row: Row) -> Bool { row.start is not none or has_source(row) }
+
+// Where a row's own count ends, if it has one, when days are counted one at a time from these days.
+pub spec fn count_end(court: Court, row: Row, start: Due) -> Due {
+  if not has_count(row) { return Due { was: 0, now: 0 } }
+  method = court.rulebook.methods.get(row.method) else return Due { was: 0, now: 0 }
   Due {
-    was: stops_singly(court.was, method, count.start, count.period).due,
-    now: stops_singly(court.now, method, count.start, count.period).due,
+    was: stops_singly(court.was, method, start.was, row.period).due,
+    now: stops_singly(court.now, method, start.now, row.period).due,
   }
 }
 
 // A judge's date is never moved, except by the judge.
-pub spec fn due_of(court: Court, row: Row) -> Due {
-  if row.fixed is some(day) {
-    Due { was: row.reset_from else day, now: day }
-  } else {
-    counted_due(court, row)
+pub spec fn due_from(court: Court, row: Row, start: Due) -> Due {
+  day = row.fixed else return count_end(court, row, start)
+  Due { was: row.reset_from else day, now: day }
+}
+
+// A row's starting day is its `start`, or else is found by counting along its whole chain.
+pub spec fn start_of(court: Court, docket: Docket, place: Place) -> Due {
+  decreases depth_of(docket, place)
+
+  if source_of(docket, place) is some(source) and not is_endless(docket, place) {
+    return due_from(court, docket.row_at(source), start_of(court, docket, source))
   }
+
+  start = docket.row_at(place).start else 0
+  Due { was: start, now: start }
+}
+
+pub spec fn due_of(court: Court, docket: Docket, place: Place) -> Due {
+  due_from(court, docket.row_at(place), start_of(court, docket, place))
+}
+
+pub spec fn counted_due(court: Court, docket: Docket, place: Place) -> Due {
+  count_end(court, docket.row_at(place), start_of(court, docket, place))
 }
 
 pub spec fn Due.has_moved(self) -> Bool { @was != @now }
@@ -50,33 +71,65 @@ spec fn are_known(known: Span, stops: Stops) -> Bool {
   }
 }
 
-pub spec fn stays_on_calendar(court: Court, count: Count) -> Bool {
-  court.rulebook.methods.get(count.method) is some(method)
-    and are_known(court.rulebook.known, stops_singly(court.was, method, count.start, count.period))
-    and are_known(court.rulebook.known, stops_singly(court.now, method, count.start, count.period))
+pub spec fn stays_on_calendar(court: Court, docket: Docket, place: Place) -> Bool {
+  (row, start) = (docket.row_at(place), start_of(court, docket, place))
+  court.rulebook.methods.get(row.method) is some(method)
+    and are_known(court.rulebook.known, stops_singly(court.was, method, start.was, row.period))
+    and are_known(court.rulebook.known, stops_singly(court.now, method, start.now, row.period))
 }
 
 pub spec fn is_mistaken(court: Court, docket: Docket, place: Place) -> Bool {
-  not has_clear_answer(docket, place)
-    or (count_in(docket.row_at(place)) is some(count) and not stays_on_calendar(court, count))
+  not is_clear(docket, :answers, place)
+    or has_bad_link(docket, place)
+    or (has_count(docket.row_at(place)) and not stays_on_calendar(court, docket, place))
 }
 
-// The change is this row's, has each stage of its two counts, and is a real one.
+// The recount has each stage of this row's two counts.
+pub spec fn is_recount_of(court: Court, docket: Docket, place: Place, recount: Recount) -> Bool {
+  (row, start) = (docket.row_at(place), start_of(court, docket, place))
+  has_count(row)
+    and recount.count.method == row.method
+    and recount.count.period == row.period
+    and recount.old_start == start.was
+    and recount.count.start == start.now
+    and recount.is_right(court)
+}
+
+// The change is this row's, names the filing that it's counted from, and is a real one.
 pub spec fn is_change_of(court: Court, docket: Docket, place: Place, change: ListedChange) -> Bool {
   row = docket.row_at(place)
   change.case == docket.case_at(place)
     and change.filing == row.filing
     and change.line == row.line
     and row.fixed is none
-    and count_in(row) == change.recount.count
-    and change.recount.is_right(court)
+    and is_recount_of(court, docket, place, change.recount)
     and change.recount.was.due != change.recount.now.due
+    and change.source == row.counted_from
+    and change.is_source_fixed
+      == (source_of(docket, place) is some(source) and docket.row_at(source).fixed is not none)
 }
 
 // How far a count's new date is from its starting day, in the direction that its rule counts.
 pub spec fn days_of_room(court: Court, recount: Recount) -> Int {
   method = court.rulebook.methods.get(recount.count.method) else return 0
   (recount.now.due - recount.count.start) * if method.rule.direction is :forward { 1 } else { -1 }
+}
+
+// A hearing of this row's case was reset, and what was before it or on its day no longer is, or the
+// other way around.
+pub spec fn is_upset_by(court: Court, docket: Docket, place: Place, hearing: Place) -> Bool {
+  due = due_of(court, docket, place)
+  docket.has_row(hearing)
+    and docket.case_at(hearing) == docket.case_at(place)
+    and docket.row_at(hearing).reset_from is some(was)
+    and docket.row_at(hearing).fixed is some(now)
+    and (due.was < was, due.was == was) != (due.now < now, due.now == now)
+}
+
+pub spec fn has_conflict_for(docket: Docket, place: Place, conflicts: [ListedConflict]) -> Bool {
+  any conflict in conflicts {
+    conflict.case == docket.case_at(place) and conflict.line == docket.row_at(place).line
+  }
 }
 
 // A conflict of one row with another, or with itself if its kind needs no other.
@@ -92,14 +145,15 @@ pub spec fn is_conflict(
 ) -> Bool {
   Clash { kind, place, other } = clash
   (row, other_row) = (docket.row_at(place), docket.row_at(other))
-  (due, counted) = (due_of(court, row), counted_due(court, row))
+  (due, counted) = (due_of(court, docket, place), counted_due(court, docket, place))
+  start = start_of(court, docket, place)
   is_row_of(docket, batch, place) and match kind {
     :reply_before_filing =>
-      is_reply_to(docket, place, other) and due.now < due_of(court, other_row).now
+      refers_to(docket, :answers, place, other) and due.now < due_of(court, docket, other).now
     :crosses_fixed_date => docket.has_row(other)
       and docket.case_at(other) == docket.case_at(place)
       and other_row.fixed is not none
-      and due.crosses(due_of(court, other_row))
+      and due.crosses(due_of(court, docket, other))
     :fixed_on_closed_day =>
       other == place and row.fixed is some(day) and is_closed(court.now.schedule, all_kinds, day)
     :fixed_against_count =>
@@ -107,11 +161,14 @@ pub spec fn is_conflict(
     :moved_into_past => other == place and row.fixed is none and due.has_moved() and due.now < today
     :reaches_starting_day => other == place
       and row.fixed is none
-      and due.has_moved()
+      and (due.has_moved() or start.has_moved())
       and row.period > 0
-      and row.start is some(start)
       and court.rulebook.methods.get(row.method) is some(method)
-      and if method.rule.direction is :backward { due.now >= start } else { due.now <= start }
+      and if method.rule.direction is :backward {
+        due.now >= start.now
+      } else {
+        due.now <= start.now
+      }
   }
 }
 
@@ -122,21 +179,17 @@ pub spec fn reports(court: Court, docket: Docket, conflict: ListedConflict, clas
     and conflict.case == docket.case_at(clash.place)
     and conflict.filing == row.filing
     and conflict.line == row.line
-    and due_of(court, row).matches(conflict.dates)
+    and due_of(court, docket, clash.place).matches(conflict.dates)
     and conflict.other_filing == other_row.filing
     and if clash.kind is :fixed_against_count {
-      counted_due(court, row).matches(conflict.other)
+      counted_due(court, docket, clash.place).matches(conflict.other)
         and conflict.method == row.method
         and any recount: Recount {
-          count_in(row) == recount.count
-            and recount.is_right(court)
-            and conflict.cause == recount.cause()
+          is_recount_of(court, docket, clash.place, recount) and conflict.cause == recount.cause()
         }
     } else if clash.kind is :reaches_starting_day {
-      row.start is some(start)
-        and Due { was: start, now: start }.matches(conflict.other)
-        and conflict.method == row.method
+      start_of(court, docket, clash.place).matches(conflict.other) and conflict.method == row.method
     } else {
-      due_of(court, other_row).matches(conflict.other)
+      due_of(court, docket, clash.other).matches(conflict.other)
     }
 }

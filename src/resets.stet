@@ -41,7 +41,10 @@ pub fn reset_crossings(deadlines: [Deadline], dates: [Dates], resets: [Size]) ->
 
   // Any order gives the same crossings, but this one lets deadlines be dropped early.
   sorted = resets.sorted_by(at => (entries[at].case, entries[at].dates.now))
-  crossings_among(entries, List.filled_by(entries.size, at => at), sorted)
+  all = List<Size>.filled_by(entries.size, at => at)
+  prove every at in 0..entries.size { all[at] == at and all.has(at) }
+
+  crossings_among(entries, all, sorted)
 }
 
 fn crossings_among(entries: [Entry], candidates: [Size], resets: [Size]) -> List<Crossing> {

@@ -17,8 +17,48 @@ pub spec fn Recount.is_right(self, court: Court) -> Bool {
     and is_counted_singly(court.now, method, @count, @now)
 }
 
+pub spec fn Recount.follows(self, link: Link, start: Dates) -> Bool {
+  @count.method == link.method
+    and @count.period == link.period
+    and @old_start == start.was
+    and @count.start == start.now
+}
+
+// The recount `at` is this link's, and starts on its source's dates, if that has any.
+pub spec fn is_link_counted(
+  court: Court,
+  deadlines: [Deadline],
+  recounts: [Recount],
+  at: Int,
+  link: Link,
+) -> Bool {
+  source = deadlines.get(link.source) else return false
+  recount = recounts.get(at) else return false
+  start = dates_in(source, recounts) else return false
+  if source.basis is :counted(count) {
+    count < at and (recount.follows(link, start) or not recounts[count].is_on_calendar(court))
+  } else {
+    recount.follows(link, start)
+  }
+}
+
+// These are the recounts of all the batch's counts, and of this many of its links.
+pub spec fn are_recounts(court: Court, batch: Batch, links: Int, recounts: [Recount]) -> Bool {
+  0 <= links <= batch.links.size
+    and recounts.size == batch.counts.size + links
+    and (every recount in recounts { recount.is_right(court) })
+    and (every at, count in batch.counts {
+      recounts[at].count == count and recounts[at].old_start == count.start
+    })
+    and every j in 0..links {
+      is_link_counted(court, batch.deadlines, recounts, batch.counts.size + j, batch.links[j])
+    }
+}
+
 // Returns a recount for each of the batch's counts, and then for each of its links.
 pub fn revise(court: Court, batch: Batch) -> List<Recount> {
+  claim are_recounts(court, batch, batch.links.size, result)
+
   was = trace_all(court.was, court.rulebook.methods, batch.counts)
   now = trace_all(court.now, court.rulebook.methods, batch.counts)
   var recounts = List.filled_by(batch.counts.size, at => Recount {
@@ -28,7 +68,9 @@ pub fn revise(court: Court, batch: Batch) -> List<Recount> {
     now: now[at],
   })
 
-  for link in batch.links {
+  for done, link in batch.links {
+    invariant are_recounts(court, batch, done, recounts)
+
     // A link whose source has no dates is given its source's count, so that it has none either.
     source = batch.deadlines[link.source]
     recount =
@@ -46,6 +88,8 @@ fn lost_count(court: Court, deadline: Deadline, recounts: [Recount]) -> Recount?
 }
 
 fn count_from(court: Court, link: Link, start: Dates) -> Recount {
+  claim result.is_right(court) and result.follows(link, start)
+
   method = court.rulebook.methods[link.method]
   count = Count { method: link.method, start: start.now, period: link.period }
   Recount {
@@ -63,14 +107,23 @@ pub fn Recount.is_on_calendar(self, court: Court) -> Bool {
 // Fails if any count reaches days for which the holidays aren't known. A deadline isn't listed just
 // because its source's count does.
 pub fn check_calendar(court: Court, batch: Batch, recounts: [Recount]) {
+  proved require every recount in recounts { recount.is_right(court) }
   claim fails == any recount in recounts { not recount.is_on_calendar(court) }
+
+  // Whatever the rules say, nobody is sent to file on a day when the court is, or may be, closed.
+  claim if succeeds {
+    schedule = court.now.schedule
+    every recount in recounts {
+      schedule.known.has(recount.now.due) and not is_closed(schedule, all_kinds, recount.now.due)
+    }
+  }
 
   if recounts.all(recount => recount.is_on_calendar(court)) { return }
   var mistakes = Mistakes {}
   message = "the count runs off {court.rulebook.calendar_text()}"
   for deadline in batch.deadlines {
     count = deadline.basis.count() else continue
-    if batch.source_of(deadline) is some(source)
+    if batch.source_for(deadline) is some(source)
         and lost_count(court, batch.deadlines[source], recounts) is not none {
       continue
     }

@@ -5,44 +5,164 @@ spec fn is_gathered(docket: Docket, number: Size, batch: Batch) -> Bool {
   are_places_of(docket, number, batch.places)
     and batch.has_deadlines_of(docket)
     and batch.has_replies_of(docket)
+    and batch.has_links_of(docket)
+    and every place in batch.places {
+      is_clear(docket, :answers, place) and not has_bad_link(docket, place)
+    }
 }
 
-spec fn are_recounts(court: Court, batch: Batch, recounts: [Recount]) -> Bool {
-  recounts.size == batch.counts.size and every at, recount in recounts {
-    recount.count == batch.counts[at]
-      and recount.is_right(court)
-      and is_open(court.now, recount.now.due)
+spec fn are_open(court: Court, recounts: [Recount]) -> Bool {
+  every recount in recounts {
+    recount.is_on_calendar(court) and is_open(court.now, recount.now.due)
   }
 }
 
 // Each deadline has its row's dates, and so has its count.
 spec fn has_due_dates(court: Court, docket: Docket, batch: Batch, recounts: [Recount]) -> Bool {
   batch.deadlines.size == batch.places.size and every at, deadline in batch.deadlines {
-    row = docket.row_at(batch.places[at])
+    place = batch.places[at]
     dates_in(deadline, recounts) is some(dates)
-      and due_of(court, row).matches(dates)
-      and if deadline.basis is :fixed(_, some(count)) {
-        count < recounts.size and counted_due(court, row)
-          .matches(Dates { was: recounts[count].was.due, now: recounts[count].now.due })
+      and due_of(court, docket, place).matches(dates)
+      and if deadline.basis.count() is some(count) {
+        count < recounts.size and is_recount_of(court, docket, place, recounts[count])
+      } else {
+        not has_count(docket.row_at(place))
       }
   }
 }
 
-proof fn counts_are_rows(court: Court, docket: Docket, number: Size, batch: Batch) {
-  require is_gathered(docket, number, batch)
-  require every place: Place {
-    if is_row_of(docket, number, place) { has_clear_answer(docket, place) }
+// A deadline's count is its link's if it has a source, and otherwise its row's own.
+proof fn count_of_deadline(docket: Docket, batch: Batch, at: Size) {
+  require batch.has_deadlines_of(docket), batch.has_links_of(docket), at < batch.places.size
+
+  spec row = docket.row_at(batch.places[at])
+
+  claim if batch.deadlines[at].basis.count() is some(count) {
+    if has_source(row) {
+      batch.links.get(count - batch.counts.size) is some(link) and link.at == at
+    } else {
+      count < batch.counts.size and count_in(row) == batch.counts[count]
+    }
+  } else {
+    not has_count(row)
   }
 
-  claim (any count in batch.counts { not stays_on_calendar(court, count) }) == any place: Place {
+  prove is_deadline_of(docket, batch.places[at], batch.deadlines[at], batch.counts)
+}
+
+// A count has its row's starting days, so long as all those before it stay on the calendar. This is
+// the induction along a chain.
+proof fn count_starts_right(
+  court: Court,
+  docket: Docket,
+  number: Size,
+  batch: Batch,
+  recounts: [Recount],
+  at: Size,
+  count: Size,
+) {
+  decreases count
+  require is_gathered(docket, number, batch), are_recounts(court, batch, batch.links.size, recounts)
+  require at < batch.places.size, batch.deadlines[at].basis.count() == count
+  require every k, recount in recounts { k >= count or recount.is_on_calendar(court) }
+  claim count < recounts.size and is_recount_of(court, docket, batch.places[at], recounts[count])
+
+  count_of_deadline(docket, batch, at)
+  if count >= batch.counts.size {
+    link = batch.links[count - batch.counts.size]
+    (source, place) = (batch.deadlines[link.source], batch.places[link.source])
+    prove is_link_counted(court, batch.deadlines, recounts, count, link)
+    prove is_deadline_of(docket, place, source, batch.counts)
+    prove source_of(docket, batch.places[at]) == place
+    prove start_of(court, docket, batch.places[at]) == due_of(court, docket, place)
+    if source.basis is :counted(earlier) {
+      count_starts_right(court, docket, number, batch, recounts, link.source, earlier)
+    }
+
+    prove dates_in(source, recounts) is some(start)
+      and due_of(court, docket, place).matches(start)
+      and recounts[count].follows(link, start)
+  }
+}
+
+proof fn recount_stays(court: Court, docket: Docket, place: Place, recount: Recount) {
+  require is_recount_of(court, docket, place, recount)
+  claim recount.is_on_calendar(court) == stays_on_calendar(court, docket, place)
+}
+
+// The first count that leaves the calendar is some row's.
+proof fn lost_count_is_row(
+  court: Court,
+  docket: Docket,
+  number: Size,
+  batch: Batch,
+  recounts: [Recount],
+  count: Size,
+) {
+  require is_gathered(docket, number, batch), are_recounts(court, batch, batch.links.size, recounts)
+  require count < recounts.size, not recounts[count].is_on_calendar(court)
+  require every k, recount in recounts { k >= count or recount.is_on_calendar(court) }
+  claim any place in batch.places { is_mistaken(court, docket, place) }
+
+  if count >= batch.counts.size {
+    at = batch.links[count - batch.counts.size].at
+    count_starts_right(court, docket, number, batch, recounts, at, count)
+    recount_stays(court, docket, batch.places[at], recounts[count])
+  } else if batch.places.first_where(each => count_in(docket.row_at(each)) == batch.counts[count])
+      is some(place) {
+    recount_stays(court, docket, place, recounts[count])
+  }
+}
+
+proof fn counts_are_due(
+  court: Court,
+  docket: Docket,
+  number: Size,
+  batch: Batch,
+  recounts: [Recount],
+) {
+  require is_gathered(docket, number, batch), are_recounts(court, batch, batch.links.size, recounts)
+  require every recount in recounts { recount.is_on_calendar(court) }
+  claim has_due_dates(court, docket, batch, recounts)
+  claim every place in batch.places { not is_mistaken(court, docket, place) }
+
+  prove every at, deadline in batch.deadlines {
+    place = batch.places[at]
+    dates_in(deadline, recounts) is some(dates)
+      and due_of(court, docket, place).matches(dates)
+      and not is_mistaken(court, docket, place)
+      and if deadline.basis.count() is some(count) {
+        count < recounts.size and is_recount_of(court, docket, place, recounts[count])
+      } else {
+        not has_count(docket.row_at(place))
+      }
+  } by {
+    count_of_deadline(docket, batch, at)
+    prove is_deadline_of(docket, batch.places[at], deadline, batch.counts)
+    if deadline.basis.count() is some(count) {
+      count_starts_right(court, docket, number, batch, recounts, at, count)
+      recount_stays(court, docket, batch.places[at], recounts[count])
+    }
+  }
+}
+
+proof fn counts_are_rows(
+  court: Court,
+  docket: Docket,
+  number: Size,
+  batch: Batch,
+  recounts: [Recount],
+) {
+  require is_gathered(docket, number, batch), are_recounts(court, batch, batch.links.size, recounts)
+  require recounts.size <= 1 << 48
+  claim (any recount in recounts { not recount.is_on_calendar(court) }) == any place: Place {
     is_row_of(docket, number, place) and is_mistaken(court, docket, place)
   }
 
-  prove every place in batch.places { is_row_of(docket, number, place) }
-  prove every at, place in batch.places {
-    if count_in(docket.row_at(place)) is some(count) { batch.counts.has(count) }
-  } by {
-    prove is_deadline_of(docket, place, batch.deadlines[at], batch.counts)
+  if recounts.find_where(recount => not recount.is_on_calendar(court)) is some(first) {
+    lost_count_is_row(court, docket, number, batch, recounts, first)
+  } else {
+    counts_are_due(court, docket, number, batch, recounts)
   }
 }
 
@@ -53,14 +173,56 @@ proof fn dates_are_due(
   batch: Batch,
   recounts: [Recount],
 ) {
-  require is_gathered(docket, number, batch), are_recounts(court, batch, recounts)
+  require is_gathered(docket, number, batch), are_recounts(court, batch, batch.links.size, recounts)
+  require are_open(court, recounts)
   claim has_due_dates(court, docket, batch, recounts)
   claim every place: Place {
-    row = docket.row_at(place)
-    if is_row_of(docket, number, place) and row.fixed is none {
-      is_open(court.now, due_of(court, row).now)
+    if is_row_of(docket, number, place) and docket.row_at(place).fixed is none {
+      is_open(court.now, due_of(court, docket, place).now)
     }
   }
+
+  counts_are_due(court, docket, number, batch, recounts)
+}
+
+spec fn is_change_listing(listing: ListedChange, change: Change, batch: Batch) -> Bool {
+  deadline = batch.deadlines.get(change.at) else return false
+  listing.case == deadline.case
+    and listing.filing == deadline.filing
+    and listing.line == deadline.line
+    and listing.recount == change.recount
+    and if deadline.basis.count() is some(count)
+        and batch.links.get(count - batch.counts.size) is some(link) {
+          batch.deadlines.get(link.source) is some(source)
+            and listing.source == source.filing
+            and listing.is_source_fixed == (source.basis is :fixed(_, _))
+        } else {
+          listing.source == first_id and not listing.is_source_fixed
+        }
+}
+
+spec fn is_real_change(change: Change, deadlines: [Deadline], recounts: [Recount]) -> Bool {
+  deadlines.get(change.at) is some(deadline)
+    and deadline.basis is :counted(count)
+    and recounts.get(count) == change.recount
+    and change.recount.was.due != change.recount.now.due
+}
+
+proof fn listing_is_change(
+  court: Court,
+  docket: Docket,
+  number: Size,
+  batch: Batch,
+  recounts: [Recount],
+  change: Change,
+  listing: ListedChange,
+) {
+  require is_worked_out(court, docket, number, batch, recounts)
+  require is_real_change(change, batch.deadlines, recounts),
+    is_change_listing(listing, change, batch)
+  claim is_change_of(court, docket, batch.places[change.at], listing)
+
+  count_of_deadline(docket, batch, change.at)
 }
 
 proof fn changes_are_rows(
@@ -72,29 +234,25 @@ proof fn changes_are_rows(
   moved: [Change],
   changes: [ListedChange],
 ) {
-  require is_gathered(docket, number, batch), are_recounts(court, batch, recounts)
-  require has_due_dates(court, docket, batch, recounts), changes.size == moved.size
+  require is_worked_out(court, docket, number, batch, recounts), are_open(court, recounts)
+  require changes.size == moved.size
   require every at, deadline in batch.deadlines {
-    if dates_in(deadline, recounts) is some(dates) and dates.was != dates.now {
+    if deadline.basis is :counted(_)
+        and dates_in(deadline, recounts) is some(dates)
+        and dates.was != dates.now {
       any change in moved { change.at == at }
     }
   }
 
   require every k, change in moved {
-    batch.deadlines.get(change.at) is some(deadline)
-      and deadline.basis is :counted(count)
-      and recounts.get(count) == change.recount
-      and change.recount.was.due != change.recount.now.due
-      and changes[k] == ListedChange {
-        case: deadline.case,
-        filing: deadline.filing,
-        line: deadline.line,
-        recount: change.recount,
-      }
+    is_real_change(change, batch.deadlines, recounts)
+      and is_change_listing(changes[k], change, batch)
   }
 
   claim every place: Place {
-    if is_row_of(docket, number, place) and due_of(court, docket.row_at(place)).has_moved() {
+    if is_row_of(docket, number, place)
+        and docket.row_at(place).fixed is none
+        and due_of(court, docket, place).has_moved() {
       any change in changes { is_change_of(court, docket, place, change) }
     }
   }
@@ -109,10 +267,12 @@ proof fn changes_are_rows(
     is_row_of(docket, number, batch.places[change.at])
       and is_change_of(court, docket, batch.places[change.at], changes[k])
       and is_open(court.now, changes[k].recount.now.due)
+  } by {
+    listing_is_change(court, docket, number, batch, recounts, change, changes[k])
   }
 
   prove every at, place in batch.places {
-    if due_of(court, docket.row_at(place)).has_moved() {
+    if docket.row_at(place).fixed is none and due_of(court, docket, place).has_moved() {
       any change in moved { change.at == at }
     }
   }
@@ -157,7 +317,7 @@ spec fn is_listing(
         and listing.cause == recount.cause()
     } else if conflict.kind is :reaches_starting_day(count) {
       recounts.get(count) is some(recount)
-        and listing.other == Dates { was: recount.count.start, now: recount.count.start }
+        and listing.other == Dates { was: recount.old_start, now: recount.count.start }
         and listing.method == recount.count.method
     } else {
       dates_in(other, recounts) == listing.other
@@ -179,9 +339,7 @@ spec fn is_worked_out(
   batch: Batch,
   recounts: [Recount],
 ) -> Bool {
-  is_gathered(docket, number, batch)
-    and are_recounts(court, batch, recounts)
-    and has_due_dates(court, docket, batch, recounts)
+  is_gathered(docket, number, batch) and has_due_dates(court, docket, batch, recounts)
 }
 
 proof fn real_is_conflict(
@@ -306,5 +464,96 @@ proof fn conflicts_are_rows(
     }
   } by {
     conflict_is_real(court, docket, number, today, batch, recounts, clash)
+  }
+}
+
+spec fn has_every_clash(
+  court: Court,
+  docket: Docket,
+  number: Size,
+  today: Day,
+  conflicts: [ListedConflict],
+) -> Bool {
+  every clash: Clash {
+    if is_conflict(court, docket, number, today, clash) {
+      any conflict in conflicts { reports(court, docket, conflict, clash) }
+    }
+  }
+}
+
+proof fn lost_periods_are_told(
+  court: Court,
+  docket: Docket,
+  number: Size,
+  today: Day,
+  changes: [ListedChange],
+  conflicts: [ListedConflict],
+) {
+  require has_every_clash(court, docket, number, today, conflicts)
+  require every change in changes {
+    any place: Place {
+      is_row_of(docket, number, place) and is_change_of(court, docket, place, change)
+    }
+  }
+
+  claim every change in changes {
+    if change.recount.count.period > 0 and days_of_room(court, change.recount) <= 0 {
+      any conflict in conflicts {
+        conflict.case == change.case and conflict.line == change.line
+      }
+    }
+  } by {
+    prove every place: Place {
+      if is_row_of(docket, number, place) and is_change_of(court, docket, place, change) {
+        has_conflict_for(docket, place, conflicts)
+      }
+    } by {
+      prove is_conflict(court, docket, number, today, Clash {
+        kind: :reaches_starting_day,
+        place,
+        other: place,
+      })
+    }
+  }
+}
+
+proof fn resets_are_told(
+  court: Court,
+  docket: Docket,
+  number: Size,
+  today: Day,
+  conflicts: [ListedConflict],
+) {
+  require has_every_clash(court, docket, number, today, conflicts)
+  claim every place: Place {
+    every hearing: Place {
+      if is_row_of(docket, number, place) and is_upset_by(court, docket, place, hearing) {
+        has_conflict_for(docket, place, conflicts)
+      }
+    }
+  } by {
+    prove is_conflict(court, docket, number, today, Clash {
+      kind: :crosses_fixed_date,
+      place,
+      other: hearing,
+    })
+  }
+}
+
+proof fn resets_are_rows(docket: Docket, number: Size, batch: Batch) {
+  require are_places_of(docket, number, batch.places), batch.has_deadlines_of(docket)
+  claim every case: Id {
+    (any deadline in batch.deadlines { deadline.case == case and deadline.reset_from is not none })
+      == any place: Place {
+        is_row_of(docket, number, place)
+          and docket.case_at(place) == case
+          and docket.row_at(place).reset_from is not none
+      }
+  }
+
+  prove every at, place in batch.places {
+    is_row_of(docket, number, place)
+      and batch.deadlines[at].case == docket.case_at(place)
+      and batch.deadlines[at].reset_from == docket.row_at(place).reset_from
   }
 }

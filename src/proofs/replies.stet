@@ -1,44 +1,46 @@
-// Why each reply is linked to the one filing that it names, or else is refused.
+// Why a name stands for the one filing that has it, so that each reply is linked or else refused.
 part of batch
 
-// These are the replies among the first `count` places, in order.
-spec fn are_replies_of(
+// These are the names in one column of the first `count` places, in order.
+spec fn are_mentions_of(
   docket: Docket,
+  column: Column,
   places: [Place],
   cases: [Case],
   count: Int,
-  replies: [Mention],
+  mentions: [Mention],
 ) -> Bool {
   0 <= count <= places.size
-    and (every reply in replies {
-      reply.at < count
-        and reply.name != first_id
-        and reply.name == docket.row_at(places[reply.at]).answers
-        and reply.case < cases.size
-        and is_case_of(docket, places, cases[reply.case], reply.at)
+    and (every mention in mentions {
+      mention.at < count
+        and mention.name != first_id
+        and mention.name == name_in(docket.row_at(places[mention.at]), column)
+        and mention.case < cases.size
+        and is_case_of(docket, places, cases[mention.case], mention.at)
     })
-    and (every j in 0..replies.size {
-      every i in 0..j { replies[i].at < replies[j].at }
+    and (every j in 0..mentions.size {
+      every i in 0..j { mentions[i].at < mentions[j].at }
     })
     and every at in 0..count {
-      docket.row_at(places[at]).answers == first_id or any reply in replies { reply.at == at }
+      name_in(docket.row_at(places[at]), column) == first_id
+        or any mention in mentions { mention.at == at }
     }
 }
 
-spec fn is_in_case(reply: Mention, case: Case, deadlines: [Deadline]) -> Bool {
-  reply.at < deadlines.size
+spec fn is_in_case(mention: Mention, case: Case, deadlines: [Deadline]) -> Bool {
+  mention.at < deadlines.size
     and case.start <= case.end <= deadlines.size
     and every at, deadline in deadlines {
-      (case.start <= at < case.end) == (deadline.case == deadlines[reply.at].case)
+      (case.start <= at < case.end) == (deadline.case == deadlines[mention.at].case)
     }
 }
 
-spec fn are_in_cases(replies: [Mention], cases: [Case], deadlines: [Deadline]) -> Bool {
-  (every reply in replies {
-    reply.case < cases.size and is_in_case(reply, cases[reply.case], deadlines)
+spec fn are_in_cases(mentions: [Mention], cases: [Case], deadlines: [Deadline]) -> Bool {
+  (every mention in mentions {
+    mention.case < cases.size and is_in_case(mention, cases[mention.case], deadlines)
   })
-    and every j in 0..replies.size {
-      every i in 0..j { replies[i].at < replies[j].at }
+    and every j in 0..mentions.size {
+      every i in 0..j { mentions[i].at < mentions[j].at }
     }
 }
 
@@ -50,19 +52,19 @@ spec fn are_relinked(before: [Deadline], after: [Deadline], replies: [Mention]) 
   }
 }
 
-spec fn is_linked(reply: Mention, deadlines: [Deadline], link: Size?) -> Bool {
+spec fn is_linked(mention: Mention, deadlines: [Deadline], link: Size?) -> Bool {
   link is some(filing)
     and filing < deadlines.size
-    and reply.at < deadlines.size
-    and filing != reply.at
+    and mention.at < deadlines.size
+    and filing != mention.at
     and every at, deadline in deadlines {
       (at == filing)
-        == (deadline.case == deadlines[reply.at].case and deadline.filing == reply.name)
+        == (deadline.case == deadlines[mention.at].case and deadline.filing == mention.name)
     }
 }
 
-spec fn can_be_linked(reply: Mention, deadlines: [Deadline]) -> Bool {
-  any filing: Size { is_linked(reply, deadlines, filing) }
+spec fn can_be_linked(mention: Mention, deadlines: [Deadline]) -> Bool {
+  any filing: Size { is_linked(mention, deadlines, filing) }
 }
 
 spec fn is_named(mention: Mention, deadlines: [Deadline], named: Named) -> Bool {
@@ -90,13 +92,13 @@ spec fn is_index(index: Map<Id, Namesakes>, deadlines: [Deadline], case: Case) -
   }
 }
 
-proof fn namesakes_decide(reply: Mention, case: Case, deadlines: [Deadline], found: Namesakes) {
-  require is_in_case(reply, case, deadlines)
-  require are_namesakes(found, deadlines[case.start..case.end], reply.name)
-  claim if found.count == 1 and case.start + found.last != reply.at {
-    is_linked(reply, deadlines, case.start + found.last) and can_be_linked(reply, deadlines)
+proof fn namesakes_decide(mention: Mention, case: Case, deadlines: [Deadline], found: Namesakes) {
+  require is_in_case(mention, case, deadlines)
+  require are_namesakes(found, deadlines[case.start..case.end], mention.name)
+  claim if found.count == 1 and case.start + found.last != mention.at {
+    is_linked(mention, deadlines, case.start + found.last) and can_be_linked(mention, deadlines)
   } else {
-    not can_be_linked(reply, deadlines)
+    not can_be_linked(mention, deadlines)
   }
 }
 
@@ -111,45 +113,43 @@ proof fn replies_are_rows(
   counts: [Count],
 ) {
   require are_places_of(docket, batch, places),
-    are_replies_of(docket, places, cases, places.size, replies)
+    are_mentions_of(docket, :answers, places, cases, places.size, replies)
   require deadlines.size == places.size, places.size <= 1 << 48
   require every at, deadline in deadlines { is_deadline_of(docket, places[at], deadline, counts) }
   claim are_in_cases(replies, cases, deadlines)
   claim (any reply in replies { not can_be_linked(reply, deadlines) }) == any place: Place {
-    is_row_of(docket, batch, place) and not has_clear_answer(docket, place)
+    is_row_of(docket, batch, place) and not is_clear(docket, :answers, place)
   }
 
   prove every reply in replies {
-    can_be_linked(reply, deadlines) == has_clear_answer(docket, places[reply.at])
+    can_be_linked(reply, deadlines) == is_clear(docket, :answers, places[reply.at])
   } by {
-    link_is_answer(docket, batch, places, reply, deadlines)
+    link_is_clear(docket, batch, :answers, places, reply, deadlines)
   }
 }
 
-proof fn link_is_answer(
+proof fn link_is_clear(
   docket: Docket,
   batch: Size,
+  column: Column,
   places: [Place],
-  reply: Mention,
+  mention: Mention,
   deadlines: [Deadline],
 ) {
-  require are_places_of(docket, batch, places),
-    deadlines.size == places.size,
-    reply.at < places.size
-  require places.size <= 1 << 48
-  require reply.name != first_id, reply.name == docket.row_at(places[reply.at]).answers
-  require every at, deadline in deadlines {
-    deadline.case == docket.case_at(places[at])
-      and deadline.filing == docket.row_at(places[at]).filing
+  require has_names(docket, batch, places, deadlines), mention.at < places.size
+  require mention.name != first_id,
+    mention.name == name_in(docket.row_at(places[mention.at]), column)
+  claim every at, place in places {
+    is_linked(mention, deadlines, at) == refers_only(docket, column, places[mention.at], place)
   }
 
-  claim can_be_linked(reply, deadlines) == has_clear_answer(docket, places[reply.at])
+  claim can_be_linked(mention, deadlines) == is_clear(docket, column, places[mention.at])
 
   prove every at, place in places {
-    is_linked(reply, deadlines, at) == answers_only(docket, places[reply.at], place)
+    is_linked(mention, deadlines, at) == refers_only(docket, column, places[mention.at], place)
   }
 
   prove every filing: Place {
-    if answers_only(docket, places[reply.at], filing) { can_be_linked(reply, deadlines) }
+    if refers_only(docket, column, places[mention.at], filing) { can_be_linked(mention, deadlines) }
   }
 }

@@ -1,0 +1,24 @@
+// Why a path that's added backward keeps the deadlines in order.
+part of chains
+
+// Each of these is new, and leads to the next. The last leads to `end`.
+spec fn is_path(sources: [Size?], path: [Size], order: [Size], end: Size) -> Bool {
+  every j, at in path {
+    not order.has(at)
+      and (every i in 0..j { path[i] != at })
+      and source_in(sources, at) == (path.get(j + 1) else end)
+  }
+}
+
+proof fn path_closes(sources: [Size?], path: [Size], order: [Size], start: Size) {
+  require start < path.size, is_path(sources, path, order, path[start])
+  claim are_closed(sources, path[start..])
+}
+
+proof fn path_is_added(sources: [Size?], path: [Size], before: [Size], end: Size, after: [Size]) {
+  require is_path(sources, path, before, end), after == before + path.reversed()
+  claim every at: Size { after.has(at) == (before.has(at) or path.has(at)) }
+  claim if are_in_order(sources, before) and (source_in(sources, end) is none or before.has(end)) {
+    are_in_order(sources, after)
+  }
+}
