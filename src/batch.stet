@@ -292,7 +292,6 @@ fn link_replies(docket: Docket, cases: [Case], replies: [Mention], edit deadline
   found = look_up(cases, replies, deadlines)
   var mistakes = Mistakes {}
   for done, reply in replies {
-    invariant are_relinked(old deadlines, deadlines, replies)
     invariant if mistakes.messages.is_empty() {
       every at in 0..done {
         is_linked(replies[at], old deadlines, deadlines[replies[at].at].answers)

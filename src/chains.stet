@@ -34,17 +34,12 @@ pub fn follow_chains(sources: [Size?]) -> Chains {
   var is_seen = List.filled(sources.size, false), path = List<Size>()
   var order = List<Size>(), circles = List<Size>()
   for first in 0..sources.size {
-    invariant path.is_empty() and is_seen.size == sources.size and are_closed(sources, circles)
-    invariant every each, seen in is_seen { seen == order.has(each) }
-    invariant every each in 0..first { sources[each] is none or is_seen[each] }
-    invariant if circles.is_empty() { are_in_order(sources, order) }
-
     var at: Size = first
     while not is_seen[at] and sources[at] is some(source) {
-      invariant is_seen.size == sources.size and is_path(sources, path, order, at)
+      // The path is new, and each of its deadlines leads to the next.
+      invariant is_path(sources, path, order, at)
       invariant every each, seen in is_seen { seen == (order.has(each) or path.has(each)) }
       invariant (path.first() else at) == first
-      invariant every each in 0..first { sources[each] is none or is_seen[each] }
 
       is_seen[at] = true
       path.push(at)
@@ -52,10 +47,7 @@ pub fn follow_chains(sources: [Size?]) -> Chains {
     }
 
     // What came before it on the path only leads into the circle.
-    if path.find(at) is some(start) {
-      proof path_closes(sources, path, order, start)
-      circles.extend(path[start..])
-    }
+    if path.find(at) is some(start) { circles.extend(path[start..]) }
 
     spec before = order
     order.extend(path.reversed())

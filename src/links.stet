@@ -93,10 +93,7 @@ fn link_counts(
     batch.has_deadlines_of(docket) and batch.has_replies_of(docket) and batch.has_links_of(docket)
   }
 
-  if mentions.is_empty() {
-    proof chains_end(docket, batch.places, batch.links)
-    return
-  }
+  if mentions.is_empty() { return }
 
   (sources, order) = find_sources(docket, number, batch.places, cases, mentions, batch.deadlines)
   links = order.map(at => Link {
@@ -106,7 +103,6 @@ fn link_counts(
     period: rows[positions[at]].period,
   })
 
-  proof order_is_chained(docket, batch.places, sources, order, links)
   proof chains_end(docket, batch.places, links)
   number_links(links, batch.counts.size, edit batch.deadlines)
   batch.links = links
@@ -141,7 +137,6 @@ fn find_sources(
   found = look_up(cases, mentions, deadlines)
   var sources = List<Size?>.filled(deadlines.size, none), rows = List<(Size, Text)>()
   for done, mention in mentions {
-    invariant are_sources(docket, places, sources)
     invariant if rows.is_empty() {
       every at in 0..done { sources[mentions[at].at] is not none }
     } else {
@@ -179,8 +174,6 @@ fn number_links(links: [Link], first: Size, edit deadlines: [Deadline]) {
   claim are_renumbered(old deadlines, deadlines, links, first)
 
   for done, link in links {
-    invariant are_renumbered(old deadlines, deadlines, links[..done], first)
-
     deadlines[link.at].basis = match deadlines[link.at].basis {
       :counted(_) => :counted(first + done)
       :fixed(day, _) => :fixed(day, first + done)

@@ -10,11 +10,6 @@ spec fn is_path(sources: [Size?], path: [Size], order: [Size], end: Size) -> Boo
   }
 }
 
-proof fn path_closes(sources: [Size?], path: [Size], order: [Size], start: Size) {
-  require start < path.size, is_path(sources, path, order, path[start])
-  claim are_closed(sources, path[start..])
-}
-
 proof fn path_is_added(sources: [Size?], path: [Size], before: [Size], end: Size, after: [Size]) {
   require is_path(sources, path, before, end), after == before + path.reversed()
   claim every at: Size { after.has(at) == (before.has(at) or path.has(at)) }

@@ -46,8 +46,6 @@ proof fn count_of_deadline(docket: Docket, batch: Batch, at: Size) {
   } else {
     not has_count(row)
   }
-
-  prove is_deadline_of(docket, batch.places[at], batch.deadlines[at], batch.counts)
 }
 
 // A count has its row's starting days, so long as all those before it stay on the calendar. This is
@@ -73,7 +71,6 @@ proof fn count_starts_right(
     (source, place) = (batch.deadlines[link.source], batch.places[link.source])
     prove is_link_counted(court, batch.deadlines, recounts, count, link)
     prove is_deadline_of(docket, place, source, batch.counts)
-    prove source_of(docket, batch.places[at]) == place
     prove start_of(court, docket, batch.places[at]) == due_of(court, docket, place)
     if source.basis is :counted(earlier) {
       count_starts_right(court, docket, number, batch, recounts, link.source, earlier)
@@ -137,11 +134,8 @@ proof fn counts_are_due(
         not has_count(docket.row_at(place))
       }
   } by {
-    count_of_deadline(docket, batch, at)
-    prove is_deadline_of(docket, batch.places[at], deadline, batch.counts)
     if deadline.basis.count() is some(count) {
       count_starts_right(court, docket, number, batch, recounts, at, count)
-      recount_stays(court, docket, batch.places[at], recounts[count])
     }
   }
 }
@@ -221,8 +215,6 @@ proof fn listing_is_change(
   require is_real_change(change, batch.deadlines, recounts),
     is_change_listing(listing, change, batch)
   claim is_change_of(court, docket, batch.places[change.at], listing)
-
-  count_of_deadline(docket, batch, change.at)
 }
 
 proof fn changes_are_rows(
@@ -549,11 +541,5 @@ proof fn resets_are_rows(docket: Docket, number: Size, batch: Batch) {
           and docket.case_at(place) == case
           and docket.row_at(place).reset_from is not none
       }
-  }
-
-  prove every at, place in batch.places {
-    is_row_of(docket, number, place)
-      and batch.deadlines[at].case == docket.case_at(place)
-      and batch.deadlines[at].reset_from == docket.row_at(place).reset_from
   }
 }

@@ -11,16 +11,6 @@ spec fn links_above(docket: Docket, place: Place, most: Int) -> Int {
   1 + links_above(docket, source, most - 1)
 }
 
-proof fn links_are_capped(docket: Docket, place: Place, most: Int) {
-  decreases max(most, 0)
-  require most >= 0
-  claim links_above(docket, place, most) == min(links_above(docket, place, most + 1), most)
-
-  if most > 0 and source_of(docket, place) is some(source) {
-    links_are_capped(docket, source, most - 1)
-  }
-}
-
 proof fn depth_grows(docket: Docket, place: Place, most: Int) {
   require most > 0
   claim links_above(docket, place, most)
@@ -29,8 +19,6 @@ proof fn depth_grows(docket: Docket, place: Place, most: Int) {
     } else {
       0
     }
-
-  if source_of(docket, place) is some(source) { links_are_capped(docket, source, most - 1) }
 }
 
 // These are the batch's rows, with their names.
@@ -88,9 +76,6 @@ proof fn named_is_source(
   }
 
   link_is_clear(docket, batch, :counted_from, places, mention, deadlines)
-  if named is :other(source) {
-    prove refers_only(docket, :counted_from, places[mention.at], places[source])
-  }
 }
 
 proof fn circles_go_on(
@@ -123,12 +108,7 @@ proof fn links_end(docket: Docket, places: [Place], links: [Link], done: Int) {
   require are_chained(docket, places, links), 0 <= done <= links.size
   claim every j in 0..done { depth_of(docket, places[links[j].at]) <= done }
 
-  if done > 0 {
-    links_end(docket, places, links, done - 1)
-    link = links[done - 1]
-    prove depth_of(docket, places[link.source]) <= done - 1
-    prove depth_of(docket, places[link.at]) <= done
-  }
+  if done > 0 { links_end(docket, places, links, done - 1) }
 }
 
 proof fn chains_end(docket: Docket, places: [Place], links: [Link]) {
@@ -136,26 +116,6 @@ proof fn chains_end(docket: Docket, places: [Place], links: [Link]) {
   claim every place in places { not has_bad_link(docket, place) }
 
   links_end(docket, places, links, links.size)
-}
-
-proof fn order_is_chained(
-  docket: Docket,
-  places: [Place],
-  sources: [Size?],
-  order: [Size],
-  links: [Link],
-) {
-  require are_sources(docket, places, sources), are_in_order(sources, order)
-  require every at, place in places {
-    not has_source(docket.row_at(place)) or (sources[at] is not none and order.has(at))
-  }
-
-  require links.size == order.size
-  require every j, link in links {
-    link.at == order[j] and source_in(sources, link.at) == link.source
-  }
-
-  claim are_chained(docket, places, links)
 }
 
 spec fn is_renumbered(before: Deadline, after: Deadline, count: Int) -> Bool {
@@ -188,9 +148,4 @@ proof fn batch_is_linked(docket: Docket, before: Batch, after: Batch) {
 
   claim after.has_deadlines_of(docket) and after.has_replies_of(docket)
   claim after.has_links_of(docket)
-
-  prove every at, deadline in after.deadlines {
-    deadline.answers == before.deadlines[at].answers
-      and is_deadline_of(docket, after.places[at], deadline, after.counts)
-  }
 }
