@@ -70,7 +70,7 @@ pub fn read_rows<T: csv.Csv + Owned>(
     for own_line in sheet.lines {
       _ = reader.next()
       line = lines_before + own_line
-      handle(decoded<T>(reader, optional), line) catch e { mistakes.add(line, e.message) }
+      handle(decoded<T>(reader), line) catch e { mistakes.add(line, e.message) }
     }
   } catch _ {
     panic("the library reads what it wrote")
@@ -81,8 +81,8 @@ pub fn read_rows<T: csv.Csv + Owned>(
   false
 }
 
-fn decoded<T: csv.Csv + Owned>(reader: csv.Reader, optional: [Str]) -> T {
-  reader.decode<T>(csv.RecordOptions { allow_missing: optional }) catch e {
+fn decoded<T: csv.Csv + Owned>(reader: csv.Reader) -> T {
+  reader.decode<T>() catch e {
     hint = if e.hint.is_empty() { "" } else { " ({e.hint})" }
     fail BadRow { message: "{e.column} {e.message}{hint}" }
   }
@@ -95,20 +95,24 @@ data Broken { line: Size, reason: Text }
 data TidySheet { text: Text, lines: List<Size>, broken: Broken? }
 
 // Writes a sheet out again with just these columns, trimmed cells and no empty rows. The library
-// only decodes rows that it has read itself, and its own trimming only knows ASCII.
+// only decodes rows that it has read itself, and its own trimming only knows ASCII. A column that's
+// left out is given empty cells, which it decodes faster.
 fn tidied(text: Str, columns: [Text], optional: [Str]) -> TidySheet {
   var writer = csv.Writer.for_programs(','), lines = List<Size>()
+  writer.write_row(columns)
   broken: Broken? = {
     var reader = csv.reader(text, ',')
     names = read_header(edit reader, columns, optional)
-    positions = columns.filter_map(name => names.find(name))
-    writer.write_row(positions.map(at => names[at]))
+    positions = columns.map(name => names.find(name))
     while next_row(edit reader) {
       if reader.row.size != names.size {
         fail csv.ParseError { line: reader.line, kind: :wrong_cell_count }
       }
 
-      for at in positions { writer.write_cell(trimmed(reader.row[at])) }
+      for position in positions {
+        writer.write_cell(if position is some(at) { trimmed(reader.row[at]) } else { "" })
+      }
+
       writer.end_row()
       lines.push(reader.line)
     }
