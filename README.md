@@ -89,30 +89,31 @@ The proofs start once the rows of the four files have been parsed. They end with
 - Both calendars have the court's weekend, on its true days of the week, and every holiday. The old one has just the earlier closures, and the new one has them all.
 - The docket keeps each parsed row that it's given, with its names. Each row is in exactly one batch, together with all the other rows that have its case number.
 - A docket of good rows is refused as it's read exactly when two of its case numbers have the same plain spelling, so no case is split between two of those. Making that spelling, in lower case and with hyphens, is only tested.
-- A row with a `fixed` date is a judge's date on that day, and is never moved or listed as a change. Any other row is counted from its own rule, start and period. A reply is linked to the filing that it names.
-- Each calculated date, old and new, equals the one found by counting days one at a time. That covers the SIMD loops, and the lists of closed days that they use.
+- A row with a `fixed` date is a judge's date on that day, and is never moved or listed as a change. Its old date is its `reset_from`, if it has one. Any other row is counted by its own rule and period, from its `start` or from the old and new dates of the filing that its `counted_from` names. A reply is linked to the filing that it names.
+- Each calculated date, old and new, equals the one found by counting days one at a time, along its whole chain and whatever the order of the rows. That covers the SIMD loops, and the lists of closed days that they use.
 - No new calculated date is on a closed day, or outside the calendar.
-- Every date that moved is listed with its own case, filing, line and dates, and nothing else is. The stage that's found to have moved it is the one at which the old and new counts part for good.
-- Every conflict of all six kinds is listed with the right filings and dates, and each one that's listed is real.
-- A batch is refused exactly when a reply doesn't answer one other filing of its case, or a count leaves the calendar.
+- Every calculated date that moved is listed with its own case, filing, line and dates, and any filing that it's counted from. Nothing else is listed. The stage that's found to have moved it is the one at which the old and new counts part for good, or the period if they never meet.
+- Every conflict of all six kinds is listed with the right filings and dates, and each one that's listed is real. So a reset never changes a row's place against a judge's date without a conflict for that row.
+- A batch is refused exactly when an `answers` or a `counted_from` doesn't name one other filing of its case, a chain never ends, or a count leaves the calendar.
 - The lists come back the same from being packed for the two sheets. For the notices, they're split into one part for each affected case, with all of its changes and conflicts.
 - Results are only saved for a `--today` within the calendar.
 - Files are only written by one library call, which makes a new folder and is never allowed to replace one.
 
 **Only tested:**
 
-- Reading: cutting cases.csv into chunks and handing each to the docket, parsing the four files, finding a row's rule by its name, accepting good rows and refusing bad ones, and which rows are listed for look-alikes.
+- Reading: cutting cases.csv into chunks and handing each to the docket, parsing the four files, finding a row's rule by its name, accepting good rows and refusing bad ones, and which rows are listed, in what order, for look-alikes, bad names, circles and counts that leave the calendar.
 - Writing: going through every batch, stopping the run if one is refused, handing its lists between the cores, wording them, including the citation in `moved_by`, and quoting and marking the sheets' cells.
 - That no change or conflict is listed twice, and that cases come in the docket's order.
+- That a docket without `counted_from` or `reset_from` is worded as it was before there were such columns.
 - That the folder appears whole or not at all, by simulated crashes and disk failures.
 
-src/plain.tests is a plain version of the whole command, with its own reading of the court's files and its own day-by-day count. It shares only record types and src/input.stet, which takes rows from the CSV library and checks names. The tests compare the two, byte for byte, on generated courts and dockets. Other tests add spaces, empty rows and columns to the program's sheets alone, and expect the same notices. test/large.py checks the built program's dates, `moved_by`, lines and conflicts for 500,000 deadlines against another such count, and each notice against the sheets. Then it adds look-alikes, and expects them to be refused.
+src/plain.tests is a plain version of the whole command, with its own reading of the court's files and its own day-by-day count. It shares only record types and src/input.stet, which takes rows from the CSV library and checks names. The tests compare the two, byte for byte, on generated courts and dockets. Other tests add spaces, empty rows and columns to the program's sheets alone, and expect the same notices. test/large.py checks the built program's dates, `moved_by`, lines and conflicts for 500,000 deadlines against another such count, and each notice against the sheets. Then it adds look-alikes, and expects them to be refused. test/chains.py tries a chain, a circle and a case full of resets, each of 100,000 rows.
 
 **Checked at run time:** indexes and sums that aren't proved safe, that each name is UTF-8, that each row has a count or a judge's date, and that a chunk and its links fit the space that's set aside for them. It isn't proved that none can fail. If one does, the program exits with 101 and there are no results, though a hidden unfinished folder may stay until the next run.
 
 ## Speed
 
-On four cores, 2,000,000 shuffled deadlines (107 MB) take about half a second and 68 MB, and give 540 MB of results. On one core they take 1.2 seconds and 51 MB. To time that docket:
+On four cores, 2,000,000 shuffled deadlines (107 MB) take about half a second and 70 MB, and give 540 MB of results. On one core they take 1.3 seconds and 52 MB. To time that docket:
 
     python3 slow/storm_docket.py tmp/storm
     tmp/deadlines tmp/storm --today 2027-01-18 --out tmp/storm-results
@@ -126,3 +127,5 @@ On four cores, 2,000,000 shuffled deadlines (107 MB) take about half a second an
 A chunk with anything unusual in it, such as spaces around cells or a line break in one, is read by the CSV library, which takes about half as long again overall.
 
 src/sweep.stet counts 64 deadlines at once by comparing them with each closed day. Its time grows with the span of the docket's dates: 450,000 deadlines with periods of up to a million days, spread over thousands of years, take 15 seconds.
+
+A row with `counted_from` waits for its filing's date, so it's counted alone, and not 64 at once. A chain of 100,000 rows takes about half a second. One case is never split between cores, so a chain of 2,000,000 takes 12 seconds and 1 GB.
