@@ -1,7 +1,8 @@
 # Notes
 
 ## Open questions
-- **Should a header that nearly spells `reset_from` be refused?** It isn't. The column is optional and other columns are ignored, so under `reset from` or `reset_form` the resets go unseen, with no warning.
+- **Where should `--catch-up` bring a deadline if the court is closed on `--today`?** The ticket says to `--today`, but rule 2 forbids that. So it goes to the next open day, whichever way its own rule rolls, and the last sentence of its explanation gives that day. If the calendar has no such day, its row is refused as a count that runs off the calendar.
+- **Should `--catch-up` apply to the count that's given with a judge's date?** It doesn't, since that row is never `moved into past`. So `fixed against count` may still say that a rule would move it to a day gone by.
 
 ## Rules that must always hold
 1. Every date is the one that I'd find by counting days one at a time.
@@ -16,6 +17,8 @@
 10. A deadline that's counted from another has the date that I'd find by counting one day at a time along its whole chain, whatever the order of the rows.
 11. If a reset changes a deadline's place against a judge's date, I'm always told.
 12. A docket that doesn't use `counted_from` or `reset_from` gives the same results as before there were such columns.
+13. With `--catch-up`, no changed deadline has a new date before `--today`.
+14. Without `--catch-up`, the results are the same as before there was such an option.
 
 ## Other rules
 - An old date is calculated from the calendar without the new closures. It isn't read from the docket, except that a judge's date that was reset has its `reset_from`.
@@ -23,9 +26,11 @@
 - A `start` never moves, even if it's closed or is the date of another deadline that moved. Only `counted_from` follows a filing, and `answers` doesn't.
 - A period of 0 days ends on its starting day, and then rolls like any other. Days for delivery aren't a period, so it's never listed as `reaches starting day`.
 - A rule that skips only closures skips every day of one, including its weekends.
-- The rule that moved a date is that of the stage at which the old and new counts part for good. That's the period if they never meet.
+- The rule that moved a date is that of the stage at which the old and new counts part for good. That's the period if they never meet. For a date that was brought up, it's the `--catch-up` citation.
 - A reply that's due on the same day as its filing isn't a conflict.
-- A count that runs backward keeps its new date, even if that has already passed.
+- Without `--catch-up`, a count that runs backward keeps its new date, even if that has already passed.
+- With it, being brought up is the last step of a count, for rules 1 and 10 too. A count that leaves the calendar before that step is still refused.
+- The `--catch-up` citation is trimmed as a cell is, and is checked before any file is read.
 - A deadline gets a conflict for each judge's date that it crosses, however many its case has, in the order of their new dates.
 - An early reply "was also so before the closure" if it was early by the two old dates, which are before any reset too.
 - An early reply or a judge's date on a closed day is reported even if the new closures didn't cause it, and its case gets a notice.
@@ -34,6 +39,6 @@
 - A row isn't listed because of a mistake in the one that it's counted from. So its own count isn't checked until that one has both of its dates, which a judge's date always has.
 - `--today`, a starting day, a judge's date, a `reset_from` and a new closure's first day have to be within the calendar. Other holidays and closure days outside it are ignored.
 - Spaces of any kind around a cell are dropped, even no-break and zero-width ones. Apart from the search for look-alike case numbers, names are then compared exactly. They can't have control characters. Filings of one case may share a name, unless an `answers` or a `counted_from` gives that name.
-- Every column has to be in the header just once, in any order or case, but `counted_from` and `reset_from` may be left out. Other columns and empty rows are ignored.
+- Every column has to be in the header just once, in any order or case, but `counted_from` and `reset_from` may be left out. Other columns are ignored, even one that nearly spells `reset_from`, and so are empty rows.
 - Cases are reported in the order in which they first appear. `line` is the deadline's line in cases.csv.
 - The two sheets are for spreadsheets, so a `'` is put before a cell that would run as a formula, or a `case`, `filing` or `moved_by` that would be changed into a number or a date, such as 007, 3.1300 or DEC-2026. Only English months are known.
