@@ -24,17 +24,17 @@ spec fn changes_side(dates: Dates, day: Int) -> Bool {
 }
 
 spec fn moved_elsewhere(recount: Recount, day: Int) -> Bool {
-  recount.now.due != recount.was.due and recount.now.due != day
+  recount.due != recount.was.due and recount.due != day
 }
 
 spec fn reaches_start(recount: Recount, methods: [Method]) -> Bool {
-  Recount { count, old_start, was, now } = recount
+  Recount { count, old_start, was, due, .. } = recount
   method = methods.get(count.method) else return false
-  (now.due != was.due or count.start != old_start)
+  (due != was.due or count.start != old_start)
     and count.period > 0
     and match method.rule.direction {
-      :forward => now.due <= count.start
-      :backward => now.due >= count.start
+      :forward => due <= count.start
+      :backward => due >= count.start
     }
 }
 
@@ -425,8 +425,8 @@ fn fixed_against_counts(orders: [Order], recounts: [Recount]) -> List<Conflict> 
   var found = List<Conflict>()
   for order in orders {
     count = order.count else continue
-    Recount { was, now, .. } = recounts[count]
-    if now.due != was.due and now.due != order.day {
+    Recount { was, due, .. } = recounts[count]
+    if due != was.due and due != order.day {
       found.push(Conflict { at: order.at, kind: :fixed_against_count(count) })
     }
   }
@@ -489,12 +489,12 @@ fn moves_to_start(deadlines: [Deadline], recounts: [Recount], methods: [Method])
   var found = List<Conflict>()
   for at, deadline in deadlines {
     :counted(position) = deadline.basis else continue
-    Recount { count, old_start, was, now } = recounts[position]
+    Recount { count, old_start, was, due, .. } = recounts[position]
 
     // The direction is hard to predict, so it isn't branched on.
     is_forward = methods[count.method].rule.direction is :forward
-    has_room = (now.due != count.start) & ((now.due > count.start) == is_forward)
-    if not has_room and count.period > 0 and (now.due != was.due or count.start != old_start) {
+    has_room = (due != count.start) & ((due > count.start) == is_forward)
+    if not has_room and count.period > 0 and (due != was.due or count.start != old_start) {
       found.push(Conflict { at, kind: :reaches_starting_day(position) })
     }
   }

@@ -75,7 +75,7 @@ pub type Findings {
 // from a nearby one, which takes fewer bits.
 pub type PackedFindings {
   pub readonly source: ProofOnly<Findings>,
-  change_table: Packed<17>,
+  change_table: Packed<18>,
   conflict_table: Packed<11>,
 }
   claim @change_table.size == @source.changes.size
@@ -120,8 +120,8 @@ pub fn PackedFindings.conflicts(self) -> List<ListedConflict> {
   List.filled_by(@conflict_table.size, at => conflict_from_row(@conflict_table.row(at)))
 }
 
-inline fn change_to_row(change: ListedChange) -> [Int; 17] {
-  Recount { count, old_start, was, now } = change.recount
+inline fn change_to_row(change: ListedChange) -> [Int; 18] {
+  Recount { count, old_start, was, now, due } = change.recount
   [
     change.case,
     change.filing,
@@ -140,15 +140,16 @@ inline fn change_to_row(change: ListedChange) -> [Int; 17] {
     count.start - old_start,
     change.source,
     Int(change.is_source_fixed),
+    due - now.due,
   ]
 }
 
-inline fn change_from_row(row: [Int; 17]) -> ListedChange {
+inline fn change_from_row(row: [Int; 18]) -> ListedChange {
   [case, filing, line, method, start, period, due, ..] = row
   count = Count { method, start: i32(start), period: i32(period) }
   now = trace_before(due, 0, row[7], row[8], row[9])
   was = trace_before(due, row[10], row[11], row[12], row[13])
-  recount = Recount { count, old_start: i32(start - row[14]), was, now }
+  recount = Recount { count, old_start: i32(start - row[14]), was, now, due: i32(due + row[17]) }
   ListedChange { case, filing, line, recount, source: row[15], is_source_fixed: row[16] == 1 }
 }
 
@@ -244,7 +245,7 @@ pub fn findings_of(court: Court, docket: Docket, batch_number: Size, today: Day)
 
   // Nobody is told to file on a closed day, or left with a calculated date that's now closed.
   claim if succeeds {
-    every change in result.changes { is_open(court.now, change.recount.now.due) }
+    every change in result.changes { is_open(court.now, change.recount.due) }
   }
 
   claim if succeeds {
@@ -363,7 +364,7 @@ fn listed(deadlines: [Deadline], recounts: [Recount], conflict: Conflict) -> Lis
     :fixed_against_count(count) => {
       recount = recounts[count]
       found.kind = :fixed_against_count
-      found.other = Dates { was: recount.was.due, now: recount.now.due }
+      found.other = Dates { was: recount.was.due, now: recount.due }
       (found.method, found.cause) = (recount.count.method, recount.cause())
     }
     :fixed_on_closed_day => found.kind = :fixed_on_closed_day

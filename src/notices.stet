@@ -130,7 +130,7 @@ fn add_change(edit out: List<u8>, wording: Wording, change: ListedChange) {
   out.push('\n')
   out.extend(wording.docket.filings.name(change.filing))
   out.extend(" is now due on ")
-  wording.add_date(edit out, recount.now.due)
+  wording.add_date(edit out, recount.due)
   out.extend(". ")
   out.extend(wording.moved_by(recount))
   out.extend(" moved it from ")

@@ -103,7 +103,7 @@ pub spec fn is_change_of(court: Court, docket: Docket, place: Place, change: Lis
     and change.line == row.line
     and row.fixed is none
     and is_recount_of(court, docket, place, change.recount)
-    and change.recount.was.due != change.recount.now.due
+    and change.recount.was.due != change.recount.due
     and change.source == row.counted_from
     and change.is_source_fixed
       == (source_of(docket, place) is some(source) and docket.row_at(source).fixed is not none)
@@ -112,7 +112,7 @@ pub spec fn is_change_of(court: Court, docket: Docket, place: Place, change: Lis
 // How far a count's new date is from its starting day, in the direction that its rule counts.
 pub spec fn days_of_room(court: Court, recount: Recount) -> Int {
   method = court.rulebook.methods.get(recount.count.method) else return 0
-  (recount.now.due - recount.count.start) * if method.rule.direction is :forward { 1 } else { -1 }
+  (recount.due - recount.count.start) * if method.rule.direction is :forward { 1 } else { -1 }
 }
 
 // A hearing of this row's case was reset, and what was before it or on its day no longer is, or the

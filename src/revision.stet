@@ -8,13 +8,15 @@ import ./court { Court }
 import ./input { Mistakes }
 import ./positions { positions_of }
 
-// `count` is the new count. The old one is the same, but starts on `old_start`.
-pub data Recount { count: Count, old_start: Day, was: Trace, now: Trace }
+// `count` is the new count. The old one is the same, but starts on `old_start`. `due` is the date
+// that the new count results in.
+pub data Recount { count: Count, old_start: Day, was: Trace, now: Trace, due: i32 }
 
 pub spec fn Recount.is_right(self, court: Court) -> Bool {
   court.rulebook.methods.get(@count.method) is some(method)
     and is_counted_singly(court.was, method, Count { ..@count, start: @old_start }, @was)
     and is_counted_singly(court.now, method, @count, @now)
+    and @due == @now.due
 }
 
 pub spec fn Recount.follows(self, link: Link, start: Dates) -> Bool {
@@ -66,6 +68,7 @@ pub fn revise(court: Court, batch: Batch) -> List<Recount> {
     old_start: batch.counts[at].start,
     was: was[at],
     now: now[at],
+    due: now[at].due,
   })
 
   for done, link in batch.links {
@@ -92,12 +95,9 @@ fn count_from(court: Court, link: Link, start: Dates) -> Recount {
 
   method = court.rulebook.methods[link.method]
   count = Count { method: link.method, start: start.now, period: link.period }
-  Recount {
-    count,
-    old_start: start.was,
-    was: trace_one(court.was, method, Count { ..count, start: start.was }),
-    now: trace_one(court.now, method, count),
-  }
+  was = trace_one(court.was, method, Count { ..count, start: start.was })
+  now = trace_one(court.now, method, count)
+  Recount { count, old_start: start.was, was, now, due: now.due }
 }
 
 pub fn Recount.is_on_calendar(self, court: Court) -> Bool {
@@ -114,7 +114,7 @@ pub fn check_calendar(court: Court, batch: Batch, recounts: [Recount]) {
   claim if succeeds {
     schedule = court.now.schedule
     every recount in recounts {
-      schedule.known.has(recount.now.due) and not is_closed(schedule, all_kinds, recount.now.due)
+      schedule.known.has(recount.due) and not is_closed(schedule, all_kinds, recount.due)
     }
   }
 
@@ -140,8 +140,7 @@ pub data Dates { was: i32, now: i32 }
 // None if the deadline's count isn't among these.
 pub spec fn dates_in(deadline: Deadline, recounts: [Recount]) -> Dates? {
   match deadline.basis {
-    :counted(count) =>
-      recounts.get(count).map(each => Dates { was: each.was.due, now: each.now.due })
+    :counted(count) => recounts.get(count).map(each => Dates { was: each.was.due, now: each.due })
     :fixed(day, _) => Dates { was: deadline.reset_from else day, now: day }
   }
 }
@@ -155,11 +154,11 @@ pub fn dates_of(deadline: Deadline, recounts: [Recount]) -> Dates {
   }
 
   claim if deadline.basis is :counted(count) {
-    result.was == recounts[count].was.due and result.now == recounts[count].now.due
+    result.was == recounts[count].was.due and result.now == recounts[count].due
   }
 
   match deadline.basis {
-    :counted(count) => Dates { was: recounts[count].was.due, now: recounts[count].now.due }
+    :counted(count) => Dates { was: recounts[count].was.due, now: recounts[count].due }
     :fixed(day, _) => Dates { was: deadline.reset_from else day, now: day }
   }
 }
@@ -181,7 +180,7 @@ pub fn changes_in(deadlines: [Deadline], recounts: [Recount]) -> List<Change> {
       and deadlines[change.at].basis is :counted(count)
       and count < recounts.size
       and change.recount == recounts[count]
-      and change.recount.was.due != change.recount.now.due
+      and change.recount.was.due != change.recount.due
   }
 
   // None is listed twice, and they stay in order.

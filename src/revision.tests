@@ -33,8 +33,8 @@ test "each stage can be the cause" {
 test "a stage whose effect was undone isn't the cause" {
   was = Trace { period_end: 2, rolled: 4, delivery_end: 7, due: 7 }
   now = Trace { ..was, period_end: 3, due: 8 }
-  expect Recount { count: Count { method: 0, start: 0, period: 2 }, old_start: 0, was, now }.cause()
-    == :last_roll
+  count = Count { method: 0, start: 0, period: 2 }
+  expect Recount { count, old_start: 0, was, now, due: now.due }.cause() == :last_roll
 }
 
 test "a count that leaves the calendar is refused, at either end" {

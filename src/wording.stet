@@ -119,7 +119,7 @@ pub inline fn Wording.add_explanation(
   change: ListedChange,
   separator: Str,
 ) {
-  Recount { count, old_start, was, now } = change.recount
+  Recount { count, old_start, was, now, .. } = change.recount
   (phrases, cause) = (@phrases[count.method], change.recount.cause())
 
   if change.source != first_id {

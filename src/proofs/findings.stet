@@ -13,7 +13,7 @@ spec fn is_gathered(docket: Docket, number: Size, batch: Batch) -> Bool {
 
 spec fn are_open(court: Court, recounts: [Recount]) -> Bool {
   every recount in recounts {
-    recount.is_on_calendar(court) and is_open(court.now, recount.now.due)
+    recount.is_on_calendar(court) and is_open(court.now, recount.due)
   }
 }
 
@@ -199,7 +199,7 @@ spec fn is_real_change(change: Change, deadlines: [Deadline], recounts: [Recount
   deadlines.get(change.at) is some(deadline)
     and deadline.basis is :counted(count)
     and recounts.get(count) == change.recount
-    and change.recount.was.due != change.recount.now.due
+    and change.recount.was.due != change.recount.due
 }
 
 proof fn listing_is_change(
@@ -250,7 +250,7 @@ proof fn changes_are_rows(
   }
 
   claim every change in changes {
-    is_open(court.now, change.recount.now.due) and any place: Place {
+    is_open(court.now, change.recount.due) and any place: Place {
       is_row_of(docket, number, place) and is_change_of(court, docket, place, change)
     }
   }
@@ -258,7 +258,7 @@ proof fn changes_are_rows(
   prove every k, change in moved {
     is_row_of(docket, number, batch.places[change.at])
       and is_change_of(court, docket, batch.places[change.at], changes[k])
-      and is_open(court.now, changes[k].recount.now.due)
+      and is_open(court.now, changes[k].recount.due)
   } by {
     listing_is_change(court, docket, number, batch, recounts, change, changes[k])
   }
@@ -304,7 +304,7 @@ spec fn is_listing(
     and listing.other_filing == other.filing
     and if conflict.kind is :fixed_against_count(count) {
       recounts.get(count) is some(recount)
-        and listing.other == Dates { was: recount.was.due, now: recount.now.due }
+        and listing.other == Dates { was: recount.was.due, now: recount.due }
         and listing.method == recount.count.method
         and listing.cause == recount.cause()
     } else if conflict.kind is :reaches_starting_day(count) {
