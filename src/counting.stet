@@ -17,8 +17,9 @@ pub data Delivery { citation: Text, days: Period, skips: Kinds }
 // A rule, with one of its delivery methods.
 pub data Method { rule: Rule, delivery_name: Text, delivery: Delivery }
 
-// `method` is a position in the court's list of methods.
-pub data Count { method: Size, start: Day, period: Period }
+// `method` is a position in the court's list of methods. If `is_fixed`, a judge's date takes the
+// place of the count's.
+pub data Count { method: Size, start: Day, period: Period, is_fixed: Bool = false }
 
 // Where a count stood after each stage. These days may be outside the calendar.
 pub data Trace { period_end: i32, rolled: i32, delivery_end: i32, due: i32 }

@@ -8,7 +8,7 @@ import ./calendar {
 }
 import ./counting { Delivery, Method, Roll, Rule }
 import ./input { BadRow, Mistakes, Name, each_row }
-import ./sweep { Direction, Period }
+import ./sweep { Direction, Period, lanes, roll_days }
 
 // Nothing in rules.json has a default, since a wrong guess would give a wrong date.
 data RulesFile {
@@ -140,12 +140,18 @@ pub fn read_closures(text: Str, rulebook: Rulebook) -> Closures {
   closures
 }
 
+// An order that a deadline which moved to before `today` may still be filed. It's then due on
+// `open_day`, the first day from `today` on when the court isn't closed. That may be off the
+// calendar.
+pub data CatchUp { citation: Text, today: Day, open_day: i32 }
+
 // A court, with its calendar as it was before the new closures and as it is now.
 pub type Court {
   pub readonly rulebook: Rulebook,
   pub readonly new_closures: List<Closing>,
   pub readonly was: Calendar,
   pub readonly now: Calendar,
+  pub readonly catch_up: CatchUp? = none,
 }
   claim @was.schedule.known == @rulebook.known and @now.schedule.known == @rulebook.known
 
@@ -184,4 +190,9 @@ pub fn Court.new(
 
   now = Schedule { ..was, closures: closures.new + closures.earlier }
   Court { rulebook, new_closures: closures.new, was: Calendar(was), now: Calendar(now) }
+}
+
+pub fn Court.order_catch_up(edit self, citation: Str, today: Day) {
+  open_day = roll_days(@now.closed_days(all_kinds), :forward, [today; lanes])[0]
+  @catch_up = CatchUp { citation, today, open_day }
 }

@@ -75,7 +75,7 @@ pub type Findings {
 // from a nearby one, which takes fewer bits.
 pub type PackedFindings {
   pub readonly source: ProofOnly<Findings>,
-  change_table: Packed<18>,
+  change_table: Packed<19>,
   conflict_table: Packed<11>,
 }
   claim @change_table.size == @source.changes.size
@@ -120,7 +120,7 @@ pub fn PackedFindings.conflicts(self) -> List<ListedConflict> {
   List.filled_by(@conflict_table.size, at => conflict_from_row(@conflict_table.row(at)))
 }
 
-inline fn change_to_row(change: ListedChange) -> [Int; 18] {
+inline fn change_to_row(change: ListedChange) -> [Int; 19] {
   Recount { count, old_start, was, now, due } = change.recount
   [
     change.case,
@@ -141,12 +141,13 @@ inline fn change_to_row(change: ListedChange) -> [Int; 18] {
     change.source,
     Int(change.is_source_fixed),
     due - now.due,
+    Int(count.is_fixed),
   ]
 }
 
-inline fn change_from_row(row: [Int; 18]) -> ListedChange {
+inline fn change_from_row(row: [Int; 19]) -> ListedChange {
   [case, filing, line, method, start, period, due, ..] = row
-  count = Count { method, start: i32(start), period: i32(period) }
+  count = Count { method, start: i32(start), period: i32(period), is_fixed: row[18] == 1 }
   now = trace_before(due, 0, row[7], row[8], row[9])
   was = trace_before(due, row[10], row[11], row[12], row[13])
   recount = Recount { count, old_start: i32(start - row[14]), was, now, due: i32(due + row[17]) }

@@ -2,7 +2,7 @@
 part of batch
 
 // The count of the deadline `at`, which starts on the date of the deadline `source`.
-pub data Link { at: Size, source: Size, method: Size, period: Period }
+pub data Link { at: Size, source: Size, method: Size, period: Period, is_fixed: Bool }
 
 // Returns the position of the deadline that this one is counted from.
 pub fn Batch.source_for(self, deadline: Deadline) -> Size? {
@@ -101,6 +101,7 @@ fn link_counts(
     source: sources[at] else panic("a deadline in a chain has a source"),
     method: rows[positions[at]].method,
     period: rows[positions[at]].period,
+    is_fixed: rows[positions[at]].fixed is not none,
   })
 
   proof chains_end(docket, batch.places, links)

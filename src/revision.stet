@@ -9,7 +9,7 @@ import ./input { Mistakes }
 import ./positions { positions_of }
 
 // `count` is the new count. The old one is the same, but starts on `old_start`. `due` is the date
-// that the new count results in.
+// that the new count results in: where `now` ends, unless that was brought up.
 pub data Recount { count: Count, old_start: Day, was: Trace, now: Trace, due: i32 }
 
 pub spec fn Recount.is_right(self, court: Court) -> Bool {
@@ -63,12 +63,8 @@ pub fn revise(court: Court, batch: Batch) -> List<Recount> {
 
   was = trace_all(court.was, court.rulebook.methods, batch.counts)
   now = trace_all(court.now, court.rulebook.methods, batch.counts)
-  var recounts = List.filled_by(batch.counts.size, at => Recount {
-    count: batch.counts[at],
-    old_start: batch.counts[at].start,
-    was: was[at],
-    now: now[at],
-    due: now[at].due,
+  var recounts = List.filled_by(batch.counts.size, at => {
+    recount_of(court, batch.counts[at], batch.counts[at].start, was[at], now[at])
   })
 
   for done, link in batch.links {
@@ -94,14 +90,37 @@ fn count_from(court: Court, link: Link, start: Dates) -> Recount {
   claim result.is_right(court) and result.follows(link, start)
 
   method = court.rulebook.methods[link.method]
-  count = Count { method: link.method, start: start.now, period: link.period }
+  count = Count {
+    method: link.method,
+    start: start.now,
+    period: link.period,
+    is_fixed: link.is_fixed,
+  }
+
   was = trace_one(court.was, method, Count { ..count, start: start.was })
-  now = trace_one(court.now, method, count)
-  Recount { count, old_start: start.was, was, now, due: now.due }
+  recount_of(court, count, start.was, was, trace_one(court.now, method, count))
+}
+
+// Takes the last step of a new count, which brings up a calculated date that moved into the past.
+inline fn recount_of(
+  court: Court,
+  count: Count,
+  old_start: Day,
+  was: Trace,
+  now: Trace,
+) -> Recount {
+  var due = now.due
+  if court.catch_up is some(order) and not count.is_fixed and due != was.due and due < order.today {
+    due = order.open_day
+  }
+
+  Recount { count, old_start, was, now, due }
 }
 
 pub fn Recount.is_on_calendar(self, court: Court) -> Bool {
-  @was.is_within(court.was.schedule.known) and @now.is_within(court.now.schedule.known)
+  @was.is_within(court.was.schedule.known)
+    and @now.is_within(court.now.schedule.known)
+    and court.now.schedule.known.has(@due)
 }
 
 // Fails if any count reaches days for which the holidays aren't known. A deadline isn't listed just

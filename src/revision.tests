@@ -1,4 +1,4 @@
-import ./fixtures { Revision, january, revision_of }
+import ./fixtures { Revision, closures_csv, day, harbor_court, january, revision_of }
 
 test "only calculated dates that moved are changes" {
   Revision { deadlines, recounts } = revision_of([
@@ -45,4 +45,39 @@ test "a count that leaves the calendar is refused, at either end" {
   ]
   message = "the count runs off the calendar in rules.json (2026-11-01 to 2027-06-30)"
   expect revision_of(rows) fails Mistakes { messages: ["line 3: {message}", "line 4: {message}"] }
+}
+
+fn catching_up(today: Day, closures: Str = closures_csv) -> Court {
+  var court = harbor_court(closures)
+  court.order_catch_up("Order 27-1", today)
+  court
+}
+
+// It moves from 12 to 8 January.
+const witnesses = "A,Witnesses,before-hearing,2027-01-20,5,hand,,"
+
+test "a date that moved to before today is brought up to the first open day from then on" {
+  (today, due) = each((7, 8), (8, 8), (9, 11), (11, 11), (12, 14), (13, 14), (14, 14), (16, 19))
+  Revision { deadlines, recounts } = revision_of([witnesses], catching_up(january(today)))
+  expect dates_of(deadlines[0], recounts) == Dates { was: january(12), now: january(due) }
+}
+
+test "a date that didn't move isn't brought up, and nor is the count of a judge's date" {
+  rows = [
+    "A,Unmoved,after-service,2027-01-04,1,hand,,",
+    "A,Fixed,before-hearing,2027-01-20,5,hand,2027-01-11,",
+  ]
+  expect revision_of(rows, catching_up(january(14))) == revision_of(rows)
+}
+
+test "a date is refused if the calendar has no open day to bring it up to" {
+  court = catching_up(day("2027-06-29"), "{closures_csv}2027-06-29,2027-06-30,Move,new")
+  others = [
+    "A,Unmoved,after-service,2027-01-04,1,hand,,",
+    "A,Fixed,before-hearing,2027-01-20,5,hand,2027-01-11,",
+  ]
+  expect revision_of(others, court) == revision_of(others)
+
+  message = "line 2: the count runs off the calendar in rules.json (2026-11-01 to 2027-06-30)"
+  expect revision_of([witnesses], court) fails Mistakes { messages: [message] }
 }
