@@ -10,7 +10,7 @@ import ./calendar { Day, date_of, day_of }
 import ./court { Court, Rulebook, read_closures, read_holidays, read_rules }
 import ./docket { Docket, Draft, Portions, draft_docket, read_docket }
 import ./findings { mistakes_in }
-import ./input { Mistakes }
+import ./input { Mistakes, is_name, trimmed }
 import ./results { save_results }
 import ./wording { Wording }
 
@@ -36,10 +36,14 @@ data Options {
   folder: cli.File,  // has rules.json, holidays.csv, closures.csv and cases.csv
   today: Date,       // the day on which the results go out
   out: cli.File,     // a new folder for the results
+  catch_up: Text?,   // an order that brings deadlines that moved into the past up to today
 }
 
 Options is cli.Cli {
-  folder as "FOLDER", today as "--today DATE", out as "-o --out FOLDER"
+  folder as "FOLDER",
+  today as "--today DATE",
+  out as "-o --out FOLDER",
+  catch_up as "--catch-up CITATION"
 }
 
 type Failure =
@@ -94,7 +98,12 @@ fn summary(docket: Docket, totals: Totals) -> Text {
 
 fn run(options: Options) {
   (folder, out, today) = (options.folder.path(), options.out.path(), day_of(options.today))
-  court = read_court(folder, today)
+  if options.catch_up is some(citation) and not is_name(trimmed(citation)) {
+    fail Failure.wrong_option("--catch-up needs a citation")
+  }
+
+  var court = read_court(folder, today)
+  if options.catch_up is some(citation) { court.order_catch_up(trimmed(citation), today) }
   docket = read_cases(folder, court.rulebook)
   totals = save_results(out, Wording(court, docket, today)) catch e {
     // Replies and counts are checked as the results are written, but a mistake comes first.

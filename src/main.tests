@@ -1,5 +1,6 @@
 // These tests run the real main on a simulated machine.
 import csv
+import shlex
 import sim
 import server/scenarios {
   CommandResult, check_all_or_nothing, check_concurrent, run_command, write_file,
@@ -233,10 +234,12 @@ fn conflict_sentences() -> List<Text> {
   csv.rows(result_file("conflicts.csv"), ',')[1..].map(row => row[5])
 }
 
-fn with_rows(rows: [Str], summary: Str, scene: fn()) {
+fn with_rows(rows: [Str], summary: Str, scene: fn()) { with_run(command, rows, summary, scene) }
+
+fn with_run(arguments: Str, rows: [Str], summary: Str, scene: fn()) {
   with_example(() => {
     write_file("court/cases.csv", full_cases_with(rows))
-    expect run_command(command) == CommandResult { stdout: "{summary}\n" }
+    expect run_command(arguments) == CommandResult { stdout: "{summary}\n" }
     scene()
   })
 }
@@ -441,6 +444,113 @@ test "a row isn't listed just because its source's count leaves the calendar" wi
   ]
   message = "the count runs off the calendar in rules.json (2026-11-01 to 2027-06-30)"
   expect_refused(full_cases_with(rows), ["line 2: {message}", "line 5: {message}"])
+}
+
+fn catch_up(today: Str = "2027-01-14", citation: Str = "Order 27-1") -> Text {
+  shlex.join(["court", "--today", today, "--out", "results", "--catch-up", citation])
+}
+
+// It moves from 12 to 8 January.
+const witness_list = "CV-1,Witness list,before-hearing,2027-01-20,5,hand,,,,"
+
+// It moves from 11 to 7 January.
+const exhibits = "CV-9,Exhibits,before-hearing,2027-01-19,5,hand,,,,"
+
+test "--catch-up brings a date that moved into the past up to today" with scenarios {
+  citation = each("Order 27-1", " \u{a0}Order 27-1\t")
+  sentences = [
+    "Rule 7(a): 5 days before 2027-01-20, counting only open days, is 2027-01-08 (it was 2027-01-12 before the closure: Winter storm).",
+    "Order 27-1: 2027-01-08 has already passed, so that is brought up to 2027-01-14.",
+  ]
+  summary = "1 deadline checked, 1 changed, 0 conflicts"
+  with_run(catch_up(citation: citation), [witness_list], summary, () => {
+    expect result_file("changes.csv").lines()[1]
+      == "CV-1,Witness list,2,2027-01-12,2027-01-14,Order 27-1,\"{sentences.join(" ")}\""
+    expect result_file("notices.txt").contains(
+      "\nWitness list is now due on 2027-01-14. Order 27-1 moved it from 2027-01-12.\n"
+        + "  {sentences.join("\n  ")}\n\nClerk of the Court"
+    )
+  })
+}
+
+test "without it, the date stays in the past and is a conflict" with scenarios {
+  with_rows([witness_list, exhibits], "2 deadlines checked, 2 changed, 2 conflicts", () => {
+    expect result_rows("conflicts.csv")[1..] == [
+      "CV-1,Witness list,2,2027-01-08,moved into past",
+      "CV-9,Exhibits,3,2027-01-07,moved into past",
+    ]
+  })
+}
+
+test "a date that's brought back to its old one hasn't changed" with scenarios {
+  with_run(catch_up("2027-01-11"), [exhibits], "1 deadline checked, 0 changed, 0 conflicts", () => {
+    expect result_file("notices.txt") == ""
+  })
+}
+
+test "nobody is told to file today if the court is closed" with scenarios {
+  (today, due) = each(("2027-01-13", "2027-01-14"), ("2027-01-16", "2027-01-19"))
+  with_run(catch_up(today), [witness_list], "1 deadline checked, 1 changed, 0 conflicts", () => {
+    expect result_rows("changes.csv")[1..] == ["CV-1,Witness list,2,2027-01-12,{due},Order 27-1"]
+    expect result_file("notices.txt").contains("so that is brought up to {due}.\n")
+  })
+}
+
+test "a deadline is counted from the date that its source was brought up to" with scenarios {
+  rows = [
+    "CV-2,Objection,after-service,,7,hand,,Witness list,Witness list,",
+    "CV-2,Witness list,before-hearing,,5,hand,,,Hearing,",
+    "CV-2,Hearing,,,,,2027-01-20,,,",
+  ]
+  with_run(catch_up(), rows, "3 deadlines checked, 2 changed, 1 conflict", () => {
+    expect result_rows("changes.csv")[1..] == [
+      "CV-2,Objection,2,2027-01-19,2027-01-21,Rule 6(a)",
+      "CV-2,Witness list,3,2027-01-12,2027-01-14,Order 27-1",
+    ]
+    expect result_rows("conflicts.csv")[1..] == ["CV-2,Objection,2,2027-01-21,crosses fixed date"]
+  })
+}
+
+test "and may be brought up in its turn" with scenarios {
+  rows = ["CV-1,Summary,before-hearing,,2,hand,,,Witness list,", witness_list]
+  with_run(catch_up("2027-01-19"), rows, "2 deadlines checked, 2 changed, 1 conflict", () => {
+    expect csv.rows(result_file("changes.csv"), ',')[1][6]
+      == "It's counted from Witness list, which moved from 2027-01-12 to 2027-01-19. "
+        + "Rule 7(a): 2 days before 2027-01-19, counting only open days, is 2027-01-14. "
+        + "Order 27-1: 2027-01-14 has already passed, so that is brought up to 2027-01-19."
+    expect result_rows("conflicts.csv")[1..] == ["CV-1,Summary,2,2027-01-19,reaches starting day"]
+  })
+}
+
+test "a paper that's brought up to its hearing day is reported" with scenarios {
+  rows = ["CV-4,Hearing,,,,,2027-01-14,,,", "CV-4,Exhibits,before-hearing,,1,hand,,,Hearing,"]
+  with_run(catch_up(), rows, "2 deadlines checked, 1 changed, 2 conflicts", () => {
+    expect result_rows("conflicts.csv")[1..] == [
+      "CV-4,Exhibits,3,2027-01-14,crosses fixed date",
+      "CV-4,Exhibits,3,2027-01-14,reaches starting day",
+    ]
+  })
+}
+
+test "a date that didn't move stays in the past, even if that makes a reply early" with scenarios {
+  rows = [
+    "CV-5,Opposition,after-service,2026-12-29,14,hand,,,,",
+    "CV-5,Reply,after-service,2027-01-07,7,hand,,Opposition,,",
+    "CV-6,Answer,after-service,2026-12-15,21,hand,,,,",
+  ]
+  with_run(catch_up("2027-01-15"), rows, "3 deadlines checked, 1 changed, 1 conflict", () => {
+    expect result_rows("changes.csv")[1..] == ["CV-5,Opposition,2,2027-01-12,2027-01-15,Order 27-1"]
+    expect result_rows("conflicts.csv")[1..] == ["CV-5,Reply,3,2027-01-14,reply before filing"]
+  })
+}
+
+test "--catch-up needs a citation" with scenarios {
+  citation = each("", " \u{a0}\u{200b}", "Order\n27-1", "Order\u{c}27-1", "\u{1b}Order 27-1")
+  with_example(() => {
+    expect run_command(catch_up(citation: citation))
+      == CommandResult { exit_code: 2, stderr: "deadlines: --catch-up needs a citation\n" }
+    expect scenarios.read_file("results/changes.csv") is none
+  })
 }
 
 test "a name can't run as a formula" with scenarios {

@@ -222,6 +222,8 @@ pub fn changes_in(deadlines: [Deadline], recounts: [Recount]) -> List<Change> {
   changes
 }
 
+pub fn Recount.is_brought_up(self) -> Bool { @due != @now.due }
+
 // Returns the stage that moved a date: the last one that the two counts began on the same day. They
 // may have parted before that too, but then a roll brought them together again. If they start on
 // different days and never meet, it's the period.

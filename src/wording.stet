@@ -107,9 +107,18 @@ fn Wording.why_closed(self, day: i32) -> Str {
   @court.now.schedule.why_closed(day) else panic("the day was found closed")
 }
 
-// Returns the citation of the rule that moved a date.
+// Returns the citation of the rule or the order that moved a date.
 pub inline fn Wording.moved_by(self, recount: Recount) -> Str {
+  if recount.is_brought_up() { return @catch_up_citation() }
   @court.rulebook.methods[recount.count.method].citation(recount.cause())
+}
+
+fn Wording.catch_up_citation(self) -> Str {
+  if @court.catch_up is some(order) {
+    order.citation
+  } else {
+    panic("only an order brings a date up")
+  }
 }
 
 // Adds a sentence for each stage of a changed date's new count, leaving out those that did nothing.
@@ -119,7 +128,7 @@ pub inline fn Wording.add_explanation(
   change: ListedChange,
   separator: Str,
 ) {
-  Recount { count, old_start, was, now, .. } = change.recount
+  Recount { count, old_start, was, now, due } = change.recount
   (phrases, cause) = (@phrases[count.method], change.recount.cause())
 
   if change.source != first_id {
@@ -165,6 +174,14 @@ pub inline fn Wording.add_explanation(
       @add_roll_cause(edit out, now.delivery_end, was.due, now.due)
     }
 
+    out.push('.')
+  }
+
+  if change.recount.is_brought_up() {
+    out.extend(separator)
+    out.extend(@catch_up_citation())
+    out.extend(": ")
+    @add_span(edit out, now.due, " has already passed, so that is brought up to ", due)
     out.push('.')
   }
 }
