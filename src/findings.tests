@@ -1,23 +1,23 @@
 import sim
+import time { Date }
+import ./calendar { day_of }
 import ./docket { Portions, read_docket }
-import ./fixtures { cases_with, court_in, full_cases_with, harbor_files, january }
+import ./fixtures { cases_with, closures_csv, court_in, full_cases_with, harbor_files }
 import ./notices { add_notices }
 import ./plain
-import ./plain_court { CourtFiles }
-import ./samples { any_court, any_docket, any_spelling, case_parts, damaged }
+import ./plain_court { CourtFiles, RunOptions }
+import ./samples { any_catch_up, any_court, any_docket, any_spelling, case_parts, damaged }
 import ./sheets
 import ./wording { Wording }
 
 // Returns changes.csv, conflicts.csv and notices.txt.
-fn files_for(court: Court, text: Str, portions: Portions) -> List<Text> {
+fn files_for(court: Court, text: Str, today: Day, portions: Portions) -> List<Text> {
   docket = read_docket(text, court.rulebook, portions)
-  wording = Wording(court, docket, january(14))
+  wording = Wording(court, docket, today)
   var changes = copy sheets.changes_header.bytes, conflicts = copy sheets.conflicts_header.bytes
   var notices = List<u8>()
   for batch in 0..docket.batch_count() {
-    findings = findings_of(court, docket, batch, january(14)) catch _ {
-      fail mistakes_in(court, docket)
-    }
+    findings = findings_of(court, docket, batch, today) catch _ { fail mistakes_in(court, docket) }
 
     packed = findings.packed()
     expect packed.changes() == findings.changes and packed.conflicts() == findings.conflicts
@@ -29,25 +29,31 @@ fn files_for(court: Court, text: Str, portions: Portions) -> List<Text> {
   [changes.utf8_lossy(), conflicts.utf8_lossy(), notices.utf8_lossy()]
 }
 
-fn expect_plain_results(files: CourtFiles, text: Str) {
-  court = court_in(files)
+fn expect_plain_results(files: CourtFiles, text: Str, options: RunOptions = RunOptions {}) {
+  var court = court_in(files)
+  today = day_of(options.today)
+  if options.catch_up is some(citation) { court.order_catch_up(citation, today) }
   portions = Portions {
     chunk_bytes: sim.one_of([7, 100, 300, 9000]),
     batch_cases: sim.one_of([1, 2, 50]),
   }
 
   trace(text)
-  expected = plain.results(files, text) catch e {
-    expect files_for(court, text, portions) fails Mistakes { messages: e.messages }
+  expected = plain.results(files, text, options) catch e {
+    expect files_for(court, text, today, portions) fails Mistakes { messages: e.messages }
     return
   }
 
-  expect files_for(court, text, portions)
+  expect files_for(court, text, today, portions)
     == [expected.changes, expected.conflicts, expected.notices]
 }
 
 test "chunks and batches of any size give the plain version's results" (cases: u8) {
   expect_plain_results(any_court(), any_docket(cases % 8))
+}
+
+test "and with --catch-up, on any day" (cases: u8) {
+  expect_plain_results(any_court(), any_docket(cases % 8), any_catch_up())
 }
 
 test "and its mistakes" (cases: u8) {
@@ -86,5 +92,11 @@ test "and its bad links, and its chains that leave the calendar" (size: u8, is_t
     }
   }
 
-  expect_plain_results(harbor_files(), full_cases_with([rows.join("\n")]))
+  text = full_cases_with([rows.join("\n")])
+  expect_plain_results(harbor_files(), text)
+
+  // A date that's brought up may leave the calendar too, or take its chain off it.
+  files = harbor_files("{closures_csv}2027-06-29,2027-06-30,Move,new")
+  today = Date { year: 2027, month: sim.one_of([1, 5, 6]), day: sim.one_of([13, 28, 29]) }
+  expect_plain_results(files, text, RunOptions { today, catch_up: "Order 27-1" })
 }

@@ -10,9 +10,9 @@ import ./fixtures {
   holidays_csv, rules_json,
 }
 import ./plain
-import ./plain_court { CourtFiles }
+import ./plain_court { CourtFiles, RunOptions }
 import ./samples {
-  any_court, any_docket, any_spelling, case_parts, damaged, with_clutter, with_spaces,
+  any_catch_up, any_court, any_docket, any_spelling, case_parts, damaged, with_clutter, with_spaces,
 }
 
 const command = "court --today 2027-01-14 --out results"
@@ -736,14 +736,21 @@ fn expect_results(outcome: CommandResult, expected: plain.Results) {
   expect result_file("notices.txt") == expected.notices
 }
 
-fn expect_plain_results(files: CourtFiles, cases: Str) {
+fn expect_plain_results(files: CourtFiles, cases: Str, options: RunOptions = RunOptions {}) {
+  today = "{options.today}"
+  arguments = if options.catch_up is some(citation) {
+    catch_up(today, citation)
+  } else {
+    command.replace("2027-01-14", today)
+  }
+
   with_example(() => {
     write_file("court/rules.json", files.rules)
     write_file("court/holidays.csv", files.holidays)
     write_file("court/closures.csv", files.closures)
     write_file("court/cases.csv", cases)
-    outcome = run_command(command)
-    expected = plain.results(files, cases) catch e {
+    outcome = run_command(arguments)
+    expected = plain.results(files, cases, options) catch e {
       expect outcome.exit_code == 1 and scenarios.read_file("results/notices.txt") is none
 
       // A message may quote a cell that has a line break.
@@ -762,6 +769,10 @@ test "the example gives the plain version's results" with scenarios {
 test "so does any docket" (cases: u8, is_damaged: Bool) with scenarios {
   docket = any_docket(cases % 8)
   expect_plain_results(any_court(), if is_damaged { damaged(docket) } else { docket })
+}
+
+test "and any docket with --catch-up, on any day" (cases: u8) with scenarios {
+  expect_plain_results(any_court(), any_docket(cases % 8), any_catch_up())
 }
 
 // The plain version shares the program's reader, so here it's given the sheets as they were.

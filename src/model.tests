@@ -44,7 +44,7 @@ fn count(schedule: Schedule, skips: Kinds, direction: Direction, start: Date, da
   date
 }
 
-fn roll(schedule: Schedule, direction: Direction, from: Date) -> Date? {
+pub fn roll(schedule: Schedule, direction: Direction, from: Date) -> Date? {
   var date = from
   while is_closed(schedule, date) { date = try next_date(schedule, direction, date) }
   date

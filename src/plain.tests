@@ -9,10 +9,8 @@ import ./calendar { Kinds }
 import ./counting { Method }
 import ./input { BadRow, Mistakes, Name, each_row, trimmed }
 import ./model
-import ./plain_court { CourtFiles, PlainCourt }
+import ./plain_court { CourtFiles, PlainCourt, RunOptions }
 import ./sweep { Period }
-
-const today = Date { year: 2027, month: 1, day: 14 }
 
 pub data Results { summary: Text, changes: Text, conflicts: Text, notices: Text }
 
@@ -32,7 +30,8 @@ data Row {
 Row is csv.Csv
 
 // `was` and `now` have the starting day, and then the day after each stage.
-data Count { method: Method, period: Int, was: List<Date>, now: List<Date> }
+data Count { method: Method, period: Int, was: List<Date>, now: List<Date>, caught_up: CaughtUp? }
+data CaughtUp { citation: Text, to: Date }
 
 const period_stage = 1
 const delivery_stage = 3
@@ -113,7 +112,7 @@ fn starts_of(court: PlainCourt, case: [Entry], entry: Entry) -> (Date, Date)? {
 fn dates_of(court: PlainCourt, case: [Entry], entry: Entry) -> (Date, Date)? {
   if entry.row.fixed is some(date) { return (entry.row.reset_from else date, date) }
   count = try count_of(court, case, entry)
-  (count.was[last_stage], count.now[last_stage])
+  (count.was[last_stage], count.caught_up?.to else count.now[last_stage])
 }
 
 fn count_of(court: PlainCourt, case: [Entry], entry: Entry) -> Count? {
@@ -121,7 +120,19 @@ fn count_of(court: PlainCourt, case: [Entry], entry: Entry) -> Count? {
   (old_start, new_start) = try starts_of(court, case, entry)
   was = try model.stops(court.was, method, old_start, period)
   now = try model.stops(court.now, method, new_start, period)
-  Count { method, period, was, now }
+  var count = Count { method, period, was, now, caught_up: none }
+  if court.options.catch_up is some(citation)
+      and entry.row.fixed is none
+      and is_moved_into_past(court, was[last_stage], now[last_stage]) {
+    to = try model.roll(court.now, :forward, court.options.today)
+    count.caught_up = CaughtUp { citation, to }
+  }
+
+  count
+}
+
+fn is_moved_into_past(court: PlainCourt, was: Date, now: Date) -> Bool {
+  now != was and now < court.options.today
 }
 
 fn check_names(cases: Map<Text, List<Entry>>) {
@@ -220,7 +231,9 @@ fn Count.cause(self) -> Int {
   stage
 }
 
-fn Count.moved_by(self) -> Str { @citation(@cause()) }
+fn Count.moved_by(self) -> Str {
+  if @caught_up is some(order) { order.citation } else { @citation(@cause()) }
+}
 
 fn counted(method: Method, days: Int, skips: Kinds, from: Date, to: Date) -> Text {
   var names = List<Str>()
@@ -238,7 +251,7 @@ fn counted(method: Method, days: Int, skips: Kinds, from: Date, to: Date) -> Tex
 }
 
 fn sentences(court: PlainCourt, count: Count, source: Deadline?) -> List<Text> {
-  Count { method, period, was, now } = count
+  Count { method, period, was, now, caught_up } = count
   var found = List<Text>()
   if source is some(filing) {
     how = if filing.fixed is none { "moved" } else { "a judge reset" }
@@ -280,6 +293,10 @@ fn sentences(court: PlainCourt, count: Count, source: Deadline?) -> List<Text> {
     }
 
     found.push("{count.citation(stage)}: {sentence}.")
+  }
+
+  if caught_up is some(CaughtUp { citation, to }) {
+    found.push("{citation}: {now[last_stage]} has already passed, so that is brought up to {to}.")
   }
 
   found
@@ -331,7 +348,7 @@ fn conflicts_in(court: PlainCourt, deadlines: [Deadline]) -> List<Conflict> {
     }
 
     if deadline.fixed is not none { continue }
-    if now != was and deadline.now < today {
+    if is_moved_into_past(court, was, now) {
       explanation = "{name} moved from {was} to {now}, which has already passed."
       past.push(Conflict { deadline, label: "moved into past", explanation })
     }
@@ -370,8 +387,8 @@ fn sheet_row(formats: List<csv.ColumnFormat>, cells: [Text]) -> Text {
 }
 
 // `text` is the whole of cases.csv.
-pub fn results(files: CourtFiles, text: Str) -> Results {
-  court = PlainCourt(files)
+pub fn results(files: CourtFiles, text: Str, options: RunOptions = RunOptions {}) -> Results {
+  court = PlainCourt(files, options)
   cases = read_cases(court, text)
 
   var changes = "\u{feff}case,filing,line,old_date,new_date,moved_by,explanation\r\n"
@@ -387,7 +404,7 @@ pub fn results(files: CourtFiles, text: Str) -> Results {
 
     subject = if moved.is_empty() { "A SCHEDULING CONFLICT" } else { "CHANGED DEADLINES" }
     notices.add("{court.name}\nNOTICE OF {subject}\n\n")
-    notices.add("Date: {today}\nTo all parties in case {number}\n")
+    notices.add("Date: {options.today}\nTo all parties in case {number}\n")
     for closure in court.new_closures {
       (first, last) =
         (Date.from_day_number(closure.days.first), Date.from_day_number(closure.days.last))

@@ -9,6 +9,8 @@ import ./sweep { Direction, Period }
 
 pub data CourtFiles { rules: Text, holidays: Text, closures: Text }
 
+pub data RunOptions { today: Date = Date { year: 2027, month: 1, day: 14 }, catch_up: Text? = none }
+
 data Rules {
   court: Text,
   calendar_from: Date,
@@ -31,6 +33,7 @@ Rules is Json
 
 pub type PlainCourt {
   rules: Rules,
+  pub readonly options: RunOptions,
   pub readonly name: Text,
   pub readonly new_closures: List<Closing>,
   pub readonly was: Schedule,
@@ -52,7 +55,7 @@ fn closures_in(sheet: Str, status: Str) -> List<Closing> {
   rows.map(row => Closing { name: row[2], days: span(row[0], row[1]) })
 }
 
-pub fn PlainCourt.new(files: CourtFiles) -> PlainCourt {
+pub fn PlainCourt.new(files: CourtFiles, options: RunOptions = RunOptions {}) -> PlainCourt {
   rules = json.decode<Rules>(files.rules) catch e { panic("{e}") }
   known = span("{rules.calendar_from}", "{rules.calendar_through}")
   holidays =
@@ -60,6 +63,7 @@ pub fn PlainCourt.new(files: CourtFiles) -> PlainCourt {
   (earlier, new) = (closures_in(files.closures, "earlier"), closures_in(files.closures, "new"))
   PlainCourt {
     rules,
+    options,
     name: rules.court,
     new_closures: new,
     was: Schedule { known, weekend: rules.weekend, holidays, closures: earlier },

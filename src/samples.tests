@@ -4,7 +4,7 @@ import json
 import sim
 import ./calendar { date_of }
 import ./fixtures { closures_csv, holidays_csv, january }
-import ./plain_court { CourtFiles }
+import ./plain_court { CourtFiles, RunOptions }
 
 // These need quotes, a mark or care with their length, in the docket or in the results.
 const odd_names: List<Text> = [
@@ -94,6 +94,11 @@ pub fn any_court() -> CourtFiles {
   var holidays: Text = holidays_csv
   for _ in 0..Sim.below(3) { holidays.add("{any_date()},{as_cell(any_name("Feast"))}\n") }
   CourtFiles { rules: any_rules(), holidays, closures: any_closures() }
+}
+
+// The court is closed on many of these days.
+pub fn any_catch_up() -> RunOptions {
+  RunOptions { today: date_of(january(1) + i32(Sim.below(40))), catch_up: any_name("Order 27-1") }
 }
 
 fn any_date() -> Text { "{date_of(january(1) + i32(Sim.below(30)))}" }
