@@ -6,6 +6,7 @@ import json
 import os
 import random
 import re
+import shutil
 import subprocess
 import time
 from datetime import date, timedelta
@@ -89,7 +90,7 @@ def columns(sheet, names):
     return sorted(tuple(row[name] for name in names.split(",")) for row in sheet)
 
 
-def add_case(case, rows, changes, conflicts):
+def add_case(case, catch_up, rows, changes, conflicts):
     """Makes up a case, and adds its rows and what should be reported about them."""
     dates, orders = [], []
     for at in range(FILINGS):
@@ -114,8 +115,11 @@ def add_case(case, rows, changes, conflicts):
             was, now = reset_from or fixed, fixed
             orders.append((was, now))
         else:
+            is_brought_up = catch_up and was != now and now < TODAY
+            if is_brought_up:
+                now = TODAY
             if was != now:
-                changes.append((case, filing, str(was), str(now), moved_by(old, new)))
+                changes.append((case, filing, str(was), str(now), catch_up if is_brought_up else moved_by(old, new)))
                 if now < TODAY:
                     conflicts.append((case, filing, str(now), "moved into past"))
             has_room = now < new_start if RULES[rule]["direction"] == "backward" else now > new_start
@@ -176,12 +180,7 @@ def check_look_alikes(rows):
     assert outcome.stderr.splitlines() == [*expected, "deadlines: nothing was written"], outcome.stderr
 
 
-def main():
-    rows, changes, conflicts = [], [], []
-    for number in range(CASES):
-        add_case(f"CV-2026-{number:06}", rows, changes, conflicts)
-    rng.shuffle(rows)
-
+def write_court():
     os.mkdir("court")
     calendar = {"calendar_from": "2025-01-01", "calendar_through": "2028-12-31"}
     with open("court/rules.json", "w") as file:
@@ -189,10 +188,20 @@ def main():
     write_sheet("holidays.csv", "date,name", [(day, "Holiday") for day in sorted(HOLIDAYS)])
     closures = [(day, day, "Storm", "new" if day in NEW else "earlier") for day in sorted(EARLIER | NEW)]
     write_sheet("closures.csv", "first,last,name,status", closures)
+
+
+def check_docket(cases, catch_up):
+    """Makes up a docket, checks its results and returns its rows."""
+    rows, changes, conflicts = [], [], []
+    for number in range(cases):
+        add_case(f"CV-2026-{number:06}", catch_up, rows, changes, conflicts)
+    rng.shuffle(rows)
     write_sheet("cases.csv", CASES_HEADER, rows)
 
+    shutil.rmtree("results", ignore_errors=True)
+    options = ["--catch-up", catch_up] if catch_up else []
     start = time.monotonic()
-    subprocess.run([os.environ["PROGRAM"], "court", "--today", str(TODAY), "--out", "results"], check=True)
+    subprocess.run([os.environ["PROGRAM"], "court", "--today", str(TODAY), "--out", "results", *options], check=True)
     print(f"in {time.monotonic() - start:.2f} s")
 
     change_sheet, conflict_sheet = read_sheet("changes.csv"), read_sheet("conflicts.csv")
@@ -201,7 +210,13 @@ def main():
     for row in change_sheet + conflict_sheet:
         assert rows[int(row["line"]) - 2][:2] == (row["case"], row["filing"]), row
     check_notices(rows, change_sheet, conflict_sheet)
-    check_look_alikes(rows)
+    return rows
+
+
+def main():
+    write_court()
+    check_look_alikes(check_docket(CASES, catch_up=None))
+    check_docket(CASES // 4, catch_up="Order 27-1")
 
 
 main()
