@@ -8,7 +8,7 @@ import ./calendar {
 }
 import ./counting { Delivery, Method, Roll, Rule }
 import ./input { BadRow, Mistakes, Name, each_row }
-import ./sweep { Direction, Period, lanes, roll_days }
+import ./sweep { Direction, Period, lanes, roll_days, roll_passes_no_open_day, rolled_singly }
 
 // Nothing in rules.json has a default, since a wrong guess would give a wrong date.
 data RulesFile {
@@ -161,12 +161,18 @@ pub type Court {
       == (is_closed(@was.schedule, all_kinds, day) or is_covered(@new_closures, day))
   }
 
+  claim if @catch_up is some(order) {
+    order.open_day == rolled_singly(@now.closed_days(all_kinds), :forward, order.today)
+      and every day in order.today..order.open_day { is_closed(@now.schedule, all_kinds, day) }
+  }
+
 pub fn Court.new(
   take rulebook: Rulebook,
   take holidays: List<Closing>,
   closures: Closures,
 ) -> Court {
   claim identical(result.rulebook, old rulebook) and result.new_closures == closures.new
+  claim result.catch_up is none
 
   // Both calendars have the court's weekend and every holiday.
   claim result.was.schedule.weekend == (old rulebook).weekend
@@ -193,6 +199,10 @@ pub fn Court.new(
 }
 
 pub fn Court.order_catch_up(edit self, citation: Str, today: Day) {
+  claim @catch_up is some(order) and order.citation == citation and order.today == today
+  claim identical(self, Court { ..old self, catch_up: @catch_up })
+
   open_day = roll_days(@now.closed_days(all_kinds), :forward, [today; lanes])[0]
+  proof roll_passes_no_open_day(@now.closed_days(all_kinds), today)
   @catch_up = CatchUp { citation, today, open_day }
 }

@@ -258,6 +258,27 @@ pub fn findings_of(court: Court, docket: Docket, batch_number: Size, today: Day)
     }
   }
 
+  // With an order to catch up, nobody is told that a paper is now due on a day gone by.
+  claim if succeeds and court.catch_up is some(order) {
+    every change in result.changes { change.recount.due >= order.today }
+  }
+
+  claim if succeeds and court.catch_up?.today == today {
+    every conflict in result.conflicts { conflict.kind is not :moved_into_past }
+  }
+
+  // Only an order brings a date up, only once it has passed, and never beyond an open day.
+  claim if succeeds {
+    every change in result.changes {
+      Recount { now, due, .. } = change.recount
+      if due != now.due {
+        court.catch_up is some(order)
+          and now.due < order.today
+          and every day in order.today..due { not is_open(court.now, day) }
+      }
+    }
+  }
+
   // Nobody who was given a period loses all of it without a conflict being listed for their row.
   claim if succeeds {
     every change in result.changes {

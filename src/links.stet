@@ -66,6 +66,7 @@ pub spec fn Batch.has_links_of(self, docket: Docket) -> Bool {
         and count == @counts.size + j
         and link.method == row.method
         and link.period == row.period
+        and link.is_fixed == (row.fixed is not none)
     }
 }
 

@@ -97,6 +97,12 @@ fn summary(docket: Docket, totals: Totals) -> Text {
 }
 
 fn run(options: Options) {
+  // Dates are brought up just if that was asked for, and from the day on which the results go out.
+  claim before save_results(_, wording) {
+    wording.today == day_of(options.today)
+      and wording.court.catch_up?.today == options.catch_up.map(_ => wording.today)
+  }
+
   (folder, out, today) = (options.folder.path(), options.out.path(), day_of(options.today))
   if options.catch_up is some(citation) and not is_name(trimmed(citation)) {
     fail Failure.wrong_option("--catch-up needs a citation")

@@ -8,7 +8,7 @@ import ./counting { Stops, stops_singly }
 import ./court { Court }
 import ./docket { Docket }
 import ./findings { ConflictKind, ListedChange, ListedConflict }
-import ./revision { Dates, Recount }
+import ./revision { Dates, Recount, brought_up }
 import ./rows { Place, Row }
 
 // A date before the new closures and any resets, and now.
@@ -26,10 +26,11 @@ pub spec fn count_end(court: Court, row: Row, start: Due) -> Due {
   }
 }
 
-// A judge's date is never moved, except by the judge.
+// A judge's date is never moved, except by the judge. Only a calculated one may be brought up.
 pub spec fn due_from(court: Court, row: Row, start: Due) -> Due {
-  day = row.fixed else return count_end(court, row, start)
-  Due { was: row.reset_from else day, now: day }
+  if row.fixed is some(day) { return Due { was: row.reset_from else day, now: day } }
+  Due { was, now } = count_end(court, row, start)
+  Due { was, now: brought_up(court, was, now) }
 }
 
 // A row's starting day is its `start`, or else is found by counting along its whole chain.
@@ -76,6 +77,10 @@ pub spec fn stays_on_calendar(court: Court, docket: Docket, place: Place) -> Boo
   court.rulebook.methods.get(row.method) is some(method)
     and are_known(court.rulebook.known, stops_singly(court.was, method, start.was, row.period))
     and are_known(court.rulebook.known, stops_singly(court.now, method, start.now, row.period))
+    and (row.fixed is not none
+      or court.rulebook.known.first
+        <= due_of(court, docket, place).now
+        <= court.rulebook.known.last)
 }
 
 pub spec fn is_mistaken(court: Court, docket: Docket, place: Place) -> Bool {
@@ -90,6 +95,7 @@ pub spec fn is_recount_of(court: Court, docket: Docket, place: Place, recount: R
   has_count(row)
     and recount.count.method == row.method
     and recount.count.period == row.period
+    and recount.count.is_fixed == (row.fixed is not none)
     and recount.old_start == start.was
     and recount.count.start == start.now
     and recount.is_right(court)

@@ -7,21 +7,33 @@ import ./counting {
 import ./court { Court }
 import ./input { Mistakes }
 import ./positions { positions_of }
+import ./sweep { rolled_singly }
 
 // `count` is the new count. The old one is the same, but starts on `old_start`. `due` is the date
 // that the new count results in: where `now` ends, unless that was brought up.
 pub data Recount { count: Count, old_start: Day, was: Trace, now: Trace, due: i32 }
 
+// The last step of a calculated deadline's new count. If there's an order to catch up, a date that
+// moved to before today goes to the first open day that's found by going on from today.
+pub spec fn brought_up(court: Court, was: Int, now: Int) -> Int {
+  if court.catch_up is some(order) and now != was and now < order.today {
+    rolled_singly(court.now.closed_days(all_kinds), :forward, order.today)
+  } else {
+    now
+  }
+}
+
 pub spec fn Recount.is_right(self, court: Court) -> Bool {
   court.rulebook.methods.get(@count.method) is some(method)
     and is_counted_singly(court.was, method, Count { ..@count, start: @old_start }, @was)
     and is_counted_singly(court.now, method, @count, @now)
-    and @due == @now.due
+    and @due == if @count.is_fixed { @now.due } else { brought_up(court, @was.due, @now.due) }
 }
 
 pub spec fn Recount.follows(self, link: Link, start: Dates) -> Bool {
   @count.method == link.method
     and @count.period == link.period
+    and @count.is_fixed == link.is_fixed
     and @old_start == start.was
     and @count.start == start.now
 }

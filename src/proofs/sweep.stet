@@ -113,3 +113,10 @@ proof fn row_arrives(
     clear_days_all_count(skipped, direction, from, ends[k], along(direction, ends[k] - from))
   }
 }
+
+pub proof fn roll_passes_no_open_day(closed: [Day], from: Int) {
+  decreases max(max_day + 1 - from, 0)
+  claim every day in from..rolled_singly(closed, :forward, from) { is_listed(closed, day) }
+
+  if is_listed(closed, from) { roll_passes_no_open_day(closed, from + 1) }
+}
