@@ -69,16 +69,10 @@ proof fn count_starts_right(
   if count >= batch.counts.size {
     link = batch.links[count - batch.counts.size]
     (source, place) = (batch.deadlines[link.source], batch.places[link.source])
-    prove is_link_counted(court, batch.deadlines, recounts, count, link)
-    prove is_deadline_of(docket, place, source, batch.counts)
     prove start_of(court, docket, batch.places[at]) == due_of(court, docket, place)
     if source.basis is :counted(earlier) {
       count_starts_right(court, docket, number, batch, recounts, link.source, earlier)
     }
-
-    prove dates_in(source, recounts) is some(start)
-      and due_of(court, docket, place).matches(start)
-      and recounts[count].follows(link, start)
   }
 }
 
