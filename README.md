@@ -69,6 +69,24 @@ Write a case's number the same way on all of its rows. Two different numbers loo
 
 **Other mistyped numbers are separate cases,** so a conflict between them isn't found. `CV - 1` looks like `CV-1`, but `CV1` and `CV-01` don't.
 
+## Catching up
+
+If the court orders that papers whose deadlines moved into the past may still be filed, name that order with `--catch-up`:
+
+    tmp/deadlines example --today 2027-01-14 --catch-up "Order 27-1" --out tmp/caught-up
+
+A deadline that would be listed as `moved into past` is then brought up to `--today`, as the last step of its new count, and the order is its `moved_by`:
+
+```text
+Witness list is now due on 2027-01-14. Order 27-1 moved it from 2027-01-12.
+  Rule 7(a): 5 days before 2027-01-20, counting only open days, is 2027-01-08 (it was 2027-01-12 before the closure: Winter storm).
+  Order 27-1: 2027-01-08 has already passed, so that is brought up to 2027-01-14.
+```
+
+**If the court is closed on `--today`, it's brought up to the next open day.** If that brings it back to its old date, it isn't a change. The other conflicts use the resulting date, and so does a deadline that's counted from it, which may be brought up in its turn. A deadline that didn't move stays, even if it has passed, and so does a judge's date.
+
+Spaces around the citation are dropped. One that's then empty, or has a control character, is a wrong option.
+
 ## Conflicts
 
 | Conflict | What it means |
@@ -77,7 +95,7 @@ Write a case's number the same way on all of its rows. Two different numbers loo
 | fixed on closed day | A judge's date is on a weekend, a holiday or a closure |
 | crosses fixed date | A row's place (before, on or after) against a judge's date in its case differs between their old dates and their new ones. Two judge's dates that change places get a row each |
 | fixed against count | The closure or a reset would have moved this date elsewhere, had a judge not fixed it |
-| moved into past | A calculated deadline moved to a day before `--today` |
+| moved into past | A calculated deadline moved to a day before `--today`, and there's no `--catch-up` |
 | reaches starting day | A calculated deadline with a period above 0 moved, or its starting day did, and it's now on or after its new starting day if its rule counts backward, or on or before it if its rule counts forward. It keeps that date |
 
 ## What's proved, and what's tested
@@ -91,8 +109,9 @@ The proofs start once the rows of the four files have been parsed. They end with
 - A docket of good rows is refused as it's read exactly when two of its case numbers have the same plain spelling, so no case is split between two of those. Making that spelling, in lower case and with hyphens, is only tested.
 - A row with a `fixed` date is a judge's date on that day, and is never moved or listed as a change. Its old date is its `reset_from`, if it has one. Any other row is counted by its own rule and period, from its `start` or from the old and new dates of the filing that its `counted_from` names. A reply is linked to the filing that it names.
 - Each calculated date, old and new, equals the one found by counting days one at a time, along its whole chain and whatever the order of the rows. That covers the SIMD loops, and the lists of closed days that they use.
-- No new calculated date is on a closed day, or outside the calendar.
-- Every calculated date that moved is listed with its own case, filing, line and dates, and any filing that it's counted from. Nothing else is listed. The stage that's found to have moved it is the one at which the old and new counts part for good, or the period if they never meet.
+- With `--catch-up`, the last step of that count brings a calculated date that moved to before `--today` up to the first open day from `--today` on. So no changed deadline has a new date before `--today`, and none is listed as `moved into past`. No other date is brought up, and none is without the option.
+- No new calculated date is on a closed day, or outside the calendar, even if it was brought up.
+- Every calculated date that moved is listed with its own case, filing, line and dates, and any filing that it's counted from. Nothing else is listed. The stage that's found to have moved it is the one at which the old and new counts part for good, or the period if they never meet. That's before any date is brought up.
 - Every conflict of all six kinds is listed with the right filings and dates, and each one that's listed is real. So a reset never changes a row's place against a judge's date without a conflict for that row.
 - A batch is refused exactly when an `answers` or a `counted_from` doesn't name one other filing of its case, a chain never ends, or a count leaves the calendar.
 - The lists come back the same from being packed for the two sheets. For the notices, they're split into one part for each affected case, with all of its changes and conflicts.
@@ -101,13 +120,13 @@ The proofs start once the rows of the four files have been parsed. They end with
 
 **Only tested:**
 
-- Reading: cutting cases.csv into chunks and handing each to the docket, parsing the four files, finding a row's rule by its name, accepting good rows and refusing bad ones, and which rows are listed, in what order, for look-alikes, bad names, circles and counts that leave the calendar.
+- Reading: trimming and checking the `--catch-up` citation, cutting cases.csv into chunks and handing each to the docket, parsing the four files, finding a row's rule by its name, accepting good rows and refusing bad ones, and which rows are listed, in what order, for look-alikes, bad names, circles and counts that leave the calendar.
 - Writing: going through every batch, stopping the run if one is refused, handing its lists between the cores, wording them, including the citation in `moved_by`, and quoting and marking the sheets' cells.
 - That no change or conflict is listed twice, and that cases come in the docket's order.
-- That a docket without `counted_from` or `reset_from` is worded as it was before there were such columns.
+- That a docket without `counted_from` or `reset_from` is worded as it was before there were such columns, and a run without `--catch-up` as it was before there was such an option.
 - That the folder appears whole or not at all, by simulated crashes and disk failures.
 
-src/plain.tests is a plain version of the whole command, with its own reading of the court's files and its own day-by-day count. It shares only record types and src/input.stet, which takes rows from the CSV library and checks names. The tests compare the two, byte for byte, on generated courts and dockets. Other tests add spaces, empty rows and columns to the program's sheets alone, and expect the same notices. test/large.py checks the built program's dates, `moved_by`, lines and conflicts for 500,000 deadlines against another such count, and each notice against the sheets. Then it adds look-alikes, and expects them to be refused. test/chains.py tries a chain, a circle and a case full of resets, each of 100,000 rows.
+src/plain.tests is a plain version of the whole command, with its own reading of the court's files and its own day-by-day count. It shares only record types and src/input.stet, which takes rows from the CSV library and checks names. The tests compare the two, byte for byte, on generated courts and dockets, with and without `--catch-up`. Other tests add spaces, empty rows and columns to the program's sheets alone, and expect the same notices. test/large.py checks the built program's dates, `moved_by`, lines and conflicts for 500,000 deadlines against another such count, and each notice against the sheets. Then it adds look-alikes, and expects them to be refused. It checks another 125,000 with `--catch-up`. test/chains.py tries a chain, a circle and a case full of resets, each of 100,000 rows.
 
 **Checked at run time:** indexes and sums that aren't proved safe, that each name is UTF-8, that each row has a count or a judge's date, and that a chunk and its links fit the space that's set aside for them. It isn't proved that none can fail. If one does, the program exits with 101 and there are no results, though a hidden unfinished folder may stay until the next run.
 
