@@ -100,35 +100,38 @@ Spaces around the citation are dropped. One that's then empty, or has a control 
 
 ## What's proved, and what's tested
 
-The proofs start once the rows of the four files have been parsed. They end with the lists of changes and conflicts that the three files are worded from. [src/promises.stet](src/promises.stet) says what each row has to come to. Two rows count as one case only if their case numbers match exactly.
+The proofs cover the work between reading your four files and wording the results: the dates, and the lists of changes and conflicts. [src/promises.stet](src/promises.stet) says what each row has to come to.
 
-**Proved,** for every run that doesn't stop on one of the checks below:
+They take your files as true. A day is closed only if the files say so, and two rows are one case only if their case numbers match exactly. Old dates are counted afresh, so **a later run doesn't know that `--catch-up` brought a deadline up.** It can then miss that the deadline, or one that's counted from it, falls in a new closure.
 
-- Both calendars have the court's weekend, on its true days of the week, and every holiday. The old one has just the earlier closures, and the new one has them all.
-- The docket keeps each parsed row that it's given, with its names. Each row is in exactly one batch, together with all the other rows that have its case number.
-- A docket of good rows is refused as it's read exactly when two of its case numbers have the same plain spelling, so no case is split between two of those. Making that spelling, in lower case and with hyphens, is only tested.
-- A row with a `fixed` date is a judge's date on that day, and is never moved or listed as a change. Its old date is its `reset_from`, if it has one. Any other row is counted by its own rule and period, from its `start` or from the old and new dates of the filing that its `counted_from` names. A reply is linked to the filing that it names.
-- Each calculated date, old and new, equals the one found by counting days one at a time, along its whole chain and whatever the order of the rows. That covers the SIMD loops, and the lists of closed days that they use.
-- With `--catch-up`, the last step of that count brings a calculated date that moved to before `--today` up to the first open day from `--today` on. So no changed deadline has a new date before `--today`, and none is listed as `moved into past`. No other date is brought up, and none is without the option.
+**Proved,** unless a run-time check (below) stops the run:
+
+- Old dates are counted with the court's weekend, every holiday and the earlier closures. New dates are counted with the new closures too.
+- Every row that has been read is kept, and is checked together with the rest of its case.
+- Case numbers that look alike are always refused, and others are never taken for look-alikes. Making each number lower case and hyphenated, to compare them, is only tested.
+- A judge's date is never moved or listed as a change. Its old date is its `reset_from`, if it has one.
+- Every other date, old and new, is the one found by counting days one at a time, with the row's own rule and period. The count runs from its `start`, or along its whole `counted_from` chain, whatever the order of the rows. That covers the SIMD loops.
+- With `--catch-up`, a calculated date that moved to before `--today` is then brought up to `--today`, or to the next open day if that's closed. So no changed deadline has a new date before `--today`, and none is listed as `moved into past`. No other date is brought up, and none is without the option.
 - No new calculated date is on a closed day, or outside the calendar, even if it was brought up.
-- Every calculated date that moved is listed with its own case, filing, line and dates, and any filing that it's counted from. Nothing else is listed. The stage that's found to have moved it is the one at which the old and new counts part for good, or the period if they never meet. That's before any date is brought up.
-- Every conflict of all six kinds is listed with the right filings and dates, and each one that's listed is real. So a reset never changes a row's place against a judge's date without a conflict for that row.
-- A batch is refused exactly when an `answers` or a `counted_from` doesn't name one other filing of its case, a chain never ends, or a count leaves the calendar.
-- The lists come back the same from being packed for the two sheets. For the notices, they're split into one part for each affected case, with all of its changes and conflicts.
+- Every calculated date that moved is listed as a change, and nothing else is. Each has its own case, filing, line and dates, and any filing that it's counted from.
+- A move is put down to the step at which the old and new counts part for good, or to the period if they never meet. Naming that step's rule in `moved_by`, or the `--catch-up` order in its place, is only tested.
+- Every conflict of all six kinds is listed with the right filings and dates, and each one that's listed is real. So if a reset changes whether a row is before, on or after a judge's date, that row gets a conflict.
+- These mistakes are always found, and only if they're real: an `answers` or a `counted_from` that doesn't name just one other filing of its case, a chain that goes round in a circle, and a count that leaves the calendar.
+- Each affected case's notice is made from all of its changes and conflicts, and no others. The same lists are kept for the two sheets.
 - Results are only saved for a `--today` within the calendar.
-- Files are only written by one library call, which makes a new folder and is never allowed to replace one.
+- The only thing that's written is one new folder, by a library call that's never allowed to replace one.
 
 **Only tested:**
 
-- Reading: trimming and checking the `--catch-up` citation, cutting cases.csv into chunks and handing each to the docket, parsing the four files, finding a row's rule by its name, accepting good rows and refusing bad ones, and which rows are listed, in what order, for look-alikes, bad names, circles and counts that leave the calendar.
-- Writing: going through every batch, stopping the run if one is refused, handing its lists between the cores, wording them, including the citation in `moved_by`, and quoting and marking the sheets' cells.
-- That no change or conflict is listed twice, and that cases come in the docket's order.
-- That a docket without `counted_from` or `reset_from` is worded as it was before there were such columns, and a run without `--catch-up` as it was before there was such an option.
+- Reading: that every row of the files is read, and that its cells become the right dates, rule and closure status. That good rows and `--catch-up` citations are accepted, and bad ones refused. Which rows are listed as mistakes, and in what order.
+- Writing: that every case's changes and conflicts reach the three files, and that a mistake stops the run. All of the wording, and the quoting and marking of the sheets' cells.
+- That no change or conflict is listed twice, and that cases come in the order of cases.csv.
+- That `counted_from`, `reset_from` and `--catch-up` change no wording for those who don't use them.
 - That the folder appears whole or not at all, by simulated crashes and disk failures.
 
 src/plain.tests is a plain version of the whole command, with its own reading of the court's files and its own day-by-day count. It shares only record types and src/input.stet, which takes rows from the CSV library and checks names. The tests compare the two, byte for byte, on generated courts and dockets, with and without `--catch-up`. Other tests add spaces, empty rows and columns to the program's sheets alone, and expect the same notices. test/large.py checks the built program's dates, `moved_by`, lines and conflicts for 500,000 deadlines against another such count, and each notice against the sheets. Then it adds look-alikes, and expects them to be refused. It checks another 125,000 with `--catch-up`. test/chains.py tries a chain, a circle and a case full of resets, each of 100,000 rows.
 
-**Checked at run time:** indexes and sums that aren't proved safe, that each name is UTF-8, that each row has a count or a judge's date, and that a chunk and its links fit the space that's set aside for them. It isn't proved that none can fail. If one does, the program exits with 101 and there are no results, though a hidden unfinished folder may stay until the next run.
+**Checked at run time:** indexes and sums that aren't proved safe, that each name is UTF-8, that each row has a count or a judge's date, and that the rows fit the space that's set aside for them. It isn't proved that none can fail. If one does, the program exits with 101 and there are no results, though a hidden unfinished folder may stay until the next run.
 
 ## Speed
 
