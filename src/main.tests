@@ -5,6 +5,7 @@ import sim
 import server/scenarios {
   CommandResult, check_all_or_nothing, check_concurrent, run_command, write_file,
 }
+import ./clerk { marked_earlier, with_edits }
 import ./fixtures {
   cases_csv, cases_with, closures_csv, contrary_rules_json, full_cases_with, harbor_files,
   holidays_csv, rules_json,
@@ -550,6 +551,29 @@ test "--catch-up needs a citation" with scenarios {
     expect run_command(catch_up(citation: citation))
       == CommandResult { exit_code: 2, stderr: "deadlines: --catch-up needs a citation\n" }
     expect scenarios.read_file("results/changes.csv") is none
+  })
+}
+
+// Does what the results say, and then runs on `today`, after a closure on that one `day`. Returns
+// the changes.
+fn after_another_closure(day: Str, today: Str) -> List<Text> {
+  cases = scenarios.read_file("court/cases.csv") else panic("there's no docket")
+  write_file("court/cases.csv", with_edits(cases, scenarios.read_file("results/edits.csv") else ""))
+  write_file("court/closures.csv", "{marked_earlier(closures_csv)}{day},{day},Ice storm,new\n")
+  expect run_command("court --today {today} --out next").exit_code == 0
+  changes = scenarios.read_file("next/changes.csv") else panic("it wasn't saved")
+  csv.rows(changes, ',')[1..].map(row => row[..row.size - 1].join(","))
+}
+
+test "an old reset doesn't hide the next closure's change" with scenarios {
+  rows = [
+    "CV-1,Hearing,,,,,2027-01-27,,,2027-01-26",
+    "CV-1,Exhibits,before-hearing,,5,hand,,,Hearing,",
+  ]
+  with_rows(rows, "2 deadlines checked, 1 changed, 0 conflicts", () => {
+    expect result_rows("changes.csv")[1..] == ["CV-1,Exhibits,3,2027-01-19,2027-01-20,Rule 7(a)"]
+    expect after_another_closure("2027-01-22", today: "2027-01-15")
+      == ["CV-1,Exhibits,3,2027-01-20,2027-01-19,Rule 7(a)"]
   })
 }
 
