@@ -30,9 +30,7 @@ fn files_for(court: Court, text: Str, today: Day, portions: Portions) -> List<Te
 }
 
 fn expect_plain_results(files: CourtFiles, text: Str, options: RunOptions = RunOptions {}) {
-  var court = court_in(files)
-  today = day_of(options.today)
-  if options.catch_up is some(citation) { court.order_catch_up(citation, today) }
+  (court, today) = (court_in(files, options), day_of(options.today))
   portions = Portions {
     chunk_bytes: sim.one_of([7, 100, 300, 9000]),
     batch_cases: sim.one_of([1, 2, 50]),

@@ -4,8 +4,8 @@ import ./batch { Deadline, gather }
 import ./calendar { Closing, Day, Schedule, Span, day_of }
 import ./court { Court, read_closures, read_holidays, read_rules }
 import ./docket { Docket, read_docket }
-import ./plain_court { CourtFiles }
-import ./revision { Recount, check_calendar, revise }
+import ./plain_court { CourtFiles, RunOptions }
+import ./revision { Dates, Recount, check_calendar, dates_of, revise }
 
 pub fn day(text: Str) -> Day {
   day_of(time.Date.parse(text) else panic("that isn't a date"))
@@ -66,9 +66,12 @@ pub fn harbor_files(closures: Str = closures_csv) -> CourtFiles {
   CourtFiles { rules: rules_json, holidays: holidays_csv, closures }
 }
 
-pub fn court_in(files: CourtFiles) -> Court {
+pub fn court_in(files: CourtFiles, options: RunOptions = RunOptions {}) -> Court {
   rulebook = read_rules(files.rules)
-  Court(rulebook, read_holidays(files.holidays), read_closures(files.closures, rulebook))
+  var court =
+    Court(rulebook, read_holidays(files.holidays), read_closures(files.closures, rulebook))
+  if options.catch_up is some(citation) { court.order_catch_up(citation, day_of(options.today)) }
+  court
 }
 
 pub fn harbor_court(closures: Str = closures_csv) -> Court { court_in(harbor_files(closures)) }
@@ -92,4 +95,19 @@ pub fn revision_of(rows: [Str], court: Court = harbor_court()) -> Revision {
   recounts = revise(court, batch)
   check_calendar(court, batch, recounts)
   Revision { deadlines: batch.deadlines, recounts }
+}
+
+// Returns the two dates that the program works out for each row, in order of case and then of line.
+pub fn all_dates(files: CourtFiles, cases: Str, options: RunOptions) -> List<Dates> {
+  court = court_in(files, options)
+  docket = read_docket(cases, court.rulebook)
+  var dates = List<Dates>()
+  for number in 0..docket.batch_count() {
+    batch = gather(docket, number) catch _ { panic("a row names a filing wrongly") }
+    recounts = revise(court, batch)
+    check_calendar(court, batch, recounts)
+    dates.extend(batch.deadlines.map(deadline => dates_of(deadline, recounts)))
+  }
+
+  dates
 }

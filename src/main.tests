@@ -7,13 +7,15 @@ import server/scenarios {
 }
 import ./clerk { marked_earlier, with_edits }
 import ./fixtures {
-  cases_csv, cases_with, closures_csv, contrary_rules_json, full_cases_with, harbor_files,
-  holidays_csv, rules_json,
+  all_dates, cases_csv, cases_with, closures_csv, contrary_rules_json, full_cases_with,
+  harbor_files, holidays_csv, rules_json,
 }
 import ./plain
 import ./plain_court { CourtFiles, RunOptions }
+import ./revision { Dates }
 import ./samples {
-  any_catch_up, any_court, any_docket, any_spelling, case_parts, damaged, with_clutter, with_spaces,
+  any_catch_up, any_closure, any_court, any_docket, any_spelling, case_parts, damaged, with_clutter,
+  with_spaces,
 }
 
 const command = "court --today 2027-01-14 --out results"
@@ -760,7 +762,7 @@ fn expect_results(outcome: CommandResult, expected: plain.Results) {
   expect result_file("notices.txt") == expected.notices
 }
 
-fn expect_plain_results(files: CourtFiles, cases: Str, options: RunOptions = RunOptions {}) {
+fn with_outcome(files: CourtFiles, cases: Str, options: RunOptions, scene: fn(CommandResult)) {
   today = "{options.today}"
   arguments = if options.catch_up is some(citation) {
     catch_up(today, citation)
@@ -773,7 +775,12 @@ fn expect_plain_results(files: CourtFiles, cases: Str, options: RunOptions = Run
     write_file("court/holidays.csv", files.holidays)
     write_file("court/closures.csv", files.closures)
     write_file("court/cases.csv", cases)
-    outcome = run_command(arguments)
+    scene(run_command(arguments))
+  })
+}
+
+fn expect_plain_results(files: CourtFiles, cases: Str, options: RunOptions = RunOptions {}) {
+  with_outcome(files, cases, options, outcome => {
     expected = plain.results(files, cases, options) catch e {
       expect outcome.exit_code == 1 and scenarios.read_file("results/notices.txt") is none
 
@@ -797,6 +804,36 @@ test "so does any docket" (cases: u8, is_damaged: Bool) with scenarios {
 
 test "and any docket with --catch-up, on any day" (cases: u8) with scenarios {
   expect_plain_results(any_court(), any_docket(cases % 8), any_catch_up())
+}
+
+// Every row is compared, since the results only show the old dates of those that change again.
+fn expect_dates_to_carry_over(files: CourtFiles, cases: Str, options: RunOptions) {
+  with_outcome(files, cases, options, outcome => {
+    told = all_dates(files, cases, options) catch _ {
+      expect outcome.exit_code == 1
+      return
+    }
+
+    expect outcome.exit_code == 0
+    edited = with_edits(cases, scenarios.read_file("results/edits.csv") else "")
+    var next = CourtFiles { ..files, closures: marked_earlier(files.closures) }
+    expect all_dates(next, edited, options)
+      == told.map(dates => Dates { was: dates.now, now: dates.now })
+
+    // Another closure may push a long chain off the calendar.
+    next.closures.add(any_closure("new"))
+    later = all_dates(next, edited, any_catch_up()) catch e {
+      expect e.messages.all(message => message.contains("the count runs off"))
+      return
+    }
+
+    expect later.map(dates => dates.was) == told.map(dates => dates.now)
+  })
+}
+
+test "after the edits, the next run's old dates are this run's new ones" (cases: u8)
+    with scenarios {
+  expect_dates_to_carry_over(any_court(), any_docket(cases % 8), RunOptions {})
 }
 
 // The plain version shares the program's reader, so here it's given the sheets as they were.

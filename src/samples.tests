@@ -78,13 +78,17 @@ fn any_rules() -> Text {
     """
 }
 
+// Returns a row of closures.csv.
+pub fn any_closure(status: Str) -> Text {
+  first = january(4) + i32(Sim.below(20))
+  last = first + i32(Sim.below(4))
+  "{date_of(first)},{date_of(last)},{as_cell(any_name("Flood"))},{status}\n"
+}
+
 fn any_closures() -> Text {
   var closures: Text = closures_csv
   for _ in 0..Sim.below(4) {
-    first = january(4) + i32(Sim.below(20))
-    last = first + i32(Sim.below(4))
-    status = sim.one_of(["new", "new", "earlier"])
-    closures.add("{date_of(first)},{date_of(last)},{as_cell(any_name("Flood"))},{status}\n")
+    closures.add(any_closure(sim.one_of(["new", "new", "earlier"])))
   }
 
   closures
