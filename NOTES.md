@@ -16,13 +16,15 @@
 9. If a closure moves a deadline that has a period above 0 onto or beyond the day that it's counted from, I'm always told.
 10. A deadline that's counted from another has the date that I'd find by counting one day at a time along its whole chain, whatever the order of the rows.
 11. If a reset changes a deadline's place against a judge's date, I'm always told.
-12. A docket that doesn't use `counted_from` or `reset_from` gives the same results as before there were such columns.
+12. A docket that doesn't use `counted_from` or `reset_from` gives the same results as it would if there were no such columns.
 13. With `--catch-up`, no changed deadline has a new date before `--today`.
-14. Without `--catch-up`, the results are the same as before there was such an option.
+14. Without `--catch-up`, the results are the same as they would be if there were no such option.
+15. Once I make the edits in edits.csv and mark the closures `earlier`, the next run's old dates are this run's new ones.
 
 ## Other rules
 - An old date is calculated from the calendar without the new closures. It isn't read from the docket, except that a judge's date that was reset has its `reset_from`.
-- A `reset_from` may be before, on or after its `fixed`. If they're the same, the date stayed, but the notice still doesn't say that no judge's date has been moved.
+- A `reset_from` may be before, on or after its `fixed`. If they're the same, the date stayed, but the notice still doesn't say that no judge's date has been moved, and edits.csv still lists it.
+- The line about edits.csv comes after the summary. If it can't be printed, the exit code is still 0.
 - A `start` never moves, even if it's closed or is the date of another deadline that moved. Only `counted_from` follows a filing, and `answers` doesn't.
 - A period of 0 days ends on its starting day, and then rolls like any other. Days for delivery aren't a period, so it's never listed as `reaches starting day`.
 - A rule that skips only closures skips every day of one, including its weekends.
@@ -41,4 +43,4 @@
 - Spaces of any kind around a cell are dropped, even no-break and zero-width ones. Apart from the search for look-alike case numbers, names are then compared exactly. They can't have control characters. Filings of one case may share a name, unless an `answers` or a `counted_from` gives that name.
 - Every column has to be in the header just once, in any order or case, but `counted_from` and `reset_from` may be left out. Other columns are ignored, even one that nearly spells `reset_from`, and so are empty rows.
 - Cases are reported in the order in which they first appear. `line` is the deadline's line in cases.csv.
-- The two sheets are for spreadsheets, so a `'` is put before a cell that would run as a formula, or a `case`, `filing` or `moved_by` that would be changed into a number or a date, such as 007, 3.1300 or DEC-2026. Only English months are known.
+- The three sheets are for spreadsheets, so a `'` is put before a cell that would run as a formula, or a `case`, `filing` or `moved_by` that would be changed into a number or a date, such as 007, 3.1300 or DEC-2026. Only English months are known.

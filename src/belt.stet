@@ -9,7 +9,7 @@ pub data Piece { number: Size, bytes: List<u8>, findings: PackedFindings? }
 
 pub type Job = fill(Piece) | write(Piece) | stop
 
-pub data Totals { changes: Size = 0, conflicts: Size = 0 }
+pub data Totals { changes: Size = 0, conflicts: Size = 0, edits: Size = 0 }
 
 pub locked port Belt = Pieces { next_job, put_filled, put_written, totals }
 
@@ -59,6 +59,7 @@ internal fn Pieces.put_written(edit self, take piece: Piece) {
   if number < @kept.size and findings is some(found) {
     @sums.changes += found.change_count()
     @sums.conflicts += found.conflict_count()
+    @sums.edits += found.edit_count()
   }
 
   @kept[number % @kept.size] = findings

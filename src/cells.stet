@@ -89,7 +89,7 @@ fn without_probe(line: [u8]) -> ([u8], Row) {
   (line[..line.size - if quotes_all { 4 } else { 2 }], Row { quotes_all })
 }
 
-// Adds a cell that begins with a letter or digit, and has no comma or sign in it.
+// Adds a cell that's empty, or that begins with a letter or digit and has no comma or sign in it.
 pub inline fn Row.add_safe(self, edit out: List<u8>, write: fn(edit List<u8>)) {
   out.push(',')
   if @quotes_all { out.push('"') }

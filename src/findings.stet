@@ -57,13 +57,18 @@ pub data ListedConflict {
   cause: Stage = :period,
 }
 
+// A row of cases.csv that has to be edited, or the next run would have the wrong old dates. Its
+// `reset_from` is to be emptied.
+pub data ListedEdit { case: Id, filing: Id, line: Size }
+
 // `reset_cases` are those that have a row with a `reset_from`.
 pub type Findings {
   pub readonly changes: List<ListedChange>,
   pub readonly conflicts: List<ListedConflict>,
+  pub readonly edits: List<ListedEdit>,
   pub readonly reset_cases: Set<Id>,
 }
-  // Both lists are in the order of their cases' ids.
+  // The changes and the conflicts are in the order of their cases' ids.
   claim every j in 0..@changes.size {
     every i in 0..j { @changes[i].case <= @changes[j].case }
   }
@@ -77,15 +82,18 @@ pub type PackedFindings {
   pub readonly source: ProofOnly<Findings>,
   change_table: Packed<19>,
   conflict_table: Packed<11>,
+  edit_table: Packed<3>,
 }
   claim @change_table.size == @source.changes.size
   claim @conflict_table.size == @source.conflicts.size
+  claim @edit_table.size == @source.edits.size
   claim every at, change in @source.changes { @change_table.rows[at] == change_to_row(change) }
   claim every at, conflict in @source.conflicts {
     @conflict_table.rows[at] == conflict_to_row(conflict)
   }
+  claim every at, each in @source.edits { @edit_table.rows[at] == edit_to_row(each) }
 
-// The two sheets and the summary get the same changes and conflicts as the notices.
+// The sheets and the summary get the same findings as the notices.
 pub fn Findings.packed(self) -> PackedFindings {
   claim identical(result.source, self)
 
@@ -93,6 +101,7 @@ pub fn Findings.packed(self) -> PackedFindings {
     source: proof_only(self),
     change_table: pack(@changes.map(change_to_row)),
     conflict_table: pack(@conflicts.map(conflict_to_row)),
+    edit_table: pack(@edits.map(edit_to_row)),
   }
 }
 
@@ -108,6 +117,12 @@ pub fn PackedFindings.conflict_count(self) -> Size {
   @conflict_table.size
 }
 
+pub fn PackedFindings.edit_count(self) -> Size {
+  claim result == @source.edits.size
+
+  @edit_table.size
+}
+
 pub fn PackedFindings.changes(self) -> List<ListedChange> {
   claim result == @source.changes
 
@@ -118,6 +133,12 @@ pub fn PackedFindings.conflicts(self) -> List<ListedConflict> {
   claim result == @source.conflicts
 
   List.filled_by(@conflict_table.size, at => conflict_from_row(@conflict_table.row(at)))
+}
+
+pub fn PackedFindings.edits(self) -> List<ListedEdit> {
+  claim result == @source.edits
+
+  List.filled_by(@edit_table.size, at => edit_from_row(@edit_table.row(at)))
 }
 
 inline fn change_to_row(change: ListedChange) -> [Int; 19] {
@@ -199,6 +220,15 @@ inline fn conflict_from_row(row: [Int; 11]) -> ListedConflict {
     method,
     cause: Stage.all[cause],
   }
+}
+
+inline fn edit_to_row(listing: ListedEdit) -> [Int; 3] {
+  [listing.case, listing.filing, listing.line]
+}
+
+inline fn edit_from_row(row: [Int; 3]) -> ListedEdit {
+  [case, filing, line] = row
+  ListedEdit { case, filing, line }
 }
 
 // Fails if the batch has a mistake. `mistakes_in` lists the ones to report.
@@ -327,7 +357,18 @@ pub fn findings_of(court: Court, docket: Docket, batch_number: Size, today: Day)
   proof lost_periods_are_told(court, docket, batch_number, today, changes, conflicts)
   proof resets_are_told(court, docket, batch_number, today, conflicts)
   proof resets_are_rows(docket, batch_number, batch)
-  Findings { changes, conflicts, reset_cases: cases_with_resets(deadlines) }
+  edits = edits_in(deadlines)
+  Findings { changes, conflicts, edits, reset_cases: cases_with_resets(deadlines) }
+}
+
+fn edits_in(deadlines: [Deadline]) -> List<ListedEdit> {
+  var edits = List<ListedEdit>()
+  for deadline in deadlines {
+    Deadline { case, filing, line, .. } = deadline
+    if deadline.reset_from is not none { edits.push(ListedEdit { case, filing, line }) }
+  }
+
+  edits
 }
 
 fn cases_with_resets(deadlines: [Deadline]) -> Set<Id> {

@@ -10,23 +10,25 @@ import ./samples { any_catch_up, any_court, any_docket, any_spelling, case_parts
 import ./sheets
 import ./wording { Wording }
 
-// Returns changes.csv, conflicts.csv and notices.txt.
+// Returns changes.csv, conflicts.csv, edits.csv and notices.txt.
 fn files_for(court: Court, text: Str, today: Day, portions: Portions) -> List<Text> {
   docket = read_docket(text, court.rulebook, portions)
   wording = Wording(court, docket, today)
   var changes = copy sheets.changes_header.bytes, conflicts = copy sheets.conflicts_header.bytes
-  var notices = List<u8>()
+  var edits = copy sheets.edits_header.bytes, notices = List<u8>()
   for batch in 0..docket.batch_count() {
     findings = findings_of(court, docket, batch, today) catch _ { fail mistakes_in(court, docket) }
 
     packed = findings.packed()
     expect packed.changes() == findings.changes and packed.conflicts() == findings.conflicts
+    expect packed.edits() == findings.edits
     sheets.add_change_rows(edit changes, wording, findings.changes)
     sheets.add_conflict_rows(edit conflicts, wording, findings.conflicts)
+    sheets.add_edit_rows(edit edits, wording, findings.edits)
     add_notices(edit notices, wording, findings)
   }
 
-  [changes.utf8_lossy(), conflicts.utf8_lossy(), notices.utf8_lossy()]
+  [changes.utf8_lossy(), conflicts.utf8_lossy(), edits.utf8_lossy(), notices.utf8_lossy()]
 }
 
 fn expect_plain_results(files: CourtFiles, text: Str, options: RunOptions = RunOptions {}) {
@@ -43,7 +45,7 @@ fn expect_plain_results(files: CourtFiles, text: Str, options: RunOptions = RunO
   }
 
   expect files_for(court, text, today, portions)
-    == [expected.changes, expected.conflicts, expected.notices]
+    == [expected.changes, expected.conflicts, expected.edits, expected.notices]
 }
 
 test "chunks and batches of any size give the plain version's results" (cases: u8) {

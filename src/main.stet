@@ -127,6 +127,11 @@ fn run(options: Options) {
   io.write_stdout("{summary(docket, totals)}\n") catch e {
     io.print_error("deadlines: the results were saved, but the summary was lost: {e}")
   }
+
+  if totals.edits > 0 {
+    edits = totals.edits.with_noun("edit", "edits")
+    io.print_error("deadlines: edits.csv has {edits} to make before another closure")
+  }
 }
 
 fn main() -> u8 {

@@ -39,10 +39,17 @@ fn result_rows(name: Str) -> List<Text> {
   csv.rows(result_file(name), ',').map(row => row[..row.size - 1].join(","))
 }
 
+fn edit_rows() -> List<Text> {
+  csv.rows(result_file("edits.csv"), ',')[1..].map(row => row.join(","))
+}
+
 test "the example's changed dates" with scenarios {
   with_example(() => {
-    expect run_command(command)
-      == CommandResult { stdout: "15 deadlines checked, 8 changed, 7 conflicts\n" }
+    expect run_command(command) == CommandResult {
+      stdout: "15 deadlines checked, 8 changed, 7 conflicts\n",
+      stderr: "deadlines: edits.csv has 1 edit to make before another closure\n",
+    }
+
     expect result_rows("changes.csv") == [
       "case,filing,line,old_date,new_date,moved_by",
       "CV-101,Answer,2,2027-01-12,2027-01-14,Rule 6(c)",
@@ -237,12 +244,15 @@ fn conflict_sentences() -> List<Text> {
   csv.rows(result_file("conflicts.csv"), ',')[1..].map(row => row[5])
 }
 
-fn with_rows(rows: [Str], summary: Str, scene: fn()) { with_run(command, rows, summary, scene) }
+fn with_rows(rows: [Str], summary: Str, edits: Int, scene: fn()) {
+  with_run(command, rows, summary, edits, scene)
+}
 
-fn with_run(arguments: Str, rows: [Str], summary: Str, scene: fn()) {
+fn with_run(arguments: Str, rows: [Str], summary: Str, edits: Int, scene: fn()) {
   with_example(() => {
     write_file("court/cases.csv", full_cases_with(rows))
-    expect run_command(arguments) == CommandResult { stdout: "{summary}\n" }
+    expect run_command(arguments)
+      == CommandResult { stdout: "{summary}\n", stderr: plain.reminder_of(edits) }
     scene()
   })
 }
@@ -254,7 +264,7 @@ test "a reset isn't a change, and two judge's dates that change places get a row
     "CV-1,Trial,,,,,2027-01-25,,,",
     "CV-2,Hearing,,,,,2027-01-11,,,2027-01-12",
   ]
-  with_rows(rows, "3 deadlines checked, 0 changed, 2 conflicts", () => {
+  with_rows(rows, "3 deadlines checked, 0 changed, 2 conflicts", edits: 2, () => {
     expect conflict_sentences() == [
       "Conference moved from 2027-01-12 to 2027-02-03, "
         + "so it is now after the date that a judge fixed for Trial, 2027-01-25.",
@@ -272,7 +282,7 @@ test "a deadline's crossings are in the order of the judge's dates, reset or not
     "CV-1,Conference,,,,,2027-01-14,,,2027-01-15",
     "CV-1,Inspection,,,,,2027-01-19,,,2027-01-15",
   ]
-  with_rows(rows, "5 deadlines checked, 1 changed, 13 conflicts", () => {
+  with_rows(rows, "5 deadlines checked, 1 changed, 13 conflicts", edits: 3, () => {
     briefs = conflict_sentences().filter(sentence => sentence.starts_with("Brief"))
     expect briefs.map(sentence => "{sentence.cut_text("for ").1 else ""}")
       == ["Conference, 2027-01-14.", "Hearing, 2027-01-19.", "Trial, 2027-01-20."]
@@ -289,7 +299,7 @@ test "a deadline follows its source, in any order, and is listed if it moves" wi
     "CV-3,Opposition,after-service,2026-12-30,14,hand,,,,",
     "CV-3,Reply,after-service,,3,hand,,Opposition,Opposition,",
   ]
-  with_rows(rows, "7 deadlines checked, 4 changed, 0 conflicts", () => {
+  with_rows(rows, "7 deadlines checked, 4 changed, 0 conflicts", edits: 0, () => {
     expect result_rows("changes.csv")[1..] == [
       "CV-1,Surreply,2,2027-01-29,2027-02-01,Rule 6(a)",
       "CV-1,Reply,4,2027-01-19,2027-01-21,Rule 6(a)",
@@ -307,7 +317,7 @@ test "a brief that follows a reset hearing doesn't cross it, but one that stays 
     "CV-1,Closing brief,after-service,,7,hand,,,Hearing,",
     "CV-1,Brief,after-service,2026-12-30,21,hand,,,,",
   ]
-  with_rows(rows, "4 deadlines checked, 2 changed, 1 conflict", () => {
+  with_rows(rows, "4 deadlines checked, 2 changed, 1 conflict", edits: 1, () => {
     expect result_rows("changes.csv")[1..] == [
       "CV-1,Exhibits,3,2027-01-06,2027-01-20,Rule 7(a)",
       "CV-1,Closing brief,4,2027-01-20,2027-02-03,Rule 6(a)",
@@ -327,7 +337,7 @@ test "a count starts on a judge's date, even if that's closed or has a count too
     "CV-2,Hearing,,,,,2027-01-13,,,",
     "CV-2,Closing brief,after-service,,7,hand,,,Hearing,",
   ]
-  with_rows(rows, "5 deadlines checked, 1 changed, 2 conflicts", () => {
+  with_rows(rows, "5 deadlines checked, 1 changed, 2 conflicts", edits: 0, () => {
     expect conflict_sentences() == [
       "A judge fixed Reply for 2027-01-19. "
         + "Without that order, Rule 6(a) would move it from 2027-01-19 to 2027-01-21.",
@@ -359,7 +369,7 @@ test "an explanation opens with the filing that it's counted from" with scenario
       "Rule 7(a): 5 days before 2027-01-20, counting only open days, is 2027-01-08 (it was 2027-01-12 before the closure: Winter storm).",
     ],
   ]
-  with_rows(rows, "6 deadlines checked, 4 changed, 1 conflict", () => {
+  with_rows(rows, "6 deadlines checked, 4 changed, 1 conflict", edits: 1, () => {
     expect csv.rows(result_file("changes.csv"), ',')[2..].map(row => row[6])
       == explanations.map(sentences => sentences.join(" "))
     for [opening, period] in explanations {
@@ -390,8 +400,11 @@ test "a deadline reaches its new starting day, even if it stayed" with scenarios
   with_example(() => {
     write_file("court/rules.json", contrary_rules_json)
     write_file("court/cases.csv", full_cases_with(rows))
-    expect run_command(command)
-      == CommandResult { stdout: "4 deadlines checked, 2 changed, 2 conflicts\n" }
+    expect run_command(command) == CommandResult {
+      stdout: "4 deadlines checked, 2 changed, 2 conflicts\n",
+      stderr: plain.reminder_of(1),
+    }
+
     expect conflict_sentences() == [
       "Objection stays on 2027-01-22, "
         + "so it is now on the date that a judge fixed for Hearing, 2027-01-22.",
@@ -466,7 +479,7 @@ test "--catch-up brings a date that moved into the past up to today" with scenar
     "Order 27-1: 2027-01-08 has already passed, so that is brought up to 2027-01-14.",
   ]
   summary = "1 deadline checked, 1 changed, 0 conflicts"
-  with_run(catch_up(citation: citation), [witness_list], summary, () => {
+  with_run(catch_up(citation: citation), [witness_list], summary, edits: 0, () => {
     expect result_file("changes.csv").lines()[1]
       == "CV-1,Witness list,2,2027-01-12,2027-01-14,Order 27-1,\"{sentences.join(" ")}\""
     expect result_file("notices.txt").contains(
@@ -477,26 +490,41 @@ test "--catch-up brings a date that moved into the past up to today" with scenar
 }
 
 test "without it, the date stays in the past and is a conflict" with scenarios {
-  with_rows([witness_list, exhibits], "2 deadlines checked, 2 changed, 2 conflicts", () => {
-    expect result_rows("conflicts.csv")[1..] == [
-      "CV-1,Witness list,2,2027-01-08,moved into past",
-      "CV-9,Exhibits,3,2027-01-07,moved into past",
-    ]
-  })
+  with_rows(
+    [witness_list, exhibits],
+    "2 deadlines checked, 2 changed, 2 conflicts",
+    edits: 0,
+    () => {
+      expect result_rows("conflicts.csv")[1..] == [
+        "CV-1,Witness list,2,2027-01-08,moved into past",
+        "CV-9,Exhibits,3,2027-01-07,moved into past",
+      ]
+    },
+  )
 }
 
 test "a date that's brought back to its old one hasn't changed" with scenarios {
-  with_run(catch_up("2027-01-11"), [exhibits], "1 deadline checked, 0 changed, 0 conflicts", () => {
-    expect result_file("notices.txt") == ""
-  })
+  with_run(
+    catch_up("2027-01-11"),
+    [exhibits],
+    "1 deadline checked, 0 changed, 0 conflicts",
+    edits: 0,
+    () => { expect result_file("notices.txt") == "" },
+  )
 }
 
 test "nobody is told to file today if the court is closed" with scenarios {
   (today, due) = each(("2027-01-13", "2027-01-14"), ("2027-01-16", "2027-01-19"))
-  with_run(catch_up(today), [witness_list], "1 deadline checked, 1 changed, 0 conflicts", () => {
-    expect result_rows("changes.csv")[1..] == ["CV-1,Witness list,2,2027-01-12,{due},Order 27-1"]
-    expect result_file("notices.txt").contains("so that is brought up to {due}.\n")
-  })
+  with_run(
+    catch_up(today),
+    [witness_list],
+    "1 deadline checked, 1 changed, 0 conflicts",
+    edits: 0,
+    () => {
+      expect result_rows("changes.csv")[1..] == ["CV-1,Witness list,2,2027-01-12,{due},Order 27-1"]
+      expect result_file("notices.txt").contains("so that is brought up to {due}.\n")
+    },
+  )
 }
 
 test "a deadline is counted from the date that its source was brought up to" with scenarios {
@@ -505,7 +533,7 @@ test "a deadline is counted from the date that its source was brought up to" wit
     "CV-2,Witness list,before-hearing,,5,hand,,,Hearing,",
     "CV-2,Hearing,,,,,2027-01-20,,,",
   ]
-  with_run(catch_up(), rows, "3 deadlines checked, 2 changed, 1 conflict", () => {
+  with_run(catch_up(), rows, "3 deadlines checked, 2 changed, 1 conflict", edits: 0, () => {
     expect result_rows("changes.csv")[1..] == [
       "CV-2,Objection,2,2027-01-19,2027-01-21,Rule 6(a)",
       "CV-2,Witness list,3,2027-01-12,2027-01-14,Order 27-1",
@@ -516,18 +544,24 @@ test "a deadline is counted from the date that its source was brought up to" wit
 
 test "and may be brought up in its turn" with scenarios {
   rows = ["CV-1,Summary,before-hearing,,2,hand,,,Witness list,", witness_list]
-  with_run(catch_up("2027-01-19"), rows, "2 deadlines checked, 2 changed, 1 conflict", () => {
-    expect csv.rows(result_file("changes.csv"), ',')[1][6]
-      == "It's counted from Witness list, which moved from 2027-01-12 to 2027-01-19. "
-        + "Rule 7(a): 2 days before 2027-01-19, counting only open days, is 2027-01-14. "
-        + "Order 27-1: 2027-01-14 has already passed, so that is brought up to 2027-01-19."
-    expect result_rows("conflicts.csv")[1..] == ["CV-1,Summary,2,2027-01-19,reaches starting day"]
-  })
+  with_run(
+    catch_up("2027-01-19"),
+    rows,
+    "2 deadlines checked, 2 changed, 1 conflict",
+    edits: 0,
+    () => {
+      expect csv.rows(result_file("changes.csv"), ',')[1][6]
+        == "It's counted from Witness list, which moved from 2027-01-12 to 2027-01-19. "
+          + "Rule 7(a): 2 days before 2027-01-19, counting only open days, is 2027-01-14. "
+          + "Order 27-1: 2027-01-14 has already passed, so that is brought up to 2027-01-19."
+      expect result_rows("conflicts.csv")[1..] == ["CV-1,Summary,2,2027-01-19,reaches starting day"]
+    },
+  )
 }
 
 test "a paper that's brought up to its hearing day is reported" with scenarios {
   rows = ["CV-4,Hearing,,,,,2027-01-14,,,", "CV-4,Exhibits,before-hearing,,1,hand,,,Hearing,"]
-  with_run(catch_up(), rows, "2 deadlines checked, 1 changed, 2 conflicts", () => {
+  with_run(catch_up(), rows, "2 deadlines checked, 1 changed, 2 conflicts", edits: 0, () => {
     expect result_rows("conflicts.csv")[1..] == [
       "CV-4,Exhibits,3,2027-01-14,crosses fixed date",
       "CV-4,Exhibits,3,2027-01-14,reaches starting day",
@@ -541,10 +575,17 @@ test "a date that didn't move stays in the past, even if that makes a reply earl
     "CV-5,Reply,after-service,2027-01-07,7,hand,,Opposition,,",
     "CV-6,Answer,after-service,2026-12-15,21,hand,,,,",
   ]
-  with_run(catch_up("2027-01-15"), rows, "3 deadlines checked, 1 changed, 1 conflict", () => {
-    expect result_rows("changes.csv")[1..] == ["CV-5,Opposition,2,2027-01-12,2027-01-15,Order 27-1"]
-    expect result_rows("conflicts.csv")[1..] == ["CV-5,Reply,3,2027-01-14,reply before filing"]
-  })
+  with_run(
+    catch_up("2027-01-15"),
+    rows,
+    "3 deadlines checked, 1 changed, 1 conflict",
+    edits: 0,
+    () => {
+      expect result_rows("changes.csv")[1..]
+        == ["CV-5,Opposition,2,2027-01-12,2027-01-15,Order 27-1"]
+      expect result_rows("conflicts.csv")[1..] == ["CV-5,Reply,3,2027-01-14,reply before filing"]
+    },
+  )
 }
 
 test "--catch-up needs a citation" with scenarios {
@@ -560,11 +601,31 @@ test "--catch-up needs a citation" with scenarios {
 // the changes.
 fn after_another_closure(day: Str, today: Str) -> List<Text> {
   cases = scenarios.read_file("court/cases.csv") else panic("there's no docket")
-  write_file("court/cases.csv", with_edits(cases, scenarios.read_file("results/edits.csv") else ""))
+  write_file("court/cases.csv", with_edits(cases, result_file("edits.csv")))
   write_file("court/closures.csv", "{marked_earlier(closures_csv)}{day},{day},Ice storm,new\n")
   expect run_command("court --today {today} --out next").exit_code == 0
   changes = scenarios.read_file("next/changes.csv") else panic("it wasn't saved")
   csv.rows(changes, ',')[1..].map(row => row[..row.size - 1].join(","))
+}
+
+test "edits.csv lists each reset_from, in the order and with the marks of changes.csv"
+    with scenarios {
+  rows = [
+    "007,=A1,,,,,2027-01-27,,,2027-01-26",
+    "CV-1,Hearing,,,,,2027-01-27,,,2027-01-27",
+    "CV-1,Trial,,,,,2027-02-03,,,",
+    "007,Trial,,,,,2027-02-03,,,2027-02-02",
+  ]
+  with_rows(rows, "4 deadlines checked, 0 changed, 0 conflicts", edits: 3, () => {
+    expect edit_rows()
+      == ["'007,'=A1,2,reset_from,", "'007,Trial,5,reset_from,", "CV-1,Hearing,3,reset_from,"]
+  })
+}
+
+test "it's there even if there's nothing to edit" with scenarios {
+  with_rows([], "0 deadlines checked, 0 changed, 0 conflicts", edits: 0, () => {
+    expect result_file("edits.csv") == "\u{feff}case,filing,line,column,value\r\n"
+  })
 }
 
 test "an old reset doesn't hide the next closure's change" with scenarios {
@@ -572,7 +633,7 @@ test "an old reset doesn't hide the next closure's change" with scenarios {
     "CV-1,Hearing,,,,,2027-01-27,,,2027-01-26",
     "CV-1,Exhibits,before-hearing,,5,hand,,,Hearing,",
   ]
-  with_rows(rows, "2 deadlines checked, 1 changed, 0 conflicts", () => {
+  with_rows(rows, "2 deadlines checked, 1 changed, 0 conflicts", edits: 1, () => {
     expect result_rows("changes.csv")[1..] == ["CV-1,Exhibits,3,2027-01-19,2027-01-20,Rule 7(a)"]
     expect after_another_closure("2027-01-22", today: "2027-01-15")
       == ["CV-1,Exhibits,3,2027-01-20,2027-01-19,Rule 7(a)"]
@@ -756,9 +817,10 @@ test "two runs at once don't mix their results" with scenarios {
 }
 
 fn expect_results(outcome: CommandResult, expected: plain.Results) {
-  expect outcome == CommandResult { stdout: expected.summary }
+  expect outcome == CommandResult { stdout: expected.summary, stderr: expected.reminder }
   expect result_file("changes.csv") == expected.changes
   expect result_file("conflicts.csv") == expected.conflicts
+  expect result_file("edits.csv") == expected.edits
   expect result_file("notices.txt") == expected.notices
 }
 
@@ -815,7 +877,7 @@ fn expect_dates_to_carry_over(files: CourtFiles, cases: Str, options: RunOptions
     }
 
     expect outcome.exit_code == 0
-    edited = with_edits(cases, scenarios.read_file("results/edits.csv") else "")
+    edited = with_edits(cases, result_file("edits.csv"))
     var next = CourtFiles { ..files, closures: marked_earlier(files.closures) }
     expect all_dates(next, edited, options)
       == told.map(dates => Dates { was: dates.now, now: dates.now })
@@ -854,7 +916,8 @@ test "empty rows and other columns change only the lines" (_run: u8) with scenar
     write_file("court/holidays.csv", with_clutter(holidays_csv))
     write_file("court/closures.csv", with_clutter(closures_csv))
     write_file("court/cases.csv", cases)
-    expect run_command(command) == CommandResult { stdout: expected.summary }
+    expect run_command(command)
+      == CommandResult { stdout: expected.summary, stderr: expected.reminder }
     expect result_file("notices.txt") == expected.notices
     for row in csv.rows(result_file("changes.csv"), ',')[1..] {
       line = cases.lines()[(row[2].to_int() else panic("a line is a number")) - 1]

@@ -12,7 +12,15 @@ import ./model
 import ./plain_court { CourtFiles, PlainCourt, RunOptions }
 import ./sweep { Period }
 
-pub data Results { summary: Text, changes: Text, conflicts: Text, notices: Text }
+// The `summary` goes to standard output, and the `reminder` to standard error.
+pub data Results {
+  summary: Text,
+  reminder: Text,
+  changes: Text,
+  conflicts: Text,
+  edits: Text,
+  notices: Text,
+}
 
 data Row {
   case: Name,
@@ -378,12 +386,17 @@ const change_formats: List<csv.ColumnFormat> = [
   :words,
 ]
 
-const conflict_formats: List<csv.ColumnFormat> = [:words, :words]
+const name_formats: List<csv.ColumnFormat> = [:words, :words]
 
 fn sheet_row(formats: List<csv.ColumnFormat>, cells: [Text]) -> Text {
   var sheet = csv.Writer.for_people(',', formats)
   for cell in cells { sheet.write_cell(cell) }
   sheet.take_text()
+}
+
+// Returns the column and the value that a row needs before another closure, if any.
+fn edit_for(deadline: Deadline) -> (Text, Text)? {
+  if deadline.reset_from is not none { ("reset_from", "") } else { none }
 }
 
 // `text` is the whole of cases.csv.
@@ -393,8 +406,21 @@ pub fn results(files: CourtFiles, text: Str, options: RunOptions = RunOptions {}
 
   var changes = "\u{feff}case,filing,line,old_date,new_date,moved_by,explanation\r\n"
   var conflicts = "\u{feff}case,filing,line,date,conflict,explanation\r\n"
-  var notices = "", deadline_count = 0, change_count = 0, conflict_count = 0
+  var edits = "\u{feff}case,filing,line,column,value\r\n"
+  var notices = "", deadline_count = 0, change_count = 0, conflict_count = 0, edit_count = 0
   for number, deadlines in cases {
+    for deadline in deadlines {
+      (column, value) = edit_for(deadline) else continue
+      edits.add(sheet_row(name_formats, [
+        number,
+        deadline.filing,
+        "{deadline.line}",
+        column,
+        value,
+      ]))
+      edit_count += 1
+    }
+
     moved = deadlines.filter(deadline => deadline.fixed is none and deadline.was != deadline.now)
     found = conflicts_in(court, deadlines)
     deadline_count += deadlines.size
@@ -440,7 +466,7 @@ pub fn results(files: CourtFiles, text: Str, options: RunOptions = RunOptions {}
       Conflict { deadline, label, explanation } = conflict
       (line, date) = ("{deadline.line}", "{deadline.now}")
       notices.add("  {explanation}\n")
-      conflicts.add(sheet_row(conflict_formats, [
+      conflicts.add(sheet_row(name_formats, [
         number,
         deadline.filing,
         line,
@@ -455,5 +481,10 @@ pub fn results(files: CourtFiles, text: Str, options: RunOptions = RunOptions {}
 
   summary = "{deadline_count.with_noun("deadline", "deadlines")} checked, "
     + "{change_count.with_commas()} changed, {conflict_count.with_noun("conflict", "conflicts")}\n"
-  Results { summary, changes, conflicts, notices }
+  Results { summary, reminder: reminder_of(edit_count), changes, conflicts, edits, notices }
+}
+
+pub fn reminder_of(edits: Int) -> Text {
+  if edits == 0 { return "" }
+  "deadlines: edits.csv has {edits.with_noun("edit", "edits")} to make before another closure\n"
 }

@@ -1,4 +1,4 @@
-// Saves the three files of results. Only one core can write, so the others work ahead of it.
+// Saves the four files of results. Only one core can write, so the others work ahead of it.
 import cores
 import file_trees
 import system
@@ -14,6 +14,7 @@ table ResultFile | file_name: Str  | header: Str {
   notices        | "notices.txt"   | ""
   changes        | "changes.csv"   | sheets.changes_header
   conflicts      | "conflicts.csv" | sheets.conflicts_header
+  edits          | "edits.csv"     | sheets.edits_header
 }
 
 // The docket has a mistake, or the program was told to stop.
@@ -85,6 +86,9 @@ fn filled(take piece: Piece, wording: Wording) -> Piece {
     }
     :conflicts => if piece.findings is some(findings) {
       sheets.add_conflict_rows(edit piece.bytes, wording, findings.conflicts())
+    }
+    :edits => if piece.findings is some(findings) {
+      sheets.add_edit_rows(edit piece.bytes, wording, findings.edits())
     }
   }
 

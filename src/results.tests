@@ -8,7 +8,7 @@ fn save_by_case(cases: Str) {
   court = harbor_court()
   docket = read_docket(cases, court.rulebook, Portions { chunk_bytes: 100, batch_cases: 1 })
   totals = save_results("results", Wording(court, docket, january(14)))
-  Console.print("{totals.changes} {totals.conflicts}")
+  Console.print("{totals.changes} {totals.conflicts} {totals.edits}")
 }
 
 fn exit_code_of(cases: Str) -> u8 {
@@ -26,11 +26,12 @@ test "pieces are written in order, whichever core fills them" with scenarios {
   expected = plain.results(harbor_files(), cases_csv)
   scenarios.run(save_example, autostart: false, () => {
     outcome = simulate(() => run_command(""))
-    if outcome.exit_code == 0 { expect outcome.stdout == "8 7\n" }
+    if outcome.exit_code == 0 { expect outcome.stdout == "8 7 1\n" }
     if outcome.exit_code == 0 or scenarios.read_file("results/notices.txt") is not none {
       expect scenarios.read_file("results/notices.txt") == expected.notices
       expect scenarios.read_file("results/changes.csv") == expected.changes
       expect scenarios.read_file("results/conflicts.csv") == expected.conflicts
+      expect scenarios.read_file("results/edits.csv") == expected.edits
     }
   })
 }

@@ -1,11 +1,12 @@
 // The lists that clerks open in a spreadsheet.
 import ./cells { NameCells }
-import ./findings { ListedChange, ListedConflict }
+import ./findings { ListedChange, ListedConflict, ListedEdit }
 import ./wording { Wording }
 
 // Excel needs the byte-order mark to read UTF-8.
 pub const changes_header = "\u{feff}case,filing,line,old_date,new_date,moved_by,explanation\r\n"
 pub const conflicts_header = "\u{feff}case,filing,line,date,conflict,explanation\r\n"
+pub const edits_header = "\u{feff}case,filing,line,column,value\r\n"
 
 pub fn add_change_rows(edit out: List<u8>, wording: Wording, changes: [ListedChange]) {
   numbers = NameCells(changes.map(change => wording.docket.cases.name(change.case)))
@@ -34,6 +35,19 @@ pub fn add_conflict_rows(edit out: List<u8>, wording: Wording, conflicts: [Liste
     row.add_safe(edit out, (edit cell) => wording.add_date(edit cell, conflict.dates.now))
     row.add_safe(edit out, (edit cell) => cell.extend(conflict.kind.label))
     row.add(edit out, (edit cell) => wording.add_conflict(edit cell, conflict))
+    out.extend("\r\n")
+  }
+}
+
+pub fn add_edit_rows(edit out: List<u8>, wording: Wording, edits: [ListedEdit]) {
+  numbers = NameCells(edits.map(each => wording.docket.cases.name(each.case)))
+  filings = NameCells(edits.map(each => wording.docket.filings.name(each.filing)))
+  for at, each in edits {
+    var row = numbers.begin_row(edit out, at)
+    row.add_name(edit out, filings, at)
+    row.add_safe(edit out, (edit cell) => cell.extend_number(each.line, 10))
+    row.add_safe(edit out, (edit cell) => cell.extend("reset_from"))
+    row.add_safe(edit out, (edit _cell) => {})
     out.extend("\r\n")
   }
 }

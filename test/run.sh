@@ -24,12 +24,19 @@ expect_exit 0 "$PROGRAM" "$example" --today 2027-01-14 --out results
 expect_text results/changes.csv 'CV-101,Answer,2,2027-01-12,2027-01-14,Rule 6(c)'
 expect_text results/conflicts.csv 'CV-104,Reply,6,2027-01-15,reply before filing'
 expect_text results/notices.txt 'Witness list is now due on 2027-01-08.'
+expect_text results/edits.csv 'CV-109,Hearing,14,reset_from,'
+expect_text err 'deadlines: edits.csv has 1 edit to make before another closure'
 
 # The results were saved, even if the summary can't be printed.
 if [ -c /dev/full ]; then
   expect_exit 0 sh -c '"$@" > /dev/full' sh "$PROGRAM" "$example" --today 2027-01-14 --out unseen
   expect_text err 'the results were saved'
+  expect_text err 'edits.csv has 1 edit'
   cmp results/notices.txt unseen/notices.txt
+
+  # The same goes for the reminder about the edits.
+  expect_exit 0 sh -c '"$@" 2> /dev/full' sh "$PROGRAM" "$example" --today 2027-01-14 --out unheard
+  cmp results/edits.csv unheard/edits.csv
 fi
 
 # A pipe in place of the docket is refused, and isn't waited for.
