@@ -640,6 +640,20 @@ test "an old reset doesn't hide the next closure's change" with scenarios {
   })
 }
 
+test "a catch-up isn't forgotten at the next closure" with scenarios {
+  objections = "CV-1,Objections,after-service,,7,hand,,,Witness list,"
+  with_example(() => {
+    write_file("court/cases.csv", full_cases_with([witness_list, objections]))
+    expect run_command(catch_up()).exit_code == 0
+    expect result_rows("changes.csv")[1..] == [
+      "CV-1,Witness list,2,2027-01-12,2027-01-14,Order 27-1",
+      "CV-1,Objections,3,2027-01-19,2027-01-21,Rule 6(a)",
+    ]
+    expect after_another_closure("2027-01-21", today: "2027-01-15")
+      == ["CV-1,Objections,3,2027-01-21,2027-01-22,Rule 6(c)"]
+  })
+}
+
 test "a name can't run as a formula" with scenarios {
   with_example(() => {
     write_file("court/cases.csv", cases_with(["007,=A1,after-service,2027-01-05,7,hand,,"]))
