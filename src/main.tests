@@ -912,6 +912,10 @@ test "after the edits, the next run's old dates are this run's new ones" (cases:
   expect_dates_to_carry_over(any_court(), any_docket(cases % 8), RunOptions {})
 }
 
+test "and so they are after a run with --catch-up, on any day" (cases: u8) with scenarios {
+  expect_dates_to_carry_over(any_court(), any_docket(cases % 8), any_catch_up())
+}
+
 // The plain version shares the program's reader, so here it's given the sheets as they were.
 test "spaces around cells change nothing" (_run: u8) with scenarios {
   expected = plain.results(harbor_files(), cases_csv)
