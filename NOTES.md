@@ -32,6 +32,7 @@
 - A reply that's due on the same day as its filing isn't a conflict.
 - Without `--catch-up`, a count that runs backward keeps its new date, even if that has already passed.
 - With it, being brought up is the last step of a count, for rules 1 and 10 too. A count that leaves the calendar before that step is still refused.
+- Once a date that was brought up is put in `fixed`, it's a judge's date like any other. A later closure doesn't move it, and its conflicts say that a judge fixed it.
 - The `--catch-up` citation is trimmed as a cell is, and is checked before any file is read.
 - A deadline gets a conflict for each judge's date that it crosses, however many its case has, in the order of their new dates.
 - An early reply "was also so before the closure" if it was early by the two old dates, which are before any reset too.

@@ -57,9 +57,10 @@ pub data ListedConflict {
   cause: Stage = :period,
 }
 
-// A row of cases.csv that has to be edited, or the next run would have the wrong old dates. Its
-// `reset_from` is to be emptied.
-pub data ListedEdit { case: Id, filing: Id, line: Size }
+// What a row of cases.csv needs, or the next run would have the wrong old dates.
+pub type Edit = empty_reset_from | set_fixed(day: i32)
+
+pub data ListedEdit { case: Id, filing: Id, line: Size, needed: Edit }
 
 // `reset_cases` are those that have a row with a `reset_from`.
 pub type Findings {
@@ -82,7 +83,7 @@ pub type PackedFindings {
   pub readonly source: ProofOnly<Findings>,
   change_table: Packed<19>,
   conflict_table: Packed<11>,
-  edit_table: Packed<3>,
+  edit_table: Packed<5>,
 }
   claim @change_table.size == @source.changes.size
   claim @conflict_table.size == @source.conflicts.size
@@ -222,13 +223,18 @@ inline fn conflict_from_row(row: [Int; 11]) -> ListedConflict {
   }
 }
 
-inline fn edit_to_row(listing: ListedEdit) -> [Int; 3] {
-  [listing.case, listing.filing, listing.line]
+inline fn edit_to_row(listing: ListedEdit) -> [Int; 5] {
+  ListedEdit { case, filing, line, needed } = listing
+  match needed {
+    :empty_reset_from => [case, filing, line, 0, 0]
+    :set_fixed(day) => [case, filing, line, 1, day]
+  }
 }
 
-inline fn edit_from_row(row: [Int; 3]) -> ListedEdit {
-  [case, filing, line] = row
-  ListedEdit { case, filing, line }
+inline fn edit_from_row(row: [Int; 5]) -> ListedEdit {
+  [case, filing, line, sets_fixed, day] = row
+  needed: Edit = if sets_fixed == 1 { :set_fixed(i32(day)) } else { :empty_reset_from }
+  ListedEdit { case, filing, line, needed }
 }
 
 // Fails if the batch has a mistake. `mistakes_in` lists the ones to report.
@@ -357,18 +363,28 @@ pub fn findings_of(court: Court, docket: Docket, batch_number: Size, today: Day)
   proof lost_periods_are_told(court, docket, batch_number, today, changes, conflicts)
   proof resets_are_told(court, docket, batch_number, today, conflicts)
   proof resets_are_rows(docket, batch_number, batch)
-  edits = edits_in(deadlines)
+  edits = edits_in(deadlines, recounts)
   Findings { changes, conflicts, edits, reset_cases: cases_with_resets(deadlines) }
 }
 
-fn edits_in(deadlines: [Deadline]) -> List<ListedEdit> {
+fn edits_in(deadlines: [Deadline], recounts: [Recount]) -> List<ListedEdit> {
   var edits = List<ListedEdit>()
   for deadline in deadlines {
+    needed = edit_for(deadline, recounts) else continue
     Deadline { case, filing, line, .. } = deadline
-    if deadline.reset_from is not none { edits.push(ListedEdit { case, filing, line }) }
+    edits.push(ListedEdit { case, filing, line, needed })
   }
 
   edits
+}
+
+// A date that's brought back to its old one isn't a change, but the next run needs it all the same.
+inline fn edit_for(deadline: Deadline, recounts: [Recount]) -> Edit? {
+  if deadline.basis is :counted(count) and recounts[count].is_brought_up() {
+    return :set_fixed(recounts[count].due)
+  }
+
+  if deadline.reset_from is not none { :empty_reset_from } else { none }
 }
 
 fn cases_with_resets(deadlines: [Deadline]) -> Set<Id> {

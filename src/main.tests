@@ -479,7 +479,7 @@ test "--catch-up brings a date that moved into the past up to today" with scenar
     "Order 27-1: 2027-01-08 has already passed, so that is brought up to 2027-01-14.",
   ]
   summary = "1 deadline checked, 1 changed, 0 conflicts"
-  with_run(catch_up(citation: citation), [witness_list], summary, edits: 0, () => {
+  with_run(catch_up(citation: citation), [witness_list], summary, edits: 1, () => {
     expect result_file("changes.csv").lines()[1]
       == "CV-1,Witness list,2,2027-01-12,2027-01-14,Order 27-1,\"{sentences.join(" ")}\""
     expect result_file("notices.txt").contains(
@@ -490,41 +490,30 @@ test "--catch-up brings a date that moved into the past up to today" with scenar
 }
 
 test "without it, the date stays in the past and is a conflict" with scenarios {
-  with_rows(
-    [witness_list, exhibits],
-    "2 deadlines checked, 2 changed, 2 conflicts",
-    edits: 0,
-    () => {
-      expect result_rows("conflicts.csv")[1..] == [
-        "CV-1,Witness list,2,2027-01-08,moved into past",
-        "CV-9,Exhibits,3,2027-01-07,moved into past",
-      ]
-    },
-  )
+  summary = "2 deadlines checked, 2 changed, 2 conflicts"
+  with_rows([witness_list, exhibits], summary, edits: 0, () => {
+    expect result_rows("conflicts.csv")[1..] == [
+      "CV-1,Witness list,2,2027-01-08,moved into past",
+      "CV-9,Exhibits,3,2027-01-07,moved into past",
+    ]
+  })
 }
 
-test "a date that's brought back to its old one hasn't changed" with scenarios {
-  with_run(
-    catch_up("2027-01-11"),
-    [exhibits],
-    "1 deadline checked, 0 changed, 0 conflicts",
-    edits: 0,
-    () => { expect result_file("notices.txt") == "" },
-  )
+test "a date that's brought back to its old one hasn't changed, but needs its edit" with scenarios {
+  summary = "1 deadline checked, 0 changed, 0 conflicts"
+  with_run(catch_up("2027-01-11"), [exhibits], summary, edits: 1, () => {
+    expect result_file("notices.txt") == ""
+    expect edit_rows() == ["CV-9,Exhibits,2,fixed,2027-01-11"]
+  })
 }
 
 test "nobody is told to file today if the court is closed" with scenarios {
   (today, due) = each(("2027-01-13", "2027-01-14"), ("2027-01-16", "2027-01-19"))
-  with_run(
-    catch_up(today),
-    [witness_list],
-    "1 deadline checked, 1 changed, 0 conflicts",
-    edits: 0,
-    () => {
-      expect result_rows("changes.csv")[1..] == ["CV-1,Witness list,2,2027-01-12,{due},Order 27-1"]
-      expect result_file("notices.txt").contains("so that is brought up to {due}.\n")
-    },
-  )
+  summary = "1 deadline checked, 1 changed, 0 conflicts"
+  with_run(catch_up(today), [witness_list], summary, edits: 1, () => {
+    expect result_rows("changes.csv")[1..] == ["CV-1,Witness list,2,2027-01-12,{due},Order 27-1"]
+    expect result_file("notices.txt").contains("so that is brought up to {due}.\n")
+  })
 }
 
 test "a deadline is counted from the date that its source was brought up to" with scenarios {
@@ -533,7 +522,7 @@ test "a deadline is counted from the date that its source was brought up to" wit
     "CV-2,Witness list,before-hearing,,5,hand,,,Hearing,",
     "CV-2,Hearing,,,,,2027-01-20,,,",
   ]
-  with_run(catch_up(), rows, "3 deadlines checked, 2 changed, 1 conflict", edits: 0, () => {
+  with_run(catch_up(), rows, "3 deadlines checked, 2 changed, 1 conflict", edits: 1, () => {
     expect result_rows("changes.csv")[1..] == [
       "CV-2,Objection,2,2027-01-19,2027-01-21,Rule 6(a)",
       "CV-2,Witness list,3,2027-01-12,2027-01-14,Order 27-1",
@@ -544,24 +533,19 @@ test "a deadline is counted from the date that its source was brought up to" wit
 
 test "and may be brought up in its turn" with scenarios {
   rows = ["CV-1,Summary,before-hearing,,2,hand,,,Witness list,", witness_list]
-  with_run(
-    catch_up("2027-01-19"),
-    rows,
-    "2 deadlines checked, 2 changed, 1 conflict",
-    edits: 0,
-    () => {
-      expect csv.rows(result_file("changes.csv"), ',')[1][6]
-        == "It's counted from Witness list, which moved from 2027-01-12 to 2027-01-19. "
-          + "Rule 7(a): 2 days before 2027-01-19, counting only open days, is 2027-01-14. "
-          + "Order 27-1: 2027-01-14 has already passed, so that is brought up to 2027-01-19."
-      expect result_rows("conflicts.csv")[1..] == ["CV-1,Summary,2,2027-01-19,reaches starting day"]
-    },
-  )
+  summary = "2 deadlines checked, 2 changed, 1 conflict"
+  with_run(catch_up("2027-01-19"), rows, summary, edits: 2, () => {
+    expect csv.rows(result_file("changes.csv"), ',')[1][6]
+      == "It's counted from Witness list, which moved from 2027-01-12 to 2027-01-19. "
+        + "Rule 7(a): 2 days before 2027-01-19, counting only open days, is 2027-01-14. "
+        + "Order 27-1: 2027-01-14 has already passed, so that is brought up to 2027-01-19."
+    expect result_rows("conflicts.csv")[1..] == ["CV-1,Summary,2,2027-01-19,reaches starting day"]
+  })
 }
 
 test "a paper that's brought up to its hearing day is reported" with scenarios {
   rows = ["CV-4,Hearing,,,,,2027-01-14,,,", "CV-4,Exhibits,before-hearing,,1,hand,,,Hearing,"]
-  with_run(catch_up(), rows, "2 deadlines checked, 1 changed, 2 conflicts", edits: 0, () => {
+  with_run(catch_up(), rows, "2 deadlines checked, 1 changed, 2 conflicts", edits: 1, () => {
     expect result_rows("conflicts.csv")[1..] == [
       "CV-4,Exhibits,3,2027-01-14,crosses fixed date",
       "CV-4,Exhibits,3,2027-01-14,reaches starting day",
@@ -575,17 +559,11 @@ test "a date that didn't move stays in the past, even if that makes a reply earl
     "CV-5,Reply,after-service,2027-01-07,7,hand,,Opposition,,",
     "CV-6,Answer,after-service,2026-12-15,21,hand,,,,",
   ]
-  with_run(
-    catch_up("2027-01-15"),
-    rows,
-    "3 deadlines checked, 1 changed, 1 conflict",
-    edits: 0,
-    () => {
-      expect result_rows("changes.csv")[1..]
-        == ["CV-5,Opposition,2,2027-01-12,2027-01-15,Order 27-1"]
-      expect result_rows("conflicts.csv")[1..] == ["CV-5,Reply,3,2027-01-14,reply before filing"]
-    },
-  )
+  summary = "3 deadlines checked, 1 changed, 1 conflict"
+  with_run(catch_up("2027-01-15"), rows, summary, edits: 1, () => {
+    expect result_rows("changes.csv")[1..] == ["CV-5,Opposition,2,2027-01-12,2027-01-15,Order 27-1"]
+    expect result_rows("conflicts.csv")[1..] == ["CV-5,Reply,3,2027-01-14,reply before filing"]
+  })
 }
 
 test "--catch-up needs a citation" with scenarios {
@@ -622,6 +600,22 @@ test "edits.csv lists each reset_from, in the order and with the marks of change
   })
 }
 
+test "it lists the dates that were brought up among them" with scenarios {
+  rows = [
+    "CV-2,Witness list,before-hearing,2027-01-20,5,hand,,,,",
+    "CV-3,Hearing,,,,,2027-01-27,,,2027-01-27",
+    "CV-2,Objections,after-service,,7,hand,,,Witness list,",
+    "CV-3,Exhibits,before-hearing,2027-01-20,5,hand,,,,",
+  ]
+  with_run(catch_up(), rows, "4 deadlines checked, 3 changed, 0 conflicts", edits: 3, () => {
+    expect edit_rows() == [
+      "CV-2,Witness list,2,fixed,2027-01-14",
+      "CV-3,Hearing,3,reset_from,",
+      "CV-3,Exhibits,5,fixed,2027-01-14",
+    ]
+  })
+}
+
 test "it's there even if there's nothing to edit" with scenarios {
   with_rows([], "0 deadlines checked, 0 changed, 0 conflicts", edits: 0, () => {
     expect result_file("edits.csv") == "\u{feff}case,filing,line,column,value\r\n"
@@ -651,6 +645,21 @@ test "a catch-up isn't forgotten at the next closure" with scenarios {
     ]
     expect after_another_closure("2027-01-21", today: "2027-01-15")
       == ["CV-1,Objections,3,2027-01-21,2027-01-22,Rule 6(c)"]
+  })
+}
+
+test "once both kinds of edit are made, there's nothing left to edit" with scenarios {
+  rows = [
+    "CV-1,Hearing,,,,,2027-01-27,,,",
+    "CV-1,Exhibits,before-hearing,,5,hand,,,Hearing,",
+    "CV-2,Witness list,before-hearing,2027-01-20,5,hand,2027-01-14,,,",
+    "CV-2,Objections,after-service,,7,hand,,,Witness list,",
+  ]
+  with_example(() => {
+    write_file("court/cases.csv", full_cases_with(rows))
+    write_file("court/closures.csv", "{marked_earlier(closures_csv)}2027-01-21,2027-01-21,Ice,new")
+    expect run_command(command.replace("01-14", "01-15"))
+      == CommandResult { stdout: "4 deadlines checked, 2 changed, 0 conflicts\n" }
   })
 }
 

@@ -396,7 +396,8 @@ fn sheet_row(formats: List<csv.ColumnFormat>, cells: [Text]) -> Text {
 
 // Returns the column and the value that a row needs before another closure, if any.
 fn edit_for(deadline: Deadline) -> (Text, Text)? {
-  if deadline.reset_from is not none { ("reset_from", "") } else { none }
+  if deadline.reset_from is not none { return ("reset_from", "") }
+  if deadline.count?.caught_up is not none { ("fixed", "{deadline.now}") } else { none }
 }
 
 // `text` is the whole of cases.csv.

@@ -46,8 +46,17 @@ pub fn add_edit_rows(edit out: List<u8>, wording: Wording, edits: [ListedEdit]) 
     var row = numbers.begin_row(edit out, at)
     row.add_name(edit out, filings, at)
     row.add_safe(edit out, (edit cell) => cell.extend_number(each.line, 10))
-    row.add_safe(edit out, (edit cell) => cell.extend("reset_from"))
-    row.add_safe(edit out, (edit _cell) => {})
+    match each.needed {
+      :empty_reset_from => {
+        row.add_safe(edit out, (edit cell) => cell.extend("reset_from"))
+        row.add_safe(edit out, (edit _cell) => {})
+      }
+      :set_fixed(day) => {
+        row.add_safe(edit out, (edit cell) => cell.extend("fixed"))
+        row.add_safe(edit out, (edit cell) => wording.add_date(edit cell, day))
+      }
+    }
+
     out.extend("\r\n")
   }
 }
