@@ -566,6 +566,19 @@ test "a date that didn't move stays in the past, even if that makes a reply earl
   })
 }
 
+test "a deadline that had passed before the storm isn't revived, and is reported" with scenarios {
+  rows = ["CV-2,Experts,before-hearing,2027-02-26,60,hand,,,,", exhibits, witness_list]
+  with_run(catch_up(), rows, "3 deadlines checked, 3 changed, 2 conflicts", edits: 1, () => {
+    expect result_rows("changes.csv")[1..] == [
+      "CV-2,Experts,2,2026-11-27,2026-11-24,Rule 7(a)",
+      "CV-9,Exhibits,3,2027-01-11,2027-01-07,Rule 7(a)",
+      "CV-1,Witness list,4,2027-01-12,2027-01-14,Order 27-1",
+    ]
+    expect result_rows("conflicts.csv")[1..]
+      == ["CV-2,Experts,2,2026-11-24,moved into past", "CV-9,Exhibits,3,2027-01-07,moved into past"]
+  })
+}
+
 test "--catch-up needs a citation" with scenarios {
   citation = each("", " \u{a0}\u{200b}", "Order\n27-1", "Order\u{c}27-1", "\u{1b}Order 27-1")
   with_example(() => {
