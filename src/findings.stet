@@ -17,7 +17,7 @@ import ./promises {
   is_mistaken, is_open, is_recount_of, is_upset_by, reports, start_of, stays_on_calendar,
 }
 import ./revision {
-  Change, Dates, Recount, are_recounts, changes_in, check_calendar, dates_in, dates_of,
+  Change, Dates, Recount, are_recounts, changes_in, check_calendar, dates_in, dates_of, had_passed,
   is_link_counted, revise,
 }
 import ./rows { Place }
@@ -301,6 +301,14 @@ pub fn findings_of(court: Court, docket: Docket, batch_number: Size, today: Day)
 
   claim if succeeds and court.catch_up?.today == today {
     every conflict in result.conflicts { conflict.kind is not :moved_into_past }
+  }
+
+  // An order never gives more time to a party whose deadline had already passed.
+  claim if succeeds and court.catch_up is some(order) {
+    every change in result.changes {
+      Recount { was, now, due, .. } = change.recount
+      if had_passed(court, order.today, was.due) { due == now.due }
+    }
   }
 
   // Only an order brings a date up, only once it has passed, and never beyond an open day.

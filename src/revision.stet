@@ -13,6 +13,11 @@ import ./sweep { rolled_singly }
 // that the new count results in: where `now` ends, unless that was brought up.
 pub data Recount { count: Count, old_start: Day, was: Trace, now: Trace, due: i32 }
 
+// Whether a deadline's old date had gone by before today, and before any of the new closures began.
+pub spec fn had_passed(court: Court, today: Day, was: Int) -> Bool {
+  was < today and every closure in court.new_closures { was < closure.days.first }
+}
+
 // The last step of a calculated deadline's new count. If there's an order to catch up, a date that
 // moved to before today goes to the first open day that's found by going on from today.
 pub spec fn brought_up(court: Court, was: Int, now: Int) -> Int {
