@@ -17,7 +17,7 @@
 10. A deadline that's counted from another has the date that I'd find by counting one day at a time along its whole chain, whatever the order of the rows.
 11. If a reset changes a deadline's place against a judge's date, I'm always told.
 12. A docket that doesn't use `counted_from` or `reset_from` gives the same results as it would if there were no such columns.
-13. With `--catch-up`, no changed deadline has a new date before `--today`.
+13. With `--catch-up`, a changed deadline stays before `--today` just when it had already passed, and then I'm told. It had passed if its old date is before both `--today` and the first day of every new closure.
 14. Without `--catch-up`, the results are the same as they would be if there were no such option.
 15. Once I make the edits in edits.csv and mark the closures `earlier`, the next run's old dates are this run's new ones.
 
@@ -32,6 +32,7 @@
 - A reply that's due on the same day as its filing isn't a conflict.
 - Without `--catch-up`, a count that runs backward keeps its new date, even if that has already passed.
 - With it, being brought up is the last step of a count, for rules 1 and 10 too. A count that leaves the calendar before that step is still refused.
+- A deadline that had already passed still follows its count. If a reset, or a source that was brought up, takes it to `--today` or later, it's an ordinary change, and isn't `moved into past`.
 - Once a date that was brought up is put in `fixed`, it's a judge's date like any other. A later closure doesn't move it, and its conflicts say that a judge fixed it.
 - The `--catch-up` citation is trimmed as a cell is, and is checked before any file is read.
 - A deadline gets a conflict for each judge's date that it crosses, however many its case has, in the order of their new dates.

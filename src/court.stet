@@ -142,8 +142,13 @@ pub fn read_closures(text: Str, rulebook: Rulebook) -> Closures {
 
 // An order that a deadline which moved to before `today` may still be filed. It's then due on
 // `open_day`, the first day from `today` on when the court isn't closed. That may be off the
-// calendar.
-pub data CatchUp { citation: Text, today: Day, open_day: i32 }
+// calendar. It doesn't help a deadline whose old date is before `first_covered`.
+pub data CatchUp { citation: Text, today: Day, open_day: i32, first_covered: Day }
+
+// Whether a deadline's old date had gone by before today, and before any of the new closures began.
+pub spec fn had_passed(new_closures: [Closing], today: Day, was: Int) -> Bool {
+  was < today and every closure in new_closures { was < closure.days.first }
+}
 
 // A court, with its calendar as it was before the new closures and as it is now.
 pub type Court {
@@ -164,6 +169,12 @@ pub type Court {
   claim if @catch_up is some(order) {
     order.open_day == rolled_singly(@now.closed_days(all_kinds), :forward, order.today)
       and every day in order.today..order.open_day { is_closed(@now.schedule, all_kinds, day) }
+  }
+
+  claim if @catch_up is some(order) {
+    every day: Int {
+      (day < order.first_covered) == had_passed(@new_closures, order.today, day)
+    }
   }
 
 pub fn Court.new(
@@ -204,5 +215,7 @@ pub fn Court.order_catch_up(edit self, citation: Str, today: Day) {
 
   open_day = roll_days(@now.closed_days(all_kinds), :forward, [today; lanes])[0]
   proof roll_passes_no_open_day(@now.closed_days(all_kinds), today)
-  @catch_up = CatchUp { citation, today, open_day }
+  var first_covered = today
+  for closure in @new_closures { first_covered = min(first_covered, closure.days.first) }
+  @catch_up = CatchUp { citation, today, open_day, first_covered }
 }

@@ -7,7 +7,7 @@ import ./batch {
 import ./calendar { Day }
 import ./conflicts { Conflict, conflicts_in, is_real }
 import ./counting { Count, Stage, Trace }
-import ./court { Court }
+import ./court { Court, had_passed }
 import ./docket { Docket }
 import ./input { Mistakes }
 import ./names { Id, first_id }
@@ -17,7 +17,7 @@ import ./promises {
   is_mistaken, is_open, is_recount_of, is_upset_by, reports, start_of, stays_on_calendar,
 }
 import ./revision {
-  Change, Dates, Recount, are_recounts, changes_in, check_calendar, dates_in, dates_of, had_passed,
+  Change, Dates, Recount, are_recounts, changes_in, check_calendar, dates_in, dates_of,
   is_link_counted, revise,
 }
 import ./rows { Place }
@@ -294,20 +294,27 @@ pub fn findings_of(court: Court, docket: Docket, batch_number: Size, today: Day)
     }
   }
 
-  // With an order to catch up, nobody is told that a paper is now due on a day gone by.
+  // With an order to catch up, nobody is told that a paper is now due on a day gone by, unless its
+  // deadline had already passed.
   claim if succeeds and court.catch_up is some(order) {
-    every change in result.changes { change.recount.due >= order.today }
+    every change in result.changes {
+      change.recount.due >= order.today
+        or had_passed(court.new_closures, order.today, change.recount.was.due)
+    }
   }
 
   claim if succeeds and court.catch_up?.today == today {
-    every conflict in result.conflicts { conflict.kind is not :moved_into_past }
+    every conflict in result.conflicts {
+      conflict.kind is not :moved_into_past
+        or had_passed(court.new_closures, today, conflict.dates.was)
+    }
   }
 
   // An order never gives more time to a party whose deadline had already passed.
   claim if succeeds and court.catch_up is some(order) {
     every change in result.changes {
       Recount { was, now, due, .. } = change.recount
-      if had_passed(court, order.today, was.due) { due == now.due }
+      if had_passed(court.new_closures, order.today, was.due) { due == now.due }
     }
   }
 

@@ -532,14 +532,26 @@ test "a deadline is counted from the date that its source was brought up to" wit
 }
 
 test "and may be brought up in its turn" with scenarios {
+  rows = [
+    "CV-1,Summary,before-hearing,,2,hand,,,Brief,",
+    "CV-1,Brief,after-service,2026-12-29,14,mail,,,,",  // It moves from 15 to 19 January.
+  ]
+  summary = "2 deadlines checked, 2 changed, 1 conflict"
+  with_run(catch_up("2027-01-21"), rows, summary, edits: 2, () => {
+    expect csv.rows(result_file("changes.csv"), ',')[1][6]
+      == "It's counted from Brief, which moved from 2027-01-15 to 2027-01-21. "
+        + "Rule 7(a): 2 days before 2027-01-21, counting only open days, is 2027-01-19. "
+        + "Order 27-1: 2027-01-19 has already passed, so that is brought up to 2027-01-21."
+    expect result_rows("conflicts.csv")[1..] == ["CV-1,Summary,2,2027-01-21,reaches starting day"]
+  })
+}
+
+test "but not if it had already passed, though it still follows its source" with scenarios {
   rows = ["CV-1,Summary,before-hearing,,2,hand,,,Witness list,", witness_list]
   summary = "2 deadlines checked, 2 changed, 1 conflict"
-  with_run(catch_up("2027-01-19"), rows, summary, edits: 2, () => {
-    expect csv.rows(result_file("changes.csv"), ',')[1][6]
-      == "It's counted from Witness list, which moved from 2027-01-12 to 2027-01-19. "
-        + "Rule 7(a): 2 days before 2027-01-19, counting only open days, is 2027-01-14. "
-        + "Order 27-1: 2027-01-14 has already passed, so that is brought up to 2027-01-19."
-    expect result_rows("conflicts.csv")[1..] == ["CV-1,Summary,2,2027-01-19,reaches starting day"]
+  with_run(catch_up("2027-01-19"), rows, summary, edits: 1, () => {
+    expect result_rows("changes.csv")[1] == "CV-1,Summary,2,2027-01-08,2027-01-14,Rule 7(a)"
+    expect result_rows("conflicts.csv")[1..] == ["CV-1,Summary,2,2027-01-14,moved into past"]
   })
 }
 
@@ -576,6 +588,16 @@ test "a deadline that had passed before the storm isn't revived, and is reported
     ]
     expect result_rows("conflicts.csv")[1..]
       == ["CV-2,Experts,2,2026-11-24,moved into past", "CV-9,Exhibits,3,2027-01-07,moved into past"]
+  })
+}
+
+test "before the storm begins, a deadline has passed only if it was due before today"
+    with scenarios {
+  rows = [exhibits, "CV-2,Exhibits,before-hearing,2027-01-19,6,hand,,,,"]
+  summary = "2 deadlines checked, 1 changed, 1 conflict"
+  with_run(catch_up("2027-01-11"), rows, summary, edits: 1, () => {
+    expect result_rows("conflicts.csv")[1..] == ["CV-2,Exhibits,3,2027-01-06,moved into past"]
+    expect edit_rows() == ["CV-9,Exhibits,2,fixed,2027-01-11"]
   })
 }
 

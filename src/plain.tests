@@ -131,7 +131,8 @@ fn count_of(court: PlainCourt, case: [Entry], entry: Entry) -> Count? {
   var count = Count { method, period, was, now, caught_up: none }
   if court.options.catch_up is some(citation)
       and entry.row.fixed is none
-      and is_moved_into_past(court, was[last_stage], now[last_stage]) {
+      and is_moved_into_past(court, was[last_stage], now[last_stage])
+      and not has_lapsed(court, was[last_stage]) {
     to = try model.roll(court.now, :forward, court.options.today)
     count.caught_up = CaughtUp { citation, to }
   }
@@ -141,6 +142,11 @@ fn count_of(court: PlainCourt, case: [Entry], entry: Entry) -> Count? {
 
 fn is_moved_into_past(court: PlainCourt, was: Date, now: Date) -> Bool {
   now != was and now < court.options.today
+}
+
+fn has_lapsed(court: PlainCourt, was: Date) -> Bool {
+  was < court.options.today
+    and court.new_closures.all(closure => was.day_number() < closure.days.first)
 }
 
 fn check_names(cases: Map<Text, List<Entry>>) {

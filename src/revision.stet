@@ -4,7 +4,7 @@ import ./calendar { Day, Span, all_kinds, is_closed }
 import ./counting {
   Count, Stage, Stops, Trace, is_counted_singly, stops_singly, trace_all, trace_one,
 }
-import ./court { Court }
+import ./court { Court, had_passed }
 import ./input { Mistakes }
 import ./positions { positions_of }
 import ./sweep { rolled_singly }
@@ -13,15 +13,14 @@ import ./sweep { rolled_singly }
 // that the new count results in: where `now` ends, unless that was brought up.
 pub data Recount { count: Count, old_start: Day, was: Trace, now: Trace, due: i32 }
 
-// Whether a deadline's old date had gone by before today, and before any of the new closures began.
-pub spec fn had_passed(court: Court, today: Day, was: Int) -> Bool {
-  was < today and every closure in court.new_closures { was < closure.days.first }
-}
-
 // The last step of a calculated deadline's new count. If there's an order to catch up, a date that
-// moved to before today goes to the first open day that's found by going on from today.
+// moved to before today goes to the first open day that's found by going on from today, unless
+// it had already passed.
 pub spec fn brought_up(court: Court, was: Int, now: Int) -> Int {
-  if court.catch_up is some(order) and now != was and now < order.today {
+  if court.catch_up is some(order)
+      and now != was
+      and now < order.today
+      and not had_passed(court.new_closures, order.today, was) {
     rolled_singly(court.now.closed_days(all_kinds), :forward, order.today)
   } else {
     now
@@ -127,7 +126,11 @@ inline fn recount_of(
   now: Trace,
 ) -> Recount {
   var due = now.due
-  if court.catch_up is some(order) and not count.is_fixed and due != was.due and due < order.today {
+  if court.catch_up is some(order)
+      and not count.is_fixed
+      and due != was.due
+      and due < order.today
+      and was.due >= order.first_covered {
     due = order.open_day
   }
 

@@ -1,4 +1,9 @@
-import ./fixtures { Revision, closures_csv, day, harbor_court, january, revision_of }
+import ./calendar { date_of }
+import ./fixtures {
+  Revision, all_dates, closures_csv, day, full_cases_with, harbor_court, harbor_files, january,
+  revision_of,
+}
+import ./plain_court { RunOptions }
 
 test "only calculated dates that moved are changes" {
   Revision { deadlines, recounts } = revision_of([
@@ -60,6 +65,23 @@ test "a date that moved to before today is brought up to the first open day from
   (today, due) = each((7, 8), (8, 8), (9, 11), (11, 11), (12, 14), (13, 14), (14, 14), (16, 19))
   Revision { deadlines, recounts } = revision_of([witnesses], catching_up(january(today)))
   expect dates_of(deadlines[0], recounts) == Dates { was: january(12), now: january(due) }
+}
+
+test "a date had passed if it was before today and the earliest new closure, if there's any" {
+  (closures, today, due) = each(
+    ("", 21, 21),
+    ("", 22, 20),
+    ("2027-01-04,2027-01-04,Fire,earlier", 22, 20),
+    ("2027-02-01,2027-02-01,Fire,new", 22, 20),
+    ("2027-02-01,2027-02-01,Fire,new\n2027-01-04,2027-01-04,Flood,new", 22, 22),
+  )
+
+  // The reset moves the brief from 21 to 20 January.
+  rows = ["A,Hearing,,,,,2027-01-19,,,2027-01-20", "A,Brief,after-service,,1,hand,,,Hearing,"]
+  files = harbor_files("first,last,name,status\n{closures}")
+  options = RunOptions { today: date_of(january(today)), catch_up: "Order 27-1" }
+  expect all_dates(files, full_cases_with(rows), options)[1]
+    == Dates { was: january(21), now: january(due) }
 }
 
 test "a date that didn't move isn't brought up, and nor is the count of a judge's date" {

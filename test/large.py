@@ -115,7 +115,7 @@ def add_case(case, catch_up, rows, changes, conflicts):
             was, now = reset_from or fixed, fixed
             orders.append((was, now))
         else:
-            is_brought_up = catch_up and was != now and now < TODAY
+            is_brought_up = catch_up and was != now and now < TODAY and was >= min(TODAY, *NEW)
             if is_brought_up:
                 now = TODAY
             if was != now:
