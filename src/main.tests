@@ -610,6 +610,27 @@ test "--catch-up needs a citation" with scenarios {
   })
 }
 
+test "a reply that loses all of its time is reported, even if a judge fixed it" with scenarios {
+  rows = [
+    "CV-1,Opposition,after-service,2026-12-22,21,hand,,,,",
+    "CV-1,Reply,after-service,2026-12-24,21,hand,,Opposition,,",
+    "CV-2,Opposition,after-service,2026-12-22,21,hand,,,,",
+    "CV-2,Reply,after-service,2027-01-05,7,hand,,Opposition,,",  // These were on one day before.
+    "CV-3,Opposition,after-service,2026-12-22,21,hand,,,,",
+    "CV-3,Reply,,,,,2027-01-14,Opposition,,",
+  ]
+  with_rows(rows, "6 deadlines checked, 4 changed, 3 conflicts", edits: 0, () => {
+    expect result_rows("conflicts.csv")[1..] == [
+      "CV-1,Reply,3,2027-01-14,reply on same day",
+      "CV-3,Opposition,6,2027-01-14,crosses fixed date",
+      "CV-3,Reply,7,2027-01-14,reply on same day",
+    ]
+    sentence = "Reply is now due on the same day as the filing that it answers: Opposition, due on 2027-01-14."
+    expect conflict_sentences()[0] == sentence
+    expect result_file("notices.txt").contains("has been moved.\n  {sentence}\n")
+  })
+}
+
 // Does what the results say, and then runs on `today`, after a closure on that one `day`. Returns
 // the changes.
 fn after_another_closure(day: Str, today: Str) -> List<Text> {
