@@ -14,7 +14,8 @@ import ./names { Id, first_id }
 import ./packed { Packed, pack }
 import ./promises {
   Clash, counted_due, days_of_room, due_of, has_conflict_for, has_count, is_change_of, is_conflict,
-  is_mistaken, is_open, is_recount_of, is_upset_by, reports, start_of, stays_on_calendar,
+  is_mistaken, is_open, is_recount_of, is_squeezed_by, is_upset_by, reports, start_of,
+  stays_on_calendar, warns_of_same_day,
 }
 import ./revision {
   Change, Dates, Recount, are_recounts, changes_in, check_calendar, dates_in, dates_of,
@@ -347,6 +348,17 @@ pub fn findings_of(court: Court, docket: Docket, batch_number: Size, today: Day)
       every hearing: Place {
         if is_row_of(docket, batch_number, place) and is_upset_by(court, docket, place, hearing) {
           has_conflict_for(docket, place, result.conflicts)
+        }
+      }
+    }
+  }
+
+  // No move leaves a reply on its filing's day without a warning.
+  claim if succeeds {
+    every reply: Place {
+      every filing: Place {
+        if is_row_of(docket, batch_number, reply) and is_squeezed_by(court, docket, reply, filing) {
+          warns_of_same_day(docket, reply, result.conflicts)
         }
       }
     }

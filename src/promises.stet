@@ -132,6 +132,22 @@ pub spec fn is_upset_by(court: Court, docket: Docket, place: Place, hearing: Pla
     and (due.was < was, due.was == was) != (due.now < now, due.now == now)
 }
 
+// A reply is due on the day of the filing that it answers, and it wasn't before.
+pub spec fn is_squeezed_by(court: Court, docket: Docket, reply: Place, filing: Place) -> Bool {
+  (own, other) = (due_of(court, docket, reply), due_of(court, docket, filing))
+  refers_to(docket, :answers, reply, filing) and own.now == other.now and own.was != other.was
+}
+
+// A conflict on the reply's row names the filing, and has the two of them on one day.
+pub spec fn warns_of_same_day(docket: Docket, reply: Place, conflicts: [ListedConflict]) -> Bool {
+  any conflict in conflicts {
+    conflict.case == docket.case_at(reply)
+      and conflict.line == docket.row_at(reply).line
+      and conflict.other_filing == docket.row_at(reply).answers
+      and conflict.other.now == conflict.dates.now
+  }
+}
+
 pub spec fn has_conflict_for(docket: Docket, place: Place, conflicts: [ListedConflict]) -> Bool {
   any conflict in conflicts {
     conflict.case == docket.case_at(place) and conflict.line == docket.row_at(place).line
