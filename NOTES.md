@@ -20,6 +20,7 @@
 13. With `--catch-up`, a changed deadline stays before `--today` just when it had already passed, and then I'm told. It had passed if its old date is before both `--today` and the first day of every new closure.
 14. Without `--catch-up`, the results are the same as they would be if there were no such option.
 15. Once I make the edits in edits.csv and mark the closures `earlier`, the next run's old dates are this run's new ones.
+16. If a move leaves a reply on the same day as its filing, and it wasn't before, I'm always told.
 
 ## Other rules
 - An old date is calculated from the calendar without the new closures. It isn't read from the docket, except that a judge's date that was reset has its `reset_from`.
@@ -29,7 +30,7 @@
 - A period of 0 days ends on its starting day, and then rolls like any other. Days for delivery aren't a period, so it's never listed as `reaches starting day`.
 - A rule that skips only closures skips every day of one, including its weekends.
 - The rule that moved a date is that of the stage at which the old and new counts part for good. That's the period if they never meet. For a date that was brought up, it's the `--catch-up` citation.
-- A reply that's due on the same day as its filing isn't a conflict.
+- A reply that's due on the same day as its filing isn't a conflict if their old dates were the same too. Otherwise it's one even if the reply used to be early, and it comes after its case's other kinds.
 - Without `--catch-up`, a count that runs backward keeps its new date, even if that has already passed.
 - With it, being brought up is the last step of a count, for rules 1 and 10 too. A count that leaves the calendar before that step is still refused.
 - A deadline that had already passed still follows its count. If a reset, or a source that was brought up, takes it to `--today` or later, it's an ordinary change, and isn't `moved into past`.

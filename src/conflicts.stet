@@ -18,6 +18,7 @@ pub type Kind =
   | fixed_against_count(count: Size)
   | moved_into_past
   | reaches_starting_day(count: Size)
+  | reply_on_same_day(filing: Size)
 
 spec fn changes_side(dates: Dates, day: Int) -> Bool {
   (dates.was < day) != (dates.now < day) or (dates.was > day) != (dates.now > day)
@@ -36,6 +37,10 @@ spec fn reaches_start(recount: Recount, methods: [Method]) -> Bool {
       :forward => due <= count.start
       :backward => due >= count.start
     }
+}
+
+spec fn now_coincide(dates: Dates, other: Dates) -> Bool {
+  dates.now == other.now and dates.was != other.was
 }
 
 // Whether there really is such a conflict.
@@ -69,6 +74,10 @@ pub spec fn is_real(
     :reaches_starting_day(at) => deadline.basis == :counted(at)
       and recounts.get(at) is some(recount)
       and reaches_start(recount, court.rulebook.methods)
+    :reply_on_same_day(at) => deadline.answers == at
+      and deadlines.get(at) is some(filing)
+      and dates_in(filing, recounts) is some(other)
+      and now_coincide(dates, other)
   }
 }
 
@@ -127,6 +136,14 @@ pub fn conflicts_in(
     }
   }
 
+  // So is a reply that's now due on its filing's day, and wasn't before.
+  claim every at, reply in deadlines {
+    if reply.answers is some(filing)
+        and now_coincide(dates_of(reply, recounts), dates_of(deadlines[filing], recounts)) {
+      result.has(Conflict { at, kind: :reply_on_same_day(filing) })
+    }
+  }
+
   // In other words, every real conflict is reported. Nothing else is.
   claim every conflict: Conflict {
     if is_real(conflict, deadlines, recounts, court, today) { result.has(conflict) }
@@ -145,7 +162,8 @@ pub fn conflicts_in(
   against = fixed_against_counts(orders, recounts)
   past = moves_into_past(deadlines, dates, moved, today)
   reached = moves_to_start(deadlines, recounts, court.rulebook.methods)
-  by_case(early_replies(deadlines, dates), crossed, closed, against, past, reached, deadlines)
+  (early, same_day) = (early_replies(deadlines, dates), same_day_replies(deadlines, dates))
+  by_case(early, crossed, closed, against, past, reached, same_day, deadlines)
 }
 
 pub spec fn are_by_case(conflicts: [Conflict], deadlines: [Deadline]) -> Bool {
@@ -163,9 +181,10 @@ fn by_case(
   against: [Conflict],
   past: [Conflict],
   reached: [Conflict],
+  same_day: [Conflict],
   deadlines: [Deadline],
 ) -> List<Conflict> {
-  proved require every conflict in early + crossed + closed + against + past + reached {
+  proved require every conflict in early + crossed + closed + against + past + reached + same_day {
     conflict.at < deadlines.size
   }
 
@@ -175,6 +194,7 @@ fn by_case(
   claim every conflict in against { result.has(conflict) }
   claim every conflict in past { result.has(conflict) }
   claim every conflict in reached { result.has(conflict) }
+  claim every conflict in same_day { result.has(conflict) }
   claim every conflict in result {
     early.has(conflict)
       or crossed.has(conflict)
@@ -182,11 +202,12 @@ fn by_case(
       or against.has(conflict)
       or past.has(conflict)
       or reached.has(conflict)
+      or same_day.has(conflict)
   }
 
   claim are_by_case(result, deadlines)
 
-  var found = early + crossed + closed + against + past + reached
+  var found = early + crossed + closed + against + past + reached + same_day
   found.sort_by_int(conflict => deadlines[conflict.at].case)
   found
 }
@@ -213,6 +234,36 @@ fn early_replies(deadlines: [Deadline], dates: [Dates]) -> List<Conflict> {
   for at in positions_of(deadlines.map(deadline => deadline.answers is not none)) {
     if deadlines[at].answers is some(filing) and dates[at].now < dates[filing].now {
       found.push(Conflict { at, kind: :reply_before_filing(filing) })
+    }
+  }
+
+  found
+}
+
+fn same_day_replies(deadlines: [Deadline], dates: [Dates]) -> List<Conflict> {
+  require dates.size == deadlines.size
+  claim every at, reply in deadlines {
+    if reply.answers is some(filing) {
+      filing < dates.size
+        and (not now_coincide(dates[at], dates[filing])
+          or result.has(Conflict { at, kind: :reply_on_same_day(filing) }))
+    }
+  }
+
+  claim every conflict in result {
+    conflict.at < deadlines.size
+      and conflict.kind is :reply_on_same_day(filing)
+      and deadlines[conflict.at].answers == filing
+      and filing < dates.size
+      and now_coincide(dates[conflict.at], dates[filing])
+  }
+
+  var found = List<Conflict>()
+  for at in positions_of(deadlines.map(deadline => deadline.answers is not none)) {
+    if deadlines[at].answers is some(filing)
+        and dates[at].now == dates[filing].now
+        and dates[at].was != dates[filing].was {
+      found.push(Conflict { at, kind: :reply_on_same_day(filing) })
     }
   }
 

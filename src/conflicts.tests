@@ -8,10 +8,11 @@ fn conflicts_of(rows: [Str], today: Int = 1) -> List<Conflict> {
 const brief = "A,Brief,after-service,2026-12-29,14,mail,,"  // It moves from 15 to 19 January.
 const witnesses = "A,Witnesses,before-hearing,2027-01-20,6,hand,,"  // It moves from 11 to 7.
 
-test "a reply may be due with its filing or after it, but not before" {
+test "a reply may be due after its filing, but is reported if it's before it or now on its day" {
   reply_first = Conflict { at: 1, kind: :reply_before_filing(0) }
   expect conflicts_of([brief, "A,Reply,before-hearing,2027-01-25,5,hand,,Brief"]) == [reply_first]
-  expect conflicts_of([brief, "A,Reply,before-hearing,2027-01-25,4,hand,,Brief"]).is_empty()
+  expect conflicts_of([brief, "A,Reply,before-hearing,2027-01-25,4,hand,,Brief"])
+    == [Conflict { at: 1, kind: :reply_on_same_day(0) }]
   expect conflicts_of([brief, "A,Reply,before-hearing,2027-01-25,3,hand,,Brief"]).is_empty()
 }
 

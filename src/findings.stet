@@ -42,6 +42,7 @@ pub table ConflictKind | label: Str {
   fixed_against_count  | "fixed against count"
   moved_into_past      | "moved into past"
   reaches_starting_day | "reaches starting day"
+  reply_on_same_day    | "reply on same day"
 }
 
 // `other` has the dates that the deadline conflicts with. They're those of `other_filing`, or of
@@ -458,11 +459,11 @@ fn listed(deadlines: [Deadline], recounts: [Recount], conflict: Conflict) -> Lis
   }
 
   match conflict.kind {
-    :reply_before_filing(at) | :crosses_fixed_date(at) => {
-      found.kind = if conflict.kind is :crosses_fixed_date(_) {
-        :crosses_fixed_date
-      } else {
-        :reply_before_filing
+    :reply_before_filing(at) | :crosses_fixed_date(at) | :reply_on_same_day(at) => {
+      found.kind = match conflict.kind {
+        :crosses_fixed_date(_) => :crosses_fixed_date
+        :reply_on_same_day(_) => :reply_on_same_day
+        else => :reply_before_filing
       }
 
       (found.other, found.other_filing) = (dates_of(deadlines[at], recounts), deadlines[at].filing)

@@ -631,6 +631,31 @@ test "a reply that loses all of its time is reported, even if a judge fixed it" 
   })
 }
 
+test "so is one that --catch-up puts on its filing's day" with scenarios {
+  rows = [
+    "CV-1,Opposition,before-hearing,2027-01-25,8,hand,,,,",
+    "CV-1,Reply,before-hearing,2027-01-25,7,hand,,Opposition,,",
+  ]
+  with_run(catch_up(), rows, "2 deadlines checked, 2 changed, 1 conflict", edits: 2, () => {
+    expect result_rows("conflicts.csv")[1..] == ["CV-1,Reply,3,2027-01-14,reply on same day"]
+  })
+}
+
+test "or that a reset does, even if it was early, after its case's other conflicts" with scenarios {
+  rows = [
+    "CV-1,Reply,,,,,2027-01-20,Opposition,,{each("2027-01-19", "2027-01-21")}",
+    "CV-1,Opposition,after-service,2026-12-30,21,hand,,,,",
+    witness_list,
+  ]
+  with_rows([rows.join("\n")], "3 deadlines checked, 1 changed, 3 conflicts", edits: 1, () => {
+    expect result_rows("conflicts.csv")[1..] == [
+      "CV-1,Opposition,3,2027-01-20,crosses fixed date",
+      "CV-1,Witness list,4,2027-01-08,moved into past",
+      "CV-1,Reply,2,2027-01-20,reply on same day",
+    ]
+  })
+}
+
 // Does what the results say, and then runs on `today`, after a closure on that one `day`. Returns
 // the changes.
 fn after_another_closure(day: Str, today: Str) -> List<Text> {

@@ -321,6 +321,7 @@ data Conflict { deadline: Deadline, label: Text, explanation: Text }
 fn conflicts_in(court: PlainCourt, deadlines: [Deadline]) -> List<Conflict> {
   var early = List<Conflict>(), crossing = List<Conflict>(), closed = List<Conflict>()
   var against = List<Conflict>(), past = List<Conflict>(), reaching = List<Conflict>()
+  var same_day = List<Conflict>()
   orders = deadlines.filter(other => other.fixed is not none).sorted_by(order => order.now)
   for deadline in deadlines {
     (name, was, now) = (deadline.filing, deadline.was, deadline.now)
@@ -336,6 +337,13 @@ fn conflicts_in(court: PlainCourt, deadlines: [Deadline]) -> List<Conflict> {
       explanation = "{name} is due on {now}, before the filing that it answers: "
         + "{filing.filing}, due on {filing.now}.{history}"
       early.push(Conflict { deadline, label: "reply before filing", explanation })
+    }
+
+    for filing in deadlines {
+      if deadline.answers != filing.filing or now != filing.now or was == filing.was { continue }
+      explanation = "{name} is now due on the same day as the filing that it answers: "
+        + "{filing.filing}, due on {filing.now}."
+      same_day.push(Conflict { deadline, label: "reply on same day", explanation })
     }
 
     for order in orders {
@@ -379,7 +387,7 @@ fn conflicts_in(court: PlainCourt, deadlines: [Deadline]) -> List<Conflict> {
     }
   }
 
-  early + crossing + closed + against + past + reaching
+  early + crossing + closed + against + past + reaching + same_day
 }
 
 // The columns that are marked are `case`, `filing` and `moved_by`.

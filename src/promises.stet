@@ -191,6 +191,9 @@ pub spec fn is_conflict(
       } else {
         due.now <= start.now
       }
+    :reply_on_same_day => refers_to(docket, :answers, place, other)
+      and due.now == due_of(court, docket, other).now
+      and due.was != due_of(court, docket, other).was
   }
 }
 

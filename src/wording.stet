@@ -308,6 +308,13 @@ pub fn Wording.add_conflict(self, edit out: List<u8>, conflict: ListedConflict) 
       out.extend("the day that it's counted from, ")
       @add_date(edit out, other.now)
     }
+    :reply_on_same_day => {
+      out.extend(filing)
+      out.extend(" is now due on the same day as the filing that it answers: ")
+      out.extend(@docket.filings.name(conflict.other_filing))
+      out.extend(", due on ")
+      @add_date(edit out, other.now)
+    }
   }
 
   out.push('.')

@@ -127,6 +127,8 @@ def add_case(case, catch_up, rows, changes, conflicts):
                 conflicts.append((case, filing, str(now), "reaches starting day"))
         if at == 1 and now < dates[0][2]:
             conflicts.append((case, filing, str(now), "reply before filing"))
+        if at == 1 and now == dates[0][2] and was != dates[0][1]:
+            conflicts.append((case, filing, str(now), "reply on same day"))
         answers = "Filing 0" if at == 1 else None
         rows.append((case, filing, rule, start, period, delivery, fixed, answers, source, reset_from))
         dates.append((filing, was, now))

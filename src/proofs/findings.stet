@@ -272,12 +272,13 @@ spec fn kind_of(conflict: Conflict) -> ConflictKind {
     :fixed_against_count(_) => :fixed_against_count
     :moved_into_past => :moved_into_past
     :reaches_starting_day(_) => :reaches_starting_day
+    :reply_on_same_day(_) => :reply_on_same_day
   }
 }
 
 spec fn other_of(conflict: Conflict) -> Size {
   match conflict.kind {
-    :reply_before_filing(at) | :crosses_fixed_date(at) => at
+    :reply_before_filing(at) | :crosses_fixed_date(at) | :reply_on_same_day(at) => at
     else => conflict.at
   }
 }
@@ -378,6 +379,7 @@ spec fn conflict_for(kind: ConflictKind, at: Size, other: Size, basis: Basis) ->
       :fixed_against_count => :fixed_against_count(basis.count() else 0)
       :moved_into_past => :moved_into_past
       :reaches_starting_day => :reaches_starting_day(basis.count() else 0)
+      :reply_on_same_day => :reply_on_same_day(other)
     },
   }
 }
