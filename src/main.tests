@@ -822,6 +822,17 @@ test "so does a mistake in any of the court's files, which is named" with scenar
   })
 }
 
+test "so does an earlier closure that has the wrong year" with scenarios {
+  with_example(() => {
+    closures = "2027-01-12,2027-01-13,Winter storm,new\n2026-01-14,2026-01-14,Fire,earlier\n"
+    write_file("court/closures.csv", "first,last,name,status\n{closures}")
+    stderr = "closures.csv: line 3: 2026-01-14 is outside the calendar in rules.json "
+      + "(2026-11-01 to 2027-06-30)\ndeadlines: nothing was written\n"
+    expect run_command(command) == CommandResult { exit_code: 1, stderr }
+    expect scenarios.read_file("results/changes.csv") is none
+  })
+}
+
 test "so does a wrong option" with scenarios {
   with_example(() => {
     expect run_command(command.replace("01-14", "02-30")).exit_code == 2
