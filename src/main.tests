@@ -840,6 +840,27 @@ test "so does a wrong option" with scenarios {
   })
 }
 
+test "a wrong year in any closure or deadline is refused, with its line" (_run: u8) with scenarios {
+  (name, sheet, column) = sim.one_of([
+    ("closures.csv", any_court().closures, "first"),
+    ("cases.csv", "{cases_csv}", sim.one_of(["start", "fixed", "reset_from"])),
+  ])
+  var rows = csv.rows(sheet, ',')
+  position = rows[0].find(column) else panic("the sheet has that column")
+  at = sim.one_of(List.filled_by(rows.size, row => row).filter(row => rows[row][position].has('-')))
+  typo = "{sim.one_of(["0027", "2025", "2028", "2072"])}{rows[at][position][4..]}"
+  rows[at][position] = typo
+
+  var mistyped = csv.Writer.for_programs(',')
+  for row in rows { mistyped.write_row(row) }
+  with_example(() => {
+    write_file("court/{name}", mistyped.take_text())
+    stderr = "{name}: line {at + 1}: {typo} is outside the calendar in rules.json "
+      + "(2026-11-01 to 2027-06-30)\ndeadlines: nothing was written\n"
+    expect run_command(command) == CommandResult { exit_code: 1, stderr }
+  })
+}
+
 test "a --today outside the calendar is refused, whatever follows rules.json" with scenarios {
   today = each("2026-01-14", "2026-10-31", "2027-07-01", "0000-01-01", "9999-12-31")
   holidays = each(holidays_csv, "broken")
