@@ -42,7 +42,7 @@
 - One bad row stops the whole run. All of a file's bad rows are listed, as far as any broken CSV. Once the rows are right, look-alike case numbers are listed, then bad `answers`, then bad `counted_from` in line order, and then counts that leave the calendar.
 - A bad row gets one message. A misplaced `counted_from` comes before a misplaced `reset_from`, and that before an incomplete count.
 - A row isn't listed because of a mistake in the one that it's counted from. So its own count isn't checked until that one has both of its dates, which a judge's date always has.
-- `--today`, a starting day, a judge's date, a `reset_from` and a new closure's first day have to be within the calendar. Other holidays and closure days outside it are ignored.
+- `--today`, a starting day, a judge's date, a `reset_from` and any closure's first day have to be within the calendar, even if the closure runs on into it. Holidays and a closure's later days outside it are ignored.
 - Spaces of any kind around a cell are dropped, even no-break and zero-width ones. Apart from the search for look-alike case numbers, names are then compared exactly. They can't have control characters. Filings of one case may share a name, unless an `answers` or a `counted_from` gives that name.
 - Every column has to be in the header just once, in any order or case, but `counted_from` and `reset_from` may be left out. Other columns are ignored, even one that nearly spells `reset_from`, and so are empty rows.
 - Cases are reported in the order in which they first appear. `line` is the deadline's line in cases.csv.

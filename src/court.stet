@@ -125,10 +125,18 @@ type Status = earlier | new
 ClosureRow is csv.Csv
 
 pub fn read_closures(text: Str, rulebook: Rulebook) -> Closures {
+  // No closure is ignored because it begins in a year that the calendar doesn't have.
+  claim if succeeds {
+    every closure in result.earlier + result.new { rulebook.known.has(closure.days.first) }
+  }
+
   var closures = Closures {}
   each_row<ClosureRow>(text, [], (take row, _) => {
-    first = if row.status is :new { rulebook.known_day(row.first) } else { day_of(row.first) }
-    last = day_of(row.last)
+    invariant every closure in closures.earlier + closures.new {
+      rulebook.known.has(closure.days.first)
+    }
+
+    (first, last) = (rulebook.known_day(row.first), day_of(row.last))
     if last < first { fail BadRow { message: "the closure ends before it begins" } }
     closing = Closing { name: row.name, days: Span { first, last } }
     match row.status {
