@@ -94,6 +94,7 @@ def check_resets():
     expected = [(name, "crosses fixed date") for row in rows for name in (row[1], "Trial")]
     assert read_sheet("conflicts.csv", "filing,conflict") == sorted(expected)
     assert read_sheet("changes.csv", "filing") == []
+    assert read_sheet("edits.csv", "filing") == sorted([("Trial",), *((row[1],) for row in rows)])
 
 
 def main():

@@ -90,7 +90,7 @@ def columns(sheet, names):
     return sorted(tuple(row[name] for name in names.split(",")) for row in sheet)
 
 
-def add_case(case, catch_up, rows, changes, conflicts):
+def add_case(case, catch_up, rows, changes, conflicts, edits):
     """Makes up a case, and adds its rows and what should be reported about them."""
     dates, orders = [], []
     for at in range(FILINGS):
@@ -114,10 +114,13 @@ def add_case(case, catch_up, rows, changes, conflicts):
                 conflicts.append((case, filing, str(fixed), "fixed on closed day"))
             was, now = reset_from or fixed, fixed
             orders.append((was, now))
+            if reset_from:
+                edits.append((case, filing, "reset_from", ""))
         else:
             is_brought_up = catch_up and was != now and now < TODAY and was >= min(TODAY, *NEW)
             if is_brought_up:
                 now = TODAY
+                edits.append((case, filing, "fixed", str(now)))
             if was != now:
                 changes.append((case, filing, str(was), str(now), catch_up if is_brought_up else moved_by(old, new)))
                 if now < TODAY:
@@ -194,22 +197,25 @@ def write_court():
 
 def check_docket(cases, catch_up):
     """Makes up a docket, checks its results and returns its rows."""
-    rows, changes, conflicts = [], [], []
+    rows, changes, conflicts, edits = [], [], [], []
     for number in range(cases):
-        add_case(f"CV-2026-{number:06}", catch_up, rows, changes, conflicts)
+        add_case(f"CV-2026-{number:06}", catch_up, rows, changes, conflicts, edits)
     rng.shuffle(rows)
     write_sheet("cases.csv", CASES_HEADER, rows)
 
     shutil.rmtree("results", ignore_errors=True)
     options = ["--catch-up", catch_up] if catch_up else []
     start = time.monotonic()
-    subprocess.run([os.environ["PROGRAM"], "court", "--today", str(TODAY), "--out", "results", *options], check=True)
+    command = [os.environ["PROGRAM"], "court", "--today", str(TODAY), "--out", "results", *options]
+    outcome = subprocess.run(command, check=True, stderr=subprocess.PIPE, encoding="utf-8")
     print(f"in {time.monotonic() - start:.2f} s")
+    assert outcome.stderr == f"deadlines: edits.csv has {len(edits):,} edits to make before another closure\n"
 
-    change_sheet, conflict_sheet = read_sheet("changes.csv"), read_sheet("conflicts.csv")
+    change_sheet, conflict_sheet, edit_sheet = map(read_sheet, ["changes.csv", "conflicts.csv", "edits.csv"])
     assert columns(change_sheet, "case,filing,old_date,new_date,moved_by") == sorted(changes)
     assert columns(conflict_sheet, "case,filing,date,conflict") == sorted(conflicts)
-    for row in change_sheet + conflict_sheet:
+    assert columns(edit_sheet, "case,filing,column,value") == sorted(edits)
+    for row in change_sheet + conflict_sheet + edit_sheet:
         assert rows[int(row["line"]) - 2][:2] == (row["case"], row["filing"]), row
     check_notices(rows, change_sheet, conflict_sheet)
     return rows
