@@ -13,9 +13,9 @@ import ./input { Mistakes }
 import ./names { Id, first_id }
 import ./packed { Packed, pack }
 import ./promises {
-  Clash, counted_due, days_of_room, due_of, has_conflict_for, has_count, is_change_of, is_conflict,
-  is_mistaken, is_open, is_recount_of, is_squeezed_by, is_upset_by, reports, start_of,
-  stays_on_calendar, warns_of_same_day,
+  Clash, counted_due, days_of_room, due_of, has_conflict_for, has_count, has_edits_for,
+  is_change_of, is_edit_of, is_conflict, is_mistaken, is_open, is_recount_of, is_squeezed_by,
+  is_upset_by, reports, start_of, stays_on_calendar, warns_of_same_day,
 }
 import ./revision {
   Change, Dates, Recount, are_recounts, changes_in, check_calendar, dates_in, dates_of,
@@ -282,6 +282,23 @@ pub fn findings_of(court: Court, docket: Docket, batch_number: Size, today: Day)
     }
   }
 
+  // And for edits.
+  claim if succeeds {
+    every place: Place {
+      if is_row_of(docket, batch_number, place) {
+        has_edits_for(court, docket, place, result.edits)
+      }
+    }
+  }
+
+  claim if succeeds {
+    every each in result.edits {
+      any place: Place {
+        is_row_of(docket, batch_number, place) and is_edit_of(court, docket, place, each)
+      }
+    }
+  }
+
   // Nobody is told to file on a closed day, or left with a calculated date that's now closed.
   claim if succeeds {
     every change in result.changes { is_open(court.now, change.recount.due) }
@@ -390,29 +407,33 @@ pub fn findings_of(court: Court, docket: Docket, batch_number: Size, today: Day)
   proof conflicts_are_rows(court, docket, batch_number, today, batch, recounts, found, conflicts)
   proof lost_periods_are_told(court, docket, batch_number, today, changes, conflicts)
   proof resets_are_told(court, docket, batch_number, today, conflicts)
+  proof same_days_are_told(court, docket, batch_number, today, conflicts)
   proof resets_are_rows(docket, batch_number, batch)
   edits = edits_in(deadlines, recounts)
+  proof edits_are_rows(court, docket, batch_number, batch, recounts, edits)
   Findings { changes, conflicts, edits, reset_cases: cases_with_resets(deadlines) }
 }
 
 fn edits_in(deadlines: [Deadline], recounts: [Recount]) -> List<ListedEdit> {
+  claim every deadline in deadlines { are_edits_listed(result, deadline, recounts) }
+  claim every each in result {
+    any deadline in deadlines { is_edit_listing(each, deadline, recounts) }
+  }
+
   var edits = List<ListedEdit>()
   for deadline in deadlines {
-    needed = edit_for(deadline, recounts) else continue
     Deadline { case, filing, line, .. } = deadline
-    edits.push(ListedEdit { case, filing, line, needed })
+    if deadline.reset_from is not none {
+      edits.push(ListedEdit { case, filing, line, needed: :empty_reset_from })
+    }
+
+    // A date that's brought back to its old one isn't a change, but the next run needs it too.
+    if deadline.basis is :counted(count) and recounts[count].is_brought_up() {
+      edits.push(ListedEdit { case, filing, line, needed: :set_fixed(recounts[count].due) })
+    }
   }
 
   edits
-}
-
-// A date that's brought back to its old one isn't a change, but the next run needs it all the same.
-inline fn edit_for(deadline: Deadline, recounts: [Recount]) -> Edit? {
-  if deadline.basis is :counted(count) and recounts[count].is_brought_up() {
-    return :set_fixed(recounts[count].due)
-  }
-
-  if deadline.reset_from is not none { :empty_reset_from } else { none }
 }
 
 fn cases_with_resets(deadlines: [Deadline]) -> Set<Id> {

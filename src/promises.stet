@@ -7,7 +7,7 @@ import ./calendar { Calendar, Day, Span, all_kinds, is_closed }
 import ./counting { Stops, stops_singly }
 import ./court { Court }
 import ./docket { Docket }
-import ./findings { ConflictKind, ListedChange, ListedConflict }
+import ./findings { ConflictKind, ListedChange, ListedConflict, ListedEdit }
 import ./revision { Dates, Recount, brought_up }
 import ./rows { Place, Row }
 
@@ -113,6 +113,35 @@ pub spec fn is_change_of(court: Court, docket: Docket, place: Place, change: Lis
     and change.source == row.counted_from
     and change.is_source_fixed
       == (source_of(docket, place) is some(source) and docket.row_at(source).fixed is not none)
+}
+
+// A calculated deadline's new date isn't the one on which its new count ends.
+pub spec fn is_brought_up(court: Court, docket: Docket, place: Place) -> Bool {
+  docket.row_at(place).fixed is none
+    and due_of(court, docket, place).now != counted_due(court, docket, place).now
+}
+
+// The edit is for this row, and is one that it needs.
+pub spec fn is_edit_of(court: Court, docket: Docket, place: Place, listing: ListedEdit) -> Bool {
+  row = docket.row_at(place)
+  listing.case == docket.case_at(place)
+    and listing.filing == row.filing
+    and listing.line == row.line
+    and match listing.needed {
+      :empty_reset_from => row.reset_from is not none
+      :set_fixed(day) =>
+        is_brought_up(court, docket, place) and day == due_of(court, docket, place).now
+    }
+}
+
+// Every edit that this row needs is listed.
+pub spec fn has_edits_for(court: Court, docket: Docket, place: Place, edits: [ListedEdit]) -> Bool {
+  (docket.row_at(place).reset_from is none or any each in edits {
+    each.needed is :empty_reset_from and is_edit_of(court, docket, place, each)
+  })
+    and (not is_brought_up(court, docket, place) or any each in edits {
+      each.needed is :set_fixed(_) and is_edit_of(court, docket, place, each)
+    })
 }
 
 // How far a count's new date is from its starting day, in the direction that its rule counts.

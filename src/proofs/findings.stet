@@ -528,6 +528,89 @@ proof fn resets_are_told(
   }
 }
 
+proof fn same_days_are_told(
+  court: Court,
+  docket: Docket,
+  number: Size,
+  today: Day,
+  conflicts: [ListedConflict],
+) {
+  require has_every_clash(court, docket, number, today, conflicts)
+  claim every reply: Place {
+    every filing: Place {
+      if is_row_of(docket, number, reply) and is_squeezed_by(court, docket, reply, filing) {
+        warns_of_same_day(docket, reply, conflicts)
+      }
+    }
+  } by {
+    prove is_conflict(court, docket, number, today, Clash {
+      kind: :reply_on_same_day,
+      place: reply,
+      other: filing,
+    })
+  }
+}
+
+spec fn brought_up_to(deadline: Deadline, recounts: [Recount]) -> i32? {
+  :counted(count) = deadline.basis else return none
+  recount = try recounts.get(count)
+  if recount.due != recount.now.due { recount.due } else { none }
+}
+
+spec fn is_edit_listing(listing: ListedEdit, deadline: Deadline, recounts: [Recount]) -> Bool {
+  listing.case == deadline.case
+    and listing.filing == deadline.filing
+    and listing.line == deadline.line
+    and match listing.needed {
+      :empty_reset_from => deadline.reset_from is not none
+      :set_fixed(day) => brought_up_to(deadline, recounts) == day
+    }
+}
+
+spec fn are_edits_listed(edits: [ListedEdit], deadline: Deadline, recounts: [Recount]) -> Bool {
+  Deadline { case, filing, line, .. } = deadline
+  (deadline.reset_from is none
+      or edits.has(ListedEdit { case, filing, line, needed: :empty_reset_from }))
+    and if brought_up_to(deadline, recounts) is some(day) {
+      edits.has(ListedEdit { case, filing, line, needed: :set_fixed(day) })
+    }
+}
+
+proof fn edits_are_rows(
+  court: Court,
+  docket: Docket,
+  number: Size,
+  batch: Batch,
+  recounts: [Recount],
+  edits: [ListedEdit],
+) {
+  require is_worked_out(court, docket, number, batch, recounts)
+  require every deadline in batch.deadlines { are_edits_listed(edits, deadline, recounts) }
+  require every each in edits {
+    any deadline in batch.deadlines { is_edit_listing(each, deadline, recounts) }
+  }
+
+  claim every place: Place {
+    if is_row_of(docket, number, place) { has_edits_for(court, docket, place, edits) }
+  }
+
+  claim every each in edits {
+    any place: Place {
+      is_row_of(docket, number, place) and is_edit_of(court, docket, place, each)
+    }
+  }
+
+  prove every at, deadline in batch.deadlines {
+    every each: ListedEdit {
+      is_edit_listing(each, deadline, recounts) == is_edit_of(court, docket, batch.places[at], each)
+    }
+  }
+
+  prove every at, place in batch.places { has_edits_for(court, docket, place, edits) } by {
+    prove are_edits_listed(edits, batch.deadlines[at], recounts)
+  }
+}
+
 proof fn resets_are_rows(docket: Docket, number: Size, batch: Batch) {
   require are_places_of(docket, number, batch.places), batch.has_deadlines_of(docket)
   claim every case: Id {
