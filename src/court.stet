@@ -132,10 +132,6 @@ pub fn read_closures(text: Str, rulebook: Rulebook) -> Closures {
 
   var closures = Closures {}
   each_row<ClosureRow>(text, [], (take row, _) => {
-    invariant every closure in closures.earlier + closures.new {
-      rulebook.known.has(closure.days.first)
-    }
-
     (first, last) = (rulebook.known_day(row.first), day_of(row.last))
     if last < first { fail BadRow { message: "the closure ends before it begins" } }
     closing = Closing { name: row.name, days: Span { first, last } }

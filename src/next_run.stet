@@ -98,5 +98,7 @@ proof fn closed_days_agree(court: Court, next: Court, kinds: Kinds) {
 
   prove every day in was { is_listed(was, day) and now.has(day) }
   prove every day in now { is_listed(now, day) and was.has(day) }
+
+  // Both lists are in rising order, so having the same days makes them equal.
   same_members_sorted(was, now, (a, b) => a < b)
 }
