@@ -5,10 +5,11 @@ When a courthouse closes unexpectedly, this command recalculates every open fili
     stet build -o tmp/deadlines
     tmp/deadlines example --today 2027-01-14 --out tmp/results
 
-That prints `15 deadlines checked, 8 changed, 7 conflicts`, and makes a new folder with three files:
+That prints `15 deadlines checked, 8 changed, 7 conflicts`, and makes a new folder with four files:
 
 - **changes.csv** has each calculated date that changed, with the rule that moved it.
 - **conflicts.csv** has what a clerk or a judge has to look at.
+- **edits.csv** has what to edit in cases.csv [before another closure](#before-another-closure).
 - **notices.txt** has a notice for each affected case, each on a new page. One says:
 
 ```text
@@ -34,7 +35,7 @@ Copy [example/](example), whose court and rules are made up, and edit its four f
 
 **holidays.csv** has a `date` and a `name` for each holiday. Holidays outside the calendar are ignored, so **a holiday with a mistyped year isn't caught,** and a deadline can then land on the real one.
 
-**closures.csv** has each closure's `first` and `last` days, its `name` and its `status`. That's `new`, or `earlier` for one that the old dates already allow for.
+**closures.csv** has each closure's `first` and `last` days, its `name` and its `status`. That's `new`, or `earlier` for one that the old dates already allow for. Either kind is refused if its first day is outside the calendar.
 
 **cases.csv** has a row for each open deadline, in any order:
 
@@ -75,7 +76,7 @@ If the court orders that papers whose deadlines moved into the past may still be
 
     tmp/deadlines example --today 2027-01-14 --catch-up "Order 27-1" --out tmp/caught-up
 
-A deadline that would be listed as `moved into past` is then brought up to `--today`, as the last step of its new count, and the order is its `moved_by`:
+A deadline that would be listed as `moved into past` is then brought up to `--today`, unless it had already passed. That's the last step of its new count, and the order is its `moved_by`:
 
 ```text
 Witness list is now due on 2027-01-14. Order 27-1 moved it from 2027-01-12.
@@ -85,7 +86,29 @@ Witness list is now due on 2027-01-14. Order 27-1 moved it from 2027-01-12.
 
 **If the court is closed on `--today`, it's brought up to the next open day.** If that brings it back to its old date, it isn't a change. The other conflicts use the resulting date, and so does a deadline that's counted from it, which may be brought up in its turn. A deadline that didn't move stays, even if it has passed, and so does a judge's date.
 
+**A deadline had already passed if its old date is before both `--today` and the first day of every new closure.** With no new closures, only `--today` matters. It keeps its counted date, and is still listed as `moved into past`.
+
 Spaces around the citation are dropped. One that's then empty, or has a control character, is a wrong option.
+
+## Before another closure
+
+A run counts its old dates afresh from your files, and doesn't know what an earlier run announced. So after each run:
+
+1. Send the notices.
+2. Make the edits in edits.csv.
+3. Mark the closures `earlier` in closures.csv.
+
+The next run's old dates are then this run's new ones. **A run can't tell whether you did this.** If you didn't, it can miss a change, or give an old date that nobody was told.
+
+Each row of edits.csv says to put a `value` in a `column` of that `line` of cases.csv, so make the edits before you add, remove or sort its rows. The example with `--catch-up` gives:
+
+    case,filing,line,column,value
+    CV-106,Witness list,9,fixed,2027-01-14
+    CV-109,Hearing,14,reset_from,
+
+Every `reset_from` is to be emptied. Every deadline that was brought up, even to its old date, gets its new date in `fixed`. From then on that's a judge's date, so a closure on it is a conflict, and doesn't move it. If there are any edits, the run says so on standard error, and still exits with 0:
+
+    deadlines: edits.csv has 2 edits to make before another closure
 
 ## Conflicts
 
@@ -95,14 +118,15 @@ Spaces around the citation are dropped. One that's then empty, or has a control 
 | fixed on closed day | A judge's date is on a weekend, a holiday or a closure |
 | crosses fixed date | A row's place (before, on or after) against a judge's date in its case differs between their old dates and their new ones. Two judge's dates that change places get a row each |
 | fixed against count | The closure or a reset would have moved this date elsewhere, had a judge not fixed it |
-| moved into past | A calculated deadline moved to a day before `--today`, and there's no `--catch-up` |
+| moved into past | A calculated deadline moved to a day before `--today`, and there's no `--catch-up` or it had already passed |
 | reaches starting day | A calculated deadline with a period above 0 moved, or its starting day did, and it's now on or after its new starting day if its rule counts backward, or on or before it if its rule counts forward. It keeps that date |
+| reply on same day | A reply has the same new date as the filing that it answers, and their old dates differ. Either may be a judge's date |
 
 ## What's proved, and what's tested
 
-The proofs cover the work between reading your four files and wording the results: the dates, and the lists of changes and conflicts. [src/promises.stet](src/promises.stet) says what each row has to come to.
+The proofs cover the work between reading your four files and wording the results: the dates, and the lists of changes, conflicts and edits. [src/promises.stet](src/promises.stet) says what each row has to come to.
 
-They take your files as true. A day is closed only if the files say so, and two rows are one case only if their case numbers match exactly. Old dates are counted afresh, so **a later run doesn't know that `--catch-up` brought a deadline up.** It can then miss that the deadline, or one that's counted from it, falls in a new closure.
+They take your files as true. A day is closed only if the files say so, and two rows are one case only if their case numbers match exactly.
 
 **Proved,** unless a run-time check (below) stops the run:
 
@@ -111,25 +135,28 @@ They take your files as true. A day is closed only if the files say so, and two 
 - Case numbers that look alike are always refused, and others are never taken for look-alikes. Making each number lower case and hyphenated, to compare them, is only tested.
 - A judge's date is never moved or listed as a change. Its old date is its `reset_from`, if it has one.
 - Every other date, old and new, is the one found by counting days one at a time, with the row's own rule and period. The count runs from its `start`, or along its whole `counted_from` chain, whatever the order of the rows. That covers the SIMD loops.
-- With `--catch-up`, a calculated date that moved to before `--today` is then brought up to `--today`, or to the next open day if that's closed. So no changed deadline has a new date before `--today`, and none is listed as `moved into past`. No other date is brought up, and none is without the option.
+- With `--catch-up`, a calculated date that moved to before `--today` is then brought up to `--today`, or to the next open day if that's closed, unless it had already passed. So only a deadline that had passed can be changed to a date before `--today`, and it's then listed as `moved into past`. No other date is brought up, and none is without the option.
 - No new calculated date is on a closed day, or outside the calendar, even if it was brought up.
 - Every calculated date that moved is listed as a change, and nothing else is. Each has its own case, filing, line and dates, and any filing that it's counted from.
 - A move is put down to the step at which the old and new counts part for good, or to the period if they never meet. Naming that step's rule in `moved_by`, or the `--catch-up` order in its place, is only tested.
-- Every conflict of all six kinds is listed with the right filings and dates, and each one that's listed is real. So if a reset changes whether a row is before, on or after a judge's date, that row gets a conflict.
+- Every conflict of all seven kinds is listed with the right filings and dates, and each one that's listed is real. So if a reset changes whether a row is before, on or after a judge's date, that row gets a conflict. So does a reply that's now on its filing's day, and wasn't before.
+- Every `reset_from` and every date that was brought up is listed as an edit, with its own case, filing, line and value, and nothing else is.
+- If those edits are made, the closures are marked `earlier`, and the rules, holidays and rows are otherwise the same, the next run's old dates are this run's new ones ([src/next_run.stet](src/next_run.stet)). That the next run accepts the edited files is only tested.
 - These mistakes are always found, and only if they're real: an `answers` or a `counted_from` that doesn't name just one other filing of its case, a chain that goes round in a circle, and a count that leaves the calendar.
-- Each affected case's notice is made from all of its changes and conflicts, and no others. The same lists are kept for the two sheets.
+- Each affected case's notice is made from all of its changes and conflicts, and no others. The same lists, and the edits, are kept for the three sheets.
+- A closure is only accepted if its first day is within the calendar.
 - Results are only saved for a `--today` within the calendar.
 - The only thing that's written is one new folder, by a library call that's never allowed to replace one.
 
 **Only tested:**
 
 - Reading: that every row of the files is read, and that its cells become the right dates, rule and closure status. That good rows and `--catch-up` citations are accepted, and bad ones refused. Which rows are listed as mistakes, and in what order.
-- Writing: that every case's changes and conflicts reach the three files, and that a mistake stops the run. All of the wording, and the quoting and marking of the sheets' cells.
-- That no change or conflict is listed twice, and that cases come in the order of cases.csv.
+- Writing: that every case's changes, conflicts and edits reach the four files, and that a mistake stops the run. All of the wording, the line on standard error, and the quoting and marking of the sheets' cells.
+- That no change, conflict or edit is listed twice, that cases come in the order of cases.csv, and the order of a case's conflicts and edits.
 - That `counted_from`, `reset_from` and `--catch-up` change no wording for those who don't use them.
 - That the folder appears whole or not at all, by simulated crashes and disk failures.
 
-src/plain.tests is a plain version of the whole command, with its own reading of the court's files and its own day-by-day count. It shares only record types and src/input.stet, which takes rows from the CSV library and checks names. The tests compare the two, byte for byte, on generated courts and dockets, with and without `--catch-up`. Other tests add spaces, empty rows and columns to the program's sheets alone, and expect the same notices. test/large.py checks the built program's dates, `moved_by`, lines and conflicts for 500,000 deadlines against another such count, and each notice against the sheets. Then it adds look-alikes, and expects them to be refused. It checks another 125,000 with `--catch-up`. test/chains.py tries a chain, a circle and a case full of resets, each of 100,000 rows.
+src/plain.tests is a plain version of the whole command, with its own reading of the court's files and its own day-by-day count. It shares only record types and src/input.stet, which takes rows from the CSV library and checks names. The tests compare the two, byte for byte, on generated courts and dockets, with and without `--catch-up`. Others make the edits that a run asks for, and compare every row's dates with the next run's. Others add spaces, empty rows and columns to the program's sheets alone, and expect the same notices. test/large.py checks the built program's dates, `moved_by`, lines, conflicts and edits for 500,000 deadlines against another such count, and each notice against the sheets. Then it adds look-alikes, and expects them to be refused. It checks another 125,000 with `--catch-up`. test/chains.py tries a chain, a circle and a case full of resets, each of 100,000 rows.
 
 **Checked at run time:** indexes and sums that aren't proved safe, that each name is UTF-8, that each row has a count or a judge's date, and that the rows fit the space that's set aside for them. It isn't proved that none can fail. If one does, the program exits with 101 and there are no results, though a hidden unfinished folder may stay until the next run.
 
