@@ -33,7 +33,7 @@ Copy [example/](example), whose court and rules are made up, and edit its four f
 3. Count the `delivery` method's extra days in the period's direction, with their own `skips`.
 4. Roll past closed days.
 
-**holidays.csv** has a `date` and a `name` for each holiday. Holidays outside the calendar are ignored, so **a holiday with a mistyped year isn't caught,** and a deadline can then land on the real one.
+**holidays.csv** has a `date` and a `name` for each holiday. Holidays outside the calendar are ignored.
 
 **closures.csv** has each closure's `first` and `last` days, its `name` and its `status`. That's `new`, or `earlier` for one that the old dates already allow for. Either kind is refused if its first day is outside the calendar.
 
@@ -48,7 +48,7 @@ Copy [example/](example), whose court and rules are made up, and edit its four f
 | `counted_from` | In place of `start`, the one filing of the same case whose date it's counted from |
 | `reset_from` | If a judge has reset something to its `fixed` date, the date that it had until then |
 
-The last two columns may be left out, so **a misspelled `reset_from` in the header isn't caught.** The example has both:
+The last two columns may be left out. The example has both:
 
     case,filing,rule,start,period,delivery,fixed,answers,counted_from,reset_from
     CV-109,Hearing,,,,,2027-01-27,,,2027-01-13
@@ -68,11 +68,9 @@ Write a case's number the same way on all of its rows. Two different numbers loo
 
     cases.csv: line 3: case "cv-1" looks like "CV-1" on line 2
 
-**Other mistyped numbers are separate cases,** so a conflict between them isn't found. `CV - 1` looks like `CV-1`, but `CV1` and `CV-01` don't.
-
 ## Catching up
 
-If the court orders that papers whose deadlines moved into the past may still be filed, name that order with `--catch-up`:
+A count that runs backward can move a deadline to a day that has gone by. It keeps that date, and is listed as `moved into past`. If the court orders that papers whose deadlines moved into the past may still be filed, name that order with `--catch-up`:
 
     tmp/deadlines example --today 2027-01-14 --catch-up "Order 27-1" --out tmp/caught-up
 
@@ -98,7 +96,7 @@ A run counts its old dates afresh from your files, and doesn't know what an earl
 2. Make the edits in edits.csv.
 3. Mark the closures `earlier` in closures.csv.
 
-The next run's old dates are then this run's new ones. **A run can't tell whether you did this.** If you didn't, it can miss a change, or give an old date that nobody was told.
+The next run's old dates are then this run's new ones.
 
 Each row of edits.csv says to put a `value` in a `column` of that `line` of cases.csv, so make the edits before you add, remove or sort its rows. The example with `--catch-up` gives:
 
@@ -121,6 +119,24 @@ Every `reset_from` is to be emptied. Every deadline that was brought up, even to
 | moved into past | A calculated deadline moved to a day before `--today`, and there's no `--catch-up` or it had already passed |
 | reaches starting day | A calculated deadline with a period above 0 moved, or its starting day did, and it's now on or after its new starting day if its rule counts backward, or on or before it if its rule counts forward. It keeps that date |
 | reply on same day | A reply has the same new date as the filing that it answers, and their old dates differ. Either may be a judge's date |
+
+## Known limits
+
+These can give you wrong or incomplete results with no warning:
+
+- **A holiday with a mistyped year isn't caught.** It's ignored if it's outside the calendar, and a deadline can then land on the real one.
+- **A misspelled `reset_from` in the header isn't caught.** That column may be left out, so its resets are ignored.
+- **Mistyped case numbers are separate cases, unless they look alike,** so a conflict between them isn't found. `CV - 1` looks like `CV-1`, but `CV1` and `CV-01` don't.
+- **Ditto marks in a column of notes can swallow a row.** Quotes are read as CSV has them, even in a column that's ignored. If you type a `"` there by hand on two rows running, the second row becomes part of the first one's note.
+- **A run can't tell whether you took [the steps before another closure](#before-another-closure).** If you didn't, it can miss a change, or give an old date that nobody was told.
+- **A closure that's shortened takes no notice back.** A date that returns to its old one isn't listed, so you have to tell those parties yourself.
+
+These can stop a run, or make it slow or large:
+
+- **An input file that's a link to another folder is refused,** with exit code 2. So copy a shared holidays.csv into your folder.
+- **A consolidated case can give very large results,** since a row gets a conflict for each judge's date that it crosses. If 5,000 answers move onto 2,000 judge's dates, that's 10,000,000 conflicts, which take 2.8 GB on disk and 2.7 GB of memory.
+- **One case is never split between cores,** so a `counted_from` chain of 2,000,000 rows takes 12 seconds and 1 GB.
+- **Counting takes longer as the docket's dates spread out.** 450,000 deadlines with periods of up to a million days, spread over thousands of years, take 15 seconds.
 
 ## What's proved, and what's tested
 
@@ -175,6 +191,4 @@ On four cores, 2,000,000 shuffled deadlines (107 MB) take about half a second an
 
 A chunk with anything unusual in it, such as spaces around cells or a line break in one, is read by the CSV library, which takes about half as long again overall.
 
-src/sweep.stet counts 64 deadlines at once by comparing them with each closed day. Its time grows with the span of the docket's dates: 450,000 deadlines with periods of up to a million days, spread over thousands of years, take 15 seconds.
-
-A row with `counted_from` waits for its filing's date, so it's counted alone, and not 64 at once. A chain of 100,000 rows takes about half a second. One case is never split between cores, so a chain of 2,000,000 takes 12 seconds and 1 GB.
+src/sweep.stet counts 64 deadlines at once by comparing them with each closed day. A row with `counted_from` waits for its filing's date, so it's counted alone, and not 64 at once. A chain of 100,000 rows takes about half a second.
