@@ -5,8 +5,8 @@ fn conflicts_of(rows: [Str], today: Int = 1) -> List<Conflict> {
   conflicts_in(revision.deadlines, revision.recounts, harbor_court(), january(today))
 }
 
-const brief = "A,Brief,after-service,2026-12-29,14,mail,,"  // It moves from 15 to 19 January.
-const witnesses = "A,Witnesses,before-hearing,2027-01-20,6,hand,,"  // It moves from 11 to 7.
+const brief = "A,Brief,after-service,2026-12-29,14,mail,,"      // It moves from 15 to 19 January.
+const experts = "A,Experts,before-hearing,2027-01-20,6,hand,,"  // It moves from 11 to 7.
 
 test "a reply may be due after its filing, but is reported if it's before it or now on its day" {
   reply_first = Conflict { at: 1, kind: :reply_before_filing(0) }
@@ -24,13 +24,13 @@ test "a reply that was already too early is still reported" {
 test "a move onto, off or across a judge's date is reported, in either direction" {
   orders = [20, 19, 15, 14, 11, 8, 7, 6].map(day => "A,Hearing,,,,,2027-01-{day.zero_pad(2)},")
   expected: List<(Size, Size)> = [(0, 4), (0, 3), (1, 8), (1, 7), (1, 6)]
-  expect conflicts_of([brief, witnesses, orders.join("\n")])
+  expect conflicts_of([brief, experts, orders.join("\n")])
     == expected.map(((at, fixed)) => Conflict { at, kind: :crosses_fixed_date(fixed) })
 }
 
 test "another case's dates are no conflict, and each case's conflicts are together" {
   expect conflicts_of([brief, "B,Hearing,,,,,2027-01-15,"]).is_empty()
-  expect conflicts_of([witnesses, "B,Hearing,,,,,2027-01-12,"], today: 8)
+  expect conflicts_of([experts, "B,Hearing,,,,,2027-01-12,"], today: 8)
     == [Conflict { at: 0, kind: :moved_into_past }, Conflict { at: 1, kind: :fixed_on_closed_day }]
 }
 
@@ -47,7 +47,7 @@ test "a judge's date is reported if its own count moves to another day" {
 }
 
 test "a date that moved to before today is reported" {
-  expect conflicts_of([witnesses], today: 8) == [Conflict { at: 0, kind: :moved_into_past }]
-  expect conflicts_of([witnesses], today: 7).is_empty()
+  expect conflicts_of([experts], today: 8) == [Conflict { at: 0, kind: :moved_into_past }]
+  expect conflicts_of([experts], today: 7).is_empty()
   expect conflicts_of(["A,Unmoved,after-service,2027-01-04,1,hand,,"], today: 14).is_empty()
 }

@@ -31,7 +31,8 @@ fn files_for(court: Court, text: Str, today: Day, portions: Portions) -> List<Te
   [changes.utf8_lossy(), conflicts.utf8_lossy(), edits.utf8_lossy(), notices.utf8_lossy()]
 }
 
-fn expect_plain_results(files: CourtFiles, text: Str, options: RunOptions = RunOptions {}) {
+// The docket is read and worked out in small portions, which the command itself never uses.
+fn expect_portions_to_agree(files: CourtFiles, text: Str, options: RunOptions = RunOptions {}) {
   (court, today) = (court_in(files, options), day_of(options.today))
   portions = Portions {
     chunk_bytes: sim.one_of([7, 100, 300, 9000]),
@@ -49,24 +50,24 @@ fn expect_plain_results(files: CourtFiles, text: Str, options: RunOptions = RunO
 }
 
 test "chunks and batches of any size give the plain version's results" (cases: u8) {
-  expect_plain_results(any_court(), any_docket(cases % 8))
+  expect_portions_to_agree(any_court(), any_docket(cases % 8))
 }
 
 test "and with --catch-up, on any day" (cases: u8) {
-  expect_plain_results(any_court(), any_docket(cases % 8), any_catch_up())
+  expect_portions_to_agree(any_court(), any_docket(cases % 8), any_catch_up())
 }
 
 test "and its mistakes" (cases: u8) {
   (files, text) = (harbor_files(), any_docket(cases % 3))
-  for _ in 0..4 { expect_plain_results(files, damaged(text)) }
+  for _ in 0..4 { expect_portions_to_agree(files, damaged(text)) }
 }
 
 test "and its look-alikes, once the rows are right" (size: u8) {
   numbers = List.filled_by(8, _ => any_spelling(sim.one_of(case_parts)))
   rows = List.filled_by(1 + size % 32, _ => "{sim.one_of(numbers)},Hearing,,,,,2027-01-20,")
   text = cases_with([rows.join("\n")])
-  expect_plain_results(harbor_files(), text)
-  expect_plain_results(harbor_files(), damaged(text))
+  expect_portions_to_agree(harbor_files(), text)
+  expect_portions_to_agree(harbor_files(), damaged(text))
 }
 
 // Names are drawn from so few that many are missing, shared or in circles, and if they're all
@@ -93,10 +94,10 @@ test "and its bad links, and its chains that leave the calendar" (size: u8, is_t
   }
 
   text = full_cases_with([rows.join("\n")])
-  expect_plain_results(harbor_files(), text)
+  expect_portions_to_agree(harbor_files(), text)
 
   // A date that's brought up may leave the calendar too, or take its chain off it.
   files = harbor_files("{closures_csv}2027-06-29,2027-06-30,Move,new")
   today = Date { year: 2027, month: sim.one_of([1, 5, 6]), day: sim.one_of([13, 28, 29]) }
-  expect_plain_results(files, text, RunOptions { today, catch_up: "Order 27-1" })
+  expect_portions_to_agree(files, text, RunOptions { today, catch_up: "Order 27-1" })
 }

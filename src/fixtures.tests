@@ -66,6 +66,10 @@ pub fn harbor_files(closures: Str = closures_csv) -> CourtFiles {
   CourtFiles { rules: rules_json, holidays: holidays_csv, closures }
 }
 
+pub fn contrary_files() -> CourtFiles {
+  CourtFiles { ..harbor_files(), rules: contrary_rules_json }
+}
+
 pub fn court_in(files: CourtFiles, options: RunOptions = RunOptions {}) -> Court {
   rulebook = read_rules(files.rules)
   var court =
@@ -75,6 +79,9 @@ pub fn court_in(files: CourtFiles, options: RunOptions = RunOptions {}) -> Court
 }
 
 pub fn harbor_court(closures: Str = closures_csv) -> Court { court_in(harbor_files(closures)) }
+
+// The storm moves it from 12 to 8 January.
+pub const witness_list = "CV-1,Witness list,before-hearing,2027-01-20,5,hand,,"
 
 // Returns a cases.csv that has these rows.
 pub fn cases_with(rows: [Str]) -> Text {

@@ -7,8 +7,8 @@ import server/scenarios {
 }
 import ./clerk { marked_earlier, with_edits }
 import ./fixtures {
-  all_dates, cases_csv, cases_with, closures_csv, contrary_rules_json, full_cases_with,
-  harbor_files, holidays_csv, rules_json,
+  all_dates, cases_csv, cases_with, closures_csv, contrary_files, contrary_rules_json,
+  full_cases_with, harbor_files, holidays_csv, rules_json, witness_list,
 }
 import ./plain
 import ./plain_court { CourtFiles, RunOptions }
@@ -18,34 +18,69 @@ import ./samples {
   with_spaces,
 }
 
-const command = "court --today 2027-01-14 --out results"
-
-fn with_example(scene: fn()) {
-  files = [
-    ("court/rules.json", rules_json),
-    ("court/holidays.csv", holidays_csv),
-    ("court/closures.csv", closures_csv),
-    ("court/cases.csv", cases_csv),
+// Runs a scene on a machine whose folder `court` has these files. They're the example's by default.
+fn with_court(cases: Str = cases_csv, files: CourtFiles = harbor_files(), scene: fn()) {
+  folder = [
+    ("court/rules.json", files.rules.bytes),
+    ("court/holidays.csv", files.holidays.bytes),
+    ("court/closures.csv", files.closures.bytes),
+    ("court/cases.csv", cases.bytes),
   ]
-  scenarios.run(main, autostart: false, files: files.map(x => (x.0, x.1.bytes)), scene)
+  scenarios.run(main, autostart: false, files: folder, scene)
 }
 
-fn result_file(name: Str) -> Text {
-  scenarios.read_file("results/{name}") else panic("it wasn't saved")
+fn command(
+  today: Str = "2027-01-14",
+  catch_up: Str? = none,
+  folder: Str = "court",
+  out: Str = "results",
+) -> Text {
+  var words: List<Str> = [folder, "--today", today, "--out", out]
+  if catch_up is some(citation) { words.extend(["--catch-up", citation]) }
+  shlex.join(words)
+}
+
+// The run exits with 0, and prints just this summary and the reminder for this many edits.
+fn expect_saved(arguments: Str, summary: Str, edits: Int = 0) {
+  expect run_command(arguments)
+    == CommandResult { stdout: "{summary}\n", stderr: plain.reminder_of(edits) }
+}
+
+// The run exits with 1, lists just these mistakes, and writes nothing.
+fn expect_refused(messages: [Text], file: Str = "cases.csv") {
+  listed = messages.map(message => "{file}: {message}\n").join("")
+  expect run_command(command())
+    == CommandResult { exit_code: 1, stderr: "{listed}deadlines: nothing was written\n" }
+  expect not has_results()
+}
+
+fn has_results() -> Bool {
+  ["changes.csv", "conflicts.csv", "edits.csv", "notices.txt"].any(
+    name => scenarios.read_file("results/{name}") is not none
+  )
+}
+
+fn result_file(name: Str, folder: Str = "results") -> Text {
+  scenarios.read_file("{folder}/{name}") else panic("it wasn't saved")
 }
 
 // Returns a sheet's rows without their last cells, which are the explanations.
-fn result_rows(name: Str) -> List<Text> {
-  csv.rows(result_file(name), ',').map(row => row[..row.size - 1].join(","))
+fn result_rows(name: Str, folder: Str = "results") -> List<Text> {
+  csv.rows(result_file(name, folder), ',').map(row => row[..row.size - 1].join(","))
 }
 
 fn edit_rows() -> List<Text> {
   csv.rows(result_file("edits.csv"), ',')[1..].map(row => row.join(","))
 }
 
+// Returns each conflict's explanation.
+fn conflict_sentences() -> List<Text> {
+  csv.rows(result_file("conflicts.csv"), ',')[1..].map(row => row[5])
+}
+
 test "the example's changed dates" with scenarios {
-  with_example(() => {
-    expect run_command(command) == CommandResult {
+  with_court(() => {
+    expect run_command(command()) == CommandResult {
       stdout: "15 deadlines checked, 8 changed, 7 conflicts\n",
       stderr: "deadlines: edits.csv has 1 edit to make before another closure\n",
     }
@@ -65,8 +100,8 @@ test "the example's changed dates" with scenarios {
 }
 
 test "the example's conflicts" with scenarios {
-  with_example(() => {
-    expect run_command(command).exit_code == 0
+  with_court(() => {
+    expect run_command(command()).exit_code == 0
     expect result_rows("conflicts.csv") == [
       "case,filing,line,date,conflict",
       "CV-104,Reply,6,2027-01-15,reply before filing",
@@ -81,29 +116,19 @@ test "the example's conflicts" with scenarios {
 }
 
 test "a no-break space after a case number can't hide a judge's date" with scenarios {
-  with_example(() => {
-    rows = ["CV-1,Brief,after-service,2027-01-05,7,hand,,", "CV-1\u{a0},Hearing,,,,,2027-01-14,"]
-    write_file("court/cases.csv", cases_with(rows))
-    expect run_command(command).exit_code == 0
+  rows = ["CV-1,Brief,after-service,2027-01-05,7,hand,,", "CV-1\u{a0},Hearing,,,,,2027-01-14,"]
+  with_court(cases_with(rows), () => {
+    expect run_command(command()).exit_code == 0
     expect result_rows("conflicts.csv")[1..] == ["CV-1,Brief,2,2027-01-14,crosses fixed date"]
-  })
-}
-
-// The run exits with 1, lists just these mistakes in cases.csv, and writes nothing.
-fn expect_refused(cases: Str, messages: [Text]) {
-  with_example(() => {
-    write_file("court/cases.csv", cases)
-    listed = messages.map(message => "cases.csv: {message}\n").join("")
-    expect run_command(command)
-      == CommandResult { exit_code: 1, stderr: "{listed}deadlines: nothing was written\n" }
-    expect scenarios.read_file("results/changes.csv") is none
   })
 }
 
 test "a case number that's written two ways can't hide a judge's date" with scenarios {
   other = each("cv-1", "CV\u{2013}1", "CV - 1")
   rows = "CV-1,Answer,after-service,2026-12-22,21,hand,,\n{other},Hearing,,,,,2027-01-14,"
-  expect_refused(cases_with([rows]), ["line 3: case \"{other}\" looks like \"CV-1\" on line 2"])
+  with_court(cases_with([rows]), () => {
+    expect_refused(["line 3: case \"{other}\" looks like \"CV-1\" on line 2"])
+  })
 }
 
 test "a look-alike is reported before the bad reply that it causes" with scenarios {
@@ -112,20 +137,20 @@ test "a look-alike is reported before the bad reply that it causes" with scenari
     "CV-8,Answer,after-service,2026-12-22,21,hand,,",
     "CV – 7,Reply,after-service,2027-01-12,7,hand,,Answer",
   ]
-  expect_refused(cases_with(rows), [`line 4: case "CV – 7" looks like "CV-7" on line 2`])
+  with_court(cases_with(rows), () => {
+    expect_refused([`line 4: case "CV – 7" looks like "CV-7" on line 2`])
+  })
 }
 
 test "case numbers whose parts differ are separate cases" with scenarios {
-  with_example(() => {
-    rows = [
-      "CV-1,Answer,after-service,2026-12-22,21,hand,,",
-      "CV1,Hearing,,,,,2027-01-14,",
-      "1-23,Answer,after-service,2026-12-22,21,hand,,",
-      "12-3,Hearing,,,,,2027-01-14,",
-    ]
-    write_file("court/cases.csv", cases_with(rows))
-    expect run_command(command)
-      == CommandResult { stdout: "4 deadlines checked, 2 changed, 0 conflicts\n" }
+  rows = [
+    "CV-1,Answer,after-service,2026-12-22,21,hand,,",
+    "CV1,Hearing,,,,,2027-01-14,",
+    "1-23,Answer,after-service,2026-12-22,21,hand,,",
+    "12-3,Hearing,,,,,2027-01-14,",
+  ]
+  with_court(cases_with(rows), () => {
+    expect_saved(command(), "4 deadlines checked, 2 changed, 0 conflicts")
   })
 }
 
@@ -145,25 +170,14 @@ test "each row that spells its case in a later way is listed, and no other" (row
     }
   }
 
-  if not messages.is_empty() { return expect_refused(cases, messages) }
-  with_example(() => {
-    write_file("court/cases.csv", cases)
-    expect run_command(command).exit_code == 0
-  })
-}
-
-fn with_contrary_rules(rows: [Str], scene: fn()) {
-  with_example(() => {
-    write_file("court/rules.json", contrary_rules_json)
-    write_file("court/cases.csv", cases_with(rows))
-    scene()
-  })
+  if not messages.is_empty() { return with_court(cases, () => expect_refused(messages)) }
+  with_court(cases, () => { expect run_command(command()).exit_code == 0 })
 }
 
 test "a paper that lands on its own hearing day keeps that date, and is reported" with scenarios {
-  with_contrary_rules(["CV-1,Exhibits,back-then-on,2027-01-14,2,hand,,"], () => {
-    expect run_command(command)
-      == CommandResult { stdout: "1 deadline checked, 1 changed, 1 conflict\n" }
+  rows = ["CV-1,Exhibits,back-then-on,2027-01-14,2,hand,,"]
+  with_court(cases_with(rows), contrary_files(), () => {
+    expect_saved(command(), "1 deadline checked, 1 changed, 1 conflict")
     expect result_rows("changes.csv")[1].starts_with("CV-1,Exhibits,2,2027-01-12,2027-01-14,")
     sentence = "Exhibits moved from 2027-01-12 to 2027-01-14, "
       + "which isn't before the day that it's counted from, 2027-01-14."
@@ -180,9 +194,8 @@ test "that holds in either direction, and comes after the case's other conflicts
     "CV-2,Objection,on-then-back,2027-01-11,2,hand,,",
     "CV-3,Exhibits,back-then-on,2027-01-13,1,hand,,",
   ]
-  with_contrary_rules(rows, () => {
-    expect run_command(command.replace("01-14", "01-11"))
-      == CommandResult { stdout: "4 deadlines checked, 3 changed, 4 conflicts\n" }
+  with_court(cases_with(rows), contrary_files(), () => {
+    expect_saved(command("2027-01-11"), "4 deadlines checked, 3 changed, 4 conflicts")
     expect result_rows("conflicts.csv")[1..] == [
       "CV-1,Exhibits,2,2027-01-14,crosses fixed date",
       "CV-1,Exhibits,2,2027-01-14,reaches starting day",
@@ -203,9 +216,8 @@ test "but not if it stops short, has no period, didn't move or is a judge's date
     "CV-3,Exhibits,back-then-on,2027-01-25,2,hand,,",
     "CV-4,Exhibits,back-then-on,2027-01-14,2,hand,2027-01-14,",
   ]
-  with_contrary_rules(rows, () => {
-    expect run_command(command)
-      == CommandResult { stdout: "4 deadlines checked, 2 changed, 0 conflicts\n" }
+  with_court(cases_with(rows), contrary_files(), () => {
+    expect_saved(command(), "4 deadlines checked, 2 changed, 0 conflicts")
   })
 }
 
@@ -216,11 +228,13 @@ test "a reset needs a judge's date, and has to be from a date within the calenda
     "CV-1,Hearing,,,,,2027-01-27,,,2026-01-13",
     "CV-1,Hearing,,,,,2027-01-27,,,2027-01-13",
   ]
-  expect_refused(full_cases_with(rows), [
-    "line 2: give reset_from only with a fixed date",
-    "line 3: give reset_from only with a fixed date",
-    "line 4: 2026-01-13 is outside the calendar in rules.json (2026-11-01 to 2027-06-30)",
-  ])
+  with_court(full_cases_with(rows), () => {
+    expect_refused([
+      "line 2: give reset_from only with a fixed date",
+      "line 3: give reset_from only with a fixed date",
+      "line 4: 2026-01-13 is outside the calendar in rules.json (2026-11-01 to 2027-06-30)",
+    ])
+  })
 }
 
 test "only a case that has no reset is told that no judge's date has been moved" with scenarios {
@@ -229,31 +243,12 @@ test "only a case that has no reset is told that no judge's date has been moved"
     "CV-1,Trial,,,,,2027-02-03,,,{each("2027-02-01", "2027-02-03")}",
     "CV-2,Hearing,,,,,2027-01-13,,,",
   ]
-  with_example(() => {
-    write_file("court/cases.csv", full_cases_with([rows.join("\n")]))
-    expect run_command(command).exit_code == 0
+  with_court(full_cases_with([rows.join("\n")]), () => {
+    expect run_command(command()).exit_code == 0
     expect result_file("notices.txt").lines().filter(line => line.starts_with("The following")) == [
       "The following may need an order of the court.",
       "The following may need an order of the court. No date fixed by a judge has been moved.",
     ]
-  })
-}
-
-// Returns each conflict's explanation.
-fn conflict_sentences() -> List<Text> {
-  csv.rows(result_file("conflicts.csv"), ',')[1..].map(row => row[5])
-}
-
-fn with_rows(rows: [Str], summary: Str, edits: Int, scene: fn()) {
-  with_run(command, rows, summary, edits, scene)
-}
-
-fn with_run(arguments: Str, rows: [Str], summary: Str, edits: Int, scene: fn()) {
-  with_example(() => {
-    write_file("court/cases.csv", full_cases_with(rows))
-    expect run_command(arguments)
-      == CommandResult { stdout: "{summary}\n", stderr: plain.reminder_of(edits) }
-    scene()
   })
 }
 
@@ -264,7 +259,8 @@ test "a reset isn't a change, and two judge's dates that change places get a row
     "CV-1,Trial,,,,,2027-01-25,,,",
     "CV-2,Hearing,,,,,2027-01-11,,,2027-01-12",
   ]
-  with_rows(rows, "3 deadlines checked, 0 changed, 2 conflicts", edits: 2, () => {
+  with_court(full_cases_with(rows), () => {
+    expect_saved(command(), "3 deadlines checked, 0 changed, 2 conflicts", edits: 2)
     expect conflict_sentences() == [
       "Conference moved from 2027-01-12 to 2027-02-03, "
         + "so it is now after the date that a judge fixed for Trial, 2027-01-25.",
@@ -282,7 +278,8 @@ test "a deadline's crossings are in the order of the judge's dates, reset or not
     "CV-1,Conference,,,,,2027-01-14,,,2027-01-15",
     "CV-1,Inspection,,,,,2027-01-19,,,2027-01-15",
   ]
-  with_rows(rows, "5 deadlines checked, 1 changed, 13 conflicts", edits: 3, () => {
+  with_court(full_cases_with(rows), () => {
+    expect_saved(command(), "5 deadlines checked, 1 changed, 13 conflicts", edits: 3)
     briefs = conflict_sentences().filter(sentence => sentence.starts_with("Brief"))
     expect briefs.map(sentence => "{sentence.cut_text("for ").1 else ""}")
       == ["Conference, 2027-01-14.", "Hearing, 2027-01-19.", "Trial, 2027-01-20."]
@@ -299,7 +296,8 @@ test "a deadline follows its source, in any order, and is listed if it moves" wi
     "CV-3,Opposition,after-service,2026-12-30,14,hand,,,,",
     "CV-3,Reply,after-service,,3,hand,,Opposition,Opposition,",
   ]
-  with_rows(rows, "7 deadlines checked, 4 changed, 0 conflicts", edits: 0, () => {
+  with_court(full_cases_with(rows), () => {
+    expect_saved(command(), "7 deadlines checked, 4 changed, 0 conflicts")
     expect result_rows("changes.csv")[1..] == [
       "CV-1,Surreply,2,2027-01-29,2027-02-01,Rule 6(a)",
       "CV-1,Reply,4,2027-01-19,2027-01-21,Rule 6(a)",
@@ -317,7 +315,8 @@ test "a brief that follows a reset hearing doesn't cross it, but one that stays 
     "CV-1,Closing brief,after-service,,7,hand,,,Hearing,",
     "CV-1,Brief,after-service,2026-12-30,21,hand,,,,",
   ]
-  with_rows(rows, "4 deadlines checked, 2 changed, 1 conflict", edits: 1, () => {
+  with_court(full_cases_with(rows), () => {
+    expect_saved(command(), "4 deadlines checked, 2 changed, 1 conflict", edits: 1)
     expect result_rows("changes.csv")[1..] == [
       "CV-1,Exhibits,3,2027-01-06,2027-01-20,Rule 7(a)",
       "CV-1,Closing brief,4,2027-01-20,2027-02-03,Rule 6(a)",
@@ -337,7 +336,8 @@ test "a count starts on a judge's date, even if that's closed or has a count too
     "CV-2,Hearing,,,,,2027-01-13,,,",
     "CV-2,Closing brief,after-service,,7,hand,,,Hearing,",
   ]
-  with_rows(rows, "5 deadlines checked, 1 changed, 2 conflicts", edits: 0, () => {
+  with_court(full_cases_with(rows), () => {
+    expect_saved(command(), "5 deadlines checked, 1 changed, 2 conflicts")
     expect conflict_sentences() == [
       "A judge fixed Reply for 2027-01-19. "
         + "Without that order, Rule 6(a) would move it from 2027-01-19 to 2027-01-21.",
@@ -369,7 +369,8 @@ test "an explanation opens with the filing that it's counted from" with scenario
       "Rule 7(a): 5 days before 2027-01-20, counting only open days, is 2027-01-08 (it was 2027-01-12 before the closure: Winter storm).",
     ],
   ]
-  with_rows(rows, "6 deadlines checked, 4 changed, 1 conflict", edits: 1, () => {
+  with_court(full_cases_with(rows), () => {
+    expect_saved(command(), "6 deadlines checked, 4 changed, 1 conflict", edits: 1)
     expect csv.rows(result_file("changes.csv"), ',')[2..].map(row => row[6])
       == explanations.map(sentences => sentences.join(" "))
     for [opening, period] in explanations {
@@ -381,11 +382,10 @@ test "an explanation opens with the filing that it's counted from" with scenario
 test "counts that start apart but meet are moved by the stage that parts them again"
     with scenarios {
   rows = ["CV-1,Hearing,,,,,2027-01-07,,,2027-01-06", "CV-1,Brief,after-service,,3,mail,,,Hearing,"]
-  with_example(() => {
+  with_court(full_cases_with(rows), () => {
     // The periods end on 9 and 10 January, and both roll to 11. Mail then takes them to 14.
     write_file("court/closures.csv", "first,last,name,status\n2027-01-14,2027-01-14,Flood,new")
-    write_file("court/cases.csv", full_cases_with(rows))
-    expect run_command(command).exit_code == 0
+    expect run_command(command()).exit_code == 0
     expect result_rows("changes.csv")[1..] == ["CV-1,Brief,3,2027-01-14,2027-01-15,Rule 6(c)"]
   })
 }
@@ -397,14 +397,8 @@ test "a deadline reaches its new starting day, even if it stayed" with scenarios
     "CV-2,Hearing,,,,,2027-01-22,,,2027-01-21",
     "CV-2,Objection,on-then-back,,1,hand,,,Hearing,",
   ]
-  with_example(() => {
-    write_file("court/rules.json", contrary_rules_json)
-    write_file("court/cases.csv", full_cases_with(rows))
-    expect run_command(command) == CommandResult {
-      stdout: "4 deadlines checked, 2 changed, 2 conflicts\n",
-      stderr: plain.reminder_of(1),
-    }
-
+  with_court(full_cases_with(rows), contrary_files(), () => {
+    expect_saved(command(), "4 deadlines checked, 2 changed, 2 conflicts", edits: 1)
     expect conflict_sentences() == [
       "Objection stays on 2027-01-22, "
         + "so it is now on the date that a judge fixed for Hearing, 2027-01-22.",
@@ -419,9 +413,9 @@ test "counted_from takes the place of start, and of nothing else" with scenarios
     "CV-1,Reply,after-service,,,hand,,,Opposition,",
     "CV-1,Reply,,,,,2027-01-20,,Opposition,",
   )
-  expect_refused(full_cases_with(["CV-1,Opposition,after-service,2026-12-29,14,hand,,,,", row]), [
-    "line 3: give counted_from with rule, period and delivery, and no start",
-  ])
+  with_court(full_cases_with(["CV-1,Opposition,after-service,2026-12-29,14,hand,,,,", row]), () => {
+    expect_refused(["line 3: give counted_from with rule, period and delivery, and no start"])
+  })
 }
 
 test "every row of a circle is listed, and none that only leads into it" with scenarios {
@@ -430,10 +424,12 @@ test "every row of a circle is listed, and none that only leads into it" with sc
     "CV-1,Reply,after-service,,7,hand,,,Opposition,",
     "CV-1,Opposition,after-service,,14,hand,2027-01-20,,Reply,",
   ]
-  expect_refused(full_cases_with(rows), [
-    `line 3: "Reply" is counted from itself`,
-    `line 4: "Opposition" is counted from itself`,
-  ])
+  with_court(full_cases_with(rows), () => {
+    expect_refused([
+      `line 3: "Reply" is counted from itself`,
+      `line 4: "Opposition" is counted from itself`,
+    ])
+  })
 }
 
 test "bad links are listed in line order, before counts that leave the calendar" with scenarios {
@@ -444,11 +440,13 @@ test "bad links are listed in line order, before counts that leave the calendar"
     "CV-2,Brief,after-service,,7,hand,,,Reply,",
     "CV-2,Brief,after-service,,7,hand,,,Brief,",
   ]
-  expect_refused(full_cases_with(rows), [
-    `line 3: this case has no filing "Opposition"`,
-    `line 4: "Motion" is counted from itself`,
-    `line 6: this case has several filings "Brief"`,
-  ])
+  with_court(full_cases_with(rows), () => {
+    expect_refused([
+      `line 3: this case has no filing "Opposition"`,
+      `line 4: "Motion" is counted from itself`,
+      `line 6: this case has several filings "Brief"`,
+    ])
+  })
 }
 
 test "a row isn't listed just because its source's count leaves the calendar" with scenarios {
@@ -459,18 +457,13 @@ test "a row isn't listed just because its source's count leaves the calendar" wi
     "CV-1,Exhibits,after-service,,7,hand,,,Surreply,",
   ]
   message = "the count runs off the calendar in rules.json (2026-11-01 to 2027-06-30)"
-  expect_refused(full_cases_with(rows), ["line 2: {message}", "line 5: {message}"])
+  with_court(full_cases_with(rows), () => {
+    expect_refused(["line 2: {message}", "line 5: {message}"])
+  })
 }
-
-fn catch_up(today: Str = "2027-01-14", citation: Str = "Order 27-1") -> Text {
-  shlex.join(["court", "--today", today, "--out", "results", "--catch-up", citation])
-}
-
-// It moves from 12 to 8 January.
-const witness_list = "CV-1,Witness list,before-hearing,2027-01-20,5,hand,,,,"
 
 // It moves from 11 to 7 January.
-const exhibits = "CV-9,Exhibits,before-hearing,2027-01-19,5,hand,,,,"
+const exhibits = "CV-9,Exhibits,before-hearing,2027-01-19,5,hand,,"
 
 test "--catch-up brings a date that moved into the past up to today" with scenarios {
   citation = each("Order 27-1", " \u{a0}Order 27-1\t")
@@ -478,8 +471,9 @@ test "--catch-up brings a date that moved into the past up to today" with scenar
     "Rule 7(a): 5 days before 2027-01-20, counting only open days, is 2027-01-08 (it was 2027-01-12 before the closure: Winter storm).",
     "Order 27-1: 2027-01-08 has already passed, so that is brought up to 2027-01-14.",
   ]
-  summary = "1 deadline checked, 1 changed, 0 conflicts"
-  with_run(catch_up(citation: citation), [witness_list], summary, edits: 1, () => {
+  with_court(cases_with([witness_list]), () => {
+    summary = "1 deadline checked, 1 changed, 0 conflicts"
+    expect_saved(command(catch_up: citation), summary, edits: 1)
     expect result_file("changes.csv").lines()[1]
       == "CV-1,Witness list,2,2027-01-12,2027-01-14,Order 27-1,\"{sentences.join(" ")}\""
     expect result_file("notices.txt").contains(
@@ -490,8 +484,8 @@ test "--catch-up brings a date that moved into the past up to today" with scenar
 }
 
 test "without it, the date stays in the past and is a conflict" with scenarios {
-  summary = "2 deadlines checked, 2 changed, 2 conflicts"
-  with_rows([witness_list, exhibits], summary, edits: 0, () => {
+  with_court(cases_with([witness_list, exhibits]), () => {
+    expect_saved(command(), "2 deadlines checked, 2 changed, 2 conflicts")
     expect result_rows("conflicts.csv")[1..] == [
       "CV-1,Witness list,2,2027-01-08,moved into past",
       "CV-9,Exhibits,3,2027-01-07,moved into past",
@@ -500,8 +494,9 @@ test "without it, the date stays in the past and is a conflict" with scenarios {
 }
 
 test "a date that's brought back to its old one hasn't changed, but needs its edit" with scenarios {
-  summary = "1 deadline checked, 0 changed, 0 conflicts"
-  with_run(catch_up("2027-01-11"), [exhibits], summary, edits: 1, () => {
+  with_court(cases_with([exhibits]), () => {
+    summary = "1 deadline checked, 0 changed, 0 conflicts"
+    expect_saved(command("2027-01-11", catch_up: "Order 27-1"), summary, edits: 1)
     expect result_file("notices.txt") == ""
     expect edit_rows() == ["CV-9,Exhibits,2,fixed,2027-01-11"]
   })
@@ -509,8 +504,9 @@ test "a date that's brought back to its old one hasn't changed, but needs its ed
 
 test "nobody is told to file today if the court is closed" with scenarios {
   (today, due) = each(("2027-01-13", "2027-01-14"), ("2027-01-16", "2027-01-19"))
-  summary = "1 deadline checked, 1 changed, 0 conflicts"
-  with_run(catch_up(today), [witness_list], summary, edits: 1, () => {
+  with_court(cases_with([witness_list]), () => {
+    summary = "1 deadline checked, 1 changed, 0 conflicts"
+    expect_saved(command(today, catch_up: "Order 27-1"), summary, edits: 1)
     expect result_rows("changes.csv")[1..] == ["CV-1,Witness list,2,2027-01-12,{due},Order 27-1"]
     expect result_file("notices.txt").contains("so that is brought up to {due}.\n")
   })
@@ -522,7 +518,9 @@ test "a deadline is counted from the date that its source was brought up to" wit
     "CV-2,Witness list,before-hearing,,5,hand,,,Hearing,",
     "CV-2,Hearing,,,,,2027-01-20,,,",
   ]
-  with_run(catch_up(), rows, "3 deadlines checked, 2 changed, 1 conflict", edits: 1, () => {
+  with_court(full_cases_with(rows), () => {
+    summary = "3 deadlines checked, 2 changed, 1 conflict"
+    expect_saved(command(catch_up: "Order 27-1"), summary, edits: 1)
     expect result_rows("changes.csv")[1..] == [
       "CV-2,Objection,2,2027-01-19,2027-01-21,Rule 6(a)",
       "CV-2,Witness list,3,2027-01-12,2027-01-14,Order 27-1",
@@ -536,8 +534,9 @@ test "and may be brought up in its turn" with scenarios {
     "CV-1,Summary,before-hearing,,2,hand,,,Brief,",
     "CV-1,Brief,after-service,2026-12-29,14,mail,,,,",  // It moves from 15 to 19 January.
   ]
-  summary = "2 deadlines checked, 2 changed, 1 conflict"
-  with_run(catch_up("2027-01-21"), rows, summary, edits: 2, () => {
+  with_court(full_cases_with(rows), () => {
+    summary = "2 deadlines checked, 2 changed, 1 conflict"
+    expect_saved(command("2027-01-21", catch_up: "Order 27-1"), summary, edits: 2)
     expect csv.rows(result_file("changes.csv"), ',')[1][6]
       == "It's counted from Brief, which moved from 2027-01-15 to 2027-01-21. "
         + "Rule 7(a): 2 days before 2027-01-21, counting only open days, is 2027-01-19. "
@@ -547,9 +546,10 @@ test "and may be brought up in its turn" with scenarios {
 }
 
 test "but not if it had already passed, though it still follows its source" with scenarios {
-  rows = ["CV-1,Summary,before-hearing,,2,hand,,,Witness list,", witness_list]
-  summary = "2 deadlines checked, 2 changed, 1 conflict"
-  with_run(catch_up("2027-01-19"), rows, summary, edits: 1, () => {
+  rows = ["CV-1,Summary,before-hearing,,2,hand,,,Witness list,", "{witness_list},,"]
+  with_court(full_cases_with(rows), () => {
+    summary = "2 deadlines checked, 2 changed, 1 conflict"
+    expect_saved(command("2027-01-19", catch_up: "Order 27-1"), summary, edits: 1)
     expect result_rows("changes.csv")[1] == "CV-1,Summary,2,2027-01-08,2027-01-14,Rule 7(a)"
     expect result_rows("conflicts.csv")[1..] == ["CV-1,Summary,2,2027-01-14,moved into past"]
   })
@@ -557,7 +557,9 @@ test "but not if it had already passed, though it still follows its source" with
 
 test "a paper that's brought up to its hearing day is reported" with scenarios {
   rows = ["CV-4,Hearing,,,,,2027-01-14,,,", "CV-4,Exhibits,before-hearing,,1,hand,,,Hearing,"]
-  with_run(catch_up(), rows, "2 deadlines checked, 1 changed, 2 conflicts", edits: 1, () => {
+  with_court(full_cases_with(rows), () => {
+    summary = "2 deadlines checked, 1 changed, 2 conflicts"
+    expect_saved(command(catch_up: "Order 27-1"), summary, edits: 1)
     expect result_rows("conflicts.csv")[1..] == [
       "CV-4,Exhibits,3,2027-01-14,crosses fixed date",
       "CV-4,Exhibits,3,2027-01-14,reaches starting day",
@@ -571,16 +573,19 @@ test "a date that didn't move stays in the past, even if that makes a reply earl
     "CV-5,Reply,after-service,2027-01-07,7,hand,,Opposition,,",
     "CV-6,Answer,after-service,2026-12-15,21,hand,,,,",
   ]
-  summary = "3 deadlines checked, 1 changed, 1 conflict"
-  with_run(catch_up("2027-01-15"), rows, summary, edits: 1, () => {
+  with_court(full_cases_with(rows), () => {
+    summary = "3 deadlines checked, 1 changed, 1 conflict"
+    expect_saved(command("2027-01-15", catch_up: "Order 27-1"), summary, edits: 1)
     expect result_rows("changes.csv")[1..] == ["CV-5,Opposition,2,2027-01-12,2027-01-15,Order 27-1"]
     expect result_rows("conflicts.csv")[1..] == ["CV-5,Reply,3,2027-01-14,reply before filing"]
   })
 }
 
 test "a deadline that had passed before the storm isn't revived, and is reported" with scenarios {
-  rows = ["CV-2,Experts,before-hearing,2027-02-26,60,hand,,,,", exhibits, witness_list]
-  with_run(catch_up(), rows, "3 deadlines checked, 3 changed, 2 conflicts", edits: 1, () => {
+  rows = ["CV-2,Experts,before-hearing,2027-02-26,60,hand,,", exhibits, witness_list]
+  with_court(cases_with(rows), () => {
+    summary = "3 deadlines checked, 3 changed, 2 conflicts"
+    expect_saved(command(catch_up: "Order 27-1"), summary, edits: 1)
     expect result_rows("changes.csv")[1..] == [
       "CV-2,Experts,2,2026-11-27,2026-11-24,Rule 7(a)",
       "CV-9,Exhibits,3,2027-01-11,2027-01-07,Rule 7(a)",
@@ -593,9 +598,10 @@ test "a deadline that had passed before the storm isn't revived, and is reported
 
 test "before the storm begins, a deadline has passed only if it was due before today"
     with scenarios {
-  rows = [exhibits, "CV-2,Exhibits,before-hearing,2027-01-19,6,hand,,,,"]
-  summary = "2 deadlines checked, 1 changed, 1 conflict"
-  with_run(catch_up("2027-01-11"), rows, summary, edits: 1, () => {
+  rows = [exhibits, "CV-2,Exhibits,before-hearing,2027-01-19,6,hand,,"]
+  with_court(cases_with(rows), () => {
+    summary = "2 deadlines checked, 1 changed, 1 conflict"
+    expect_saved(command("2027-01-11", catch_up: "Order 27-1"), summary, edits: 1)
     expect result_rows("conflicts.csv")[1..] == ["CV-2,Exhibits,3,2027-01-06,moved into past"]
     expect edit_rows() == ["CV-9,Exhibits,2,fixed,2027-01-11"]
   })
@@ -603,10 +609,10 @@ test "before the storm begins, a deadline has passed only if it was due before t
 
 test "--catch-up needs a citation" with scenarios {
   citation = each("", " \u{a0}\u{200b}", "Order\n27-1", "Order\u{c}27-1", "\u{1b}Order 27-1")
-  with_example(() => {
-    expect run_command(catch_up(citation: citation))
+  with_court(() => {
+    expect run_command(command(catch_up: citation))
       == CommandResult { exit_code: 2, stderr: "deadlines: --catch-up needs a citation\n" }
-    expect scenarios.read_file("results/changes.csv") is none
+    expect not has_results()
   })
 }
 
@@ -619,7 +625,8 @@ test "a reply that loses all of its time is reported, even if a judge fixed it" 
     "CV-3,Opposition,after-service,2026-12-22,21,hand,,,,",
     "CV-3,Reply,,,,,2027-01-14,Opposition,,",
   ]
-  with_rows(rows, "6 deadlines checked, 4 changed, 3 conflicts", edits: 0, () => {
+  with_court(full_cases_with(rows), () => {
+    expect_saved(command(), "6 deadlines checked, 4 changed, 3 conflicts")
     expect result_rows("conflicts.csv")[1..] == [
       "CV-1,Reply,3,2027-01-14,reply on same day",
       "CV-3,Opposition,6,2027-01-14,crosses fixed date",
@@ -636,7 +643,9 @@ test "so is one that --catch-up puts on its filing's day" with scenarios {
     "CV-1,Opposition,before-hearing,2027-01-25,8,hand,,,,",
     "CV-1,Reply,before-hearing,2027-01-25,7,hand,,Opposition,,",
   ]
-  with_run(catch_up(), rows, "2 deadlines checked, 2 changed, 1 conflict", edits: 2, () => {
+  with_court(full_cases_with(rows), () => {
+    summary = "2 deadlines checked, 2 changed, 1 conflict"
+    expect_saved(command(catch_up: "Order 27-1"), summary, edits: 2)
     expect result_rows("conflicts.csv")[1..] == ["CV-1,Reply,3,2027-01-14,reply on same day"]
   })
 }
@@ -645,9 +654,10 @@ test "or that a reset does, even if it was early, after its case's other conflic
   rows = [
     "CV-1,Reply,,,,,2027-01-20,Opposition,,{each("2027-01-19", "2027-01-21")}",
     "CV-1,Opposition,after-service,2026-12-30,21,hand,,,,",
-    witness_list,
+    "{witness_list},,",
   ]
-  with_rows([rows.join("\n")], "3 deadlines checked, 1 changed, 3 conflicts", edits: 1, () => {
+  with_court(full_cases_with([rows.join("\n")]), () => {
+    expect_saved(command(), "3 deadlines checked, 1 changed, 3 conflicts", edits: 1)
     expect result_rows("conflicts.csv")[1..] == [
       "CV-1,Opposition,3,2027-01-20,crosses fixed date",
       "CV-1,Witness list,4,2027-01-08,moved into past",
@@ -662,9 +672,8 @@ fn after_another_closure(day: Str, today: Str) -> List<Text> {
   cases = scenarios.read_file("court/cases.csv") else panic("there's no docket")
   write_file("court/cases.csv", with_edits(cases, result_file("edits.csv")))
   write_file("court/closures.csv", "{marked_earlier(closures_csv)}{day},{day},Ice storm,new\n")
-  expect run_command("court --today {today} --out next").exit_code == 0
-  changes = scenarios.read_file("next/changes.csv") else panic("it wasn't saved")
-  csv.rows(changes, ',')[1..].map(row => row[..row.size - 1].join(","))
+  expect run_command(command(today, out: "next")).exit_code == 0
+  copy result_rows("changes.csv", "next")[1..]
 }
 
 test "edits.csv lists each reset_from, in the order and with the marks of changes.csv"
@@ -675,7 +684,8 @@ test "edits.csv lists each reset_from, in the order and with the marks of change
     "CV-1,Trial,,,,,2027-02-03,,,",
     "007,Trial,,,,,2027-02-03,,,2027-02-02",
   ]
-  with_rows(rows, "4 deadlines checked, 0 changed, 0 conflicts", edits: 3, () => {
+  with_court(full_cases_with(rows), () => {
+    expect_saved(command(), "4 deadlines checked, 0 changed, 0 conflicts", edits: 3)
     expect edit_rows()
       == ["'007,'=A1,2,reset_from,", "'007,Trial,5,reset_from,", "CV-1,Hearing,3,reset_from,"]
   })
@@ -688,7 +698,9 @@ test "it lists the dates that were brought up among them" with scenarios {
     "CV-2,Objections,after-service,,7,hand,,,Witness list,",
     "CV-3,Exhibits,before-hearing,2027-01-20,5,hand,,,,",
   ]
-  with_run(catch_up(), rows, "4 deadlines checked, 3 changed, 0 conflicts", edits: 3, () => {
+  with_court(full_cases_with(rows), () => {
+    summary = "4 deadlines checked, 3 changed, 0 conflicts"
+    expect_saved(command(catch_up: "Order 27-1"), summary, edits: 3)
     expect edit_rows() == [
       "CV-2,Witness list,2,fixed,2027-01-14",
       "CV-3,Hearing,3,reset_from,",
@@ -698,7 +710,8 @@ test "it lists the dates that were brought up among them" with scenarios {
 }
 
 test "it's there even if there's nothing to edit" with scenarios {
-  with_rows([], "0 deadlines checked, 0 changed, 0 conflicts", edits: 0, () => {
+  with_court(full_cases_with([]), () => {
+    expect_saved(command(), "0 deadlines checked, 0 changed, 0 conflicts")
     expect result_file("edits.csv") == "\u{feff}case,filing,line,column,value\r\n"
   })
 }
@@ -708,7 +721,8 @@ test "an old reset doesn't hide the next closure's change" with scenarios {
     "CV-1,Hearing,,,,,2027-01-27,,,2027-01-26",
     "CV-1,Exhibits,before-hearing,,5,hand,,,Hearing,",
   ]
-  with_rows(rows, "2 deadlines checked, 1 changed, 0 conflicts", edits: 1, () => {
+  with_court(full_cases_with(rows), () => {
+    expect_saved(command(), "2 deadlines checked, 1 changed, 0 conflicts", edits: 1)
     expect result_rows("changes.csv")[1..] == ["CV-1,Exhibits,3,2027-01-19,2027-01-20,Rule 7(a)"]
     expect after_another_closure("2027-01-22", today: "2027-01-15")
       == ["CV-1,Exhibits,3,2027-01-20,2027-01-19,Rule 7(a)"]
@@ -717,9 +731,8 @@ test "an old reset doesn't hide the next closure's change" with scenarios {
 
 test "a catch-up isn't forgotten at the next closure" with scenarios {
   objections = "CV-1,Objections,after-service,,7,hand,,,Witness list,"
-  with_example(() => {
-    write_file("court/cases.csv", full_cases_with([witness_list, objections]))
-    expect run_command(catch_up()).exit_code == 0
+  with_court(full_cases_with(["{witness_list},,", objections]), () => {
+    expect run_command(command(catch_up: "Order 27-1")).exit_code == 0
     expect result_rows("changes.csv")[1..] == [
       "CV-1,Witness list,2,2027-01-12,2027-01-14,Order 27-1",
       "CV-1,Objections,3,2027-01-19,2027-01-21,Rule 6(a)",
@@ -736,33 +749,29 @@ test "once both kinds of edit are made, there's nothing left to edit" with scena
     "CV-2,Witness list,before-hearing,2027-01-20,5,hand,2027-01-14,,,",
     "CV-2,Objections,after-service,,7,hand,,,Witness list,",
   ]
-  with_example(() => {
-    write_file("court/cases.csv", full_cases_with(rows))
+  with_court(full_cases_with(rows), () => {
     write_file("court/closures.csv", "{marked_earlier(closures_csv)}2027-01-21,2027-01-21,Ice,new")
-    expect run_command(command.replace("01-14", "01-15"))
-      == CommandResult { stdout: "4 deadlines checked, 2 changed, 0 conflicts\n" }
+    expect_saved(command("2027-01-15"), "4 deadlines checked, 2 changed, 0 conflicts")
   })
 }
 
 test "a name can't run as a formula" with scenarios {
-  with_example(() => {
-    write_file("court/cases.csv", cases_with(["007,=A1,after-service,2027-01-05,7,hand,,"]))
-    expect run_command(command).exit_code == 0
+  with_court(cases_with(["007,=A1,after-service,2027-01-05,7,hand,,"]), () => {
+    expect run_command(command()).exit_code == 0
     expect result_rows("changes.csv")[1].starts_with("'007,'=A1,")
   })
 }
 
 test "a case number isn't left for a spreadsheet to turn into a date" with scenarios {
-  with_example(() => {
-    write_file("court/cases.csv", cases_with(["DEC-2026,Brief,after-service,2027-01-05,7,hand,,"]))
-    expect run_command(command).exit_code == 0
+  with_court(cases_with(["DEC-2026,Brief,after-service,2027-01-05,7,hand,,"]), () => {
+    expect run_command(command()).exit_code == 0
     expect result_rows("changes.csv")[1].starts_with("'DEC-2026,Brief,")
   })
 }
 
 test "nor is a citation or a filing left for it to turn into a number" with scenarios {
-  with_contrary_rules(["CV-1,1-2,back-then-on,2027-01-14,2,hand,,"], () => {
-    expect run_command(command).exit_code == 0
+  with_court(cases_with(["CV-1,1-2,back-then-on,2027-01-14,2,hand,,"]), contrary_files(), () => {
+    expect run_command(command()).exit_code == 0
     expect result_rows("changes.csv")[1..] == ["CV-1,'1-2,2,2027-01-12,2027-01-14,'3.1300"]
     expect result_rows("conflicts.csv")[1..] == ["CV-1,'1-2,2,2027-01-14,reaches starting day"]
     expect result_file("changes.csv").contains(" 3.1300: the court is closed")
@@ -777,9 +786,9 @@ test "any name gets the same cell as a case, a filing or a citation" (_run: u8) 
   ]
   name = List<Text>.filled_by(1 + Sim.below(4), _ => sim.one_of(pieces)).join("")
   count = "back-then-on,2027-01-14,2,hand,,"
-  with_contrary_rules(["{name},{name},{count}", "CV-1,{name},{count}"], () => {
+  with_court(cases_with(["{name},{name},{count}", "CV-1,{name},{count}"]), contrary_files(), () => {
     write_file("court/rules.json", contrary_rules_json.replace("3.1300", name))
-    expect run_command(command).exit_code == 0
+    expect run_command(command()).exit_code == 0
     (changes, conflicts) =
       (csv.rows(result_file("changes.csv"), ','), csv.rows(result_file("conflicts.csv"), ','))
     cell = changes[1][0]
@@ -792,11 +801,8 @@ test "any name gets the same cell as a case, a filing or a citation" (_run: u8) 
 }
 
 test "a mistake in the input writes nothing" with scenarios {
-  with_example(() => {
-    write_file("court/cases.csv", cases_with(["A,Brief,soon,2027-01-05,7,hand,,"]))
-    stderr = "cases.csv: line 2: there's no rule \"soon\"\ndeadlines: nothing was written\n"
-    expect run_command(command) == CommandResult { exit_code: 1, stderr }
-    expect scenarios.read_file("results/changes.csv") is none
+  with_court(cases_with(["A,Brief,soon,2027-01-05,7,hand,,"]), () => {
+    expect_refused([`line 2: there's no rule "soon"`])
   })
 }
 
@@ -814,29 +820,25 @@ test "so does a mistake in any of the court's files, which is named" with scenar
       "line 2: the closure ends before it begins",
     ),
   )
-  with_example(() => {
+  with_court(() => {
     write_file("court/{file}", text)
-    stderr = "{file}: {message}\ndeadlines: nothing was written\n"
-    expect run_command(command) == CommandResult { exit_code: 1, stderr }
-    expect scenarios.read_file("results/changes.csv") is none
+    expect_refused([message], file)
   })
 }
 
 test "so does an earlier closure that has the wrong year" with scenarios {
-  with_example(() => {
+  with_court(() => {
     closures = "2027-01-12,2027-01-13,Winter storm,new\n2026-01-14,2026-01-14,Fire,earlier\n"
     write_file("court/closures.csv", "first,last,name,status\n{closures}")
-    stderr = "closures.csv: line 3: 2026-01-14 is outside the calendar in rules.json "
-      + "(2026-11-01 to 2027-06-30)\ndeadlines: nothing was written\n"
-    expect run_command(command) == CommandResult { exit_code: 1, stderr }
-    expect scenarios.read_file("results/changes.csv") is none
+    message = "line 3: 2026-01-14 is outside the calendar in rules.json (2026-11-01 to 2027-06-30)"
+    expect_refused([message], "closures.csv")
   })
 }
 
 test "so does a wrong option" with scenarios {
-  with_example(() => {
-    expect run_command(command.replace("01-14", "02-30")).exit_code == 2
-    expect scenarios.read_file("results/changes.csv") is none
+  with_court(() => {
+    expect run_command(command("2027-02-30")).exit_code == 2
+    expect not has_results()
   })
 }
 
@@ -853,103 +855,92 @@ test "a wrong year in any closure or deadline is refused, with its line" (_run: 
 
   var mistyped = csv.Writer.for_programs(',')
   for row in rows { mistyped.write_row(row) }
-  with_example(() => {
+  with_court(() => {
     write_file("court/{name}", mistyped.take_text())
-    stderr = "{name}: line {at + 1}: {typo} is outside the calendar in rules.json "
-      + "(2026-11-01 to 2027-06-30)\ndeadlines: nothing was written\n"
-    expect run_command(command) == CommandResult { exit_code: 1, stderr }
+    calendar = "the calendar in rules.json (2026-11-01 to 2027-06-30)"
+    expect_refused(["line {at + 1}: {typo} is outside {calendar}"], name)
   })
 }
 
 test "a --today outside the calendar is refused, whatever follows rules.json" with scenarios {
   today = each("2026-01-14", "2026-10-31", "2027-07-01", "0000-01-01", "9999-12-31")
   holidays = each(holidays_csv, "broken")
-  with_example(() => {
+  with_court(() => {
     write_file("court/holidays.csv", holidays)
     stderr = "deadlines: --today {today} is outside the calendar, 2026-11-01 through 2027-06-30\n"
-    expect run_command(command.replace("2027-01-14", today))
-      == CommandResult { exit_code: 2, stderr }
-    expect scenarios.read_file("results/changes.csv") is none
+    expect run_command(command(today)) == CommandResult { exit_code: 2, stderr }
+    expect not has_results()
   })
 }
 
 test "the calendar's first and last days are inside it" with scenarios {
   (today, conflicts) = each(("2026-11-01", "0 conflicts"), ("2027-06-30", "1 conflict"))
-  with_example(() => {
-    rows = ["CV-106,Witness list,before-hearing,2027-01-20,5,hand,,"]
-    write_file("court/cases.csv", cases_with(rows))
-    expect run_command(command.replace("2027-01-14", today))
-      == CommandResult { stdout: "1 deadline checked, 1 changed, {conflicts}\n" }
+  with_court(cases_with([witness_list]), () => {
+    expect_saved(command(today), "1 deadline checked, 1 changed, {conflicts}")
   })
 }
 
 test "a bad reply is reported before a count that leaves the calendar" with scenarios {
-  with_example(() => {
-    var rows: List<Text> = ["A,Brief,after-service,2027-06-29,9,hand,,"]
-    for case in 0..Portions {}.batch_cases { rows.push("{case},Hearing,,,,,2027-01-20,") }
-    rows.push("B,Reply,,,,,2027-01-20,Brief")
-    write_file("court/cases.csv", cases_with([rows.join("\n")]))
-    stderr = "cases.csv: line {rows.size + 1}: this case has no filing \"Brief\"\n"
-      + "deadlines: nothing was written\n"
-    expect run_command(command) == CommandResult { exit_code: 1, stderr }
+  var rows: List<Text> = ["A,Brief,after-service,2027-06-29,9,hand,,"]
+  for case in 0..Portions {}.batch_cases { rows.push("{case},Hearing,,,,,2027-01-20,") }
+  rows.push("B,Reply,,,,,2027-01-20,Brief")
+  with_court(cases_with([rows.join("\n")]), () => {
+    expect_refused(["line {rows.size + 1}: this case has no filing \"Brief\""])
   })
 }
 
 test "a mistake is reported even if the folder couldn't be created" with scenarios {
-  with_example(() => {
-    write_file("court/cases.csv", cases_with(["A,Reply,,,,,2027-01-20,Brief"]))
-    outcome = run_command(command.replace("results", "court"))
+  with_court(cases_with(["A,Reply,,,,,2027-01-20,Brief"]), () => {
+    outcome = run_command(command(out: "court"))
     expect outcome.exit_code == 1 and outcome.stderr.contains("has no filing")
   })
 }
 
 test "a docket that isn't UTF-8 can't be read, whatever else is wrong with it" with scenarios {
-  with_example(() => {
+  with_court(() => {
     write_file("court/cases.csv", concat([each(cases_csv, "a\"b\n", ""), [u8(0xe9)]]))
-    outcome = run_command(command)
+    outcome = run_command(command())
     expect outcome.exit_code == 2 and outcome.stderr.contains("UTF-8")
   })
 }
 
 test "even if the bad byte is in a column that's ignored" with scenarios {
-  with_example(() => {
+  with_court(() => {
     rows = cases_with(["A,Hearing,,,,,2027-01-20,,caf"]).replace("answers", "answers,note")
     write_file("court/cases.csv", concat([rows, [u8(0xe9)]]))
-    outcome = run_command(command)
+    outcome = run_command(command())
     expect outcome.exit_code == 2 and outcome.stderr.contains("UTF-8")
   })
 }
 
 test "a missing file is named" with scenarios {
-  with_example(() => {
+  with_court(() => {
     stderr = "deadlines: \"nowhere/rules.json\": no such file or folder\n"
-    expect run_command(command.replace("court", "nowhere"))
-      == CommandResult { exit_code: 2, stderr }
+    expect run_command(command(folder: "nowhere")) == CommandResult { exit_code: 2, stderr }
   })
 }
 
 test "the results never replace a folder" with scenarios {
-  with_example(() => {
+  with_court(() => {
     stderr = "deadlines: can't create the folder court: it already exists\n"
-    expect run_command(command.replace("results", "court"))
-      == CommandResult { exit_code: 3, stderr }
+    expect run_command(command(out: "court")) == CommandResult { exit_code: 3, stderr }
     expect scenarios.read_file("court/cases.csv") == cases_csv
   })
 }
 
 test "or a file" with scenarios {
-  with_example(() => {
+  with_court(() => {
     write_file("results", "mine")
-    expect run_command(command).exit_code == 3 and scenarios.read_file("results") == "mine"
+    expect run_command(command()).exit_code == 3 and scenarios.read_file("results") == "mine"
   })
 }
 
 test "whatever fails, the results are whole or missing" with scenarios {
-  with_example(() => check_all_or_nothing(command))
+  with_court(() => check_all_or_nothing(command()))
 }
 
 test "two runs at once don't mix their results" with scenarios {
-  with_example(() => check_concurrent(command, command, busy: ["busy"]))
+  with_court(() => check_concurrent(command(), command(), busy: ["busy"]))
 }
 
 fn expect_results(outcome: CommandResult, expected: plain.Results) {
@@ -960,27 +951,11 @@ fn expect_results(outcome: CommandResult, expected: plain.Results) {
   expect result_file("notices.txt") == expected.notices
 }
 
-fn with_outcome(files: CourtFiles, cases: Str, options: RunOptions, scene: fn(CommandResult)) {
-  today = "{options.today}"
-  arguments = if options.catch_up is some(citation) {
-    catch_up(today, citation)
-  } else {
-    command.replace("2027-01-14", today)
-  }
-
-  with_example(() => {
-    write_file("court/rules.json", files.rules)
-    write_file("court/holidays.csv", files.holidays)
-    write_file("court/closures.csv", files.closures)
-    write_file("court/cases.csv", cases)
-    scene(run_command(arguments))
-  })
-}
-
 fn expect_plain_results(files: CourtFiles, cases: Str, options: RunOptions = RunOptions {}) {
-  with_outcome(files, cases, options, outcome => {
+  with_court(cases, files, () => {
+    outcome = run_command(command("{options.today}", options.catch_up))
     expected = plain.results(files, cases, options) catch e {
-      expect outcome.exit_code == 1 and scenarios.read_file("results/notices.txt") is none
+      expect outcome.exit_code == 1 and not has_results()
 
       // A message may quote a cell that has a line break.
       expect outcome.stderr.lines().size == e.messages.join("\n").lines().size + 1
@@ -1006,7 +981,8 @@ test "and any docket with --catch-up, on any day" (cases: u8) with scenarios {
 
 // Every row is compared, since the results only show the old dates of those that change again.
 fn expect_dates_to_carry_over(files: CourtFiles, cases: Str, options: RunOptions) {
-  with_outcome(files, cases, options, outcome => {
+  with_court(cases, files, () => {
+    outcome = run_command(command("{options.today}", options.catch_up))
     told = all_dates(files, cases, options) catch _ {
       expect outcome.exit_code == 1
       return
@@ -1041,22 +1017,20 @@ test "and so they are after a run with --catch-up, on any day" (cases: u8) with 
 // The plain version shares the program's reader, so here it's given the sheets as they were.
 test "spaces around cells change nothing" (_run: u8) with scenarios {
   expected = plain.results(harbor_files(), cases_csv)
-  with_example(() => {
+  with_court(with_spaces(cases_csv), () => {
     write_file("court/holidays.csv", with_spaces(holidays_csv))
     write_file("court/closures.csv", with_spaces(closures_csv))
-    write_file("court/cases.csv", with_spaces(cases_csv))
-    expect_results(run_command(command), expected)
+    expect_results(run_command(command()), expected)
   })
 }
 
 test "empty rows and other columns change only the lines" (_run: u8) with scenarios {
   expected = plain.results(harbor_files(), cases_csv)
   cases = with_clutter(cases_csv)
-  with_example(() => {
+  with_court(cases, () => {
     write_file("court/holidays.csv", with_clutter(holidays_csv))
     write_file("court/closures.csv", with_clutter(closures_csv))
-    write_file("court/cases.csv", cases)
-    expect run_command(command)
+    expect run_command(command())
       == CommandResult { stdout: expected.summary, stderr: expected.reminder }
     expect result_file("notices.txt") == expected.notices
     for row in csv.rows(result_file("changes.csv"), ',')[1..] {

@@ -1,7 +1,7 @@
 import ./calendar { date_of }
 import ./fixtures {
   Revision, all_dates, closures_csv, day, full_cases_with, harbor_court, harbor_files, january,
-  revision_of,
+  revision_of, witness_list,
 }
 import ./plain_court { RunOptions }
 
@@ -58,12 +58,9 @@ fn catching_up(today: Day, closures: Str = closures_csv) -> Court {
   court
 }
 
-// It moves from 12 to 8 January.
-const witnesses = "A,Witnesses,before-hearing,2027-01-20,5,hand,,"
-
 test "a date that moved to before today is brought up to the first open day from then on" {
   (today, due) = each((7, 8), (8, 8), (9, 11), (11, 11), (12, 14), (13, 14), (14, 14), (16, 19))
-  Revision { deadlines, recounts } = revision_of([witnesses], catching_up(january(today)))
+  Revision { deadlines, recounts } = revision_of([witness_list], catching_up(january(today)))
   expect dates_of(deadlines[0], recounts) == Dates { was: january(12), now: january(due) }
 }
 
@@ -101,5 +98,5 @@ test "a date is refused if the calendar has no open day to bring it up to" {
   expect revision_of(others, court) == revision_of(others)
 
   message = "line 2: the count runs off the calendar in rules.json (2026-11-01 to 2027-06-30)"
-  expect revision_of([witnesses], court) fails Mistakes { messages: [message] }
+  expect revision_of([witness_list], court) fails Mistakes { messages: [message] }
 }
