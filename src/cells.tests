@@ -38,7 +38,7 @@ test "each character of one or two bytes is written as the library writes it" {
   }
 }
 
-test "so is any row" (cells: u8) {
+test "any row is written as the library writes it" (cells: u8) {
   pieces: List<Text> = [
     "a",
     "7",
@@ -96,7 +96,7 @@ test "a case number that reads as a date is marked, and its neighbors aren't" {
   }
 }
 
-test "any other case number is left as it is" {
+test "a case number that a spreadsheet wouldn't change is left as it is" {
   number: Text = each("2026-P-0001", "1:26-cv-1", "MA-12", "MARK-12", "CV-MAR-12", "MARÉ-1", "May")
   expect first_cells([number]) == [number]
 }

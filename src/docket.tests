@@ -61,7 +61,7 @@ test "a repeated column can't hide the judges' dates" {
   ) fails Mistakes { messages: ["line 1: the header repeats fixed"] }
 }
 
-test "nor can an optional column be repeated" {
+test "an optional column can't be repeated" {
   expect read_docket(
     full_cases_with([]).replace("answers", "answers,Reset_From"),
     read_rules(rules_json),

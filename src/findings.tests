@@ -53,16 +53,16 @@ test "chunks and batches of any size give the plain version's results" (cases: u
   expect_portions_to_agree(any_court(), any_docket(cases % 8))
 }
 
-test "and with --catch-up, on any day" (cases: u8) {
+test "chunks and batches of any size give the plain version's results with --catch-up" (cases: u8) {
   expect_portions_to_agree(any_court(), any_docket(cases % 8), any_catch_up())
 }
 
-test "and its mistakes" (cases: u8) {
+test "chunks and batches of any size give the plain version's mistakes" (cases: u8) {
   (files, text) = (harbor_files(), any_docket(cases % 3))
   for _ in 0..4 { expect_portions_to_agree(files, damaged(text)) }
 }
 
-test "and its look-alikes, once the rows are right" (size: u8) {
+test "look-alikes are listed as in the plain version, once the rows are right" (size: u8) {
   numbers = List.filled_by(8, _ => any_spelling(sim.one_of(case_parts)))
   rows = List.filled_by(1 + size % 32, _ => "{sim.one_of(numbers)},Hearing,,,,,2027-01-20,")
   text = cases_with([rows.join("\n")])
@@ -72,7 +72,10 @@ test "and its look-alikes, once the rows are right" (size: u8) {
 
 // Names are drawn from so few that many are missing, shared or in circles, and if they're all
 // right, the periods are so long that many chains leave the calendar.
-test "and its bad links, and its chains that leave the calendar" (size: u8, is_tangled: Bool) {
+test "bad links and chains that leave the calendar are listed as in the plain version" (
+  size: u8,
+  is_tangled: Bool,
+) {
   var rows = List<Text>()
   for at in 0..Int(size % 7) + 1 {
     for case in ["A", "B"] {

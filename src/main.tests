@@ -78,7 +78,7 @@ fn conflict_sentences() -> List<Text> {
   csv.rows(result_file("conflicts.csv"), ',')[1..].map(row => row[5])
 }
 
-test "the example's changed dates" with scenarios {
+test "the example lists its eight changed dates, each with the rule that moved it" with scenarios {
   with_court(() => {
     expect run_command(command()) == CommandResult {
       stdout: "15 deadlines checked, 8 changed, 7 conflicts\n",
@@ -99,7 +99,7 @@ test "the example's changed dates" with scenarios {
   })
 }
 
-test "the example's conflicts" with scenarios {
+test "the example lists its seven conflicts" with scenarios {
   with_court(() => {
     expect run_command(command()).exit_code == 0
     expect result_rows("conflicts.csv") == [
@@ -187,7 +187,7 @@ test "a paper that lands on its own hearing day keeps that date, and is reported
   })
 }
 
-test "that holds in either direction, and comes after the case's other conflicts" with scenarios {
+test "reaching the starting day is reported in either direction, after a crossing" with scenarios {
   rows = [
     "CV-1,Exhibits,back-then-on,2027-01-14,2,hand,,",
     "CV-1,Hearing,,,,,2027-01-14,",
@@ -209,7 +209,8 @@ test "that holds in either direction, and comes after the case's other conflicts
   })
 }
 
-test "but not if it stops short, has no period, didn't move or is a judge's date" with scenarios {
+test "a date that stops short, has no period, stays or is fixed doesn't reach its starting day"
+    with scenarios {
   rows = [
     "CV-1,Exhibits,back-then-on,2027-01-15,3,hand,,",
     "CV-2,Exhibits,back-then-on,2027-01-12,0,hand,,",
@@ -483,7 +484,8 @@ test "--catch-up brings a date that moved into the past up to today" with scenar
   })
 }
 
-test "without it, the date stays in the past and is a conflict" with scenarios {
+test "without --catch-up, a date that moved into the past stays there and is a conflict"
+    with scenarios {
   with_court(cases_with([witness_list, exhibits]), () => {
     expect_saved(command(), "2 deadlines checked, 2 changed, 2 conflicts")
     expect result_rows("conflicts.csv")[1..] == [
@@ -529,7 +531,7 @@ test "a deadline is counted from the date that its source was brought up to" wit
   })
 }
 
-test "and may be brought up in its turn" with scenarios {
+test "a deadline whose source was brought up may be brought up too" with scenarios {
   rows = [
     "CV-1,Summary,before-hearing,,2,hand,,,Brief,",
     "CV-1,Brief,after-service,2026-12-29,14,mail,,,,",  // It moves from 15 to 19 January.
@@ -545,7 +547,8 @@ test "and may be brought up in its turn" with scenarios {
   })
 }
 
-test "but not if it had already passed, though it still follows its source" with scenarios {
+test "a deadline that had passed follows a source that was brought up, but isn't brought up itself"
+    with scenarios {
   rows = ["CV-1,Summary,before-hearing,,2,hand,,,Witness list,", "{witness_list},,"]
   with_court(full_cases_with(rows), () => {
     summary = "2 deadlines checked, 2 changed, 1 conflict"
@@ -638,7 +641,7 @@ test "a reply that loses all of its time is reported, even if a judge fixed it" 
   })
 }
 
-test "so is one that --catch-up puts on its filing's day" with scenarios {
+test "a reply that --catch-up puts on its filing's day is reported" with scenarios {
   rows = [
     "CV-1,Opposition,before-hearing,2027-01-25,8,hand,,,,",
     "CV-1,Reply,before-hearing,2027-01-25,7,hand,,Opposition,,",
@@ -650,7 +653,8 @@ test "so is one that --catch-up puts on its filing's day" with scenarios {
   })
 }
 
-test "or that a reset does, even if it was early, after its case's other conflicts" with scenarios {
+test "a reply that's reset to its filing's day is reported last, even if it was early"
+    with scenarios {
   rows = [
     "CV-1,Reply,,,,,2027-01-20,Opposition,,{each("2027-01-19", "2027-01-21")}",
     "CV-1,Opposition,after-service,2026-12-30,21,hand,,,,",
@@ -691,7 +695,7 @@ test "edits.csv lists each reset_from, in the order and with the marks of change
   })
 }
 
-test "it lists the dates that were brought up among them" with scenarios {
+test "edits.csv lists the dates that were brought up among the resets" with scenarios {
   rows = [
     "CV-2,Witness list,before-hearing,2027-01-20,5,hand,,,,",
     "CV-3,Hearing,,,,,2027-01-27,,,2027-01-27",
@@ -709,7 +713,7 @@ test "it lists the dates that were brought up among them" with scenarios {
   })
 }
 
-test "it's there even if there's nothing to edit" with scenarios {
+test "edits.csv is written even if there's nothing to edit" with scenarios {
   with_court(full_cases_with([]), () => {
     expect_saved(command(), "0 deadlines checked, 0 changed, 0 conflicts")
     expect result_file("edits.csv") == "\u{feff}case,filing,line,column,value\r\n"
@@ -769,7 +773,7 @@ test "a case number isn't left for a spreadsheet to turn into a date" with scena
   })
 }
 
-test "nor is a citation or a filing left for it to turn into a number" with scenarios {
+test "a citation or a filing isn't left for a spreadsheet to turn into a number" with scenarios {
   with_court(cases_with(["CV-1,1-2,back-then-on,2027-01-14,2,hand,,"]), contrary_files(), () => {
     expect run_command(command()).exit_code == 0
     expect result_rows("changes.csv")[1..] == ["CV-1,'1-2,2,2027-01-12,2027-01-14,'3.1300"]
@@ -800,13 +804,13 @@ test "any name gets the same cell as a case, a filing or a citation" (_run: u8) 
   })
 }
 
-test "a mistake in the input writes nothing" with scenarios {
+test "a mistake in cases.csv is listed, and nothing is written" with scenarios {
   with_court(cases_with(["A,Brief,soon,2027-01-05,7,hand,,"]), () => {
     expect_refused([`line 2: there's no rule "soon"`])
   })
 }
 
-test "so does a mistake in any of the court's files, which is named" with scenarios {
+test "a mistake in one of the court's files is listed under that file's name" with scenarios {
   (file, text, message) = each(
     (
       "rules.json",
@@ -826,7 +830,7 @@ test "so does a mistake in any of the court's files, which is named" with scenar
   })
 }
 
-test "so does an earlier closure that has the wrong year" with scenarios {
+test "an earlier closure that has the wrong year is refused" with scenarios {
   with_court(() => {
     closures = "2027-01-12,2027-01-13,Winter storm,new\n2026-01-14,2026-01-14,Fire,earlier\n"
     write_file("court/closures.csv", "first,last,name,status\n{closures}")
@@ -835,7 +839,7 @@ test "so does an earlier closure that has the wrong year" with scenarios {
   })
 }
 
-test "so does a wrong option" with scenarios {
+test "a --today that isn't a date is a wrong option, and nothing is written" with scenarios {
   with_court(() => {
     expect run_command(command("2027-02-30")).exit_code == 2
     expect not has_results()
@@ -873,7 +877,7 @@ test "a --today outside the calendar is refused, whatever follows rules.json" wi
   })
 }
 
-test "the calendar's first and last days are inside it" with scenarios {
+test "--today may be the calendar's first or last day" with scenarios {
   (today, conflicts) = each(("2026-11-01", "0 conflicts"), ("2027-06-30", "1 conflict"))
   with_court(cases_with([witness_list]), () => {
     expect_saved(command(today), "1 deadline checked, 1 changed, {conflicts}")
@@ -904,7 +908,8 @@ test "a docket that isn't UTF-8 can't be read, whatever else is wrong with it" w
   })
 }
 
-test "even if the bad byte is in a column that's ignored" with scenarios {
+test "a docket can't be read even if its only byte that isn't UTF-8 is in an ignored column"
+    with scenarios {
   with_court(() => {
     rows = cases_with(["A,Hearing,,,,,2027-01-20,,caf"]).replace("answers", "answers,note")
     write_file("court/cases.csv", concat([rows, [u8(0xe9)]]))
@@ -928,7 +933,7 @@ test "the results never replace a folder" with scenarios {
   })
 }
 
-test "or a file" with scenarios {
+test "the results never replace a file" with scenarios {
   with_court(() => {
     write_file("results", "mine")
     expect run_command(command()).exit_code == 3 and scenarios.read_file("results") == "mine"
@@ -970,12 +975,16 @@ test "the example gives the plain version's results" with scenarios {
   expect_plain_results(harbor_files(), cases_csv)
 }
 
-test "so does any docket" (cases: u8, is_damaged: Bool) with scenarios {
+test "any docket, even a damaged one, gives the plain version's results" (
+  cases: u8,
+  is_damaged: Bool,
+) with scenarios {
   docket = any_docket(cases % 8)
   expect_plain_results(any_court(), if is_damaged { damaged(docket) } else { docket })
 }
 
-test "and any docket with --catch-up, on any day" (cases: u8) with scenarios {
+test "any docket gives the plain version's results with --catch-up, on any day" (cases: u8)
+    with scenarios {
   expect_plain_results(any_court(), any_docket(cases % 8), any_catch_up())
 }
 
@@ -1010,7 +1019,8 @@ test "after the edits, the next run's old dates are this run's new ones" (cases:
   expect_dates_to_carry_over(any_court(), any_docket(cases % 8), RunOptions {})
 }
 
-test "and so they are after a run with --catch-up, on any day" (cases: u8) with scenarios {
+test "after --catch-up and its edits, the next run's old dates are this run's new ones" (cases: u8)
+    with scenarios {
   expect_dates_to_carry_over(any_court(), any_docket(cases % 8), any_catch_up())
 }
 

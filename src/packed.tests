@@ -5,7 +5,7 @@ test "any rows come back" (rows: List<[Int; 3]>) {
   expect List.filled_by(packed.size, at => packed.row(at)) == rows
 }
 
-test "so do columns of any width, wherever they fall in a word" (count: u8) {
+test "columns of any width come back, wherever they fall in a word" (count: u8) {
   widths = List.filled_by(6, _ => sim.one_of([0, 0, 1, 7, 8, 9, 24, 31, 32, 33, 56, 62]))
   rows = List.filled_by(count % 8, _ => {
     var row = [0; 6]

@@ -51,7 +51,7 @@ test "the usual ways to write rows are scanned" {
   expect is_scanned("{row}{ending}{row}{each("", ending)}")
 }
 
-test "any other cell is left to the library" {
+test "an unusual cell is left to the library" {
   (good, bad) = each(
     ("A,", ","),
     ("A,", " A,"),
@@ -76,7 +76,7 @@ test "any other cell is left to the library" {
   )
 }
 
-test "the optional columns are scanned too, if they're right" {
+test "the optional columns are scanned, if they're right" {
   (row, is_right) = each(
     ("A,Hearing,,,,,2027-01-27,,,", true),
     ("A,Hearing,,,,,2027-01-27,,,2026-11-01", true),

@@ -19,7 +19,7 @@ expect split(",".repeat(199), 200) == [List<Text>.filled(200, "")]
 expect split(",".repeat(199), 2) is none
 expect split("", 2) == []
 
-test "others aren't" {
+test "irregular rows aren't split" {
   text =
     each("a\nb,c,d\n", "a,b\n\n", "a,b,c\n", "a,\"b\nc\"\n", "a,\"b\"\"\"\n", "a,b\r", "a\r,b\n")
   expect split(text, 2) is none

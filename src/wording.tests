@@ -36,7 +36,7 @@ test "a period that skips the storm names it" {
   ]
 }
 
-test "so do days for delivery" {
+test "days for delivery that skip the storm name it" {
   expect explained("before-hearing,2027-01-15,1,email") == [
     "Rule 7(e)",
     "Rule 7(a): 1 day before 2027-01-15, counting only open days, is 2027-01-14.",
