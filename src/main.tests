@@ -1,25 +1,21 @@
-// These tests run the real main on a simulated machine.
+// These tests run the real main on a simulated machine, as do those in src/command/.
 import csv
 import shlex
-import sim
-import server/scenarios {
-  CommandResult, check_all_or_nothing, check_concurrent, run_command, write_file,
-}
+import server/scenarios { CommandResult, run_command, write_file }
 import ./clerk { marked_earlier, with_edits }
 import ./fixtures {
-  all_dates, cases_csv, cases_with, closures_csv, contrary_files, contrary_rules_json,
-  full_cases_with, harbor_files, holidays_csv, rules_json, witness_list,
+  all_dates, cases_csv, cases_with, closures_csv, contrary_files, full_cases_with, harbor_files,
+  holidays_csv, witness_list,
 }
 import ./plain
 import ./plain_court { CourtFiles, RunOptions }
 import ./revision { Dates }
 import ./samples {
-  any_catch_up, any_closure, any_court, any_docket, any_spelling, case_parts, damaged, with_clutter,
-  with_spaces,
+  any_catch_up, any_closure, any_court, any_docket, damaged, with_clutter, with_spaces,
 }
 
 // Runs a scene on a machine whose folder `court` has these files. They're the example's by default.
-fn with_court(cases: Str = cases_csv, files: CourtFiles = harbor_files(), scene: fn()) {
+pub fn with_court(cases: Str = cases_csv, files: CourtFiles = harbor_files(), scene: fn()) {
   folder = [
     ("court/rules.json", files.rules.bytes),
     ("court/holidays.csv", files.holidays.bytes),
@@ -29,7 +25,7 @@ fn with_court(cases: Str = cases_csv, files: CourtFiles = harbor_files(), scene:
   scenarios.run(main, autostart: false, files: folder, scene)
 }
 
-fn command(
+pub fn command(
   today: Str = "2027-01-14",
   catch_up: Str? = none,
   folder: Str = "court",
@@ -41,40 +37,40 @@ fn command(
 }
 
 // The run exits with 0, and prints just this summary and the reminder for this many edits.
-fn expect_saved(arguments: Str, summary: Str, edits: Int = 0) {
+pub fn expect_saved(arguments: Str, summary: Str, edits: Int = 0) {
   expect run_command(arguments)
     == CommandResult { stdout: "{summary}\n", stderr: plain.reminder_of(edits) }
 }
 
 // The run exits with 1, lists just these mistakes, and writes nothing.
-fn expect_refused(messages: [Text], file: Str = "cases.csv") {
+pub fn expect_refused(messages: [Text], file: Str = "cases.csv") {
   listed = messages.map(message => "{file}: {message}\n").join("")
   expect run_command(command())
     == CommandResult { exit_code: 1, stderr: "{listed}deadlines: nothing was written\n" }
   expect not has_results()
 }
 
-fn has_results() -> Bool {
+pub fn has_results() -> Bool {
   ["changes.csv", "conflicts.csv", "edits.csv", "notices.txt"].any(
     name => scenarios.read_file("results/{name}") is not none
   )
 }
 
-fn result_file(name: Str, folder: Str = "results") -> Text {
+pub fn result_file(name: Str, folder: Str = "results") -> Text {
   scenarios.read_file("{folder}/{name}") else panic("it wasn't saved")
 }
 
 // Returns a sheet's rows without their last cells, which are the explanations.
-fn result_rows(name: Str, folder: Str = "results") -> List<Text> {
+pub fn result_rows(name: Str, folder: Str = "results") -> List<Text> {
   csv.rows(result_file(name, folder), ',').map(row => row[..row.size - 1].join(","))
 }
 
-fn edit_rows() -> List<Text> {
+pub fn edit_rows() -> List<Text> {
   csv.rows(result_file("edits.csv"), ',')[1..].map(row => row.join(","))
 }
 
 // Returns each conflict's explanation.
-fn conflict_sentences() -> List<Text> {
+pub fn conflict_sentences() -> List<Text> {
   csv.rows(result_file("conflicts.csv"), ',')[1..].map(row => row[5])
 }
 
@@ -113,65 +109,6 @@ test "the example lists its seven conflicts" with scenarios {
       "CV-109,Brief,16,2027-01-20,crosses fixed date",
     ]
   })
-}
-
-test "a no-break space after a case number can't hide a judge's date" with scenarios {
-  rows = ["CV-1,Brief,after-service,2027-01-05,7,hand,,", "CV-1\u{a0},Hearing,,,,,2027-01-14,"]
-  with_court(cases_with(rows), () => {
-    expect run_command(command()).exit_code == 0
-    expect result_rows("conflicts.csv")[1..] == ["CV-1,Brief,2,2027-01-14,crosses fixed date"]
-  })
-}
-
-test "a case number that's written two ways can't hide a judge's date" with scenarios {
-  other = each("cv-1", "CV\u{2013}1", "CV - 1")
-  rows = "CV-1,Answer,after-service,2026-12-22,21,hand,,\n{other},Hearing,,,,,2027-01-14,"
-  with_court(cases_with([rows]), () => {
-    expect_refused(["line 3: case \"{other}\" looks like \"CV-1\" on line 2"])
-  })
-}
-
-test "a look-alike is reported before the bad reply that it causes" with scenarios {
-  rows = [
-    "CV-7,Answer,after-service,2026-12-22,21,hand,,",
-    "CV-8,Answer,after-service,2026-12-22,21,hand,,",
-    "CV – 7,Reply,after-service,2027-01-12,7,hand,,Answer",
-  ]
-  with_court(cases_with(rows), () => {
-    expect_refused([`line 4: case "CV – 7" looks like "CV-7" on line 2`])
-  })
-}
-
-test "case numbers whose parts differ are separate cases" with scenarios {
-  rows = [
-    "CV-1,Answer,after-service,2026-12-22,21,hand,,",
-    "CV1,Hearing,,,,,2027-01-14,",
-    "1-23,Answer,after-service,2026-12-22,21,hand,,",
-    "12-3,Hearing,,,,,2027-01-14,",
-  ]
-  with_court(cases_with(rows), () => {
-    expect_saved(command(), "4 deadlines checked, 2 changed, 0 conflicts")
-  })
-}
-
-// It knows each row's case from how the row was made, and never asks what looks alike.
-test "each row that spells its case in a later way is listed, and no other" (rows: u8)
-    with scenarios {
-  spellings =
-    case_parts.map(parts => [any_spelling(parts), any_spelling(parts), any_spelling(parts)])
-  var cases = cases_with([]), firsts = Map<Size, (Text, Int)>(), messages = List<Text>()
-  for line in 2..Int(rows % 24) + 2 {
-    case = Sim.below(spellings.size)
-    spelling = sim.one_of(spellings[case])
-    cases.add("{spelling},Hearing,,,,,2027-01-20,\n")
-    (first, first_line) = firsts.get_or_insert(case, (spelling, line))
-    if spelling != first {
-      messages.push("line {line}: case \"{spelling}\" looks like \"{first}\" on line {first_line}")
-    }
-  }
-
-  if not messages.is_empty() { return with_court(cases, () => expect_refused(messages)) }
-  with_court(cases, () => { expect run_command(command()).exit_code == 0 })
 }
 
 test "a paper that lands on its own hearing day keeps that date, and is reported" with scenarios {
@@ -757,195 +694,6 @@ test "once both kinds of edit are made, there's nothing left to edit" with scena
     write_file("court/closures.csv", "{marked_earlier(closures_csv)}2027-01-21,2027-01-21,Ice,new")
     expect_saved(command("2027-01-15"), "4 deadlines checked, 2 changed, 0 conflicts")
   })
-}
-
-test "a name can't run as a formula" with scenarios {
-  with_court(cases_with(["007,=A1,after-service,2027-01-05,7,hand,,"]), () => {
-    expect run_command(command()).exit_code == 0
-    expect result_rows("changes.csv")[1].starts_with("'007,'=A1,")
-  })
-}
-
-test "a case number isn't left for a spreadsheet to turn into a date" with scenarios {
-  with_court(cases_with(["DEC-2026,Brief,after-service,2027-01-05,7,hand,,"]), () => {
-    expect run_command(command()).exit_code == 0
-    expect result_rows("changes.csv")[1].starts_with("'DEC-2026,Brief,")
-  })
-}
-
-test "a citation or a filing isn't left for a spreadsheet to turn into a number" with scenarios {
-  with_court(cases_with(["CV-1,1-2,back-then-on,2027-01-14,2,hand,,"]), contrary_files(), () => {
-    expect run_command(command()).exit_code == 0
-    expect result_rows("changes.csv")[1..] == ["CV-1,'1-2,2,2027-01-12,2027-01-14,'3.1300"]
-    expect result_rows("conflicts.csv")[1..] == ["CV-1,'1-2,2,2027-01-14,reaches starting day"]
-    expect result_file("changes.csv").contains(" 3.1300: the court is closed")
-    expect csv.rows(result_file("conflicts.csv"), ',')[1][5].starts_with("1-2 moved from")
-    expect result_file("notices.txt").contains("\n1-2 is now due on 2027-01-14. 3.1300 moved it")
-  })
-}
-
-test "any name gets the same cell as a case, a filing or a citation" (_run: u8) with scenarios {
-  pieces = [
-    "3", "1300", "007", ".", "-", "/", ":", "E", "%", "Dec", "MARCH", "true", "Rule 6(c)", "=",
-  ]
-  name = List<Text>.filled_by(1 + Sim.below(4), _ => sim.one_of(pieces)).join("")
-  count = "back-then-on,2027-01-14,2,hand,,"
-  with_court(cases_with(["{name},{name},{count}", "CV-1,{name},{count}"]), contrary_files(), () => {
-    write_file("court/rules.json", contrary_rules_json.replace("3.1300", name))
-    expect run_command(command()).exit_code == 0
-    (changes, conflicts) =
-      (csv.rows(result_file("changes.csv"), ','), csv.rows(result_file("conflicts.csv"), ','))
-    cell = changes[1][0]
-    for at in 1..=2 {
-      expect changes[at][1] == cell and changes[at][5] == cell and conflicts[at][1] == cell
-    }
-
-    expect result_file("notices.txt").contains("\n{name} is now due on 2027-01-14. {name} moved it")
-  })
-}
-
-test "a mistake in cases.csv is listed, and nothing is written" with scenarios {
-  with_court(cases_with(["A,Brief,soon,2027-01-05,7,hand,,"]), () => {
-    expect_refused([`line 2: there's no rule "soon"`])
-  })
-}
-
-test "a mistake in one of the court's files is listed under that file's name" with scenarios {
-  (file, text, message) = each(
-    (
-      "rules.json",
-      rules_json.replace("2026-11-01", "2028-11-01"),
-      "calendar_from is after calendar_through",
-    ),
-    ("holidays.csv", "name\nNew Year", "line 1: the header lacks date"),
-    (
-      "closures.csv",
-      "first,last,name,status\n2027-01-13,2027-01-12,Storm,new",
-      "line 2: the closure ends before it begins",
-    ),
-  )
-  with_court(() => {
-    write_file("court/{file}", text)
-    expect_refused([message], file)
-  })
-}
-
-test "an earlier closure that has the wrong year is refused" with scenarios {
-  with_court(() => {
-    closures = "2027-01-12,2027-01-13,Winter storm,new\n2026-01-14,2026-01-14,Fire,earlier\n"
-    write_file("court/closures.csv", "first,last,name,status\n{closures}")
-    message = "line 3: 2026-01-14 is outside the calendar in rules.json (2026-11-01 to 2027-06-30)"
-    expect_refused([message], "closures.csv")
-  })
-}
-
-test "a --today that isn't a date is a wrong option, and nothing is written" with scenarios {
-  with_court(() => {
-    expect run_command(command("2027-02-30")).exit_code == 2
-    expect not has_results()
-  })
-}
-
-test "a wrong year in any closure or deadline is refused, with its line" (_run: u8) with scenarios {
-  (name, sheet, column) = sim.one_of([
-    ("closures.csv", any_court().closures, "first"),
-    ("cases.csv", "{cases_csv}", sim.one_of(["start", "fixed", "reset_from"])),
-  ])
-  var rows = csv.rows(sheet, ',')
-  position = rows[0].find(column) else panic("the sheet has that column")
-  at = sim.one_of(List.filled_by(rows.size, row => row).filter(row => rows[row][position].has('-')))
-  typo = "{sim.one_of(["0027", "2025", "2028", "2072"])}{rows[at][position][4..]}"
-  rows[at][position] = typo
-
-  var mistyped = csv.Writer.for_programs(',')
-  for row in rows { mistyped.write_row(row) }
-  with_court(() => {
-    write_file("court/{name}", mistyped.take_text())
-    calendar = "the calendar in rules.json (2026-11-01 to 2027-06-30)"
-    expect_refused(["line {at + 1}: {typo} is outside {calendar}"], name)
-  })
-}
-
-test "a --today outside the calendar is refused, whatever follows rules.json" with scenarios {
-  today = each("2026-01-14", "2026-10-31", "2027-07-01", "0000-01-01", "9999-12-31")
-  holidays = each(holidays_csv, "broken")
-  with_court(() => {
-    write_file("court/holidays.csv", holidays)
-    stderr = "deadlines: --today {today} is outside the calendar, 2026-11-01 through 2027-06-30\n"
-    expect run_command(command(today)) == CommandResult { exit_code: 2, stderr }
-    expect not has_results()
-  })
-}
-
-test "--today may be the calendar's first or last day" with scenarios {
-  (today, conflicts) = each(("2026-11-01", "0 conflicts"), ("2027-06-30", "1 conflict"))
-  with_court(cases_with([witness_list]), () => {
-    expect_saved(command(today), "1 deadline checked, 1 changed, {conflicts}")
-  })
-}
-
-test "a bad reply is reported before a count that leaves the calendar" with scenarios {
-  var rows: List<Text> = ["A,Brief,after-service,2027-06-29,9,hand,,"]
-  for case in 0..Portions {}.batch_cases { rows.push("{case},Hearing,,,,,2027-01-20,") }
-  rows.push("B,Reply,,,,,2027-01-20,Brief")
-  with_court(cases_with([rows.join("\n")]), () => {
-    expect_refused(["line {rows.size + 1}: this case has no filing \"Brief\""])
-  })
-}
-
-test "a mistake is reported even if the folder couldn't be created" with scenarios {
-  with_court(cases_with(["A,Reply,,,,,2027-01-20,Brief"]), () => {
-    outcome = run_command(command(out: "court"))
-    expect outcome.exit_code == 1 and outcome.stderr.contains("has no filing")
-  })
-}
-
-test "a docket that isn't UTF-8 can't be read, whatever else is wrong with it" with scenarios {
-  with_court(() => {
-    write_file("court/cases.csv", concat([each(cases_csv, "a\"b\n", ""), [u8(0xe9)]]))
-    outcome = run_command(command())
-    expect outcome.exit_code == 2 and outcome.stderr.contains("UTF-8")
-  })
-}
-
-test "a docket can't be read even if its only byte that isn't UTF-8 is in an ignored column"
-    with scenarios {
-  with_court(() => {
-    rows = cases_with(["A,Hearing,,,,,2027-01-20,,caf"]).replace("answers", "answers,note")
-    write_file("court/cases.csv", concat([rows, [u8(0xe9)]]))
-    outcome = run_command(command())
-    expect outcome.exit_code == 2 and outcome.stderr.contains("UTF-8")
-  })
-}
-
-test "a missing file is named" with scenarios {
-  with_court(() => {
-    stderr = "deadlines: \"nowhere/rules.json\": no such file or folder\n"
-    expect run_command(command(folder: "nowhere")) == CommandResult { exit_code: 2, stderr }
-  })
-}
-
-test "the results never replace a folder" with scenarios {
-  with_court(() => {
-    stderr = "deadlines: can't create the folder court: it already exists\n"
-    expect run_command(command(out: "court")) == CommandResult { exit_code: 3, stderr }
-    expect scenarios.read_file("court/cases.csv") == cases_csv
-  })
-}
-
-test "the results never replace a file" with scenarios {
-  with_court(() => {
-    write_file("results", "mine")
-    expect run_command(command()).exit_code == 3 and scenarios.read_file("results") == "mine"
-  })
-}
-
-test "whatever fails, the results are whole or missing" with scenarios {
-  with_court(() => check_all_or_nothing(command()))
-}
-
-test "two runs at once don't mix their results" with scenarios {
-  with_court(() => check_concurrent(command(), command(), busy: ["busy"]))
 }
 
 fn expect_results(outcome: CommandResult, expected: plain.Results) {
