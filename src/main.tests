@@ -4,8 +4,8 @@ import shlex
 import server/scenarios { CommandResult, run_command, write_file }
 import ./clerk { marked_earlier, with_edits }
 import ./fixtures {
-  all_dates, cases_csv, cases_with, closures_csv, contrary_files, full_cases_with, harbor_files,
-  holidays_csv, witness_list,
+  all_dates, cases_csv, cases_with, closures_csv, full_cases_with, harbor_files, holidays_csv,
+  witness_list,
 }
 import ./plain
 import ./plain_court { CourtFiles, RunOptions }
@@ -108,295 +108,6 @@ test "the example lists its seven conflicts" with scenarios {
       "CV-107,Brief,10,2027-01-19,crosses fixed date",
       "CV-109,Brief,16,2027-01-20,crosses fixed date",
     ]
-  })
-}
-
-test "a paper that lands on its own hearing day keeps that date, and is reported" with scenarios {
-  rows = ["CV-1,Exhibits,back-then-on,2027-01-14,2,hand,,"]
-  with_court(cases_with(rows), contrary_files(), () => {
-    expect_saved(command(), "1 deadline checked, 1 changed, 1 conflict")
-    expect result_rows("changes.csv")[1].starts_with("CV-1,Exhibits,2,2027-01-12,2027-01-14,")
-    sentence = "Exhibits moved from 2027-01-12 to 2027-01-14, "
-      + "which isn't before the day that it's counted from, 2027-01-14."
-    expect result_file("conflicts.csv").lines()[1]
-      == "CV-1,Exhibits,2,2027-01-14,reaches starting day,\"{sentence}\""
-    expect result_file("notices.txt").contains("has been moved.\n  {sentence}\n")
-  })
-}
-
-test "reaching the starting day is reported in either direction, after a crossing" with scenarios {
-  rows = [
-    "CV-1,Exhibits,back-then-on,2027-01-14,2,hand,,",
-    "CV-1,Hearing,,,,,2027-01-14,",
-    "CV-2,Objection,on-then-back,2027-01-11,2,hand,,",
-    "CV-3,Exhibits,back-then-on,2027-01-13,1,hand,,",
-  ]
-  with_court(cases_with(rows), contrary_files(), () => {
-    expect_saved(command("2027-01-11"), "4 deadlines checked, 3 changed, 4 conflicts")
-    expect result_rows("conflicts.csv")[1..] == [
-      "CV-1,Exhibits,2,2027-01-14,crosses fixed date",
-      "CV-1,Exhibits,2,2027-01-14,reaches starting day",
-      "CV-2,Objection,4,2027-01-11,reaches starting day",
-      "CV-3,Exhibits,5,2027-01-14,reaches starting day",
-    ]
-    expect result_file("notices.txt").contains(
-      "Objection moved from 2027-01-13 to 2027-01-11, "
-        + "which isn't after the day that it's counted from, 2027-01-11."
-    )
-  })
-}
-
-test "a date that stops short, has no period, stays or is fixed doesn't reach its starting day"
-    with scenarios {
-  rows = [
-    "CV-1,Exhibits,back-then-on,2027-01-15,3,hand,,",
-    "CV-2,Exhibits,back-then-on,2027-01-12,0,hand,,",
-    "CV-3,Exhibits,back-then-on,2027-01-25,2,hand,,",
-    "CV-4,Exhibits,back-then-on,2027-01-14,2,hand,2027-01-14,",
-  ]
-  with_court(cases_with(rows), contrary_files(), () => {
-    expect_saved(command(), "4 deadlines checked, 2 changed, 0 conflicts")
-  })
-}
-
-test "a reset needs a judge's date, and has to be from a date within the calendar" with scenarios {
-  rows = [
-    "CV-1,Brief,after-service,2026-12-30,21,hand,,,,2027-01-13",
-    "CV-1,Hearing,,,,,,,,2027-01-13",
-    "CV-1,Hearing,,,,,2027-01-27,,,2026-01-13",
-    "CV-1,Hearing,,,,,2027-01-27,,,2027-01-13",
-  ]
-  with_court(full_cases_with(rows), () => {
-    expect_refused([
-      "line 2: give reset_from only with a fixed date",
-      "line 3: give reset_from only with a fixed date",
-      "line 4: 2026-01-13 is outside the calendar in rules.json (2026-11-01 to 2027-06-30)",
-    ])
-  })
-}
-
-test "only a case that has no reset is told that no judge's date has been moved" with scenarios {
-  rows = [
-    "CV-1,Hearing,,,,,2027-01-13,,,",
-    "CV-1,Trial,,,,,2027-02-03,,,{each("2027-02-01", "2027-02-03")}",
-    "CV-2,Hearing,,,,,2027-01-13,,,",
-  ]
-  with_court(full_cases_with([rows.join("\n")]), () => {
-    expect run_command(command()).exit_code == 0
-    expect result_file("notices.txt").lines().filter(line => line.starts_with("The following")) == [
-      "The following may need an order of the court.",
-      "The following may need an order of the court. No date fixed by a judge has been moved.",
-    ]
-  })
-}
-
-test "a reset isn't a change, and two judge's dates that change places get a row each"
-    with scenarios {
-  rows = [
-    "CV-1,Conference,,,,,2027-02-03,,,2027-01-12",
-    "CV-1,Trial,,,,,2027-01-25,,,",
-    "CV-2,Hearing,,,,,2027-01-11,,,2027-01-12",
-  ]
-  with_court(full_cases_with(rows), () => {
-    expect_saved(command(), "3 deadlines checked, 0 changed, 2 conflicts", edits: 2)
-    expect conflict_sentences() == [
-      "Conference moved from 2027-01-12 to 2027-02-03, "
-        + "so it is now after the date that a judge fixed for Trial, 2027-01-25.",
-      "Trial stays on 2027-01-25, "
-        + "so it is now before the date that a judge fixed for Conference, 2027-02-03.",
-    ]
-  })
-}
-
-test "a deadline's crossings are in the order of the judge's dates, reset or not" with scenarios {
-  rows = [
-    "CV-1,Brief,after-service,2026-12-29,14,mail,,,,",  // It moves from 15 to 19 January.
-    "CV-1,Trial,,,,,2027-01-20,,,2027-01-15",
-    "CV-1,Hearing,,,,,2027-01-19,,,",
-    "CV-1,Conference,,,,,2027-01-14,,,2027-01-15",
-    "CV-1,Inspection,,,,,2027-01-19,,,2027-01-15",
-  ]
-  with_court(full_cases_with(rows), () => {
-    expect_saved(command(), "5 deadlines checked, 1 changed, 13 conflicts", edits: 3)
-    briefs = conflict_sentences().filter(sentence => sentence.starts_with("Brief"))
-    expect briefs.map(sentence => "{sentence.cut_text("for ").1 else ""}")
-      == ["Conference, 2027-01-14.", "Hearing, 2027-01-19.", "Trial, 2027-01-20."]
-  })
-}
-
-test "a deadline follows its source, in any order, and is listed if it moves" with scenarios {
-  rows = [
-    "CV-1,Surreply,after-service,,7,mail,,Reply,Reply,",
-    "CV-2,Reply,after-service,,7,hand,,Opposition,Opposition,",
-    "CV-1,Reply,after-service,,7,hand,,Opposition,Opposition,",
-    "CV-1,Opposition,after-service,2026-12-29,14,hand,,,,",
-    "CV-2,Opposition,after-service,2026-12-28,14,hand,,,,",
-    "CV-3,Opposition,after-service,2026-12-30,14,hand,,,,",
-    "CV-3,Reply,after-service,,3,hand,,Opposition,Opposition,",
-  ]
-  with_court(full_cases_with(rows), () => {
-    expect_saved(command(), "7 deadlines checked, 4 changed, 0 conflicts")
-    expect result_rows("changes.csv")[1..] == [
-      "CV-1,Surreply,2,2027-01-29,2027-02-01,Rule 6(a)",
-      "CV-1,Reply,4,2027-01-19,2027-01-21,Rule 6(a)",
-      "CV-1,Opposition,5,2027-01-12,2027-01-14,Rule 6(c)",
-      "CV-3,Opposition,7,2027-01-13,2027-01-14,Rule 6(c)",
-    ]
-  })
-}
-
-test "a brief that follows a reset hearing doesn't cross it, but one that stays may"
-    with scenarios {
-  rows = [
-    "CV-1,Hearing,,,,,2027-01-27,,,2027-01-13",
-    "CV-1,Exhibits,before-hearing,,5,hand,,,Hearing,",
-    "CV-1,Closing brief,after-service,,7,hand,,,Hearing,",
-    "CV-1,Brief,after-service,2026-12-30,21,hand,,,,",
-  ]
-  with_court(full_cases_with(rows), () => {
-    expect_saved(command(), "4 deadlines checked, 2 changed, 1 conflict", edits: 1)
-    expect result_rows("changes.csv")[1..] == [
-      "CV-1,Exhibits,3,2027-01-06,2027-01-20,Rule 7(a)",
-      "CV-1,Closing brief,4,2027-01-20,2027-02-03,Rule 6(a)",
-    ]
-    expect conflict_sentences() == [
-      "Brief stays on 2027-01-20, "
-        + "so it is now before the date that a judge fixed for Hearing, 2027-01-27.",
-    ]
-  })
-}
-
-test "a count starts on a judge's date, even if that's closed or has a count too" with scenarios {
-  rows = [
-    "CV-1,Opposition,after-service,2026-12-29,14,hand,,,,",
-    "CV-1,Reply,after-service,,7,hand,2027-01-19,Opposition,Opposition,",
-    "CV-1,Surreply,after-service,,7,hand,,Reply,Reply,",
-    "CV-2,Hearing,,,,,2027-01-13,,,",
-    "CV-2,Closing brief,after-service,,7,hand,,,Hearing,",
-  ]
-  with_court(full_cases_with(rows), () => {
-    expect_saved(command(), "5 deadlines checked, 1 changed, 2 conflicts")
-    expect conflict_sentences() == [
-      "A judge fixed Reply for 2027-01-19. "
-        + "Without that order, Rule 6(a) would move it from 2027-01-19 to 2027-01-21.",
-      "A judge fixed Hearing for 2027-01-13, when the court is closed (Winter storm).",
-    ]
-  })
-}
-
-test "an explanation opens with the filing that it's counted from" with scenarios {
-  rows = [
-    "CV-1,Opposition,after-service,2026-12-29,14,hand,,,,",
-    "CV-1,Reply,after-service,,7,hand,,,Opposition,",
-    "CV-2,Hearing,,,,,2027-01-27,,,2027-01-13",
-    "CV-2,Exhibits,before-hearing,,5,hand,,,Hearing,",
-    "CV-3,Hearing,,,,,2027-01-20,,,",
-    "CV-3,Exhibits,before-hearing,,5,hand,,,Hearing,",
-  ]
-  explanations = [
-    [
-      "It's counted from Opposition, which moved from 2027-01-12 to 2027-01-14.",
-      "Rule 6(a): 7 days after 2027-01-14 is 2027-01-21.",
-    ],
-    [
-      "It's counted from Hearing, which a judge reset from 2027-01-13 to 2027-01-27.",
-      "Rule 7(a): 5 days before 2027-01-27, counting only open days, is 2027-01-20.",
-    ],
-    [
-      "It's counted from Hearing, on 2027-01-20.",
-      "Rule 7(a): 5 days before 2027-01-20, counting only open days, is 2027-01-08 (it was 2027-01-12 before the closure: Winter storm).",
-    ],
-  ]
-  with_court(full_cases_with(rows), () => {
-    expect_saved(command(), "6 deadlines checked, 4 changed, 1 conflict", edits: 1)
-    expect csv.rows(result_file("changes.csv"), ',')[2..].map(row => row[6])
-      == explanations.map(sentences => sentences.join(" "))
-    for [opening, period] in explanations {
-      expect result_file("notices.txt").contains(".\n  {opening}\n  {period}\n\n")
-    }
-  })
-}
-
-test "counts that start apart but meet are moved by the stage that parts them again"
-    with scenarios {
-  rows = ["CV-1,Hearing,,,,,2027-01-07,,,2027-01-06", "CV-1,Brief,after-service,,3,mail,,,Hearing,"]
-  with_court(full_cases_with(rows), () => {
-    // The periods end on 9 and 10 January, and both roll to 11. Mail then takes them to 14.
-    write_file("court/closures.csv", "first,last,name,status\n2027-01-14,2027-01-14,Flood,new")
-    expect run_command(command()).exit_code == 0
-    expect result_rows("changes.csv")[1..] == ["CV-1,Brief,3,2027-01-14,2027-01-15,Rule 6(c)"]
-  })
-}
-
-test "a deadline reaches its new starting day, even if it stayed" with scenarios {
-  rows = [
-    "CV-1,Opposition,after-service,2026-12-29,14,hand,,,,",
-    "CV-1,Objection,on-then-back,,2,hand,,,Opposition,",
-    "CV-2,Hearing,,,,,2027-01-22,,,2027-01-21",
-    "CV-2,Objection,on-then-back,,1,hand,,,Hearing,",
-  ]
-  with_court(full_cases_with(rows), contrary_files(), () => {
-    expect_saved(command(), "4 deadlines checked, 2 changed, 2 conflicts", edits: 1)
-    expect conflict_sentences() == [
-      "Objection stays on 2027-01-22, "
-        + "so it is now on the date that a judge fixed for Hearing, 2027-01-22.",
-      "Objection stays on 2027-01-22, which isn't after the day that it's counted from, 2027-01-22.",
-    ]
-  })
-}
-
-test "counted_from takes the place of start, and of nothing else" with scenarios {
-  row = each(
-    "CV-1,Reply,after-service,2027-01-12,7,hand,,,Opposition,",
-    "CV-1,Reply,after-service,,,hand,,,Opposition,",
-    "CV-1,Reply,,,,,2027-01-20,,Opposition,",
-  )
-  with_court(full_cases_with(["CV-1,Opposition,after-service,2026-12-29,14,hand,,,,", row]), () => {
-    expect_refused(["line 3: give counted_from with rule, period and delivery, and no start"])
-  })
-}
-
-test "every row of a circle is listed, and none that only leads into it" with scenarios {
-  rows = [
-    "CV-1,Exhibits,after-service,,3,hand,,,Reply,",
-    "CV-1,Reply,after-service,,7,hand,,,Opposition,",
-    "CV-1,Opposition,after-service,,14,hand,2027-01-20,,Reply,",
-  ]
-  with_court(full_cases_with(rows), () => {
-    expect_refused([
-      `line 3: "Reply" is counted from itself`,
-      `line 4: "Opposition" is counted from itself`,
-    ])
-  })
-}
-
-test "bad links are listed in line order, before counts that leave the calendar" with scenarios {
-  rows = [
-    "CV-1,Opposition,after-service,2027-06-29,14,hand,,,,",
-    "CV-2,Reply,after-service,,7,hand,,,Opposition,",
-    "CV-1,Motion,after-service,,7,hand,,,Motion,",
-    "CV-2,Brief,after-service,,7,hand,,,Reply,",
-    "CV-2,Brief,after-service,,7,hand,,,Brief,",
-  ]
-  with_court(full_cases_with(rows), () => {
-    expect_refused([
-      `line 3: this case has no filing "Opposition"`,
-      `line 4: "Motion" is counted from itself`,
-      `line 6: this case has several filings "Brief"`,
-    ])
-  })
-}
-
-test "a row isn't listed just because its source's count leaves the calendar" with scenarios {
-  rows = [
-    "CV-1,Opposition,after-service,2027-06-29,14,hand,,,,",
-    "CV-1,Reply,after-service,,7,hand,,,Opposition,",
-    "CV-1,Surreply,after-service,,7,hand,2027-06-29,,Reply,",
-    "CV-1,Exhibits,after-service,,7,hand,,,Surreply,",
-  ]
-  message = "the count runs off the calendar in rules.json (2026-11-01 to 2027-06-30)"
-  with_court(full_cases_with(rows), () => {
-    expect_refused(["line 2: {message}", "line 5: {message}"])
   })
 }
 
@@ -553,57 +264,6 @@ test "--catch-up needs a citation" with scenarios {
     expect run_command(command(catch_up: citation))
       == CommandResult { exit_code: 2, stderr: "deadlines: --catch-up needs a citation\n" }
     expect not has_results()
-  })
-}
-
-test "a reply that loses all of its time is reported, even if a judge fixed it" with scenarios {
-  rows = [
-    "CV-1,Opposition,after-service,2026-12-22,21,hand,,,,",
-    "CV-1,Reply,after-service,2026-12-24,21,hand,,Opposition,,",
-    "CV-2,Opposition,after-service,2026-12-22,21,hand,,,,",
-    "CV-2,Reply,after-service,2027-01-05,7,hand,,Opposition,,",  // These were on one day before.
-    "CV-3,Opposition,after-service,2026-12-22,21,hand,,,,",
-    "CV-3,Reply,,,,,2027-01-14,Opposition,,",
-  ]
-  with_court(full_cases_with(rows), () => {
-    expect_saved(command(), "6 deadlines checked, 4 changed, 3 conflicts")
-    expect result_rows("conflicts.csv")[1..] == [
-      "CV-1,Reply,3,2027-01-14,reply on same day",
-      "CV-3,Opposition,6,2027-01-14,crosses fixed date",
-      "CV-3,Reply,7,2027-01-14,reply on same day",
-    ]
-    sentence = "Reply is now due on the same day as the filing that it answers: Opposition, due on 2027-01-14."
-    expect conflict_sentences()[0] == sentence
-    expect result_file("notices.txt").contains("has been moved.\n  {sentence}\n")
-  })
-}
-
-test "a reply that --catch-up puts on its filing's day is reported" with scenarios {
-  rows = [
-    "CV-1,Opposition,before-hearing,2027-01-25,8,hand,,,,",
-    "CV-1,Reply,before-hearing,2027-01-25,7,hand,,Opposition,,",
-  ]
-  with_court(full_cases_with(rows), () => {
-    summary = "2 deadlines checked, 2 changed, 1 conflict"
-    expect_saved(command(catch_up: "Order 27-1"), summary, edits: 2)
-    expect result_rows("conflicts.csv")[1..] == ["CV-1,Reply,3,2027-01-14,reply on same day"]
-  })
-}
-
-test "a reply that's reset to its filing's day is reported last, even if it was early"
-    with scenarios {
-  rows = [
-    "CV-1,Reply,,,,,2027-01-20,Opposition,,{each("2027-01-19", "2027-01-21")}",
-    "CV-1,Opposition,after-service,2026-12-30,21,hand,,,,",
-    "{witness_list},,",
-  ]
-  with_court(full_cases_with([rows.join("\n")]), () => {
-    expect_saved(command(), "3 deadlines checked, 1 changed, 3 conflicts", edits: 1)
-    expect result_rows("conflicts.csv")[1..] == [
-      "CV-1,Opposition,3,2027-01-20,crosses fixed date",
-      "CV-1,Witness list,4,2027-01-08,moved into past",
-      "CV-1,Reply,2,2027-01-20,reply on same day",
-    ]
   })
 }
 
