@@ -113,6 +113,15 @@ test "a paper that's brought up to its hearing day is reported" with scenarios {
   })
 }
 
+test "a date that's brought up past a closed day onto a judge's date is reported" with scenarios {
+  with_court(cases_with([witness_list, "CV-1,Conference,,,,,2027-01-14,"]), () => {
+    summary = "2 deadlines checked, 1 changed, 1 conflict"
+    expect_saved(command("2027-01-13", catch_up: "Order 27-1"), summary, edits: 1)
+    expect result_rows("conflicts.csv")[1..]
+      == ["CV-1,Witness list,2,2027-01-14,crosses fixed date"]
+  })
+}
+
 test "a date that didn't move stays in the past, even if that makes a reply early" with scenarios {
   rows = [
     "CV-5,Opposition,after-service,2026-12-29,14,hand,,,,",

@@ -62,6 +62,25 @@ test "a wrong year in any closure or deadline is refused, with its line" (_run: 
   })
 }
 
+test "a count is refused if its days for delivery take it off the calendar" with scenarios {
+  rows = [
+    "CV-1,Answer,after-service,2027-06-29,1,hand,,",
+    "CV-2,Answer,after-service,2027-06-29,1,mail,,",
+  ]
+  message = "line 3: the count runs off the calendar in rules.json (2026-11-01 to 2027-06-30)"
+  with_court(cases_with(rows), () => expect_refused([message]))
+}
+
+test "a reply is refused if two filings have the name that it answers" with scenarios {
+  rows = [
+    "CV-1,Brief,after-service,2026-12-22,21,hand,,",
+    "CV-1,Brief,after-service,2027-01-04,21,hand,,",
+    "CV-1,Reply,,,,,2027-01-28,Brief",
+  ]
+  message = `line 4: this case has several filings "Brief"`
+  with_court(cases_with(rows), () => expect_refused([message]))
+}
+
 test "a bad reply is reported before a count that leaves the calendar" with scenarios {
   var rows: List<Text> = ["A,Brief,after-service,2027-06-29,9,hand,,"]
   for case in 0..Portions {}.batch_cases { rows.push("{case},Hearing,,,,,2027-01-20,") }
@@ -100,6 +119,15 @@ test "a missing file is named" with scenarios {
   with_court(() => {
     stderr = "deadlines: \"nowhere/rules.json\": no such file or folder\n"
     expect run_command(command(folder: "nowhere")) == CommandResult { exit_code: 2, stderr }
+  })
+}
+
+test "a missing holidays.csv isn't taken to mean that there are no holidays" with scenarios {
+  with_court(() => {
+    scenarios.main_host().edit_disk(disk => { _ = disk.files.swap_remove("court/holidays.csv") })
+    stderr = "deadlines: \"court/holidays.csv\": no such file or folder\n"
+    expect run_command(command()) == CommandResult { exit_code: 2, stderr }
+    expect not has_results()
   })
 }
 

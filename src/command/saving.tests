@@ -27,3 +27,12 @@ test "whatever fails, the results are whole or missing" with scenarios {
 test "two runs at once don't mix their results" with scenarios {
   with_court(() => check_concurrent(command(), command(), busy: ["busy"]))
 }
+
+test "the results never replace those of an earlier run" with scenarios {
+  with_court(() => {
+    write_file("results/changes.csv", "mine\n")
+    stderr = "deadlines: can't create the folder results: it already exists\n"
+    expect run_command(command()) == CommandResult { exit_code: 3, stderr }
+    expect scenarios.read_file("results/changes.csv") == "mine\n"
+  })
+}

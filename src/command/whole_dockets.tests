@@ -1,8 +1,8 @@
 // The example and generated dockets, from their four files to their four results.
 import csv
 import server/scenarios { CommandResult, run_command, write_file }
-import /src/fixtures { cases_csv, closures_csv, harbor_files, holidays_csv }
-import /src/main { command, has_results, result_file, result_rows, with_court }
+import /src/fixtures { cases_csv, cases_with, closures_csv, harbor_files, holidays_csv }
+import /src/main { command, expect_saved, has_results, result_file, result_rows, with_court }
 import /src/plain
 import /src/plain_court { CourtFiles, RunOptions }
 import /src/samples { any_catch_up, any_court, any_docket, damaged, with_clutter, with_spaces }
@@ -107,5 +107,46 @@ test "empty rows and other columns change only the lines" (_run: u8) with scenar
       line = cases.lines()[(row[2].to_int() else panic("a line is a number")) - 1]
       expect line.contains(row[0]) and line.contains(row[1])
     }
+  })
+}
+
+test "a docket may have a byte-order mark, shuffled columns and a note of two lines"
+    with scenarios {
+  rows = [
+    "\u{feff}Filing,Note,CASE,fixed,answers,rule,start,period,delivery",
+    "Opposition,\"served late,\r\nsee order\",CV-1,,,after-service,2026-12-29,14,mail",
+    ",,,,,,,,",
+    " Reply ,,\u{a0}CV-1,2027-01-15,Opposition,,,,\r\n",
+  ]
+  with_court(rows.join("\r\n"), () => {
+    expect_saved(command(), "2 deadlines checked, 1 changed, 2 conflicts")
+    expect result_rows("conflicts.csv")[1..] == [
+      "CV-1,Reply,5,2027-01-15,reply before filing",
+      "CV-1,Opposition,2,2027-01-19,crosses fixed date",
+    ]
+  })
+}
+
+test "with no new closure, nothing changes but standing conflicts are reported" with scenarios {
+  rows = [
+    "CV-1,Answer,after-service,2026-12-22,21,hand,,",
+    "CV-1,Reply,,,,,2027-01-13,Answer",
+    "CV-2,Hearing,,,,,2027-01-18,",
+  ]
+  files = harbor_files("first,last,name,status\n2027-01-12,2027-01-13,Winter storm,earlier\n")
+  with_court(cases_with(rows), files, () => {
+    expect_saved(command(), "3 deadlines checked, 0 changed, 3 conflicts")
+    expect result_rows("conflicts.csv")[1..] == [
+      "CV-1,Reply,3,2027-01-13,reply before filing",
+      "CV-1,Reply,3,2027-01-13,fixed on closed day",
+      "CV-2,Hearing,4,2027-01-18,fixed on closed day",
+    ]
+  })
+}
+
+test "a docket that has only its header is accepted" with scenarios {
+  with_court(cases_with([]), () => {
+    expect_saved(command(), "0 deadlines checked, 0 changed, 0 conflicts")
+    expect result_file("notices.txt") == ""
   })
 }
