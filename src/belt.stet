@@ -1,7 +1,7 @@
 // Hands the pieces of the results between the cores that fill them and the one that writes them.
 // Each file has a piece for each batch of cases, and the pieces are numbered across all the files.
 import tasks
-import ./findings { PackedFindings }
+import ./packed_findings { PackedFindings }
 
 // A batch's findings are worked out for its first piece, and are handed on to its later ones.
 // They stay none if the batch has a mistake.

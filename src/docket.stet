@@ -5,8 +5,7 @@ import ./cutting { Cutter, Piece, header_of, read_from }
 import ./input { Mistakes }
 import ./names { Id, Key, Names, are_rising, first_id }
 import ./rows {
-  CaseKey, Chunk, NotUtf8, Place, Row, Rows, are_keys_of, decode_chunk, filing_at, key_start,
-  max_chunk_rows,
+  Chunk, NotUtf8, Place, Row, Rows, decode_chunk, filing_at, key_start, max_chunk_rows,
 }
 import ./scanning { Scanner, scanner_for }
 import ./spellings { LookAlike, has_look_alikes, look_alikes_in, plain_spelling }

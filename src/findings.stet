@@ -1,25 +1,21 @@
 // What a closure means for a batch of cases. Every file of results is written from this.
-import parallel
 import ./batch {
-  BadLinks, Basis, Batch, Deadline, are_places_of, count_in, gather, has_bad_link, has_source,
-  is_clear, is_deadline_of, is_row_of, source_of,
+  Basis, Batch, Deadline, are_places_of, count_in, gather, has_bad_link, has_source, is_clear,
+  is_row_of,
 }
 import ./calendar { Day }
 import ./conflicts { Conflict, conflicts_in, is_real }
-import ./counting { Count, Stage, Trace }
+import ./counting { Count, Stage }
 import ./court { Court, had_passed }
 import ./docket { Docket }
-import ./input { Mistakes }
 import ./names { Id, first_id }
-import ./packed { Packed, pack }
 import ./promises {
-  Clash, counted_due, days_of_room, due_of, has_conflict_for, has_count, has_edits_for,
-  is_change_of, is_edit_of, is_conflict, is_mistaken, is_open, is_recount_of, is_squeezed_by,
-  is_upset_by, reports, start_of, stays_on_calendar, warns_of_same_day,
+  Clash, days_of_room, due_of, has_conflict_for, has_count, has_edits_for, is_change_of,
+  is_conflict, is_edit_of, is_mistaken, is_open, is_recount_of, is_squeezed_by, is_upset_by,
+  reports, start_of, stays_on_calendar, warns_of_same_day,
 }
 import ./revision {
-  Change, Dates, Recount, are_recounts, changes_in, check_calendar, dates_in, dates_of,
-  is_link_counted, revise,
+  Change, Dates, Recount, are_recounts, changes_in, check_calendar, dates_in, dates_of, revise,
 }
 import ./rows { Place }
 
@@ -79,167 +75,7 @@ pub type Findings {
     every i in 0..j { @conflicts[i].case <= @conflicts[j].case }
   }
 
-// The findings wait like this for their turn in the later files. A day is stored as its distance
-// from a nearby one, which takes fewer bits.
-pub type PackedFindings {
-  pub readonly source: ProofOnly<Findings>,
-  change_table: Packed<19>,
-  conflict_table: Packed<11>,
-  edit_table: Packed<5>,
-}
-  claim @change_table.size == @source.changes.size
-  claim @conflict_table.size == @source.conflicts.size
-  claim @edit_table.size == @source.edits.size
-  claim every at, change in @source.changes { @change_table.rows[at] == change_to_row(change) }
-  claim every at, conflict in @source.conflicts {
-    @conflict_table.rows[at] == conflict_to_row(conflict)
-  }
-  claim every at, each in @source.edits { @edit_table.rows[at] == edit_to_row(each) }
-
-// The sheets and the summary get the same findings as the notices.
-pub fn Findings.packed(self) -> PackedFindings {
-  claim identical(result.source, self)
-
-  PackedFindings {
-    source: proof_only(self),
-    change_table: pack(@changes.map(change_to_row)),
-    conflict_table: pack(@conflicts.map(conflict_to_row)),
-    edit_table: pack(@edits.map(edit_to_row)),
-  }
-}
-
-pub fn PackedFindings.change_count(self) -> Size {
-  claim result == @source.changes.size
-
-  @change_table.size
-}
-
-pub fn PackedFindings.conflict_count(self) -> Size {
-  claim result == @source.conflicts.size
-
-  @conflict_table.size
-}
-
-pub fn PackedFindings.edit_count(self) -> Size {
-  claim result == @source.edits.size
-
-  @edit_table.size
-}
-
-pub fn PackedFindings.changes(self) -> List<ListedChange> {
-  claim result == @source.changes
-
-  List.filled_by(@change_table.size, at => change_from_row(@change_table.row(at)))
-}
-
-pub fn PackedFindings.conflicts(self) -> List<ListedConflict> {
-  claim result == @source.conflicts
-
-  List.filled_by(@conflict_table.size, at => conflict_from_row(@conflict_table.row(at)))
-}
-
-pub fn PackedFindings.edits(self) -> List<ListedEdit> {
-  claim result == @source.edits
-
-  List.filled_by(@edit_table.size, at => edit_from_row(@edit_table.row(at)))
-}
-
-inline fn change_to_row(change: ListedChange) -> [Int; 19] {
-  Recount { count, old_start, was, now, due } = change.recount
-  [
-    change.case,
-    change.filing,
-    change.line,
-    count.method,
-    count.start,
-    count.period,
-    now.due,
-    now.due - now.delivery_end,
-    now.due - now.rolled,
-    now.due - now.period_end,
-    now.due - was.due,
-    now.due - was.delivery_end,
-    now.due - was.rolled,
-    now.due - was.period_end,
-    count.start - old_start,
-    change.source,
-    Int(change.is_source_fixed),
-    due - now.due,
-    Int(count.is_fixed),
-  ]
-}
-
-inline fn change_from_row(row: [Int; 19]) -> ListedChange {
-  [case, filing, line, method, start, period, due, ..] = row
-  count = Count { method, start: i32(start), period: i32(period), is_fixed: row[18] == 1 }
-  now = trace_before(due, 0, row[7], row[8], row[9])
-  was = trace_before(due, row[10], row[11], row[12], row[13])
-  recount = Recount { count, old_start: i32(start - row[14]), was, now, due: i32(due + row[17]) }
-  ListedChange { case, filing, line, recount, source: row[15], is_source_fixed: row[16] == 1 }
-}
-
-inline fn trace_before(
-  day: Int,
-  due: Int,
-  delivery_end: Int,
-  rolled: Int,
-  period_end: Int,
-) -> Trace {
-  Trace {
-    period_end: i32(day - period_end),
-    rolled: i32(day - rolled),
-    delivery_end: i32(day - delivery_end),
-    due: i32(day - due),
-  }
-}
-
-inline fn conflict_to_row(conflict: ListedConflict) -> [Int; 11] {
-  ListedConflict { kind, case, filing, line, dates, other, other_filing, method, cause } = conflict
-  [
-    Int(kind),
-    case,
-    filing,
-    line,
-    other_filing,
-    method,
-    Int(cause),
-    dates.now,
-    dates.now - dates.was,
-    dates.now - other.now,
-    other.now - other.was,
-  ]
-}
-
-inline fn conflict_from_row(row: [Int; 11]) -> ListedConflict {
-  [kind, case, filing, line, other_filing, method, cause, now, moved, lead, other_moved] = row
-  ListedConflict {
-    kind: ConflictKind.all[kind],
-    case,
-    filing,
-    line,
-    dates: Dates { was: i32(now - moved), now: i32(now) },
-    other: Dates { was: i32(now - lead - other_moved), now: i32(now - lead) },
-    other_filing,
-    method,
-    cause: Stage.all[cause],
-  }
-}
-
-inline fn edit_to_row(listing: ListedEdit) -> [Int; 5] {
-  ListedEdit { case, filing, line, needed } = listing
-  match needed {
-    :empty_reset_from => [case, filing, line, 0, 0]
-    :set_fixed(day) => [case, filing, line, 1, day]
-  }
-}
-
-inline fn edit_from_row(row: [Int; 5]) -> ListedEdit {
-  [case, filing, line, sets_fixed, day] = row
-  needed: Edit = if sets_fixed == 1 { :set_fixed(i32(day)) } else { :empty_reset_from }
-  ListedEdit { case, filing, line, needed }
-}
-
-// Fails if the batch has a mistake. `mistakes_in` lists the ones to report.
+// Fails if the batch has a mistake. `refusal.mistakes_in` lists the ones to report.
 pub fn findings_of(court: Court, docket: Docket, batch_number: Size, today: Day) -> Findings {
   claim fails == any place: Place {
     is_row_of(docket, batch_number, place) and is_mistaken(court, docket, place)
@@ -505,32 +341,4 @@ fn listed(deadlines: [Deadline], recounts: [Recount], conflict: Conflict) -> Lis
   }
 
   found
-}
-
-// What a batch is refused for.
-data Refusal { replies: List<Text> = [], links: List<(Size, Text)> = [], counts: List<Text> = [] }
-
-// Returns the docket's bad replies, or else its bad links, or else its counts that leave the
-// calendar.
-pub fn mistakes_in(court: Court, docket: Docket) -> Mistakes {
-  by_batch = parallel.filled_by(docket.batch_count(), number => {
-    batch = gather(docket, number) catch e {
-      return match e {
-        Mistakes(replies) => Refusal { replies: replies.messages }
-        BadLinks(links) => Refusal { links: links.rows }
-      }
-    }
-
-    check_calendar(court, batch, revise(court, batch)) catch e {
-      return Refusal { counts: e.messages }
-    }
-
-    Refusal {}
-  })
-
-  replies = by_batch.flat_map(each => each.replies)
-  if not replies.is_empty() { return Mistakes { messages: replies } }
-  links = by_batch.flat_map(each => each.links)
-  if not links.is_empty() { return Mistakes.in_line_order(links) }
-  Mistakes { messages: by_batch.flat_map(each => each.counts) }
 }

@@ -3,9 +3,12 @@ import time { Date }
 import ./calendar { day_of }
 import ./docket { Portions, read_docket }
 import ./fixtures { cases_with, closures_csv, court_in, full_cases_with, harbor_files }
+import ./input { Mistakes }
 import ./notices { add_notices }
+import ./packed_findings { PackedFindings }
 import ./plain
 import ./plain_court { CourtFiles, RunOptions }
+import ./refusal { mistakes_in }
 import ./samples { any_catch_up, any_court, any_docket, any_spelling, case_parts, damaged }
 import ./sheets
 import ./wording { Wording }
@@ -19,7 +22,7 @@ fn files_for(court: Court, text: Str, today: Day, portions: Portions) -> List<Te
   for batch in 0..docket.batch_count() {
     findings = findings_of(court, docket, batch, today) catch _ { fail mistakes_in(court, docket) }
 
-    packed = findings.packed()
+    packed = PackedFindings(findings)
     expect packed.changes() == findings.changes and packed.conflicts() == findings.conflicts
     expect packed.edits() == findings.edits
     sheets.add_change_rows(edit changes, wording, findings.changes)

@@ -9,8 +9,8 @@ import ./belt { Totals }
 import ./calendar { Day, date_of, day_of }
 import ./court { Court, Rulebook, read_closures, read_holidays, read_rules }
 import ./docket { Docket, Draft, Portions, draft_docket, read_docket }
-import ./findings { mistakes_in }
 import ./input { Mistakes, is_name, trimmed }
+import ./refusal { mistakes_in }
 import ./results { save_results }
 import ./wording { Wording }
 

@@ -1,6 +1,7 @@
 import ./docket { read_docket }
-import ./findings { findings_of, mistakes_in }
+import ./findings { findings_of }
 import ./fixtures { cases_csv, cases_with, full_cases_with, harbor_court, january }
+import ./refusal { mistakes_in }
 
 fn notices_for(rows: [Str]) -> Text { notices_from(cases_with(rows)) }
 

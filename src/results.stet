@@ -6,6 +6,7 @@ import tasks
 import ./belt { Belt, Piece, Pieces, Totals }
 import ./findings { findings_of }
 import ./notices { add_notices }
+import ./packed_findings { PackedFindings }
 import ./sheets
 import ./wording { Wording }
 
@@ -79,7 +80,7 @@ fn filled(take piece: Piece, wording: Wording) -> Piece {
       }
 
       add_notices(edit piece.bytes, wording, findings)
-      piece.findings = findings.packed()
+      piece.findings = PackedFindings(findings)
     }
     :changes => if piece.findings is some(findings) {
       sheets.add_change_rows(edit piece.bytes, wording, findings.changes())

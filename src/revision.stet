@@ -1,9 +1,7 @@
 // Works out every deadline twice, without the new closures and with them, and says what moved it.
 import ./batch { Batch, Deadline, Link }
-import ./calendar { Day, Span, all_kinds, is_closed }
-import ./counting {
-  Count, Stage, Stops, Trace, is_counted_singly, stops_singly, trace_all, trace_one,
-}
+import ./calendar { Day, all_kinds, is_closed }
+import ./counting { Count, Stage, Trace, is_counted_singly, trace_all, trace_one }
 import ./court { Court, had_passed }
 import ./input { Mistakes }
 import ./positions { positions_of }
