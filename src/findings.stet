@@ -5,60 +5,23 @@ import ./batch {
 }
 import ./calendar { Day }
 import ./conflicts { Conflict, conflicts_in, is_real }
-import ./counting { Count, Stage }
 import ./court { Court, had_passed }
 import ./docket { Docket }
-import ./names { Id, first_id }
+import ./edits { ListedEdit, are_edits_listed, edits_in, is_edit_listing }
+import ./listings {
+  ConflictKind, ListedChange, ListedConflict, is_change_listing, is_conflict_listing, kind_of,
+  listed_change, listed_conflict, other_of,
+}
+import ./names { Id }
 import ./promises {
   Clash, days_of_room, due_of, has_conflict_for, has_count, has_edits_for, is_change_of,
   is_conflict, is_edit_of, is_mistaken, is_open, is_recount_of, is_squeezed_by, is_upset_by,
   reports, start_of, stays_on_calendar, warns_of_same_day,
 }
-import ./revision {
-  Change, Dates, Recount, are_recounts, changes_in, check_calendar, dates_in, dates_of, revise,
-}
+import ./revision { Change, Recount, are_recounts, changes_in, check_calendar, dates_in, revise }
 import ./rows { Place }
 
 part proofs/findings
-
-// `source` is the filing that it's counted from, or `first_id` if there's none.
-pub data ListedChange {
-  case: Id,
-  filing: Id,
-  line: Size,
-  recount: Recount,
-  source: Id = first_id,
-  is_source_fixed: Bool = false,
-}
-
-pub table ConflictKind | label: Str {
-  reply_before_filing  | "reply before filing"
-  crosses_fixed_date   | "crosses fixed date"
-  fixed_on_closed_day  | "fixed on closed day"
-  fixed_against_count  | "fixed against count"
-  moved_into_past      | "moved into past"
-  reaches_starting_day | "reaches starting day"
-  reply_on_same_day    | "reply on same day"
-}
-
-// `other` has the dates that the deadline conflicts with. They're those of `other_filing`, or of
-// its own count, which `cause` of `method` moved, or the day that `method` counts it from.
-pub data ListedConflict {
-  kind: ConflictKind,
-  case: Id,
-  filing: Id,
-  line: Size,
-  dates: Dates,
-  other: Dates,
-  other_filing: Id,
-  method: Size = 0,
-  cause: Stage = :period,
-}
-
-// What a row of cases.csv needs, or the next run would have the wrong old dates.
-pub type Edit = empty_reset_from | set_fixed(day: i32)
-
-pub data ListedEdit { case: Id, filing: Id, line: Size, needed: Edit }
 
 // `reset_cases` are those that have a row with a `reset_from`.
 pub type Findings {
@@ -239,7 +202,7 @@ pub fn findings_of(court: Court, docket: Docket, batch_number: Size, today: Day)
   changes = moved.map(change => listed_change(batch, change))
   proof changes_are_rows(court, docket, batch_number, batch, recounts, moved, changes)
   found = conflicts_in(deadlines, recounts, court, today)
-  conflicts = found.map(conflict => listed(deadlines, recounts, conflict))
+  conflicts = found.map(conflict => listed_conflict(deadlines, recounts, conflict))
   proof conflicts_are_rows(court, docket, batch_number, today, batch, recounts, found, conflicts)
   proof lost_periods_are_told(court, docket, batch_number, today, changes, conflicts)
   proof resets_are_told(court, docket, batch_number, today, conflicts)
@@ -248,28 +211,6 @@ pub fn findings_of(court: Court, docket: Docket, batch_number: Size, today: Day)
   edits = edits_in(deadlines, recounts)
   proof edits_are_rows(court, docket, batch_number, batch, recounts, edits)
   Findings { changes, conflicts, edits, reset_cases: cases_with_resets(deadlines) }
-}
-
-fn edits_in(deadlines: [Deadline], recounts: [Recount]) -> List<ListedEdit> {
-  claim every deadline in deadlines { are_edits_listed(result, deadline, recounts) }
-  claim every each in result {
-    any deadline in deadlines { is_edit_listing(each, deadline, recounts) }
-  }
-
-  var edits = List<ListedEdit>()
-  for deadline in deadlines {
-    Deadline { case, filing, line, .. } = deadline
-    if deadline.reset_from is not none {
-      edits.push(ListedEdit { case, filing, line, needed: :empty_reset_from })
-    }
-
-    // A date that's brought back to its old one isn't a change, but the next run needs it too.
-    if deadline.basis is :counted(count) and recounts[count].is_brought_up() {
-      edits.push(ListedEdit { case, filing, line, needed: :set_fixed(recounts[count].due) })
-    }
-  }
-
-  edits
 }
 
 fn cases_with_resets(deadlines: [Deadline]) -> Set<Id> {
@@ -284,61 +225,4 @@ fn cases_with_resets(deadlines: [Deadline]) -> Set<Id> {
   }
 
   cases
-}
-
-inline fn listed_change(batch: Batch, change: Change) -> ListedChange {
-  claim is_change_listing(result, change, batch)
-
-  deadline = batch.deadlines[change.at]
-  Deadline { case, filing, line, .. } = deadline
-  var found = ListedChange { case, filing, line, recount: change.recount }
-  if batch.source_for(deadline) is some(at) {
-    found.source = batch.deadlines[at].filing
-    found.is_source_fixed = batch.deadlines[at].basis is :fixed(_, _)
-  }
-
-  found
-}
-
-fn listed(deadlines: [Deadline], recounts: [Recount], conflict: Conflict) -> ListedConflict {
-  claim is_listing(result, conflict, deadlines, recounts)
-
-  Deadline { case, filing, line, .. } = deadlines[conflict.at]
-  dates = dates_of(deadlines[conflict.at], recounts)
-  var found = ListedConflict {
-    kind: :moved_into_past,
-    case,
-    filing,
-    line,
-    dates,
-    other: dates,
-    other_filing: filing,
-  }
-
-  match conflict.kind {
-    :reply_before_filing(at) | :crosses_fixed_date(at) | :reply_on_same_day(at) => {
-      found.kind = match conflict.kind {
-        :crosses_fixed_date(_) => :crosses_fixed_date
-        :reply_on_same_day(_) => :reply_on_same_day
-        else => :reply_before_filing
-      }
-
-      (found.other, found.other_filing) = (dates_of(deadlines[at], recounts), deadlines[at].filing)
-    }
-    :fixed_against_count(count) => {
-      recount = recounts[count]
-      found.kind = :fixed_against_count
-      found.other = Dates { was: recount.was.due, now: recount.due }
-      (found.method, found.cause) = (recount.count.method, recount.cause())
-    }
-    :fixed_on_closed_day => found.kind = :fixed_on_closed_day
-    :moved_into_past => {}
-    :reaches_starting_day(count) => {
-      Recount { count: Count { method, start, .. }, old_start, .. } = recounts[count]
-      found.kind = :reaches_starting_day
-      (found.other, found.method) = (Dates { was: old_start, now: start }, method)
-    }
-  }
-
-  found
 }

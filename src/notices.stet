@@ -1,7 +1,8 @@
 // The notices that go to the parties, one for each case.
 import ./calendar { date_of }
 import ./court { Court }
-import ./findings { Findings, ListedChange, ListedConflict }
+import ./findings { Findings }
+import ./listings { ListedChange, ListedConflict }
 import ./names { Id }
 import ./wording { Wording }
 

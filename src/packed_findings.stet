@@ -1,7 +1,9 @@
 // A batch's findings, as they wait for their turn in the later files. Each is a row of numbers, in
 // which a day is stored as its distance from a nearby one, since that takes fewer bits.
 import ./counting { Count, Stage, Trace }
-import ./findings { ConflictKind, Edit, Findings, ListedChange, ListedConflict, ListedEdit }
+import ./edits { Edit, ListedEdit }
+import ./findings { Findings }
+import ./listings { ConflictKind, ListedChange, ListedConflict }
 import ./packed { Packed, pack }
 import ./revision { Dates, Recount }
 

@@ -7,7 +7,8 @@ import ./calendar { Calendar, Day, Span, all_kinds, is_closed }
 import ./counting { Stops, stops_singly }
 import ./court { Court }
 import ./docket { Docket }
-import ./findings { ConflictKind, ListedChange, ListedConflict, ListedEdit }
+import ./edits { ListedEdit }
+import ./listings { ConflictKind, ListedChange, ListedConflict }
 import ./revision { Dates, Recount, brought_up }
 import ./rows { Place, Row }
 

@@ -1,6 +1,7 @@
 // The lists that clerks open in a spreadsheet.
 import ./cells { NameCells }
-import ./findings { ListedChange, ListedConflict, ListedEdit }
+import ./edits { ListedEdit }
+import ./listings { ListedChange, ListedConflict }
 import ./wording { Wording }
 
 // Excel needs the byte-order mark to read UTF-8.

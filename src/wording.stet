@@ -3,7 +3,7 @@ import ./calendar { Closing, Day, Kinds, Schedule, date_of }
 import ./counting { Method }
 import ./court { Court }
 import ./docket { Docket }
-import ./findings { ListedChange, ListedConflict }
+import ./listings { ListedChange, ListedConflict }
 import ./names { first_id }
 import ./revision { Dates, Recount }
 

@@ -173,22 +173,6 @@ proof fn dates_are_due(
   counts_are_due(court, docket, number, batch, recounts)
 }
 
-spec fn is_change_listing(listing: ListedChange, change: Change, batch: Batch) -> Bool {
-  deadline = batch.deadlines.get(change.at) else return false
-  listing.case == deadline.case
-    and listing.filing == deadline.filing
-    and listing.line == deadline.line
-    and listing.recount == change.recount
-    and if deadline.basis.count() is some(count)
-        and batch.links.get(count - batch.counts.size) is some(link) {
-          batch.deadlines.get(link.source) is some(source)
-            and listing.source == source.filing
-            and listing.is_source_fixed == (source.basis is :fixed(_, _))
-        } else {
-          listing.source == first_id and not listing.is_source_fixed
-        }
-}
-
 spec fn is_real_change(change: Change, deadlines: [Deadline], recounts: [Recount]) -> Bool {
   deadlines.get(change.at) is some(deadline)
     and deadline.basis is :counted(count)
@@ -264,53 +248,6 @@ proof fn changes_are_rows(
   }
 }
 
-spec fn kind_of(conflict: Conflict) -> ConflictKind {
-  match conflict.kind {
-    :reply_before_filing(_) => :reply_before_filing
-    :crosses_fixed_date(_) => :crosses_fixed_date
-    :fixed_on_closed_day => :fixed_on_closed_day
-    :fixed_against_count(_) => :fixed_against_count
-    :moved_into_past => :moved_into_past
-    :reaches_starting_day(_) => :reaches_starting_day
-    :reply_on_same_day(_) => :reply_on_same_day
-  }
-}
-
-spec fn other_of(conflict: Conflict) -> Size {
-  match conflict.kind {
-    :reply_before_filing(at) | :crosses_fixed_date(at) | :reply_on_same_day(at) => at
-    else => conflict.at
-  }
-}
-
-spec fn is_listing(
-  listing: ListedConflict,
-  conflict: Conflict,
-  deadlines: [Deadline],
-  recounts: [Recount],
-) -> Bool {
-  deadline = deadlines.get(conflict.at) else return false
-  other = deadlines.get(other_of(conflict)) else return false
-  listing.kind == kind_of(conflict)
-    and listing.case == deadline.case
-    and listing.filing == deadline.filing
-    and listing.line == deadline.line
-    and dates_in(deadline, recounts) == listing.dates
-    and listing.other_filing == other.filing
-    and if conflict.kind is :fixed_against_count(count) {
-      recounts.get(count) is some(recount)
-        and listing.other == Dates { was: recount.was.due, now: recount.due }
-        and listing.method == recount.count.method
-        and listing.cause == recount.cause()
-    } else if conflict.kind is :reaches_starting_day(count) {
-      recounts.get(count) is some(recount)
-        and listing.other == Dates { was: recount.old_start, now: recount.count.start }
-        and listing.method == recount.count.method
-    } else {
-      dates_in(other, recounts) == listing.other
-    }
-}
-
 spec fn clash_of(conflict: Conflict, places: [Place]) -> Clash {
   Clash {
     kind: kind_of(conflict),
@@ -364,7 +301,7 @@ proof fn listing_reports(
 ) {
   require is_worked_out(court, docket, number, batch, recounts)
   require is_real(conflict, batch.deadlines, recounts, court, today)
-  require is_listing(listing, conflict, batch.deadlines, recounts)
+  require is_conflict_listing(listing, conflict, batch.deadlines, recounts)
   claim reports(court, docket, listing, clash_of(conflict, batch.places))
 }
 
@@ -423,7 +360,7 @@ proof fn conflicts_are_rows(
   }
 
   require every at, conflict in found {
-    is_listing(conflicts[at], conflict, batch.deadlines, recounts)
+    is_conflict_listing(conflicts[at], conflict, batch.deadlines, recounts)
   }
 
   claim every clash: Clash {
@@ -549,31 +486,6 @@ proof fn same_days_are_told(
       other: filing,
     })
   }
-}
-
-spec fn brought_up_to(deadline: Deadline, recounts: [Recount]) -> i32? {
-  :counted(count) = deadline.basis else return none
-  recount = try recounts.get(count)
-  if recount.due != recount.now.due { recount.due } else { none }
-}
-
-spec fn is_edit_listing(listing: ListedEdit, deadline: Deadline, recounts: [Recount]) -> Bool {
-  listing.case == deadline.case
-    and listing.filing == deadline.filing
-    and listing.line == deadline.line
-    and match listing.needed {
-      :empty_reset_from => deadline.reset_from is not none
-      :set_fixed(day) => brought_up_to(deadline, recounts) == day
-    }
-}
-
-spec fn are_edits_listed(edits: [ListedEdit], deadline: Deadline, recounts: [Recount]) -> Bool {
-  Deadline { case, filing, line, .. } = deadline
-  (deadline.reset_from is none
-      or edits.has(ListedEdit { case, filing, line, needed: :empty_reset_from }))
-    and if brought_up_to(deadline, recounts) is some(day) {
-      edits.has(ListedEdit { case, filing, line, needed: :set_fixed(day) })
-    }
 }
 
 proof fn edits_are_rows(
