@@ -49,7 +49,6 @@ pub spec fn is_real(
   deadlines: [Deadline],
   recounts: [Recount],
   court: Court,
-  today: Day,
 ) -> Bool {
   deadline = deadlines.get(conflict.at) else return false
   dates = dates_in(deadline, recounts) else return false
@@ -70,7 +69,7 @@ pub spec fn is_real(
       and recounts.get(count) is some(recount)
       and moved_elsewhere(recount, day)
     :moved_into_past =>
-      deadline.basis is :counted(_) and dates.was != dates.now and dates.now < today
+      deadline.basis is :counted(_) and dates.was != dates.now and dates.now < court.today
     :reaches_starting_day(at) => deadline.basis == :counted(at)
       and recounts.get(at) is some(recount)
       and reaches_start(recount, court.rulebook.methods)
@@ -82,12 +81,7 @@ pub spec fn is_real(
 }
 
 // Returns them in order of case, and then of kind.
-pub fn conflicts_in(
-  deadlines: [Deadline],
-  recounts: [Recount],
-  court: Court,
-  today: Day,
-) -> List<Conflict> {
+pub fn conflicts_in(deadlines: [Deadline], recounts: [Recount], court: Court) -> List<Conflict> {
   // A reply that's due before its filing is reported.
   claim every at, reply in deadlines {
     if reply.answers is some(filing)
@@ -123,7 +117,7 @@ pub fn conflicts_in(
   // So is a calculated date that moved to before today.
   claim every at, deadline in deadlines {
     dates = dates_of(deadline, recounts)
-    if deadline.basis is :counted(_) and dates.was != dates.now and dates.now < today {
+    if deadline.basis is :counted(_) and dates.was != dates.now and dates.now < court.today {
       result.has(Conflict { at, kind: :moved_into_past })
     }
   }
@@ -146,10 +140,10 @@ pub fn conflicts_in(
 
   // In other words, every real conflict is reported. Nothing else is.
   claim every conflict: Conflict {
-    if is_real(conflict, deadlines, recounts, court, today) { result.has(conflict) }
+    if is_real(conflict, deadlines, recounts, court) { result.has(conflict) }
   }
 
-  claim every conflict in result { is_real(conflict, deadlines, recounts, court, today) }
+  claim every conflict in result { is_real(conflict, deadlines, recounts, court) }
   claim are_by_case(result, deadlines)
 
   dates = deadlines.map(deadline => dates_of(deadline, recounts))
@@ -160,7 +154,7 @@ pub fn conflicts_in(
 
   closed = fixed_on_closed_days(orders, court.now)
   against = fixed_against_counts(orders, recounts)
-  past = moves_into_past(deadlines, dates, moved, today)
+  past = moves_into_past(deadlines, dates, moved, court.today)
   reached = moves_to_start(deadlines, recounts, court.rulebook.methods)
   (early, same_day) = (early_replies(deadlines, dates), same_day_replies(deadlines, dates))
   by_case(early, crossed, closed, against, past, reached, same_day, deadlines)

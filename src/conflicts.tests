@@ -2,7 +2,7 @@ import ./fixtures { harbor_court, january, revision_of }
 
 fn conflicts_of(rows: [Str], today: Int = 1) -> List<Conflict> {
   revision = revision_of(rows)
-  conflicts_in(revision.deadlines, revision.recounts, harbor_court(), january(today))
+  conflicts_in(revision.deadlines, revision.recounts, harbor_court(today: january(today)))
 }
 
 const brief = "A,Brief,after-service,2026-12-29,14,mail,,"      // It moves from 15 to 19 January.

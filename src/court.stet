@@ -6,9 +6,10 @@ import ./calendar {
   Calendar, Closing, Day, Kinds, Schedule, Span, Weekday, all_kinds, date_of, day_of, is_closed,
   is_covered,
 }
+import ./catch_up { CatchUp }
 import ./counting { Delivery, Method, Roll, Rule }
 import ./input { BadRow, Mistakes, Name, each_row }
-import ./sweep { Direction, Period, lanes, roll_days, roll_passes_no_open_day, rolled_singly }
+import ./sweep { Direction, Period }
 
 // Nothing in rules.json has a default, since a wrong guess would give a wrong date.
 data RulesFile {
@@ -144,23 +145,15 @@ pub fn read_closures(text: Str, rulebook: Rulebook) -> Closures {
   closures
 }
 
-// An order that a deadline which moved to before `today` may still be filed. It's then due on
-// `open_day`, the first day from `today` on when the court isn't closed. That may be off the
-// calendar. It doesn't help a deadline whose old date is before `first_covered`.
-pub data CatchUp { citation: Text, today: Day, open_day: i32, first_covered: Day }
-
-// Whether a deadline's old date had gone by before today, and before any of the new closures began.
-pub spec fn had_passed(new_closures: [Closing], today: Day, was: Int) -> Bool {
-  was < today and every closure in new_closures { was < closure.days.first }
-}
-
-// A court, with its calendar as it was before the new closures and as it is now.
+// A court on the day when the results go out, with its calendar as it was before the new closures
+// and as it is now.
 pub type Court {
   pub readonly rulebook: Rulebook,
   pub readonly new_closures: List<Closing>,
   pub readonly was: Calendar,
   pub readonly now: Calendar,
-  pub readonly catch_up: CatchUp? = none,
+  pub readonly today: Day,
+  pub readonly catch_up: CatchUp?,
 }
   claim @was.schedule.known == @rulebook.known and @now.schedule.known == @rulebook.known
 
@@ -170,24 +163,19 @@ pub type Court {
       == (is_closed(@was.schedule, all_kinds, day) or is_covered(@new_closures, day))
   }
 
-  claim if @catch_up is some(order) {
-    order.open_day == rolled_singly(@now.closed_days(all_kinds), :forward, order.today)
-      and every day in order.today..order.open_day { is_closed(@now.schedule, all_kinds, day) }
-  }
+  claim if @catch_up is some(catch_up) { catch_up.is_right(@now, @new_closures, @today) }
 
-  claim if @catch_up is some(order) {
-    every day: Int {
-      (day < order.first_covered) == had_passed(@new_closures, order.today, day)
-    }
-  }
-
+// `citation` names the order to catch up, if there is one.
 pub fn Court.new(
   take rulebook: Rulebook,
   take holidays: List<Closing>,
   closures: Closures,
+  today: Day,
+  citation: Str?,
 ) -> Court {
   claim identical(result.rulebook, old rulebook) and result.new_closures == closures.new
-  claim result.catch_up is none
+  claim result.today == today and (result.catch_up is none) == (citation is none)
+  claim if result.catch_up is some(catch_up) { citation == catch_up.citation[..] }
 
   // Both calendars have the court's weekend and every holiday.
   claim result.was.schedule.weekend == (old rulebook).weekend
@@ -209,17 +197,7 @@ pub fn Court.new(
     closures: closures.earlier,
   }
 
-  now = Schedule { ..was, closures: closures.new + closures.earlier }
-  Court { rulebook, new_closures: closures.new, was: Calendar(was), now: Calendar(now) }
-}
-
-pub fn Court.order_catch_up(edit self, citation: Str, today: Day) {
-  claim @catch_up is some(order) and order.citation == citation and order.today == today
-  claim identical(self, Court { ..old self, catch_up: @catch_up })
-
-  open_day = roll_days(@now.closed_days(all_kinds), :forward, [today; lanes])[0]
-  proof roll_passes_no_open_day(@now.closed_days(all_kinds), today)
-  var first_covered = today
-  for closure in @new_closures { first_covered = min(first_covered, closure.days.first) }
-  @catch_up = CatchUp { citation, today, open_day, first_covered }
+  now = Calendar(Schedule { ..was, closures: closures.new + closures.earlier })
+  catch_up = citation.map(given => CatchUp(given, now, closures.new, today))
+  Court { rulebook, new_closures: closures.new, was: Calendar(was), now, today, catch_up }
 }

@@ -3,9 +3,9 @@ import ./batch {
   Basis, Batch, Deadline, are_places_of, count_in, gather, has_bad_link, has_source, is_clear,
   is_row_of,
 }
-import ./calendar { Day }
+import ./catch_up { had_passed }
 import ./conflicts { Conflict, conflicts_in, is_real }
-import ./court { Court, had_passed }
+import ./court { Court }
 import ./docket { Docket }
 import ./edits { ListedEdit, are_edits_listed, edits_in, is_edit_listing }
 import ./listings {
@@ -39,7 +39,7 @@ pub type Findings {
   }
 
 // Fails if the batch has a mistake. `refusal.mistakes_in` lists the ones to report.
-pub fn findings_of(court: Court, docket: Docket, batch_number: Size, today: Day) -> Findings {
+pub fn findings_of(court: Court, docket: Docket, batch_number: Size) -> Findings {
   claim fails == any place: Place {
     is_row_of(docket, batch_number, place) and is_mistaken(court, docket, place)
   }
@@ -66,7 +66,7 @@ pub fn findings_of(court: Court, docket: Docket, batch_number: Size, today: Day)
   // The same goes for conflicts.
   claim if succeeds {
     every clash: Clash {
-      if is_conflict(court, docket, batch_number, today, clash) {
+      if is_conflict(court, docket, batch_number, clash) {
         any conflict in result.conflicts { reports(court, docket, conflict, clash) }
       }
     }
@@ -75,8 +75,7 @@ pub fn findings_of(court: Court, docket: Docket, batch_number: Size, today: Day)
   claim if succeeds {
     every conflict in result.conflicts {
       any clash: Clash {
-        is_conflict(court, docket, batch_number, today, clash)
-          and reports(court, docket, conflict, clash)
+        is_conflict(court, docket, batch_number, clash) and reports(court, docket, conflict, clash)
       }
     }
   }
@@ -114,25 +113,25 @@ pub fn findings_of(court: Court, docket: Docket, batch_number: Size, today: Day)
 
   // With an order to catch up, nobody is told that a paper is now due on a day gone by, unless its
   // deadline had already passed.
-  claim if succeeds and court.catch_up is some(order) {
+  claim if succeeds and court.catch_up is not none {
     every change in result.changes {
-      change.recount.due >= order.today
-        or had_passed(court.new_closures, order.today, change.recount.was.due)
+      change.recount.due >= court.today
+        or had_passed(court.new_closures, court.today, change.recount.was.due)
     }
   }
 
-  claim if succeeds and court.catch_up?.today == today {
+  claim if succeeds and court.catch_up is not none {
     every conflict in result.conflicts {
       conflict.kind is not :moved_into_past
-        or had_passed(court.new_closures, today, conflict.dates.was)
+        or had_passed(court.new_closures, court.today, conflict.dates.was)
     }
   }
 
   // An order never gives more time to a party whose deadline had already passed.
-  claim if succeeds and court.catch_up is some(order) {
+  claim if succeeds and court.catch_up is not none {
     every change in result.changes {
       Recount { was, now, due, .. } = change.recount
-      if had_passed(court.new_closures, order.today, was.due) { due == now.due }
+      if had_passed(court.new_closures, court.today, was.due) { due == now.due }
     }
   }
 
@@ -141,9 +140,9 @@ pub fn findings_of(court: Court, docket: Docket, batch_number: Size, today: Day)
     every change in result.changes {
       Recount { now, due, .. } = change.recount
       if due != now.due {
-        court.catch_up is some(order)
-          and now.due < order.today
-          and every day in order.today..due { not is_open(court.now, day) }
+        court.catch_up is not none
+          and now.due < court.today
+          and every day in court.today..due { not is_open(court.now, day) }
       }
     }
   }
@@ -201,12 +200,12 @@ pub fn findings_of(court: Court, docket: Docket, batch_number: Size, today: Day)
   moved = changes_in(deadlines, recounts)
   changes = moved.map(change => listed_change(batch, change))
   proof changes_are_rows(court, docket, batch_number, batch, recounts, moved, changes)
-  found = conflicts_in(deadlines, recounts, court, today)
+  found = conflicts_in(deadlines, recounts, court)
   conflicts = found.map(conflict => listed_conflict(deadlines, recounts, conflict))
-  proof conflicts_are_rows(court, docket, batch_number, today, batch, recounts, found, conflicts)
-  proof lost_periods_are_told(court, docket, batch_number, today, changes, conflicts)
-  proof resets_are_told(court, docket, batch_number, today, conflicts)
-  proof same_days_are_told(court, docket, batch_number, today, conflicts)
+  proof conflicts_are_rows(court, docket, batch_number, batch, recounts, found, conflicts)
+  proof lost_periods_are_told(court, docket, batch_number, changes, conflicts)
+  proof resets_are_told(court, docket, batch_number, conflicts)
+  proof same_days_are_told(court, docket, batch_number, conflicts)
   proof resets_are_rows(docket, batch_number, batch)
   edits = edits_in(deadlines, recounts)
   proof edits_are_rows(court, docket, batch_number, batch, recounts, edits)

@@ -1,6 +1,5 @@
 import sim
 import time { Date }
-import ./calendar { day_of }
 import ./docket { Portions, read_docket }
 import ./fixtures { cases_with, closures_csv, court_in, full_cases_with, harbor_files }
 import ./input { Mistakes }
@@ -14,13 +13,13 @@ import ./sheets
 import ./wording { Wording }
 
 // Returns changes.csv, conflicts.csv, edits.csv and notices.txt.
-fn files_for(court: Court, text: Str, today: Day, portions: Portions) -> List<Text> {
+fn files_for(court: Court, text: Str, portions: Portions) -> List<Text> {
   docket = read_docket(text, court.rulebook, portions)
-  wording = Wording(court, docket, today)
+  wording = Wording(court, docket)
   var changes = copy sheets.changes_header.bytes, conflicts = copy sheets.conflicts_header.bytes
   var edits = copy sheets.edits_header.bytes, notices = List<u8>()
   for batch in 0..docket.batch_count() {
-    findings = findings_of(court, docket, batch, today) catch _ { fail mistakes_in(court, docket) }
+    findings = findings_of(court, docket, batch) catch _ { fail mistakes_in(court, docket) }
 
     packed = PackedFindings(findings)
     expect packed.changes() == findings.changes and packed.conflicts() == findings.conflicts
@@ -36,7 +35,7 @@ fn files_for(court: Court, text: Str, today: Day, portions: Portions) -> List<Te
 
 // The docket is read and worked out in small portions, which the command itself never uses.
 fn expect_portions_to_agree(files: CourtFiles, text: Str, options: RunOptions = RunOptions {}) {
-  (court, today) = (court_in(files, options), day_of(options.today))
+  court = court_in(files, options)
   portions = Portions {
     chunk_bytes: sim.one_of([7, 100, 300, 9000]),
     batch_cases: sim.one_of([1, 2, 50]),
@@ -44,11 +43,11 @@ fn expect_portions_to_agree(files: CourtFiles, text: Str, options: RunOptions = 
 
   trace(text)
   expected = plain.results(files, text, options) catch e {
-    expect files_for(court, text, today, portions) fails Mistakes { messages: e.messages }
+    expect files_for(court, text, portions) fails Mistakes { messages: e.messages }
     return
   }
 
-  expect files_for(court, text, today, portions)
+  expect files_for(court, text, portions)
     == [expected.changes, expected.conflicts, expected.edits, expected.notices]
 }
 

@@ -1,7 +1,7 @@
 // Values that several modules' tests share.
 import time
 import ./batch { Deadline, gather }
-import ./calendar { Closing, Day, Schedule, Span, day_of }
+import ./calendar { Closing, Day, Schedule, Span, date_of, day_of }
 import ./court { Court, read_closures, read_holidays, read_rules }
 import ./docket { Docket, read_docket }
 import ./plain_court { CourtFiles, RunOptions }
@@ -72,13 +72,17 @@ pub fn contrary_files() -> CourtFiles {
 
 pub fn court_in(files: CourtFiles, options: RunOptions = RunOptions {}) -> Court {
   rulebook = read_rules(files.rules)
-  var court =
-    Court(rulebook, read_holidays(files.holidays), read_closures(files.closures, rulebook))
-  if options.catch_up is some(citation) { court.order_catch_up(citation, day_of(options.today)) }
-  court
+  (holidays, closures) = (read_holidays(files.holidays), read_closures(files.closures, rulebook))
+  Court(rulebook, holidays, closures, day_of(options.today), options.catch_up)
 }
 
-pub fn harbor_court(closures: Str = closures_csv) -> Court { court_in(harbor_files(closures)) }
+pub fn harbor_court(
+  closures: Str = closures_csv,
+  today: Day = january(14),
+  catch_up: Text? = none,
+) -> Court {
+  court_in(harbor_files(closures), RunOptions { today: date_of(today), catch_up })
+}
 
 // The storm moves it from 12 to 8 January.
 pub const witness_list = "CV-1,Witness list,before-hearing,2027-01-20,5,hand,,"

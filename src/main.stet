@@ -28,7 +28,7 @@ claim before file_trees.save_tree_with(_, options, _) {
 
 // No results are dated, or checked for moves into the past, by a day outside the court's calendar.
 claim before save_results(_, wording) {
-  wording.court.rulebook.known.first <= wording.today <= wording.court.rulebook.known.last
+  wording.court.rulebook.known.first <= wording.court.today <= wording.court.rulebook.known.last
 }
 
 // Recalculates every open filing deadline after a courthouse closes.
@@ -58,7 +58,7 @@ fn read_file<T: Owned>(folder: Path, name: Str, parse: fn(Str) -> T fails Mistak
 }
 
 // A `today` outside the calendar most likely has a mistyped year.
-fn read_court(folder: Path, today: Day) -> Court {
+fn read_court(folder: Path, today: Day, citation: Str?) -> Court {
   rulebook = read_file(folder, "rules.json", read_rules)
   if not rulebook.known.has(today) {
     calendar = "{date_of(rulebook.known.first)} through {date_of(rulebook.known.last)}"
@@ -67,7 +67,7 @@ fn read_court(folder: Path, today: Day) -> Court {
 
   holidays = read_file(folder, "holidays.csv", read_holidays)
   closures = read_file(folder, "closures.csv", text => read_closures(text, rulebook))
-  Court(rulebook, holidays, closures)
+  Court(rulebook, holidays, closures, today, citation)
 }
 
 // A file that changes or fails as it's streamed is read whole, which also words any failure.
@@ -99,19 +99,19 @@ fn summary(docket: Docket, totals: Totals) -> Text {
 fn run(options: Options) {
   // Dates are brought up just if that was asked for, and from the day on which the results go out.
   claim before save_results(_, wording) {
-    wording.today == day_of(options.today)
-      and wording.court.catch_up?.today == options.catch_up.map(_ => wording.today)
+    wording.court.today == day_of(options.today)
+      and (wording.court.catch_up is none) == (options.catch_up is none)
   }
 
-  (folder, out, today) = (options.folder.path(), options.out.path(), day_of(options.today))
-  if options.catch_up is some(citation) and not is_name(trimmed(citation)) {
+  (folder, out) = (options.folder.path(), options.out.path())
+  citation = options.catch_up.map(given => trimmed(given))
+  if citation is some(name) and not is_name(name) {
     fail Failure.wrong_option("--catch-up needs a citation")
   }
 
-  var court = read_court(folder, today)
-  if options.catch_up is some(citation) { court.order_catch_up(trimmed(citation), today) }
+  court = read_court(folder, day_of(options.today), citation)
   docket = read_cases(folder, court.rulebook)
-  totals = save_results(out, Wording(court, docket, today)) catch e {
+  totals = save_results(out, Wording(court, docket)) catch e {
     // Replies and counts are checked as the results are written, but a mistake comes first.
     mistakes = mistakes_in(court, docket)
     if not mistakes.messages.is_empty() { fail Failure.mistakes("cases.csv", mistakes) }

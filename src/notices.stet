@@ -112,7 +112,7 @@ pub fn add_notices(edit out: List<u8>, wording: Wording, findings: Findings) {
 
 fn opening(wording: Wording, subject: Str) -> Text {
   "{wording.court.rulebook.court_name}\nNOTICE OF {subject}\n\n"
-    + "Date: {date_of(wording.today)}\nTo all parties in case "
+    + "Date: {date_of(wording.court.today)}\nTo all parties in case "
 }
 
 fn closure_lines(court: Court) -> Text {

@@ -1,6 +1,6 @@
 import ./docket { read_docket }
 import ./findings { findings_of }
-import ./fixtures { cases_csv, cases_with, full_cases_with, harbor_court, january }
+import ./fixtures { cases_csv, cases_with, full_cases_with, harbor_court }
 import ./refusal { mistakes_in }
 
 fn notices_for(rows: [Str]) -> Text { notices_from(cases_with(rows)) }
@@ -8,9 +8,9 @@ fn notices_for(rows: [Str]) -> Text { notices_from(cases_with(rows)) }
 fn notices_from(cases: Str) -> Text {
   court = harbor_court()
   docket = read_docket(cases, court.rulebook)
-  findings = findings_of(court, docket, 0, january(14)) catch _ { fail mistakes_in(court, docket) }
+  findings = findings_of(court, docket, 0) catch _ { fail mistakes_in(court, docket) }
   var out = List<u8>()
-  add_notices(edit out, Wording(court, docket, january(14)), findings)
+  add_notices(edit out, Wording(court, docket), findings)
   out.utf8_lossy()
 }
 

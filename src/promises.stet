@@ -3,7 +3,7 @@
 import ./batch {
   depth_of, has_bad_link, has_source, is_clear, is_endless, is_row_of, refers_to, source_of,
 }
-import ./calendar { Calendar, Day, Span, all_kinds, is_closed }
+import ./calendar { Calendar, Span, all_kinds, is_closed }
 import ./counting { Stops, stops_singly }
 import ./court { Court }
 import ./docket { Docket }
@@ -188,13 +188,7 @@ pub spec fn has_conflict_for(docket: Docket, place: Place, conflicts: [ListedCon
 pub data Clash { kind: ConflictKind, place: Place, other: Place }
 
 // README.md's table of conflicts.
-pub spec fn is_conflict(
-  court: Court,
-  docket: Docket,
-  batch: Size,
-  today: Day,
-  clash: Clash,
-) -> Bool {
+pub spec fn is_conflict(court: Court, docket: Docket, batch: Size, clash: Clash) -> Bool {
   Clash { kind, place, other } = clash
   (row, other_row) = (docket.row_at(place), docket.row_at(other))
   (due, counted) = (due_of(court, docket, place), counted_due(court, docket, place))
@@ -210,7 +204,8 @@ pub spec fn is_conflict(
       other == place and row.fixed is some(day) and is_closed(court.now.schedule, all_kinds, day)
     :fixed_against_count =>
       other == place and row.fixed is some(day) and counted.has_moved() and counted.now != day
-    :moved_into_past => other == place and row.fixed is none and due.has_moved() and due.now < today
+    :moved_into_past =>
+      other == place and row.fixed is none and due.has_moved() and due.now < court.today
     :reaches_starting_day => other == place
       and row.fixed is none
       and (due.has_moved() or start.has_moved())

@@ -75,9 +75,7 @@ fn filled(take piece: Piece, wording: Wording) -> Piece {
   piece.bytes.clear()
   match ResultFile.all[piece.number / batches] {
     :notices => {
-      findings = findings_of(wording.court, wording.docket, piece.number, wording.today) catch _ {
-        return piece
-      }
+      findings = findings_of(wording.court, wording.docket, piece.number) catch _ { return piece }
 
       add_notices(edit piece.bytes, wording, findings)
       piece.findings = PackedFindings(findings)

@@ -1,13 +1,13 @@
 import server/scenarios { check_all_or_nothing, run_command }
 import ./docket { Portions, read_docket }
-import ./fixtures { cases_csv, harbor_court, harbor_files, january }
+import ./fixtures { cases_csv, harbor_court, harbor_files }
 import ./plain
 
 // Each case is a batch, so that the example keeps several cores busy.
 fn save_by_case(cases: Str) {
   court = harbor_court()
   docket = read_docket(cases, court.rulebook, Portions { chunk_bytes: 100, batch_cases: 1 })
-  totals = save_results("results", Wording(court, docket, january(14)))
+  totals = save_results("results", Wording(court, docket))
   Console.print("{totals.changes} {totals.conflicts} {totals.edits}")
 }
 

@@ -1,8 +1,9 @@
 // Works out every deadline twice, without the new closures and with them, and says what moved it.
 import ./batch { Batch, Deadline, Link }
 import ./calendar { Day, all_kinds, is_closed }
+import ./catch_up { had_passed }
 import ./counting { Count, Stage, Trace, is_counted_singly, trace_all, trace_one }
-import ./court { Court, had_passed }
+import ./court { Court }
 import ./input { Mistakes }
 import ./positions { positions_of }
 import ./sweep { rolled_singly }
@@ -15,11 +16,11 @@ pub data Recount { count: Count, old_start: Day, was: Trace, now: Trace, due: i3
 // moved to before today goes to the first open day that's found by going on from today, unless
 // it had already passed.
 pub spec fn brought_up(court: Court, was: Int, now: Int) -> Int {
-  if court.catch_up is some(order)
+  if court.catch_up is not none
       and now != was
-      and now < order.today
-      and not had_passed(court.new_closures, order.today, was) {
-    rolled_singly(court.now.closed_days(all_kinds), :forward, order.today)
+      and now < court.today
+      and not had_passed(court.new_closures, court.today, was) {
+    rolled_singly(court.now.closed_days(all_kinds), :forward, court.today)
   } else {
     now
   }
@@ -124,12 +125,12 @@ inline fn recount_of(
   now: Trace,
 ) -> Recount {
   var due = now.due
-  if court.catch_up is some(order)
+  if court.catch_up is some(catch_up)
       and not count.is_fixed
       and due != was.due
-      and due < order.today
-      and was.due >= order.first_covered {
-    due = order.open_day
+      and due < court.today
+      and was.due >= catch_up.first_covered {
+    due = catch_up.open_day
   }
 
   Recount { count, old_start, was, now, due }

@@ -53,9 +53,7 @@ test "a count that leaves the calendar is refused, at either end" {
 }
 
 fn catching_up(today: Day, closures: Str = closures_csv) -> Court {
-  var court = harbor_court(closures)
-  court.order_catch_up("Order 27-1", today)
-  court
+  harbor_court(closures, today, "Order 27-1")
 }
 
 test "a date that moved to before today is brought up to the first open day from then on" {

@@ -1,5 +1,5 @@
 // Explains counts and conflicts in sentences that a party could check against a calendar.
-import ./calendar { Closing, Day, Kinds, Schedule, date_of }
+import ./calendar { Closing, Kinds, Schedule, date_of }
 import ./counting { Method }
 import ./court { Court }
 import ./docket { Docket }
@@ -25,7 +25,6 @@ data DayWords { date: [u8; 10], why_closed: Text? }
 pub type Wording {
   pub readonly court: read Court,
   pub readonly docket: read Docket,
-  pub readonly today: Day,
   phrases: List<Phrases>,
   first_day: Int,
   days: List<DayWords>,
@@ -35,8 +34,8 @@ pub type Wording {
 // thousands of years. A small docket doesn't need even these.
 const most_days_around_today = 4096
 
-pub fn Wording.new(court: Court, docket: Docket, today: Day) -> Wording {
-  known = court.rulebook.known
+pub fn Wording.new(court: Court, docket: Docket) -> Wording {
+  (known, today) = (court.rulebook.known, court.today)
   reach = min(docket.size, most_days_around_today)
   first_day = max(Int(known.first), today - reach)
   last_day = min(Int(known.last), today + reach)
@@ -55,7 +54,7 @@ pub fn Wording.new(court: Court, docket: Docket, today: Day) -> Wording {
     DayWords { date, why_closed: near.why_closed(day) }
   })
 
-  Wording { court, docket, today, phrases: court.rulebook.methods.map(phrases_of), first_day, days }
+  Wording { court, docket, phrases: court.rulebook.methods.map(phrases_of), first_day, days }
 }
 
 fn meets(closing: Closing, first: Int, last: Int) -> Bool {
@@ -114,8 +113,8 @@ pub inline fn Wording.moved_by(self, recount: Recount) -> Str {
 }
 
 fn Wording.catch_up_citation(self) -> Str {
-  if @court.catch_up is some(order) {
-    order.citation
+  if @court.catch_up is some(catch_up) {
+    catch_up.citation
   } else {
     panic("only an order brings a date up")
   }

@@ -1,3 +1,4 @@
+import ./calendar { Day }
 import ./fixtures { closures_csv, docket_of, harbor_court, january, revision_of }
 
 // Dates are spelled out in advance for this many days around today.
@@ -5,10 +6,10 @@ const docket_size = 30
 
 // Returns the rule that moved the date, and then the sentences.
 fn explained(count: Str, closures: Str = closures_csv, today: Day = january(14)) -> List<Text> {
-  court = harbor_court(closures)
+  court = harbor_court(closures, today)
   recount = revision_of(["A,Brief,{count},,"], court).recounts[0]
   docket = docket_of(["A,Hearing,,,,,2027-01-20,\n".repeat(docket_size)])
-  wording = Wording(court, docket, today)
+  wording = Wording(court, docket)
   var out = concat([wording.moved_by(recount), "\n"])
   wording.add_explanation(
     edit out,

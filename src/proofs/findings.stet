@@ -270,7 +270,6 @@ proof fn real_is_conflict(
   court: Court,
   docket: Docket,
   number: Size,
-  today: Day,
   batch: Batch,
   recounts: [Recount],
   conflict: Conflict,
@@ -285,22 +284,21 @@ proof fn real_is_conflict(
     batch.deadlines[conflict.at].basis == :counted(count)
   }
 
-  claim is_real(conflict, batch.deadlines, recounts, court, today)
-    == is_conflict(court, docket, number, today, clash_of(conflict, batch.places))
+  claim is_real(conflict, batch.deadlines, recounts, court)
+    == is_conflict(court, docket, number, clash_of(conflict, batch.places))
 }
 
 proof fn listing_reports(
   court: Court,
   docket: Docket,
   number: Size,
-  today: Day,
   batch: Batch,
   recounts: [Recount],
   conflict: Conflict,
   listing: ListedConflict,
 ) {
   require is_worked_out(court, docket, number, batch, recounts)
-  require is_real(conflict, batch.deadlines, recounts, court, today)
+  require is_real(conflict, batch.deadlines, recounts, court)
   require is_conflict_listing(listing, conflict, batch.deadlines, recounts)
   claim reports(court, docket, listing, clash_of(conflict, batch.places))
 }
@@ -325,15 +323,14 @@ proof fn conflict_is_real(
   court: Court,
   docket: Docket,
   number: Size,
-  today: Day,
   batch: Batch,
   recounts: [Recount],
   clash: Clash,
 ) {
   require is_worked_out(court, docket, number, batch, recounts)
-  require is_conflict(court, docket, number, today, clash)
+  require is_conflict(court, docket, number, clash)
   claim any conflict: Conflict {
-    is_real(conflict, batch.deadlines, recounts, court, today)
+    is_real(conflict, batch.deadlines, recounts, court)
       and clash_of(conflict, batch.places) == clash
   }
 
@@ -341,14 +338,13 @@ proof fn conflict_is_real(
 
   (at, other) = (batch.places.find(clash.place) else 0, batch.places.find(clash.other) else 0)
   found = conflict_for(clash.kind, at, other, batch.deadlines[at].basis)
-  real_is_conflict(court, docket, number, today, batch, recounts, found)
+  real_is_conflict(court, docket, number, batch, recounts, found)
 }
 
 proof fn conflicts_are_rows(
   court: Court,
   docket: Docket,
   number: Size,
-  today: Day,
   batch: Batch,
   recounts: [Recount],
   found: [Conflict],
@@ -356,7 +352,7 @@ proof fn conflicts_are_rows(
 ) {
   require is_worked_out(court, docket, number, batch, recounts), conflicts.size == found.size
   require every conflict: Conflict {
-    found.has(conflict) == is_real(conflict, batch.deadlines, recounts, court, today)
+    found.has(conflict) == is_real(conflict, batch.deadlines, recounts, court)
   }
 
   require every at, conflict in found {
@@ -364,31 +360,31 @@ proof fn conflicts_are_rows(
   }
 
   claim every clash: Clash {
-    if is_conflict(court, docket, number, today, clash) {
+    if is_conflict(court, docket, number, clash) {
       any conflict in conflicts { reports(court, docket, conflict, clash) }
     }
   }
 
   claim every conflict in conflicts {
     any clash: Clash {
-      is_conflict(court, docket, number, today, clash) and reports(court, docket, conflict, clash)
+      is_conflict(court, docket, number, clash) and reports(court, docket, conflict, clash)
     }
   }
 
   prove every at, conflict in found {
-    is_conflict(court, docket, number, today, clash_of(conflict, batch.places))
+    is_conflict(court, docket, number, clash_of(conflict, batch.places))
       and reports(court, docket, conflicts[at], clash_of(conflict, batch.places))
   } by {
-    real_is_conflict(court, docket, number, today, batch, recounts, conflict)
-    listing_reports(court, docket, number, today, batch, recounts, conflict, conflicts[at])
+    real_is_conflict(court, docket, number, batch, recounts, conflict)
+    listing_reports(court, docket, number, batch, recounts, conflict, conflicts[at])
   }
 
   prove every clash: Clash {
-    if is_conflict(court, docket, number, today, clash) {
+    if is_conflict(court, docket, number, clash) {
       any conflict in found { clash_of(conflict, batch.places) == clash }
     }
   } by {
-    conflict_is_real(court, docket, number, today, batch, recounts, clash)
+    conflict_is_real(court, docket, number, batch, recounts, clash)
   }
 }
 
@@ -396,11 +392,10 @@ spec fn has_every_clash(
   court: Court,
   docket: Docket,
   number: Size,
-  today: Day,
   conflicts: [ListedConflict],
 ) -> Bool {
   every clash: Clash {
-    if is_conflict(court, docket, number, today, clash) {
+    if is_conflict(court, docket, number, clash) {
       any conflict in conflicts { reports(court, docket, conflict, clash) }
     }
   }
@@ -410,11 +405,10 @@ proof fn lost_periods_are_told(
   court: Court,
   docket: Docket,
   number: Size,
-  today: Day,
   changes: [ListedChange],
   conflicts: [ListedConflict],
 ) {
-  require has_every_clash(court, docket, number, today, conflicts)
+  require has_every_clash(court, docket, number, conflicts)
   require every change in changes {
     any place: Place {
       is_row_of(docket, number, place) and is_change_of(court, docket, place, change)
@@ -433,7 +427,7 @@ proof fn lost_periods_are_told(
         has_conflict_for(docket, place, conflicts)
       }
     } by {
-      prove is_conflict(court, docket, number, today, Clash {
+      prove is_conflict(court, docket, number, Clash {
         kind: :reaches_starting_day,
         place,
         other: place,
@@ -442,14 +436,8 @@ proof fn lost_periods_are_told(
   }
 }
 
-proof fn resets_are_told(
-  court: Court,
-  docket: Docket,
-  number: Size,
-  today: Day,
-  conflicts: [ListedConflict],
-) {
-  require has_every_clash(court, docket, number, today, conflicts)
+proof fn resets_are_told(court: Court, docket: Docket, number: Size, conflicts: [ListedConflict]) {
+  require has_every_clash(court, docket, number, conflicts)
   claim every place: Place {
     every hearing: Place {
       if is_row_of(docket, number, place) and is_upset_by(court, docket, place, hearing) {
@@ -457,7 +445,7 @@ proof fn resets_are_told(
       }
     }
   } by {
-    prove is_conflict(court, docket, number, today, Clash {
+    prove is_conflict(court, docket, number, Clash {
       kind: :crosses_fixed_date,
       place,
       other: hearing,
@@ -469,10 +457,9 @@ proof fn same_days_are_told(
   court: Court,
   docket: Docket,
   number: Size,
-  today: Day,
   conflicts: [ListedConflict],
 ) {
-  require has_every_clash(court, docket, number, today, conflicts)
+  require has_every_clash(court, docket, number, conflicts)
   claim every reply: Place {
     every filing: Place {
       if is_row_of(docket, number, reply) and is_squeezed_by(court, docket, reply, filing) {
@@ -480,7 +467,7 @@ proof fn same_days_are_told(
       }
     }
   } by {
-    prove is_conflict(court, docket, number, today, Clash {
+    prove is_conflict(court, docket, number, Clash {
       kind: :reply_on_same_day,
       place: reply,
       other: filing,
