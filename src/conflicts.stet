@@ -25,13 +25,13 @@ spec fn changes_side(dates: Dates, day: Int) -> Bool {
 }
 
 spec fn moved_elsewhere(recount: Recount, day: Int) -> Bool {
-  recount.due != recount.was.due and recount.due != day
+  recount.due != recount.was.end and recount.due != day
 }
 
 spec fn reaches_start(recount: Recount, methods: [Method]) -> Bool {
   Recount { count, old_start, was, due, .. } = recount
   method = methods.get(count.method) else return false
-  (due != was.due or count.start != old_start)
+  (due != was.end or count.start != old_start)
     and count.period > 0
     and match method.rule.direction {
       :forward => due <= count.start
@@ -471,7 +471,7 @@ fn fixed_against_counts(orders: [Order], recounts: [Recount]) -> List<Conflict> 
   for order in orders {
     count = order.count else continue
     Recount { was, due, .. } = recounts[count]
-    if due != was.due and due != order.day {
+    if due != was.end and due != order.day {
       found.push(Conflict { at: order.at, kind: :fixed_against_count(count) })
     }
   }
@@ -539,7 +539,7 @@ fn moves_to_start(deadlines: [Deadline], recounts: [Recount], methods: [Method])
     // The direction is hard to predict, so it isn't branched on.
     is_forward = methods[count.method].rule.direction is :forward
     has_room = (due != count.start) & ((due > count.start) == is_forward)
-    if not has_room and count.period > 0 and (due != was.due or count.start != old_start) {
+    if not has_room and count.period > 0 and (due != was.end or count.start != old_start) {
       found.push(Conflict { at, kind: :reaches_starting_day(position) })
     }
   }

@@ -21,8 +21,9 @@ pub data Method { rule: Rule, delivery_name: Text, delivery: Delivery }
 // place of the count's.
 pub data Count { method: Size, start: Day, period: Period, is_fixed: Bool = false }
 
-// Where a count stood after each stage. These days may be outside the calendar.
-pub data Trace { period_end: i32, rolled: i32, delivery_end: i32, due: i32 }
+// Where a count stood after each stage. These days may be outside the calendar. `end` isn't always
+// a deadline's date, since a judge may have fixed another, or it may be brought up.
+pub data Trace { period_end: i32, rolled: i32, delivery_end: i32, end: i32 }
 
 pub type Stage = period | first_roll | delivery | last_roll
 
@@ -48,17 +49,17 @@ pub fn Trace.after(self, stage: Stage) -> i32 {
     :period => @period_end
     :first_roll => @rolled
     :delivery => @delivery_end
-    :last_roll => @due
+    :last_roll => @end
   }
 }
 
 // A day outside the calendar is counted as open, which may be wrong. So only trust a trace that
 // stays within it.
 pub fn Trace.is_within(self, known: Span) -> Bool {
-  known.has(@period_end) and known.has(@rolled) and known.has(@delivery_end) and known.has(@due)
+  known.has(@period_end) and known.has(@rolled) and known.has(@delivery_end) and known.has(@end)
 }
 
-pub spec data Stops { period_end: Int, rolled: Int, delivery_end: Int, due: Int }
+pub spec data Stops { period_end: Int, rolled: Int, delivery_end: Int, end: Int }
 
 // Where someone would get to in each stage by counting one day at a time.
 pub spec fn stops_singly(calendar: Calendar, method: Method, start: Int, period: Int) -> Stops {
@@ -73,8 +74,8 @@ pub spec fn stops_singly(calendar: Calendar, method: Method, start: Int, period:
 
   delivery_end =
     counted_singly(calendar.closed_days(delivery.skips), rule.direction, rolled, delivery.days)
-  due = rolled_singly(closed, rule.roll.direction, delivery_end)
-  Stops { period_end, rolled, delivery_end, due }
+  end = rolled_singly(closed, rule.roll.direction, delivery_end)
+  Stops { period_end, rolled, delivery_end, end }
 }
 
 pub spec fn is_counted_singly(
@@ -87,7 +88,7 @@ pub spec fn is_counted_singly(
   found.period_end == stops.period_end
     and found.rolled == stops.rolled
     and found.delivery_end == stops.delivery_end
-    and found.due == stops.due
+    and found.end == stops.end
 }
 
 // Returns the trace of each count, in the same order.
@@ -100,7 +101,7 @@ pub fn trace_all(calendar: Calendar, methods: [Method], counts: [Count]) -> List
 
   // The lanes of a row have to skip the same days, so they all use one method.
   groups = positions_by_method(methods.size, counts)
-  var traces = List.filled(counts.size, Trace { period_end: 0, rolled: 0, delivery_end: 0, due: 0 })
+  var traces = List.filled(counts.size, Trace { period_end: 0, rolled: 0, delivery_end: 0, end: 0 })
   for index, method in methods {
     invariant every at, count in counts {
       if count.method < index {
@@ -119,7 +120,7 @@ pub fn trace_all(calendar: Calendar, methods: [Method], counts: [Count]) -> List
 pub fn trace_one(calendar: Calendar, method: Method, count: Count) -> Trace {
   claim is_counted_singly(calendar, method, count, result)
 
-  var traces = [Trace { period_end: 0, rolled: 0, delivery_end: 0, due: 0 }]
+  var traces = [Trace { period_end: 0, rolled: 0, delivery_end: 0, end: 0 }]
   trace_row(calendar, method, [count], [0], edit traces)
   traces[0]
 }
@@ -209,7 +210,7 @@ fn trace_row(
   extra_days: Row = [delivery.days; lanes]
   delivery_ends =
     count_days(calendar.closed_days(delivery.skips), rule.direction, rolled, extra_days)
-  due = roll_days(closed, rule.roll.direction, delivery_ends)
+  ends = roll_days(closed, rule.roll.direction, delivery_ends)
 
   for k, at in positions {
     invariant is_filled_in(calendar, method, counts, positions[..k], old traces, traces)
@@ -218,7 +219,7 @@ fn trace_row(
       period_end: period_ends[k],
       rolled: rolled[k],
       delivery_end: delivery_ends[k],
-      due: due[k],
+      end: ends[k],
     }
   }
 }

@@ -17,7 +17,7 @@ fn stages(method: Method, start: Int, period: Period) -> List<Int> {
   count = Count { method: 0, start: january(start), period }
   [found] =
     trace_all(Calendar(stormy_january()), [method], [count]) else panic("one count, one trace")
-  [found.period_end, found.rolled, found.delivery_end, found.due].map(
+  [found.period_end, found.rolled, found.delivery_end, found.end].map(
     day => Int(day) - january(1) + 1
   )
 }
@@ -79,7 +79,7 @@ test "agrees with a clerk who counts singly" (weekend: List<Weekday>, rules: [(R
     expected = model.due_date(schedule, methods[count.method], date_of(count.start), count.period)
     expect traces[at].is_within(known) == (expected is not none)
     if expected is some(date) {
-      expect date_of(traces[at].due) == date and not model.is_closed(schedule, date)
+      expect date_of(traces[at].end) == date and not model.is_closed(schedule, date)
     }
   }
 }

@@ -12,7 +12,7 @@ pub data ListedEdit { case: Id, filing: Id, line: Size, needed: Edit }
 spec fn brought_up_to(deadline: Deadline, recounts: [Recount]) -> i32? {
   :counted(count) = deadline.basis else return none
   recount = try recounts.get(count)
-  if recount.due != recount.now.due { recount.due } else { none }
+  if recount.due != recount.now.end { recount.due } else { none }
 }
 
 pub spec fn is_edit_listing(listing: ListedEdit, deadline: Deadline, recounts: [Recount]) -> Bool {

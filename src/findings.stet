@@ -116,7 +116,7 @@ pub fn findings_of(court: Court, docket: Docket, batch_number: Size) -> Findings
   claim if succeeds and court.catch_up is not none {
     every change in result.changes {
       change.recount.due >= court.today
-        or had_passed(court.new_closures, court.today, change.recount.was.due)
+        or had_passed(court.new_closures, court.today, change.recount.was.end)
     }
   }
 
@@ -131,7 +131,7 @@ pub fn findings_of(court: Court, docket: Docket, batch_number: Size) -> Findings
   claim if succeeds and court.catch_up is not none {
     every change in result.changes {
       Recount { was, now, due, .. } = change.recount
-      if had_passed(court.new_closures, court.today, was.due) { due == now.due }
+      if had_passed(court.new_closures, court.today, was.end) { due == now.end }
     }
   }
 
@@ -139,9 +139,9 @@ pub fn findings_of(court: Court, docket: Docket, batch_number: Size) -> Findings
   claim if succeeds {
     every change in result.changes {
       Recount { now, due, .. } = change.recount
-      if due != now.due {
+      if due != now.end {
         court.catch_up is not none
-          and now.due < court.today
+          and now.end < court.today
           and every day in court.today..due { not is_open(court.now, day) }
       }
     }

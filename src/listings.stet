@@ -105,7 +105,7 @@ pub spec fn is_conflict_listing(
     and listing.other_filing == other.filing
     and if conflict.kind is :fixed_against_count(count) {
       recounts.get(count) is some(recount)
-        and listing.other == Dates { was: recount.was.due, now: recount.due }
+        and listing.other == Dates { was: recount.was.end, now: recount.due }
         and listing.method == recount.count.method
         and listing.cause == recount.cause()
     } else if conflict.kind is :reaches_starting_day(count) {
@@ -149,7 +149,7 @@ pub fn listed_conflict(
     :fixed_against_count(count) => {
       recount = recounts[count]
       found.kind = :fixed_against_count
-      found.other = Dates { was: recount.was.due, now: recount.due }
+      found.other = Dates { was: recount.was.end, now: recount.due }
       (found.method, found.cause) = (recount.count.method, recount.cause())
     }
     :fixed_on_closed_day => found.kind = :fixed_on_closed_day

@@ -135,7 +135,7 @@ fn add_change(edit out: List<u8>, wording: Wording, change: ListedChange) {
   out.extend(". ")
   out.extend(wording.moved_by(recount))
   out.extend(" moved it from ")
-  wording.add_date(edit out, recount.was.due)
+  wording.add_date(edit out, recount.was.end)
   out.extend(".\n  ")
   wording.add_explanation(edit out, change, "\n  ")
   out.push('\n')

@@ -79,18 +79,18 @@ inline fn change_to_row(change: ListedChange) -> [Int; 19] {
     count.method,
     count.start,
     count.period,
-    now.due,
-    now.due - now.delivery_end,
-    now.due - now.rolled,
-    now.due - now.period_end,
-    now.due - was.due,
-    now.due - was.delivery_end,
-    now.due - was.rolled,
-    now.due - was.period_end,
+    now.end,
+    now.end - now.delivery_end,
+    now.end - now.rolled,
+    now.end - now.period_end,
+    now.end - was.end,
+    now.end - was.delivery_end,
+    now.end - was.rolled,
+    now.end - was.period_end,
     count.start - old_start,
     change.source,
     Int(change.is_source_fixed),
-    due - now.due,
+    due - now.end,
     Int(count.is_fixed),
   ]
 }
@@ -115,7 +115,7 @@ inline fn trace_before(
     period_end: i32(day - period_end),
     rolled: i32(day - rolled),
     delivery_end: i32(day - delivery_end),
-    due: i32(day - due),
+    end: i32(day - due),
   }
 }
 

@@ -22,8 +22,8 @@ pub spec fn count_end(court: Court, row: Row, start: Due) -> Due {
   if not has_count(row) { return Due { was: 0, now: 0 } }
   method = court.rulebook.methods.get(row.method) else return Due { was: 0, now: 0 }
   Due {
-    was: stops_singly(court.was, method, start.was, row.period).due,
-    now: stops_singly(court.now, method, start.now, row.period).due,
+    was: stops_singly(court.was, method, start.was, row.period).end,
+    now: stops_singly(court.now, method, start.now, row.period).end,
   }
 }
 
@@ -68,7 +68,7 @@ pub spec fn is_open(calendar: Calendar, day: Int) -> Bool {
 }
 
 spec fn are_known(known: Span, stops: Stops) -> Bool {
-  every day in [stops.period_end, stops.rolled, stops.delivery_end, stops.due] {
+  every day in [stops.period_end, stops.rolled, stops.delivery_end, stops.end] {
     known.first <= day <= known.last
   }
 }
@@ -110,7 +110,7 @@ pub spec fn is_change_of(court: Court, docket: Docket, place: Place, change: Lis
     and change.line == row.line
     and row.fixed is none
     and is_recount_of(court, docket, place, change.recount)
-    and change.recount.was.due != change.recount.due
+    and change.recount.was.end != change.recount.due
     and change.source == row.counted_from
     and change.is_source_fixed
       == (source_of(docket, place) is some(source) and docket.row_at(source).fixed is not none)

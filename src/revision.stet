@@ -30,7 +30,7 @@ pub spec fn Recount.is_right(self, court: Court) -> Bool {
   court.rulebook.methods.get(@count.method) is some(method)
     and is_counted_singly(court.was, method, Count { ..@count, start: @old_start }, @was)
     and is_counted_singly(court.now, method, @count, @now)
-    and @due == if @count.is_fixed { @now.due } else { brought_up(court, @was.due, @now.due) }
+    and @due == if @count.is_fixed { @now.end } else { brought_up(court, @was.end, @now.end) }
 }
 
 pub spec fn Recount.follows(self, link: Link, start: Dates) -> Bool {
@@ -124,12 +124,12 @@ inline fn recount_of(
   was: Trace,
   now: Trace,
 ) -> Recount {
-  var due = now.due
+  var due = now.end
   if court.catch_up is some(catch_up)
       and not count.is_fixed
-      and due != was.due
+      and due != was.end
       and due < court.today
-      and was.due >= catch_up.first_covered {
+      and was.end >= catch_up.first_covered {
     due = catch_up.open_day
   }
 
@@ -178,7 +178,7 @@ pub data Dates { was: i32, now: i32 }
 // None if the deadline's count isn't among these.
 pub spec fn dates_in(deadline: Deadline, recounts: [Recount]) -> Dates? {
   match deadline.basis {
-    :counted(count) => recounts.get(count).map(each => Dates { was: each.was.due, now: each.due })
+    :counted(count) => recounts.get(count).map(each => Dates { was: each.was.end, now: each.due })
     :fixed(day, _) => Dates { was: deadline.reset_from else day, now: day }
   }
 }
@@ -192,11 +192,11 @@ pub fn dates_of(deadline: Deadline, recounts: [Recount]) -> Dates {
   }
 
   claim if deadline.basis is :counted(count) {
-    result.was == recounts[count].was.due and result.now == recounts[count].due
+    result.was == recounts[count].was.end and result.now == recounts[count].due
   }
 
   match deadline.basis {
-    :counted(count) => Dates { was: recounts[count].was.due, now: recounts[count].due }
+    :counted(count) => Dates { was: recounts[count].was.end, now: recounts[count].due }
     :fixed(day, _) => Dates { was: deadline.reset_from else day, now: day }
   }
 }
@@ -218,7 +218,7 @@ pub fn changes_in(deadlines: [Deadline], recounts: [Recount]) -> List<Change> {
       and deadlines[change.at].basis is :counted(count)
       and count < recounts.size
       and change.recount == recounts[count]
-      and change.recount.was.due != change.recount.due
+      and change.recount.was.end != change.recount.due
   }
 
   // None is listed twice, and they stay in order.
@@ -241,7 +241,7 @@ pub fn changes_in(deadlines: [Deadline], recounts: [Recount]) -> List<Change> {
   changes
 }
 
-pub fn Recount.is_brought_up(self) -> Bool { @due != @now.due }
+pub fn Recount.is_brought_up(self) -> Bool { @due != @now.end }
 
 // Returns the stage that moved a date: the last one that the two counts began on the same day. They
 // may have parted before that too, but then a roll brought them together again. If they start on
@@ -249,7 +249,7 @@ pub fn Recount.is_brought_up(self) -> Bool { @due != @now.due }
 pub fn Recount.cause(self) -> Stage {
   claim @was.before(result, @old_start) == @now.before(result, @count.start)
     or (result is :period and @old_start != @count.start)
-  claim if @was.due != @now.due {
+  claim if @was.end != @now.end {
     every stage: Stage {
       if Int(stage) >= Int(result) { @was.after(stage) != @now.after(stage) }
     }

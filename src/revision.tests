@@ -19,12 +19,12 @@ test "only calculated dates that moved are changes" {
 
 test "an earlier closure is in both dates" {
   recount = revision_of(["A,Answer,after-service,2026-12-23,7,hand,,"]).recounts[0]
-  expect recount.was == recount.now and recount.now.due == january(1) - 1
+  expect recount.was == recount.now and recount.now.end == january(1) - 1
 }
 
 fn cause_of(count: Str) -> Stage {
   recount = revision_of(["A,Brief,{count},,"]).recounts[0]
-  expect recount.was.due != recount.now.due
+  expect recount.was.end != recount.now.end
   recount.cause()
 }
 
@@ -36,10 +36,10 @@ test "each stage can be the cause" {
 }
 
 test "a stage whose effect was undone isn't the cause" {
-  was = Trace { period_end: 2, rolled: 4, delivery_end: 7, due: 7 }
-  now = Trace { ..was, period_end: 3, due: 8 }
+  was = Trace { period_end: 2, rolled: 4, delivery_end: 7, end: 7 }
+  now = Trace { ..was, period_end: 3, end: 8 }
   count = Count { method: 0, start: 0, period: 2 }
-  expect Recount { count, old_start: 0, was, now, due: now.due }.cause() == :last_roll
+  expect Recount { count, old_start: 0, was, now, due: now.end }.cause() == :last_roll
 }
 
 test "a count that leaves the calendar is refused, at either end" {

@@ -18,7 +18,7 @@ pub fn add_change_rows(edit out: List<u8>, wording: Wording, changes: [ListedCha
     recount = change.recount
     row.add_name(edit out, filings, at)
     row.add_safe(edit out, (edit cell) => cell.extend_number(change.line, 10))
-    row.add_safe(edit out, (edit cell) => wording.add_date(edit cell, recount.was.due))
+    row.add_safe(edit out, (edit cell) => wording.add_date(edit cell, recount.was.end))
     row.add_safe(edit out, (edit cell) => wording.add_date(edit cell, recount.due))
     row.add_name(edit out, citations, at)
     row.add(edit out, (edit cell) => wording.add_explanation(edit cell, change, " "))

@@ -166,11 +166,11 @@ pub inline fn Wording.add_explanation(
     out.push('.')
   }
 
-  if now.due != now.delivery_end {
+  if now.end != now.delivery_end {
     out.extend(separator)
-    @add_roll(edit out, phrases, now.delivery_end, now.due)
+    @add_roll(edit out, phrases, now.delivery_end, now.end)
     if cause is :last_roll {
-      @add_roll_cause(edit out, now.delivery_end, was.due, now.due)
+      @add_roll_cause(edit out, now.delivery_end, was.end, now.end)
     }
 
     out.push('.')
@@ -180,7 +180,7 @@ pub inline fn Wording.add_explanation(
     out.extend(separator)
     out.extend(@catch_up_citation())
     out.extend(": ")
-    @add_span(edit out, now.due, " has already passed, so that is brought up to ", due)
+    @add_span(edit out, now.end, " has already passed, so that is brought up to ", due)
     out.push('.')
   }
 }

@@ -177,7 +177,7 @@ spec fn is_real_change(change: Change, deadlines: [Deadline], recounts: [Recount
   deadlines.get(change.at) is some(deadline)
     and deadline.basis is :counted(count)
     and recounts.get(count) == change.recount
-    and change.recount.was.due != change.recount.due
+    and change.recount.was.end != change.recount.due
 }
 
 proof fn listing_is_change(
