@@ -65,8 +65,7 @@ pub spec fn is_earlier(docket: Docket, a: Place, b: Place) -> Bool {
 // The row's own rule, start and period, if it has them.
 pub spec fn count_in(row: Row) -> Count? {
   if has_source(row) { return none }
-  is_fixed = row.fixed is not none
-  row.start.map(start => Count { method: row.method, start, period: row.period, is_fixed })
+  row.start.map(start => Count { method: row.method, start, period: row.period })
 }
 
 // A row with a fixed date is a judge's date on that day, and any other is counted. A link's count
@@ -192,8 +191,7 @@ pub fn gather(docket: Docket, batch: Size) -> Batch {
     if row.counted_from != first_id {
       sourced.push(Mention { case: owners[position], at, name: row.counted_from })
     } else if row.start is some(start) {
-      is_fixed = row.fixed is not none
-      counts.push(Count { method: row.method, start, period: row.period, is_fixed })
+      counts.push(Count { method: row.method, start, period: row.period })
     }
 
     if row.answers != first_id {

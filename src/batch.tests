@@ -10,7 +10,7 @@ test "rows are grouped by case, in any order" {
   Batch { deadlines, counts, .. } = gather(docket, 0)
   expect counts == [
     Count { method: 0, start: january(5), period: 14 },
-    Count { method: 1, start: january(4), period: 7, is_fixed: true },
+    Count { method: 1, start: january(4), period: 7 },
   ]
   (a, b) = (deadlines[0].case, deadlines[2].case)
   expect docket.cases.name(a) == "A".bytes and docket.cases.name(b) == "B".bytes

@@ -6,7 +6,7 @@ import ./court { Court }
 import ./names { Id }
 import ./positions { positions_of }
 import ./resets { Crossing, changes_place, reset_crossings }
-import ./revision { Dates, Recount, dates_in, dates_of }
+import ./revision { Dates, Recount, Revision }
 
 // `at` and the positions in a Kind are among a batch's deadlines.
 pub data Conflict { at: Size, kind: Kind }
@@ -25,17 +25,17 @@ spec fn changes_side(dates: Dates, day: Int) -> Bool {
 }
 
 spec fn moved_elsewhere(recount: Recount, day: Int) -> Bool {
-  recount.due != recount.was.end and recount.due != day
+  recount.now.end != recount.was.end and recount.now.end != day
 }
 
-spec fn reaches_start(recount: Recount, methods: [Method]) -> Bool {
-  Recount { count, old_start, was, due, .. } = recount
+spec fn reaches_start(recount: Recount, dates: Dates, methods: [Method]) -> Bool {
+  Recount { count, old_start, .. } = recount
   method = methods.get(count.method) else return false
-  (due != was.end or count.start != old_start)
+  (dates.now != dates.was or count.start != old_start)
     and count.period > 0
     and match method.rule.direction {
-      :forward => due <= count.start
-      :backward => due >= count.start
+      :forward => dates.now <= count.start
+      :backward => dates.now >= count.start
     }
 }
 
@@ -47,106 +47,52 @@ spec fn now_coincide(dates: Dates, other: Dates) -> Bool {
 pub spec fn is_real(
   conflict: Conflict,
   deadlines: [Deadline],
-  recounts: [Recount],
+  revision: Revision,
   court: Court,
 ) -> Bool {
   deadline = deadlines.get(conflict.at) else return false
-  dates = dates_in(deadline, recounts) else return false
+  dates = revision.dates.get(conflict.at) else return false
   match conflict.kind {
-    :reply_before_filing(at) => deadline.answers == at
-      and deadlines.get(at) is some(filing)
-      and dates_in(filing, recounts) is some(other)
-      and dates.now < other.now
+    :reply_before_filing(at) =>
+      deadline.answers == at and revision.dates.get(at) is some(other) and dates.now < other.now
     :crosses_fixed_date(at) => deadlines.get(at) is some(order)
       and order.case == deadline.case
       and order.basis is :fixed(_, _)
-      and dates_in(order, recounts) is some(other)
+      and revision.dates.get(at) is some(other)
       and changes_place(dates, other)
     :fixed_on_closed_day =>
       deadline.basis is :fixed(day, _) and is_closed(court.now.schedule, all_kinds, day)
     :fixed_against_count(at) => deadline.basis is :fixed(day, some(count))
       and count == at
-      and recounts.get(count) is some(recount)
+      and revision.recounts.get(count) is some(recount)
       and moved_elsewhere(recount, day)
     :moved_into_past =>
       deadline.basis is :counted(_) and dates.was != dates.now and dates.now < court.today
     :reaches_starting_day(at) => deadline.basis == :counted(at)
-      and recounts.get(at) is some(recount)
-      and reaches_start(recount, court.rulebook.methods)
+      and revision.recounts.get(at) is some(recount)
+      and reaches_start(recount, dates, court.rulebook.methods)
     :reply_on_same_day(at) => deadline.answers == at
-      and deadlines.get(at) is some(filing)
-      and dates_in(filing, recounts) is some(other)
+      and revision.dates.get(at) is some(other)
       and now_coincide(dates, other)
   }
 }
 
 // Returns them in order of case, and then of kind.
-pub fn conflicts_in(deadlines: [Deadline], recounts: [Recount], court: Court) -> List<Conflict> {
-  // A reply that's due before its filing is reported.
-  claim every at, reply in deadlines {
-    if reply.answers is some(filing)
-        and dates_of(reply, recounts).now < dates_of(deadlines[filing], recounts).now {
-      result.has(Conflict { at, kind: :reply_before_filing(filing) })
-    }
+pub fn conflicts_in(deadlines: [Deadline], revision: Revision, court: Court) -> List<Conflict> {
+  require revision.dates.size == deadlines.size
+  proved require every at, deadline in deadlines {
+    if deadline.basis is :fixed(day, _) { revision.dates[at].now == day }
   }
 
-  // So is any deadline that's no longer on the same side of a judge's date in its case.
-  claim every at, deadline in deadlines {
-    every fixed, order in deadlines {
-      if order.case == deadline.case
-          and order.basis is :fixed(_, _)
-          and changes_place(dates_of(deadline, recounts), dates_of(order, recounts)) {
-        result.has(Conflict { at, kind: :crosses_fixed_date(fixed) })
-      }
-    }
-  }
-
-  // So is a judge's date that's on a closed day, or whose own count has moved to another day.
-  claim every at, order in deadlines {
-    if order.basis is :fixed(day, _) and is_closed(court.now.schedule, all_kinds, day) {
-      result.has(Conflict { at, kind: :fixed_on_closed_day })
-    }
-  }
-
-  claim every at, order in deadlines {
-    if order.basis is :fixed(day, some(count)) and moved_elsewhere(recounts[count], day) {
-      result.has(Conflict { at, kind: :fixed_against_count(count) })
-    }
-  }
-
-  // So is a calculated date that moved to before today.
-  claim every at, deadline in deadlines {
-    dates = dates_of(deadline, recounts)
-    if deadline.basis is :counted(_) and dates.was != dates.now and dates.now < court.today {
-      result.has(Conflict { at, kind: :moved_into_past })
-    }
-  }
-
-  // So is one that's now on or beyond the day that it's counted from, if either of them moved.
-  claim every at, deadline in deadlines {
-    if deadline.basis is :counted(count)
-        and reaches_start(recounts[count], court.rulebook.methods) {
-      result.has(Conflict { at, kind: :reaches_starting_day(count) })
-    }
-  }
-
-  // So is a reply that's now due on its filing's day, and wasn't before.
-  claim every at, reply in deadlines {
-    if reply.answers is some(filing)
-        and now_coincide(dates_of(reply, recounts), dates_of(deadlines[filing], recounts)) {
-      result.has(Conflict { at, kind: :reply_on_same_day(filing) })
-    }
-  }
-
-  // In other words, every real conflict is reported. Nothing else is.
+  // Every real conflict is reported, and nothing else is.
   claim every conflict: Conflict {
-    if is_real(conflict, deadlines, recounts, court) { result.has(conflict) }
+    if is_real(conflict, deadlines, revision, court) { result.has(conflict) }
   }
 
-  claim every conflict in result { is_real(conflict, deadlines, recounts, court) }
+  claim every conflict in result { is_real(conflict, deadlines, revision, court) }
   claim are_by_case(result, deadlines)
 
-  dates = deadlines.map(deadline => dates_of(deadline, recounts))
+  Revision { recounts, dates } = revision
   moved = positions_of(dates.map(each => each.was != each.now))
   orders = orders_in(deadlines)
   crossed = crossings(deadlines, dates, moved, orders)
@@ -155,7 +101,7 @@ pub fn conflicts_in(deadlines: [Deadline], recounts: [Recount], court: Court) ->
   closed = fixed_on_closed_days(orders, court.now)
   against = fixed_against_counts(orders, recounts)
   past = moves_into_past(deadlines, dates, moved, court.today)
-  reached = moves_to_start(deadlines, recounts, court.rulebook.methods)
+  reached = moves_to_start(deadlines, dates, recounts, court.rulebook.methods)
   (early, same_day) = (early_replies(deadlines, dates), same_day_replies(deadlines, dates))
   by_case(early, crossed, closed, against, past, reached, same_day, deadlines)
 }
@@ -470,8 +416,8 @@ fn fixed_against_counts(orders: [Order], recounts: [Recount]) -> List<Conflict> 
   var found = List<Conflict>()
   for order in orders {
     count = order.count else continue
-    Recount { was, due, .. } = recounts[count]
-    if due != was.end and due != order.day {
+    Recount { was, now, .. } = recounts[count]
+    if now.end != was.end and now.end != order.day {
       found.push(Conflict { at: order.at, kind: :fixed_against_count(count) })
     }
   }
@@ -515,11 +461,17 @@ fn moves_into_past(
 }
 
 // Finds each deadline that's now on or beyond the day that it's counted from, if either moved.
-fn moves_to_start(deadlines: [Deadline], recounts: [Recount], methods: [Method]) -> List<Conflict> {
+fn moves_to_start(
+  deadlines: [Deadline],
+  dates: [Dates],
+  recounts: [Recount],
+  methods: [Method],
+) -> List<Conflict> {
+  require dates.size == deadlines.size
   claim every at, deadline in deadlines {
     if deadline.basis is :counted(count) {
       count < recounts.size
-        and (not reaches_start(recounts[count], methods)
+        and (not reaches_start(recounts[count], dates[at], methods)
           or result.has(Conflict { at, kind: :reaches_starting_day(count) }))
     }
   }
@@ -528,18 +480,19 @@ fn moves_to_start(deadlines: [Deadline], recounts: [Recount], methods: [Method])
     conflict.kind is :reaches_starting_day(count)
       and deadlines.get(conflict.at)?.basis == :counted(count)
       and recounts.get(count) is some(recount)
-      and reaches_start(recount, methods)
+      and reaches_start(recount, dates[conflict.at], methods)
   }
 
   var found = List<Conflict>()
   for at, deadline in deadlines {
     :counted(position) = deadline.basis else continue
-    Recount { count, old_start, was, due, .. } = recounts[position]
+    Recount { count, old_start, .. } = recounts[position]
+    Dates { was, now } = dates[at]
 
     // The direction is hard to predict, so it isn't branched on.
     is_forward = methods[count.method].rule.direction is :forward
-    has_room = (due != count.start) & ((due > count.start) == is_forward)
-    if not has_room and count.period > 0 and (due != was.end or count.start != old_start) {
+    has_room = (now != count.start) & ((now > count.start) == is_forward)
+    if not has_room and count.period > 0 and (now != was or count.start != old_start) {
       found.push(Conflict { at, kind: :reaches_starting_day(position) })
     }
   }

@@ -1,8 +1,8 @@
-import ./fixtures { harbor_court, january, revision_of }
+import ./fixtures { harbor_court, january, revised }
 
 fn conflicts_of(rows: [Str], today: Int = 1) -> List<Conflict> {
-  revision = revision_of(rows)
-  conflicts_in(revision.deadlines, revision.recounts, harbor_court(today: january(today)))
+  (deadlines, revision) = revised(rows)
+  conflicts_in(deadlines, revision, harbor_court(today: january(today)))
 }
 
 const brief = "A,Brief,after-service,2026-12-29,14,mail,,"      // It moves from 15 to 19 January.

@@ -17,9 +17,8 @@ pub data Delivery { citation: Text, days: Period, skips: Kinds }
 // A rule, with one of its delivery methods.
 pub data Method { rule: Rule, delivery_name: Text, delivery: Delivery }
 
-// `method` is a position in the court's list of methods. If `is_fixed`, a judge's date takes the
-// place of the count's.
-pub data Count { method: Size, start: Day, period: Period, is_fixed: Bool = false }
+// `method` is a position in the court's list of methods.
+pub data Count { method: Size, start: Day, period: Period }
 
 // Where a count stood after each stage. These days may be outside the calendar. `end` isn't always
 // a deadline's date, since a judge may have fixed another, or it may be brought up.

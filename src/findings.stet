@@ -18,7 +18,7 @@ import ./promises {
   is_conflict, is_edit_of, is_mistaken, is_open, is_recount_of, is_squeezed_by, is_upset_by,
   reports, start_of, stays_on_calendar, warns_of_same_day,
 }
-import ./revision { Change, Recount, are_recounts, changes_in, check_calendar, dates_in, revise }
+import ./revision { Change, Revision, changes_in, check_calendar, is_lost, revise }
 import ./rows { Place }
 
 part proofs/findings
@@ -99,7 +99,7 @@ pub fn findings_of(court: Court, docket: Docket, batch_number: Size) -> Findings
 
   // Nobody is told to file on a closed day, or left with a calculated date that's now closed.
   claim if succeeds {
-    every change in result.changes { is_open(court.now, change.recount.due) }
+    every change in result.changes { is_open(court.now, change.dates.now) }
   }
 
   claim if succeeds {
@@ -115,8 +115,8 @@ pub fn findings_of(court: Court, docket: Docket, batch_number: Size) -> Findings
   // deadline had already passed.
   claim if succeeds and court.catch_up is not none {
     every change in result.changes {
-      change.recount.due >= court.today
-        or had_passed(court.new_closures, court.today, change.recount.was.end)
+      change.dates.now >= court.today
+        or had_passed(court.new_closures, court.today, change.dates.was)
     }
   }
 
@@ -130,19 +130,20 @@ pub fn findings_of(court: Court, docket: Docket, batch_number: Size) -> Findings
   // An order never gives more time to a party whose deadline had already passed.
   claim if succeeds and court.catch_up is not none {
     every change in result.changes {
-      Recount { was, now, due, .. } = change.recount
-      if had_passed(court.new_closures, court.today, was.end) { due == now.end }
+      if had_passed(court.new_closures, court.today, change.dates.was) {
+        change.dates.now == change.recount.now.end
+      }
     }
   }
 
   // Only an order brings a date up, only once it has passed, and never beyond an open day.
   claim if succeeds {
     every change in result.changes {
-      Recount { now, due, .. } = change.recount
-      if due != now.end {
+      (counted, told) = (change.recount.now.end, change.dates.now)
+      if told != counted {
         court.catch_up is not none
-          and now.end < court.today
-          and every day in court.today..due { not is_open(court.now, day) }
+          and counted < court.today
+          and every day in court.today..told { not is_open(court.now, day) }
       }
     }
   }
@@ -150,7 +151,7 @@ pub fn findings_of(court: Court, docket: Docket, batch_number: Size) -> Findings
   // Nobody who was given a period loses all of it without a conflict being listed for their row.
   claim if succeeds {
     every change in result.changes {
-      if change.recount.count.period > 0 and days_of_room(court, change.recount) <= 0 {
+      if change.recount.count.period > 0 and days_of_room(court, change) <= 0 {
         any conflict in result.conflicts {
           conflict.case == change.case and conflict.line == change.line
         }
@@ -192,23 +193,23 @@ pub fn findings_of(court: Court, docket: Docket, batch_number: Size) -> Findings
   }
 
   batch = gather(docket, batch_number)
-  recounts = revise(court, batch)
-  proof counts_are_rows(court, docket, batch_number, batch, recounts)
-  check_calendar(court, batch, recounts)
-  proof dates_are_due(court, docket, batch_number, batch, recounts)
+  revision = revise(court, batch)
+  proof counts_are_rows(court, docket, batch_number, batch, revision)
+  check_calendar(court, batch, revision)
+  proof dates_are_open(court, docket, batch_number, batch, revision)
   deadlines = batch.deadlines
-  moved = changes_in(deadlines, recounts)
+  moved = changes_in(deadlines, revision)
   changes = moved.map(change => listed_change(batch, change))
-  proof changes_are_rows(court, docket, batch_number, batch, recounts, moved, changes)
-  found = conflicts_in(deadlines, recounts, court)
-  conflicts = found.map(conflict => listed_conflict(deadlines, recounts, conflict))
-  proof conflicts_are_rows(court, docket, batch_number, batch, recounts, found, conflicts)
+  proof changes_are_rows(court, docket, batch_number, batch, revision, moved, changes)
+  found = conflicts_in(deadlines, revision, court)
+  conflicts = found.map(conflict => listed_conflict(deadlines, revision, conflict))
+  proof conflicts_are_rows(court, docket, batch_number, batch, revision, found, conflicts)
   proof lost_periods_are_told(court, docket, batch_number, changes, conflicts)
   proof resets_are_told(court, docket, batch_number, conflicts)
   proof same_days_are_told(court, docket, batch_number, conflicts)
   proof resets_are_rows(docket, batch_number, batch)
-  edits = edits_in(deadlines, recounts)
-  proof edits_are_rows(court, docket, batch_number, batch, recounts, edits)
+  edits = edits_in(deadlines, revision)
+  proof edits_are_rows(court, docket, batch_number, batch, revision, edits)
   Findings { changes, conflicts, edits, reset_cases: cases_with_resets(deadlines) }
 }
 

@@ -5,7 +5,7 @@ import ./calendar { Closing, Day, Schedule, Span, date_of, day_of }
 import ./court { Court, read_closures, read_holidays, read_rules }
 import ./docket { Docket, read_docket }
 import ./plain_court { CourtFiles, RunOptions }
-import ./revision { Dates, Recount, check_calendar, dates_of, revise }
+import ./revision { Dates, Revision, check_calendar, revise }
 
 pub fn day(text: Str) -> Day {
   day_of(time.Date.parse(text) else panic("that isn't a date"))
@@ -99,13 +99,15 @@ pub fn full_cases_with(rows: [Str]) -> Text {
 
 pub fn docket_of(rows: [Str]) -> Docket { read_docket(cases_with(rows), read_rules(rules_json)) }
 
-pub data Revision { deadlines: List<Deadline>, recounts: List<Recount> }
+pub fn revised(rows: [Str], court: Court = harbor_court()) -> (List<Deadline>, Revision) {
+  batch = gather(docket_of(rows), 0)
+  revision = revise(court, batch)
+  check_calendar(court, batch, revision)
+  (batch.deadlines, revision)
+}
 
 pub fn revision_of(rows: [Str], court: Court = harbor_court()) -> Revision {
-  batch = gather(docket_of(rows), 0)
-  recounts = revise(court, batch)
-  check_calendar(court, batch, recounts)
-  Revision { deadlines: batch.deadlines, recounts }
+  revised(rows, court).1
 }
 
 // Returns the two dates that the program works out for each row, in order of case and then of line.
@@ -115,9 +117,9 @@ pub fn all_dates(files: CourtFiles, cases: Str, options: RunOptions) -> List<Dat
   var dates = List<Dates>()
   for number in 0..docket.batch_count() {
     batch = gather(docket, number) catch _ { panic("a row names a filing wrongly") }
-    recounts = revise(court, batch)
-    check_calendar(court, batch, recounts)
-    dates.extend(batch.deadlines.map(deadline => dates_of(deadline, recounts)))
+    revision = revise(court, batch)
+    check_calendar(court, batch, revision)
+    dates.extend(revision.dates)
   }
 
   dates

@@ -2,7 +2,7 @@
 part of batch
 
 // The count of the deadline `at`, which starts on the date of the deadline `source`.
-pub data Link { at: Size, source: Size, method: Size, period: Period, is_fixed: Bool }
+pub data Link { at: Size, source: Size, method: Size, period: Period }
 
 // Returns the position of the deadline that this one is counted from.
 pub fn Batch.source_for(self, deadline: Deadline) -> Size? {
@@ -66,7 +66,6 @@ pub spec fn Batch.has_links_of(self, docket: Docket) -> Bool {
         and count == @counts.size + j
         and link.method == row.method
         and link.period == row.period
-        and link.is_fixed == (row.fixed is not none)
     }
 }
 
@@ -102,7 +101,6 @@ fn link_counts(
     source: sources[at] else panic("a deadline in a chain has a source"),
     method: rows[positions[at]].method,
     period: rows[positions[at]].period,
-    is_fixed: rows[positions[at]].fixed is not none,
   })
 
   proof chains_end(docket, batch.places, links)

@@ -4,13 +4,14 @@ import ./batch { Batch, Deadline }
 import ./conflicts { Conflict }
 import ./counting { Count, Stage }
 import ./names { Id, first_id }
-import ./revision { Change, Dates, Recount, dates_in, dates_of }
+import ./revision { Change, Dates, Recount, Revision }
 
 // `source` is the filing that it's counted from, or `first_id` if there's none.
 pub data ListedChange {
   case: Id,
   filing: Id,
   line: Size,
+  dates: Dates,
   recount: Recount,
   source: Id = first_id,
   is_source_fixed: Bool = false,
@@ -21,6 +22,7 @@ pub spec fn is_change_listing(listing: ListedChange, change: Change, batch: Batc
   listing.case == deadline.case
     and listing.filing == deadline.filing
     and listing.line == deadline.line
+    and listing.dates == change.dates
     and listing.recount == change.recount
     and if deadline.basis.count() is some(count)
         and batch.links.get(count - batch.counts.size) is some(link) {
@@ -37,7 +39,7 @@ pub inline fn listed_change(batch: Batch, change: Change) -> ListedChange {
 
   deadline = batch.deadlines[change.at]
   Deadline { case, filing, line, .. } = deadline
-  var found = ListedChange { case, filing, line, recount: change.recount }
+  var found = ListedChange { case, filing, line, dates: change.dates, recount: change.recount }
   if batch.source_for(deadline) is some(at) {
     found.source = batch.deadlines[at].filing
     found.is_source_fixed = batch.deadlines[at].basis is :fixed(_, _)
@@ -93,7 +95,7 @@ pub spec fn is_conflict_listing(
   listing: ListedConflict,
   conflict: Conflict,
   deadlines: [Deadline],
-  recounts: [Recount],
+  revision: Revision,
 ) -> Bool {
   deadline = deadlines.get(conflict.at) else return false
   other = deadlines.get(other_of(conflict)) else return false
@@ -101,31 +103,31 @@ pub spec fn is_conflict_listing(
     and listing.case == deadline.case
     and listing.filing == deadline.filing
     and listing.line == deadline.line
-    and dates_in(deadline, recounts) == listing.dates
+    and revision.dates.get(conflict.at) == listing.dates
     and listing.other_filing == other.filing
     and if conflict.kind is :fixed_against_count(count) {
-      recounts.get(count) is some(recount)
-        and listing.other == Dates { was: recount.was.end, now: recount.due }
+      revision.recounts.get(count) is some(recount)
+        and listing.other == Dates { was: recount.was.end, now: recount.now.end }
         and listing.method == recount.count.method
         and listing.cause == recount.cause()
     } else if conflict.kind is :reaches_starting_day(count) {
-      recounts.get(count) is some(recount)
+      revision.recounts.get(count) is some(recount)
         and listing.other == Dates { was: recount.old_start, now: recount.count.start }
         and listing.method == recount.count.method
     } else {
-      dates_in(other, recounts) == listing.other
+      revision.dates.get(other_of(conflict)) == listing.other
     }
 }
 
 pub fn listed_conflict(
   deadlines: [Deadline],
-  recounts: [Recount],
+  revision: Revision,
   conflict: Conflict,
 ) -> ListedConflict {
-  claim is_conflict_listing(result, conflict, deadlines, recounts)
+  claim is_conflict_listing(result, conflict, deadlines, revision)
 
   Deadline { case, filing, line, .. } = deadlines[conflict.at]
-  dates = dates_of(deadlines[conflict.at], recounts)
+  dates = revision.dates[conflict.at]
   var found = ListedConflict {
     kind: :moved_into_past,
     case,
@@ -144,18 +146,18 @@ pub fn listed_conflict(
         else => :reply_before_filing
       }
 
-      (found.other, found.other_filing) = (dates_of(deadlines[at], recounts), deadlines[at].filing)
+      (found.other, found.other_filing) = (revision.dates[at], deadlines[at].filing)
     }
     :fixed_against_count(count) => {
-      recount = recounts[count]
+      recount = revision.recounts[count]
       found.kind = :fixed_against_count
-      found.other = Dates { was: recount.was.end, now: recount.due }
+      found.other = Dates { was: recount.was.end, now: recount.now.end }
       (found.method, found.cause) = (recount.count.method, recount.cause())
     }
     :fixed_on_closed_day => found.kind = :fixed_on_closed_day
     :moved_into_past => {}
     :reaches_starting_day(count) => {
-      Recount { count: Count { method, start, .. }, old_start, .. } = recounts[count]
+      Recount { count: Count { method, start, .. }, old_start, .. } = revision.recounts[count]
       found.kind = :reaches_starting_day
       (found.other, found.method) = (Dates { was: old_start, now: start }, method)
     }

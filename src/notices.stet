@@ -127,15 +127,14 @@ fn closure_lines(court: Court) -> Text {
 }
 
 fn add_change(edit out: List<u8>, wording: Wording, change: ListedChange) {
-  recount = change.recount
   out.push('\n')
   out.extend(wording.docket.filings.name(change.filing))
   out.extend(" is now due on ")
-  wording.add_date(edit out, recount.due)
+  wording.add_date(edit out, change.dates.now)
   out.extend(". ")
-  out.extend(wording.moved_by(recount))
+  out.extend(wording.moved_by(change))
   out.extend(" moved it from ")
-  wording.add_date(edit out, recount.was.end)
+  wording.add_date(edit out, change.dates.was)
   out.extend(".\n  ")
   wording.add_explanation(edit out, change, "\n  ")
   out.push('\n')

@@ -71,51 +71,77 @@ pub fn PackedFindings.edits(self) -> List<ListedEdit> {
 }
 
 inline fn change_to_row(change: ListedChange) -> [Int; 19] {
-  Recount { count, old_start, was, now, due } = change.recount
+  ListedChange { case, filing, line, dates, recount, source, is_source_fixed } = change
+  Recount { count, old_start, was, now } = recount
   [
-    change.case,
-    change.filing,
-    change.line,
+    case,
+    filing,
+    line,
+    source,
+    Int(is_source_fixed),
     count.method,
-    count.start,
     count.period,
-    now.end,
-    now.end - now.delivery_end,
-    now.end - now.rolled,
-    now.end - now.period_end,
-    now.end - was.end,
-    now.end - was.delivery_end,
-    now.end - was.rolled,
-    now.end - was.period_end,
+    count.start,
     count.start - old_start,
-    change.source,
-    Int(change.is_source_fixed),
-    due - now.end,
-    Int(count.is_fixed),
+    now.end,
+    now.end - now.period_end,
+    now.end - now.rolled,
+    now.end - now.delivery_end,
+    now.end - was.period_end,
+    now.end - was.rolled,
+    now.end - was.delivery_end,
+    now.end - was.end,
+    dates.was - was.end,
+    dates.now - now.end,
   ]
 }
 
+// A column whose name begins with `since` has the days from that stage to the new count's end.
 inline fn change_from_row(row: [Int; 19]) -> ListedChange {
-  [case, filing, line, method, start, period, due, ..] = row
-  count = Count { method, start: i32(start), period: i32(period), is_fixed: row[18] == 1 }
-  now = trace_before(due, 0, row[7], row[8], row[9])
-  was = trace_before(due, row[10], row[11], row[12], row[13])
-  recount = Recount { count, old_start: i32(start - row[14]), was, now, due: i32(due + row[17]) }
-  ListedChange { case, filing, line, recount, source: row[15], is_source_fixed: row[16] == 1 }
-}
+  [
+    case,
+    filing,
+    line,
+    source,
+    is_source_fixed,
+    method,
+    period,
+    start,
+    start_moved,
+    end,
+    since_period_end,
+    since_rolled,
+    since_delivery_end,
+    since_old_period_end,
+    since_old_rolled,
+    since_old_delivery_end,
+    since_old_end,
+    old_date_offset,
+    new_date_offset,
+  ] = row
+  now = Trace {
+    period_end: i32(end - since_period_end),
+    rolled: i32(end - since_rolled),
+    delivery_end: i32(end - since_delivery_end),
+    end: i32(end),
+  }
 
-inline fn trace_before(
-  day: Int,
-  due: Int,
-  delivery_end: Int,
-  rolled: Int,
-  period_end: Int,
-) -> Trace {
-  Trace {
-    period_end: i32(day - period_end),
-    rolled: i32(day - rolled),
-    delivery_end: i32(day - delivery_end),
-    end: i32(day - due),
+  was = Trace {
+    period_end: i32(end - since_old_period_end),
+    rolled: i32(end - since_old_rolled),
+    delivery_end: i32(end - since_old_delivery_end),
+    end: i32(end - since_old_end),
+  }
+
+  count = Count { method, start: i32(start), period: i32(period) }
+  ListedChange {
+    case,
+    filing,
+    line,
+    dates: Dates { was: i32(was.end + old_date_offset), now: i32(end + new_date_offset) },
+    recount: Recount { count, old_start: i32(start - start_moved), was, now },
+    source,
+    is_source_fixed: is_source_fixed == 1,
   }
 }
 

@@ -4,12 +4,13 @@ import ./batch {
   depth_of, has_bad_link, has_source, is_clear, is_endless, is_row_of, refers_to, source_of,
 }
 import ./calendar { Calendar, Span, all_kinds, is_closed }
+import ./catch_up { brought_up }
 import ./counting { Stops, stops_singly }
 import ./court { Court }
 import ./docket { Docket }
 import ./edits { ListedEdit }
 import ./listings { ConflictKind, ListedChange, ListedConflict }
-import ./revision { Dates, Recount, brought_up }
+import ./revision { Dates, Recount }
 import ./rows { Place, Row }
 
 // A date before the new closures and any resets, and now.
@@ -96,7 +97,6 @@ pub spec fn is_recount_of(court: Court, docket: Docket, place: Place, recount: R
   has_count(row)
     and recount.count.method == row.method
     and recount.count.period == row.period
-    and recount.count.is_fixed == (row.fixed is not none)
     and recount.old_start == start.was
     and recount.count.start == start.now
     and recount.is_right(court)
@@ -110,7 +110,8 @@ pub spec fn is_change_of(court: Court, docket: Docket, place: Place, change: Lis
     and change.line == row.line
     and row.fixed is none
     and is_recount_of(court, docket, place, change.recount)
-    and change.recount.was.end != change.recount.due
+    and due_of(court, docket, place).matches(change.dates)
+    and change.dates.was != change.dates.now
     and change.source == row.counted_from
     and change.is_source_fixed
       == (source_of(docket, place) is some(source) and docket.row_at(source).fixed is not none)
@@ -145,10 +146,11 @@ pub spec fn has_edits_for(court: Court, docket: Docket, place: Place, edits: [Li
     })
 }
 
-// How far a count's new date is from its starting day, in the direction that its rule counts.
-pub spec fn days_of_room(court: Court, recount: Recount) -> Int {
-  method = court.rulebook.methods.get(recount.count.method) else return 0
-  (recount.due - recount.count.start) * if method.rule.direction is :forward { 1 } else { -1 }
+// How far a change's new date is from its starting day, in the direction that its rule counts.
+pub spec fn days_of_room(court: Court, change: ListedChange) -> Int {
+  count = change.recount.count
+  method = court.rulebook.methods.get(count.method) else return 0
+  (change.dates.now - count.start) * if method.rule.direction is :forward { 1 } else { -1 }
 }
 
 // A hearing of this row's case was reset, and what was before it or on its day no longer is, or the

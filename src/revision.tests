@@ -1,20 +1,20 @@
 import ./calendar { date_of }
 import ./fixtures {
-  Revision, all_dates, closures_csv, day, full_cases_with, harbor_court, harbor_files, january,
+  revised, all_dates, closures_csv, day, full_cases_with, harbor_court, harbor_files, january,
   revision_of, witness_list,
 }
 import ./plain_court { RunOptions }
 
 test "only calculated dates that moved are changes" {
-  Revision { deadlines, recounts } = revision_of([
+  (deadlines, revision) = revised([
     "A,Unmoved,after-service,2027-01-04,21,hand,,",
     "A,Moved,after-service,2027-01-05,7,hand,,",
     "A,Fixed,after-service,2027-01-05,7,hand,2027-01-12,",
   ])
 
-  expect changes_in(deadlines, recounts).map(change => change.at) == [1]
-  expect dates_of(deadlines[1], recounts) == Dates { was: january(12), now: january(14) }
-  expect dates_of(deadlines[2], recounts) == Dates { was: january(12), now: january(12) }
+  expect changes_in(deadlines, revision).map(change => change.at) == [1]
+  expect revision.dates[1] == Dates { was: january(12), now: january(14) }
+  expect revision.dates[2] == Dates { was: january(12), now: january(12) }
 }
 
 test "an earlier closure is in both dates" {
@@ -39,7 +39,7 @@ test "a stage whose effect was undone isn't the cause" {
   was = Trace { period_end: 2, rolled: 4, delivery_end: 7, end: 7 }
   now = Trace { ..was, period_end: 3, end: 8 }
   count = Count { method: 0, start: 0, period: 2 }
-  expect Recount { count, old_start: 0, was, now, due: now.end }.cause() == :last_roll
+  expect Recount { count, old_start: 0, was, now }.cause() == :last_roll
 }
 
 test "a count that leaves the calendar is refused, at either end" {
@@ -58,8 +58,8 @@ fn catching_up(today: Day, closures: Str = closures_csv) -> Court {
 
 test "a date that moved to before today is brought up to the first open day from then on" {
   (today, due) = each((7, 8), (8, 8), (9, 11), (11, 11), (12, 14), (13, 14), (14, 14), (16, 19))
-  Revision { deadlines, recounts } = revision_of([witness_list], catching_up(january(today)))
-  expect dates_of(deadlines[0], recounts) == Dates { was: january(12), now: january(due) }
+  revision = revision_of([witness_list], catching_up(january(today)))
+  expect revision.dates[0] == Dates { was: january(12), now: january(due) }
 }
 
 test "a date had passed if it was before today and the earliest new closure, if there's any" {

@@ -12,14 +12,13 @@ pub const edits_header = "\u{feff}case,filing,line,column,value\r\n"
 pub fn add_change_rows(edit out: List<u8>, wording: Wording, changes: [ListedChange]) {
   numbers = NameCells(changes.map(change => wording.docket.cases.name(change.case)))
   filings = NameCells(changes.map(change => wording.docket.filings.name(change.filing)))
-  citations = NameCells(changes.map(change => wording.moved_by(change.recount).bytes))
+  citations = NameCells(changes.map(change => wording.moved_by(change).bytes))
   for at, change in changes {
     var row = numbers.begin_row(edit out, at)
-    recount = change.recount
     row.add_name(edit out, filings, at)
     row.add_safe(edit out, (edit cell) => cell.extend_number(change.line, 10))
-    row.add_safe(edit out, (edit cell) => wording.add_date(edit cell, recount.was.end))
-    row.add_safe(edit out, (edit cell) => wording.add_date(edit cell, recount.due))
+    row.add_safe(edit out, (edit cell) => wording.add_date(edit cell, change.dates.was))
+    row.add_safe(edit out, (edit cell) => wording.add_date(edit cell, change.dates.now))
     row.add_name(edit out, citations, at)
     row.add(edit out, (edit cell) => wording.add_explanation(edit cell, change, " "))
     out.extend("\r\n")

@@ -107,8 +107,9 @@ fn Wording.why_closed(self, day: i32) -> Str {
 }
 
 // Returns the citation of the rule or the order that moved a date.
-pub inline fn Wording.moved_by(self, recount: Recount) -> Str {
-  if recount.is_brought_up() { return @catch_up_citation() }
+pub inline fn Wording.moved_by(self, change: ListedChange) -> Str {
+  recount = change.recount
+  if recount.is_brought_up(change.dates) { return @catch_up_citation() }
   @court.rulebook.methods[recount.count.method].citation(recount.cause())
 }
 
@@ -127,7 +128,7 @@ pub inline fn Wording.add_explanation(
   change: ListedChange,
   separator: Str,
 ) {
-  Recount { count, old_start, was, now, due } = change.recount
+  Recount { count, old_start, was, now } = change.recount
   (phrases, cause) = (@phrases[count.method], change.recount.cause())
 
   if change.source != first_id {
@@ -176,11 +177,11 @@ pub inline fn Wording.add_explanation(
     out.push('.')
   }
 
-  if change.recount.is_brought_up() {
+  if change.recount.is_brought_up(change.dates) {
     out.extend(separator)
     out.extend(@catch_up_citation())
     out.extend(": ")
-    @add_span(edit out, now.end, " has already passed, so that is brought up to ", due)
+    @add_span(edit out, now.end, " has already passed, so that is brought up to ", change.dates.now)
     out.push('.')
   }
 }

@@ -1,5 +1,6 @@
 import ./calendar { Day }
 import ./fixtures { closures_csv, docket_of, harbor_court, january, revision_of }
+import ./revision { Revision }
 
 // Dates are spelled out in advance for this many days around today.
 const docket_size = 30
@@ -7,15 +8,19 @@ const docket_size = 30
 // Returns the rule that moved the date, and then the sentences.
 fn explained(count: Str, closures: Str = closures_csv, today: Day = january(14)) -> List<Text> {
   court = harbor_court(closures, today)
-  recount = revision_of(["A,Brief,{count},,"], court).recounts[0]
+  Revision { recounts, dates } = revision_of(["A,Brief,{count},,"], court)
+  change = ListedChange {
+    case: first_id,
+    filing: first_id,
+    line: 2,
+    dates: dates[0],
+    recount: recounts[0],
+  }
+
   docket = docket_of(["A,Hearing,,,,,2027-01-20,\n".repeat(docket_size)])
   wording = Wording(court, docket)
-  var out = concat([wording.moved_by(recount), "\n"])
-  wording.add_explanation(
-    edit out,
-    ListedChange { case: first_id, filing: first_id, line: 2, recount },
-    "\n",
-  )
+  var out = concat([wording.moved_by(change), "\n"])
+  wording.add_explanation(edit out, change, "\n")
   out.utf8_lossy().lines().map(line => "{line}")
 }
 

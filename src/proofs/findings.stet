@@ -11,24 +11,37 @@ spec fn is_gathered(docket: Docket, number: Size, batch: Batch) -> Bool {
     }
 }
 
-spec fn are_open(court: Court, recounts: [Recount]) -> Bool {
-  every recount in recounts {
-    recount.is_on_calendar(court) and is_open(court.now, recount.due)
+// The deadline `at` has its row's dates, and so has its count.
+spec fn is_due(court: Court, docket: Docket, batch: Batch, revision: Revision, at: Int) -> Bool {
+  deadline = batch.deadlines.get(at) else return false
+  place = batch.places.get(at) else return false
+  revision.dates.get(at) is some(dates)
+    and due_of(court, docket, place).matches(dates)
+    and if deadline.basis.count() is some(count) {
+      revision.recounts.get(count) is some(recount) and is_recount_of(court, docket, place, recount)
+    } else {
+      not has_count(docket.row_at(place))
+    }
+}
+
+spec fn has_due_dates(court: Court, docket: Docket, batch: Batch, revision: Revision) -> Bool {
+  batch.deadlines.size == batch.places.size
+    and revision.dates.size == batch.places.size
+    and every at in 0..batch.places.size { is_due(court, docket, batch, revision, at) }
+}
+
+spec fn are_open(court: Court, batch: Batch, revision: Revision) -> Bool {
+  revision.dates.size == batch.deadlines.size and every at, deadline in batch.deadlines {
+    if deadline.basis is :counted(_) { is_open(court.now, revision.dates[at].now) }
   }
 }
 
-// Each deadline has its row's dates, and so has its count.
-spec fn has_due_dates(court: Court, docket: Docket, batch: Batch, recounts: [Recount]) -> Bool {
-  batch.deadlines.size == batch.places.size and every at, deadline in batch.deadlines {
-    place = batch.places[at]
-    dates_in(deadline, recounts) is some(dates)
-      and due_of(court, docket, place).matches(dates)
-      and if deadline.basis.count() is some(count) {
-        count < recounts.size and is_recount_of(court, docket, place, recounts[count])
-      } else {
-        not has_count(docket.row_at(place))
-      }
-  }
+spec fn has_lost_count(court: Court, batch: Batch, revision: Revision) -> Bool {
+  any deadline in batch.deadlines { is_lost(court, deadline, revision.recounts) }
+}
+
+spec fn has_mistake(court: Court, docket: Docket, batch: Batch) -> Bool {
+  any place in batch.places { is_mistaken(court, docket, place) }
 }
 
 // A deadline's count is its link's if it has a source, and otherwise its row's own.
@@ -48,89 +61,37 @@ proof fn count_of_deadline(docket: Docket, batch: Batch, at: Size) {
   }
 }
 
-// A count has its row's starting days, so long as all those before it stay on the calendar. This is
-// the induction along a chain.
-proof fn count_starts_right(
+// If either the counts or the rows have nothing wrong with them, then a deadline has its row's
+// dates, and both are sound. This is the induction along a chain.
+proof fn deadline_is_due(
   court: Court,
   docket: Docket,
   number: Size,
   batch: Batch,
-  recounts: [Recount],
+  revision: Revision,
   at: Size,
-  count: Size,
 ) {
-  decreases count
-  require is_gathered(docket, number, batch), are_recounts(court, batch, batch.links.size, recounts)
-  require at < batch.places.size, batch.deadlines[at].basis.count() == count
-  require every k, recount in recounts { k >= count or recount.is_on_calendar(court) }
-  claim count < recounts.size and is_recount_of(court, docket, batch.places[at], recounts[count])
+  decreases batch.deadlines.get(at)?.basis.count() else 0
+  require is_gathered(docket, number, batch), revision.is_of(court, batch), at < batch.places.size
+  require not has_lost_count(court, batch, revision) or not has_mistake(court, docket, batch)
+  claim is_due(court, docket, batch, revision, at)
+  claim not is_lost(court, batch.deadlines[at], revision.recounts)
+  claim not is_mistaken(court, docket, batch.places[at])
 
   count_of_deadline(docket, batch, at)
-  if count >= batch.counts.size {
-    link = batch.links[count - batch.counts.size]
-    (source, place) = (batch.deadlines[link.source], batch.places[link.source])
-    prove start_of(court, docket, batch.places[at]) == due_of(court, docket, place)
-    if source.basis is :counted(earlier) {
-      count_starts_right(court, docket, number, batch, recounts, link.source, earlier)
-    }
-  }
-}
-
-proof fn recount_stays(court: Court, docket: Docket, place: Place, recount: Recount) {
-  require is_recount_of(court, docket, place, recount)
-  claim recount.is_on_calendar(court) == stays_on_calendar(court, docket, place)
-}
-
-// The first count that leaves the calendar is some row's.
-proof fn lost_count_is_row(
-  court: Court,
-  docket: Docket,
-  number: Size,
-  batch: Batch,
-  recounts: [Recount],
-  count: Size,
-) {
-  require is_gathered(docket, number, batch), are_recounts(court, batch, batch.links.size, recounts)
-  require count < recounts.size, not recounts[count].is_on_calendar(court)
-  require every k, recount in recounts { k >= count or recount.is_on_calendar(court) }
-  claim any place in batch.places { is_mistaken(court, docket, place) }
-
-  if count >= batch.counts.size {
-    at = batch.links[count - batch.counts.size].at
-    count_starts_right(court, docket, number, batch, recounts, at, count)
-    recount_stays(court, docket, batch.places[at], recounts[count])
-  } else if batch.places.first_where(each => count_in(docket.row_at(each)) == batch.counts[count])
-      is some(place) {
-    recount_stays(court, docket, place, recounts[count])
-  }
-}
-
-proof fn counts_are_due(
-  court: Court,
-  docket: Docket,
-  number: Size,
-  batch: Batch,
-  recounts: [Recount],
-) {
-  require is_gathered(docket, number, batch), are_recounts(court, batch, batch.links.size, recounts)
-  require every recount in recounts { recount.is_on_calendar(court) }
-  claim has_due_dates(court, docket, batch, recounts)
-  claim every place in batch.places { not is_mistaken(court, docket, place) }
-
-  prove every at, deadline in batch.deadlines {
-    place = batch.places[at]
-    dates_in(deadline, recounts) is some(dates)
-      and due_of(court, docket, place).matches(dates)
-      and not is_mistaken(court, docket, place)
-      and if deadline.basis.count() is some(count) {
-        count < recounts.size and is_recount_of(court, docket, place, recounts[count])
-      } else {
-        not has_count(docket.row_at(place))
+  if batch.deadlines[at].basis.count() is some(count) {
+    if count >= batch.counts.size {
+      link = batch.links[count - batch.counts.size]
+      prove start_of(court, docket, batch.places[at])
+        == due_of(court, docket, batch.places[link.source])
+      if batch.deadlines[link.source].basis is :counted(_) {
+        deadline_is_due(court, docket, number, batch, revision, link.source)
       }
-  } by {
-    if deadline.basis.count() is some(count) {
-      count_starts_right(court, docket, number, batch, recounts, at, count)
     }
+
+    prove is_recount_of(court, docket, batch.places[at], revision.recounts[count])
+    prove is_lost(court, batch.deadlines[at], revision.recounts)
+      == not stays_on_calendar(court, docket, batch.places[at])
   }
 }
 
@@ -139,45 +100,47 @@ proof fn counts_are_rows(
   docket: Docket,
   number: Size,
   batch: Batch,
-  recounts: [Recount],
+  revision: Revision,
 ) {
-  require is_gathered(docket, number, batch), are_recounts(court, batch, batch.links.size, recounts)
-  require recounts.size <= 1 << 48
-  claim (any recount in recounts { not recount.is_on_calendar(court) }) == any place: Place {
+  require is_gathered(docket, number, batch), revision.is_of(court, batch)
+  claim has_lost_count(court, batch, revision) == any place: Place {
     is_row_of(docket, number, place) and is_mistaken(court, docket, place)
   }
 
-  if recounts.find_where(recount => not recount.is_on_calendar(court)) is some(first) {
-    lost_count_is_row(court, docket, number, batch, recounts, first)
-  } else {
-    counts_are_due(court, docket, number, batch, recounts)
+  claim has_lost_count(court, batch, revision) or has_due_dates(court, docket, batch, revision)
+
+  if not has_lost_count(court, batch, revision) or not has_mistake(court, docket, batch) {
+    prove every at, deadline in batch.deadlines {
+      is_due(court, docket, batch, revision, at)
+        and not is_lost(court, deadline, revision.recounts)
+        and not is_mistaken(court, docket, batch.places[at])
+    } by {
+      deadline_is_due(court, docket, number, batch, revision, at)
+    }
   }
 }
 
-proof fn dates_are_due(
+proof fn dates_are_open(
   court: Court,
   docket: Docket,
   number: Size,
   batch: Batch,
-  recounts: [Recount],
+  revision: Revision,
 ) {
-  require is_gathered(docket, number, batch), are_recounts(court, batch, batch.links.size, recounts)
-  require are_open(court, recounts)
-  claim has_due_dates(court, docket, batch, recounts)
+  require is_worked_out(court, docket, number, batch, revision), are_open(court, batch, revision)
   claim every place: Place {
     if is_row_of(docket, number, place) and docket.row_at(place).fixed is none {
       is_open(court.now, due_of(court, docket, place).now)
     }
   }
-
-  counts_are_due(court, docket, number, batch, recounts)
 }
 
-spec fn is_real_change(change: Change, deadlines: [Deadline], recounts: [Recount]) -> Bool {
+spec fn is_real_change(change: Change, deadlines: [Deadline], revision: Revision) -> Bool {
   deadlines.get(change.at) is some(deadline)
     and deadline.basis is :counted(count)
-    and recounts.get(count) == change.recount
-    and change.recount.was.end != change.recount.due
+    and revision.recounts.get(count) == change.recount
+    and revision.dates.get(change.at) == change.dates
+    and change.dates.was != change.dates.now
 }
 
 proof fn listing_is_change(
@@ -185,12 +148,12 @@ proof fn listing_is_change(
   docket: Docket,
   number: Size,
   batch: Batch,
-  recounts: [Recount],
+  revision: Revision,
   change: Change,
   listing: ListedChange,
 ) {
-  require is_worked_out(court, docket, number, batch, recounts)
-  require is_real_change(change, batch.deadlines, recounts),
+  require is_worked_out(court, docket, number, batch, revision)
+  require is_real_change(change, batch.deadlines, revision),
     is_change_listing(listing, change, batch)
   claim is_change_of(court, docket, batch.places[change.at], listing)
 }
@@ -200,22 +163,22 @@ proof fn changes_are_rows(
   docket: Docket,
   number: Size,
   batch: Batch,
-  recounts: [Recount],
+  revision: Revision,
   moved: [Change],
   changes: [ListedChange],
 ) {
-  require is_worked_out(court, docket, number, batch, recounts), are_open(court, recounts)
+  require is_worked_out(court, docket, number, batch, revision), are_open(court, batch, revision)
   require changes.size == moved.size
   require every at, deadline in batch.deadlines {
     if deadline.basis is :counted(_)
-        and dates_in(deadline, recounts) is some(dates)
+        and revision.dates.get(at) is some(dates)
         and dates.was != dates.now {
       any change in moved { change.at == at }
     }
   }
 
   require every k, change in moved {
-    is_real_change(change, batch.deadlines, recounts)
+    is_real_change(change, batch.deadlines, revision)
       and is_change_listing(changes[k], change, batch)
   }
 
@@ -228,7 +191,7 @@ proof fn changes_are_rows(
   }
 
   claim every change in changes {
-    is_open(court.now, change.recount.due) and any place: Place {
+    is_open(court.now, change.dates.now) and any place: Place {
       is_row_of(docket, number, place) and is_change_of(court, docket, place, change)
     }
   }
@@ -236,9 +199,9 @@ proof fn changes_are_rows(
   prove every k, change in moved {
     is_row_of(docket, number, batch.places[change.at])
       and is_change_of(court, docket, batch.places[change.at], changes[k])
-      and is_open(court.now, changes[k].recount.due)
+      and is_open(court.now, changes[k].dates.now)
   } by {
-    listing_is_change(court, docket, number, batch, recounts, change, changes[k])
+    listing_is_change(court, docket, number, batch, revision, change, changes[k])
   }
 
   prove every at, place in batch.places {
@@ -261,9 +224,9 @@ spec fn is_worked_out(
   docket: Docket,
   number: Size,
   batch: Batch,
-  recounts: [Recount],
+  revision: Revision,
 ) -> Bool {
-  is_gathered(docket, number, batch) and has_due_dates(court, docket, batch, recounts)
+  is_gathered(docket, number, batch) and has_due_dates(court, docket, batch, revision)
 }
 
 proof fn real_is_conflict(
@@ -271,10 +234,10 @@ proof fn real_is_conflict(
   docket: Docket,
   number: Size,
   batch: Batch,
-  recounts: [Recount],
+  revision: Revision,
   conflict: Conflict,
 ) {
-  require is_worked_out(court, docket, number, batch, recounts)
+  require is_worked_out(court, docket, number, batch, revision)
   require conflict.at < batch.places.size, other_of(conflict) < batch.places.size
   require if conflict.kind is :fixed_against_count(count) {
     batch.deadlines[conflict.at].basis is :fixed(_, some(own)) and own == count
@@ -284,7 +247,7 @@ proof fn real_is_conflict(
     batch.deadlines[conflict.at].basis == :counted(count)
   }
 
-  claim is_real(conflict, batch.deadlines, recounts, court)
+  claim is_real(conflict, batch.deadlines, revision, court)
     == is_conflict(court, docket, number, clash_of(conflict, batch.places))
 }
 
@@ -293,13 +256,13 @@ proof fn listing_reports(
   docket: Docket,
   number: Size,
   batch: Batch,
-  recounts: [Recount],
+  revision: Revision,
   conflict: Conflict,
   listing: ListedConflict,
 ) {
-  require is_worked_out(court, docket, number, batch, recounts)
-  require is_real(conflict, batch.deadlines, recounts, court)
-  require is_conflict_listing(listing, conflict, batch.deadlines, recounts)
+  require is_worked_out(court, docket, number, batch, revision)
+  require is_real(conflict, batch.deadlines, revision, court)
+  require is_conflict_listing(listing, conflict, batch.deadlines, revision)
   claim reports(court, docket, listing, clash_of(conflict, batch.places))
 }
 
@@ -324,13 +287,13 @@ proof fn conflict_is_real(
   docket: Docket,
   number: Size,
   batch: Batch,
-  recounts: [Recount],
+  revision: Revision,
   clash: Clash,
 ) {
-  require is_worked_out(court, docket, number, batch, recounts)
+  require is_worked_out(court, docket, number, batch, revision)
   require is_conflict(court, docket, number, clash)
   claim any conflict: Conflict {
-    is_real(conflict, batch.deadlines, recounts, court)
+    is_real(conflict, batch.deadlines, revision, court)
       and clash_of(conflict, batch.places) == clash
   }
 
@@ -338,7 +301,7 @@ proof fn conflict_is_real(
 
   (at, other) = (batch.places.find(clash.place) else 0, batch.places.find(clash.other) else 0)
   found = conflict_for(clash.kind, at, other, batch.deadlines[at].basis)
-  real_is_conflict(court, docket, number, batch, recounts, found)
+  real_is_conflict(court, docket, number, batch, revision, found)
 }
 
 proof fn conflicts_are_rows(
@@ -346,17 +309,17 @@ proof fn conflicts_are_rows(
   docket: Docket,
   number: Size,
   batch: Batch,
-  recounts: [Recount],
+  revision: Revision,
   found: [Conflict],
   conflicts: [ListedConflict],
 ) {
-  require is_worked_out(court, docket, number, batch, recounts), conflicts.size == found.size
+  require is_worked_out(court, docket, number, batch, revision), conflicts.size == found.size
   require every conflict: Conflict {
-    found.has(conflict) == is_real(conflict, batch.deadlines, recounts, court)
+    found.has(conflict) == is_real(conflict, batch.deadlines, revision, court)
   }
 
   require every at, conflict in found {
-    is_conflict_listing(conflicts[at], conflict, batch.deadlines, recounts)
+    is_conflict_listing(conflicts[at], conflict, batch.deadlines, revision)
   }
 
   claim every clash: Clash {
@@ -375,8 +338,8 @@ proof fn conflicts_are_rows(
     is_conflict(court, docket, number, clash_of(conflict, batch.places))
       and reports(court, docket, conflicts[at], clash_of(conflict, batch.places))
   } by {
-    real_is_conflict(court, docket, number, batch, recounts, conflict)
-    listing_reports(court, docket, number, batch, recounts, conflict, conflicts[at])
+    real_is_conflict(court, docket, number, batch, revision, conflict)
+    listing_reports(court, docket, number, batch, revision, conflict, conflicts[at])
   }
 
   prove every clash: Clash {
@@ -384,7 +347,7 @@ proof fn conflicts_are_rows(
       any conflict in found { clash_of(conflict, batch.places) == clash }
     }
   } by {
-    conflict_is_real(court, docket, number, batch, recounts, clash)
+    conflict_is_real(court, docket, number, batch, revision, clash)
   }
 }
 
@@ -416,7 +379,7 @@ proof fn lost_periods_are_told(
   }
 
   claim every change in changes {
-    if change.recount.count.period > 0 and days_of_room(court, change.recount) <= 0 {
+    if change.recount.count.period > 0 and days_of_room(court, change) <= 0 {
       any conflict in conflicts {
         conflict.case == change.case and conflict.line == change.line
       }
@@ -480,13 +443,16 @@ proof fn edits_are_rows(
   docket: Docket,
   number: Size,
   batch: Batch,
-  recounts: [Recount],
+  revision: Revision,
   edits: [ListedEdit],
 ) {
-  require is_worked_out(court, docket, number, batch, recounts)
-  require every deadline in batch.deadlines { are_edits_listed(edits, deadline, recounts) }
+  require is_worked_out(court, docket, number, batch, revision)
+  require every at in 0..batch.deadlines.size {
+    are_edits_listed(edits, at, batch.deadlines, revision)
+  }
+
   require every each in edits {
-    any deadline in batch.deadlines { is_edit_listing(each, deadline, recounts) }
+    any at in 0..batch.deadlines.size { is_edit_listing(each, at, batch.deadlines, revision) }
   }
 
   claim every place: Place {
@@ -499,14 +465,15 @@ proof fn edits_are_rows(
     }
   }
 
-  prove every at, deadline in batch.deadlines {
+  prove every at in 0..batch.deadlines.size {
     every each: ListedEdit {
-      is_edit_listing(each, deadline, recounts) == is_edit_of(court, docket, batch.places[at], each)
+      is_edit_listing(each, at, batch.deadlines, revision)
+        == is_edit_of(court, docket, batch.places[at], each)
     }
   }
 
   prove every at, place in batch.places { has_edits_for(court, docket, place, edits) } by {
-    prove are_edits_listed(edits, batch.deadlines[at], recounts)
+    prove are_edits_listed(edits, at, batch.deadlines, revision)
   }
 }
 

@@ -143,9 +143,7 @@ proof fn batch_is_linked(docket: Docket, before: Batch, after: Batch) {
   require are_renumbered(before.deadlines, after.deadlines, after.links, after.counts.size)
   require every link in after.links {
     row = docket.row_at(after.places[link.at])
-    link.method == row.method
-      and link.period == row.period
-      and link.is_fixed == (row.fixed is not none)
+    link.method == row.method and link.period == row.period
   }
 
   claim after.has_deadlines_of(docket) and after.has_replies_of(docket)
