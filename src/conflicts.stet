@@ -3,9 +3,8 @@ import ./batch { Deadline }
 import ./calendar { Calendar, Day, all_kinds, is_closed }
 import ./counting { Method }
 import ./court { Court }
-import ./names { Id }
+import ./crossings { changes_place, crossings_in }
 import ./positions { positions_of }
-import ./resets { Crossing, changes_place, reset_crossings }
 import ./revision { Dates, Recount, Revision }
 
 // `at` and the positions in a Kind are among a batch's deadlines.
@@ -19,10 +18,6 @@ pub type Kind =
   | moved_into_past
   | reaches_starting_day(count: Size)
   | reply_on_same_day(filing: Size)
-
-spec fn changes_side(dates: Dates, day: Int) -> Bool {
-  (dates.was < day) != (dates.now < day) or (dates.was > day) != (dates.now > day)
-}
 
 spec fn moved_elsewhere(recount: Recount, day: Int) -> Bool {
   recount.now.end != recount.was.end and recount.now.end != day
@@ -55,9 +50,9 @@ pub spec fn is_real(
   match conflict.kind {
     :reply_before_filing(at) =>
       deadline.answers == at and revision.dates.get(at) is some(other) and dates.now < other.now
-    :crosses_fixed_date(at) => deadlines.get(at) is some(order)
-      and order.case == deadline.case
-      and order.basis is :fixed(_, _)
+    :crosses_fixed_date(at) => deadlines.get(at) is some(fixed)
+      and fixed.case == deadline.case
+      and fixed.basis is :fixed(_, _)
       and revision.dates.get(at) is some(other)
       and changes_place(dates, other)
     :fixed_on_closed_day =>
@@ -94,12 +89,12 @@ pub fn conflicts_in(deadlines: [Deadline], revision: Revision, court: Court) -> 
 
   Revision { recounts, dates } = revision
   moved = positions_of(dates.map(each => each.was != each.now))
-  orders = orders_in(deadlines)
-  crossed = crossings(deadlines, dates, moved, orders)
+  fixed = positions_of(deadlines.map(deadline => deadline.basis is :fixed(_, _)))
+  crossed = crossings_in(deadlines, dates, moved, fixed)
     .map(crossing => Conflict { at: crossing.at, kind: :crosses_fixed_date(crossing.fixed) })
 
-  closed = fixed_on_closed_days(orders, court.now)
-  against = fixed_against_counts(orders, recounts)
+  closed = fixed_on_closed_days(dates, fixed, court.now)
+  against = fixed_against_counts(deadlines, recounts, fixed)
   past = moves_into_past(deadlines, dates, moved, court.today)
   reached = moves_to_start(deadlines, dates, recounts, court.rulebook.methods)
   (early, same_day) = (early_replies(deadlines, dates), same_day_replies(deadlines, dates))
@@ -210,185 +205,19 @@ fn same_day_replies(deadlines: [Deadline], dates: [Dates]) -> List<Conflict> {
   found
 }
 
-// A judge's date.
-data Order { at: Size, case: Id, day: Day, count: Size? }
-
-spec fn is_order(order: Order, deadlines: [Deadline]) -> Bool {
-  deadlines.get(order.at) is some(deadline)
-    and deadline.case == order.case
-    and deadline.basis == :fixed(order.day, order.count)
-}
-
-fn orders_in(deadlines: [Deadline]) -> List<Order> {
-  claim every order in result { is_order(order, deadlines) }
-  claim every at, deadline in deadlines {
-    if deadline.basis is :fixed(day, count) {
-      result.has(Order { at, case: deadline.case, day, count })
-    }
-  }
-
-  var orders = List<Order>()
-  fixed = positions_of(deadlines.map(deadline => deadline.basis is :fixed(_, _)))
-  prove every at, deadline in deadlines {
-    if deadline.basis is :fixed(_, _) { fixed.has(at) }
-  }
-
-  for at in fixed {
-    Deadline { case, basis, .. } = deadlines[at]
-    if basis is :fixed(day, count) { orders.push(Order { at, case, day, count }) }
-  }
-
-  orders
-}
-
-spec fn is_crossing(
-  crossing: Crossing,
-  deadlines: [Deadline],
-  dates: [Dates],
-  orders: [Order],
-) -> Bool {
-  deadlines.get(crossing.at) is some(deadline)
-    and dates.get(crossing.at) is some(own)
-    and dates.get(crossing.fixed) is some(other)
-    and changes_place(own, other)
-    and any order in orders { order.at == crossing.fixed and order.case == deadline.case }
-}
-
-spec fn has_crossings(
-  found: [Crossing],
-  at: Size,
-  deadlines: [Deadline],
-  dates: [Dates],
-  orders: [Order],
-) -> Bool {
-  at < deadlines.size and at < dates.size and every order in orders {
-    if order.case == deadlines[at].case
-        and dates.get(order.at) is some(other)
-        and changes_place(dates[at], other) {
-      found.has(Crossing { at, fixed: order.at })
-    }
-  }
-}
-
-// Finds each deadline whose place against a judge's date has changed. They're in order of deadline,
-// and then of the judge's date.
-fn crossings(
-  deadlines: [Deadline],
-  dates: [Dates],
-  moved: [Size],
-  orders: [Order],
-) -> List<Crossing> {
-  require dates.size == deadlines.size
-  proved require every order in orders {
-    is_order(order, deadlines) and dates[order.at].now == order.day
-  }
-
-  proved require every at: Size {
-    moved.has(at) == (at < dates.size and dates[at].was != dates[at].now)
-  }
-
-  claim every crossing in result { is_crossing(crossing, deadlines, dates, orders) }
-  claim every at in 0..deadlines.size { has_crossings(result, at, deadlines, dates, orders) }
-
-  steady = orders.filter(order => dates[order.at].was == order.day)
-  found = steady_crossings(deadlines, dates, moved, steady)
-  if steady.size == orders.size { return found }
-
-  resets = orders.filter(order => dates[order.at].was != order.day).map(order => order.at)
-  all = found + reset_crossings(deadlines, dates, resets)
-  all.sorted_by(crossing => (crossing.at, dates[crossing.fixed].now, crossing.fixed))
-}
-
-// Finds each deadline that moved onto, off or across a judge's date that stayed. Those are sorted
-// first, since a consolidated case can have too many deadlines to compare in pairs.
-fn steady_crossings(
-  deadlines: [Deadline],
-  dates: [Dates],
-  moved: [Size],
-  orders: [Order],
-) -> List<Crossing> {
-  proved require every order in orders {
-    dates.get(order.at) == Dates { was: order.day, now: order.day }
-  }
-
-  proved require every at in moved { at < dates.size and dates[at].was != dates[at].now }
-  claim every crossing in result { is_crossing(crossing, deadlines, dates, orders) }
-  claim every at in moved { has_crossings(result, at, deadlines, dates, orders) }
-
-  sorted = sorted_orders(orders)
-  var found = List<Crossing>()
-  for done, at in moved {
-    // The deadlines that are done have all of their crossings.
-    invariant every i in 0..done { has_crossings(found, moved[i], deadlines, dates, orders) }
-
-    spec before = found
-    crossed = crossed_orders(sorted, deadlines[at].case, dates[at])
-    for next, order in crossed {
-      invariant every crossing in found { is_crossing(crossing, deadlines, dates, orders) }
-      invariant every crossing in before { found.has(crossing) }
-      invariant every i in 0..next { found.has(Crossing { at, fixed: crossed[i].at }) }
-
-      found.push(Crossing { at, fixed: order.at })
-    }
-  }
-
-  found
-}
-
-// Whether an order sorts before this day of this case.
-inline fn Order.is_before(self, case: Id, day: Int) -> Bool {
-  (@case < case) | ((@case == case) & (@day < day))
-}
-
-spec fn are_sorted(orders: [Order]) -> Bool {
-  every j in 0..orders.size {
-    every i in 0..j { not orders[j].is_before(orders[i].case, orders[i].day) }
-  }
-}
-
-fn sorted_orders(orders: [Order]) -> List<Order> {
-  claim are_sorted(result) and every order in orders { result.has(order) }
-  claim every order in result { orders.has(order) }
-
-  orders.sorted_by(order => (order.case, order.day))
-}
-
-inline fn crossed_orders(orders: [Order], case: Id, moved: Dates) -> [Order] {
-  proved require are_sorted(orders) and moved.was != moved.now
-  claim every order in result {
-    orders.has(order) and order.case == case and changes_side(moved, order.day)
-  }
-
-  claim every order in orders {
-    if order.case == case and changes_side(moved, order.day) { result.has(order) }
-  }
-
-  first = orders.partition_point(order => order.is_before(case, min(moved.was, moved.now)))
-  var end = first
-  while end < orders.size and orders[end].is_before(case, Int(max(moved.was, moved.now)) + 1) {
-    end += 1
-  }
-
-  orders[first..end]
-}
-
-fn fixed_on_closed_days(orders: [Order], calendar: Calendar) -> List<Conflict> {
-  claim every conflict in result {
-    conflict.kind is :fixed_on_closed_day and any order in orders {
-      order.at == conflict.at and is_closed(calendar.schedule, all_kinds, order.day)
-    }
-  }
-
-  claim every order in orders {
-    if is_closed(calendar.schedule, all_kinds, order.day) {
-      result.has(Conflict { at: order.at, kind: :fixed_on_closed_day })
-    }
+fn fixed_on_closed_days(dates: [Dates], fixed: [Size], calendar: Calendar) -> List<Conflict> {
+  proved require every at in fixed { at < dates.size }
+  claim every conflict: Conflict {
+    result.has(conflict)
+      == (conflict.kind is :fixed_on_closed_day
+        and fixed.has(conflict.at)
+        and is_closed(calendar.schedule, all_kinds, dates[conflict.at].now))
   }
 
   var found = List<Conflict>()
-  for order in orders {
-    if calendar.is_closed_on(order.day) {
-      found.push(Conflict { at: order.at, kind: :fixed_on_closed_day })
+  for at in fixed {
+    if calendar.is_closed_on(dates[at].now) {
+      found.push(Conflict { at, kind: :fixed_on_closed_day })
     }
   }
 
@@ -396,29 +225,33 @@ fn fixed_on_closed_days(orders: [Order], calendar: Calendar) -> List<Conflict> {
 }
 
 // Finds each judge's date that the closure would have moved elsewhere, if it had been calculated.
-fn fixed_against_counts(orders: [Order], recounts: [Recount]) -> List<Conflict> {
-  claim every conflict in result {
-    conflict.kind is :fixed_against_count(count) and count < recounts.size and any order in orders {
-      order.at == conflict.at
-        and order.count == count
-        and moved_elsewhere(recounts[count], order.day)
+fn fixed_against_counts(
+  deadlines: [Deadline],
+  recounts: [Recount],
+  fixed: [Size],
+) -> List<Conflict> {
+  proved require every at in fixed { at < deadlines.size }
+  claim every at in fixed {
+    if deadlines[at].basis is :fixed(day, some(count)) {
+      count < recounts.size
+        and (not moved_elsewhere(recounts[count], day)
+          or result.has(Conflict { at, kind: :fixed_against_count(count) }))
     }
   }
 
-  claim every order in orders {
-    if order.count is some(count) {
-      count < recounts.size
-        and (not moved_elsewhere(recounts[count], order.day)
-          or result.has(Conflict { at: order.at, kind: :fixed_against_count(count) }))
-    }
+  claim every conflict in result {
+    deadlines.get(conflict.at)?.basis is some(:fixed(day, some(count)))
+      and conflict.kind == :fixed_against_count(count)
+      and recounts.get(count) is some(recount)
+      and moved_elsewhere(recount, day)
   }
 
   var found = List<Conflict>()
-  for order in orders {
-    count = order.count else continue
+  for at in fixed {
+    :fixed(day, some(count)) = deadlines[at].basis else continue
     Recount { was, now, .. } = recounts[count]
-    if now.end != was.end and now.end != order.day {
-      found.push(Conflict { at: order.at, kind: :fixed_against_count(count) })
+    if now.end != was.end and now.end != day {
+      found.push(Conflict { at, kind: :fixed_against_count(count) })
     }
   }
 
