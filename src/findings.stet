@@ -1,24 +1,23 @@
 // What a closure means for a batch of cases. Every file of results is written from this.
 import ./batch {
-  Basis, Batch, Deadline, are_places_of, count_in, gather, has_bad_link, has_source, is_clear,
-  is_row_of,
+  Batch, Deadline, are_places_of, count_in, gather, has_bad_link, has_source, is_clear, is_row_of,
 }
 import ./catch_up { had_passed }
-import ./conflicts { Conflict, conflicts_in, is_real }
+import ./conflicts { Conflict, OtherFiling, conflicts_in, is_real }
 import ./court { Court }
 import ./docket { Docket }
 import ./edits { ListedEdit, are_edits_listed, edits_in, is_edit_listing }
 import ./listings {
-  ConflictKind, ListedChange, ListedConflict, is_change_listing, is_conflict_listing, kind_of,
-  listed_change, listed_conflict, other_of,
+  ListedChange, ListedConflict, is_change_listing, is_conflict_listing, listed_change,
+  listed_conflict,
 }
 import ./names { Id }
 import ./promises {
-  Clash, days_of_room, due_of, has_conflict_for, has_count, has_edits_for, is_change_of,
-  is_conflict, is_edit_of, is_mistaken, is_open, is_recount_of, is_squeezed_by, is_upset_by,
-  reports, start_of, stays_on_calendar, warns_of_same_day,
+  Clash, can_be_told, days_of_room, due_of, has_conflict_for, has_count, has_edits_for,
+  is_change_of, is_conflict, is_edit_of, is_mistaken, is_open, is_recount_of, is_squeezed_by,
+  is_upset_by, reports, start_of, stays_on_calendar, warns_of_same_day,
 }
-import ./revision { Change, Revision, changes_in, check_calendar, is_lost, revise }
+import ./revision { Change, Dates, Revision, changes_in, check_calendar, is_lost, revise }
 import ./rows { Place }
 
 part proofs/findings
@@ -63,7 +62,13 @@ pub fn findings_of(court: Court, docket: Docket, batch_number: Size) -> Findings
     }
   }
 
-  // The same goes for conflicts.
+  // The same goes for conflicts, and none escapes for want of a way to write it down.
+  claim if succeeds {
+    every place: Place {
+      if is_row_of(docket, batch_number, place) { can_be_told(court, docket, place) }
+    }
+  }
+
   claim if succeeds {
     every clash: Clash {
       if is_conflict(court, docket, batch_number, clash) {
@@ -204,6 +209,7 @@ pub fn findings_of(court: Court, docket: Docket, batch_number: Size) -> Findings
   found = conflicts_in(deadlines, revision, court)
   conflicts = found.map(conflict => listed_conflict(deadlines, revision, conflict))
   proof conflicts_are_rows(court, docket, batch_number, batch, revision, found, conflicts)
+  proof rows_can_be_told(court, docket, batch_number, batch, revision)
   proof lost_periods_are_told(court, docket, batch_number, changes, conflicts)
   proof resets_are_told(court, docket, batch_number, conflicts)
   proof same_days_are_told(court, docket, batch_number, conflicts)

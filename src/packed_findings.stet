@@ -1,9 +1,10 @@
 // A batch's findings, as they wait for their turn in the later files. Each is a row of numbers, in
 // which a day is stored as its distance from a nearby one, since that takes fewer bits.
+import ./conflicts { ConflictKind, OtherFiling }
 import ./counting { Count, Stage, Trace }
 import ./edits { Edit, ListedEdit }
 import ./findings { Findings }
-import ./listings { ConflictKind, ListedChange, ListedConflict }
+import ./listings { ListedChange, ListedConflict }
 import ./packed { Packed, pack }
 import ./revision { Dates, Recount }
 
@@ -145,36 +146,67 @@ inline fn change_from_row(row: [Int; 19]) -> ListedChange {
   }
 }
 
+// The columns that a conflict's kind takes. Each kind leaves those that it doesn't need at 0, which
+// takes no bits. `lead` is the days from the date in the kind to the deadline's new date, and
+// `moved` is how far the date in the kind moved.
+data KindColumns {
+  tag: Int,
+  name: Int = 0,
+  method: Int = 0,
+  cause: Int = 0,
+  lead: Int = 0,
+  moved: Int = 0,
+}
+
+inline fn kind_to_columns(kind: ConflictKind, now: Int) -> KindColumns {
+  match kind {
+    :reply_before_filing(filing) => filing_to_columns(0, filing, now)
+    :crosses_fixed_date(fixed) => filing_to_columns(1, fixed, now)
+    :fixed_on_closed_day => KindColumns { tag: 2 }
+    :fixed_against_count(counted, method, cause) => KindColumns {
+      tag: 3,
+      method,
+      cause: Int(cause),
+      lead: now - counted.now,
+      moved: counted.now - counted.was,
+    }
+    :moved_into_past => KindColumns { tag: 4 }
+    :reaches_starting_day(start, method) => KindColumns { tag: 5, method, lead: now - start }
+    :reply_on_same_day(filing) => filing_to_columns(6, filing, now)
+  }
+}
+
+inline fn filing_to_columns(tag: Int, filing: OtherFiling, now: Int) -> KindColumns {
+  OtherFiling { name, dates } = filing
+  KindColumns { tag, name, lead: now - dates.now, moved: dates.now - dates.was }
+}
+
+inline fn kind_from_columns(columns: KindColumns, now: Int) -> ConflictKind {
+  KindColumns { tag, name, method, cause, lead, moved } = columns
+  dates = Dates { was: i32(now - lead - moved), now: i32(now - lead) }
+  match tag {
+    0 => :reply_before_filing(OtherFiling { name, dates })
+    1 => :crosses_fixed_date(OtherFiling { name, dates })
+    2 => :fixed_on_closed_day
+    3 => :fixed_against_count(dates, method, Stage.all[cause])
+    4 => :moved_into_past
+    5 => :reaches_starting_day(dates.now, method)
+    6 => :reply_on_same_day(OtherFiling { name, dates })
+    else => panic("a packed conflict has one of the tags above")
+  }
+}
+
 inline fn conflict_to_row(conflict: ListedConflict) -> [Int; 11] {
-  ListedConflict { kind, case, filing, line, dates, other, other_filing, method, cause } = conflict
-  [
-    Int(kind),
-    case,
-    filing,
-    line,
-    other_filing,
-    method,
-    Int(cause),
-    dates.now,
-    dates.now - dates.was,
-    dates.now - other.now,
-    other.now - other.was,
-  ]
+  ListedConflict { case, filing, line, dates, kind } = conflict
+  KindColumns { tag, name, method, cause, lead, moved } = kind_to_columns(kind, dates.now)
+  [case, filing, line, dates.now, dates.now - dates.was, tag, name, method, cause, lead, moved]
 }
 
 inline fn conflict_from_row(row: [Int; 11]) -> ListedConflict {
-  [kind, case, filing, line, other_filing, method, cause, now, moved, lead, other_moved] = row
-  ListedConflict {
-    kind: ConflictKind.all[kind],
-    case,
-    filing,
-    line,
-    dates: Dates { was: i32(now - moved), now: i32(now) },
-    other: Dates { was: i32(now - lead - other_moved), now: i32(now - lead) },
-    other_filing,
-    method,
-    cause: Stage.all[cause],
-  }
+  [case, filing, line, now, own_moved, tag, name, method, cause, lead, moved] = row
+  dates = Dates { was: i32(now - own_moved), now: i32(now) }
+  kind = kind_from_columns(KindColumns { tag, name, method, cause, lead, moved }, now)
+  ListedConflict { case, filing, line, dates, kind }
 }
 
 inline fn edit_to_row(listing: ListedEdit) -> [Int; 5] {

@@ -5,11 +5,12 @@ import ./batch {
 }
 import ./calendar { Calendar, Span, all_kinds, is_closed }
 import ./catch_up { brought_up }
+import ./conflicts { ConflictKind, OtherFiling }
 import ./counting { Stops, stops_singly }
 import ./court { Court }
 import ./docket { Docket }
 import ./edits { ListedEdit }
-import ./listings { ConflictKind, ListedChange, ListedConflict }
+import ./listings { ListedChange, ListedConflict }
 import ./revision { Dates, Recount }
 import ./rows { Place, Row }
 
@@ -175,8 +176,9 @@ pub spec fn warns_of_same_day(docket: Docket, reply: Place, conflicts: [ListedCo
   any conflict in conflicts {
     conflict.case == docket.case_at(reply)
       and conflict.line == docket.row_at(reply).line
-      and conflict.other_filing == docket.row_at(reply).answers
-      and conflict.other.now == conflict.dates.now
+      and conflict.kind is :reply_on_same_day(filing)
+      and filing.name == docket.row_at(reply).answers
+      and filing.dates.now == conflict.dates.now
   }
 }
 
@@ -186,62 +188,71 @@ pub spec fn has_conflict_for(docket: Docket, place: Place, conflicts: [ListedCon
   }
 }
 
+// A row's dates and its count can all be written in the program's own types. So whenever README.md
+// says that it has a conflict, there's a `ConflictKind` with the details that `is_conflict` asks
+// for.
+pub spec fn can_be_told(court: Court, docket: Docket, place: Place) -> Bool {
+  (any dates: Dates { due_of(court, docket, place).matches(dates) })
+    and (not has_count(docket.row_at(place))
+      or any recount: Recount { is_recount_of(court, docket, place, recount) })
+}
+
 // A conflict of one row with another, or with itself if its kind needs no other.
 pub data Clash { kind: ConflictKind, place: Place, other: Place }
 
-// README.md's table of conflicts.
+pub spec fn is_filing_of(court: Court, docket: Docket, place: Place, filing: OtherFiling) -> Bool {
+  filing.name == docket.row_at(place).filing and due_of(court, docket, place).matches(filing.dates)
+}
+
+// README.md's table of conflicts. The last lines of an arm say that its kind has the right details.
 pub spec fn is_conflict(court: Court, docket: Docket, batch: Size, clash: Clash) -> Bool {
   Clash { kind, place, other } = clash
   (row, other_row) = (docket.row_at(place), docket.row_at(other))
-  (due, counted) = (due_of(court, docket, place), counted_due(court, docket, place))
-  start = start_of(court, docket, place)
+  (due, other_due) = (due_of(court, docket, place), due_of(court, docket, other))
+  (start, counted) = (start_of(court, docket, place), counted_due(court, docket, place))
   is_row_of(docket, batch, place) and match kind {
-    :reply_before_filing =>
-      refers_to(docket, :answers, place, other) and due.now < due_of(court, docket, other).now
-    :crosses_fixed_date => docket.has_row(other)
+    :reply_before_filing(filing) => refers_to(docket, :answers, place, other)
+      and due.now < other_due.now
+      and is_filing_of(court, docket, other, filing)
+    :crosses_fixed_date(fixed) => docket.has_row(other)
       and docket.case_at(other) == docket.case_at(place)
       and other_row.fixed is not none
-      and due.crosses(due_of(court, docket, other))
+      and due.crosses(other_due)
+      and is_filing_of(court, docket, other, fixed)
     :fixed_on_closed_day =>
       other == place and row.fixed is some(day) and is_closed(court.now.schedule, all_kinds, day)
-    :fixed_against_count =>
-      other == place and row.fixed is some(day) and counted.has_moved() and counted.now != day
+    :fixed_against_count(dates, method, cause) => other == place
+      and row.fixed is some(day)
+      and counted.has_moved()
+      and counted.now != day
+      and counted.matches(dates)
+      and method == row.method
+      and any recount: Recount {
+        is_recount_of(court, docket, place, recount) and cause == recount.cause()
+      }
     :moved_into_past =>
       other == place and row.fixed is none and due.has_moved() and due.now < court.today
-    :reaches_starting_day => other == place
+    :reaches_starting_day(day, method) => other == place
       and row.fixed is none
       and (due.has_moved() or start.has_moved())
       and row.period > 0
-      and court.rulebook.methods.get(row.method) is some(method)
-      and if method.rule.direction is :backward {
-        due.now >= start.now
-      } else {
-        due.now <= start.now
-      }
-    :reply_on_same_day => refers_to(docket, :answers, place, other)
-      and due.now == due_of(court, docket, other).now
-      and due.was != due_of(court, docket, other).was
+      and court.rulebook.methods.get(row.method)?.rule.direction is some(direction)
+      and (if direction is :backward { due.now >= start.now } else { due.now <= start.now })
+      and day == start.now
+      and method == row.method
+    :reply_on_same_day(filing) => refers_to(docket, :answers, place, other)
+      and due.now == other_due.now
+      and due.was != other_due.was
+      and is_filing_of(court, docket, other, filing)
   }
 }
 
-// The listed conflict has the right kind, names and dates.
+// The listed conflict is this one, with its row's own names and dates.
 pub spec fn reports(court: Court, docket: Docket, conflict: ListedConflict, clash: Clash) -> Bool {
-  (row, other_row) = (docket.row_at(clash.place), docket.row_at(clash.other))
+  row = docket.row_at(clash.place)
   conflict.kind == clash.kind
     and conflict.case == docket.case_at(clash.place)
     and conflict.filing == row.filing
     and conflict.line == row.line
     and due_of(court, docket, clash.place).matches(conflict.dates)
-    and conflict.other_filing == other_row.filing
-    and if clash.kind is :fixed_against_count {
-      counted_due(court, docket, clash.place).matches(conflict.other)
-        and conflict.method == row.method
-        and any recount: Recount {
-          is_recount_of(court, docket, clash.place, recount) and conflict.cause == recount.cause()
-        }
-    } else if clash.kind is :reaches_starting_day {
-      start_of(court, docket, clash.place).matches(conflict.other) and conflict.method == row.method
-    } else {
-      due_of(court, docket, clash.other).matches(conflict.other)
-    }
 }

@@ -1,5 +1,6 @@
 // The lists that clerks open in a spreadsheet.
 import ./cells { NameCells }
+import ./conflicts { ConflictKind }
 import ./edits { ListedEdit }
 import ./listings { ListedChange, ListedConflict }
 import ./wording { Wording }
@@ -25,6 +26,16 @@ pub fn add_change_rows(edit out: List<u8>, wording: Wording, changes: [ListedCha
   }
 }
 
+table label_of(kind: ConflictKind) -> Str {
+  :reply_before_filing(_)       => "reply before filing"
+  :crosses_fixed_date(_)        => "crosses fixed date"
+  :fixed_on_closed_day          => "fixed on closed day"
+  :fixed_against_count(_, _, _) => "fixed against count"
+  :moved_into_past              => "moved into past"
+  :reaches_starting_day(_, _)   => "reaches starting day"
+  :reply_on_same_day(_)         => "reply on same day"
+}
+
 pub fn add_conflict_rows(edit out: List<u8>, wording: Wording, conflicts: [ListedConflict]) {
   numbers = NameCells(conflicts.map(conflict => wording.docket.cases.name(conflict.case)))
   filings = NameCells(conflicts.map(conflict => wording.docket.filings.name(conflict.filing)))
@@ -33,7 +44,7 @@ pub fn add_conflict_rows(edit out: List<u8>, wording: Wording, conflicts: [Liste
     row.add_name(edit out, filings, at)
     row.add_safe(edit out, (edit cell) => cell.extend_number(conflict.line, 10))
     row.add_safe(edit out, (edit cell) => wording.add_date(edit cell, conflict.dates.now))
-    row.add_safe(edit out, (edit cell) => cell.extend(conflict.kind.label))
+    row.add_safe(edit out, (edit cell) => cell.extend(label_of(conflict.kind)))
     row.add(edit out, (edit cell) => wording.add_conflict(edit cell, conflict))
     out.extend("\r\n")
   }

@@ -254,66 +254,65 @@ fn Wording.add_cause(self, edit out: List<u8>, from: i32, was: i32, now: i32) {
 }
 
 pub fn Wording.add_conflict(self, edit out: List<u8>, conflict: ListedConflict) {
-  ListedConflict { dates, other, .. } = conflict
-  filing = @docket.filings.name(conflict.filing)
+  (filing, dates) = (@docket.filings.name(conflict.filing), conflict.dates)
   match conflict.kind {
-    :reply_before_filing => {
+    :reply_before_filing(other) => {
       out.extend(filing)
       out.extend(" is due on ")
       @add_date(edit out, dates.now)
       out.extend(", before the filing that it answers: ")
-      out.extend(@docket.filings.name(conflict.other_filing))
+      out.extend(@docket.filings.name(other.name))
       out.extend(", due on ")
-      @add_date(edit out, other.now)
-      if dates.was < other.was { out.extend(". That was also so before the closure") }
+      @add_date(edit out, other.dates.now)
+      if dates.was < other.dates.was { out.extend(". That was also so before the closure") }
     }
-    :crosses_fixed_date => {
+    :crosses_fixed_date(other) => {
       @add_move(edit out, filing, dates)
       out.extend(", so it is now ")
       out.extend(
-        if dates.now < other.now {
+        if dates.now < other.dates.now {
           "before"
-        } else if dates.now == other.now {
+        } else if dates.now == other.dates.now {
           "on"
         } else {
           "after"
         }
       )
       out.extend(" the date that a judge fixed for ")
-      out.extend(@docket.filings.name(conflict.other_filing))
+      out.extend(@docket.filings.name(other.name))
       out.extend(", ")
-      @add_date(edit out, other.now)
+      @add_date(edit out, other.dates.now)
     }
     :fixed_on_closed_day => {
-      @add_order(edit out, filing, dates.now)
+      @add_fixed_date(edit out, filing, dates.now)
       out.extend(", when the court is closed (")
       out.extend(@why_closed(dates.now))
       out.push(')')
     }
-    :fixed_against_count => {
-      @add_order(edit out, filing, dates.now)
+    :fixed_against_count(counted, method, cause) => {
+      @add_fixed_date(edit out, filing, dates.now)
       out.extend(". Without that order, ")
-      out.extend(@court.rulebook.methods[conflict.method].citation(conflict.cause))
+      out.extend(@court.rulebook.methods[method].citation(cause))
       out.extend(" would move it from ")
-      @add_span(edit out, other.was, " to ", other.now)
+      @add_span(edit out, counted.was, " to ", counted.now)
     }
     :moved_into_past => {
       @add_move(edit out, filing, dates)
       out.extend(", which has already passed")
     }
-    :reaches_starting_day => {
+    :reaches_starting_day(start, method) => {
       @add_move(edit out, filing, dates)
       out.extend(", which isn't")
-      out.extend(@phrases[conflict.method].side)
+      out.extend(@phrases[method].side)
       out.extend("the day that it's counted from, ")
-      @add_date(edit out, other.now)
+      @add_date(edit out, start)
     }
-    :reply_on_same_day => {
+    :reply_on_same_day(other) => {
       out.extend(filing)
       out.extend(" is now due on the same day as the filing that it answers: ")
-      out.extend(@docket.filings.name(conflict.other_filing))
+      out.extend(@docket.filings.name(other.name))
       out.extend(", due on ")
-      @add_date(edit out, other.now)
+      @add_date(edit out, other.dates.now)
     }
   }
 
@@ -331,7 +330,7 @@ inline fn Wording.add_move(self, edit out: List<u8>, filing: [u8], dates: Dates)
   }
 }
 
-inline fn Wording.add_order(self, edit out: List<u8>, filing: [u8], day: i32) {
+inline fn Wording.add_fixed_date(self, edit out: List<u8>, filing: [u8], day: i32) {
   out.extend("A judge fixed ")
   out.extend(filing)
   out.extend(" for ")

@@ -211,14 +211,6 @@ proof fn changes_are_rows(
   }
 }
 
-spec fn clash_of(conflict: Conflict, places: [Place]) -> Clash {
-  Clash {
-    kind: kind_of(conflict),
-    place: places.get(conflict.at) else 0,
-    other: places.get(other_of(conflict)) else 0,
-  }
-}
-
 spec fn is_worked_out(
   court: Court,
   docket: Docket,
@@ -238,48 +230,16 @@ proof fn real_is_conflict(
   conflict: Conflict,
 ) {
   require is_worked_out(court, docket, number, batch, revision)
-  require conflict.at < batch.places.size, other_of(conflict) < batch.places.size
-  require if conflict.kind is :fixed_against_count(count) {
-    batch.deadlines[conflict.at].basis is :fixed(_, some(own)) and own == count
-  }
-
-  require if conflict.kind is :reaches_starting_day(count) {
-    batch.deadlines[conflict.at].basis == :counted(count)
-  }
-
-  claim is_real(conflict, batch.deadlines, revision, court)
-    == is_conflict(court, docket, number, clash_of(conflict, batch.places))
-}
-
-proof fn listing_reports(
-  court: Court,
-  docket: Docket,
-  number: Size,
-  batch: Batch,
-  revision: Revision,
-  conflict: Conflict,
-  listing: ListedConflict,
-) {
-  require is_worked_out(court, docket, number, batch, revision)
   require is_real(conflict, batch.deadlines, revision, court)
-  require is_conflict_listing(listing, conflict, batch.deadlines, revision)
-  claim reports(court, docket, listing, clash_of(conflict, batch.places))
-}
-
-// Returns the batch's own form of a conflict between two of its rows.
-spec fn conflict_for(kind: ConflictKind, at: Size, other: Size, basis: Basis) -> Conflict {
-  Conflict {
-    at,
-    kind: match kind {
-      :reply_before_filing => :reply_before_filing(other)
-      :crosses_fixed_date => :crosses_fixed_date(other)
-      :fixed_on_closed_day => :fixed_on_closed_day
-      :fixed_against_count => :fixed_against_count(basis.count() else 0)
-      :moved_into_past => :moved_into_past
-      :reaches_starting_day => :reaches_starting_day(basis.count() else 0)
-      :reply_on_same_day => :reply_on_same_day(other)
-    },
+  claim any other in batch.places {
+    is_conflict(court, docket, number, Clash {
+      kind: conflict.kind,
+      place: batch.places[conflict.at],
+      other,
+    })
   }
+
+  prove is_due(court, docket, batch, revision, conflict.at)
 }
 
 proof fn conflict_is_real(
@@ -292,16 +252,18 @@ proof fn conflict_is_real(
 ) {
   require is_worked_out(court, docket, number, batch, revision)
   require is_conflict(court, docket, number, clash)
-  claim any conflict: Conflict {
-    is_real(conflict, batch.deadlines, revision, court)
-      and clash_of(conflict, batch.places) == clash
+  claim any at, place in batch.places {
+    place == clash.place
+      and is_real(Conflict { at, kind: clash.kind }, batch.deadlines, revision, court)
   }
 
   prove batch.places.has(clash.place) and batch.places.has(clash.other)
 
   (at, other) = (batch.places.find(clash.place) else 0, batch.places.find(clash.other) else 0)
-  found = conflict_for(clash.kind, at, other, batch.deadlines[at].basis)
-  real_is_conflict(court, docket, number, batch, revision, found)
+  prove is_due(court, docket, batch, revision, at) and is_due(court, docket, batch, revision, other)
+  prove is_real(Conflict { at, kind: clash.kind }, batch.deadlines, revision, court) by {
+    cases clash.kind
+  }
 }
 
 proof fn conflicts_are_rows(
@@ -322,12 +284,7 @@ proof fn conflicts_are_rows(
     is_conflict_listing(conflicts[at], conflict, batch.deadlines, revision)
   }
 
-  claim every clash: Clash {
-    if is_conflict(court, docket, number, clash) {
-      any conflict in conflicts { reports(court, docket, conflict, clash) }
-    }
-  }
-
+  claim has_every_clash(court, docket, number, conflicts)
   claim every conflict in conflicts {
     any clash: Clash {
       is_conflict(court, docket, number, clash) and reports(court, docket, conflict, clash)
@@ -335,20 +292,48 @@ proof fn conflicts_are_rows(
   }
 
   prove every at, conflict in found {
-    is_conflict(court, docket, number, clash_of(conflict, batch.places))
-      and reports(court, docket, conflicts[at], clash_of(conflict, batch.places))
+    any clash: Clash {
+      is_conflict(court, docket, number, clash) and reports(court, docket, conflicts[at], clash)
+    }
   } by {
     real_is_conflict(court, docket, number, batch, revision, conflict)
-    listing_reports(court, docket, number, batch, revision, conflict, conflicts[at])
   }
 
   prove every clash: Clash {
     if is_conflict(court, docket, number, clash) {
-      any conflict in found { clash_of(conflict, batch.places) == clash }
+      any conflict in found {
+        conflict.kind == clash.kind and batch.places.get(conflict.at) == clash.place
+      }
     }
   } by {
     conflict_is_real(court, docket, number, batch, revision, clash)
   }
+}
+
+spec fn can_all_be_told(court: Court, docket: Docket, number: Size) -> Bool {
+  every place: Place {
+    if is_row_of(docket, number, place) { can_be_told(court, docket, place) }
+  }
+}
+
+proof fn rows_can_be_told(
+  court: Court,
+  docket: Docket,
+  number: Size,
+  batch: Batch,
+  revision: Revision,
+) {
+  require is_worked_out(court, docket, number, batch, revision)
+  claim can_all_be_told(court, docket, number)
+
+  prove every place in batch.places { can_be_told(court, docket, place) }
+}
+
+// Returns a row as another's conflict would name it.
+spec fn as_other_filing(court: Court, docket: Docket, place: Place) -> OtherFiling {
+  due = due_of(court, docket, place)
+  dates = Dates { was: i32.of(due.was) else 0, now: i32.of(due.now) else 0 }
+  OtherFiling { name: Id.of(docket.row_at(place).filing) else 0, dates }
 }
 
 spec fn has_every_clash(
@@ -391,7 +376,7 @@ proof fn lost_periods_are_told(
       }
     } by {
       prove is_conflict(court, docket, number, Clash {
-        kind: :reaches_starting_day,
+        kind: :reaches_starting_day(change.recount.count.start, change.recount.count.method),
         place,
         other: place,
       })
@@ -400,7 +385,7 @@ proof fn lost_periods_are_told(
 }
 
 proof fn resets_are_told(court: Court, docket: Docket, number: Size, conflicts: [ListedConflict]) {
-  require has_every_clash(court, docket, number, conflicts)
+  require has_every_clash(court, docket, number, conflicts), can_all_be_told(court, docket, number)
   claim every place: Place {
     every hearing: Place {
       if is_row_of(docket, number, place) and is_upset_by(court, docket, place, hearing) {
@@ -409,7 +394,7 @@ proof fn resets_are_told(court: Court, docket: Docket, number: Size, conflicts: 
     }
   } by {
     prove is_conflict(court, docket, number, Clash {
-      kind: :crosses_fixed_date,
+      kind: :crosses_fixed_date(as_other_filing(court, docket, hearing)),
       place,
       other: hearing,
     })
@@ -422,7 +407,7 @@ proof fn same_days_are_told(
   number: Size,
   conflicts: [ListedConflict],
 ) {
-  require has_every_clash(court, docket, number, conflicts)
+  require has_every_clash(court, docket, number, conflicts), can_all_be_told(court, docket, number)
   claim every reply: Place {
     every filing: Place {
       if is_row_of(docket, number, reply) and is_squeezed_by(court, docket, reply, filing) {
@@ -431,7 +416,7 @@ proof fn same_days_are_told(
     }
   } by {
     prove is_conflict(court, docket, number, Clash {
-      kind: :reply_on_same_day,
+      kind: :reply_on_same_day(as_other_filing(court, docket, filing)),
       place: reply,
       other: filing,
     })
