@@ -93,28 +93,28 @@ spec fn is_count_of(row: Row, counts: [Count], at: Size) -> Bool {
 }
 
 // The columns in which a row can name another.
-pub type Column = answers | counted_from
+pub type NameColumn = answers | counted_from
 
-spec fn name_in(row: Row, column: Column) -> Int {
+spec fn name_in(row: Row, column: NameColumn) -> Int {
   if column is :answers { row.answers } else { row.counted_from }
 }
 
 // Whether one row names another of its own case.
-pub spec fn refers_to(docket: Docket, column: Column, place: Place, filing: Place) -> Bool {
+pub spec fn refers_to(docket: Docket, column: NameColumn, place: Place, filing: Place) -> Bool {
   name_in(docket.row_at(place), column) != first_id
     and docket.has_row(filing)
     and docket.case_at(filing) == docket.case_at(place)
     and docket.row_at(filing).filing == name_in(docket.row_at(place), column)
 }
 
-spec fn refers_only(docket: Docket, column: Column, place: Place, filing: Place) -> Bool {
+spec fn refers_only(docket: Docket, column: NameColumn, place: Place, filing: Place) -> Bool {
   filing != place and refers_to(docket, column, place, filing) and every other: Place {
     other == filing or not refers_to(docket, column, place, other)
   }
 }
 
 // Whether a row names no filing there, or exactly one other.
-pub spec fn is_clear(docket: Docket, column: Column, place: Place) -> Bool {
+pub spec fn is_clear(docket: Docket, column: NameColumn, place: Place) -> Bool {
   name_in(docket.row_at(place), column) == first_id
     or any filing: Place { refers_only(docket, column, place, filing) }
 }

@@ -5,7 +5,7 @@ import masks
 import ./names { Key, Names }
 
 // A row that's being written. After a cell that a spreadsheet could misread, all are quoted.
-pub type Row { quotes_all: Bool }
+pub type SheetRow { quotes_all: Bool }
 
 const block = 32
 
@@ -60,20 +60,20 @@ pub fn NameCells.new(names: [[u8]]) -> NameCells {
 }
 
 // Returns a row's cell as it would be if it came first, and the row that it would begin.
-inline fn NameCells.get(self, at: Size) -> ([u8], Row) {
+inline fn NameCells.get(self, at: Size) -> ([u8], SheetRow) {
   position = @positions[at]
   without_probe(@text.bytes[@starts[position]..@starts[position + 1] - 2])
 }
 
 // Adds one of the cells, to begin a row.
-pub inline fn NameCells.begin_row(self, edit out: List<u8>, at: Size) -> Row {
+pub inline fn NameCells.begin_row(self, edit out: List<u8>, at: Size) -> SheetRow {
   (cell, row) = @get(at)
   out.extend(cell)
   row
 }
 
 // Adds one of the cells, later in a row.
-pub inline fn Row.add_name(edit self, edit out: List<u8>, names: NameCells, at: Size) {
+pub inline fn SheetRow.add_name(edit self, edit out: List<u8>, names: NameCells, at: Size) {
   (cell, alone) = names.get(at)
   lacks_quotes = @quotes_all and cell[0] != '"'
   out.push(',')
@@ -84,13 +84,13 @@ pub inline fn Row.add_name(edit self, edit out: List<u8>, names: NameCells, at: 
 }
 
 // The library is given a 0 after each cell, to see whether it has begun to quote everything.
-fn without_probe(line: [u8]) -> ([u8], Row) {
+fn without_probe(line: [u8]) -> ([u8], SheetRow) {
   quotes_all = line[line.size - 1] == '"'
-  (line[..line.size - if quotes_all { 4 } else { 2 }], Row { quotes_all })
+  (line[..line.size - if quotes_all { 4 } else { 2 }], SheetRow { quotes_all })
 }
 
 // Adds a cell that's empty, or that begins with a letter or digit and has no comma or sign in it.
-pub inline fn Row.add_safe(self, edit out: List<u8>, write: fn(edit List<u8>)) {
+pub inline fn SheetRow.add_safe(self, edit out: List<u8>, write: fn(edit List<u8>)) {
   out.push(',')
   if @quotes_all { out.push('"') }
   write(edit out)
@@ -98,14 +98,14 @@ pub inline fn Row.add_safe(self, edit out: List<u8>, write: fn(edit List<u8>)) {
 }
 
 // Adds a cell that isn't empty, and has no control characters.
-pub inline fn Row.add(edit self, edit out: List<u8>, write: fn(edit List<u8>)) {
+pub inline fn SheetRow.add(edit self, edit out: List<u8>, write: fn(edit List<u8>)) {
   out.push(',')
   start = out.size
   write(edit out)
   @finish_cell(edit out, start)
 }
 
-simd fn Row.finish_cell(edit self, edit out: List<u8>, start: Size) {
+simd fn SheetRow.finish_cell(edit self, edit out: List<u8>, start: Size) {
   require 0 < start < out.size
 
   end = out.size
@@ -147,7 +147,7 @@ inline fn is_doubtful(before: u8, byte: u8) -> Bool {
     | ((byte == '-') & (not is_alphanumeric(before)))
 }
 
-fn Row.ask_library(edit self, edit out: List<u8>, start: Size) {
+fn SheetRow.ask_library(edit self, edit out: List<u8>, start: Size) {
   var writer = new_writer()
   (lead, lead_size) = if @quotes_all { ("(", 4) } else { ("x", 2) }
   writer.write_cell(lead)

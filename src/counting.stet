@@ -1,7 +1,7 @@
 // Applies counting rules: a period, a roll past closed days, days for delivery, and another roll.
 import ./calendar { Calendar, Day, Kinds, Span, all_kinds }
 import ./sweep {
-  Direction, Period, Row, count_days, counted_singly, lanes, roll_days, rolled_singly,
+  Direction, Lanes, Period, count_days, counted_singly, lanes, roll_days, rolled_singly,
 }
 
 // How a period is counted from its starting day, which is itself never counted.
@@ -98,7 +98,7 @@ pub fn trace_all(calendar: Calendar, methods: [Method], counts: [Count]) -> List
       and is_counted_singly(calendar, methods[count.method], count, result[at])
   }
 
-  // The lanes of a row have to skip the same days, so they all use one method.
+  // The lanes have to skip the same days, so they all use one method.
   groups = positions_by_method(methods.size, counts)
   var traces = List.filled(counts.size, Trace { period_end: 0, rolled: 0, delivery_end: 0, end: 0 })
   for index, method in methods {
@@ -114,13 +114,13 @@ pub fn trace_all(calendar: Calendar, methods: [Method], counts: [Count]) -> List
   traces
 }
 
-// A count that has to wait for another's date gets a row to itself. A row takes as long as the
-// span of its dates, and those of two chains can drift far apart.
+// A count that has to wait for another's date gets all the lanes to itself. They take as long as
+// the span of their dates, and those of two chains can drift far apart.
 pub fn trace_one(calendar: Calendar, method: Method, count: Count) -> Trace {
   claim is_counted_singly(calendar, method, count, result)
 
   var traces = [Trace { period_end: 0, rolled: 0, delivery_end: 0, end: 0 }]
-  trace_row(calendar, method, [count], [0], edit traces)
+  trace_lanes(calendar, method, [count], [0], edit traces)
   traces[0]
 }
 
@@ -169,12 +169,12 @@ fn trace_group(
   var done: Size = 0
   while done < positions.size {
     end = min(done + lanes, positions.size)
-    trace_row(calendar, method, counts, positions[done..end], edit traces)
+    trace_lanes(calendar, method, counts, positions[done..end], edit traces)
     done = end
   }
 }
 
-fn trace_row(
+fn trace_lanes(
   calendar: Calendar,
   method: Method,
   counts: [Count],
@@ -185,7 +185,7 @@ fn trace_row(
   claim is_filled_in(calendar, method, counts, positions, old traces, traces)
 
   // Spare lanes repeat the last count, so that they don't widen the range of days to visit.
-  var starts: Row = [0; lanes], periods: Row = [0; lanes]
+  var starts: Lanes = [0; lanes], periods: Lanes = [0; lanes]
   for k in 0..lanes {
     invariant every lane in 0..k {
       at = positions[min(lane, positions.size - 1)]
@@ -206,7 +206,7 @@ fn trace_row(
     period_ends
   }
 
-  extra_days: Row = [delivery.days; lanes]
+  extra_days: Lanes = [delivery.days; lanes]
   delivery_ends =
     count_days(calendar.closed_days(delivery.skips), rule.direction, rolled, extra_days)
   ends = roll_days(closed, rule.roll.direction, delivery_ends)

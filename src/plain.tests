@@ -22,7 +22,7 @@ pub data Results {
   notices: Text,
 }
 
-data Row {
+data PlainRow {
   case: Name,
   filing: Name,
   rule: Text?,
@@ -35,7 +35,7 @@ data Row {
   reset_from: Date?,
 }
 
-Row is csv.Csv
+PlainRow is csv.Csv
 
 // `was` and `now` have the starting day, and then the day after each stage.
 data Count { method: Method, period: Int, was: List<Date>, now: List<Date>, caught_up: CaughtUp? }
@@ -57,9 +57,9 @@ data Deadline {
   now: Date,
 }
 
-data Entry { row: Row, line: Size, method: Method? }
+data Entry { row: PlainRow, line: Size, method: Method? }
 
-fn entry_for(court: PlainCourt, row: Row, line: Size) -> Entry {
+fn entry_for(court: PlainCourt, row: PlainRow, line: Size) -> Entry {
   is_linked = row.counted_from is not none
   terms = [row.rule is not none, row.period is not none, row.delivery is not none]
   if is_linked and (terms.has(false) or row.start is not none) {
@@ -191,7 +191,7 @@ fn parts_of(number: Str) -> List<Text> {
 fn read_cases(court: PlainCourt, text: Str) -> Map<Text, List<Deadline>> {
   var entries = Map<Text, List<Entry>>()
   var firsts = Map<List<Text>, (Text, Size)>(), look_alikes = Mistakes {}
-  each_row<Row>(text, ["counted_from", "reset_from"], (take row, line) => {
+  each_row<PlainRow>(text, ["counted_from", "reset_from"], (take row, line) => {
     (first, first_line) = firsts.get_or_insert(parts_of(row.case), (row.case, line))
     if row.case != first {
       look_alikes.add(line, "case \"{row.case}\" looks like \"{first}\" on line {first_line}")
@@ -212,7 +212,7 @@ fn read_cases(court: PlainCourt, text: Str) -> Map<Text, List<Deadline>> {
       }
 
       (was, now) = dates_of(court, case, entry) else continue
-      Row { filing, answers, fixed, counted_from, reset_from, .. } = entry.row
+      PlainRow { filing, answers, fixed, counted_from, reset_from, .. } = entry.row
       deadline = Deadline {
         line,
         filing,

@@ -3,7 +3,7 @@ import cores
 import file_trees
 import system
 import tasks
-import ./belt { Belt, Piece, Pieces, Totals }
+import ./belt { Belt, Section, Sections, Totals }
 import ./findings { findings_of }
 import ./notices { add_notices }
 import ./packed_findings { PackedFindings }
@@ -30,11 +30,11 @@ pub fn save_results(out: Path, wording: Wording) -> Totals {
   batches = wording.docket.batch_count()
   core_count = batches.clamp(1, min(cores.count(), most_cores))
   changed = tasks.Notify.new()
-  with Belt = Pieces(ResultFile.all.size, batches, buffers_per_core * core_count, changed) {
+  with Belt = Sections(ResultFile.all.size, batches, buffers_per_core * core_count, changed) {
     cores.each(core_count, core => {
       if core == 0 { return write_files(out, wording, changed) }
-      while take changed.wait_for_item(() => Belt.next_job(none)) is :ok(:fill(piece)) {
-        Belt.put_filled(filled(piece, wording))
+      while take changed.wait_for_item(() => Belt.next_job(none)) is :ok(:fill(section)) {
+        Belt.put_filled(filled(section, wording))
       }
     })
 
@@ -50,46 +50,48 @@ fn write_files(out: Path, wording: Wording, changed: tasks.Notify) {
       tree.add_file(file.file_name, add => {
         add(file.header)
         for batch in 0..batches {
-          piece = await_piece(position * batches + batch, wording, changed)
-          if piece.findings is none { fail Abandoned {} }
-          add(piece.bytes)
-          Belt.put_written(piece)
+          section = await_section(position * batches + batch, wording, changed)
+          if section.findings is none { fail Abandoned {} }
+          add(section.bytes)
+          Belt.put_written(section)
         }
       })
     }
   })
 }
 
-fn await_piece(number: Size, wording: Wording, changed: tasks.Notify) -> Piece {
+fn await_section(number: Size, wording: Wording, changed: tasks.Notify) -> Section {
   loop {
     match take changed.wait_for_item(() => Belt.next_job(number)) {
-      :ok(:write(piece)) => return piece
-      :ok(:fill(piece)) => Belt.put_filled(filled(piece, wording))
+      :ok(:write(section)) => return section
+      :ok(:fill(section)) => Belt.put_filled(filled(section, wording))
       else => fail Abandoned {}
     }
   }
 }
 
-fn filled(take piece: Piece, wording: Wording) -> Piece {
+fn filled(take section: Section, wording: Wording) -> Section {
   batches = wording.docket.batch_count()
-  piece.bytes.clear()
-  match ResultFile.all[piece.number / batches] {
+  section.bytes.clear()
+  match ResultFile.all[section.number / batches] {
     :notices => {
-      findings = findings_of(wording.court, wording.docket, piece.number) catch _ { return piece }
+      findings = findings_of(wording.court, wording.docket, section.number) catch _ {
+        return section
+      }
 
-      add_notices(edit piece.bytes, wording, findings)
-      piece.findings = PackedFindings(findings)
+      add_notices(edit section.bytes, wording, findings)
+      section.findings = PackedFindings(findings)
     }
-    :changes => if piece.findings is some(findings) {
-      sheets.add_change_rows(edit piece.bytes, wording, findings.changes())
+    :changes => if section.findings is some(findings) {
+      sheets.add_change_rows(edit section.bytes, wording, findings.changes())
     }
-    :conflicts => if piece.findings is some(findings) {
-      sheets.add_conflict_rows(edit piece.bytes, wording, findings.conflicts())
+    :conflicts => if section.findings is some(findings) {
+      sheets.add_conflict_rows(edit section.bytes, wording, findings.conflicts())
     }
-    :edits => if piece.findings is some(findings) {
-      sheets.add_edit_rows(edit piece.bytes, wording, findings.edits())
+    :edits => if section.findings is some(findings) {
+      sheets.add_edit_rows(edit section.bytes, wording, findings.edits())
     }
   }
 
-  piece
+  section
 }

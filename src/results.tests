@@ -22,7 +22,7 @@ fn save_bad_example() -> u8 {
   exit_code_of(cases_csv.replace(",Opposition,,\n", ",Nothing,,\n"))
 }
 
-test "pieces are written in order, whichever core fills them" with scenarios {
+test "sections are written in order, whichever core fills them" with scenarios {
   expected = plain.results(harbor_files(), cases_csv)
   scenarios.run(save_example, autostart: false, () => {
     outcome = simulate(() => run_command(""))

@@ -15,10 +15,11 @@ pub table Direction | step: i32 {
 // No two dates are further apart than this.
 pub type Period = i32 where 0 <= it <= max_day - min_day
 
-// Each step waits for the one before it, so a row has to span several vectors to keep a core busy.
-// But a batch has only a few dozen counts for each method, and spare lanes cost as much as any.
+// Each step waits for the one before it, so the lanes have to span several vectors to keep a core
+// busy. But a batch has only a few dozen counts for each method, and spare lanes cost as much as
+// any.
 pub const lanes = 64
-pub type Row = [i32; lanes]
+pub type Lanes = [i32; lanes]
 
 // The day that's reached by counting one day at a time. The start isn't counted, and nor are the
 // `skipped` days.
@@ -54,7 +55,12 @@ pub spec fn along(direction: Direction, days: Int) -> Int {
 // 1970, no lane wraps around.
 const max_start = 1 << 26
 
-pub inline fn count_days(skipped: [Day], direction: Direction, starts: Row, periods: Row) -> Row {
+pub inline fn count_days(
+  skipped: [Day],
+  direction: Direction,
+  starts: Lanes,
+  periods: Lanes,
+) -> Lanes {
   proved require can_count(skipped, starts, periods)
   claim every k in 0..lanes {
     result[k] == counted_singly(skipped, direction, starts[k], periods[k])
@@ -66,14 +72,14 @@ pub inline fn count_days(skipped: [Day], direction: Direction, starts: Row, peri
   }
 }
 
-pub spec fn can_count(skipped: [Day], starts: Row, periods: Row) -> Bool {
+pub spec fn can_count(skipped: [Day], starts: Lanes, periods: Lanes) -> Bool {
   is_rising(skipped) and every k in 0..lanes {
     -max_start <= starts[k] <= max_start and 0 <= periods[k] <= max_day - min_day
   }
 }
 
 // To roll a day is to count one open day from the day behind it.
-pub inline fn roll_days(closed: [Day], direction: Direction, days: Row) -> Row {
+pub inline fn roll_days(closed: [Day], direction: Direction, days: Lanes) -> Lanes {
   proved require is_rising(closed) and every k in 0..lanes { -max_start < days[k] < max_start }
   claim every k in 0..lanes { result[k] == rolled_singly(closed, direction, days[k]) }
 
@@ -82,7 +88,7 @@ pub inline fn roll_days(closed: [Day], direction: Direction, days: Row) -> Row {
   count_days(closed, direction, behind, [1; lanes])
 }
 
-simd fn count_forward(skipped: [Day], starts: Row, periods: Row) -> Row {
+simd fn count_forward(skipped: [Day], starts: Lanes, periods: Lanes) -> Lanes {
   proved require can_count(skipped, starts, periods)
   claim every k in 0..lanes {
     result[k] == counted_singly(skipped, :forward, starts[k], periods[k])
@@ -121,7 +127,7 @@ simd fn count_forward(skipped: [Day], starts: Row, periods: Row) -> Row {
   ends
 }
 
-simd fn count_backward(skipped: [Day], starts: Row, periods: Row) -> Row {
+simd fn count_backward(skipped: [Day], starts: Lanes, periods: Lanes) -> Lanes {
   proved require can_count(skipped, starts, periods)
   claim every k in 0..lanes {
     result[k] == counted_singly(skipped, :backward, starts[k], periods[k])
@@ -159,7 +165,7 @@ simd fn count_backward(skipped: [Day], starts: Row, periods: Row) -> Row {
   ends
 }
 
-inline fn earliest(days: Row) -> i32 {
+inline fn earliest(days: Lanes) -> i32 {
   claim days.has(result) and every day in days { result <= day }
 
   var least = days[0]
@@ -167,7 +173,7 @@ inline fn earliest(days: Row) -> i32 {
   least
 }
 
-inline fn latest(days: Row) -> i32 {
+inline fn latest(days: Lanes) -> i32 {
   claim days.has(result) and every day in days { day <= result }
 
   var greatest = days[0]

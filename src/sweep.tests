@@ -19,7 +19,7 @@ test "each lane counts as one person would" (
 ) {
   var skipped: List<Day> = days.sorted().map(day => Day(day))
   skipped.dedup()
-  var starts: Row = [0; lanes], periods: Row = [0; lanes]
+  var starts: Lanes = [0; lanes], periods: Lanes = [0; lanes]
   for k in 0..lanes { (starts[k], periods[k]) = counts[k] }
 
   ends = count_days(skipped, direction, starts, periods)
@@ -48,7 +48,7 @@ test "every way to close six days, from every start" {
 
 test "a closed day rolls past its whole run, and an open day stays" {
   closed: List<Day> = [1, 2, 3, 5]
-  var days: Row = [0; lanes]
+  var days: Lanes = [0; lanes]
   for k in 0..lanes { days[k] = i32(k) }
   expect roll_days(closed, :forward, days)[..7] == [0, 4, 4, 4, 4, 6, 6]
   expect roll_days(closed, :backward, days)[..7] == [0, 0, 0, 0, 4, 4, 6]

@@ -4,7 +4,7 @@ part of batch
 // These are the names in one column of the first `count` places, in order.
 spec fn are_mentions_of(
   docket: Docket,
-  column: Column,
+  column: NameColumn,
   places: [Place],
   cases: [Case],
   count: Int,
@@ -131,7 +131,7 @@ proof fn replies_are_rows(
 proof fn link_is_clear(
   docket: Docket,
   batch: Size,
-  column: Column,
+  column: NameColumn,
   places: [Place],
   mention: Mention,
   deadlines: [Deadline],

@@ -71,12 +71,12 @@ proof fn lane_visits(
 proof fn row_visits(
   skipped: [Day],
   direction: Direction,
-  starts: Row,
-  periods: Row,
+  starts: Lanes,
+  periods: Lanes,
   visited: Int,
   day: Int,
-  before: Row,
-  ends: Row,
+  before: Lanes,
+  ends: Lanes,
 ) {
   require is_next(skipped, direction, visited, day)
   require every k in 0..lanes {
@@ -94,11 +94,11 @@ proof fn row_visits(
 proof fn row_arrives(
   skipped: [Day],
   direction: Direction,
-  starts: Row,
-  periods: Row,
+  starts: Lanes,
+  periods: Lanes,
   visited: Int,
   furthest: Int,
-  ends: Row,
+  ends: Lanes,
 ) {
   require is_clear(skipped, direction, visited, furthest)
   require every k in 0..lanes { along(direction, ends[k]) <= along(direction, furthest) }
