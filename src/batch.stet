@@ -1,4 +1,4 @@
-// Gathers the deadlines of a batch of cases, and links them to the filings that they name.
+// Gathers the deadlines of a batch of cases, and finds the filings that they name.
 import ./calendar { Day }
 import ./chains { Chains, are_closed, are_in_order, follow_chains, source_in }
 import ./counting { Count }
@@ -8,10 +8,10 @@ import ./names { Id, are_rising, first_id }
 import ./rows { Place, Row }
 import ./sweep { Period }
 
-part links, proofs/batch, proofs/links, proofs/replies
+part links, proofs/batch, proofs/links, proofs/mentions
 
 // Where a deadline's date comes from. `count` is a position in the batch's counts, followed by its
-// links. A judge's date may have one too, which says what the date would be without the order.
+// links. A judge's date may have one too, which says what the date would be had it not been fixed.
 pub type Basis = counted(count: Size) | fixed(day: Day, count: Size?)
 
 pub fn Basis.count(self) -> Size? {
@@ -129,7 +129,7 @@ pub spec fn Batch.has_deadlines_of(self, docket: Docket) -> Bool {
     }
 }
 
-// Each reply is linked to the filing that it names, and nothing else is linked.
+// Each reply has the position of the filing that it names, and nothing else has one.
 pub spec fn Batch.has_replies_of(self, docket: Docket) -> Bool {
   @deadlines.size == @places.size and every at, reply in @deadlines {
     (reply.answers is none) == (docket.row_at(@places[at]).answers == first_id)
@@ -200,7 +200,7 @@ pub fn gather(docket: Docket, batch: Size) -> Batch {
   }
 
   proof replies_are_rows(docket, batch, places, cases, replies, deadlines, counts)
-  link_replies(docket, cases, replies, edit deadlines)
+  resolve_replies(docket, cases, replies, edit deadlines)
   var gathered = Batch { deadlines, counts, links: [], places: proof_only(places) }
   link_counts(docket, proof_only(batch), cases, sourced, rows, order, edit gathered)
   gathered
@@ -211,7 +211,7 @@ pub fn gather(docket: Docket, batch: Size) -> Batch {
 const burst = 64
 
 // Returns the cases' rows, with the position of each one's case. The rows are scattered in memory,
-// so it steps back along all of the chains in turn, which lets it wait for many rows at once.
+// so it steps back through all of the cases in turn, which lets it wait for many rows at once.
 fn rows_of(docket: Docket, numbers: [Id]) -> (List<Row>, List<Size>, ProofOnly<List<Place>>) {
   proved require are_rising(numbers) and every number in numbers { docket.cases.has(number) }
   claim are_rows_of(docket, numbers, result.0, result.1, result.2)
@@ -280,21 +280,23 @@ fn by_case(count: Size, owners: [Size]) -> (List<Case>, List<Size>) {
   (cases, order)
 }
 
-fn link_replies(docket: Docket, cases: [Case], replies: [Mention], edit deadlines: [Deadline]) {
+fn resolve_replies(docket: Docket, cases: [Case], replies: [Mention], edit deadlines: [Deadline]) {
   proved require are_in_cases(replies, cases, deadlines)
-  claim are_relinked(old deadlines, deadlines, replies)
+  claim are_answers_set(old deadlines, deadlines, replies)
   claim if succeeds {
-    every reply in replies { is_linked(reply, old deadlines, deadlines[reply.at].answers) }
+    every reply in replies {
+      resolves_to(reply, old deadlines, deadlines[reply.at].answers)
+    }
   }
 
-  claim fails == any reply in replies { not can_be_linked(reply, old deadlines) }
+  claim fails == any reply in replies { not can_be_resolved(reply, old deadlines) }
 
   found = look_up(cases, replies, deadlines)
   var mistakes = Mistakes {}
   for done, reply in replies {
     invariant if mistakes.messages.is_empty() {
       every at in 0..done {
-        is_linked(replies[at], old deadlines, deadlines[replies[at].at].answers)
+        resolves_to(replies[at], old deadlines, deadlines[replies[at].at].answers)
       }
     }
 

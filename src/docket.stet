@@ -1,4 +1,5 @@
-// The open deadlines. They stay in the order of their rows, and each case's are chained together.
+// The open deadlines. They stay in the order of their rows, and a case's are found from last to
+// first.
 import cores
 import ./court { Rulebook }
 import ./cutting { Cutter, Piece, header_of, read_from }
@@ -19,31 +20,31 @@ pub data Portions { chunk_bytes: Size = max_chunk_bytes, batch_cases: Size = 102
 // A row has more than 8 bytes.
 const max_chunk_bytes = 8 * max_chunk_rows
 
-// Each row is linked to the one before it in its case.
-data LinkedChunk { rows: Rows, filings: List<Id> }
+// Each row has the place of the one before it in its case.
+data KeptChunk { rows: Rows, filings: List<Id> }
 
 // The number of each of the `cases` is the place of its last row. They're dealt with in batches,
-// and `batch_starts` has the first case of each. `links` tells the proofs each row's case.
+// and `batch_starts` has the first case of each. `members` tells the proofs each row's case.
 pub type Docket {
   pub readonly cases: Names,
   pub readonly filings: Names,
   pub readonly size: Size = 0,
   batch_starts: List<Id> = [],
-  chunks: List<LinkedChunk> = [],
-  links: ProofOnly<SpecMap<Place, Link>> = proof_only(SpecMap<Place, Link>()),
+  chunks: List<KeptChunk> = [],
+  members: ProofOnly<SpecMap<Place, Member>> = proof_only(SpecMap<Place, Member>()),
 }
   // Two rows have the same id for a case or a filing exactly when they have the same name for it.
   claim @cases.has_no_repeats() and @filings.has_no_repeats()
   claim @chunks.is_empty() == @filings.listed.is_empty()
   claim @chunks.is_empty() or @filings.name_of(first_id).is_empty()
-  claim are_chains(@links, @cases) and are_batch_starts(@batch_starts, @cases)
-  claim are_linked(@chunks, @links) and every chunk in @chunks { has_filings(chunk, @filings) }
+  claim are_case_lists(@members, @cases) and are_batch_starts(@batch_starts, @cases)
+  claim are_kept(@chunks, @members) and every chunk in @chunks { has_filings(chunk, @filings) }
 
 // A row's case, and the place of the row before it there.
-data Link { case: Id, before: Place }
+data Member { case: Id, before: Place }
 
-pub spec fn Docket.has_row(self, place: Place) -> Bool { @links.has(place) }
-pub spec fn Docket.case_at(self, place: Place) -> Id { case_in(@links, place) }
+pub spec fn Docket.has_row(self, place: Place) -> Bool { @members.has(place) }
+pub spec fn Docket.case_at(self, place: Place) -> Id { case_in(@members, place) }
 
 // The row's `filing`, `answers` and `counted_from` are ids in `filings`. An empty one is
 // `first_id`.
@@ -242,20 +243,20 @@ fn Docket.add(edit self, take chunk: Chunk, portions: Portions) {
 
   spec first = @chunks.size * max_chunk_rows
   spec numbers = chunk.cases
-  (unlinked, filings, case_numbers, case_keys) = chunk.into_parts()
+  (chunk_rows, filings, case_numbers, case_keys) = chunk.into_parts()
 
-  var rows = unlinked, start: Size = 0
+  var rows = chunk_rows, start: Size = 0
   for at, case in case_keys {
     invariant start == key_start(case_keys, at) and rows.listed == old chunk.rows.listed
     invariant @cases.has_no_repeats() and @cases.keeps(old @cases)
 
-    // The chains and batches are whole after each row.
-    invariant are_chains(@links, @cases) and are_batch_starts(@batch_starts, @cases)
-    invariant are_added(old @links, @links, first, at)
+    // The cases and batches are whole after each row.
+    invariant are_case_lists(@members, @cases) and are_batch_starts(@batch_starts, @cases)
+    invariant are_added(old @members, @members, first, at)
     invariant every place: Place {
       if first <= place < first + at {
-        rows.link_of(place - first) == before_in(@links, place)
-          and @cases.name_of(case_in(@links, place)) == numbers[place - first]
+        rows.place_before(place - first) == before_in(@members, place)
+          and @cases.name_of(case_in(@members, place)) == numbers[place - first]
       }
     }
 
@@ -266,40 +267,41 @@ fn Docket.add(edit self, take chunk: Chunk, portions: Portions) {
     place = @chunks.size * max_chunk_rows + at
     key = Key.within(case_numbers, start, case.end)
     start = case.end
-    link = chain_row(edit @cases, edit @batch_starts, @links, key, place, portions)
-    rows.set_link(at, link.before)
-    @links = proof_only(@links.with_entry(place, link))
+    member = add_to_case(edit @cases, edit @batch_starts, @members, key, place, portions)
+    rows.set_row_before(at, member.before)
+    @members = proof_only(@members.with_entry(place, member))
   }
 
   ids = add_filings(edit @filings, filings)
   @size += rows.size()
-  @chunks.push(LinkedChunk { rows, filings: ids })
+  @chunks.push(KeptChunk { rows, filings: ids })
 }
 
-// Makes this row the last of its case. The first row of a case is linked to itself.
-inline fn chain_row(
+// Makes this row the last of its case. A case's first row has its own place as the one before.
+inline fn add_to_case(
   edit cases: Names,
   edit batch_starts: List<Id>,
-  links: ProofOnly<SpecMap<Place, Link>>,
+  members: ProofOnly<SpecMap<Place, Member>>,
   key: Key,
   place: Place,
   portions: Portions,
-) -> Link {
-  proved require are_chains(links, cases) and are_batch_starts(batch_starts, cases)
+) -> Member {
+  proved require are_case_lists(members, cases) and are_batch_starts(batch_starts, cases)
   proved require cases.has_no_repeats()
-    and every other: Place { other < place or not links.has(other) }
-  claim are_chains(links.with_entry(place, result), cases) and are_batch_starts(batch_starts, cases)
+    and every other: Place { other < place or not members.has(other) }
+  claim are_case_lists(members.with_entry(place, result), cases)
+    and are_batch_starts(batch_starts, cases)
   claim cases.has_no_repeats() and cases.keeps(old cases)
   claim cases.has(result.case) and cases.name_of(result.case) == key.bytes
 
   if cases.find(key) is some(case) {
     before = cases.number(case)
     cases.set_number(case, place)
-    return Link { case, before }
+    return Member { case, before }
   }
 
   if cases.size % portions.batch_cases == 0 { batch_starts.push(cases.end()) }
-  Link { case: cases.add(key, place), before: place }
+  Member { case: cases.add(key, place), before: place }
 }
 
 // Returns the id that each of a chunk's filings has among all of them.
@@ -349,7 +351,7 @@ pub inline fn Docket.row_before(self, place: Place) -> Place {
     }
   }
 
-  @chunks[place / max_chunk_rows].rows.link(place % max_chunk_rows)
+  @chunks[place / max_chunk_rows].rows.row_before(place % max_chunk_rows)
 }
 
 pub inline fn Docket.row(self, place: Place) -> Row {

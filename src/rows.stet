@@ -48,13 +48,14 @@ pub type Place = Size
 
 // The rows of a chunk of the file. Days are stored from `day_zero`, which is just before the
 // calendar and stands for none. Lines are stored less their row's position, so that they're all
-// the same unless a line is skipped. The last column is a link to a place, at first the row's own.
+// the same unless a line is skipped. The last column has the place of the row before it in its
+// case, which is its own until the docket sets it.
 // `listed` has the rows that were put in.
 pub type Rows { pub readonly listed: ProofOnly<List<Row>>, day_zero: Int, table: Packed<columns> }
   claim are_stored(@listed, @day_zero, @table.rows)
 
 const columns = 10
-const link_column = columns - 1
+const before_column = columns - 1
 
 spec fn is_stored_day(day: Day?, day_zero: Int, stored: Int) -> Bool {
   if day is some(given) { stored == given - day_zero and stored != 0 } else { stored == 0 }
@@ -74,8 +75,8 @@ spec fn are_stored(rows: [Row], day_zero: Int, stored: [[Int; columns]]) -> Bool
   }
 }
 
-pub spec fn Rows.link_of(self, at: Int) -> Int {
-  if @table.rows.get(at) is some(stored) { stored[link_column] } else { 0 }
+pub spec fn Rows.place_before(self, at: Int) -> Int {
+  if @table.rows.get(at) is some(stored) { stored[before_column] } else { 0 }
 }
 
 pub inline fn Rows.size(self) -> Size {
@@ -102,19 +103,19 @@ pub inline fn Rows.get(self, at: Size) -> Row {
   }
 }
 
-pub inline fn Rows.link(self, at: Size) -> Place {
-  claim result == @link_of(at)
+pub inline fn Rows.row_before(self, at: Size) -> Place {
+  claim result == @place_before(at)
 
-  @table.get(at, link_column)
+  @table.get(at, before_column)
 }
 
-pub inline fn Rows.set_link(edit self, at: Size, earlier: Place) {
+pub inline fn Rows.set_row_before(edit self, at: Size, before: Place) {
   claim @listed == old @listed
   claim every each in 0..@listed.size {
-    @link_of(each) == if each == at { earlier } else { (old self).link_of(each) }
+    @place_before(each) == if each == at { before } else { (old self).place_before(each) }
   }
 
-  @table.set(at, link_column, earlier)
+  @table.set(at, before_column, before)
 }
 
 pub inline fn Rows.prefetch(self, at: Size) { @table.prefetch(at) }
@@ -234,7 +235,7 @@ pub inline fn ChunkBuilder.add(edit self, case: Key, row: Row) {
   fixed = if row.fixed is some(day) { day - @day_zero } else { 0 }
   reset_from = if row.reset_from is some(day) { day - @day_zero } else { 0 }
   at = @rows.size
-  link = @first_place + at
+  before = @first_place + at
   @rows.push([
     line - at,
     filing,
@@ -245,7 +246,7 @@ pub inline fn ChunkBuilder.add(edit self, case: Key, row: Row) {
     fixed,
     reset_from,
     counted_from,
-    link,
+    before,
   ])
   @case_numbers.extend(case.bytes)
   @case_keys.push(CaseKey { end: @case_numbers.size, hash: case.hash })
@@ -294,9 +295,9 @@ pub fn ChunkBuilder.finish(take self) -> Chunk {
 
   ChunkBuilder { listed, cases, day_zero, rows, filings, case_numbers, case_keys, .. } = take self
 
-  // A link may lead as far back as the first place.
+  // The row before may be as far back as the first place.
   var spare = rows.first() else [0; columns]
-  spare[link_column] = 0
+  spare[before_column] = 0
   Chunk {
     rows: Rows { listed, day_zero, table: pack(rows, spare: [spare]) },
     cases,

@@ -21,7 +21,7 @@ data Contents {
 fn contents_of(chunk: Chunk) -> Contents {
   Chunk { rows, filings, case_numbers, case_keys, mistakes, is_broken, .. } = chunk
   Contents {
-    rows: List.filled_by(rows.size(), at => (rows.get(at), rows.link(at))),
+    rows: List.filled_by(rows.size(), at => (rows.get(at), rows.row_before(at))),
     filings: filings.ids().map(id => (copy filings.name(id), filings.number(id))),
     case_numbers,
     case_keys,

@@ -1,4 +1,4 @@
-// Why walking back along the chains, and then sorting by case, finds each row of a batch once.
+// Why walking back through the cases, and then sorting by case, finds each row of a batch once.
 part of batch
 
 // These are all of the cases' rows, and each case's go from its last to its first.
@@ -26,7 +26,7 @@ spec fn is_owned(docket: Docket, numbers: [Id], owner: Size, place: Place) -> Bo
   docket.has_row(place) and owner < numbers.size and docket.case_at(place) == numbers[owner]
 }
 
-// If it's a row of these cases, it has been found, or it's further along a chain that's waiting.
+// If it's a row of these cases, it has been found, or it's before a row of its case that's waiting.
 spec fn is_ahead(
   docket: Docket,
   numbers: [Id],

@@ -75,7 +75,7 @@ proof fn named_is_source(
     has_bad_link(docket, places[mention.at])
   }
 
-  link_is_clear(docket, batch, :counted_from, places, mention, deadlines)
+  mention_is_clear(docket, batch, :counted_from, places, mention, deadlines)
 }
 
 proof fn circles_go_on(

@@ -1,4 +1,4 @@
-// Why a name stands for the one filing that has it, so that each reply is linked or else refused.
+// Why a name in `answers` or `counted_from` stands for the one filing that has it, or is refused.
 part of batch
 
 // These are the names in one column of the first `count` places, in order.
@@ -44,16 +44,16 @@ spec fn are_in_cases(mentions: [Mention], cases: [Case], deadlines: [Deadline]) 
     }
 }
 
-// Only the replies' links differ.
-spec fn are_relinked(before: [Deadline], after: [Deadline], replies: [Mention]) -> Bool {
+// Only the replies' `answers` differ.
+spec fn are_answers_set(before: [Deadline], after: [Deadline], replies: [Mention]) -> Bool {
   after.size == before.size and every at, deadline in after {
     deadline == Deadline { ..before[at], answers: deadline.answers }
       and (deadline.answers == before[at].answers or any reply in replies { reply.at == at })
   }
 }
 
-spec fn is_linked(mention: Mention, deadlines: [Deadline], link: Size?) -> Bool {
-  link is some(filing)
+spec fn resolves_to(mention: Mention, deadlines: [Deadline], found: Size?) -> Bool {
+  found is some(filing)
     and filing < deadlines.size
     and mention.at < deadlines.size
     and filing != mention.at
@@ -63,15 +63,15 @@ spec fn is_linked(mention: Mention, deadlines: [Deadline], link: Size?) -> Bool 
     }
 }
 
-spec fn can_be_linked(mention: Mention, deadlines: [Deadline]) -> Bool {
-  any filing: Size { is_linked(mention, deadlines, filing) }
+spec fn can_be_resolved(mention: Mention, deadlines: [Deadline]) -> Bool {
+  any filing: Size { resolves_to(mention, deadlines, filing) }
 }
 
 spec fn is_named(mention: Mention, deadlines: [Deadline], named: Named) -> Bool {
   if named is :other(filing) {
-    is_linked(mention, deadlines, filing) and can_be_linked(mention, deadlines)
+    resolves_to(mention, deadlines, filing) and can_be_resolved(mention, deadlines)
   } else {
-    not can_be_linked(mention, deadlines)
+    not can_be_resolved(mention, deadlines)
   }
 }
 
@@ -96,9 +96,9 @@ proof fn namesakes_decide(mention: Mention, case: Case, deadlines: [Deadline], f
   require is_in_case(mention, case, deadlines)
   require are_namesakes(found, deadlines[case.start..case.end], mention.name)
   claim if found.count == 1 and case.start + found.last != mention.at {
-    is_linked(mention, deadlines, case.start + found.last) and can_be_linked(mention, deadlines)
+    resolves_to(mention, deadlines, case.start + found.last) and can_be_resolved(mention, deadlines)
   } else {
-    not can_be_linked(mention, deadlines)
+    not can_be_resolved(mention, deadlines)
   }
 }
 
@@ -117,18 +117,18 @@ proof fn replies_are_rows(
   require deadlines.size == places.size, places.size <= 1 << 48
   require every at, deadline in deadlines { is_deadline_of(docket, places[at], deadline, counts) }
   claim are_in_cases(replies, cases, deadlines)
-  claim (any reply in replies { not can_be_linked(reply, deadlines) }) == any place: Place {
+  claim (any reply in replies { not can_be_resolved(reply, deadlines) }) == any place: Place {
     is_row_of(docket, batch, place) and not is_clear(docket, :answers, place)
   }
 
   prove every reply in replies {
-    can_be_linked(reply, deadlines) == is_clear(docket, :answers, places[reply.at])
+    can_be_resolved(reply, deadlines) == is_clear(docket, :answers, places[reply.at])
   } by {
-    link_is_clear(docket, batch, :answers, places, reply, deadlines)
+    mention_is_clear(docket, batch, :answers, places, reply, deadlines)
   }
 }
 
-proof fn link_is_clear(
+proof fn mention_is_clear(
   docket: Docket,
   batch: Size,
   column: NameColumn,
@@ -140,16 +140,18 @@ proof fn link_is_clear(
   require mention.name != first_id,
     mention.name == name_in(docket.row_at(places[mention.at]), column)
   claim every at, place in places {
-    is_linked(mention, deadlines, at) == refers_only(docket, column, places[mention.at], place)
+    resolves_to(mention, deadlines, at) == refers_only(docket, column, places[mention.at], place)
   }
 
-  claim can_be_linked(mention, deadlines) == is_clear(docket, column, places[mention.at])
+  claim can_be_resolved(mention, deadlines) == is_clear(docket, column, places[mention.at])
 
   prove every at, place in places {
-    is_linked(mention, deadlines, at) == refers_only(docket, column, places[mention.at], place)
+    resolves_to(mention, deadlines, at) == refers_only(docket, column, places[mention.at], place)
   }
 
   prove every filing: Place {
-    if refers_only(docket, column, places[mention.at], filing) { can_be_linked(mention, deadlines) }
+    if refers_only(docket, column, places[mention.at], filing) {
+      can_be_resolved(mention, deadlines)
+    }
   }
 }
