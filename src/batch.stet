@@ -1,6 +1,6 @@
 // Gathers the deadlines of a batch of cases, and finds the filings that they name.
 import ./calendar { Day }
-import ./chains { Chains, are_closed, are_in_order, follow_chains, source_in }
+import ./chains { Chains, are_closed, are_in_sequence, follow_chains, source_in }
 import ./counting { Count }
 import ./docket { Docket }
 import ./input { Mistakes }
@@ -159,15 +159,15 @@ pub fn gather(docket: Docket, batch: Size) -> Batch {
 
   numbers = docket.cases_in(batch)
   (rows, owners, found) = rows_of(docket, numbers)
-  (cases, order) = by_case(numbers.size, owners)
-  spec places = order.map(position => found[position])
-  proof sorted_places(docket, batch, numbers, rows, owners, found, cases, order, places)
+  (cases, positions) = by_case(numbers.size, owners)
+  spec places = positions.map(position => found[position])
+  proof sorted_places(docket, batch, numbers, rows, owners, found, cases, positions, places)
 
   var deadlines = List<Deadline>(), counts = List<Count>(), replies = List<Mention>()
   var sourced = List<Mention>()
   deadlines.reserve(rows.size)
   counts.reserve(rows.size)
-  for at, position in order {
+  for at, position in positions {
     invariant deadlines.size == at and are_mentions_of(docket, :answers, places, cases, at, replies)
     invariant are_mentions_of(docket, :counted_from, places, cases, at, sourced)
     invariant every done, deadline in deadlines {
@@ -202,7 +202,7 @@ pub fn gather(docket: Docket, batch: Size) -> Batch {
   proof replies_are_rows(docket, batch, places, cases, replies, deadlines, counts)
   resolve_replies(docket, cases, replies, edit deadlines)
   var gathered = Batch { deadlines, counts, links: [], places: proof_only(places) }
-  link_counts(docket, proof_only(batch), cases, sourced, rows, order, edit gathered)
+  link_counts(docket, proof_only(batch), cases, sourced, rows, positions, edit gathered)
   gathered
 }
 
@@ -265,19 +265,19 @@ fn by_case(count: Size, owners: [Size]) -> (List<Case>, List<Size>) {
     start += size
   }
 
-  var order = List<Size>.filled(owners.size, 0)
+  var positions = List<Size>.filled(owners.size, 0)
   for position, owner in reverse owners {
-    // Each case has its own stretch of the order, which holds those of its rows that are done.
-    invariant cases.size == count and is_filled_from(owners, cases, order, position)
+    // Each case has its own stretch of the positions, which holds those of its rows that are done.
+    invariant cases.size == count and is_filled_from(owners, cases, positions, position)
 
-    spec (last_cases, last_order) = (cases, order)
-    order[cases[owner].end] = position
+    spec (last_cases, last_positions) = (cases, positions)
+    positions[cases[owner].end] = position
     cases[owner].end += 1
-    proof row_is_filled_in(owners, last_cases, last_order, cases, order, position)
+    proof row_is_filled_in(owners, last_cases, last_positions, cases, positions, position)
   }
 
-  proof filling_groups(owners, cases, order)
-  (cases, order)
+  proof filling_groups(owners, cases, positions)
+  (cases, positions)
 }
 
 fn resolve_replies(docket: Docket, cases: [Case], replies: [Mention], edit deadlines: [Deadline]) {

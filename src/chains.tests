@@ -1,7 +1,7 @@
 import sim
 
 test "a deadline comes after its source, whatever the order of the rows" {
-  expect follow_chains([2, none, 3, 1, 3]) == Chains { order: [3, 2, 0, 4], circles: [] }
+  expect follow_chains([2, none, 3, 1, 3]) == Chains { sequence: [3, 2, 0, 4], circles: [] }
 }
 
 test "a circle has none of the deadlines that only lead into it" {

@@ -95,8 +95,8 @@ fn link_counts(
 
   if mentions.is_empty() { return }
 
-  (sources, order) = find_sources(docket, number, batch.places, cases, mentions, batch.deadlines)
-  links = order.map(at => Link {
+  (sources, sequence) = find_sources(docket, number, batch.places, cases, mentions, batch.deadlines)
+  links = sequence.map(at => Link {
     at,
     source: sources[at] else panic("a deadline in a chain has a source"),
     method: rows[positions[at]].method,
@@ -109,7 +109,7 @@ fn link_counts(
   proof batch_is_linked(docket, old batch, batch)
 }
 
-// Returns each deadline's source, and an order in which those that have one can be counted.
+// Returns each deadline's source, and a sequence in which those that have one can be counted.
 fn find_sources(
   docket: Docket,
   number: ProofOnly<Size>,
@@ -125,7 +125,7 @@ fn find_sources(
   }
 
   claim if succeeds {
-    are_sources(docket, places, result.0) and are_in_order(result.0, result.1)
+    are_sources(docket, places, result.0) and are_in_sequence(result.0, result.1)
   }
 
   claim if succeeds {
@@ -152,13 +152,13 @@ fn find_sources(
     }
   }
 
-  Chains { order, circles } = follow_chains(sources)
+  Chains { sequence, circles } = follow_chains(sources)
   proof circles_are_endless(docket, places, sources, circles)
   if not rows.is_empty() or not circles.is_empty() {
     fail BadLinks { rows: rows + circles.map(at => in_circle(docket, deadlines[at])) }
   }
 
-  (sources, order)
+  (sources, sequence)
 }
 
 fn in_circle(docket: Docket, deadline: Deadline) -> (Size, Text) {

@@ -246,7 +246,7 @@ fn Count.cause(self) -> Int {
 }
 
 fn Count.moved_by(self) -> Str {
-  if @caught_up is some(order) { order.citation } else { @citation(@cause()) }
+  if @caught_up is some(step) { step.citation } else { @citation(@cause()) }
 }
 
 fn counted(method: Method, days: Int, skips: Kinds, from: Date, to: Date) -> Text {
@@ -322,7 +322,7 @@ fn conflicts_in(court: PlainCourt, deadlines: [Deadline]) -> List<Conflict> {
   var early = List<Conflict>(), crossing = List<Conflict>(), closed = List<Conflict>()
   var against = List<Conflict>(), past = List<Conflict>(), reaching = List<Conflict>()
   var same_day = List<Conflict>()
-  orders = deadlines.filter(other => other.fixed is not none).sorted_by(order => order.now)
+  fixed_dates = deadlines.filter(other => other.fixed is not none).sorted_by(other => other.now)
   for deadline in deadlines {
     (name, was, now) = (deadline.filing, deadline.was, deadline.now)
     move: Text = if was == now {
@@ -346,12 +346,12 @@ fn conflicts_in(court: PlainCourt, deadlines: [Deadline]) -> List<Conflict> {
       same_day.push(Conflict { deadline, label: "reply on same day", explanation })
     }
 
-    for order in orders {
-      fixed = order.now
-      if (was < order.was, was > order.was) == (now < fixed, now > fixed) { continue }
+    for other in fixed_dates {
+      fixed = other.now
+      if (was < other.was, was > other.was) == (now < fixed, now > fixed) { continue }
       side = if now < fixed { "before" } else if now == fixed { "on" } else { "after" }
       explanation =
-        "{move}, so it is now {side} the date that a judge " + "fixed for {order.filing}, {fixed}."
+        "{move}, so it is now {side} the date that a judge " + "fixed for {other.filing}, {fixed}."
       crossing.push(Conflict { deadline, label: "crosses fixed date", explanation })
     }
 

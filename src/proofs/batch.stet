@@ -79,69 +79,70 @@ proof fn cases_are_apart(owners: [Size], a: Int, b: Int) {
   claim rows_before(owners, a) + rows_in(owners, a) <= rows_before(owners, b)
 }
 
-// `order` has each row once, by case and then backward, and each of the `cases` has just its own.
-spec fn are_grouped(owners: [Size], cases: [Case], order: [Size]) -> Bool {
-  order.size == owners.size
-    and (every position in order { position < owners.size })
-    and (every position in 0..owners.size { order.has(position) })
+// `positions` has each row once, by case and then backward, and each of the `cases` has just its
+// own.
+spec fn are_grouped(owners: [Size], cases: [Case], positions: [Size]) -> Bool {
+  positions.size == owners.size
+    and (every position in positions { position < owners.size })
+    and (every position in 0..owners.size { positions.has(position) })
     and (every number, case in cases {
-      case.start <= case.end <= order.size and every at, position in order {
+      case.start <= case.end <= positions.size and every at, position in positions {
         (case.start <= at < case.end) == (owners[position] == number)
       }
     })
-    and every j in 0..order.size {
+    and every j in 0..positions.size {
       every i in 0..j {
-        owners[order[i]] < owners[order[j]]
-          or (owners[order[i]] == owners[order[j]] and order[i] > order[j])
+        owners[positions[i]] < owners[positions[j]]
+          or (owners[positions[i]] == owners[positions[j]] and positions[i] > positions[j])
       }
     }
 }
 
 // The rows from `first` on have been put in order.
-spec fn is_filled_from(owners: [Size], cases: [Case], order: [Size], first: Int) -> Bool {
+spec fn is_filled_from(owners: [Size], cases: [Case], positions: [Size], first: Int) -> Bool {
   0 <= first <= owners.size
-    and order.size == owners.size
+    and positions.size == owners.size
     and (every number, case in cases {
       case.start == rows_before(owners, number)
         and case.end == case.start + rows_in(owners[first..], number)
-        and is_run(owners, order, case, number, first)
+        and is_run(owners, positions, case, number, first)
     })
     and every position in first..owners.size {
       cases.get(owners[position]) is some(case)
-        and any at in case.start..case.end { order.get(at) == position }
+        and any at in case.start..case.end { positions.get(at) == position }
     }
 }
 
-spec fn is_run(owners: [Size], order: [Size], case: Case, number: Int, first: Int) -> Bool {
-  case.end <= order.size
+spec fn is_run(owners: [Size], positions: [Size], case: Case, number: Int, first: Int) -> Bool {
+  case.end <= positions.size
     and (every at in case.start..case.end {
-      first <= order[at] < owners.size and owners[order[at]] == number
+      first <= positions[at] < owners.size and owners[positions[at]] == number
     })
     and every j in case.start..case.end {
-      every i in case.start..j { order[i] > order[j] }
+      every i in case.start..j { positions[i] > positions[j] }
     }
 }
 
 proof fn row_is_filled_in(
   owners: [Size],
   cases: [Case],
-  order: [Size],
+  positions: [Size],
   new_cases: [Case],
-  new_order: [Size],
+  new_positions: [Size],
   position: Size,
 ) {
-  require position < owners.size, is_filled_from(owners, cases, order, position + 1)
+  require position < owners.size, is_filled_from(owners, cases, positions, position + 1)
 
   spec owner = owners[position]
 
-  require owner < cases.size, new_cases.size == cases.size, cases[owner].end < order.size
-  require new_order == order.with_item_at(cases[owner].end, position)
+  require owner < cases.size, new_cases.size == cases.size, cases[owner].end < positions.size
+  require new_positions == positions.with_item_at(cases[owner].end, position)
   require every number, case in cases {
     new_cases[number].start == case.start
       and new_cases[number].end == case.end + Int(number == owner)
   }
 
-  claim is_filled_from(owners, new_cases, new_order, position)
+  claim is_filled_from(owners, new_cases, new_positions, position)
 
   prove every number in 0..cases.size {
     rows_in(owners[position..], number)
@@ -156,7 +157,7 @@ proof fn row_is_filled_in(
   }
 }
 
-// Returns the case, among the first `count`, whose rows take up this part of the order.
+// Returns the case, among the first `count`, whose rows take up this part of the positions.
 spec fn case_over(owners: [Size], count: Int, at: Int) -> Int {
   claim if 0 <= at < rows_before(owners, count) and count > 0 {
     0 <= result < count and rows_before(owners, result) <= at < rows_before(owners, result + 1)
@@ -166,21 +167,21 @@ spec fn case_over(owners: [Size], count: Int, at: Int) -> Int {
   if rows_before(owners, count - 1) <= at { count - 1 } else { case_over(owners, count - 1, at) }
 }
 
-proof fn filling_groups(owners: [Size], cases: [Case], order: [Size]) {
-  require is_filled_from(owners, cases, order, 0), every owner in owners { owner < cases.size }
-  claim are_grouped(owners, cases, order)
+proof fn filling_groups(owners: [Size], cases: [Case], positions: [Size]) {
+  require is_filled_from(owners, cases, positions, 0), every owner in owners { owner < cases.size }
+  claim are_grouped(owners, cases, positions)
 
   prove rows_before(owners, cases.size) == owners.size
   prove every number, case in cases { case.end == rows_before(owners, number + 1) } by {
     rows_add_up(owners, number)
   }
 
-  prove every at, position in order {
+  prove every at, position in positions {
     position < owners.size and cases[owners[position]].start <= at < cases[owners[position]].end
   } by {
     number = case_over(owners, cases.size, at)
     prove cases[number].start <= at < cases[number].end
-    prove is_run(owners, order, cases[number], number, 0)
+    prove is_run(owners, positions, cases[number], number, 0)
   }
 
   prove every b in 0..cases.size {
@@ -205,16 +206,16 @@ proof fn sorted_places(
   owners: [Size],
   found: [Place],
   cases: [Case],
-  order: [Size],
+  positions: [Size],
   places: [Place],
 ) {
   require are_rising(numbers),
     every case: Id { numbers.has(case) == docket.is_in_batch(case, batch) }
-  require are_rows_of(docket, numbers, rows, owners, found), are_grouped(owners, cases, order)
-  require cases.size == numbers.size, places.size == order.size
-  require every at, position in order { places[at] == found[position] }
+  require are_rows_of(docket, numbers, rows, owners, found), are_grouped(owners, cases, positions)
+  require cases.size == numbers.size, places.size == positions.size
+  require every at, position in positions { places[at] == found[position] }
   claim are_places_of(docket, batch, places)
-  claim every at, position in order { is_case_of(docket, places, cases[owners[position]], at) }
+  claim every at, position in positions { is_case_of(docket, places, cases[owners[position]], at) }
 
-  prove every position, place in found { places.has(place) } by { prove order.has(position) }
+  prove every position, place in found { places.has(place) } by { prove positions.has(position) }
 }

@@ -1,10 +1,10 @@
-// Why a path that's added backward keeps the deadlines in order.
+// Why a path that's added backward keeps the deadlines in sequence.
 part of chains
 
 // Each of these is new, and leads to the next. The last leads to `end`.
-spec fn is_path(sources: [Size?], path: [Size], order: [Size], end: Size) -> Bool {
+spec fn is_path(sources: [Size?], path: [Size], sequence: [Size], end: Size) -> Bool {
   every j, at in path {
-    not order.has(at)
+    not sequence.has(at)
       and (every i in 0..j { path[i] != at })
       and source_in(sources, at) == (path.get(j + 1) else end)
   }
@@ -13,7 +13,8 @@ spec fn is_path(sources: [Size?], path: [Size], order: [Size], end: Size) -> Boo
 proof fn path_is_added(sources: [Size?], path: [Size], before: [Size], end: Size, after: [Size]) {
   require is_path(sources, path, before, end), after == before + path.reversed()
   claim every at: Size { after.has(at) == (before.has(at) or path.has(at)) }
-  claim if are_in_order(sources, before) and (source_in(sources, end) is none or before.has(end)) {
-    are_in_order(sources, after)
+  claim if are_in_sequence(sources, before)
+      and (source_in(sources, end) is none or before.has(end)) {
+    are_in_sequence(sources, after)
   }
 }
