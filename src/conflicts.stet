@@ -152,8 +152,6 @@ fn reply_conflicts(
 
   var early = List<Conflict>(), same_day = List<Conflict>()
   replies = positions_of(deadlines.map(deadline => deadline.answers is not none))
-  prove every at, deadline in deadlines { deadline.answers is none or replies.has(at) }
-
   for done, at in replies {
     invariant every conflict: Conflict {
       early.has(conflict)

@@ -96,7 +96,10 @@ proof fn closed_days_agree(court: Court, next: Court, kinds: Kinds) {
 
   claim was == now
 
+  // Each day that the next run had closed before is closed in this one.
   prove every day in was { is_listed(was, day) and now.has(day) }
+
+  // That holds the other way around too.
   prove every day in now { is_listed(now, day) and was.has(day) }
 
   // Both lists are in rising order, so having the same days makes them equal.

@@ -450,13 +450,6 @@ proof fn edits_are_rows(
     }
   }
 
-  prove every at in 0..batch.deadlines.size {
-    every each: ListedEdit {
-      is_edit_listing(each, at, batch.deadlines, revision)
-        == is_edit_of(court, docket, batch.places[at], each)
-    }
-  }
-
   prove every at, place in batch.places { has_edits_for(court, docket, place, edits) } by {
     prove are_edits_listed(edits, at, batch.deadlines, revision)
   }
