@@ -1,14 +1,25 @@
 # deadlines
 
-When a courthouse closes unexpectedly, this command recalculates every open filing deadline, and says which counting rule moved each one.
+This command is for a court's clerks. When a courthouse closes unexpectedly, it recalculates every open filing deadline, and says which counting rule moved each one. It also writes the notices for the parties, and lists the conflicts that someone has to look at.
+
+## Running it
+
+You give it a folder that has your court's rules, holidays, closures and cases. [example/](example) is one, in which a storm shuts the court on 12 and 13 January 2027. To build the command and run it on that example, type this in the project's top folder:
 
     stet build -o tmp/deadlines
     tmp/deadlines example --today 2027-01-14 --out tmp/results
 
-That prints `15 deadlines checked, 8 changed, 7 conflicts`, and makes a new folder with four files:
+`--today` is the day on which the notices go out. `--out` names a folder that doesn't exist yet, so choose another name for each run.
+
+The run prints these two lines, the second on standard error:
+
+    15 deadlines checked, 8 changed, 7 conflicts
+    deadlines: edits.csv has 1 edit to make before another closure
+
+The new folder has four files:
 
 - **changes.csv** has each calculated date that changed, with the rule that moved it.
-- **conflicts.csv** has what a clerk or a judge has to look at.
+- **conflicts.csv** has [the conflicts](#conflicts), which a clerk or a judge has to look at.
 - **edits.csv** has what to edit in cases.csv [before another closure](#before-another-closure).
 - **notices.txt** has a notice for each affected case, each on a new page. One says:
 
@@ -20,7 +31,7 @@ Answer is now due on 2027-01-19. Rule 6(c) moved it from 2027-01-15.
   Rule 6(c): the court is closed on 2027-01-17 (weekend), so that rolls forward to 2027-01-19.
 ```
 
-It exits with 0 if it saved the results, even with conflicts. Otherwise it saves nothing, and exits with 1 for mistakes in the input, 2 for a wrong option or a file that it can't read, and 3 if it can't create the folder. The exception is a disk that fails at the very last step: then it exits with 3, and the folder may be there, whole.
+The command exits with 0 if it saved the results, even with conflicts. Otherwise it saves nothing, and exits with 1 for mistakes in the input, 2 for a wrong option or a file that it can't read, and 3 if it can't create the folder. The exception is a disk that fails at the very last step: then it exits with 3, and the folder may be there, whole.
 
 ## What you supply
 
@@ -140,43 +151,69 @@ These can stop a run, or make it slow or large:
 
 ## What's proved, and what's tested
 
-The proofs cover the work between reading your four files and wording the results: the dates, and the lists of changes, conflicts and edits. [src/promises.stet](src/promises.stet) says what each row has to come to.
+What's proved holds for every input, and what's only tested has been tried on many. The proofs cover the work between reading your four files and wording the results: the dates, and the lists of changes, conflicts and edits. They take your files as true. A day is closed only if the files say so, and two rows are one case only if their case numbers match exactly.
 
-They take your files as true. A day is closed only if the files say so, and two rows are one case only if their case numbers match exactly.
+### The dates are right
 
-**Proved,** unless a run-time check (below) stops the run:
+- It's proved that every calculated date, old and new, is the one found by counting days one at a time, with the row's own rule and period. The count runs from its `start`, or along its whole `counted_from` chain, whatever the order of the rows. Old dates are counted with the court's weekend, every holiday and the earlier closures, and new dates with the new closures too.
+- It's proved that no new calculated date is on a closed day or outside the calendar, even if it was brought up.
+- It's proved that a judge's date is never moved or listed as a change. Its old date is its `reset_from`, if it has one.
+- It's proved that `--catch-up` brings a calculated date that moved to before `--today` up to the first open day from `--today` on, unless it had already passed. So only a deadline that had passed can be changed to a date before `--today`, and it's then listed as `moved into past`. No other date is brought up, and none is without the option.
+- It's only tested that the cells of your files become the right dates, rules and closure statuses.
 
-- Old dates are counted with the court's weekend, every holiday and the earlier closures. New dates are counted with the new closures too.
-- Every row that has been read is kept, and is checked together with the rest of its case.
-- Case numbers that look alike are always refused, and others are never taken for look-alikes. Making each number lower case and hyphenated, to compare them, is only tested.
-- A judge's date is never moved or listed as a change. Its old date is its `reset_from`, if it has one.
-- Every other date, old and new, is the one found by counting days one at a time, with the row's own rule and period. The count runs from its `start`, or along its whole `counted_from` chain, whatever the order of the rows. That covers the SIMD loops.
-- With `--catch-up`, a calculated date that moved to before `--today` is then brought up to `--today`, or to the next open day if that's closed, unless it had already passed. So only a deadline that had passed can be changed to a date before `--today`, and it's then listed as `moved into past`. No other date is brought up, and none is without the option.
-- No new calculated date is on a closed day, or outside the calendar, even if it was brought up.
-- Every calculated date that moved is listed as a change, and nothing else is. Each has its own case, filing, line and dates, and any filing that it's counted from.
-- A move is put down to the step at which the old and new counts part for good, or to the period if they never meet. Naming that step's rule in `moved_by`, or the `--catch-up` order in its place, is only tested.
-- Every conflict of all seven kinds is listed with the right filings and dates, and each one that's listed is real. So if a reset changes whether a row is before, on or after a judge's date, that row gets a conflict. So does a reply that's now on its filing's day, and wasn't before.
-- Every `reset_from` and every date that was brought up is listed as an edit, with its own case, filing, line and value, and nothing else is.
-- If those edits are made, the closures are marked `earlier`, and the rules, holidays and rows are otherwise the same, the next run's old dates are this run's new ones ([src/next_run.stet](src/next_run.stet)). That the next run accepts the edited files is only tested.
-- These mistakes are always found, and only if they're real: an `answers` or a `counted_from` that doesn't name just one other filing of its case, a chain that goes round in a circle, and a count that leaves the calendar.
-- Each affected case's notice is made from all of its changes and conflicts, and no others. The same lists, and the edits, are kept for the three sheets.
-- A closure is only accepted if its first day is within the calendar.
-- Results are only saved for a `--today` within the calendar.
-- The only thing that's written is one new folder, by a library call that's never allowed to replace one.
+### Every change and conflict is reported
 
-**Only tested:**
+- It's proved that every row that has been read is kept, and is checked together with the rest of its case.
+- It's proved that every calculated date that moved is listed as a change, and that nothing else is. Each has its own case, filing, line and dates, and any filing that it's counted from.
+- It's proved that a move is put down to the step at which the old and new counts part for good, or to the period if they never meet.
+- It's proved that every conflict of all seven kinds is listed with the right filings and dates, and that each one that's listed is real. That includes a conflict that a reset causes.
+- It's proved that each affected case's notice is made from all of its changes and conflicts, and no others. The same lists, and the edits, are kept for the three sheets.
+- It's only tested that every row of your files is read, and that each list reaches its file, in order and with nothing in it twice. So is all of the wording, including the rule or order that `moved_by` names, and the quoting and marking of the sheets' cells.
 
-- Reading: that every row of the files is read, and that its cells become the right dates, rule and closure status. That good rows and `--catch-up` citations are accepted, and bad ones refused. Which rows are listed as mistakes, and in what order.
-- Writing: that every case's changes, conflicts and edits reach the four files, and that a mistake stops the run. All of the wording, the line on standard error, and the quoting and marking of the sheets' cells.
-- That no change, conflict or edit is listed twice, that cases come in the order of cases.csv, and the order of a case's conflicts and edits.
-- That `counted_from`, `reset_from` and `--catch-up` change no wording for those who don't use them.
-- That the folder appears whole or not at all, by simulated crashes and disk failures.
+### The next closure starts from the dates that you announced
 
-src/plain.tests is a plain version of the whole command, with its own reading of the court's files and its own day-by-day count. It shares only record types and src/input.stet, which takes rows from the CSV library and checks names. The tests compare the two, byte for byte, on generated courts and dockets, with and without `--catch-up`. Others make the edits that a run asks for, and compare every row's dates with the next run's. Others add spaces, empty rows and columns to the program's sheets alone, and expect the same notices. test/large.py checks the built program's dates, `moved_by`, lines, conflicts and edits for 500,000 deadlines against another such count, and each notice against the sheets. Then it adds look-alikes, and expects them to be refused. It checks another 125,000 with `--catch-up`. test/chains.py tries a chain, a circle and a case full of resets, each of 100,000 rows.
+- It's proved that every `reset_from` and every date that was brought up is listed as an edit, with its own case, filing, line and value, and that nothing else is.
+- It's proved that the next run's old dates are this run's new ones, if you make those edits, mark the closures `earlier`, and leave the rules, holidays and rows otherwise the same.
+- It's only tested that the next run accepts the edited files, and that you're reminded of the edits.
 
-**Checked at run time:** indexes and sums that aren't proved safe, that each name is UTF-8, that each row has a count or a judge's date, and that the rows fit the space that's set aside for them. It isn't proved that none can fail. If one does, the program exits with 101 and there are no results, though a hidden unfinished folder may stay until the next run.
+### Mistakes are caught
 
-## Speed
+- It's proved that case numbers that look alike are always refused, and that others are never taken for look-alikes. Making each number lower case and hyphenated, to compare them, is only tested.
+- It's proved that three mistakes are always found, and only if they're real. They are an `answers` or a `counted_from` that doesn't name just one other filing of its case, a chain that goes round in a circle, and a count that leaves the calendar.
+- It's proved that a closure is only accepted if its first day is within the calendar, and that results are only saved for a `--today` within it.
+- It's only tested that other bad rows and `--catch-up` citations are refused, that good ones are accepted, and that a mistake stops the run. So is which rows are listed as mistakes, and in what order.
+
+### Your files are safe
+
+- It's proved that the only thing that's written is one new folder, by a library call that's never allowed to replace one.
+- It's only tested that the folder appears whole or not at all. The tests simulate crashes and disk failures.
+
+### A run may stop itself
+
+The proofs are about runs that finish. Some things are checked as the program runs: the indexes and sums that aren't proved safe, that each name is UTF-8, that each row has a count or a judge's date, and that the rows fit the space that's set aside for them. It isn't proved that none of those checks can fail. If one does, the program exits with 101 and there are no results, though a hidden unfinished folder may stay until the next run.
+
+## For programmers
+
+Run `stet test --fix` as you work. A change has to pass `stet prove --thorough` and `stet test --thorough --scripts`, and keep the rules in [NOTES.md](NOTES.md).
+
+Start reading at `findings_of` in [src/findings.stet](src/findings.stet), which works out a batch of cases. Its claims are most of what's proved above, and [src/promises.stet](src/promises.stet) defines their terms. [src/next_run.stet](src/next_run.stet) has the proof about the next closure.
+
+| The job | Its modules, in src/ |
+|-|-|
+| Reading the court's files | court, calendar, input |
+| Reading cases.csv | cutting, splitting, scanning, rows, docket, names, spellings |
+| Gathering a batch of cases | batch, links, chains |
+| Working out the dates | sweep, counting, revision, catch_up |
+| Finding what to report | findings, conflicts, crossings, edits, listings, refusal |
+| Writing the results | wording, notices, sheets, cells, packed_findings, belt, results |
+
+The tests in src/command/ run the whole command on a simulated machine, and have a file for each subject. Their helpers are in src/main.tests.
+
+src/plain.tests is a plain version of the whole command, with its own reading of the court's files and its own day-by-day count. It shares only record types and src/input.stet, which takes rows from the CSV library and checks names. The tests compare the two, byte for byte, on generated courts and dockets, with and without `--catch-up`. Others make the edits that a run asks for, and compare every row's dates with the next run's. Others add spaces, empty rows and columns to the program's sheets alone, and expect the same notices.
+
+The scripts in test/ run the built program. test/large.py checks its dates, `moved_by`, lines, conflicts and edits for 500,000 deadlines against another day-by-day count, and each notice against the sheets. Then it adds look-alikes, and expects them to be refused. It checks another 125,000 with `--catch-up`. test/chains.py tries a chain, a circle and a case full of resets, each of 100,000 rows.
+
+### Speed
 
 On four cores, 2,000,000 shuffled deadlines (107 MB) take about half a second and 70 MB, and give 540 MB of results. On one core they take 1.3 seconds and 52 MB. To time that docket:
 
